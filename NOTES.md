@@ -1,0 +1,15 @@
+# Notes
+
+## Open questions about the spec
+- **Can a word list spell a two-character tile's characters as two tiles?** Welsh has the tile NG, but BANGOR is spelled with N and G. For now the longest tile always wins, unless the list itself marks the break, as in `BAN|GOR`.
+- **Is a word of one tile playable?** For now a play has to form a word of two tiles or more, as in the usual game, even if that one tile has several characters and is in the list.
+- **Are plays that differ only in their blanks the same play?** For now they're different, since they score differently and leave different racks. Each is listed once.
+
+## Rules that must always hold
+1. Every word that a listed play forms is in the word list.
+2. Every legal play is listed, and none is listed twice.
+3. A tile that's written with several characters is never split, and a letter never loses its tone mark.
+4. A bonus counts only under a tile that the play has just placed, and a blank scores nothing.
+5. Taking back a move restores the board and every mask.
+6. After a move, every mask is what it would be on a board that was set up afresh.
+7. A move that's refused changes nothing.
