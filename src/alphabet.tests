@@ -1,0 +1,65 @@
+fn alphabet_of(symbols: Str) -> Alphabet {
+  Alphabet.new(symbols.words().map(symbol => (symbol, u16(1))))
+}
+
+fn cut(symbols: Str, word: Str) -> Text {
+  alphabet = alphabet_of(symbols)
+  alphabet.spell(word).map(letter => alphabet.symbols[letter]).join(" ")
+}
+
+test "the longest tile wins, wherever it is in the alphabet" {
+  expect cut(each("C H CH W E", "CH C H W E"), "CHWECH") == "CH W E CH"
+  expect cut("D Z S DZ ZS DZS E M", "DZSEM") == "DZS E M"
+  expect cut("C E L L·L A", "CEL·LA") == "C E L·L A"
+}
+
+test "a tile isn't split to make the rest of a word fit" {
+  expect cut("A AB BC", "ABC") fails Unspellable { word: "ABC", rest: "C" }
+}
+
+test "a bar keeps two tiles apart" { expect cut("B A N G NG O R", "BAN|GOR") == "B A N G O R" }
+
+test "a tone mark means the same however it's typed" {
+  typed = each("VIỆT", "VIE\u{323}\u{302}T", "VIE\u{302}\u{323}T", "VIÊ\u{323}T")
+  expect cut("V I E Ê Ẹ Ệ T", typed) == "V I Ệ T"
+  expect alphabet_of("E Ệ").letter("E\u{302}\u{323}") == 1
+}
+
+test "a letter keeps its mark" {
+  expect cut("M A", "MÁ") fails Unspellable { word: "MÁ", rest: "Á" }
+  expect cut("A AA Á", "AÁAA") == "A Á AA"
+
+  // Unicode has no single character for this Yoruba letter.
+  expect cut("B Ẹ Ẹ\u{301}", "BẸ\u{301}Ẹ") == "B Ẹ\u{301} Ẹ"
+}
+
+test "a mark can be a tile of its own" { expect cut("ม \u{e49} า", "ม้า") == "ม \u{e49} า" }
+
+test "Korean can be played in syllables" {
+  expect cut("가 각 나", "각가나") == "각 가 나"
+  expect cut("가 나", "각") fails Unspellable { .. }
+}
+
+test "case matters" { expect cut("q Q a", "Qaq") == "Q a q" }
+
+test "an alphabet that would be ambiguous is refused" {
+  expect alphabet_of("") fails :no_tiles
+  expect alphabet_of("Á A\u{301}") fails :repeated_symbol("A\u{301}")
+  symbol = each("", ".", "?", "A?", "A|B", "A B", "A\n")
+  expect Alphabet.new([(symbol, 1)]) fails :bad_symbol(_)
+}
+
+test "an alphabet can use every letter number, and no more" {
+  symbols = List.filled_by(max_letters + 1, n => "t{n}")
+  expect alphabet_of(symbols[1..].join(" ")).letter("t65536") == 65535
+  expect alphabet_of(symbols.join(" ")) fails :too_many_tiles
+}
+
+type Piece = Int where 0 <= it < 5
+
+test "cutting loses nothing, and never leaves C beside H" (pieces: List<Piece>) {
+  word = pieces.map(piece => ["C", "H", "A", "Á", "A\u{301}"][piece]).join("")
+  tiles = cut("C H CH A Á", word)
+  expect tiles.replace(" ", "") == unicode.nfc(word)
+  expect not tiles.contains("C H")
+}
