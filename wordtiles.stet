@@ -4,7 +4,10 @@ pub module
 
 import ./src/alphabet
 import ./src/graph
+import ./src/layout
 import ./src/lexicon
+
+pub type Side = layout.Side
 
 pub type Alphabet = alphabet.Alphabet
 pub type AlphabetError = alphabet.AlphabetError
@@ -12,3 +15,9 @@ pub type Unspellable = alphabet.Unspellable
 
 pub type Lexicon = lexicon.Lexicon
 pub type TooManyWords = graph.TooManyWords
+
+pub type Layout = layout.Layout
+pub type LayoutError = layout.LayoutError
+pub type Bonus = layout.Bonus
+pub type Square = layout.Square
+pub type Direction = layout.Direction

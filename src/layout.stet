@@ -1,0 +1,132 @@
+// The shape of a board, and its bonus squares.
+
+// A play keeps each row and column in a byte.
+pub const max_side = 256
+
+pub type Side = Int where 1 <= it <= max_side
+
+// Both count from 0, at the top left.
+pub data Square { row: Int, column: Int }
+
+Square is Shown {
+  fn text(self) -> Text { "row {@row}, column {@column}" }
+}
+
+pub type Direction = across | down
+
+pub fn Direction.other(self) -> Direction {
+  if self is :across { :down } else { :across }
+}
+
+// What a square multiplies a new tile by, and each word that the tile is in.
+pub data Bonus { letter: u8 = 1, word: u8 = 1 }
+
+pub type LayoutError =
+  | no_squares
+  | too_large
+  | uneven_row(Int)
+  | bad_bonus(Square, Text)
+  | second_start(Square)
+
+LayoutError is Shown {
+  fn text(self) -> Text {
+    match self {
+      :no_squares => "a layout needs at least one square"
+      :too_large => "a layout can have at most {max_side} rows and {max_side} columns"
+      :uneven_row(row) => "row {row} isn't as long as the first"
+      :bad_bonus(square, text) => "'{text}' at {square} isn't a dot, or a bonus such as 2L or 3W"
+      :second_start(square) => "there's a second start square at {square}"
+    }
+  }
+}
+
+// Inside the package, a square is a cell, which is an index into a list of the rows one after
+// another. That list has a border of unused cells around the board, so a walk along a word can stop
+// at an empty cell without testing for the edge.
+pub type Layout {
+  pub readonly rows: Side,
+  pub readonly columns: Side,
+  pub readonly start: Square,
+  internal bonuses: List<Bonus>,
+}
+
+// Reads a line for each row, with spaces between its squares. A square is a dot, or a bonus such as
+// 2L or 3W. A star marks where the first word has to go, as in * or *2W, or else that's the center.
+pub fn Layout.parse(text: Str) -> Layout fails LayoutError {
+  grid = split_grid(text)
+  [first_row, ..] = grid else fail :no_squares
+  rows = Side.of(grid.size) else fail :too_large
+  columns = Side.of(first_row.size) else fail :too_large
+
+  var layout = Layout {
+    rows,
+    columns,
+    start: Square { row: rows / 2, column: columns / 2 },
+    bonuses: [],
+  }
+
+  layout.bonuses.grow_to(layout.cell_count(), Bonus {})
+  var has_start = false
+  for row, entries in grid {
+    if entries.size != columns { fail :uneven_row(row) }
+    for column, entry in entries {
+      square = Square { row, column }
+      bonus = parse_bonus(entry) else fail :bad_bonus(square, entry)
+      layout.bonuses[layout.cell_of(square)] = bonus
+      if entry.starts_with("*") {
+        if has_start { fail :second_start(square) }
+        has_start = true
+        layout.start = square
+      }
+    }
+  }
+
+  layout
+}
+
+// Cuts text into rows of entries, leaving out blank lines.
+internal fn split_grid(text: Str) -> List<List<Str>> {
+  text.lines().map(line => line.words().list()).filter(entries => not entries.is_empty())
+}
+
+fn parse_bonus(entry: Str) -> Bonus? {
+  name = entry.trim_prefix("*")
+  if name == "." or name == "" { return Bonus {} }
+  if name.strip_suffix("L") is some(digits) { return Bonus { letter: try parse_factor(digits) } }
+  Bonus { word: try parse_factor(try name.strip_suffix("W")) }
+}
+
+fn parse_factor(digits: Str) -> u8? {
+  factor = try u8.of(try digits.to_u64())
+  if factor == 0 { none } else { factor }
+}
+
+pub fn Layout.has(self, square: Square) -> Bool {
+  0 <= square.row < @rows and 0 <= square.column < @columns
+}
+
+pub fn Layout.bonus(self, square: Square) -> Bonus {
+  require @has(square)
+
+  @bonuses[@cell_of(square)]
+}
+
+// One border cell serves as both the end of a row and the start of the next.
+internal fn Layout.step(self, direction: Direction) -> Int {
+  if direction is :across { 1 } else { @columns + 1 }
+}
+
+internal fn Layout.cell_count(self) -> Size { (@rows + 2) * @step(:down) }
+
+internal fn Layout.cell_of(self, square: Square) -> Int {
+  require @has(square)
+
+  claim @square_of(result) == square
+
+  (square.row + 1) * @step(:down) + square.column
+}
+
+// A border cell gives a square that the layout doesn't have.
+internal fn Layout.square_of(self, cell: Int) -> Square {
+  Square { row: cell / @step(:down) - 1, column: cell % @step(:down) }
+}
