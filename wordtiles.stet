@@ -3,9 +3,11 @@
 pub module
 
 import ./src/alphabet
+import ./src/board
 import ./src/graph
 import ./src/layout
 import ./src/lexicon
+import ./src/rules
 
 pub type Side = layout.Side
 
@@ -21,3 +23,10 @@ pub type LayoutError = layout.LayoutError
 pub type Bonus = layout.Bonus
 pub type Square = layout.Square
 pub type Direction = layout.Direction
+
+pub type Rules = rules.Rules
+pub type RackSize = rules.RackSize
+
+pub type Board = board.Board
+pub type BoardError = board.BoardError
+pub type Placement = board.Placement

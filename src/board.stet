@@ -1,0 +1,127 @@
+// A position in a game: the tiles on the board, and what may go on each empty square.
+part crossings
+
+import ./alphabet { Letter }
+import ./graph { Node }
+import ./layout { Direction, Layout, Square, split_grid }
+import ./lexicon { Lexicon }
+import ./masks
+import ./rules { Rules }
+
+// A tile on a square. A blank has the symbol that it stands for.
+pub data Placement { square: Square, symbol: Text, is_blank: Bool = false }
+
+internal data Tile { letter: Letter, points: u16, is_blank: Bool }
+
+internal data Cell {
+  tile: Tile? = none,
+  // For a play in each direction, the points of the tiles that a new one here would join at right
+  // angles. It's none if there aren't any, or if the cell is taken.
+  crossing_points: [u32?; 2] = [none, none],
+}
+
+pub type Board {
+  pub readonly lexicon: Lexicon,
+  pub readonly layout: Frozen<Layout>,
+  pub readonly rules: Rules,
+  cells: List<Cell>,
+  // The letters that the crossing word allows, for each cell, direction and page. A cell that's
+  // taken, or on the border, allows none.
+  allowed: List<u64>,
+  pages: Size,
+}
+
+pub type BoardError = scores_too_large | wrong_shape | unknown_tile(Square, Text)
+
+BoardError is Shown {
+  fn text(self) -> Text {
+    match self {
+      :scores_too_large => "with these points and bonuses, a score might not fit in 64 bits"
+      :wrong_shape => "the position doesn't have the layout's rows and columns"
+      :unknown_tile(square, text) => "'{text}' at {square} isn't a tile of the alphabet"
+    }
+  }
+}
+
+// Makes an empty board.
+pub fn Board.new(take lexicon: Lexicon, take layout: Layout, rules: Rules = Rules {}) -> Board
+    fails BoardError {
+  if rules.score_ceiling(lexicon.alphabet, layout) is none { fail :scores_too_large }
+
+  pages = masks.page_count(lexicon.alphabet.symbols.size)
+  var allowed = List<u64>()
+  for cell in 0..layout.cell_count() {
+    is_inside = layout.has(layout.square_of(cell))
+    allowed.grow_by(2 * pages, if is_inside { masks.every_letter } else { 0 })
+  }
+
+  cells = List.filled(layout.cell_count(), Cell {})
+  Board { lexicon, layout: Frozen.of(layout), rules, cells, allowed, pages }
+}
+
+// Returns a board for the same game, with just the given tiles. The position has a line for each
+// row, with spaces between its squares. A square is a dot, a symbol, or ? and a symbol for a blank.
+// Its words needn't be in the list, since a game may let an unchallenged one stand.
+pub fn Board.with_position(self, position: Str) -> Board fails BoardError {
+  grid = split_grid(position)
+  if grid.size != @layout.rows or grid.any(entries => entries.size != @layout.columns) {
+    fail :wrong_shape
+  }
+
+  var board = Board.new(@lexicon, @layout.value, @rules)
+  for row, entries in grid {
+    for column, entry in entries {
+      if entry == "." { continue }
+      square = Square { row, column }
+      letter =
+        @lexicon.alphabet.letter(entry.trim_prefix("?")) else fail :unknown_tile(square, entry)
+      board.put(@layout.cell_of(square), @tile_of(letter, entry.starts_with("?")))
+    }
+  }
+
+  for cell in 0..board.cells.size {
+    for direction in Direction.all { board.refresh(cell, direction) }
+  }
+
+  board
+}
+
+// Writes the position in the form that `with_position` reads.
+pub fn Board.position(self) -> Text {
+  var text = ""
+  for row in 0..@layout.rows {
+    entries = List.filled_by(@layout.columns, column => {
+      placed = @at(Square { row, column }) else return "."
+      if placed.is_blank { "?{placed.symbol}" } else { placed.symbol }
+    })
+
+    text.add("{entries.join(" ")}\n")
+  }
+
+  text
+}
+
+// Returns none for an empty square, or one that's off the board.
+pub fn Board.at(self, square: Square) -> Placement? {
+  if not @layout.has(square) { return none }
+  tile = try @cells[@layout.cell_of(square)].tile
+  Placement { square, symbol: @symbol_of(tile.letter), is_blank: tile.is_blank }
+}
+
+// Lists the square's mask: the tiles that a play in this direction could put there without spoiling
+// the word that crosses it.
+pub fn Board.allowed_at(self, square: Square, direction: Direction) -> List<Text> {
+  if not @layout.has(square) { return [] }
+  var symbols = List<Text>()
+  for letter, symbol in @lexicon.alphabet.symbols {
+    if @allows(@layout.cell_of(square), direction, u16(letter)) { symbols.push(symbol) }
+  }
+
+  symbols
+}
+
+fn Board.symbol_of(self, letter: Letter) -> Str { @lexicon.alphabet.symbols[letter] }
+
+fn Board.tile_of(self, letter: Letter, is_blank: Bool) -> Tile {
+  Tile { letter, points: if is_blank { 0 } else { @lexicon.alphabet.points[letter] }, is_blank }
+}

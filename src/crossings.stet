@@ -1,0 +1,74 @@
+// Keeps each empty square's masks and crossing points in step with the tiles around it.
+part of board
+
+fn Board.mask_index(self, cell: Int, direction: Direction, page: Int) -> Int {
+  (cell * 2 + Int(direction)) * @pages + page
+}
+
+fn Board.allows(self, cell: Int, direction: Direction, letter: Letter) -> Bool {
+  mask = @allowed[@mask_index(cell, direction, masks.page_of(letter))]
+  masks.has(mask, masks.bit_of(letter))
+}
+
+// The caller has to refresh the cells at the ends of this tile's words.
+fn Board.put(edit self, cell: Int, tile: Tile) {
+  @cells[cell] = Cell { tile }
+  for direction in Direction.all { @fill_mask(cell, direction, 0) }
+}
+
+fn Board.fill_mask(edit self, cell: Int, direction: Direction, mask: u64) {
+  for page in 0..@pages { @allowed[@mask_index(cell, direction, page)] = mask }
+}
+
+// Works out an empty square's crossing word again, for plays in one direction.
+fn Board.refresh(edit self, cell: Int, direction: Direction) {
+  if @cells[cell].tile is not none or not @layout.has(@layout.square_of(cell)) { return }
+
+  step = @layout.step(direction.other())
+  before = @run_beside(cell, -step)
+  after = @run_beside(cell, step)
+  if before.size + after.size == 0 { return }
+
+  @cells[cell].crossing_points[Int(direction)] = before.points + after.points
+  @fill_mask(cell, direction, 0)
+
+  node = @follow(@lexicon.graph.root, cell - before.size * step, step) else return
+  var next = some(@lexicon.graph.first_block(node))
+  while next is some(block) {
+    var candidates = block.letters, mask: u64 = 0
+    while masks.pop_lowest(edit candidates) is some(bit) {
+      if @follow(@lexicon.graph.child_at(block, bit), cell + step, step) is some(end)
+          and @lexicon.graph.ends_word(end) {
+        mask |= masks.only(bit)
+      }
+    }
+
+    @allowed[@mask_index(cell, direction, block.page())] = mask
+    next = @lexicon.graph.next_block(block)
+  }
+}
+
+// Tiles that stand side by side.
+data Run { size: Size = 0, points: u32 = 0 }
+
+// Measures the tiles that touch a cell on one side. The step is negative for those before it.
+fn Board.run_beside(self, cell: Int, step: Int) -> Run {
+  var run = Run {}
+  while @cells[cell + (run.size + 1) * step].tile is some(tile) {
+    run.size += 1
+    run.points += tile.points
+  }
+
+  run
+}
+
+// Follows the tiles from `first` up to the next empty cell, if any word goes on that way.
+fn Board.follow(self, start: Node, first: Int, step: Int) -> Node? {
+  var node = start, cell = first
+  while @cells[cell].tile is some(tile) {
+    node = try @lexicon.graph.child(node, tile.letter)
+    cell += step
+  }
+
+  node
+}

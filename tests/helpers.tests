@@ -1,0 +1,27 @@
+import wordtiles { Alphabet, Board, Layout, Lexicon, Rules, Square }
+
+const tiles: [(Str, u16)] = [
+  ("A", 1),
+  ("Á", 6),
+  ("C", 3),
+  ("CH", 5),
+  ("H", 4),
+  ("O", 2),
+  ("S", 1),
+  ("T", 1),
+]
+
+// An empty board for a small alphabet that has a digraph and a tone mark.
+pub fn board_with(words: Str, layout: Str, rules: Rules = Rules {}) -> Board {
+  Board.new(Lexicon.new(Alphabet.new(tiles), words.words().list()), Layout.parse(layout), rules)
+}
+
+pub fn plain_layout(rows: Int, columns: Int) -> Text { "{". ".repeat(columns)}\n".repeat(rows) }
+
+// A position on a board without bonuses.
+pub fn position_with(words: Str, position: Str) -> Board {
+  rows = position.lines()
+  board_with(words, plain_layout(rows.size, rows[0].words().count())).with_position(position)
+}
+
+pub fn square(row: Int, column: Int) -> Square { Square { row, column } }
