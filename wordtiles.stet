@@ -30,3 +30,6 @@ pub type RackSize = rules.RackSize
 pub type Board = board.Board
 pub type BoardError = board.BoardError
 pub type Placement = board.Placement
+
+pub type Play = board.Play
+pub type IllegalPlay = board.IllegalPlay

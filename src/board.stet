@@ -1,12 +1,12 @@
 // A position in a game: the tiles on the board, and what may go on each empty square.
-part crossings
+part crossings, judging, plays
 
 import ./alphabet { Letter }
 import ./graph { Node }
 import ./layout { Direction, Layout, Square, split_grid }
 import ./lexicon { Lexicon }
 import ./masks
-import ./rules { Rules }
+import ./rules { Rules, max_rack_size }
 
 // A tile on a square. A blank has the symbol that it stands for.
 pub data Placement { square: Square, symbol: Text, is_blank: Bool = false }
@@ -100,6 +100,8 @@ pub fn Board.position(self) -> Text {
 
   text
 }
+
+pub fn Board.is_empty(self) -> Bool { @cells.all(cell => cell.tile is none) }
 
 // Returns none for an empty square, or one that's off the board.
 pub fn Board.at(self, square: Square) -> Placement? {

@@ -10,6 +10,16 @@ fn Board.allows(self, cell: Int, direction: Direction, letter: Letter) -> Bool {
   masks.has(mask, masks.bit_of(letter))
 }
 
+// Whether a play in this direction would form a second word at an empty cell.
+fn Board.has_crossing(self, cell: Int, direction: Direction) -> Bool {
+  @cells[cell].crossing_points[Int(direction)] is not none
+}
+
+// Whether a cell is an empty square beside a tile.
+fn Board.touches_tile(self, cell: Int) -> Bool {
+  @has_crossing(cell, :across) or @has_crossing(cell, :down)
+}
+
 // The caller has to refresh the cells at the ends of this tile's words.
 fn Board.put(edit self, cell: Int, tile: Tile) {
   @cells[cell] = Cell { tile }
@@ -60,6 +70,11 @@ fn Board.run_beside(self, cell: Int, step: Int) -> Run {
   }
 
   run
+}
+
+// The first empty cell beyond this one, which may be on the border.
+fn Board.next_empty(self, cell: Int, step: Int) -> Int {
+  cell + (@run_beside(cell, step).size + 1) * step
 }
 
 // Follows the tiles from `first` up to the next empty cell, if any word goes on that way.

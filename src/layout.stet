@@ -18,6 +18,14 @@ pub fn Direction.other(self) -> Direction {
   if self is :across { :down } else { :across }
 }
 
+// The row that a play across would be in, or the column for a play down.
+internal fn Square.line(self, direction: Direction) -> Int {
+  if direction is :across { @row } else { @column }
+}
+
+// How far along that line the square is.
+internal fn Square.offset(self, direction: Direction) -> Int { @line(direction.other()) }
+
 // What a square multiplies a new tile by, and each word that the tile is in.
 pub data Bonus { letter: u8 = 1, word: u8 = 1 }
 

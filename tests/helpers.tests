@@ -1,4 +1,4 @@
-import wordtiles { Alphabet, Board, Layout, Lexicon, Rules, Square }
+import wordtiles { Alphabet, Board, Direction, Layout, Lexicon, Placement, Rules, Square }
 
 const tiles: [(Str, u16)] = [
   ("A", 1),
@@ -25,3 +25,18 @@ pub fn position_with(words: Str, position: Str) -> Board {
 }
 
 pub fn square(row: Int, column: Int) -> Square { Square { row, column } }
+
+// Lays tiles out from a square. A dot skips a square, and ?A is a blank that stands for A.
+pub fn laid(row: Int, column: Int, direction: Direction, entries: Str) -> List<Placement> {
+  var placements = List<Placement>()
+  for n, entry in entries.words().list() {
+    if entry == "." { continue }
+    placements.push(Placement {
+      square: if direction is :across { square(row, column + n) } else { square(row + n, column) },
+      symbol: entry.trim_prefix("?"),
+      is_blank: entry.starts_with("?"),
+    })
+  }
+
+  placements
+}

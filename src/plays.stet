@@ -1,0 +1,100 @@
+// What a play is, which words it forms, and what it scores.
+part of board
+
+// A play is 64 bytes and owns no memory, so listing thousands of them allocates only the list. It
+// means something only on the board that it came from: see `placements` and `words`.
+pub type Play {
+  pub readonly score: Int = 0,
+  // A single tile counts as going across if it forms a word across, and otherwise as going down.
+  pub readonly direction: Direction,
+  // The row of a play across, or the column of a play down.
+  line: u8,
+  // How many tiles it places.
+  size: u8 = 0,
+  // The new tiles, in reading order. Entries past `size` are 0, so that equal plays compare equal.
+  offsets: [u8; max_rack_size] = [0; max_rack_size],
+  letters: [Letter; max_rack_size] = [0; max_rack_size],
+  // Has a bit for each new tile that's a blank.
+  blanks: u16 = 0,
+}
+
+pub Play is Equal
+
+pub fn Play.tile_count(self) -> Int { @size }
+
+fn Play.square(self, index: Int) -> Square {
+  match @direction {
+    :across => Square { row: @line, column: @offsets[index] }
+    :down => Square { row: @offsets[index], column: @line }
+  }
+}
+
+fn Play.is_blank(self, index: Int) -> Bool { ((@blanks >> index) & 1) != 0 }
+
+// The tiles that the play takes from the rack, in reading order.
+pub fn Board.placements(self, play: Play) -> List<Placement> {
+  List.filled_by(play.size, index => Placement {
+    square: play.square(index),
+    symbol: @symbol_of(play.letters[index]),
+    is_blank: play.is_blank(index),
+  })
+}
+
+// The word along the play's line, and then each word that crosses it.
+pub fn Board.words(self, play: Play) -> List<Text> {
+  @spellings(play).map(letters => @text_of(letters))
+}
+
+fn Board.text_of(self, letters: [Letter]) -> Text {
+  letters.map(letter => @symbol_of(letter)).join("")
+}
+
+fn Board.spellings(self, play: Play) -> List<List<Letter>> {
+  var spellings: List<List<Letter>> = [@spelling_through(play, 0, play.direction)]
+  for index in 0..Int(play.size) {
+    crossing = @spelling_through(play, index, play.direction.other())
+    if crossing.size > 1 { spellings.push(crossing) }
+  }
+
+  spellings
+}
+
+// The letters that stand side by side with one of the play's tiles, once it's made.
+fn Board.spelling_through(self, play: Play, index: Int, direction: Direction) -> List<Letter> {
+  step = @layout.step(direction)
+  var cell = @layout.cell_of(play.square(index)), letters = List<Letter>()
+  while @letter_after(play, cell - step) is not none { cell -= step }
+  while @letter_after(play, cell) is some(letter) {
+    letters.push(letter)
+    cell += step
+  }
+
+  letters
+}
+
+fn Board.letter_after(self, play: Play, cell: Int) -> Letter? {
+  for index in 0..Int(play.size) {
+    if @layout.cell_of(play.square(index)) == cell { return play.letters[index] }
+  }
+
+  @cells[cell].tile?.letter
+}
+
+// Scores a play that hasn't been made yet. `passed_points` is the total of the tiles that are
+// already in its main word. Only the new tiles' squares are looked at for bonuses.
+fn Board.score(self, play: Play, passed_points: Int) -> Int {
+  var main_points = passed_points, main_factor = 1, crossing_score = 0
+  for index in 0..Int(play.size) {
+    cell = @layout.cell_of(play.square(index))
+    bonus = @layout.bonuses[cell]
+    points: Int = @tile_of(play.letters[index], play.is_blank(index)).points * bonus.letter
+    main_points += points
+    main_factor *= bonus.word
+    if @cells[cell].crossing_points[Int(play.direction)] is some(crossing) {
+      crossing_score += (points + crossing) * bonus.word
+    }
+  }
+
+  rack_bonus: Int = if Int(play.size) == @rules.rack_size { @rules.full_rack_bonus } else { 0 }
+  main_points * main_factor + crossing_score + rack_bonus
+}
