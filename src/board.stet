@@ -1,5 +1,5 @@
 // A position in a game: the tiles on the board, and what may go on each empty square.
-part crossings, judging, plays
+part crossings, judging, moves, plays
 
 import ./alphabet { Letter }
 import ./graph { Node }
@@ -7,6 +7,7 @@ import ./layout { Direction, Layout, Square, split_grid }
 import ./lexicon { Lexicon }
 import ./masks
 import ./rules { Rules, max_rack_size }
+import ./undo_list { Checkpoint, UndoList }
 
 // A tile on a square. A blank has the symbol that it stands for.
 pub data Placement { square: Square, symbol: Text, is_blank: Bool = false }
@@ -24,11 +25,12 @@ pub type Board {
   pub readonly lexicon: Lexicon,
   pub readonly layout: Frozen<Layout>,
   pub readonly rules: Rules,
-  cells: List<Cell>,
+  cells: UndoList<Cell>,
   // The letters that the crossing word allows, for each cell, direction and page. A cell that's
   // taken, or on the border, allows none.
-  allowed: List<u64>,
+  allowed: UndoList<u64>,
   pages: Size,
+  moves: List<Move> = [],
 }
 
 pub type BoardError = scores_too_large | wrong_shape | unknown_tile(Square, Text)
@@ -55,8 +57,8 @@ pub fn Board.new(take lexicon: Lexicon, take layout: Layout, rules: Rules = Rule
     allowed.grow_by(2 * pages, if is_inside { masks.every_letter } else { 0 })
   }
 
-  cells = List.filled(layout.cell_count(), Cell {})
-  Board { lexicon, layout: Frozen.of(layout), rules, cells, allowed, pages }
+  cells = UndoList.new(List.filled(layout.cell_count(), Cell {}))
+  Board { lexicon, layout: Frozen.of(layout), rules, cells, allowed: UndoList.new(allowed), pages }
 }
 
 // Returns a board for the same game, with just the given tiles. The position has a line for each
@@ -79,10 +81,12 @@ pub fn Board.with_position(self, position: Str) -> Board fails BoardError {
     }
   }
 
-  for cell in 0..board.cells.size {
+  for cell in 0..@layout.cell_count() {
     for direction in Direction.all { board.refresh(cell, direction) }
   }
 
+  board.cells.forget()
+  board.allowed.forget()
   board
 }
 
@@ -101,12 +105,12 @@ pub fn Board.position(self) -> Text {
   text
 }
 
-pub fn Board.is_empty(self) -> Bool { @cells.all(cell => cell.tile is none) }
+pub fn Board.is_empty(self) -> Bool { @cells.items.all(cell => cell.tile is none) }
 
 // Returns none for an empty square, or one that's off the board.
 pub fn Board.at(self, square: Square) -> Placement? {
   if not @layout.has(square) { return none }
-  tile = try @cells[@layout.cell_of(square)].tile
+  tile = try @cells.items[@layout.cell_of(square)].tile
   Placement { square, symbol: @symbol_of(tile.letter), is_blank: tile.is_blank }
 }
 

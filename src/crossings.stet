@@ -6,13 +6,13 @@ fn Board.mask_index(self, cell: Int, direction: Direction, page: Int) -> Int {
 }
 
 fn Board.allows(self, cell: Int, direction: Direction, letter: Letter) -> Bool {
-  mask = @allowed[@mask_index(cell, direction, masks.page_of(letter))]
+  mask = @allowed.items[@mask_index(cell, direction, masks.page_of(letter))]
   masks.has(mask, masks.bit_of(letter))
 }
 
 // Whether a play in this direction would form a second word at an empty cell.
 fn Board.has_crossing(self, cell: Int, direction: Direction) -> Bool {
-  @cells[cell].crossing_points[Int(direction)] is not none
+  @cells.items[cell].crossing_points[Int(direction)] is not none
 }
 
 // Whether a cell is an empty square beside a tile.
@@ -22,25 +22,27 @@ fn Board.touches_tile(self, cell: Int) -> Bool {
 
 // The caller has to refresh the cells at the ends of this tile's words.
 fn Board.put(edit self, cell: Int, tile: Tile) {
-  @cells[cell] = Cell { tile }
-  for direction in Direction.all { @fill_mask(cell, direction, 0) }
+  @cells.set(cell, Cell { tile })
+  for direction in Direction.all { @clear_mask(cell, direction) }
 }
 
-fn Board.fill_mask(edit self, cell: Int, direction: Direction, mask: u64) {
-  for page in 0..@pages { @allowed[@mask_index(cell, direction, page)] = mask }
+fn Board.clear_mask(edit self, cell: Int, direction: Direction) {
+  for page in 0..@pages { @allowed.set(@mask_index(cell, direction, page), 0) }
 }
 
 // Works out an empty square's crossing word again, for plays in one direction.
 fn Board.refresh(edit self, cell: Int, direction: Direction) {
-  if @cells[cell].tile is not none or not @layout.has(@layout.square_of(cell)) { return }
+  if @cells.items[cell].tile is not none or not @layout.has(@layout.square_of(cell)) { return }
 
   step = @layout.step(direction.other())
   before = @run_beside(cell, -step)
   after = @run_beside(cell, step)
   if before.size + after.size == 0 { return }
 
-  @cells[cell].crossing_points[Int(direction)] = before.points + after.points
-  @fill_mask(cell, direction, 0)
+  var crossing_points = @cells.items[cell].crossing_points
+  crossing_points[Int(direction)] = before.points + after.points
+  @cells.set(cell, Cell { crossing_points })
+  @clear_mask(cell, direction)
 
   node = @follow(@lexicon.graph.root, cell - before.size * step, step) else return
   var next = some(@lexicon.graph.first_block(node))
@@ -53,7 +55,7 @@ fn Board.refresh(edit self, cell: Int, direction: Direction) {
       }
     }
 
-    @allowed[@mask_index(cell, direction, block.page())] = mask
+    @allowed.set(@mask_index(cell, direction, block.page()), mask)
     next = @lexicon.graph.next_block(block)
   }
 }
@@ -64,7 +66,7 @@ data Run { size: Size = 0, points: u32 = 0 }
 // Measures the tiles that touch a cell on one side. The step is negative for those before it.
 fn Board.run_beside(self, cell: Int, step: Int) -> Run {
   var run = Run {}
-  while @cells[cell + (run.size + 1) * step].tile is some(tile) {
+  while @cells.items[cell + (run.size + 1) * step].tile is some(tile) {
     run.size += 1
     run.points += tile.points
   }
@@ -80,7 +82,7 @@ fn Board.next_empty(self, cell: Int, step: Int) -> Int {
 // Follows the tiles from `first` up to the next empty cell, if any word goes on that way.
 fn Board.follow(self, start: Node, first: Int, step: Int) -> Node? {
   var node = start, cell = first
-  while @cells[cell].tile is some(tile) {
+  while @cells.items[cell].tile is some(tile) {
     node = try @lexicon.graph.child(node, tile.letter)
     cell += step
   }

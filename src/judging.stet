@@ -13,6 +13,7 @@ pub type IllegalPlay =
   | not_connected
   | one_tile_word
   | not_a_word(Text)
+  | from_another_position
 
 IllegalPlay is Shown {
   fn text(self) -> Text {
@@ -28,6 +29,7 @@ IllegalPlay is Shown {
       :not_connected => "the play doesn't touch any tile on the board"
       :one_tile_word => "a word needs at least two tiles"
       :not_a_word(word) => "'{word}' isn't in the word list"
+      :from_another_position => "the play was worked out for another position"
     }
   }
 }
@@ -77,7 +79,7 @@ fn Board.single_tile_direction(self, cell: Int) -> Direction {
 fn Board.check_squares(self, play: Play) fails IllegalPlay {
   cells = List.filled_by(play.size, index => @layout.cell_of(play.square(index)))
   for cell in cells {
-    if @cells[cell].tile is not none { fail :taken(@layout.square_of(cell)) }
+    if @cells.items[cell].tile is not none { fail :taken(@layout.square_of(cell)) }
   }
 
   step = @layout.step(play.direction)

@@ -77,7 +77,7 @@ fn Board.letter_after(self, play: Play, cell: Int) -> Letter? {
     if @layout.cell_of(play.square(index)) == cell { return play.letters[index] }
   }
 
-  @cells[cell].tile?.letter
+  @cells.items[cell].tile?.letter
 }
 
 // Scores a play that hasn't been made yet. `passed_points` is the total of the tiles that are
@@ -90,7 +90,7 @@ fn Board.score(self, play: Play, passed_points: Int) -> Int {
     points: Int = @tile_of(play.letters[index], play.is_blank(index)).points * bonus.letter
     main_points += points
     main_factor *= bonus.word
-    if @cells[cell].crossing_points[Int(play.direction)] is some(crossing) {
+    if @cells.items[cell].crossing_points[Int(play.direction)] is some(crossing) {
       crossing_score += (points + crossing) * bonus.word
     }
   }

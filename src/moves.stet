@@ -1,0 +1,48 @@
+// Makes moves, and takes them back.
+part of board
+
+data Move { play: Play, cells_before: Checkpoint, masks_before: Checkpoint }
+
+// Makes a play that `plays` or `judge` returned. It's judged again first, so one that was kept from
+// an earlier position goes through only if it's still legal and still scores the same.
+pub fn Board.play(edit self, play: Play) fails IllegalPlay {
+  claim if fails { identical(self, old self) }
+
+  if play.letters.any(letter => Int(letter) >= @lexicon.alphabet.symbols.size)
+      or @judge(@placements(play)) != play {
+    fail :from_another_position
+  }
+
+  move = Move { play, cells_before: @cells.checkpoint(), masks_before: @allowed.checkpoint() }
+  @lay(play)
+  @moves.push(move)
+}
+
+// The only masks that a play can change are under its tiles, and at the two ends of each word that
+// it forms.
+fn Board.lay(edit self, play: Play) {
+  for index in 0..Int(play.size) {
+    @put(@layout.cell_of(play.square(index)), @tile_of(play.letters[index], play.is_blank(index)))
+  }
+
+  @refresh_ends(@layout.cell_of(play.square(0)), play.direction)
+  for index in 0..Int(play.size) {
+    @refresh_ends(@layout.cell_of(play.square(index)), play.direction.other())
+  }
+}
+
+// A word that runs one way is the crossing word for plays that run the other way.
+fn Board.refresh_ends(edit self, cell: Int, word_direction: Direction) {
+  step = @layout.step(word_direction)
+  @refresh(@next_empty(cell, -step), word_direction.other())
+  @refresh(@next_empty(cell, step), word_direction.other())
+}
+
+// Undoes the latest move and returns it, or returns none if no move is left. The tiles of a given
+// position can't be taken back.
+pub fn Board.take_back(edit self) -> Play? {
+  move = try @moves.pop()
+  @cells.roll_back(move.cells_before)
+  @allowed.roll_back(move.masks_before)
+  move.play
+}
