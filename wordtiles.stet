@@ -7,6 +7,7 @@ import ./src/board
 import ./src/graph
 import ./src/layout
 import ./src/lexicon
+import ./src/rack
 import ./src/rules
 
 pub type Side = layout.Side
@@ -33,3 +34,4 @@ pub type Placement = board.Placement
 
 pub type Play = board.Play
 pub type IllegalPlay = board.IllegalPlay
+pub type RackError = rack.RackError

@@ -1,12 +1,14 @@
 // A position in a game: the tiles on the board, and what may go on each empty square.
-part crossings, judging, moves, plays
+part crossings, judging, moves, plays, search
 
 import ./alphabet { Letter }
-import ./graph { Node }
+import ./graph { Graph, Node }
 import ./layout { Direction, Layout, Square, split_grid }
 import ./lexicon { Lexicon }
 import ./masks
+import ./rack { Hand, Rack, RackError }
 import ./rules { Rules, max_rack_size }
+import ./stems { Stems }
 import ./undo_list { Checkpoint, UndoList }
 
 // A tile on a square. A blank has the symbol that it stands for.

@@ -26,6 +26,13 @@ internal fn Square.line(self, direction: Direction) -> Int {
 // How far along that line the square is.
 internal fn Square.offset(self, direction: Direction) -> Int { @line(direction.other()) }
 
+internal fn Square.along(direction: Direction, line: Int, offset: Int) -> Square {
+  match direction {
+    :across => Square { row: line, column: offset }
+    :down => Square { row: offset, column: line }
+  }
+}
+
 // What a square multiplies a new tile by, and each word that the tile is in.
 pub data Bonus { letter: u8 = 1, word: u8 = 1 }
 
@@ -117,6 +124,10 @@ pub fn Layout.bonus(self, square: Square) -> Bonus {
   require @has(square)
 
   @bonuses[@cell_of(square)]
+}
+
+internal fn Layout.line_count(self, direction: Direction) -> Side {
+  if direction is :across { @rows } else { @columns }
 }
 
 // One border cell serves as both the end of a row and the start of the next.

@@ -22,12 +22,7 @@ pub Play is Equal
 
 pub fn Play.tile_count(self) -> Int { @size }
 
-fn Play.square(self, index: Int) -> Square {
-  match @direction {
-    :across => Square { row: @line, column: @offsets[index] }
-    :down => Square { row: @offsets[index], column: @line }
-  }
-}
+fn Play.square(self, index: Int) -> Square { Square.along(@direction, @line, @offsets[index]) }
 
 fn Play.is_blank(self, index: Int) -> Bool { ((@blanks >> index) & 1) != 0 }
 

@@ -1,0 +1,71 @@
+import wordtiles { Board, Rules }
+import ./helpers { board_with, plain_layout, position_with }
+
+// Each play as its first new square, its direction, its tiles and its score.
+fn listed(board: Board, rack: Str) -> List<Text> {
+  board.plays(rack)
+    .map(play => {
+      placed = board.placements(play)
+      tiles = placed.map(tile => "{if tile.is_blank { "?" } else { "" }}{tile.symbol}").join(" ")
+      "{placed[0].square.row},{placed[0].square.column} {play.direction.name} {tiles} = {play.score}"
+    })
+    .sorted()
+}
+
+test "an opening play covers the start, in either direction" {
+  expect listed(board_with("AT A", ". . .\n. 2W .\n. . ."), "T A") == [
+    "0,1 down A T = 4",
+    "1,0 across A T = 4",
+    "1,1 across A T = 4",
+    "1,1 down A T = 4",
+  ]
+}
+
+test "a word is extended at either end, or at both" {
+  expect listed(position_with("CAT ATS CATS", ". A T ."), "S C") == [
+    "0,0 across C = 5",
+    "0,0 across C S = 6",
+    "0,3 across S = 3",
+  ]
+}
+
+test "a single tile that forms two words is listed once" {
+  expect listed(position_with("AT SO TO AS", "S A\nA ."), "T") == ["1,1 across T = 4"]
+}
+
+test "a single tile that's also a word by itself is listed once" {
+  expect listed(position_with("AT T", "A\n."), "T") == ["1,0 down T = 2"]
+}
+
+test "repeated tiles don't repeat a play" {
+  expect listed(position_with("TOO", "T . ."), "O O O") == ["0,1 across O O = 5"]
+}
+
+test "a blank can stand for any of the tiles, even one that's on the rack" {
+  board = position_with("TOO", "T . .")
+  expect listed(board, "O ?") == ["0,1 across ?O O = 3", "0,1 across O ?O = 3"]
+  expect listed(board, "? ?") == ["0,1 across ?O ?O = 1"]
+  expect listed(board, "O O ? ?").size == 4
+}
+
+test "a digraph is one tile, for a rack and for a blank" {
+  board = position_with("CHAT", ". . A T")
+  expect listed(board, "C H") == []
+  expect listed(board, "CH") == ["0,1 across CH = 7"]
+  expect listed(board, "C ?") == ["0,1 across ?CH = 2"]
+}
+
+test "there may be no play at all" {
+  expect listed(board_with("AT", plain_layout(3, 3)), "") == []
+  expect listed(board_with("", plain_layout(3, 3)), "? ?") == []
+  expect listed(board_with("A AA", "."), "A A") == []
+  expect listed(position_with("AT", "A T"), "? ?") == []
+}
+
+test "a full rack of the largest size can be played, at the far edge of the largest board" {
+  layout = "{". ".repeat(255)}*"
+  board = board_with("A".repeat(16), layout, Rules { rack_size: 16 })
+  plays = board.plays("{"A ".repeat(15)}?")
+  expect plays.size == 16 and plays.all(play => play.score == 15 + 50)
+  expect plays.all(play => board.judge(board.placements(play)) == play)
+}
