@@ -1,0 +1,176 @@
+// Plays random games on both the package and the model.
+import random
+import wordtiles { Alphabet, Board, Layout, Lexicon, Placement, Rules }
+import ./helpers { square }
+import ./model { Model, Move, Tile }
+
+// Few symbols are in use, so that words often cross and tiles often repeat.
+const symbols: List<Text> = ["C", "H", "CH", "A", "Á"]
+
+// In a large alphabet they're spread over three pages, and three of them have the same bit.
+const spread_out = [1, 63, 64, 65, 129]
+
+data Game { board: Board, model: Model }
+
+fn new_game(edit rng: random.Rng) -> Game {
+  (rows, columns) = (rng.between(1, 7), rng.between(2, 7))
+  var model = Model {
+    rows,
+    columns,
+    start: (rng.below(rows), rng.below(columns)),
+    bonuses: Map(),
+    points: Map(),
+    words: Set(),
+    rack_size: rng.between(2, 7),
+    full_rack_bonus: rng.below(100),
+  }
+
+  var all_symbols = symbols
+  if rng.chance(0.5) {
+    all_symbols =
+      List.filled_by(130, n => if spread_out.find(n) is some(at) { symbols[at] } else { "x{n}" })
+  }
+
+  for symbol in all_symbols { model.points[symbol] = rng.below(11) }
+  for _ in 0..rng.between(5, 50) {
+    model.words.add(List.filled_by(1 + rng.below(rng.between(2, 7)), _ => symbols[rng.below(5)]))
+  }
+
+  var layout = ""
+  for row in 0..rows {
+    for column in 0..columns {
+      (name, factors) = [
+        (".", (1, 1)),
+        ("2L", (2, 1)),
+        ("5L", (5, 1)),
+        ("2W", (1, 2)),
+        ("3W", (1, 3)),
+      ][rng.below(5)]
+      model.bonuses[(row, column)] = factors
+      layout.add("{if (row, column) == model.start { "*" } else { "" }}{name} ")
+    }
+
+    layout.add("\n")
+  }
+
+  alphabet = Alphabet.new(all_symbols.map(symbol => (symbol[..], u16(model.points[symbol]))))
+  words = model.words.map(word => word.join("|"))
+  rules = Rules { rack_size: model.rack_size, full_rack_bonus: u32(model.full_rack_bonus) }
+  lexicon = Lexicon.new(alphabet, words.map(word => word[..]))
+  var game = Game { board: Board.new(lexicon, Layout.parse(layout), rules), model }
+  if rng.chance(0.3) { game.scatter_tiles(edit rng) }
+  game
+}
+
+// A given position may have islands, and words that aren't in the list.
+fn Game.scatter_tiles(edit self, edit rng: random.Rng) {
+  var position = ""
+  for row in 0..@model.rows {
+    for column in 0..@model.columns {
+      if rng.chance(0.8) {
+        position.add(". ")
+        continue
+      }
+
+      tile = random_tile(edit rng)
+      @model.tiles[(row, column)] = tile
+      position.add("{if tile.is_blank { "?" } else { "" }}{tile.symbol} ")
+    }
+
+    position.add("\n")
+  }
+
+  @board = @board.with_position(position)
+}
+
+fn random_tile(edit rng: random.Rng) -> Tile {
+  Tile { symbol: symbols[rng.below(5)], is_blank: rng.chance(0.2) }
+}
+
+fn move_of(placements: [Placement]) -> Move {
+  placements.map(placed => {
+    (
+      (placed.square.row, placed.square.column),
+      Tile { symbol: placed.symbol, is_blank: placed.is_blank },
+    )
+  })
+}
+
+fn Game.expect_same_masks(self) {
+  for (row, column), _ in @model.bonuses {
+    expect @board.allowed_at(square(row, column), :across)
+      == @model.allowed((row, column), model.down)
+    expect @board.allowed_at(square(row, column), :down)
+      == @model.allowed((row, column), model.across)
+  }
+}
+
+// Lists the plays for a random rack on both sides, and makes one of them.
+fn Game.take_turn(edit self, edit rng: random.Rng) -> Bool {
+  size = @model.rack_size - Int(rng.chance(0.2))
+  rack: List<Text> =
+    List.filled_by(size, _ => if rng.chance(0.2) { "?" } else { symbols[rng.below(5)] })
+  plays = @board.plays(rack.join(" "))
+  expected = @model.moves(rack)
+  expect plays.size == expected.size
+  expect Set.of(plays.map(play => (move_of(@board.placements(play)), play.score)))
+    == Set.of(expected)
+
+  play = rng.choice(plays) else return false
+  for (spot, tile) in move_of(@board.placements(play)) { @model.tiles[spot] = tile }
+  @board.play(play)
+  true
+}
+
+test "plays, scores and masks agree with the model, as moves are made and taken back" (seed: u64) {
+  set_time_limit(120s)
+  var rng = random.new(seed)
+  var game = new_game(edit rng), earlier = List<Game>()
+  for _ in 0..8 {
+    if rng.chance(0.25) and earlier.pop() is some(before) {
+      expect game.board.take_back() is not none
+      expect game.board.position() == before.board.position()
+      game.model = before.model
+    } else {
+      before = copy game
+      if game.take_turn(edit rng) { earlier.push(before) }
+    }
+
+    game.expect_same_masks()
+  }
+}
+
+test "tiles that are laid at random are judged as the model judges them" (seed: u64) {
+  set_time_limit(120s)
+  var rng = random.new(seed)
+  var game = new_game(edit rng)
+  for _ in 0..200 {
+    var placements = List<Placement>()
+    var spot = (rng.below(game.model.rows), rng.below(game.model.columns))
+    way = if rng.chance(0.5) { model.across } else { model.down }
+    for _ in 0..rng.between(1, 3) {
+      tile = random_tile(edit rng)
+      placements.push(Placement {
+        square: square(spot.0, spot.1),
+        symbol: tile.symbol,
+        is_blank: tile.is_blank,
+      })
+
+      spot = model.moved(
+        spot,
+        if rng.chance(0.9) { way } else { (way.1, way.0) },
+        [1, 1, 1, 2, -1, 0][rng.below(6)],
+      )
+    }
+
+    expected = game.model.score(move_of(placements))
+    play = game.board.judge(placements) catch _ {
+      expect expected is none
+      continue
+    }
+
+    expect expected == play.score
+    game.board.play(play)
+    for (at, tile) in move_of(placements) { game.model.tiles[at] = tile }
+  }
+}
