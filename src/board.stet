@@ -8,7 +8,7 @@ import ./lexicon { Lexicon }
 import ./masks
 import ./rack { Hand, Rack, RackError }
 import ./rules { Rules, max_rack_size }
-import ./stems { Stems }
+import ./stems { Letters, Stems }
 import ./undo_list { Checkpoint, UndoList }
 
 // A tile on a square. A blank has the symbol that it stands for.

@@ -10,6 +10,13 @@ fn Board.allows(self, cell: Int, direction: Direction, letter: Letter) -> Bool {
   masks.has(mask, masks.bit_of(letter))
 }
 
+// The masks of all the cell's pages, laid over each other.
+fn Board.allowed_bits(self, cell: Int, direction: Direction) -> u64 {
+  var bits: u64 = 0
+  for page in 0..@pages { bits |= @allowed.items[@mask_index(cell, direction, page)] }
+  bits
+}
+
 // Whether a play in this direction would form a second word at an empty cell.
 fn Board.has_crossing(self, cell: Int, direction: Direction) -> Bool {
   @cells.items[cell].crossing_points[Int(direction)] is not none

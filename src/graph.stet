@@ -45,6 +45,8 @@ pub fn Graph.next_block(self, block: Block) -> Block? {
   @first_block(u32(block.child_offset(block.letters.count_ones())))
 }
 
+pub fn Graph.prefetch(self, node: Node) { @bytes.prefetch(node) }
+
 pub fn Block.page(self) -> Page { Int(@flags >> page_shift) }
 
 pub fn Block.ends_word(self) -> Bool { (@flags & ends_word_flag) != 0 }

@@ -22,10 +22,12 @@ pub fn letter_at(page: Page, bit: Bit) -> Letter {
 
 pub fn only(bit: Bit) -> u64 { u64(1) << bit }
 
+pub fn below(bit: Bit) -> u64 { only(bit) - 1 }
+
 pub fn has(mask: u64, bit: Bit) -> Bool { (mask & only(bit)) != 0 }
 
 // How many of the mask's bits are below this one.
-pub fn rank(mask: u64, bit: Bit) -> Int { (mask & (only(bit) - 1)).count_ones() }
+pub fn rank(mask: u64, bit: Bit) -> Int { (mask & below(bit)).count_ones() }
 
 // Removes the lowest bit, and returns it.
 pub fn pop_lowest(edit mask: u64) -> Bit? {

@@ -13,7 +13,7 @@ pub type Play {
   size: u8 = 0,
   // The new tiles, in reading order. Entries past `size` are 0, so that equal plays compare equal.
   offsets: [u8; max_rack_size] = [0; max_rack_size],
-  letters: [Letter; max_rack_size] = [0; max_rack_size],
+  letters: Letters = [0; max_rack_size],
   // Has a bit for each new tile that's a blank.
   blanks: u16 = 0,
 }

@@ -1,26 +1,38 @@
 // Lists every legal play, by extending words from anchor squares.
 //
-// An anchor is an empty square that touches a tile, or the start square of an empty board. Every
-// play covers an anchor, and is found only from the first one that it covers. So the part of its
-// word before that anchor is either tiles that are already there, or new tiles on squares that
-// touch nothing. The second kind depends only on the rack, so those are spelled once, as stems, and
-// all the anchors share them.
+// An anchor is an empty square that touches a tile, or the start square of an empty board. A play's
+// main word is of just one of three kinds, and each kind has one anchor that it's found from:
+//
+// - It starts with tiles that are on the board. Its anchor is just after them.
+// - It starts with new tiles, and runs into a tile on the board. Its anchor is just before that
+//   tile.
+// - It has only new tiles. Its anchor is the first one that it covers.
 part of board
 
 // Lists every legal play for a rack, such as "A CH T ?", in no particular order.
 pub fn Board.plays(self, rack: Str) -> List<Play> fails RackError {
   packed = Rack.parse(rack, @lexicon.alphabet, @rules.rack_size)
-  stems = Stems.grow(@lexicon.graph, packed, max(@layout.rows, @layout.columns))
+  longest = max(@layout.rows, @layout.columns)
+  stems = Stems.grow(@lexicon.graph, packed, longest, @letters_in_play())
   opening_cell = if @is_empty() { some(@layout.cell_of(@layout.start)) } else { none }
 
-  var search = Search { board: self, graph: @lexicon.graph, rack: packed, stems }
+  var search = Search { board: self, graph: @lexicon.graph, rack: packed, stems, opening_cell }
   for direction in Direction.all {
-    search.direction = direction
-    search.step = @layout.step(direction)
-    for line in 0..@layout.line_count(direction) { search.scan_line(line, opening_cell) }
+    for line in 0..@layout.line_count(direction) { search.scan_line(direction, line) }
   }
 
   take search.plays
+}
+
+// Returns a mask for each page.
+fn Board.letters_in_play(self) -> List<u64> {
+  var letters = List.filled(@pages, u64(0))
+  for cell in @cells.items {
+    tile = cell.tile else continue
+    letters[masks.page_of(tile.letter)] |= masks.only(masks.bit_of(tile.letter))
+  }
+
+  letters
 }
 
 type Search {
@@ -28,52 +40,129 @@ type Search {
   graph: read Graph,
   rack: read Rack,
   stems: read Stems,
+  opening_cell: Int?,
+  // The line that's being searched. An offset is a distance along it.
   direction: Direction = :across,
-  step: Int = 1,
   line: u8 = 0,
-  // The play so far: how far along the line its first new tile is, and the letters that it drew.
+  first_cell: Int = 0,
+  step: Int = 1,
+  // The play so far: where its first new tile is, and the letters that it has drawn.
   first_offset: Int = 0,
-  letters: [Letter; max_rack_size] = [0; max_rack_size],
+  letters: Letters = [0; max_rack_size],
   plays: List<Play> = [],
 }
 
-fn Search.scan_line(edit self, line: Int, opening_cell: Int?) {
+fn Search.cell_at(self, offset: Int) -> Int { @first_cell + offset * @step }
+
+fn Search.tile_at(self, offset: Int) -> Tile? { @board.cells.items[@cell_at(offset)].tile }
+
+fn Search.scan_line(edit self, direction: Direction, line: Int) {
+  @direction = direction
   @line = u8(line)
-  first_cell = @board.layout.cell_of(Square.along(@direction, line, 0))
+  @first_cell = @board.layout.cell_of(Square.along(direction, line, 0))
+  @step = @board.layout.step(direction)
 
-  // How many squares in a row, just before this one, are empty and aren't anchors.
-  var room = 0
-  for offset in 0..@board.layout.line_count(@direction.other()) {
-    cell = first_cell + offset * @step
-    if @board.touches_tile(cell) or cell == opening_cell {
-      if @board.cells.items[cell - @step].tile is none {
-        @start_with_stems(cell, offset, room)
-      } else {
-        @start_with_board_tiles(cell, offset)
-      }
-
-      room = 0
-    } else if @board.cells.items[cell].tile is none {
-      room += 1
+  for offset in 0..@board.layout.line_count(direction.other()) {
+    if not @is_anchor(offset) { continue }
+    if @tile_at(offset - 1) is not none {
+      @start_with_board_tiles(offset)
+    } else if @tile_at(offset + 1) is some(tile) {
+      @start_with_leads(offset, tile)
+    } else {
+      @place_whole_words(offset)
     }
   }
 }
 
-fn Search.start_with_board_tiles(edit self, anchor: Int, offset: Int) {
-  before = @board.run_beside(anchor, -@step)
-  node = @board.follow(@graph.root, anchor - before.size * @step, @step) else return
-  @first_offset = offset
-  @place(anchor, node, @rack.full, before.points)
+fn Search.is_anchor(self, offset: Int) -> Bool {
+  @board.touches_tile(@cell_at(offset)) or @cell_at(offset) == @opening_cell
 }
 
-// Tries each stem that fits, with its last tile on the anchor.
-fn Search.start_with_stems(edit self, anchor: Int, offset: Int, room: Int) {
-  for index in 0..@stems.count_up_to(room + 1) {
-    stem = @stems.all[index]
-    if @board.allows(anchor, @direction, stem.letter) {
-      @stems.spell(index, edit @letters)
-      @first_offset = offset + 1 - stem.hand.drawn
-      @extend(anchor + @step, stem.node, stem.hand, 0)
+// The squares from an anchor on, in one direction, that a word of new tiles could end on.
+data Room {
+  size: Int = 0,
+  // Has a bit for each of those squares that has a crossing word. The anchor's is the lowest.
+  crossed: u64 = 0,
+}
+
+// The sign is 1 to look ahead, and -1 to look back. A square that has a tile beyond it doesn't
+// count, since that tile would be part of the word.
+fn Search.room(self, anchor: Int, sign: Int) -> Room {
+  var room = Room {}
+  for distance in 0..@board.rules.rack_size {
+    offset = anchor + sign * distance
+    if @board.allowed_bits(@cell_at(offset), @direction) == 0
+        or @tile_at(offset + sign) is not none {
+      break
+    }
+
+    room.size += 1
+    room.crossed |= u64(@board.has_crossing(@cell_at(offset), @direction)) << distance
+  }
+
+  room
+}
+
+// Whether the crossing words allow a stem, if its letter at `index` goes on the anchor.
+inline fn Search.suits(self, stem: u32, index: Int, anchor: Int, sign: Int, crossed: u64) -> Bool {
+  var left = crossed
+  while masks.pop_lowest(edit left) is some(distance) {
+    letter = @stems.all[stem].letters[index + sign * distance]
+    if not @board.allows(@cell_at(anchor + sign * distance), @direction, letter) { return false }
+  }
+
+  true
+}
+
+fn Search.start_with_board_tiles(edit self, anchor: Int) {
+  cell = @cell_at(anchor)
+  before = @board.run_beside(cell, -@step)
+  node = @board.follow(@graph.root, cell - before.size * @step, @step) else return
+  @first_offset = anchor
+  @place(cell, node, @rack.full, before.points)
+}
+
+// Tries each stem that ends on the anchor, and can go on with the tile after it.
+fn Search.start_with_leads(edit self, anchor: Int, tile: Tile) {
+  room = @room(anchor, -1)
+  leads = @stems.leads[masks.bit_of(tile.letter)][..]
+  for at, lead in leads {
+    size = Int(lead.size)
+    if size > room.size { break }
+    if leads.get(at + 8) is some(ahead) { @graph.prefetch(ahead.node) }
+    if lead.letter == tile.letter
+        and @suits(lead.stem, size - 1, anchor, -1, room.crossed & masks.below(size)) {
+      @letters = @stems.all[lead.stem].letters
+      @first_offset = anchor + 1 - size
+      @extend(@cell_at(anchor + 2), lead.node, @stems.all[lead.stem].hand, tile.points)
+    }
+  }
+}
+
+// Tries each word of the rack's own that has a letter which the anchor allows.
+fn Search.place_whole_words(edit self, anchor: Int) {
+  ahead = @room(anchor, 1)
+  behind = @room(anchor, -1)
+
+  // A word that reached back to an earlier anchor has been found from there.
+  max_before = min(behind.size - 1, (behind.crossed >> 1).trailing_zeros())
+
+  var bits = @board.allowed_bits(@cell_at(anchor), @direction)
+  while masks.pop_lowest(edit bits) is some(bit) {
+    for hook in @stems.hooks[bit] {
+      if Int(hook.before) > max_before { break }
+      if Int(hook.after) < ahead.size
+          and @suits(
+            hook.stem,
+            hook.before,
+            anchor,
+            1,
+            ahead.crossed & masks.below(hook.after + 1),
+          ) {
+        @letters = @stems.all[hook.stem].letters
+        @first_offset = anchor - hook.before
+        @record(@stems.all[hook.stem].hand, 0)
+      }
     }
   }
 }
@@ -117,8 +206,10 @@ fn Search.record(edit self, hand: Hand, passed_points: Int) {
   }
 
   var offset = @first_offset
-  var cell = @board.layout.cell_of(Square.along(@direction, @line, offset))
-  if hand.drawn == 1 and not @owns_single_tile(cell) { return }
+  var cell = @cell_at(offset)
+
+  // The searches in both directions can find the same single tile.
+  if hand.drawn == 1 and @board.single_tile_direction(cell) != @direction { return }
 
   for index in 0..Int(hand.drawn) {
     while @board.cells.items[cell].tile is not none {
@@ -133,11 +224,6 @@ fn Search.record(edit self, hand: Hand, passed_points: Int) {
   }
 
   @add_with_blanks(play, 0, hand.blanks, passed_points)
-}
-
-// The searches in both directions can find a single tile, and it mustn't be the whole word.
-fn Search.owns_single_tile(self, cell: Int) -> Bool {
-  @board.touches_tile(cell) and @board.single_tile_direction(cell) == @direction
 }
 
 // Adds the play, and each other way to use blanks among its tiles from `first` on. The search used
