@@ -6,9 +6,10 @@ import ./graph { Graph, Node }
 import ./layout { Direction, Layout, Square, split_grid }
 import ./lexicon { Lexicon }
 import ./masks
+import ./prefixes { Letters, Prefix, Prefixes }
 import ./rack { Hand, Rack, RackError }
 import ./rules { Rules, max_rack_size }
-import ./stems { Letters, Stems }
+import ./stems { Hook, Stems }
 import ./undo_list { Checkpoint, UndoList }
 
 // A tile on a square. A blank has the symbol that it stands for.

@@ -5,6 +5,11 @@ fn Board.mask_index(self, cell: Int, direction: Direction, page: Int) -> Int {
   (cell * 2 + Int(direction)) * @pages + page
 }
 
+// One mask for each page.
+fn Board.masks_at(self, cell: Int, direction: Direction) -> [u64] {
+  @allowed.items[@mask_index(cell, direction, 0)..@mask_index(cell, direction, @pages)]
+}
+
 fn Board.allows(self, cell: Int, direction: Direction, letter: Letter) -> Bool {
   mask = @allowed.items[@mask_index(cell, direction, masks.page_of(letter))]
   masks.has(mask, masks.bit_of(letter))
@@ -13,7 +18,7 @@ fn Board.allows(self, cell: Int, direction: Direction, letter: Letter) -> Bool {
 // The masks of all the cell's pages, laid over each other.
 fn Board.allowed_bits(self, cell: Int, direction: Direction) -> u64 {
   var bits: u64 = 0
-  for page in 0..@pages { bits |= @allowed.items[@mask_index(cell, direction, page)] }
+  for mask in @masks_at(cell, direction) { bits |= mask }
   bits
 }
 

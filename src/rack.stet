@@ -73,21 +73,17 @@ pub fn Hand.playable(self) -> u64 {
 pub fn Rack.draw(self, hand: Hand, page: Page, bit: Bit) -> Hand? {
   with_bit = hand.slots & @slots_by_bit[bit]
   matching = with_bit & @slots_by_page[page]
-  if matching != 0 {
-    slot = matching ^ (matching & (matching - 1))
-    return Hand {
-      ..hand,
-      bits: hand.bits ^ (u64(with_bit == slot) << bit),
-      slots: hand.slots ^ slot,
-      drawn: hand.drawn + 1,
-    }
-  }
+  is_blank = matching == 0
+  if is_blank & (hand.blanks == 0) { return none }
 
-  if hand.blanks == 0 { return none }
+  // Which kind of tile it is would be hard to predict, so nothing below branches on that.
+  slot = matching & (0 -% matching)
+  was_last = (with_bit == slot) & (not is_blank)
   Hand {
-    ..hand,
-    blanks: hand.blanks - 1,
+    bits: hand.bits ^ (u64(was_last) << bit),
+    slots: hand.slots ^ slot,
+    blanks: hand.blanks - u8(is_blank),
     drawn: hand.drawn + 1,
-    drawn_blanks: hand.drawn_blanks | (u16(1) << hand.drawn),
+    drawn_blanks: hand.drawn_blanks | (u16(is_blank) << hand.drawn),
   }
 }

@@ -12,11 +12,14 @@ part of board
 // Lists every legal play for a rack, such as "A CH T ?", in no particular order.
 pub fn Board.plays(self, rack: Str) -> List<Play> fails RackError {
   packed = Rack.parse(rack, @lexicon.alphabet, @rules.rack_size)
-  longest = max(@layout.rows, @layout.columns)
-  stems = Stems.grow(@lexicon.graph, packed, longest, @letters_in_play())
+  graph = @lexicon.graph.value
+  var prefixes = Prefixes.new(graph, packed)
+  prefixes.add(Prefix { hand: packed.full, node: graph.root })
+  max_size = min(@rules.rack_size, max(@layout.rows, @layout.columns))
+  stems = Stems.grow(edit prefixes, graph, max_size, @letters_in_play())
   opening_cell = if @is_empty() { some(@layout.cell_of(@layout.start)) } else { none }
 
-  var search = Search { board: self, graph: @lexicon.graph, rack: packed, stems, opening_cell }
+  var search = Search { board: self, graph, full_hand: packed.full, stems, prefixes, opening_cell }
   for direction in Direction.all {
     for line in 0..@layout.line_count(direction) { search.scan_line(direction, line) }
   }
@@ -38,17 +41,16 @@ fn Board.letters_in_play(self) -> List<u64> {
 type Search {
   board: read Board,
   graph: read Graph,
-  rack: read Rack,
+  full_hand: Hand,
   stems: read Stems,
+  // Holds the stems, and after them what has grown from the current anchor.
+  prefixes: Prefixes,
   opening_cell: Int?,
   // The line that's being searched. An offset is a distance along it.
   direction: Direction = :across,
   line: u8 = 0,
   first_cell: Int = 0,
   step: Int = 1,
-  // The play so far: where its first new tile is, and the letters that it has drawn.
-  first_offset: Int = 0,
-  letters: Letters = [0; max_rack_size],
   plays: List<Play> = [],
 }
 
@@ -103,40 +105,43 @@ fn Search.room(self, anchor: Int, sign: Int) -> Room {
   room
 }
 
-// Whether the crossing words allow a stem, if its letter at `index` goes on the anchor.
-inline fn Search.suits(self, stem: u32, index: Int, anchor: Int, sign: Int, crossed: u64) -> Bool {
-  var left = crossed
-  while masks.pop_lowest(edit left) is some(distance) {
-    letter = @stems.all[stem].letters[index + sign * distance]
-    if not @board.allows(@cell_at(anchor + sign * distance), @direction, letter) { return false }
-  }
-
-  true
+inline fn Search.allows(self, offset: Int, letter: Letter) -> Bool {
+  @board.allows(@cell_at(offset), @direction, letter)
 }
 
 fn Search.start_with_board_tiles(edit self, anchor: Int) {
   cell = @cell_at(anchor)
   before = @board.run_beside(cell, -@step)
   node = @board.follow(@graph.root, cell - before.size * @step, @step) else return
-  @first_offset = anchor
-  @place(cell, node, @rack.full, before.points)
+  batch = @prefixes.all.size
+  @prefixes.add(Prefix { hand: @full_hand, node })
+  @extend(batch, anchor, before.points)
 }
 
 // Tries each stem that ends on the anchor, and can go on with the tile after it.
 fn Search.start_with_leads(edit self, anchor: Int, tile: Tile) {
   room = @room(anchor, -1)
-  leads = @stems.leads[masks.bit_of(tile.letter)][..]
-  for at, lead in leads {
-    size = Int(lead.size)
-    if size > room.size { break }
-    if leads.get(at + 8) is some(ahead) { @graph.prefetch(ahead.node) }
+  batch = @prefixes.all.size
+  for lead in @stems.leads[masks.bit_of(tile.letter)] {
+    if Int(lead.size) > room.size { break }
     if lead.letter == tile.letter
-        and @suits(lead.stem, size - 1, anchor, -1, room.crossed & masks.below(size)) {
-      @letters = @stems.all[lead.stem].letters
-      @first_offset = anchor + 1 - size
-      @extend(@cell_at(anchor + 2), lead.node, @stems.all[lead.stem].hand, tile.points)
+        and @suits_stem(lead.stem, anchor, room.crossed & masks.below(lead.size)) {
+      @prefixes.add(Prefix { ..@prefixes.all[lead.stem], node: lead.node })
     }
   }
+
+  @extend(batch, anchor + 2, tile.points)
+}
+
+// Whether the crossing words allow a stem that ends on the anchor.
+inline fn Search.suits_stem(self, stem: Size, anchor: Int, crossed: u64) -> Bool {
+  var at = stem
+  for distance in 0..crossed.bit_width() {
+    if not @allows(anchor - distance, @prefixes.all[at].letter) { return false }
+    at = @prefixes.all[at].parent
+  }
+
+  true
 }
 
 // Tries each word of the rack's own that has a letter which the anchor allows.
@@ -151,76 +156,71 @@ fn Search.place_whole_words(edit self, anchor: Int) {
   while masks.pop_lowest(edit bits) is some(bit) {
     for hook in @stems.hooks[bit] {
       if Int(hook.before) > max_before { break }
-      if Int(hook.after) < ahead.size
-          and @suits(
-            hook.stem,
-            hook.before,
-            anchor,
-            1,
-            ahead.crossed & masks.below(hook.after + 1),
-          ) {
-        @letters = @stems.all[hook.stem].letters
-        @first_offset = anchor - hook.before
-        @record(@stems.all[hook.stem].hand, 0)
+      if Int(hook.after) < ahead.size and @suits_hook(hook, anchor, ahead.crossed) {
+        word = @stems.words[hook.word]
+        @record(word.hand, word.letters, anchor + hook.after, 0)
       }
     }
   }
 }
 
-// Tries each tile that the word so far, the crossing word and the hand all allow on an empty cell.
-fn Search.place(edit self, cell: Int, node: Node, hand: Hand, passed_points: Int) {
-  var next = some(@graph.first_block(node))
-  while next is some(block) {
-    page = block.page()
-    allowed = @board.allowed.items[@board.mask_index(cell, @direction, page)]
-    var candidates = block.letters & allowed & hand.playable()
-    while masks.pop_lowest(edit candidates) is some(bit) {
-      rest = @rack.draw(hand, page, bit) else continue
-      @letters[hand.drawn] = masks.letter_at(page, bit)
-      @extend(cell + @step, @graph.child_at(block, bit), rest, passed_points)
+// Whether the crossing words allow a word, with this letter of it on the anchor.
+inline fn Search.suits_hook(self, hook: Hook, anchor: Int, crossed: u64) -> Bool {
+  var left = crossed & masks.below(hook.after + 1)
+  while masks.pop_lowest(edit left) is some(distance) {
+    if not @allows(anchor + distance, @stems.words[hook.word].letters[hook.before + distance]) {
+      return false
+    }
+  }
+
+  true
+}
+
+// Takes a batch of prefixes along the line until none is left, which is at the border at the
+// latest. `from_points` is the total of the board's tiles in them so far.
+fn Search.extend(edit self, first_batch: Size, from_offset: Int, from_points: Int) {
+  var batch = first_batch, passed_points = from_points
+  for offset in from_offset..=@board.layout.line_count(@direction.other()) {
+    if batch == @prefixes.all.size { break }
+    if @tile_at(offset) is some(tile) {
+      @prefixes.follow(batch, tile.letter)
+      passed_points += tile.points
+      continue
     }
 
-    next = @graph.next_block(block)
-  }
-}
+    for index in batch..@prefixes.all.size {
+      prefix = @prefixes.all[index]
+      if @graph.ends_word(prefix.node) and prefix.hand.drawn > 0 {
+        @record(prefix.hand, @prefixes.letters(index), offset - 1, passed_points)
+      }
+    }
 
-// Goes on from the cell after a new tile, through any tiles that are there already.
-fn Search.extend(edit self, from_cell: Int, from_node: Node, hand: Hand, passed_points: Int) {
-  var cell = from_cell, node = from_node, points = passed_points
-  while @board.cells.items[cell].tile is some(tile) {
-    node = @graph.child(node, tile.letter) else return
-    points += tile.points
-    cell += @step
+    batch = @prefixes.draw(batch, @board.masks_at(@cell_at(offset), @direction))
   }
 
-  if @graph.ends_word(node) { @record(hand, points) }
-  @place(cell, node, hand, points)
+  @prefixes.truncate(first_batch)
 }
 
-fn Search.record(edit self, hand: Hand, passed_points: Int) {
+// Adds the plays that put these letters on the last empty squares up to `word_end`.
+fn Search.record(edit self, hand: Hand, letters: Letters, word_end: Int, passed_points: Int) {
   var play = Play {
     direction: @direction,
     line: @line,
     size: hand.drawn,
+    letters,
     blanks: hand.drawn_blanks,
   }
 
-  var offset = @first_offset
-  var cell = @cell_at(offset)
+  var offset = word_end
+  for index in reverse 0..Int(hand.drawn) {
+    while @tile_at(offset) is not none { offset -= 1 }
+    play.offsets[index] = u8(offset)
+    offset -= 1
+  }
 
   // The searches in both directions can find the same single tile.
-  if hand.drawn == 1 and @board.single_tile_direction(cell) != @direction { return }
-
-  for index in 0..Int(hand.drawn) {
-    while @board.cells.items[cell].tile is not none {
-      cell += @step
-      offset += 1
-    }
-
-    play.offsets[index] = u8(offset)
-    play.letters[index] = @letters[index]
-    cell += @step
-    offset += 1
+  if hand.drawn == 1 and @board.single_tile_direction(@cell_at(play.offsets[0])) != @direction {
+    return
   }
 
   @add_with_blanks(play, 0, hand.blanks, passed_points)

@@ -1,88 +1,81 @@
-// Every beginning of a word that a rack can spell by itself. Those are the same at every anchor, so
+// A stem is a prefix that's spelled from the rack alone. The stems are the same at every anchor, so
 // they're spelled once, and indexed by what an anchor knows.
 import ./alphabet { Letter }
-import ./graph { Block, Graph, Node }
+import ./graph { Graph, Node }
 import ./masks
-import ./rack { Hand, Rack }
+import ./prefixes { Letters, Prefix, Prefixes }
+import ./rack { Hand }
 import ./rules { max_rack_size }
 
-// The letters that a play has drawn so far, and then zeros.
-pub type Letters = [Letter; max_rack_size]
+// A stem of `size` tiles that can be followed by `letter`, which leads to `node`.
+pub data Lead { stem: Size, node: Node, letter: Letter, size: u8 }
 
-pub data Stem { hand: Hand, node: Node, letters: Letters }
+// A stem that's a whole word, of two tiles or more.
+pub data Word { hand: Hand, letters: Letters }
 
-// A stem that can be followed by `letter`, which leads to `node`.
-pub data Lead { stem: u32, node: Node, letter: Letter, size: u8 }
+// One letter of a word, which has so many tiles before and after it.
+pub data Hook { word: u32, before: u8, after: u8 }
 
-// A stem that's a whole word, and has a certain letter with so many tiles before and after it.
-pub data Hook { stem: u32, before: u8, after: u8 }
-
-// Both indexes have a list for each bit of a mask, so a large alphabet's letters share them.
+// The leads and the hooks have a list for each bit of a mask, which a large alphabet's letters
+// share.
 pub type Stems {
-  pub readonly all: List<Stem>,
   // Each list has the shortest stems first.
-  pub readonly leads: List<List<Lead>>,
+  pub readonly leads: List<List<Lead>> = List.filled(masks.page_size, List<Lead>()),
+  pub readonly words: List<Word> = [],
   // Each list is in order of `before`.
-  pub readonly hooks: List<List<Hook>>,
+  pub readonly hooks: List<List<Hook>> = List.filled(masks.page_size, List<Hook>()),
 }
 
-// Leads are kept only for `lead_letters`, which has a mask for each page.
-pub fn Stems.grow(graph: Graph, rack: Rack, max_size: Int, lead_letters: [u64]) -> Stems {
-  var stems = Stems {
-    all: [Stem { hand: rack.full, node: graph.root, letters: [0; max_rack_size] }],
-    leads: List.filled(masks.page_size, List<Lead>()),
-    hooks: List.filled(masks.page_size, List<Hook>()),
-  }
-
-  var words = List<u32>(), index: u32 = 0
-  while Int(index) < stems.all.size {
-    stem = stems.all[index]
-    if stem.hand.drawn >= 2 and graph.ends_word(stem.node) { words.push(index) }
-    var next = some(graph.first_block(stem.node))
-    while next is some(block) {
-      if stem.hand.drawn > 0 {
-        stems.add_leads(graph, block, index, lead_letters[block.page()])
+// Adds the stems to `prefixes`, which has to hold just the empty prefix. Leads are kept only for
+// `lead_letters`, which has a mask for each page.
+pub simd fn Stems.grow(
+  edit prefixes: Prefixes,
+  graph: Graph,
+  max_size: Int,
+  lead_letters: [u64],
+) -> Stems {
+  anything = List.filled(lead_letters.size, masks.every_letter)
+  var stems = Stems {}, batch: Size = 0
+  for size in 1..=max_size {
+    batch = prefixes.draw(batch, anything)
+    for index in batch..prefixes.all.size {
+      stem = prefixes.all[index]
+      stems.add_leads(graph, stem, index, lead_letters)
+      if size >= 2 and graph.ends_word(stem.node) {
+        stems.words.push(Word { hand: stem.hand, letters: prefixes.letters(index) })
       }
-
-      if Int(stem.hand.drawn) < max_size { stems.add_children(graph, block, rack, stem) }
-      next = graph.next_block(block)
     }
-
-    index += 1
   }
 
-  stems.add_hooks(words)
+  stems.add_hooks()
   stems
 }
 
-inline fn Stems.add_children(edit self, graph: Graph, block: Block, rack: Rack, parent: Stem) {
-  var candidates = block.letters & parent.hand.playable()
-  while masks.pop_lowest(edit candidates) is some(bit) {
-    hand = rack.draw(parent.hand, block.page(), bit) else continue
-    node = graph.child_at(block, bit)
-    graph.prefetch(node)
-    @all.push(Stem { hand, node, letters: parent.letters })
-    @all[@all.size - 1].letters[parent.hand.drawn] = masks.letter_at(block.page(), bit)
+inline fn Stems.add_leads(edit self, graph: Graph, stem: Prefix, index: Size, wanted: [u64]) {
+  var next = some(graph.first_block(stem.node))
+  while next is some(block) {
+    var letters = block.letters & wanted[block.page()]
+    while masks.pop_lowest(edit letters) is some(bit) {
+      letter = masks.letter_at(block.page(), bit)
+      @leads[bit].push(Lead {
+        stem: index,
+        node: graph.child_at(block, bit),
+        letter,
+        size: stem.hand.drawn,
+      })
+    }
+
+    next = graph.next_block(block)
   }
 }
 
-inline fn Stems.add_leads(edit self, graph: Graph, block: Block, stem: u32, wanted: u64) {
-  var candidates = block.letters & wanted
-  size = @all[stem].hand.drawn
-  while masks.pop_lowest(edit candidates) is some(bit) {
-    letter = masks.letter_at(block.page(), bit)
-    @leads[bit].push(Lead { stem, node: graph.child_at(block, bit), letter, size })
-  }
-}
-
-// The words have to be in order of size.
-fn Stems.add_hooks(edit self, words: [u32]) {
+// The words are in order of size.
+fn Stems.add_hooks(edit self) {
   for before in 0..max_rack_size {
-    too_short = words.partition_point(stem => Int(@all[stem].hand.drawn) <= before)
-    for stem in words[too_short..] {
-      letter = @all[stem].letters[before]
-      after = @all[stem].hand.drawn - u8(before) - 1
-      @hooks[masks.bit_of(letter)].push(Hook { stem, before: u8(before), after })
+    for index in @words.partition_point(word => Int(word.hand.drawn) <= before)..@words.size {
+      bit = masks.bit_of(@words[index].letters[before])
+      after = @words[index].hand.drawn - u8(before) - 1
+      @hooks[bit].push(Hook { word: u32(index), before: u8(before), after })
     }
   }
 }
