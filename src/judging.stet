@@ -56,7 +56,8 @@ pub fn Board.judge(self, placements: [Placement]) -> Play fails IllegalPlay {
 
   @check_squares(play)
   @check_words(play)
-  Play { ..play, score: @score(play, @passed_points(play)) }
+  var worths: Worths = [0; max_rack_size]
+  Play { ..play, score: @score(play, @passed_points(play), edit worths) }
 }
 
 // Returns none unless the squares are in one line.

@@ -75,21 +75,33 @@ fn Board.letter_after(self, play: Play, cell: Int) -> Letter? {
   @cells.items[cell].tile?.letter
 }
 
-// Scores a play that hasn't been made yet. `passed_points` is the total of the tiles that are
-// already in its main word. Only the new tiles' squares are looked at for bonuses.
-fn Board.score(self, play: Play, passed_points: Int) -> Int {
-  var main_points = passed_points, main_factor = 1, crossing_score = 0
-  for index in 0..Int(play.size) {
-    cell = @layout.cell_of(play.square(index))
-    bonus = @layout.bonuses[cell]
-    points: Int = @tile_of(play.letters[index], play.is_blank(index)).points * bonus.letter
-    main_points += points
-    main_factor *= bonus.word
-    if @cells.items[cell].crossing_points[Int(play.direction)] is some(crossing) {
-      crossing_score += (points + crossing) * bonus.word
-    }
+// What each of a play's new tiles adds to its score, over all of its words, unless it's a blank.
+type Worths = [Int; max_rack_size]
+
+// Scores a play that hasn't been made yet, and fills in `worths`. `passed_points` is the total of
+// the tiles that are already in its main word. Only the new tiles' squares are looked at for
+// bonuses.
+inline fn Board.score(self, play: Play, passed_points: Int, edit worths: Worths) -> Int {
+  first_cell = @layout.cell_of(Square.along(play.direction, play.line, 0))
+  step = @layout.step(play.direction)
+  var main_factor = 1
+  for offset in play.offsets[..play.size] {
+    main_factor *= @layout.bonuses[first_cell + offset * step].word
   }
 
-  rack_bonus: Int = if Int(play.size) == @rules.rack_size { @rules.full_rack_bonus } else { 0 }
-  main_points * main_factor + crossing_score + rack_bonus
+  var score = passed_points * main_factor
+  for index, offset in play.offsets[..play.size] {
+    cell = first_cell + offset * step
+    bonus = @layout.bonuses[cell]
+    var factor = main_factor
+    if @cells.items[cell].crossing_points[Int(play.direction)] is some(crossing) {
+      factor += bonus.word
+      score += Int(crossing) * bonus.word
+    }
+
+    worths[index] = factor * bonus.letter * @lexicon.alphabet.points[play.letters[index]]
+    score += worths[index] * Int(not play.is_blank(index))
+  }
+
+  if Int(play.size) == @rules.rack_size { score + @rules.full_rack_bonus } else { score }
 }

@@ -11,7 +11,7 @@ pub type Letters = [Letter; max_rack_size]
 
 // `letter` is the latest that was drawn, and `parent` is the index of the prefix before that draw.
 // Neither means anything until the hand has drawn a tile.
-pub data Prefix { hand: Hand, node: Node, parent: Size = 0, letter: Letter = 0 }
+pub data Prefix { hand: Hand, node: Node, parent: u32 = 0, letter: Letter = 0 }
 
 // The letters of one block that can follow a prefix.
 data Opening { prefix: Size, block: Block, letters: u64 }
@@ -65,7 +65,7 @@ pub simd fn Prefixes.draw(edit self, batch: Size, allowed: [u64]) -> Size {
     while masks.pop_lowest(edit left) is some(bit) {
       hand = @rack.draw(before, block.page(), bit) else continue
       letter = masks.letter_at(block.page(), bit)
-      @add(Prefix { hand, node: @graph.child_at(block, bit), parent: prefix, letter })
+      @add(Prefix { hand, node: @graph.child_at(block, bit), parent: u32(prefix), letter })
     }
   }
 
@@ -86,7 +86,7 @@ pub simd fn Prefixes.follow(edit self, batch: Size, letter: Letter) {
 }
 
 pub fn Prefixes.letters(self, index: Size) -> Letters {
-  var letters: Letters = [0; max_rack_size], at = index
+  var letters: Letters = [0; max_rack_size], at: Int = index
   for position in reverse 0..Int(@all[index].hand.drawn) {
     letters[position] = @all[at].letter
     at = @all[at].parent

@@ -51,6 +51,8 @@ type Search {
   line: u8 = 0,
   first_cell: Int = 0,
   step: Int = 1,
+  // For the play that's being recorded.
+  worths: Worths = [0; max_rack_size],
   plays: List<Play> = [],
 }
 
@@ -135,7 +137,7 @@ fn Search.start_with_leads(edit self, anchor: Int, tile: Tile) {
 
 // Whether the crossing words allow a stem that ends on the anchor.
 inline fn Search.suits_stem(self, stem: Size, anchor: Int, crossed: u64) -> Bool {
-  var at = stem
+  var at: Int = stem
   for distance in 0..crossed.bit_width() {
     if not @allows(anchor - distance, @prefixes.all[at].letter) { return false }
     at = @prefixes.all[at].parent
@@ -223,30 +225,39 @@ fn Search.record(edit self, hand: Hand, letters: Letters, word_end: Int, passed_
     return
   }
 
-  @add_with_blanks(play, 0, hand.blanks, passed_points)
+  play.score = @board.score(play, passed_points, edit @worths)
+  @plays.push(play)
+  if @full_hand.blanks > 0 { @add_other_blanks(@plays.size - 1, 0, hand.blanks) }
 }
 
-// Adds the play, and each other way to use blanks among its tiles from `first` on. The search used
-// a blank only once a letter had run out, so in that part a letter's blanks follow its real tiles.
-fn Search.add_with_blanks(edit self, play: Play, first: Int, spare: u8, passed_points: Int) {
-  @plays.push(Play { ..play, score: @board.score(play, passed_points) })
-  for index in first..Int(play.size) {
-    if play.is_blank(index) { continue }
+// Adds each other way to use blanks in a listed play, among its tiles from `first` on. The search
+// drew a blank only once a letter had run out, so in that part a letter's blanks follow its real
+// tiles.
+fn Search.add_other_blanks(edit self, listed: Size, first: Int, spare: u8) {
+  play = @plays[listed]
+  var candidates = masks.below(play.size) & ~masks.below(first) & ~u64(play.blanks)
+  while masks.pop_lowest(edit candidates) is some(index) {
+    var blanks = play.blanks | (u16(1) << index), score = play.score - @worths[index], left = spare
 
     // A blank here frees a real tile. If the letter had run out, that takes over from a blank.
-    blanks = play.blanks | (u16(1) << index)
     if play.next_blank_for_letter(index) is some(later) {
-      swapped = Play { ..play, blanks: blanks ^ (u16(1) << later) }
-      @add_with_blanks(swapped, index + 1, spare, passed_points)
+      blanks ^= u16(1) << later
+      score += @worths[later]
     } else if spare > 0 {
-      @add_with_blanks(Play { ..play, blanks }, index + 1, spare - 1, passed_points)
+      left -= 1
+    } else {
+      continue
     }
+
+    @plays.push(Play { ..play, blanks, score })
+    if left > 0 or (blanks >> index) > 1 { @add_other_blanks(@plays.size - 1, index + 1, left) }
   }
 }
 
-fn Play.next_blank_for_letter(self, index: Int) -> Int? {
-  for later in index + 1..Int(@size) {
-    if @is_blank(later) and @letters[later] == @letters[index] { return later }
+inline fn Play.next_blank_for_letter(self, index: Int) -> Int? {
+  var blanks = u64(@blanks) & ~masks.below(index)
+  while masks.pop_lowest(edit blanks) is some(later) {
+    if @letters[later] == @letters[index] { return later }
   }
 
   none

@@ -8,7 +8,7 @@ import ./rack { Hand }
 import ./rules { max_rack_size }
 
 // A stem of `size` tiles that can be followed by `letter`, which leads to `node`.
-pub data Lead { stem: Size, node: Node, letter: Letter, size: u8 }
+pub data Lead { stem: u32, node: Node, letter: Letter, size: u8 }
 
 // A stem that's a whole word, of two tiles or more.
 pub data Word { hand: Hand, letters: Letters }
@@ -58,7 +58,7 @@ inline fn Stems.add_leads(edit self, graph: Graph, stem: Prefix, index: Size, wa
     while masks.pop_lowest(edit letters) is some(bit) {
       letter = masks.letter_at(block.page(), bit)
       @leads[bit].push(Lead {
-        stem: index,
+        stem: u32(index),
         node: graph.child_at(block, bit),
         letter,
         size: stem.hand.drawn,
