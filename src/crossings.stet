@@ -34,16 +34,28 @@ fn Board.touches_tile(self, cell: Int) -> Bool {
 
 // The caller has to refresh the cells at the ends of this tile's words.
 fn Board.put(edit self, cell: Int, tile: Tile) {
+  claim every earlier: Board {
+    if (old self).continues(earlier) { @continues(earlier) }
+  }
+
   @cells.set(cell, Cell { tile })
   for direction in Direction.all { @clear_mask(cell, direction) }
 }
 
 fn Board.clear_mask(edit self, cell: Int, direction: Direction) {
+  claim every earlier: Board {
+    if (old self).continues(earlier) { @continues(earlier) }
+  }
+
   for page in 0..@pages { @allowed.set(@mask_index(cell, direction, page), 0) }
 }
 
 // Works out an empty square's crossing word again, for plays in one direction.
 fn Board.refresh(edit self, cell: Int, direction: Direction) {
+  claim every earlier: Board {
+    if (old self).continues(earlier) { @continues(earlier) }
+  }
+
   if @cells.items[cell].tile is not none or not @layout.has(@layout.square_of(cell)) { return }
 
   step = @layout.step(direction.other())

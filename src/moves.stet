@@ -21,6 +21,8 @@ pub fn Board.play(edit self, play: Play) fails IllegalPlay {
 // The only masks that a play can change are under its tiles, and at the two ends of each word that
 // it forms.
 fn Board.lay(edit self, play: Play) {
+  claim @continues(old self)
+
   for index in 0..Int(play.size) {
     @put(@layout.cell_of(play.square(index)), @tile_of(play.letters[index], play.is_blank(index)))
   }
@@ -33,6 +35,10 @@ fn Board.lay(edit self, play: Play) {
 
 // A word that runs one way is the crossing word for plays that run the other way.
 fn Board.refresh_ends(edit self, cell: Int, word_direction: Direction) {
+  claim every earlier: Board {
+    if (old self).continues(earlier) { @continues(earlier) }
+  }
+
   step = @layout.step(word_direction)
   @refresh(@next_empty(cell, -step), word_direction.other())
   @refresh(@next_empty(cell, step), word_direction.other())
@@ -45,4 +51,12 @@ pub fn Board.take_back(edit self) -> Play? {
   @cells.roll_back(move.cells_before)
   @allowed.roll_back(move.masks_before)
   move.play
+}
+
+// Whether only the cells and the masks have changed since the earlier board, and each change was
+// logged.
+spec fn Board.continues(self, earlier: Board) -> Bool {
+  @cells.continues(earlier.cells)
+    and @allowed.continues(earlier.allowed)
+    and identical(self, Board { ..earlier, cells: @cells, allowed: @allowed })
 }

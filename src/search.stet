@@ -250,6 +250,8 @@ fn Search.add_other_blanks(edit self, listed: Size, first: Int, spare: u8) {
     }
 
     @plays.push(Play { ..play, blanks, score })
+
+    // allow(may-not-terminate): each call starts at a later tile, and a play has at most 16.
     if left > 0 or (blanks >> index) > 1 { @add_other_blanks(@plays.size - 1, index + 1, left) }
   }
 }

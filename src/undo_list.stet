@@ -14,16 +14,52 @@ pub fn UndoList.checkpoint(self) -> Checkpoint { @log.size }
 pub fn UndoList.set(edit self, index: Int, value: T) {
   require 0 <= index < @items.size
 
+  claim every earlier: UndoList<T> {
+    if (old self).continues(earlier) { @continues(earlier) }
+  }
+
+  spec items_before = @items
+  spec log_before = @log
   @log.push(Change { index, replaced: @items[index] })
   @items[index] = value
+  prove identical(@items.with_item_at(index, items_before[index]), items_before)
+  prove identical(@log[..@log.size - 1], log_before)
 }
 
 pub fn UndoList.roll_back(edit self, checkpoint: Checkpoint) {
   require checkpoint <= @checkpoint()
 
-  for at in reverse checkpoint..@log.size { @items[@log[at].index] = @log[at].replaced }
+  claim every earlier: UndoList<T> {
+    if (old self).continues(earlier) and earlier.checkpoint() == checkpoint {
+      identical(self, earlier)
+    }
+  }
+
+  for at in reverse checkpoint..@log.size {
+    invariant identical(
+      rewound(@items, @log[..at], checkpoint),
+      rewound(old @items, @log, checkpoint),
+    )
+
+    @items[@log[at].index] = @log[at].replaced
+  }
+
   @log.truncate(checkpoint)
 }
 
 // Keeps the items as they are, for good.
 pub fn UndoList.forget(edit self) { @log = [] }
+
+// Whether this list came from the earlier one by changes that are all in the log.
+pub spec fn UndoList.continues(self, earlier: UndoList<T>) -> Bool {
+  earlier.log.size <= @log.size
+    and identical(@log[..earlier.log.size], earlier.log[..])
+    and identical(rewound(@items, @log, earlier.log.size), earlier.items[..])
+}
+
+spec fn rewound<T: Plain>(items: [T], log: [Change<T>], checkpoint: Int) -> [T] {
+  if log.size <= checkpoint { return items }
+  last = log.last() else return items
+  if last.index >= items.size { return items }
+  rewound(items.with_item_at(last.index, last.replaced), log[..log.size - 1], checkpoint)
+}
