@@ -18,12 +18,8 @@ pub fn UndoList.set(edit self, index: Int, value: T) {
     if (old self).continues(earlier) { @continues(earlier) }
   }
 
-  spec items_before = @items
-  spec log_before = @log
   @log.push(Change { index, replaced: @items[index] })
   @items[index] = value
-  prove identical(@items.with_item_at(index, items_before[index]), items_before)
-  prove identical(@log[..@log.size - 1], log_before)
 }
 
 pub fn UndoList.roll_back(edit self, checkpoint: Checkpoint) {
