@@ -1,0 +1,99 @@
+// Plays games at sizes that the model is too slow for. Here the search is checked against `judge`,
+// which shares none of its stems, anchors or masks of letters, and against a plain set of the
+// words.
+import random
+import wordtiles { Alphabet, Board, Layout, Lexicon, Rules }
+import ../bench/language
+
+data Mismatch { what: Text }
+
+Mismatch is Shown {
+  fn text(self) -> Text { @what }
+}
+
+fn check(holds: Bool, what: Str) {
+  if not holds { fail Mismatch { what } }
+}
+
+fn square_layout(side: Int) -> Layout {
+  rows = List.filled_by(side, row => {
+    List
+      .filled_by(side, column => [".", "2L", ".", ".", "3L", ".", "2W"][(row * 3 + column) % 7])
+      .join(" ")
+  })
+
+  Layout.parse(rows.join("\n"))
+}
+
+// Makes the best play for each rack, and returns how many plays were checked.
+fn play_game(edit board: Board, words: Set<Text>, racks: [Text]) -> Int {
+  var checked = 0
+  for rack in racks {
+    plays = board.plays(rack)
+    check(
+      Set.of(plays.map(play => board.placements(play))).size == plays.size,
+      "a play is listed twice",
+    )
+    for play in plays {
+      check(board.judge(board.placements(play)) == play, "a play is judged differently")
+      check(board.words(play).all(word => words.has(word)), "a word isn't in the list")
+    }
+
+    checked += plays.size
+    if plays.max_by(play => play.score) is some(best) { board.play(best) }
+  }
+
+  afresh = board.with_position(board.position())
+  check(afresh.plays(racks[0]) == board.plays(racks[0]), "the updated masks differ from fresh ones")
+  while board.take_back() is not none {}
+  check(board.is_empty(), "a tile is left after taking every move back")
+  check(checked > 0, "no play was found")
+  checked
+}
+
+fn lexicon_of(symbols: [Text], words: [Text]) -> Lexicon {
+  Lexicon.new(
+    Alphabet.new(symbols.map(symbol => (symbol[..], u16(symbol.size)))),
+    words.map(word => word[..]),
+  )
+}
+
+fn full_word_lists(edit rng: random.Rng) {
+  for each_language in language.languages() {
+    words = each_language.words(edit rng, 280_000)
+    lexicon = lexicon_of(each_language.symbols(), words)
+    check(words.all(word => lexicon.has(word)), "a word is missing from the graph")
+
+    known = Set.of(words)
+    for (side, rack_size, turns) in [(15, 7, 12), (256, 16, 3)] {
+      racks = List.filled_by(turns, turn => {
+        blanks = if rack_size == 7 { turn % 3 } else { 0 }
+        "? ".repeat(blanks)
+          + List.filled_by(rack_size - blanks, _ => each_language.random_tile(edit rng)).join(" ")
+      })
+
+      var board = Board.new(lexicon, square_layout(side), Rules { rack_size })
+      checked = play_game(edit board, known, racks)
+      Console.print("{each_language.name}, {side} by {side}: {checked} plays agree")
+    }
+  }
+}
+
+fn largest_alphabet(edit rng: random.Rng) {
+  symbols = List.filled_by(65_536, n => "<{n}>")
+  common = List.filled_by(12, n => symbols[65_535 - n * 5_000])
+  var words = List<Text>()
+  for symbol in symbols {
+    words.push(symbol + List.filled_by(rng.between(1, 3), _ => common[rng.below(12)]).join(""))
+  }
+
+  var board = Board.new(lexicon_of(symbols, words), square_layout(15))
+  racks = List.filled_by(4, _ => "? " + rng.sample(common, 6).join(" "))
+  Console.print("65,536 tiles: {play_game(edit board, Set.of(words), racks)} plays agree")
+}
+
+fn main() {
+  var rng = random.new(7)
+  full_word_lists(edit rng)
+  largest_alphabet(edit rng)
+}
