@@ -29,6 +29,12 @@ test "a word is extended at either end, or at both" {
   ]
 }
 
+test "a crossing word counts however far it is from the tile that a play runs into" {
+  board = position_with("COAT SOAT AS", "A . . .\n. . . T")
+  expect listed(board, "C O A") == []
+  expect listed(board, "S O A").has("1,0 across S O A = 7")
+}
+
 test "a single tile that forms two words is listed once" {
   expect listed(position_with("AT SO TO AS", "S A\nA ."), "T") == ["1,1 across T = 4"]
 }
