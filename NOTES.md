@@ -13,3 +13,15 @@
 5. Taking back a move restores the board and every mask.
 6. After a move, every mask is what it would be on a board that was set up afresh.
 7. A move that's refused changes nothing.
+
+## Other rules
+- On an empty board, a play across and its mirror image down are both listed. On any other board a play has to touch a tile, and the start square doesn't matter.
+- A single tile that forms a word each way is one play, and counts as going across.
+- The full rack bonus needs `rack_size` tiles, so emptying a shorter rack doesn't earn it.
+- A given position may have islands, and words that aren't in the list. Only the words that a new play forms are checked. Its tiles can't be taken back.
+- A play that was kept from another position is refused, unless it's still legal and scores the same.
+- `judge` and `play` don't know the racks, so they don't check that the player holds the tiles.
+- Case matters in symbols and words. A symbol can't be a dot, or have a space, `?` or `|` in it.
+- A combining mark stays with the character before it, unless some tile starts with that mark.
+- Repeated and empty words in a list are ignored.
+- If a side has an even length and there's no star, the start is the later of its two middle squares.

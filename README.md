@@ -1,3 +1,87 @@
 # wordtiles
 
-A package that lists every legal play in a crossing-word tile game, for any alphabet.
+A package that lists and scores every legal play in a crossing-word tile game, for any alphabet. A tile may be written with several characters, such as Welsh LL, or carry tone marks, such as Vietnamese Ệ. You supply the tiles, the words, a bonus layout and positions.
+
+## Using it
+
+Add it to your program with `stet add DIR games/wordtiles`, where DIR is this folder.
+
+```stet
+import games/wordtiles { Alphabet, Board, Layout, Lexicon }
+
+const layout = """
+  3W .  .   .  3W
+  .  2L .   2L .
+  .  .  *2W .  .
+  .  2L .   2L .
+  3W .  .   .  3W
+  """
+
+fn main() {
+  alphabet = Alphabet.new([("A", 1), ("E", 1), ("LL", 5), ("N", 1), ("NG", 10), ("O", 1)])
+  lexicon = Lexicon.new(alphabet, ["LLAN", "LLE", "LLONG", "OEN"])
+  var board = Board.new(lexicon, Layout.parse(layout))
+
+  plays = board.plays("LL O NG E ?")  // ? is a blank.
+  best = plays.max_by(play => play.score) else return
+  Console.print("{board.words(best)[0]} scores {best.score}")  // LLONG scores 32
+
+  board.play(best)
+  Console.print(board.position())
+  _ = board.take_back()
+}
+```
+
+demo/main.stet is a longer example, in Welsh and Vietnamese. To build it, run `stet build demo/main.stet -o tmp/demo`.
+
+| Call | What it does |
+|-|-|
+| `Alphabet.new(tiles)` | Takes each tile's symbol and points. |
+| `Lexicon.new(alphabet, words)` | Packs a word list. Its copies share memory, so one can serve many boards. |
+| `lexicon.has(word)` | Says whether a word is in the list. |
+| `Layout.parse(text)` | Reads the board's shape and bonuses. |
+| `Board.new(lexicon, layout, rules)` | Makes an empty board. The rules default to `Rules { rack_size: 7, full_rack_bonus: 50 }`. |
+| `board.with_position(text)`, `board.position()` | Set up a position, and write one out. |
+| `board.plays(rack)` | Lists every legal play, in no particular order. A play has a `score`, a `direction` and a `tile_count()`. |
+| `board.placements(play)`, `board.words(play)` | Give a play's new tiles, and the words that it forms. Ask the board that the play came from. |
+| `board.judge(placements)` | Turns a player's own tiles into a scored play, or fails with the reason that they're illegal. |
+| `board.play(play)`, `board.take_back()` | Make a move, and undo the latest one. |
+| `board.at(square)`, `board.allowed_at(square, direction)` | Give a square's tile, and the tiles that its crossing word allows. |
+
+The bag, the players' racks and their running scores are yours to keep.
+
+### How things are written
+
+- **A word** is plain text, and is cut into tiles from its start, taking the longest that fits. So if there's a CH tile, C and H can't spell a word that has CH. Where two tiles only look like one, put a bar between them, as in `BAN|GOR`. Tone marks may be composed or not. A word that the tiles can't spell is refused by name.
+- **A rack** has spaces between its tiles, and `?` for a blank: `CH A ?`.
+- **A layout** has a line for each row. A square is `.`, or a bonus such as `2L` or `3W`. A star marks the start, as in `*` or `*2W`, or else it's the center.
+- **A position** has a line for each row. A square is `.`, a tile, or a blank that stands for one, as in `?CH`.
+
+Rows and columns count from 0. The packed formats hold up to 65,536 symbols, 16 tiles on a rack, and 256 rows and columns. Points go from 0 to 65,535, and a bonus from 1 to 255.
+
+## Speed
+
+bench/main.stet plays 40 games in each of three made-up languages, with 280,000 words, a board of 15 by 15 and racks of seven. These are the mean times to list every play, on one core of a shared Xeon server:
+
+| Alphabet | Word graph | No blank | One blank | Two blanks |
+|-|-|-|-|-|
+| 26 letters | 3.1 MB | 0.13 ms for 540 plays | 1.0 ms for 5,500 | 4.2 ms for 24,000 |
+| 36, with digraphs | 3.7 MB | 0.08 ms for 170 | 0.7 ms for 2,000 | 3.2 ms for 10,000 |
+| 97, with tones | 5.1 MB | 0.04 ms for 19 | 0.4 ms for 370 | 2.4 ms for 2,600 |
+
+The slowest position in a hundred takes two to three times the mean. A move takes about 10 µs, and building the lexicon 0.2 to 0.4 s. The top of src/search.stet says how the search works, and src/graph.stet has the graph's format.
+
+## What's proved
+
+- Making any number of moves and then taking them back leaves the board exactly as it was, with every tile and every mask (proved.stet).
+- A move that's refused changes nothing.
+
+The proofs cover calls that return. Indexes and sums that aren't proved are checked at run time, and a game whose scores could overflow is refused when its board is made.
+
+## What's only tested
+
+- Every word that a listed play forms is in the list, each legal play is listed exactly once, bonuses count only under new tiles, and the masks are right after each move. Random games are compared with a plain model of the rules (tests/model.tests), on small boards.
+- With 280,000 words, on the largest board and with the largest alphabet, each listed play is distinct, forms only listed words, and gets the same score from `judge` (test/full_size.stet). That doesn't look for missing plays.
+- Cutting words into tiles never splits a tile or drops a tone mark.
+
+`board.play` also judges each move again as it's made.

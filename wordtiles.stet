@@ -1,4 +1,7 @@
 // Lists every legal play in a crossing-word tile game, for any alphabet.
+//
+// Make an Alphabet, a Lexicon of its words and a Layout, and from those a Board. Then
+// `board.plays("CH A T ?")` lists the plays for a rack. README.md has an example.
 
 pub module
 
@@ -10,8 +13,6 @@ import ./src/lexicon
 import ./src/rack
 import ./src/rules
 
-pub type Side = layout.Side
-
 pub type Alphabet = alphabet.Alphabet
 pub type AlphabetError = alphabet.AlphabetError
 pub type Unspellable = alphabet.Unspellable
@@ -21,6 +22,7 @@ pub type TooManyWords = graph.TooManyWords
 
 pub type Layout = layout.Layout
 pub type LayoutError = layout.LayoutError
+pub type Side = layout.Side
 pub type Bonus = layout.Bonus
 pub type Square = layout.Square
 pub type Direction = layout.Direction
