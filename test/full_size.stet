@@ -1,9 +1,10 @@
 // Plays games at sizes that the model is too slow for. Here the search is checked against `judge`,
-// which shares none of its stems, anchors or masks of letters, and against a plain set of the
-// words.
+// which shares none of its anchors or masks of letters, against a plain set of the words, and
+// against a plain search.
 import random
 import wordtiles { Alphabet, Board, Layout, Lexicon, Rules }
 import ../bench/language
+import ./plain/search as plain
 
 data Mismatch { what: Text }
 
@@ -25,18 +26,29 @@ fn square_layout(side: Int) -> Layout {
   Layout.parse(rows.join("\n"))
 }
 
+// A word list, in the forms that the checks need. The plain search checks a game's first turns.
+data Known { words: Set<Text>, prefixes: plain.Prefixes, plain_turns: Int }
+
+fn Known.new(lexicon: Lexicon, words: [Text], plain_turns: Int) -> Known {
+  alphabet = lexicon.alphabet
+  spelled = words.map(word => alphabet.spell(word).map(letter => alphabet.symbols[letter]))
+  Known { words: Set.of(words), prefixes: plain.Prefixes.new(spelled), plain_turns }
+}
+
 // Makes the best play for each rack, and returns how many plays were checked.
-fn play_game(edit board: Board, words: Set<Text>, racks: [Text]) -> Int {
+fn play_game(edit board: Board, known: Known, racks: [Text]) -> Int {
   var checked = 0
-  for rack in racks {
+  for turn, rack in racks {
     plays = board.plays(rack)
-    check(
-      Set.of(plays.map(play => board.placements(play))).size == plays.size,
-      "a play is listed twice",
-    )
+    listed = Set.of(plays.map(play => board.placements(play)))
+    check(listed.size == plays.size, "a play is listed twice")
+    if turn < known.plain_turns {
+      check(listed == plain.plays(board, known.prefixes, rack), "the plain search finds others")
+    }
+
     for play in plays {
       check(board.judge(board.placements(play)) == play, "a play is judged differently")
-      check(board.words(play).all(word => words.has(word)), "a word isn't in the list")
+      check(board.words(play).all(word => known.words.has(word)), "a word isn't in the list")
     }
 
     checked += plays.size
@@ -64,7 +76,7 @@ fn full_word_lists(edit rng: random.Rng) {
     lexicon = lexicon_of(each_language.symbols(), words)
     check(words.all(word => lexicon.has(word)), "a word is missing from the graph")
 
-    known = Set.of(words)
+    known = Known.new(lexicon, words, plain_turns: 12)
     for (side, rack_size, turns) in [(15, 7, 12), (256, 16, 3)] {
       racks = List.filled_by(turns, turn => {
         blanks = if rack_size == 7 { turn % 3 } else { 0 }
@@ -88,8 +100,11 @@ fn largest_alphabet(edit rng: random.Rng) {
   }
 
   var board = Board.new(lexicon_of(symbols, words), square_layout(15))
+
+  // With a blank, the plain search tries all 65,536 tiles on each square, which is slow.
+  known = Known.new(board.lexicon, words, plain_turns: 1)
   racks = List.filled_by(4, _ => "? " + rng.sample(common, 6).join(" "))
-  Console.print("65,536 tiles: {play_game(edit board, Set.of(words), racks)} plays agree")
+  Console.print("65,536 tiles: {play_game(edit board, known, racks)} plays agree")
 }
 
 fn main() {
