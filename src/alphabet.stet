@@ -113,6 +113,6 @@ fn Alphabet.starts_with_bound_mark(self, text: Str) -> Bool {
   is_mark(first) and not @first_chars.has(first)
 }
 
-fn is_mark(c: Char) -> Bool {
+internal fn is_mark(c: Char) -> Bool {
   Int(c) >= 0x300 and unicode.category(c).label.starts_with("M")
 }

@@ -1,6 +1,7 @@
 // A language: its alphabet and its words.
 import ./alphabet { Alphabet, Letter, Unspellable }
 import ./graph { Graph, TooManyWords }
+import ./speller { Speller }
 
 // Copies of a lexicon share its memory, so any number of boards can use one.
 pub type Lexicon { pub readonly alphabet: Frozen<Alphabet>, internal graph: Frozen<Graph> }
@@ -8,10 +9,10 @@ pub type Lexicon { pub readonly alphabet: Frozen<Alphabet>, internal graph: Froz
 // The words may be in any order, and may repeat. An empty one is ignored.
 pub fn Lexicon.new(take alphabet: Alphabet, words: [Str]) -> Lexicon
     fails Unspellable | TooManyWords {
-  var spelled = List<List<Letter>>()
+  var spelled = List<List<Letter>>(), speller = Speller.new(alphabet)
   for word in words {
-    letters = alphabet.spell(word)
-    if not letters.is_empty() { spelled.push(letters) }
+    letters = speller.spell(word)
+    if not letters.is_empty() { spelled.push(copy letters) }
   }
 
   Lexicon { alphabet: Frozen.of(alphabet), graph: Frozen.of(Graph.new(spelled)) }

@@ -1,0 +1,69 @@
+import random
+
+// These have tiles inside other tiles, marks that are reordered or that stand alone, and syllables
+// that decompose.
+const fragments: [Str] = [
+  "A",
+  "C",
+  "H",
+  "CH",
+  "HH",
+  "CHA",
+  "Â",
+  "Ậ",
+  "Ạ",
+  "\u{302}",
+  "\u{323}",
+  "\u{f73}",
+  "가",
+  "각",
+  "\u{1100}",
+  "\u{1161}",
+  "\u{11a8}",
+  "𐐀",
+]
+
+fn expect_same_spelling(edit speller: Speller, alphabet: Alphabet, word: Str) {
+  expected = alphabet.spell(word) catch Unspellable(reason) {
+    expect speller.spell(word) fails Unspellable { .. }
+    _ = speller.spell(word) catch Unspellable(given) { expect given == reason }
+    return
+  }
+
+  // The first call learns the word's steps, and the second takes them.
+  for _ in 0..2 { expect speller.spell(word) == expected[..] }
+}
+
+test "a speller cuts words as its alphabet does" (seed: u64) {
+  var rng = random.new(seed)
+  symbols = rng.sample(fragments, rng.between(1, fragments.size))
+  alphabet = Alphabet.new(symbols.map(symbol => (symbol, u16(1))))
+  var speller = Speller.new(alphabet)
+  for _ in 0..60 {
+    var word = ""
+    for _ in 0..rng.below(6) {
+      choices = if rng.chance(0.9) { symbols[..] } else { fragments }
+      word.add(if rng.chance(0.1) { "|" } else { choices[rng.below(choices.size)] })
+    }
+
+    expect_same_spelling(edit speller, alphabet, word)
+  }
+}
+
+test "a speller doesn't need the alphabet for pieces that it has seen" {
+  alphabet = Alphabet.new([("C", 1), ("H", 1), ("CH", 1), ("Ậ", 1)])
+  var speller = Speller.new(alphabet)
+  _ = speller.spell("CHÂ\u{323}CHH")
+  expect speller.run("CHÂ\u{323}CHÂ\u{323}CHH") == 6
+}
+
+test "a speller goes on when its table is full" {
+  symbols = List.filled_by(max_states, n => "<{n}>")
+  alphabet = Alphabet.new(symbols.map(symbol => (symbol[..], u16(1))))
+  var speller = Speller.new(alphabet)
+  for symbol in symbols {
+    expect_same_spelling(edit speller, alphabet, symbol + symbols[7])
+  }
+
+  expect speller.steps.size == max_states
+}
