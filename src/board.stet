@@ -19,9 +19,9 @@ internal data Tile { letter: Letter, points: u16, is_blank: Bool }
 
 internal data Cell {
   tile: Tile? = none,
-  // For a play in each direction, the points of the tiles that a new one here would join at right
-  // angles. It's none if there aren't any, or if the cell is taken.
-  crossing_points: [u32?; 2] = [none, none],
+  // The points of the tiles that a new one here would join at right angles. It's none if there
+  // aren't any, or if the cell is taken.
+  crossing_points: u32? = none,
 }
 
 pub type Board {
@@ -29,10 +29,11 @@ pub type Board {
   pub readonly layout: Frozen<Layout>,
   pub readonly rules: Rules,
   cells: UndoList<Cell>,
-  // The letters that the crossing word allows, for each cell, direction and page. A cell that's
-  // taken, or on the border, allows none.
+  // The letters that the crossing word allows, for each cell and page. A cell that's taken, or on
+  // the border, allows none.
   allowed: UndoList<u64>,
   pages: Size,
+  has_given_tiles: Bool = false,
   moves: List<Move> = [],
 }
 
@@ -55,9 +56,8 @@ pub fn Board.new(take lexicon: Lexicon, take layout: Layout, rules: Rules = Rule
 
   pages = masks.page_count(lexicon.alphabet.symbols.size)
   var allowed = List<u64>()
-  for cell in 0..layout.cell_count() {
-    is_inside = layout.has(layout.square_of(cell))
-    allowed.grow_by(2 * pages, if is_inside { masks.every_letter } else { 0 })
+  for site in layout.sites {
+    allowed.grow_by(pages, if site.is_border() { 0 } else { masks.every_letter })
   }
 
   cells = UndoList.new(List.filled(layout.cell_count(), Cell {}))
@@ -80,14 +80,12 @@ pub fn Board.with_position(self, position: Str) -> Board fails BoardError {
       square = Square { row, column }
       letter =
         @lexicon.alphabet.letter(entry.trim_prefix("?")) else fail :unknown_tile(square, entry)
-      board.put(@layout.cell_of(square), @tile_of(letter, entry.starts_with("?")))
+      board.put(@layout.cell_of(square, :across), @tile_of(letter, entry.starts_with("?")))
+      board.has_given_tiles = true
     }
   }
 
-  for cell in 0..@layout.cell_count() {
-    for direction in Direction.all { board.refresh(cell, direction) }
-  }
-
+  for cell in 0..@layout.cell_count() { board.refresh(cell) }
   board.cells.forget()
   board.allowed.forget()
   board
@@ -108,12 +106,12 @@ pub fn Board.position(self) -> Text {
   text
 }
 
-pub fn Board.is_empty(self) -> Bool { @cells.items.all(cell => cell.tile is none) }
+pub fn Board.is_empty(self) -> Bool { @moves.is_empty() and not @has_given_tiles }
 
 // Returns none for an empty square, or one that's off the board.
 pub fn Board.at(self, square: Square) -> Placement? {
   if not @layout.has(square) { return none }
-  tile = try @cells.items[@layout.cell_of(square)].tile
+  tile = try @tile_at(@layout.cell_of(square, :across))
   Placement { square, symbol: @symbol_of(tile.letter), is_blank: tile.is_blank }
 }
 
@@ -123,11 +121,13 @@ pub fn Board.allowed_at(self, square: Square, direction: Direction) -> List<Text
   if not @layout.has(square) { return [] }
   var symbols = List<Text>()
   for letter, symbol in @lexicon.alphabet.symbols {
-    if @allows(@layout.cell_of(square), direction, u16(letter)) { symbols.push(symbol) }
+    if @allows(@layout.cell_of(square, direction), u16(letter)) { symbols.push(symbol) }
   }
 
   symbols
 }
+
+fn Board.tile_at(self, cell: Int) -> Tile? { @cells.items[cell].tile }
 
 fn Board.symbol_of(self, letter: Letter) -> Str { @lexicon.alphabet.symbols[letter] }
 

@@ -54,6 +54,25 @@ pub fn Board.judge(self, placements: [Placement]) -> Play fails IllegalPlay {
     play.blanks |= u16(placed.is_blank) << index
   }
 
+  @checked(play)
+}
+
+// Gives the same answer as `judge` would for the play's placements, without writing them out.
+fn Board.judge_again(self, play: Play) -> Play fails IllegalPlay {
+  if Int(play.size) > @rules.rack_size { fail :too_many_tiles }
+  for index in 0..Int(play.size) {
+    if not @layout.has(play.square(index)) { fail :off_board(play.square(index)) }
+  }
+
+  if play.size == 1 and @single_tile_direction(play.square(0)) != play.direction {
+    return @judge(@placements(play))
+  }
+
+  @checked(play)
+}
+
+// Checks a play whose tiles are on the board and in line, and works out its score.
+fn Board.checked(self, play: Play) -> Play fails IllegalPlay {
   @check_squares(play)
   @check_words(play)
   var worths: Worths = [0; max_rack_size]
@@ -62,7 +81,7 @@ pub fn Board.judge(self, placements: [Placement]) -> Play fails IllegalPlay {
 
 // Returns none unless the squares are in one line.
 fn Board.direction_of(self, squares: [Square]) -> Direction? {
-  if squares is [only] { return @single_tile_direction(@layout.cell_of(only)) }
+  if squares is [only] { return @single_tile_direction(only) }
   for direction in Direction.all {
     if squares.all(square => square.line(direction) == squares[0].line(direction)) {
       return direction
@@ -73,43 +92,49 @@ fn Board.direction_of(self, squares: [Square]) -> Direction? {
 }
 
 // A single tile may form a word each way, but it's still one play.
-fn Board.single_tile_direction(self, cell: Int) -> Direction {
-  if @has_crossing(cell, :down) { :across } else { :down }
+fn Board.single_tile_direction(self, square: Square) -> Direction {
+  if @has_crossing(@layout.cell_of(square, :down)) { :across } else { :down }
 }
 
 fn Board.check_squares(self, play: Play) fails IllegalPlay {
-  cells = List.filled_by(play.size, index => @layout.cell_of(play.square(index)))
-  for cell in cells {
-    if @cells.items[cell].tile is not none { fail :taken(@layout.square_of(cell)) }
+  var covers_start = false, touches_tile = false
+  for index in 0..Int(play.size) {
+    cell = @cell_of(play, index)
+    if @tile_at(cell) is not none { fail :taken(play.square(index)) }
+    covers_start |= play.square(index) == @layout.start
+    touches_tile |= @touches_tile(cell)
   }
 
-  step = @layout.step(play.direction)
-  for index in 1..cells.size {
-    next_empty = @next_empty(cells[index - 1], step)
-    if next_empty != cells[index] { fail :gap(@layout.square_of(next_empty)) }
+  for index in 1..Int(play.size) {
+    next_empty = @next_empty(@cell_of(play, index - 1), 1)
+    if next_empty != @cell_of(play, index) { fail :gap(@layout.square_of(next_empty)) }
   }
 
   if @is_empty() {
-    if not cells.has(@layout.cell_of(@layout.start)) { fail :misses_start }
-  } else if not cells.any(cell => @touches_tile(cell)) {
+    if not covers_start { fail :misses_start }
+  } else if not touches_tile {
     fail :not_connected
   }
 }
 
 fn Board.check_words(self, play: Play) fails IllegalPlay {
-  for letters in @spellings(play) {
-    if letters.size < 2 { fail :one_tile_word }
-    if not @lexicon.graph.has(letters) { fail :not_a_word(@text_of(letters)) }
-  }
+  @each_word(play, word => {
+    var node = some(@lexicon.graph.root), size = 0
+    @each_letter(play, word, letter => {
+      if node is some(before) { node = @lexicon.graph.child(before, letter) }
+      size += 1
+    })
+
+    if size < 2 { fail IllegalPlay.one_tile_word }
+    if not (node is some(end) and @lexicon.graph.ends_word(end)) {
+      fail IllegalPlay.not_a_word(@text_of(play, word))
+    }
+  })
 }
 
 // The points of the tiles that the play's main word passes through.
 fn Board.passed_points(self, play: Play) -> Int {
-  step = @layout.step(play.direction)
-  var points: Int = @run_beside(@layout.cell_of(play.square(0)), -step).points
-  for index in 0..Int(play.size) {
-    points += @run_beside(@layout.cell_of(play.square(index)), step).points
-  }
-
+  var points: Int = @run_beside(@cell_of(play, 0), -1).points
+  for index in 0..Int(play.size) { points += @run_beside(@cell_of(play, index), 1).points }
   points
 }

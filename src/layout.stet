@@ -55,15 +55,22 @@ LayoutError is Shown {
   }
 }
 
-// Inside the package, a square is a cell, which is an index into a list of the rows one after
-// another. That list has a border of unused cells around the board, so a walk along a word can stop
-// at an empty cell without testing for the edge.
+// Inside the package, a square has two cells: one in its row and one in its column. A cell is an
+// index into a list of all the rows and then all the columns, so a word's cells are always side by
+// side. There's a border cell at each end of a line, so a walk along a word can stop at an empty
+// cell without testing for the edge.
 pub type Layout {
   pub readonly rows: Side,
   pub readonly columns: Side,
   pub readonly start: Square,
-  internal bonuses: List<Bonus>,
+  // One for each cell.
+  internal sites: List<Site>,
 }
+
+// Where a cell is. `twin` is the same square's cell in the other direction, or 0 on the border.
+internal data Site { twin: u32 = 0, bonus: Bonus = Bonus {}, line: u8 = 0, offset: u8 = 0 }
+
+internal fn Site.is_border(self) -> Bool { @twin == 0 }
 
 // Reads a line for each row, with spaces between its squares. A square is a dot, or a bonus such as
 // 2L or 3W. A star marks where the first word has to go, as in * or *2W, or else that's the center.
@@ -77,17 +84,17 @@ pub fn Layout.parse(text: Str) -> Layout fails LayoutError {
     rows,
     columns,
     start: Square { row: rows / 2, column: columns / 2 },
-    bonuses: [],
+    sites: [],
   }
 
-  layout.bonuses.grow_to(layout.cell_count(), Bonus {})
+  layout.sites.grow_to(layout.cell_count(), Site {})
   var has_start = false
   for row, entries in grid {
     if entries.size != columns { fail :uneven_row(row) }
     for column, entry in entries {
       square = Square { row, column }
       bonus = parse_bonus(entry) else fail :bad_bonus(square, entry)
-      layout.bonuses[layout.cell_of(square)] = bonus
+      layout.add_sites(square, bonus)
       if entry.starts_with("*") {
         if has_start { fail :second_start(square) }
         has_start = true
@@ -97,6 +104,17 @@ pub fn Layout.parse(text: Str) -> Layout fails LayoutError {
   }
 
   layout
+}
+
+fn Layout.add_sites(edit self, square: Square, bonus: Bonus) {
+  for direction in Direction.all {
+    @sites[@cell_of(square, direction)] = Site {
+      twin: u32(@cell_of(square, direction.other())),
+      bonus,
+      line: u8(square.line(direction)),
+      offset: u8(square.offset(direction)),
+    }
+  }
 }
 
 // Cuts text into rows of entries, leaving out blank lines.
@@ -123,29 +141,35 @@ pub fn Layout.has(self, square: Square) -> Bool {
 pub fn Layout.bonus(self, square: Square) -> Bonus {
   require @has(square)
 
-  @bonuses[@cell_of(square)]
+  @sites[@cell_of(square, :across)].bonus
 }
 
 internal fn Layout.line_count(self, direction: Direction) -> Side {
   if direction is :across { @rows } else { @columns }
 }
 
-// One border cell serves as both the end of a row and the start of the next.
-internal fn Layout.step(self, direction: Direction) -> Int {
-  if direction is :across { 1 } else { @columns + 1 }
+// One border cell serves as both the end of a line and the start of the next.
+internal fn Layout.first_cell(self, direction: Direction) -> Size {
+  if direction is :across { 1 } else { 1 + @rows * (@columns + 1) }
 }
 
-internal fn Layout.cell_count(self) -> Size { (@rows + 2) * @step(:down) }
+internal fn Layout.cell_count(self) -> Size { @first_cell(:down) + @columns * (@rows + 1) }
 
-internal fn Layout.cell_of(self, square: Square) -> Int {
+internal fn Layout.cell_of(self, square: Square, direction: Direction) -> Int {
   require @has(square)
 
-  claim @square_of(result) == square
-
-  (square.row + 1) * @step(:down) + square.column
+  line_size = @line_count(direction.other()) + 1
+  @first_cell(direction) + square.line(direction) * line_size + square.offset(direction)
 }
 
-// A border cell gives a square that the layout doesn't have.
+internal fn Layout.direction_of(self, cell: Int) -> Direction {
+  if cell < @first_cell(:down) { :across } else { :down }
+}
+
+internal fn Layout.twin(self, cell: Int) -> Int { @sites[cell].twin }
+
 internal fn Layout.square_of(self, cell: Int) -> Square {
-  Square { row: cell / @step(:down) - 1, column: cell % @step(:down) }
+  require not @sites[cell].is_border()
+
+  Square.along(@direction_of(cell), @sites[cell].line, @sites[cell].offset)
 }

@@ -31,11 +31,26 @@ test "a step off any edge lands on the border" {
     :down => Square { ..square, row: square.row + sign }
   }
 
-  cell = layout.cell_of(square) + sign * layout.step(direction)
+  cell = layout.cell_of(square, direction) + sign
   expect 0 <= cell < layout.cell_count()
   expect if layout.has(expected) {
     layout.square_of(cell) == expected
   } else {
-    not layout.has(layout.square_of(cell))
+    layout.sites[cell].is_border()
+  }
+}
+
+test "a square's two cells are each other's twins" {
+  (rows, columns) = (each(1, 2, max_side), each(1, 3, max_side))
+  layout = Layout.parse("{". ".repeat(columns)}\n".repeat(rows))
+  for row in 0..rows {
+    for column in 0..columns {
+      square = Square { row, column }
+      for direction in Direction.all {
+        cell = layout.cell_of(square, direction)
+        expect layout.square_of(cell) == square and layout.direction_of(cell) == direction
+        expect layout.twin(cell) == layout.cell_of(square, direction.other())
+      }
+    }
   }
 }

@@ -9,7 +9,7 @@ pub fn Board.play(edit self, play: Play) fails IllegalPlay {
   claim if fails { identical(self, old self) }
 
   if play.letters.any(letter => Int(letter) >= @lexicon.alphabet.symbols.size)
-      or @judge(@placements(play)) != play {
+      or @judge_again(play) != play {
     fail :from_another_position
   }
 
@@ -24,24 +24,20 @@ fn Board.lay(edit self, play: Play) {
   claim @continues(old self)
 
   for index in 0..Int(play.size) {
-    @put(@layout.cell_of(play.square(index)), @tile_of(play.letters[index], play.is_blank(index)))
+    @put(@cell_of(play, index), @tile_of(play.letters[index], play.is_blank(index)))
   }
 
-  @refresh_ends(@layout.cell_of(play.square(0)), play.direction)
-  for index in 0..Int(play.size) {
-    @refresh_ends(@layout.cell_of(play.square(index)), play.direction.other())
-  }
+  @refresh_ends(@cell_of(play, 0))
+  for index in 0..Int(play.size) { @refresh_ends(@layout.twin(@cell_of(play, index))) }
 }
 
-// A word that runs one way is the crossing word for plays that run the other way.
-fn Board.refresh_ends(edit self, cell: Int, word_direction: Direction) {
+fn Board.refresh_ends(edit self, cell: Int) {
   claim every earlier: Board {
     if (old self).continues(earlier) { @continues(earlier) }
   }
 
-  step = @layout.step(word_direction)
-  @refresh(@next_empty(cell, -step), word_direction.other())
-  @refresh(@next_empty(cell, step), word_direction.other())
+  @refresh(@next_empty(cell, -1))
+  @refresh(@next_empty(cell, 1))
 }
 
 // Undoes the latest move and returns it, or returns none if no move is left. The tiles of a given

@@ -26,6 +26,11 @@ fn Play.square(self, index: Int) -> Square { Square.along(@direction, @line, @of
 
 fn Play.is_blank(self, index: Int) -> Bool { ((@blanks >> index) & 1) != 0 }
 
+// The cell, in the play's own line, of one of its new tiles.
+fn Board.cell_of(self, play: Play, index: Int) -> Int {
+  @layout.cell_of(play.square(index), play.direction)
+}
+
 // The tiles that the play takes from the rack, in reading order.
 pub fn Board.placements(self, play: Play) -> List<Placement> {
   List.filled_by(play.size, index => Placement {
@@ -37,42 +42,44 @@ pub fn Board.placements(self, play: Play) -> List<Placement> {
 
 // The word along the play's line, and then each word that crosses it.
 pub fn Board.words(self, play: Play) -> List<Text> {
-  @spellings(play).map(letters => @text_of(letters))
+  var words = List<Text>()
+  @each_word(play, word => words.push(@text_of(play, word)))
+  words
 }
 
-fn Board.text_of(self, letters: [Letter]) -> Text {
-  letters.map(letter => @symbol_of(letter)).join("")
-}
+// One of the words that a play forms. It has the new tiles from `first` up to `end`, and the first
+// of those is on `cell`.
+data FormedWord { cell: Int, first: Int, end: Int }
 
-fn Board.spellings(self, play: Play) -> List<List<Letter>> {
-  var spellings: List<List<Letter>> = [@spelling_through(play, 0, play.direction)]
+inline fn Board.each_word<E>(self, play: Play, visit: fn(FormedWord) fails E) fails E {
+  visit(FormedWord { cell: @cell_of(play, 0), first: 0, end: play.size })
   for index in 0..Int(play.size) {
-    crossing = @spelling_through(play, index, play.direction.other())
-    if crossing.size > 1 { spellings.push(crossing) }
+    cell = @layout.twin(@cell_of(play, index))
+    if @tile_at(cell - 1) is not none or @tile_at(cell + 1) is not none {
+      visit(FormedWord { cell, first: index, end: index + 1 })
+    }
   }
-
-  spellings
 }
 
-// The letters that stand side by side with one of the play's tiles, once it's made.
-fn Board.spelling_through(self, play: Play, index: Int, direction: Direction) -> List<Letter> {
-  step = @layout.step(direction)
-  var cell = @layout.cell_of(play.square(index)), letters = List<Letter>()
-  while @letter_after(play, cell - step) is not none { cell -= step }
-  while @letter_after(play, cell) is some(letter) {
-    letters.push(letter)
-    cell += step
-  }
+// Reads a word as it is once the play is made, whether or not it has been.
+inline fn Board.each_letter(self, play: Play, word: FormedWord, visit: fn(Letter)) {
+  var cell = @next_empty(word.cell, -1) + 1, index = word.first
+  loop {
+    if index < word.end and cell - word.cell == play.offsets[index] - play.offsets[word.first] {
+      visit(play.letters[index])
+      index += 1
+    } else {
+      visit(@tile_at(cell)?.letter else return)
+    }
 
-  letters
+    cell += 1
+  }
 }
 
-fn Board.letter_after(self, play: Play, cell: Int) -> Letter? {
-  for index in 0..Int(play.size) {
-    if @layout.cell_of(play.square(index)) == cell { return play.letters[index] }
-  }
-
-  @cells.items[cell].tile?.letter
+fn Board.text_of(self, play: Play, word: FormedWord) -> Text {
+  var text = ""
+  @each_letter(play, word, letter => text.add(@symbol_of(letter)))
+  text
 }
 
 // What each of a play's new tiles adds to its score, over all of its words, unless it's a blank.
@@ -82,19 +89,18 @@ type Worths = [Int; max_rack_size]
 // the tiles that are already in its main word. Only the new tiles' squares are looked at for
 // bonuses.
 inline fn Board.score(self, play: Play, passed_points: Int, edit worths: Worths) -> Int {
-  first_cell = @layout.cell_of(Square.along(play.direction, play.line, 0))
-  step = @layout.step(play.direction)
+  first_cell = @layout.cell_of(Square.along(play.direction, play.line, 0), play.direction)
   var main_factor = 1
   for offset in play.offsets[..play.size] {
-    main_factor *= @layout.bonuses[first_cell + offset * step].word
+    main_factor *= @layout.sites[first_cell + offset].bonus.word
   }
 
   var score = passed_points * main_factor
   for index, offset in play.offsets[..play.size] {
-    cell = first_cell + offset * step
-    bonus = @layout.bonuses[cell]
+    cell = first_cell + offset
+    bonus = @layout.sites[cell].bonus
     var factor = main_factor
-    if @cells.items[cell].crossing_points[Int(play.direction)] is some(crossing) {
+    if @cells.items[cell].crossing_points is some(crossing) {
       factor += bonus.word
       score += Int(crossing) * bonus.word
     }

@@ -14,15 +14,16 @@ pub data Rules { rack_size: RackSize = 7, full_rack_bonus: u32 = 50 }
 internal fn Rules.score_ceiling(self, alphabet: Alphabet, layout: Layout) -> Int? {
   var best_tile = 0
   for points in alphabet.points { best_tile = max(best_tile, Int(points)) }
+  bonuses = layout.sites[..layout.first_cell(:down)].map(site => site.bonus)
   var best_letter_factor = 1
-  for bonus in layout.bonuses {
+  for bonus in bonuses {
     best_letter_factor = max(best_letter_factor, Int(bonus.letter))
   }
 
   longest = max(layout.rows, layout.columns)
   tiles = min(@rack_size, longest)
   var best_word = best_tile * best_letter_factor * longest
-  for factor in layout.bonuses.map(bonus => bonus.word).sorted().last_items(tiles) {
+  for factor in bonuses.map(bonus => bonus.word).sorted().last_items(tiles) {
     best_word = try best_word.checked_mul(factor)
   }
 

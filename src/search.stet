@@ -17,9 +17,9 @@ pub fn Board.plays(self, rack: Str) -> List<Play> fails RackError {
   prefixes.add(Prefix { hand: packed.full, node: graph.root })
   max_size = min(@rules.rack_size, max(@layout.rows, @layout.columns))
   stems = Stems.grow(edit prefixes, graph, max_size, @letters_in_play())
-  opening_cell = if @is_empty() { some(@layout.cell_of(@layout.start)) } else { none }
+  opening = if @is_empty() { some(@layout.start) } else { none }
 
-  var search = Search { board: self, graph, full_hand: packed.full, stems, prefixes, opening_cell }
+  var search = Search { board: self, graph, full_hand: packed.full, stems, prefixes, opening }
   for direction in Direction.all {
     for line in 0..@layout.line_count(direction) { search.scan_line(direction, line) }
   }
@@ -45,26 +45,24 @@ type Search {
   stems: read Stems,
   // Holds the stems, and after them what has grown from the current anchor.
   prefixes: Prefixes,
-  opening_cell: Int?,
+  opening: Square?,
   // The line that's being searched. An offset is a distance along it.
   direction: Direction = :across,
   line: u8 = 0,
   first_cell: Int = 0,
-  step: Int = 1,
   // For the play that's being recorded.
   worths: Worths = [0; max_rack_size],
   plays: List<Play> = [],
 }
 
-fn Search.cell_at(self, offset: Int) -> Int { @first_cell + offset * @step }
+fn Search.cell_at(self, offset: Int) -> Int { @first_cell + offset }
 
 fn Search.tile_at(self, offset: Int) -> Tile? { @board.cells.items[@cell_at(offset)].tile }
 
 fn Search.scan_line(edit self, direction: Direction, line: Int) {
   @direction = direction
   @line = u8(line)
-  @first_cell = @board.layout.cell_of(Square.along(direction, line, 0))
-  @step = @board.layout.step(direction)
+  @first_cell = @board.layout.cell_of(Square.along(direction, line, 0), direction)
 
   for offset in 0..@board.layout.line_count(direction.other()) {
     if not @is_anchor(offset) { continue }
@@ -79,7 +77,7 @@ fn Search.scan_line(edit self, direction: Direction, line: Int) {
 }
 
 fn Search.is_anchor(self, offset: Int) -> Bool {
-  @board.touches_tile(@cell_at(offset)) or @cell_at(offset) == @opening_cell
+  @board.touches_tile(@cell_at(offset)) or Square.along(@direction, @line, offset) == @opening
 }
 
 // The squares from an anchor on, in one direction, that a word of new tiles could end on.
@@ -95,26 +93,23 @@ fn Search.room(self, anchor: Int, sign: Int) -> Room {
   var room = Room {}
   for distance in 0..@board.rules.rack_size {
     offset = anchor + sign * distance
-    if @board.allowed_bits(@cell_at(offset), @direction) == 0
-        or @tile_at(offset + sign) is not none {
-      break
-    }
+    if @board.allowed_bits(@cell_at(offset)) == 0 or @tile_at(offset + sign) is not none { break }
 
     room.size += 1
-    room.crossed |= u64(@board.has_crossing(@cell_at(offset), @direction)) << distance
+    room.crossed |= u64(@board.has_crossing(@cell_at(offset))) << distance
   }
 
   room
 }
 
 inline fn Search.allows(self, offset: Int, letter: Letter) -> Bool {
-  @board.allows(@cell_at(offset), @direction, letter)
+  @board.allows(@cell_at(offset), letter)
 }
 
 fn Search.start_with_board_tiles(edit self, anchor: Int) {
   cell = @cell_at(anchor)
-  before = @board.run_beside(cell, -@step)
-  node = @board.follow(@graph.root, cell - before.size * @step, @step) else return
+  before = @board.run_beside(cell, -1)
+  node = @board.follow(@graph.root, cell - before.size) else return
   batch = @prefixes.all.size
   @prefixes.add(Prefix { hand: @full_hand, node })
   @extend(batch, anchor, before.points)
@@ -154,7 +149,7 @@ fn Search.place_whole_words(edit self, anchor: Int) {
   // A word that reached back to an earlier anchor has been found from there.
   max_before = min(behind.size - 1, (behind.crossed >> 1).trailing_zeros())
 
-  var bits = @board.allowed_bits(@cell_at(anchor), @direction)
+  var bits = @board.allowed_bits(@cell_at(anchor))
   while masks.pop_lowest(edit bits) is some(bit) {
     for hook in @stems.hooks[bit] {
       if Int(hook.before) > max_before { break }
@@ -197,7 +192,7 @@ fn Search.extend(edit self, first_batch: Size, from_offset: Int, from_points: In
       }
     }
 
-    batch = @prefixes.draw(batch, @board.masks_at(@cell_at(offset), @direction))
+    batch = @prefixes.draw(batch, @board.masks_at(@cell_at(offset)))
   }
 
   @prefixes.truncate(first_batch)
@@ -221,9 +216,7 @@ fn Search.record(edit self, hand: Hand, letters: Letters, word_end: Int, passed_
   }
 
   // The searches in both directions can find the same single tile.
-  if hand.drawn == 1 and @board.single_tile_direction(@cell_at(play.offsets[0])) != @direction {
-    return
-  }
+  if hand.drawn == 1 and @board.single_tile_direction(play.square(0)) != @direction { return }
 
   play.score = @board.score(play, passed_points, edit @worths)
   @plays.push(play)
