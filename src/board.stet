@@ -5,7 +5,7 @@ import ./alphabet { Letter }
 import ./graph { Graph, Node }
 import ./layout { Direction, Layout, Square, split_grid }
 import ./lexicon { Lexicon }
-import ./masks
+import ./masks { Code }
 import ./prefixes { Letters, Prefix, Prefixes }
 import ./rack { Hand, Rack, RackError }
 import ./rules { Rules, max_rack_size }
@@ -15,7 +15,7 @@ import ./undo_list { Checkpoint, UndoList }
 // A tile on a square. A blank has the symbol that it stands for.
 pub data Placement { square: Square, symbol: Text, is_blank: Bool = false }
 
-internal data Tile { letter: Letter, points: u16, is_blank: Bool }
+internal data Tile { code: Code, letter: Letter, points: u16, is_blank: Bool }
 
 internal data Cell {
   tile: Tile? = none,
@@ -31,7 +31,7 @@ pub type Board {
   cells: UndoList<Cell>,
   // The letters that the crossing word allows, for each cell and page. A cell that's taken, or on
   // the border, allows none.
-  allowed: UndoList<u64>,
+  allowed: UndoList<u32>,
   pages: Size,
   has_given_tiles: Bool = false,
   moves: List<Move> = [],
@@ -54,10 +54,10 @@ pub fn Board.new(take lexicon: Lexicon, take layout: Layout, rules: Rules = Rule
     fails BoardError {
   if rules.score_ceiling(lexicon.alphabet, layout) is none { fail :scores_too_large }
 
-  pages = masks.page_count(lexicon.alphabet.symbols.size)
-  var allowed = List<u64>()
+  pages = lexicon.codes.pages
+  var allowed = List<u32>()
   for site in layout.sites {
-    allowed.grow_by(pages, if site.is_border() { 0 } else { masks.every_letter })
+    allowed.grow_by(pages, if site.is_border() { 0 } else { masks.every_code })
   }
 
   cells = UndoList.new(List.filled(layout.cell_count(), Cell {}))
@@ -121,7 +121,9 @@ pub fn Board.allowed_at(self, square: Square, direction: Direction) -> List<Text
   if not @layout.has(square) { return [] }
   var symbols = List<Text>()
   for letter, symbol in @lexicon.alphabet.symbols {
-    if @allows(@layout.cell_of(square, direction), u16(letter)) { symbols.push(symbol) }
+    if @allows(@layout.cell_of(square, direction), @lexicon.codes.by_letter[letter]) {
+      symbols.push(symbol)
+    }
   }
 
   symbols
@@ -132,5 +134,10 @@ fn Board.tile_at(self, cell: Int) -> Tile? { @cells.items[cell].tile }
 fn Board.symbol_of(self, letter: Letter) -> Str { @lexicon.alphabet.symbols[letter] }
 
 fn Board.tile_of(self, letter: Letter, is_blank: Bool) -> Tile {
-  Tile { letter, points: if is_blank { 0 } else { @lexicon.alphabet.points[letter] }, is_blank }
+  Tile {
+    code: @lexicon.codes.by_letter[letter],
+    letter,
+    points: if is_blank { 0 } else { @lexicon.alphabet.points[letter] },
+    is_blank,
+  }
 }

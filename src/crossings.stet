@@ -2,15 +2,15 @@
 part of board
 
 // One mask for each page.
-fn Board.masks_at(self, cell: Int) -> [u64] { @allowed.items.chunk(cell, @pages) }
+fn Board.masks_at(self, cell: Int) -> [u32] { @allowed.items.chunk(cell, @pages) }
 
-fn Board.allows(self, cell: Int, letter: Letter) -> Bool {
-  masks.has(@allowed.items[cell * @pages + masks.page_of(letter)], masks.bit_of(letter))
+fn Board.allows(self, cell: Int, code: Code) -> Bool {
+  masks.has(@allowed.items[cell * @pages + masks.page_of(code)], masks.digit_of(code))
 }
 
 // The masks of all the cell's pages, laid over each other.
-fn Board.allowed_bits(self, cell: Int) -> u64 {
-  var bits: u64 = 0
+fn Board.allowed_bits(self, cell: Int) -> u32 {
+  var bits: u32 = 0
   for mask in @masks_at(cell) { bits |= mask }
   bits
 }
@@ -29,18 +29,10 @@ fn Board.put(edit self, cell: Int, tile: Tile) {
     if (old self).continues(earlier) { @continues(earlier) }
   }
 
-  @reset(cell, Cell { tile })
-  @reset(@layout.twin(cell), Cell { tile })
-}
-
-// Replaces a cell, and leaves it allowing no letter.
-fn Board.reset(edit self, cell: Int, contents: Cell) {
-  claim every earlier: Board {
-    if (old self).continues(earlier) { @continues(earlier) }
+  for taken in [cell, @layout.twin(cell)] {
+    @cells.set(taken, Cell { tile })
+    for page in 0..@pages { @allowed.set(taken * @pages + page, 0) }
   }
-
-  @cells.set(cell, contents)
-  for page in 0..@pages { @allowed.set(cell * @pages + page, 0) }
 }
 
 // Works out which letters on an empty cell would make a word with the tiles beside it in its line.
@@ -56,22 +48,54 @@ fn Board.refresh(edit self, cell: Int) {
   if before.size + after.size == 0 { return }
 
   twin = @layout.twin(cell)
-  @reset(twin, Cell { crossing_points: before.points + after.points })
+  @cells.set(twin, Cell { crossing_points: before.points + after.points })
 
-  node = @follow(@lexicon.graph.root, cell - before.size) else return
-  var next = some(@lexicon.graph.first_block(node))
-  while next is some(block) {
-    var candidates = block.letters, mask: u64 = 0
-    while masks.pop_lowest(edit candidates) is some(bit) {
-      if @follow(@lexicon.graph.child_at(block, bit), cell + 1) is some(end)
-          and @lexicon.graph.ends_word(end) {
-        mask |= masks.only(bit)
-      }
+  // An escape is allowed if its page allows anything, so the last page is done first.
+  node = @follow(@lexicon.graph.root, cell - before.size)
+  for page in reverse 0..@pages {
+    var escapes = masks.escapes(page, @pages)
+    var mask = @completing(@lexicon.graph.turn_to(node, page), cell + 1) & ~escapes
+    while masks.pop_lowest(edit escapes) is some(digit) {
+      later_page = masks.page_after(masks.code_at(page, digit))
+      mask |= u32(@masks_at(twin)[later_page] != 0) << digit
     }
 
-    @allowed.set(twin * @pages + block.page(), mask)
-    next = @lexicon.graph.next_block(block)
+    @allowed.set(twin * @pages + page, mask)
   }
+}
+
+// The digits after a node that make a word with the tiles from `first` on. They all take each step
+// together, so that their reads of the graph don't wait for each other.
+simd fn Board.completing(self, node: Node, first: Int) -> u32 {
+  graph = @lexicon.graph.value
+  var nodes = [Node {}; masks.page_size], digits = [u32(0); masks.page_size]
+  var count = 0, left = node.digits
+  while masks.pop_lowest(edit left) is some(digit) {
+    nodes[count] = graph.nodes[Int(node.first_child()) + count]
+    digits[count] = masks.only(digit)
+    count += 1
+  }
+
+  var cell = first
+  while count > 0 and @tile_at(cell) is some(tile) {
+    masks.each_digit(tile.code, digit => {
+      var kept = 0
+      for at in 0..count {
+        parent = nodes[at]
+        nodes[kept] = graph.step(parent, digit)
+        digits[kept] = digits[at]
+        kept += Int(masks.has(parent.digits, digit))
+      }
+
+      count = kept
+    })
+
+    cell += 1
+  }
+
+  var mask: u32 = 0
+  for at in 0..count { mask |= digits[at] * u32(nodes[at].ends_word()) }
+  mask
 }
 
 // Tiles that stand side by side.
@@ -93,11 +117,11 @@ fn Board.next_empty(self, cell: Int, step: Int) -> Int {
   cell + (@run_beside(cell, step).size + 1) * step
 }
 
-// Follows the tiles from `first` up to the next empty cell, if any word goes on that way.
-fn Board.follow(self, start: Node, first: Int) -> Node? {
+// Follows the tiles from `first` up to the next empty cell.
+fn Board.follow(self, start: Node, first: Int) -> Node {
   var node = start, cell = first
   while @tile_at(cell) is some(tile) {
-    node = try @lexicon.graph.child(node, tile.letter)
+    node = @lexicon.graph.child(node, tile.code)
     cell += 1
   }
 

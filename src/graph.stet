@@ -1,158 +1,140 @@
-// A word list as the smallest graph that spells it, packed into bytes. Words share their endings as
-// well as their beginnings.
+// A word list as a graph in which words share their endings as well as their beginnings. A word's
+// path has a step for each digit of each letter's code (see masks.stet).
 //
-// A node is one block for each page that has a letter leading out of it, in order of page. A node
-// with no such letters has one empty block. A block is laid out as:
-//
-//     8 bytes          the mask of its letters
-//     2 bytes          its page * 4, + 2 if it's the node's last block, + 1 if a word ends here
-//     4 bytes each     the node that each letter leads to, lowest letter first
-//
-// So a search narrows a node's letters with one AND, and finds a child by counting bits.
-import ./alphabet { Letter }
-import ./masks { Bit, Page }
+// A node is 8 bytes: the mask of the digits that lead out of it, and where its children are. The
+// children themselves are side by side, lowest digit first. So one read gives all that a search
+// needs about a node, it narrows the digits with one AND, and it finds a child by counting bits.
+import ./masks { Code, Digit }
+import ./word_list { WordList }
 
-const flags_offset = 8
-const children_offset = 10
-const child_size = 4
+// The link is twice the index of the first child, plus 1 if a word ends here.
+pub data Node { digits: u32 = 0, link: u32 = 0 }
 
-const ends_word_flag: u16 = 1
-const last_block_flag: u16 = 2
-const page_shift = 2
+// The first node is a dead end, which is where a step that no word takes leads.
+pub type Graph { pub readonly nodes: List<Node>, pub readonly root: Node }
 
-// The offset of a node's first block.
-pub type Node = u32
-
-pub type Graph { bytes: List<u8>, pub readonly root: Node }
-
-pub type Block { offset: u32, pub readonly letters: u64, flags: u16 }
+const node_size = 8
+const max_nodes = 1 << 31
 
 pub data TooManyWords {}
 
 TooManyWords is Shown {
-  fn text(self) -> Text { "the word graph would take more than 4 GiB" }
+  fn text(self) -> Text { "the word graph would take more than 16 GiB" }
 }
 
-pub fn Graph.size_in_bytes(self) -> Size { @bytes.size }
+pub fn Node.ends_word(self) -> Bool { (@link & 1) != 0 }
 
-pub fn Graph.first_block(self, node: Node) -> Block {
-  at = Int(node)
-  Block { offset: node, letters: @bytes.load_le64(at), flags: @bytes.load_le16(at + flags_offset) }
+pub fn Node.first_child(self) -> u32 { @link >> 1 }
+
+pub fn Graph.size_in_bytes(self) -> Size { @nodes.size * node_size }
+
+// Whether a word goes on is too hard to predict, so this doesn't branch on it.
+pub inline fn Graph.step(self, node: Node, digit: Digit) -> Node {
+  index = Int(node.first_child()) + masks.rank(node.digits, digit)
+  @nodes[index * Int(masks.has(node.digits, digit))]
 }
 
-pub fn Graph.next_block(self, block: Block) -> Block? {
-  if (block.flags & last_block_flag) != 0 { return none }
-  @first_block(u32(block.child_offset(block.letters.count_ones())))
-}
-
-pub fn Graph.prefetch(self, node: Node) { @bytes.prefetch(node) }
-
-pub fn Block.page(self) -> Page { Int(@flags >> page_shift) }
-
-pub fn Block.ends_word(self) -> Bool { (@flags & ends_word_flag) != 0 }
-
-fn Block.child_offset(self, index: Int) -> Int {
-  Int(@offset) + children_offset + index * child_size
-}
-
-// Follows a letter that the block is known to have.
-pub fn Graph.child_at(self, block: Block, bit: Bit) -> Node {
-  @bytes.load_le32(block.child_offset(masks.rank(block.letters, bit)))
-}
-
-pub fn Graph.child(self, node: Node, letter: Letter) -> Node? {
-  var block = @first_block(node)
-  while block.page() != masks.page_of(letter) { block = try @next_block(block) }
-  bit = masks.bit_of(letter)
-  if masks.has(block.letters, bit) { @child_at(block, bit) } else { none }
-}
-
-pub fn Graph.ends_word(self, node: Node) -> Bool { @first_block(node).ends_word() }
-
-pub fn Graph.has(self, word: [Letter]) -> Bool {
-  var node = @root
-  for letter in word { node = @child(node, letter) else return false }
-  @ends_word(node)
-}
-
-// Takes words in any order, with or without repeats.
-pub fn Graph.new(take words: List<List<Letter>>) -> Graph fails TooManyWords {
-  words.sort()
-
-  // In sorted order, once a word branches off the one before, no later word can reach the nodes
-  // beyond that branch. So they're packed right away, and the whole trie never exists.
-  var builder = Builder {}, previous: [Letter] = []
-  for word in words {
-    shared_size = shared_prefix_size(previous, word)
-    builder.pack_down_to(shared_size, previous)
-    builder.path.grow_to(word.size + 1, OpenNode {})
-    builder.path[word.size].ends_word = true
-    previous = word
-  }
-
-  builder.pack_down_to(0, previous)
-  root = builder.pack_last()
-  Graph { bytes: take builder.bytes, root }
-}
-
-fn shared_prefix_size(a: [Letter], b: [Letter]) -> Size {
-  limit = min(a.size, b.size)
-  for at in 0..limit {
-    if a[at] != b[at] { return at }
-  }
-
-  limit
-}
-
-data Edge { letter: Letter, child: Node }
-
-// A node that may still gain edges.
-data OpenNode { ends_word: Bool = false, edges: List<Edge> = [] }
-
-type Builder {
-  bytes: List<u8> = [],
-  // The nodes along the latest word, starting with the root.
-  path: List<OpenNode> = [OpenNode {}],
-  packed: Map<OpenNode, Node> = Map(),
-}
-
-// Packs the nodes that lie beyond the word's first `depth` letters.
-fn Builder.pack_down_to(edit self, depth: Size, word: [Letter]) {
-  for at in reverse depth..word.size {
-    child = @pack_last()
-    @path[at].edges.push(Edge { letter: word[at], child })
-  }
-}
-
-// Two nodes with the same edges spell the same endings, so only the first is written.
-fn Builder.pack_last(edit self) -> Node {
-  open = @path.pop() else panic("the path has a node for each letter, and the root")
-  if @packed.get(open) is some(node) { return node }
-
-  node = u32(@bytes.size)
-  write_node(edit @bytes, open)
-  if u32.of(@bytes.size) is none { fail TooManyWords {} }
-  @packed[open] = node
+pub inline fn Graph.child(self, parent: Node, code: Code) -> Node {
+  var node = parent
+  masks.each_digit(code, digit => { node = @step(node, digit) })
   node
 }
 
-fn write_node(edit bytes: List<u8>, node: OpenNode) {
-  word_flag: u16 = if node.ends_word { ends_word_flag } else { 0 }
-  if node.edges.is_empty() { write_block(edit bytes, [], word_flag | last_block_flag) }
-
-  var written = 0
-  for edges in node.edges.chunks_by(edge => masks.page_of(edge.letter)) {
-    written += edges.size
-    last_flag: u16 = if written == node.edges.size { last_block_flag } else { 0 }
-    page = u16(masks.page_of(edges[0].letter))
-    write_block(edit bytes, edges, (page << page_shift) | last_flag | word_flag)
-  }
+// Follows the escapes to the node that has a page's digits.
+pub inline fn Graph.turn_to(self, node: Node, page: Size) -> Node {
+  if page == 0 { node } else { @child(node, masks.escape_to(page)) }
 }
 
-fn write_block(edit bytes: List<u8>, edges: [Edge], flags: u16) {
-  var letters: u64 = 0
-  for edge in edges { letters |= masks.only(masks.bit_of(edge.letter)) }
-  bytes.put_le64(letters)
-  bytes.put_le16(flags)
-  for edge in edges { bytes.put_le32(edge.child) }
+pub fn Graph.has(self, word: [u8]) -> Bool {
+  var node = @root
+  for digit in word { node = @step(node, digit) }
+  node.ends_word()
+}
+
+// Takes words in any order, with or without repeats. An empty one is ignored.
+pub simd fn Graph.new(words: WordList) -> Graph fails TooManyWords {
+  // In sorted order, once a word branches off the one before, no later word can reach the nodes
+  // beyond that branch. So they're packed right away, and the whole trie never exists.
+  var builder = Builder { slots: List.filled(1 << words.count().bit_width(), u32(0)) }
+  words.each_sorted((word, shared) => if not word.is_empty() { builder.add(word, shared) })
+  root = builder.close()
+  builder.nodes.shrink_to_fit()
+  Graph { nodes: take builder.nodes, root }
+}
+
+// A node that may still gain children. Those so far are in `children`, from `first` on.
+data OpenNode { digits: u32 = 0, ends_word: Bool = false, first: Size = 0 }
+
+type Builder {
+  nodes: List<Node> = [Node {}],
+  // The nodes that the next word shares with the last, starting with the root.
+  path: List<OpenNode> = [OpenNode {}],
+  children: List<Node> = [],
+  // A hash table of where each set of children starts in `nodes`. An unused slot has 0.
+  slots: List<u32>,
+}
+
+// The next word shares `shared` digits with this one.
+inline fn Builder.add(edit self, word: [u8], shared: Size) fails TooManyWords {
+  while @path.size <= shared { @path.push(OpenNode { first: @children.size }) }
+
+  // Past the path, this is the only word.
+  depth = @path.size - 1
+  if word.size == depth {
+    @path[depth].ends_word = true
+  } else {
+    var node = Node { link: 1 }
+    for digit in reverse word[depth + 1..] {
+      node = Node { digits: masks.only(digit), link: pack(edit @nodes, edit @slots, [node]) * 2 }
+    }
+
+    @adopt(word[depth], node)
+  }
+
+  for digit in reverse word[shared..depth] { @adopt(digit, @close()) }
+}
+
+inline fn Builder.adopt(edit self, digit: Digit, child: Node) {
+  @path[@path.size - 1].digits |= masks.only(digit)
+  @children.push(child)
+}
+
+inline fn Builder.close(edit self) -> Node fails TooManyWords {
+  open = @path.pop() else panic("the path has the root until the end")
+  first_child = if open.digits == 0 {
+    0
+  } else {
+    pack(edit @nodes, edit @slots, @children[open.first..])
+  }
+
+  @children.truncate(open.first)
+  Node { digits: open.digits, link: first_child * 2 + u32(open.ends_word) }
+}
+
+// If the table is so crowded that this many slots are taken, the children are written again.
+const max_probes = 8
+
+// Returns where these children start in `nodes`, and adds them only if they aren't there yet.
+inline fn pack(edit nodes: List<Node>, edit slots: [u32], children: [Node]) -> u32
+    fails TooManyWords {
+  var hash: u64 = 0
+  for child in children {
+    hash =
+      (hash.rotate_left(23) ^ (u64(child.link) << 32) ^ u64(child.digits)) *% 0x9e37_79b9_7f4a_7c15
+  }
+
+  if nodes.size + children.size > max_nodes { fail TooManyWords {} }
+  first = u32(nodes.size)
+  home = Int(hash.mul_high(u64(slots.size)))
+  for edit slot in slots[home..].first_items(max_probes) {
+    if slot == 0 {
+      slot = first
+      break
+    }
+
+    if nodes[slot..].starts_with(children) { return slot }
+  }
+
+  for child in children { nodes.push(child) }
+  first
 }

@@ -1,21 +1,34 @@
-// These sit at the edges of pages, and several have the same bit on different pages.
-const samples: [Letter; 6] = [0, 63, 64, 127, 128, 65535]
+import ./alphabet { Alphabet, Letter }
+import ./codes { Codes }
 
-type Sample = Int where 0 <= it < 6
+fn graph_of(words: [List<u8>]) -> Graph {
+  Graph.new(WordList.new(words.size, 0, (index, edit buffer, _) => {
+    if index == 0 { buffer.clear() }
+    buffer.extend(words[index])
+    buffer.size
+  }))
+}
+
+// A 0 sorts as the end of a word does, until the two are compared in full.
+const samples: [u8; 4] = [0, 1, 16, 31]
+
+type Sample = Int where 0 <= it < 4
 type ShortWord = List<Sample> where it.size <= 4
 
 test "a graph has exactly the words that it was given" (picks: List<ShortWord>) {
-  words = picks.map(word => word.map(sample => samples[sample]))
-  graph = Graph.new(words)
-  expect graph.has([]) == words.any(word => word.is_empty())
+  // With the longer beginnings, words differ only after the digits that are sorted first.
+  beginning = List.filled(each(0, 6, 15), u8(5))
+  words = picks.map(word => beginning + word.map(sample => samples[sample]))
+  graph = graph_of(words)
+  expect not graph.has([])
 
   // Any wrong word would have to leave a right one somewhere, so this tries each way to do that.
   for word in words {
-    expect graph.has(word)
+    expect graph.has(word) == (word.size > 0)
     for size in 0..=word.size {
-      for letter in samples {
+      for digit in samples {
         var other = copy word[..size]
-        other.push(letter)
+        other.push(digit)
         expect graph.has(other) == words.has(other)
         other.extend(word[min(size + 1, word.size)..])
         expect graph.has(other) == words.has(other)
@@ -25,21 +38,24 @@ test "a graph has exactly the words that it was given" (picks: List<ShortWord>) 
 }
 
 test "an empty list has no words" {
-  graph = Graph.new([])
+  graph = graph_of([])
   expect not graph.has([]) and not graph.has([0])
 }
 
 test "words share their endings" {
-  var words = List<List<Letter>>()
-  for n in 0..1000 { words.push([u16(n / 100), u16(n / 10 % 10), u16(n % 10)]) }
+  words = List.filled_by(1000, n => [u8(n / 100), u8(n / 10 % 10), u8(n % 10)].list())
 
-  // That's three nodes with ten edges each, and one with none.
-  expect Graph.new(words).size_in_bytes() == 3 * (10 + 10 * 4) + 10
+  // That's three sets of ten children, and the dead end.
+  expect graph_of(words).size_in_bytes() == (3 * 10 + 1) * 8
 }
 
 test "a node can have every letter of a page" {
-  graph = Graph.new(List.filled_by(130, n => [u16(n), u16(n)]))
+  symbols = List.filled_by(130, n => "<{n}>")
+  codes = Codes.new(Alphabet.new(symbols.map(symbol => (symbol[..], u16(1)))), [])
+  graph = graph_of(List.filled_by(130, n => codes.digits([u16(n), u16(n)])))
   for n in 0..130 {
-    expect graph.has([u16(n), u16(n)]) and not graph.has([u16(n), u16(n + 1)])
+    after_first = graph.child(graph.root, codes.by_letter[n])
+    expect graph.child(after_first, codes.by_letter[n]).ends_word()
+    expect not graph.child(after_first, codes.by_letter[(n + 1) % 130]).ends_word()
   }
 }

@@ -119,16 +119,14 @@ fn Board.check_squares(self, play: Play) fails IllegalPlay {
 
 fn Board.check_words(self, play: Play) fails IllegalPlay {
   @each_word(play, word => {
-    var node = some(@lexicon.graph.root), size = 0
+    var node = @lexicon.graph.root, size = 0
     @each_letter(play, word, letter => {
-      if node is some(before) { node = @lexicon.graph.child(before, letter) }
+      node = @lexicon.graph.child(node, @lexicon.codes.by_letter[letter])
       size += 1
     })
 
     if size < 2 { fail IllegalPlay.one_tile_word }
-    if not (node is some(end) and @lexicon.graph.ends_word(end)) {
-      fail IllegalPlay.not_a_word(@text_of(play, word))
-    }
+    if not node.ends_word() { fail IllegalPlay.not_a_word(@text_of(play, word)) }
   })
 }
 

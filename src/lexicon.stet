@@ -1,26 +1,35 @@
 // A language: its alphabet and its words.
-import ./alphabet { Alphabet, Letter, Unspellable }
+import ./alphabet { Alphabet, Unspellable }
+import ./codes { Codes }
 import ./graph { Graph, TooManyWords }
 import ./speller { Speller }
+import ./word_list { WordList }
 
 // Copies of a lexicon share its memory, so any number of boards can use one.
-pub type Lexicon { pub readonly alphabet: Frozen<Alphabet>, internal graph: Frozen<Graph> }
+pub type Lexicon {
+  pub readonly alphabet: Frozen<Alphabet>,
+  internal codes: Frozen<Codes>,
+  internal graph: Frozen<Graph>,
+}
 
 // The words may be in any order, and may repeat. An empty one is ignored.
 pub fn Lexicon.new(take alphabet: Alphabet, words: [Str]) -> Lexicon
     fails Unspellable | TooManyWords {
-  var spelled = List<List<Letter>>(), speller = Speller.new(alphabet)
-  for word in words {
-    letters = speller.spell(word)
-    if not letters.is_empty() { spelled.push(copy letters) }
-  }
+  codes = Codes.new(alphabet, words)
+  graph = Graph.new(spell_all(alphabet, codes, words))
+  Lexicon { alphabet: Frozen.of(alphabet), codes: Frozen.of(codes), graph: Frozen.of(graph) }
+}
 
-  Lexicon { alphabet: Frozen.of(alphabet), graph: Frozen.of(Graph.new(spelled)) }
+fn spell_all(alphabet: Alphabet, codes: Codes, words: [Str]) -> WordList fails Unspellable {
+  var speller = Speller.new(alphabet, codes)
+  WordList.new(words.size, words.sum(word => word.size), (index, edit digits, at) => {
+    speller.write(words[index], edit digits, at)
+  })
 }
 
 pub fn Lexicon.has(self, word: Str) -> Bool {
   letters = @alphabet.spell(word) catch Unspellable(_) { return false }
-  @graph.has(letters)
+  @graph.has(@codes.digits(letters))
 }
 
 // How much memory the word graph takes.

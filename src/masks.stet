@@ -1,41 +1,87 @@
-// Sets of letters, as bits. An alphabet is cut into pages of 64 letters, and each page has its own
-// u64. So most languages need one page, Vietnamese needs two, and Amharic five.
-import ./alphabet { Letter, max_letters }
+// Sets of letters, as bits. Each letter has a code, which is a page and a digit on that page, and a
+// set has a u32 for each page. Up to 32 letters need only one page.
+//
+// With more pages, the lowest codes aren't letters but escapes: code 0 leads to page 1, code 1 to
+// page 2, and so on. A set has a page's escape whenever it has anything on that page, so a search
+// starts at page 0 and skips those that are empty.
 
-pub const page_size = 64
-pub const every_letter: u64 = 0xffff_ffff_ffff_ffff
+pub const page_size = 32
+pub const every_code: u32 = 0xffff_ffff
 
-pub type Page = Int where 0 <= it < max_letters / page_size
-pub type Bit = Int where 0 <= it < page_size
+pub type Code = u32
+pub type Digit = Int where 0 <= it < page_size
 
-pub fn page_count(letter_count: Size) -> Size { letter_count.ceil_div(page_size) }
+// Each page after the first costs one code, for its escape.
+pub fn page_count(letter_count: Size) -> Size { max((letter_count - 1).ceil_div(page_size - 1), 1) }
 
-pub fn page_of(letter: Letter) -> Page { Int(letter) / page_size }
+pub fn page_of(code: Code) -> Size { Int(code) / page_size }
 
-pub fn bit_of(letter: Letter) -> Bit { Int(letter) % page_size }
+pub fn digit_of(code: Code) -> Digit { Int(code) % page_size }
 
-pub fn letter_at(page: Page, bit: Bit) -> Letter {
-  claim page_of(result) == page and bit_of(result) == bit
+pub fn code_at(page: Size, digit: Digit) -> Code {
+  claim page_of(result) == page and digit_of(result) == digit
 
-  u16(page * page_size + bit)
+  u32(page * page_size + digit)
 }
 
-pub fn only(bit: Bit) -> u64 { u64(1) << bit }
+pub fn escape_to(page: Size) -> Code {
+  require page > 0
 
-pub fn below(bit: Bit) -> u64 { only(bit) - 1 }
+  u32(page - 1)
+}
 
-pub fn has(mask: u64, bit: Bit) -> Bool { (mask & only(bit)) != 0 }
+pub fn page_after(escape: Code) -> Size { Int(escape) + 1 }
 
-// How many of the mask's bits are below this one.
-pub fn rank(mask: u64, bit: Bit) -> Int { (mask & below(bit)).count_ones() }
+// Which of a page's digits are escapes.
+pub fn escapes(page: Size, pages: Size) -> u32 {
+  u32((u64(1) << (pages - 1 - page * page_size).clamp(0, page_size)) - 1)
+}
 
-// Removes the lowest bit, and returns it.
-pub fn pop_lowest(edit mask: u64) -> Bit? {
+pub fn only(digit: Digit) -> u32 { u32(1) << digit }
+
+pub fn below(digit: Digit) -> u32 { only(digit) - 1 }
+
+pub fn has(mask: u32, digit: Digit) -> Bool { (mask & only(digit)) != 0 }
+
+// How many of the mask's digits are below this one.
+pub fn rank(mask: u32, digit: Digit) -> Int { (mask & below(digit)).count_ones() }
+
+// Removes the lowest digit, and returns it.
+pub fn pop_lowest(edit mask: u32) -> Digit? {
   claim (result is none) == (old mask == 0)
-  claim if result is some(bit) { has(old mask, bit) and mask == (old mask ^ only(bit)) }
+  claim if result is some(digit) { has(old mask, digit) and mask == (old mask ^ only(digit)) }
 
   if mask == 0 { return none }
-  bit = mask.trailing_zeros()
+  digit = mask.trailing_zeros()
   mask &= mask - 1
-  bit
+  digit
+}
+
+// Adds a code to a set, with the escapes that lead to it.
+pub inline fn add(edit set: [u32], code: Code) {
+  var step = code
+  loop {
+    decreases step
+
+    set[page_of(step)] |= only(digit_of(step))
+    if page_of(step) == 0 { return }
+    step = escape_to(page_of(step))
+  }
+}
+
+// Visits the digit of each escape that leads to a code, from page 0 on, and then the code's own.
+// The largest alphabet needs three escapes.
+pub inline fn each_digit(code: Code, visit: fn(Digit)) {
+  if page_of(code) > 0 {
+    last = escape_to(page_of(code))
+    if page_of(last) > 0 {
+      middle = escape_to(page_of(last))
+      if page_of(middle) > 0 { visit(escape_to(page_of(middle))) }
+      visit(digit_of(middle))
+    }
+
+    visit(digit_of(last))
+  }
+
+  visit(digit_of(code))
 }

@@ -1,6 +1,7 @@
 // A rack, packed so that drawing a tile takes a few bit operations, and putting it back takes none.
-import ./alphabet { Alphabet, Letter }
-import ./masks { Bit, Page }
+import ./alphabet { Alphabet }
+import ./codes { Codes }
+import ./masks { Code, Digit }
 import ./rules { RackSize }
 
 pub type RackError = too_many_tiles | unknown_tile(Text)
@@ -25,7 +26,7 @@ pub type Rack {
 // What's left of a rack partway through a play. It's 16 bytes, so a search passes it by value.
 pub type Hand {
   // The masks of the letters that are left, with all pages laid over each other.
-  bits: u64 = 0,
+  bits: u32 = 0,
   slots: u16 = 0,
   pub readonly blanks: u8 = 0,
   pub readonly drawn: u8 = 0,
@@ -34,13 +35,14 @@ pub type Hand {
 }
 
 // Reads symbols with spaces between them, where ? is a blank. The spaces tell C H from CH.
-pub fn Rack.parse(text: Str, alphabet: Alphabet, capacity: RackSize) -> Rack fails RackError {
+pub fn Rack.parse(text: Str, alphabet: Alphabet, codes: Codes, capacity: RackSize) -> Rack
+    fails RackError {
   symbols = text.words().list()
   if symbols.size > capacity { fail :too_many_tiles }
 
   var rack = Rack {
     slots_by_bit: [0; masks.page_size],
-    slots_by_page: List.filled(masks.page_count(alphabet.symbols.size), u16(0)),
+    slots_by_page: List.filled(codes.pages, u16(0)),
     full: Hand {},
   }
 
@@ -48,29 +50,30 @@ pub fn Rack.parse(text: Str, alphabet: Alphabet, capacity: RackSize) -> Rack fai
     if symbol == "?" {
       rack.full.blanks += 1
     } else {
-      rack.add(alphabet.letter(symbol) else fail :unknown_tile(symbol), u16(1) << index)
+      letter = alphabet.letter(symbol) else fail :unknown_tile(symbol)
+      rack.add(codes.by_letter[letter], u16(1) << index)
     }
   }
 
   rack
 }
 
-fn Rack.add(edit self, letter: Letter, slot: u16) {
-  @slots_by_bit[masks.bit_of(letter)] |= slot
-  @slots_by_page[masks.page_of(letter)] |= slot
-  @full.bits |= masks.only(masks.bit_of(letter))
+fn Rack.add(edit self, code: Code, slot: u16) {
+  @slots_by_bit[masks.digit_of(code)] |= slot
+  @slots_by_page[masks.page_of(code)] |= slot
+  @full.bits |= masks.only(masks.digit_of(code))
   @full.slots |= slot
 }
 
 // A mask, for any page, that has every letter that the hand can play. If the alphabet has several
 // pages it may have others too, which `draw` refuses.
-pub fn Hand.playable(self) -> u64 {
-  if @blanks > 0 { masks.every_letter } else { @bits }
+pub fn Hand.playable(self) -> u32 {
+  if @blanks > 0 { masks.every_code } else { @bits }
 }
 
 // Takes a tile with this letter, or a blank if there's none. That never rules out a later draw that
 // the other choice would allow, so a search needn't try both.
-pub fn Rack.draw(self, hand: Hand, page: Page, bit: Bit) -> Hand? {
+pub fn Rack.draw(self, hand: Hand, page: Size, bit: Digit) -> Hand? {
   with_bit = hand.slots & @slots_by_bit[bit]
   matching = with_bit & @slots_by_page[page]
   is_blank = matching == 0
@@ -80,7 +83,7 @@ pub fn Rack.draw(self, hand: Hand, page: Page, bit: Bit) -> Hand? {
   slot = matching & (0 -% matching)
   was_last = (with_bit == slot) & (not is_blank)
   Hand {
-    bits: hand.bits ^ (u64(was_last) << bit),
+    bits: hand.bits ^ (u32(was_last) << bit),
     slots: hand.slots ^ slot,
     blanks: hand.blanks - u8(is_blank),
     drawn: hand.drawn + 1,

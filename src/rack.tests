@@ -1,4 +1,6 @@
-// Letters 1 and 65 have the same bit, on different pages.
+import ./alphabet { Letter }
+
+// Letters 1 and 65 have the same digit, on different pages.
 const samples: [Letter; 4] = [0, 1, 63, 65]
 
 type Sample = Int where 0 <= it < 4
@@ -11,10 +13,12 @@ fn numbered() -> Alphabet {
 
 test "a packed rack gives the tiles that a plain list would" (tiles: Tiles, draws: List<Sample>) {
   text = tiles.map(tile => if tile is some(sample) { "{samples[sample]}" } else { "?" }).join(" ")
-  rack = Rack.parse(text, numbered(), 16)
+  codes = Codes.new(numbered(), [])
+  rack = Rack.parse(text, numbered(), codes, 16)
   var hand = rack.full, left = copy tiles[..]
   for sample in draws {
-    (page, bit) = (masks.page_of(samples[sample]), masks.bit_of(samples[sample]))
+    code = codes.by_letter[samples[sample]]
+    (page, bit) = (masks.page_of(code), masks.digit_of(code))
     next = rack.draw(hand, page, bit)
     found = left.find(sample) else left.find(none)
     expect (next is none) == (found is none)
@@ -30,6 +34,6 @@ test "a packed rack gives the tiles that a plain list would" (tiles: Tiles, draw
 }
 
 test "a faulty rack is refused" {
-  expect Rack.parse("1 2 ?", numbered(), 2) fails :too_many_tiles
-  expect Rack.parse("1 ??", numbered(), 7) fails :unknown_tile("??")
+  expect Rack.parse("1 2 ?", numbered(), Codes.new(numbered(), []), 2) fails :too_many_tiles
+  expect Rack.parse("1 ??", numbered(), Codes.new(numbered(), []), 7) fails :unknown_tile("??")
 }

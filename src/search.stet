@@ -11,12 +11,12 @@ part of board
 
 // Lists every legal play for a rack, such as "A CH T ?", in no particular order.
 pub fn Board.plays(self, rack: Str) -> List<Play> fails RackError {
-  packed = Rack.parse(rack, @lexicon.alphabet, @rules.rack_size)
+  packed = Rack.parse(rack, @lexicon.alphabet, @lexicon.codes, @rules.rack_size)
   graph = @lexicon.graph.value
-  var prefixes = Prefixes.new(graph, packed)
+  var prefixes = Prefixes.new(graph, @lexicon.codes, packed)
   prefixes.add(Prefix { hand: packed.full, node: graph.root })
   max_size = min(@rules.rack_size, max(@layout.rows, @layout.columns))
-  stems = Stems.grow(edit prefixes, graph, max_size, @letters_in_play())
+  stems = Stems.grow(edit prefixes, graph, @lexicon.codes, max_size, @letters_in_play())
   opening = if @is_empty() { some(@layout.start) } else { none }
 
   var search = Search { board: self, graph, full_hand: packed.full, stems, prefixes, opening }
@@ -28,11 +28,11 @@ pub fn Board.plays(self, rack: Str) -> List<Play> fails RackError {
 }
 
 // Returns a mask for each page.
-fn Board.letters_in_play(self) -> List<u64> {
-  var letters = List.filled(@pages, u64(0))
+fn Board.letters_in_play(self) -> List<u32> {
+  var letters = List.filled(@pages, u32(0))
   for cell in @cells.items {
     tile = cell.tile else continue
-    letters[masks.page_of(tile.letter)] |= masks.only(masks.bit_of(tile.letter))
+    letters[masks.page_of(tile.code)] |= masks.only(masks.digit_of(tile.code))
   }
 
   letters
@@ -84,7 +84,7 @@ fn Search.is_anchor(self, offset: Int) -> Bool {
 data Room {
   size: Int = 0,
   // Has a bit for each of those squares that has a crossing word. The anchor's is the lowest.
-  crossed: u64 = 0,
+  crossed: u32 = 0,
 }
 
 // The sign is 1 to look ahead, and -1 to look back. A square that has a tile beyond it doesn't
@@ -96,20 +96,20 @@ fn Search.room(self, anchor: Int, sign: Int) -> Room {
     if @board.allowed_bits(@cell_at(offset)) == 0 or @tile_at(offset + sign) is not none { break }
 
     room.size += 1
-    room.crossed |= u64(@board.has_crossing(@cell_at(offset))) << distance
+    room.crossed |= u32(@board.has_crossing(@cell_at(offset))) << distance
   }
 
   room
 }
 
 inline fn Search.allows(self, offset: Int, letter: Letter) -> Bool {
-  @board.allows(@cell_at(offset), letter)
+  @board.allows(@cell_at(offset), @board.lexicon.codes.by_letter[letter])
 }
 
 fn Search.start_with_board_tiles(edit self, anchor: Int) {
   cell = @cell_at(anchor)
   before = @board.run_beside(cell, -1)
-  node = @board.follow(@graph.root, cell - before.size) else return
+  node = @board.follow(@graph.root, cell - before.size)
   batch = @prefixes.all.size
   @prefixes.add(Prefix { hand: @full_hand, node })
   @extend(batch, anchor, before.points)
@@ -119,7 +119,7 @@ fn Search.start_with_board_tiles(edit self, anchor: Int) {
 fn Search.start_with_leads(edit self, anchor: Int, tile: Tile) {
   room = @room(anchor, -1)
   batch = @prefixes.all.size
-  for lead in @stems.leads[masks.bit_of(tile.letter)] {
+  for lead in @stems.leads[masks.digit_of(tile.code)] {
     if Int(lead.size) > room.size { break }
     if lead.letter == tile.letter
         and @suits_stem(lead.stem, anchor, room.crossed & masks.below(lead.size)) {
@@ -131,7 +131,7 @@ fn Search.start_with_leads(edit self, anchor: Int, tile: Tile) {
 }
 
 // Whether the crossing words allow a stem that ends on the anchor.
-inline fn Search.suits_stem(self, stem: Size, anchor: Int, crossed: u64) -> Bool {
+inline fn Search.suits_stem(self, stem: Size, anchor: Int, crossed: u32) -> Bool {
   var at: Int = stem
   for distance in 0..crossed.bit_width() {
     if not @allows(anchor - distance, @prefixes.all[at].letter) { return false }
@@ -162,7 +162,7 @@ fn Search.place_whole_words(edit self, anchor: Int) {
 }
 
 // Whether the crossing words allow a word, with this letter of it on the anchor.
-inline fn Search.suits_hook(self, hook: Hook, anchor: Int, crossed: u64) -> Bool {
+inline fn Search.suits_hook(self, hook: Hook, anchor: Int, crossed: u32) -> Bool {
   var left = crossed & masks.below(hook.after + 1)
   while masks.pop_lowest(edit left) is some(distance) {
     if not @allows(anchor + distance, @stems.words[hook.word].letters[hook.before + distance]) {
@@ -180,14 +180,14 @@ fn Search.extend(edit self, first_batch: Size, from_offset: Int, from_points: In
   for offset in from_offset..=@board.layout.line_count(@direction.other()) {
     if batch == @prefixes.all.size { break }
     if @tile_at(offset) is some(tile) {
-      @prefixes.follow(batch, tile.letter)
+      @prefixes.follow(batch, tile.code)
       passed_points += tile.points
       continue
     }
 
     for index in batch..@prefixes.all.size {
       prefix = @prefixes.all[index]
-      if @graph.ends_word(prefix.node) and prefix.hand.drawn > 0 {
+      if prefix.node.ends_word() and prefix.hand.drawn > 0 {
         @record(prefix.hand, @prefixes.letters(index), offset - 1, passed_points)
       }
     }
@@ -228,7 +228,7 @@ fn Search.record(edit self, hand: Hand, letters: Letters, word_end: Int, passed_
 // tiles.
 fn Search.add_other_blanks(edit self, listed: Size, first: Int, spare: u8) {
   play = @plays[listed]
-  var candidates = masks.below(play.size) & ~masks.below(first) & ~u64(play.blanks)
+  var candidates = masks.below(play.size) & ~masks.below(first) & ~u32(play.blanks)
   while masks.pop_lowest(edit candidates) is some(index) {
     var blanks = play.blanks | (u16(1) << index), score = play.score - @worths[index], left = spare
 
@@ -250,7 +250,7 @@ fn Search.add_other_blanks(edit self, listed: Size, first: Int, spare: u8) {
 }
 
 inline fn Play.next_blank_for_letter(self, index: Int) -> Int? {
-  var blanks = u64(@blanks) & ~masks.below(index)
+  var blanks = u32(@blanks) & ~masks.below(index)
   while masks.pop_lowest(edit blanks) is some(later) {
     if @letters[later] == @letters[index] { return later }
   }

@@ -1,18 +1,19 @@
-// Cuts the words of a long list into tiles, with one lookup for each byte.
+// Cuts the words of a long list into tiles and writes their digits, with one lookup for each byte.
 //
 // A word falls into pieces that can be spelled separately, since no tile or tone mark reaches from
 // one to the next. Most pieces are one tile, and a list has few different ones. So a Speller asks
 // the alphabet about each piece once, and keeps the answers as the steps of a state machine.
 import unicode
-import ./alphabet { Alphabet, Letter, Unspellable }
+import ./alphabet { Alphabet, Unspellable }
+import ./codes { Codes }
 
 // This bounds the table at 4 MB. A word that would need more states is spelled the plain way.
 const max_states = 2048
 
-const max_piece_size = 2
+const max_piece_size = 4
 
-// What a byte does in some state. If it ends a piece, `letters` has that piece's `size` letters.
-data Step { letters: [Letter; max_piece_size] = [0, 0], size: u8 = 0, next: u16 = unknown }
+// What a byte does in some state. If it ends a piece, `digits` has that piece's `size` digits.
+data Step { digits: [u8; max_piece_size] = [0; max_piece_size], size: u8 = 0, next: u16 = unknown }
 
 // A bar ends a piece whatever is around it, and so does the end of a word.
 const word_end: u8 = '|'
@@ -23,51 +24,55 @@ const start: u16 = 1
 
 pub type Speller {
   alphabet: read Alphabet,
+  codes: read Codes,
   // Two characters that stand side by side inside some tile.
   joined: Set<(Char, Char)>,
   // For each state, the bytes of the piece so far. They may end partway through a character.
   pending: List<List<u8>> = [[], []],
   states: Map<List<u8>, u16> = Map(),
   steps: List<[Step; 256]> = [[Step {}; 256], [Step {}; 256]],
-  letters: List<Letter> = [],
 }
 
-pub fn Speller.new(alphabet: Alphabet) -> Speller {
+pub fn Speller.new(alphabet: Alphabet, codes: Codes) -> Speller {
   var joined = Set<(Char, Char)>()
   for symbol in alphabet.symbols {
     chars = unicode.nfd(symbol).char_list()
     for at in 1..chars.size { joined.add((chars[at - 1], chars[at])) }
   }
 
-  Speller { alphabet, joined }
+  Speller { alphabet, codes, joined }
 }
 
-// Gives the same answer as `Alphabet.spell`.
-pub inline fn Speller.spell(edit self, word: Str) -> edit [Letter] fails Unspellable {
-  size = @run(word) else @spell_plainly(word)
-  @letters[..size]
+// Writes the digits of the letters that `Alphabet.spell` gives, and returns where they end. It
+// grows the buffer if it has to, and may overwrite what's after them.
+pub inline fn Speller.write(edit self, word: Str, edit buffer: List<u8>, at: Size) -> Size
+    fails Unspellable {
+  buffer.grow_to(at + (word.size + 1) * max_piece_size, 0)
+  @run(word, edit buffer, at) else @write_plainly(word, edit buffer, at)
 }
 
-fn Speller.spell_plainly(edit self, word: Str) -> Size fails Unspellable {
+fn Speller.write_plainly(edit self, word: Str, edit buffer: List<u8>, at: Size) -> Size
+    fails Unspellable {
   @learn(word)
-  @letters = @alphabet.spell(word)
-  @letters.size
+  digits = @codes.digits(@alphabet.spell(word))
+  buffer.grow_to(at + digits.size, 0)
+  buffer[at..at + digits.size].copy_from(digits)
+  at + digits.size
 }
 
-// Writes the word's letters and returns their number, or returns none if some step isn't known.
-inline fn Speller.run(edit self, word: Str) -> Size? {
-  @letters.grow_to((word.size + 1) * max_piece_size, 0)
-  var state = start, size: Size = 0
+// Returns none if some step isn't known.
+inline fn Speller.run(self, word: Str, edit buffer: [u8], at: Size) -> Size? {
+  var state = start, end = at
   for byte in word.bytes {
     step = @steps[state][byte]
-    @letters[size..size + max_piece_size].copy_from(step.letters)
-    size += step.size
+    buffer[end..end + max_piece_size].copy_from(step.digits)
+    end += step.size
     state = step.next
   }
 
   last = @steps[state][word_end]
-  @letters[size..size + max_piece_size].copy_from(last.letters)
-  if last.next == unknown { none } else { size + last.size }
+  buffer[end..end + max_piece_size].copy_from(last.digits)
+  if last.next == unknown { none } else { end + last.size }
 }
 
 // Adds the word's steps, as far as it can.
@@ -89,11 +94,12 @@ fn Speller.new_step(edit self, state: u16, byte: u8) -> Step? {
   piece_size = if byte == word_end { bytes.size - 1 } else { @finished_size(bytes) }
   piece = bytes[..piece_size].utf8() else panic("a piece has whole characters")
   letters = @alphabet.spell(piece) catch Unspellable(_) { return none }
-  if letters.size > max_piece_size { return none }
+  digits = @codes.digits(letters)
+  if digits.size > max_piece_size { return none }
 
   next = if byte == word_end { start } else { @state_for(bytes[piece_size..]) }
-  var step = Step { size: u8(letters.size), next }
-  step.letters[..letters.size].copy_from(letters)
+  var step = Step { size: u8(digits.size), next }
+  step.digits[..digits.size].copy_from(digits)
   step
 }
 

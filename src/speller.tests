@@ -23,22 +23,30 @@ const fragments: [Str] = [
   "𐐀",
 ]
 
-fn expect_same_spelling(edit speller: Speller, alphabet: Alphabet, word: Str) {
-  expected = alphabet.spell(word) catch Unspellable(reason) {
-    expect speller.spell(word) fails Unspellable { .. }
-    _ = speller.spell(word) catch Unspellable(given) { expect given == reason }
+fn Speller.digits(edit self, word: Str) -> List<u8> {
+  var buffer: List<u8> = [9]
+  end = @write(word, edit buffer, 1)
+  expect buffer[0] == 9
+  copy buffer[1..end]
+}
+
+fn Speller.expect_same_spelling(edit self, word: Str) {
+  letters = @alphabet.spell(word) catch Unspellable(reason) {
+    expect @digits(word) fails Unspellable { .. }
+    _ = @digits(word) catch Unspellable(given) { expect given == reason }
     return
   }
 
   // The first call learns the word's steps, and the second takes them.
-  for _ in 0..2 { expect speller.spell(word) == expected[..] }
+  for _ in 0..2 { expect @digits(word) == @codes.digits(letters) }
 }
 
 test "a speller cuts words as its alphabet does" (seed: u64) {
   var rng = random.new(seed)
   symbols = rng.sample(fragments, rng.between(1, fragments.size))
   alphabet = Alphabet.new(symbols.map(symbol => (symbol, u16(1))))
-  var speller = Speller.new(alphabet)
+  codes = Codes.new(alphabet, [])
+  var speller = Speller.new(alphabet, codes)
   for _ in 0..60 {
     var word = ""
     for _ in 0..rng.below(6) {
@@ -46,24 +54,25 @@ test "a speller cuts words as its alphabet does" (seed: u64) {
       word.add(if rng.chance(0.1) { "|" } else { choices[rng.below(choices.size)] })
     }
 
-    expect_same_spelling(edit speller, alphabet, word)
+    speller.expect_same_spelling(word)
   }
 }
 
 test "a speller doesn't need the alphabet for pieces that it has seen" {
   alphabet = Alphabet.new([("C", 1), ("H", 1), ("CH", 1), ("Ậ", 1)])
-  var speller = Speller.new(alphabet)
-  _ = speller.spell("CHÂ\u{323}CHH")
-  expect speller.run("CHÂ\u{323}CHÂ\u{323}CHH") == 6
+  codes = Codes.new(alphabet, [])
+  var speller = Speller.new(alphabet, codes)
+  _ = speller.digits("CHÂ\u{323}CHH")
+  var buffer = [u8(0); 99]
+  expect speller.run("CHÂ\u{323}CHÂ\u{323}CHH", edit buffer, 0) == 6
 }
 
 test "a speller goes on when its table is full" {
   symbols = List.filled_by(max_states, n => "<{n}>")
   alphabet = Alphabet.new(symbols.map(symbol => (symbol[..], u16(1))))
-  var speller = Speller.new(alphabet)
-  for symbol in symbols {
-    expect_same_spelling(edit speller, alphabet, symbol + symbols[7])
-  }
+  codes = Codes.new(alphabet, [])
+  var speller = Speller.new(alphabet, codes)
+  for symbol in symbols { speller.expect_same_spelling(symbol + symbols[7]) }
 
   expect speller.steps.size == max_states
 }

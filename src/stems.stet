@@ -1,6 +1,7 @@
 // A stem is a prefix that's spelled from the rack alone. The stems are the same at every anchor, so
 // they're spelled once, and indexed by what an anchor knows.
 import ./alphabet { Letter }
+import ./codes { Codes }
 import ./graph { Graph, Node }
 import ./masks
 import ./prefixes { Letters, Prefix, Prefixes }
@@ -31,49 +32,55 @@ pub type Stems {
 pub simd fn Stems.grow(
   edit prefixes: Prefixes,
   graph: Graph,
+  codes: Codes,
   max_size: Int,
-  lead_letters: [u64],
+  lead_letters: [u32],
 ) -> Stems {
-  anything = List.filled(lead_letters.size, masks.every_letter)
+  anything = List.filled(lead_letters.size, masks.every_code)
   var stems = Stems {}, batch: Size = 0
   for size in 1..=max_size {
     batch = prefixes.draw(batch, anything)
     for index in batch..prefixes.all.size {
       stem = prefixes.all[index]
-      stems.add_leads(graph, stem, index, lead_letters)
-      if size >= 2 and graph.ends_word(stem.node) {
+      stems.add_leads(graph, codes, stem, index, lead_letters)
+      if size >= 2 and stem.node.ends_word() {
         stems.words.push(Word { hand: stem.hand, letters: prefixes.letters(index) })
       }
     }
   }
 
-  stems.add_hooks()
+  stems.add_hooks(codes)
   stems
 }
 
-inline fn Stems.add_leads(edit self, graph: Graph, stem: Prefix, index: Size, wanted: [u64]) {
-  var next = some(graph.first_block(stem.node))
-  while next is some(block) {
-    var letters = block.letters & wanted[block.page()]
+inline fn Stems.add_leads(
+  edit self,
+  graph: Graph,
+  codes: Codes,
+  stem: Prefix,
+  index: Size,
+  wanted: [u32],
+) {
+  for page in 0..codes.pages {
+    node = graph.turn_to(stem.node, page)
+    var letters = node.digits & wanted[page]
     while masks.pop_lowest(edit letters) is some(bit) {
-      letter = masks.letter_at(block.page(), bit)
+      letter = codes.letters[masks.code_at(page, bit)]
       @leads[bit].push(Lead {
         stem: u32(index),
-        node: graph.child_at(block, bit),
+        node: graph.step(node, bit),
         letter,
         size: stem.hand.drawn,
       })
     }
-
-    next = graph.next_block(block)
   }
 }
 
 // The words are in order of size.
-fn Stems.add_hooks(edit self) {
+fn Stems.add_hooks(edit self, codes: Codes) {
   for before in 0..max_rack_size {
     for index in @words.partition_point(word => Int(word.hand.drawn) <= before)..@words.size {
-      bit = masks.bit_of(@words[index].letters[before])
+      bit = masks.digit_of(codes.by_letter[@words[index].letters[before]])
       after = @words[index].hand.drawn - u8(before) - 1
       @hooks[bit].push(Hook { word: u32(index), before: u8(before), after })
     }

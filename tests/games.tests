@@ -7,8 +7,9 @@ import ./model { Model, Move, Tile }
 // Few symbols are in use, so that words often cross and tiles often repeat.
 const symbols: List<Text> = ["C", "H", "CH", "A", "Á"]
 
-// In a large alphabet they're spread over three pages, and three of them have the same bit.
-const spread_out = [1, 63, 64, 65, 129]
+// Alphabets of one page, of a few, and of so many that some letters are behind two escapes.
+const alphabet_sizes = [5, 40, 130, 300, 1100]
+const alphabet_size_weights = [8.0, 2.0, 6.0, 1.0, 0.5]
 
 data Game { board: Board, model: Model }
 
@@ -25,12 +26,9 @@ fn new_game(edit rng: random.Rng) -> Game {
     full_rack_bonus: rng.below(100),
   }
 
-  var all_symbols = symbols
-  if rng.chance(0.5) {
-    all_symbols =
-      List.filled_by(130, n => if spread_out.find(n) is some(at) { symbols[at] } else { "x{n}" })
-  }
-
+  size = alphabet_sizes[rng.weighted(alphabet_size_weights) else panic("the weights are positive")]
+  var all_symbols = symbols + List.filled_by(size - symbols.size, n => "x{n}")
+  rng.shuffle(edit all_symbols)
   for symbol in all_symbols { model.points[symbol] = rng.below(11) }
   for _ in 0..rng.between(5, 50) {
     model.words.add(List.filled_by(1 + rng.below(rng.between(2, 7)), _ => symbols[rng.below(5)]))
@@ -54,12 +52,23 @@ fn new_game(edit rng: random.Rng) -> Game {
   }
 
   alphabet = Alphabet.new(all_symbols.map(symbol => (symbol[..], u16(model.points[symbol]))))
-  words = model.words.map(word => word.join("|"))
+  words = model.words.map(word => word.join("|")) + [filler(all_symbols, edit rng)]
   rules = Rules { rack_size: model.rack_size, full_rack_bonus: u32(model.full_rack_bonus) }
   lexicon = Lexicon.new(alphabet, words.map(word => word[..]))
   var game = Game { board: Board.new(lexicon, Layout.parse(layout), rules), model }
   if rng.chance(0.3) { game.scatter_tiles(edit rng) }
   game
+}
+
+// A word that's too long for any of the boards. Letters get their pages by how common they are, so
+// this spreads out those that are in use.
+fn filler(all_symbols: [Text], edit rng: random.Rng) -> Text {
+  var word = "A|".repeat(8)
+  for symbol in all_symbols {
+    if not symbols.has(symbol) { word.add("{symbol}|".repeat(rng.below(25))) }
+  }
+
+  word
 }
 
 // A given position may have islands, and words that aren't in the list.

@@ -1,0 +1,54 @@
+// Gives each letter its code. The commonest letters get the first page, so that most steps through
+// the word graph need no escape.
+import ./alphabet { Alphabet, Letter, Unspellable }
+import ./masks { Code }
+
+// Only speed depends on the order, so a sample of the words is enough.
+const sample_size = 1000
+
+pub type Codes {
+  pub readonly pages: Size,
+  pub readonly by_letter: List<Code>,
+  // For each code of each page. An escape or an unused code has 0.
+  pub readonly letters: List<Letter>,
+}
+
+pub fn Codes.new(alphabet: Alphabet, words: [Str]) -> Codes {
+  size = alphabet.symbols.size
+  pages = masks.page_count(size)
+  var ranked = List.filled_by(size, letter => u16(letter))
+  if pages > 1 {
+    counts = count_letters(alphabet, words)
+    ranked.sort_by(letter => -counts[letter])
+  }
+
+  var by_letter = List.filled(size, u32(0)), letters = List.filled(pages * masks.page_size, u16(0))
+  for rank, letter in ranked {
+    code = pages - 1 + rank
+    by_letter[letter] = u32(code)
+    letters[code] = letter
+  }
+
+  Codes { pages, by_letter, letters }
+}
+
+fn count_letters(alphabet: Alphabet, words: [Str]) -> List<Int> {
+  var counts = List.filled(alphabet.symbols.size, 0)
+  taken = min(sample_size, words.size)
+  for n in 0..taken {
+    letters = alphabet.spell(words[n * words.size / taken]) catch Unspellable(_) { continue }
+    for letter in letters { counts[letter] += 1 }
+  }
+
+  counts
+}
+
+// The path through the word graph that spells these letters.
+pub fn Codes.digits(self, letters: [Letter]) -> List<u8> {
+  var digits = List<u8>()
+  for letter in letters {
+    masks.each_digit(@by_letter[letter], digit => digits.push(u8(digit)))
+  }
+
+  digits
+}
