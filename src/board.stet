@@ -1,15 +1,17 @@
 // A position in a game: the tiles on the board, and what may go on each empty square.
-part crossings, judging, moves, plays, search
+part crossings, judging, listing, moves, plays, search
 
+import cpu/simd512
 import ./alphabet { Letter }
 import ./graph { Graph, Node }
 import ./layout { Direction, Layout, Square, split_grid }
 import ./lexicon { Lexicon }
 import ./masks { Code }
-import ./prefixes { Letters, Prefix, Prefixes }
-import ./rack { Hand, Rack, RackError }
+import ./prefixes { Batch, Prefixes }
+import ./rack { Drawn, Rack, RackError }
+import ./rows { Row, lanes }
 import ./rules { Rules, max_rack_size }
-import ./stems { Hook, Stems }
+import ./stack { Stack }
 import ./undo_list { Checkpoint, UndoList }
 
 // A tile on a square. A blank has the symbol that it stands for.
@@ -59,6 +61,9 @@ pub fn Board.new(take lexicon: Lexicon, take layout: Layout, rules: Rules = Rule
   for site in layout.sites {
     allowed.grow_by(pages, if site.is_border() { 0 } else { masks.every_code })
   }
+
+  // A search reads a whole row of masks from any cell.
+  allowed.grow_by(lanes, 0)
 
   cells = UndoList.new(List.filled(layout.cell_count(), Cell {}))
   Board { lexicon, layout: Frozen.of(layout), rules, cells, allowed: UndoList.new(allowed), pages }

@@ -9,8 +9,9 @@ const sample_size = 1000
 pub type Codes {
   pub readonly pages: Size,
   pub readonly by_letter: List<Code>,
-  // For each code of each page. An escape or an unused code has 0.
+  // For each code of each page. What they have for an escape or an unused code means nothing.
   pub readonly letters: List<Letter>,
+  pub readonly faces: List<u32>,
 }
 
 pub fn Codes.new(alphabet: Alphabet, words: [Str]) -> Codes {
@@ -29,7 +30,12 @@ pub fn Codes.new(alphabet: Alphabet, words: [Str]) -> Codes {
     letters[code] = letter
   }
 
-  Codes { pages, by_letter, letters }
+  Codes {
+    pages,
+    by_letter,
+    letters,
+    faces: letters.map(letter => (u32(alphabet.points[letter]) << 16) | u32(letter)),
+  }
 }
 
 fn count_letters(alphabet: Alphabet, words: [Str]) -> List<Int> {

@@ -8,13 +8,6 @@ fn Board.allows(self, cell: Int, code: Code) -> Bool {
   masks.has(@allowed.items[cell * @pages + masks.page_of(code)], masks.digit_of(code))
 }
 
-// The masks of all the cell's pages, laid over each other.
-fn Board.allowed_bits(self, cell: Int) -> u32 {
-  var bits: u32 = 0
-  for mask in @masks_at(cell) { bits |= mask }
-  bits
-}
-
 // Whether a new tile on an empty cell would form a word at right angles to its line.
 fn Board.has_crossing(self, cell: Int) -> Bool { @cells.items[cell].crossing_points is not none }
 

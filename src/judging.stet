@@ -49,8 +49,8 @@ pub fn Board.judge(self, placements: [Placement]) -> Play fails IllegalPlay {
   for index, placed in ordered {
     if index > 0 and ordered[index - 1].square == placed.square { fail :taken(placed.square) }
     play.offsets[index] = u8(placed.square.offset(direction))
-    play.letters[index] =
-      @lexicon.alphabet.letter(placed.symbol) else fail :unknown_tile(placed.symbol)
+    letter = @lexicon.alphabet.letter(placed.symbol) else fail :unknown_tile(placed.symbol)
+    play.letters[index / 4] |= u64(letter) << (index % 4 * 16)
     play.blanks |= u16(placed.is_blank) << index
   }
 
@@ -75,8 +75,7 @@ fn Board.judge_again(self, play: Play) -> Play fails IllegalPlay {
 fn Board.checked(self, play: Play) -> Play fails IllegalPlay {
   @check_squares(play)
   @check_words(play)
-  var worths: Worths = [0; max_rack_size]
-  Play { ..play, score: @score(play, @passed_points(play), edit worths) }
+  Play { ..play, score: @score(play) }
 }
 
 // Returns none unless the squares are in one line.
@@ -128,11 +127,4 @@ fn Board.check_words(self, play: Play) fails IllegalPlay {
     if size < 2 { fail IllegalPlay.one_tile_word }
     if not node.ends_word() { fail IllegalPlay.not_a_word(@text_of(play, word)) }
   })
-}
-
-// The points of the tiles that the play's main word passes through.
-fn Board.passed_points(self, play: Play) -> Int {
-  var points: Int = @run_beside(@cell_of(play, 0), -1).points
-  for index in 0..Int(play.size) { points += @run_beside(@cell_of(play, index), 1).points }
-  points
 }

@@ -8,10 +8,11 @@ data Move { play: Play, cells_before: Checkpoint, masks_before: Checkpoint }
 pub fn Board.play(edit self, play: Play) fails IllegalPlay {
   claim if fails { identical(self, old self) }
 
-  if play.letters.any(letter => Int(letter) >= @lexicon.alphabet.symbols.size)
-      or @judge_again(play) != play {
-    fail :from_another_position
+  for index in 0..Int(play.size) {
+    if Int(play.letter(index)) >= @lexicon.alphabet.symbols.size { fail :from_another_position }
   }
+
+  if @judge_again(play) != play { fail :from_another_position }
 
   move = Move { play, cells_before: @cells.checkpoint(), masks_before: @allowed.checkpoint() }
   @lay(play)
@@ -24,7 +25,7 @@ fn Board.lay(edit self, play: Play) {
   claim @continues(old self)
 
   for index in 0..Int(play.size) {
-    @put(@cell_of(play, index), @tile_of(play.letters[index], play.is_blank(index)))
+    @put(@cell_of(play, index), @tile_of(play.letter(index), play.is_blank(index)))
   }
 
   @refresh_ends(@cell_of(play, 0))

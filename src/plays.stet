@@ -13,7 +13,8 @@ pub type Play {
   size: u8 = 0,
   // The new tiles, in reading order. Entries past `size` are 0, so that equal plays compare equal.
   offsets: [u8; max_rack_size] = [0; max_rack_size],
-  letters: Letters = [0; max_rack_size],
+  // There are four letters in each of these, starting from its lowest bits.
+  letters: [u64; max_rack_size / 4] = [0; max_rack_size / 4],
   // Has a bit for each new tile that's a blank.
   blanks: u16 = 0,
 }
@@ -23,6 +24,10 @@ pub Play is Equal
 pub fn Play.tile_count(self) -> Int { @size }
 
 fn Play.square(self, index: Int) -> Square { Square.along(@direction, @line, @offsets[index]) }
+
+fn Play.letter(self, index: Int) -> Letter {
+  u16((@letters[index / 4] >> (index % 4 * 16)) & 0xffff)
+}
 
 fn Play.is_blank(self, index: Int) -> Bool { ((@blanks >> index) & 1) != 0 }
 
@@ -35,7 +40,7 @@ fn Board.cell_of(self, play: Play, index: Int) -> Int {
 pub fn Board.placements(self, play: Play) -> List<Placement> {
   List.filled_by(play.size, index => Placement {
     square: play.square(index),
-    symbol: @symbol_of(play.letters[index]),
+    symbol: @symbol_of(play.letter(index)),
     is_blank: play.is_blank(index),
   })
 }
@@ -66,7 +71,7 @@ inline fn Board.each_letter(self, play: Play, word: FormedWord, visit: fn(Letter
   var cell = @next_empty(word.cell, -1) + 1, index = word.first
   loop {
     if index < word.end and cell - word.cell == play.offsets[index] - play.offsets[word.first] {
-      visit(play.letters[index])
+      visit(play.letter(index))
       index += 1
     } else {
       visit(@tile_at(cell)?.letter else return)
@@ -82,32 +87,20 @@ fn Board.text_of(self, play: Play, word: FormedWord) -> Text {
   text
 }
 
-// What each of a play's new tiles adds to its score, over all of its words, unless it's a blank.
-type Worths = [Int; max_rack_size]
-
-// Scores a play that hasn't been made yet, and fills in `worths`. `passed_points` is the total of
-// the tiles that are already in its main word. Only the new tiles' squares are looked at for
-// bonuses.
-inline fn Board.score(self, play: Play, passed_points: Int, edit worths: Worths) -> Int {
-  first_cell = @layout.cell_of(Square.along(play.direction, play.line, 0), play.direction)
-  var main_factor = 1
-  for offset in play.offsets[..play.size] {
-    main_factor *= @layout.sites[first_cell + offset].bonus.word
-  }
-
-  var score = passed_points * main_factor
-  for index, offset in play.offsets[..play.size] {
-    cell = first_cell + offset
+// Scores a play that hasn't been made yet. Only the new tiles' squares are looked at for bonuses.
+fn Board.score(self, play: Play) -> Int {
+  var main_points: Int = @run_beside(@cell_of(play, 0), -1).points
+  var main_factor = 1, crossing_scores = 0
+  for index in 0..Int(play.size) {
+    cell = @cell_of(play, index)
     bonus = @layout.sites[cell].bonus
-    var factor = main_factor
+    points: Int = @tile_of(play.letter(index), play.is_blank(index)).points * bonus.letter
+    main_points += points + @run_beside(cell, 1).points
+    main_factor *= bonus.word
     if @cells.items[cell].crossing_points is some(crossing) {
-      factor += bonus.word
-      score += Int(crossing) * bonus.word
+      crossing_scores += (points + crossing) * bonus.word
     }
-
-    worths[index] = factor * bonus.letter * @lexicon.alphabet.points[play.letters[index]]
-    score += worths[index] * Int(not play.is_blank(index))
   }
 
-  if Int(play.size) == @rules.rack_size { score + @rules.full_rack_bonus } else { score }
+  main_points * main_factor + crossing_scores + @rules.bonus_for(play.size)
 }

@@ -1,8 +1,8 @@
-// A rack, packed so that drawing a tile takes a few bit operations, and putting it back takes none.
+// A rack, packed so that what's left of it partway through a play is one number.
 import ./alphabet { Alphabet }
 import ./codes { Codes }
-import ./masks { Code, Digit }
-import ./rules { RackSize }
+import ./masks { Code }
+import ./rules { RackSize, max_rack_size }
 
 pub type RackError = too_many_tiles | unknown_tile(Text)
 
@@ -15,23 +15,22 @@ RackError is Shown {
   }
 }
 
-// Each lettered tile has a slot, which is one bit of a u16. A letter's slots are those that have
-// both its bit and its page.
-pub type Rack {
-  slots_by_bit: [u16; masks.page_size],
-  slots_by_page: List<u16>,
-  pub readonly full: Hand,
-}
+// Each tile has a slot, which is one bit of a u16.
+pub type Slots = u16
 
-// What's left of a rack partway through a play. It's 16 bytes, so a search passes it by value.
-pub type Hand {
-  // The masks of the letters that are left, with all pages laid over each other.
-  bits: u32 = 0,
-  slots: u16 = 0,
-  pub readonly blanks: u8 = 0,
-  pub readonly drawn: u8 = 0,
-  // Has a bit for each draw so far that took a blank.
-  pub readonly drawn_blanks: u16 = 0,
+// The low half has the slots that are left. The high half has a bit for each draw so far that took
+// a blank.
+pub type Hand = u32
+
+// The number of tiles that a hand has drawn, when it can draw another.
+pub type Drawn = Int where 0 <= it < max_rack_size
+
+pub type Rack {
+  pub readonly size: Size,
+  pub readonly blanks: Slots,
+  // The set of the letters on the other tiles.
+  pub readonly letters: List<u32>,
+  slots_by_code: List<Slots>,
 }
 
 // Reads symbols with spaces between them, where ? is a blank. The spaces tell C H from CH.
@@ -41,52 +40,46 @@ pub fn Rack.parse(text: Str, alphabet: Alphabet, codes: Codes, capacity: RackSiz
   if symbols.size > capacity { fail :too_many_tiles }
 
   var rack = Rack {
-    slots_by_bit: [0; masks.page_size],
-    slots_by_page: List.filled(codes.pages, u16(0)),
-    full: Hand {},
+    size: symbols.size,
+    blanks: 0,
+    letters: List.filled(codes.pages, u32(0)),
+    slots_by_code: List.filled(codes.pages * masks.page_size, u16(0)),
   }
 
   for index, symbol in symbols {
+    slot = u16(1) << index
     if symbol == "?" {
-      rack.full.blanks += 1
+      rack.blanks |= slot
     } else {
-      letter = alphabet.letter(symbol) else fail :unknown_tile(symbol)
-      rack.add(codes.by_letter[letter], u16(1) << index)
+      code = codes.by_letter[alphabet.letter(symbol) else fail :unknown_tile(symbol)]
+      masks.add(edit rack.letters, code)
+      rack.slots_by_code[code] |= slot
     }
   }
 
   rack
 }
 
-fn Rack.add(edit self, code: Code, slot: u16) {
-  @slots_by_bit[masks.digit_of(code)] |= slot
-  @slots_by_page[masks.page_of(code)] |= slot
-  @full.bits |= masks.only(masks.digit_of(code))
-  @full.slots |= slot
+pub fn Rack.full_hand(self) -> Hand { (u32(1) << @size) - 1 }
+
+pub fn Rack.slots_with(self, code: Code) -> Slots { @slots_by_code[code] }
+
+// The digits of a page that some tile can be played as.
+pub fn Rack.playable(self, page: Size) -> u32 {
+  if @blanks != 0 { masks.every_code } else { @letters[page] }
 }
 
-// A mask, for any page, that has every letter that the hand can play. If the alphabet has several
-// pages it may have others too, which `draw` refuses.
-pub fn Hand.playable(self) -> u32 {
-  if @blanks > 0 { masks.every_code } else { @bits }
+pub fn holds(hand: Hand, slots: Slots) -> Bool { (hand & u32(slots)) != 0 }
+
+// Takes the lowest of the slots that's left. Tiles that are alike are always drawn in that order,
+// so they never give the same play twice.
+pub fn draw(hand: Hand, slots: Slots) -> Hand {
+  matching = hand & u32(slots)
+  hand ^ (matching & (0 -% matching))
 }
 
-// Takes a tile with this letter, or a blank if there's none. That never rules out a later draw that
-// the other choice would allow, so a search needn't try both.
-pub fn Rack.draw(self, hand: Hand, page: Size, bit: Digit) -> Hand? {
-  with_bit = hand.slots & @slots_by_bit[bit]
-  matching = with_bit & @slots_by_page[page]
-  is_blank = matching == 0
-  if is_blank & (hand.blanks == 0) { return none }
-
-  // Which kind of tile it is would be hard to predict, so nothing below branches on that.
-  slot = matching & (0 -% matching)
-  was_last = (with_bit == slot) & (not is_blank)
-  Hand {
-    bits: hand.bits ^ (u32(was_last) << bit),
-    slots: hand.slots ^ slot,
-    blanks: hand.blanks - u8(is_blank),
-    drawn: hand.drawn + 1,
-    drawn_blanks: hand.drawn_blanks | (u16(is_blank) << hand.drawn),
-  }
+pub fn Rack.draw_blank(self, hand: Hand, drawn: Drawn) -> Hand {
+  draw(hand, @blanks) | (u32(1) << (max_rack_size + drawn))
 }
+
+pub fn drawn_blanks(hand: Hand) -> u16 { u16(hand >> max_rack_size) }

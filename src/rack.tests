@@ -11,26 +11,31 @@ fn numbered() -> Alphabet {
   Alphabet.new(symbols.map(symbol => (symbol[..], u16(1))))
 }
 
-test "a packed rack gives the tiles that a plain list would" (tiles: Tiles, draws: List<Sample>) {
+test "a packed rack gives the tiles that a plain list would" (tiles: Tiles, draws: List<Sample?>) {
   text = tiles.map(tile => if tile is some(sample) { "{samples[sample]}" } else { "?" }).join(" ")
   codes = Codes.new(numbered(), [])
-  rack = Rack.parse(text, numbered(), codes, 16)
-  var hand = rack.full, left = copy tiles[..]
-  for sample in draws {
-    code = codes.by_letter[samples[sample]]
-    (page, bit) = (masks.page_of(code), masks.digit_of(code))
-    next = rack.draw(hand, page, bit)
-    found = left.find(sample) else left.find(none)
-    expect (next is none) == (found is none)
-    if next is some(after) and found is some(at) {
-      expect masks.has(hand.playable(), bit)
-      expect ((after.drawn_blanks >> hand.drawn) == 1) == (left.remove(at) is none)
-      hand = after
+  packed = Rack.parse(text, numbered(), codes, 16)
+  var hand = packed.full_hand(), left = copy tiles[..]
+  for wanted in draws {
+    slots = if wanted is some(sample) {
+      packed.slots_with(codes.by_letter[samples[sample]])
+    } else {
+      packed.blanks
     }
+
+    expect holds(hand, slots) == left.has(wanted)
+    at = left.find(wanted) else continue
+    drawn = tiles.size - left.size
+    hand = if wanted is none { packed.draw_blank(hand, drawn) } else { draw(hand, slots) }
+    expect ((drawn_blanks(hand) >> drawn) == 1) == (left.remove(at) is none)
   }
 
-  expect Int(hand.drawn) == tiles.size - left.size
-  if left.is_empty() { expect hand.playable() == 0 }
+  expect (hand & 0xffff).count_ones() == left.size
+  for sample, letter in samples {
+    code = codes.by_letter[letter]
+    expect masks.has(packed.playable(masks.page_of(code)), masks.digit_of(code))
+      == (tiles.has(sample) or tiles.has(none))
+  }
 }
 
 test "a faulty rack is refused" {

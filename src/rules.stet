@@ -10,6 +10,10 @@ pub type RackSize = Int where 1 <= it <= max_rack_size
 // A play that places `rack_size` tiles earns `full_rack_bonus`, which nothing multiplies.
 pub data Rules { rack_size: RackSize = 7, full_rack_bonus: u32 = 50 }
 
+internal fn Rules.bonus_for(self, tile_count: Int) -> Int {
+  if tile_count == @rack_size { @full_rack_bonus } else { 0 }
+}
+
 // Returns a score that no play can beat, or none if that doesn't fit in an Int.
 internal fn Rules.score_ceiling(self, alphabet: Alphabet, layout: Layout) -> Int? {
   var best_tile = 0

@@ -1,259 +1,265 @@
 // Lists every legal play, by extending words from anchor squares.
 //
-// An anchor is an empty square that touches a tile, or the start square of an empty board. A play's
-// main word is of just one of three kinds, and each kind has one anchor that it's found from:
+// An anchor is an empty square that touches a tile, or the start square of an empty board. Each
+// anchor gives a track for each square where a word could start that has it as its first anchor.
 //
-// - It starts with tiles that are on the board. Its anchor is just after them.
-// - It starts with new tiles, and runs into a tile on the board. Its anchor is just before that
-//   tile.
-// - It has only new tiles. Its anchor is the first one that it covers.
+// Many tracks begin alike, as with two empty squares and then an E. Those share a shape, and a
+// shape's prefixes are spelled only once, with the letters that any of its tracks allows. Each step
+// along the tracks sorts them into longer shapes: one for an empty square, and one for each letter
+// that's on the board. Where a prefix is a word, listing.stet tries it on each track's own masks.
 part of board
 
 // Lists every legal play for a rack, such as "A CH T ?", in no particular order.
 pub fn Board.plays(self, rack: Str) -> List<Play> fails RackError {
   packed = Rack.parse(rack, @lexicon.alphabet, @lexicon.codes, @rules.rack_size)
-  graph = @lexicon.graph.value
-  var prefixes = Prefixes.new(graph, @lexicon.codes, packed)
-  prefixes.add(Prefix { hand: packed.full, node: graph.root })
-  max_size = min(@rules.rack_size, max(@layout.rows, @layout.columns))
-  stems = Stems.grow(edit prefixes, graph, @lexicon.codes, max_size, @letters_in_play())
-  opening = if @is_empty() { some(@layout.start) } else { none }
-
-  var search = Search { board: self, graph, full_hand: packed.full, stems, prefixes, opening }
-  for direction in Direction.all {
-    for line in 0..@layout.line_count(direction) { search.scan_line(direction, line) }
+  var search = Search {
+    board: self,
+    rack: packed,
+    prefixes: Prefixes.new(@lexicon.graph, packed, @pages),
+    listing: Listing { board: self },
+    tiles_ahead: List.filled(@pages, u32(0)),
+    latest_by_code: List.filled(@pages * masks.page_size, u32(0)),
   }
 
-  take search.plays
+  search.start()
+  search.extend_all(0)
+  take search.listing.plays
 }
 
-// Returns a mask for each page.
-fn Board.letters_in_play(self) -> List<u32> {
-  var letters = List.filled(@pages, u32(0))
-  for cell in @cells.items {
-    tile = cell.tile else continue
-    letters[masks.page_of(tile.code)] |= masks.only(masks.digit_of(tile.code))
-  }
-
-  letters
+// A place where a word may start.
+data Track {
+  start: u32 = 0,
+  // The points of the board's tiles that it has passed.
+  passed_points: u32 = 0,
+  // How many tiles a play has to put on it.
+  min_drawn: u8 = 0,
 }
+
+// Tracks whose first `length` squares have the same letters and gaps, and the prefixes that fit.
+data Shape {
+  prefixes: Batch,
+  first_track: Size,
+  end_track: Size,
+  length: Size = 0,
+  // How far along the tracks each new tile is.
+  distances: [u8; max_rack_size] = [0; max_rack_size],
+}
+
+// A shape's prefixes, turned to one page, and the letters there that its empty squares allow.
+data Sheet { page: Size, prefixes: Batch, allowed: u32 = 0 }
+
+// A track that has come to a tile. `earlier` is the one before it that came to the same letter.
+data Meeting { track: Track, code: Code, earlier: u32 }
+
+// What a cell is to a search. A closed one is a border, or allows none of the rack's tiles.
+type Ground = closed | open | taken
 
 type Search {
   board: read Board,
-  graph: read Graph,
-  full_hand: Hand,
-  stems: read Stems,
-  // Holds the stems, and after them what has grown from the current anchor.
+  rack: read Rack,
+  grounds: List<Ground> = [],
+  // These three are stacks, which grow and shrink together.
+  shapes: List<Shape> = [],
+  tracks: Stack<Track> = Stack.new(Track {}),
   prefixes: Prefixes,
-  opening: Square?,
-  // The line that's being searched. An offset is a distance along it.
-  direction: Direction = :across,
-  line: u8 = 0,
-  first_cell: Int = 0,
-  // For the play that's being recorded.
-  worths: Worths = [0; max_rack_size],
-  plays: List<Play> = [],
+  listing: Listing,
+  // The rest are about the shape that's being extended. Meetings count from 1, and 0 is none.
+  sheets: List<Sheet> = [],
+  endings: Stack<Track> = Stack.new(Track {}),
+  blocked: Stack<Track> = Stack.new(Track {}),
+  meetings: List<Meeting> = [],
+  tiles_ahead: List<u32>,
+  latest_by_code: List<u32>,
 }
 
-fn Search.cell_at(self, offset: Int) -> Int { @first_cell + offset }
+// Finds every track, and gives them all the empty shape.
+simd fn Search.start(edit self) {
+  board = @board
+  cell_count = board.layout.cell_count()
+  @grounds = List.filled_by(cell_count, cell => {
+    var playable: u32 = 0
+    for page, mask in board.masks_at(cell) {
+      playable |= mask & @rack.playable(page) & ~masks.escapes(page, board.pages)
+    }
 
-fn Search.tile_at(self, offset: Int) -> Tile? { @board.cells.items[@cell_at(offset)].tile }
+    if board.tile_at(cell) is not none { :taken } else if playable != 0 { :open } else { :closed }
+  })
 
-fn Search.scan_line(edit self, direction: Direction, line: Int) {
-  @direction = direction
-  @line = u8(line)
-  @first_cell = @board.layout.cell_of(Square.along(direction, line, 0), direction)
+  @tracks.make_room(cell_count)
+  for direction in Direction.all { @add_tracks(direction) }
+  root = @prefixes.start(board.lexicon.graph.root)
+  @shapes.push(Shape { prefixes: root, first_track: 0, end_track: @tracks.size })
+}
 
-  for offset in 0..@board.layout.line_count(direction.other()) {
-    if not @is_anchor(offset) { continue }
-    if @tile_at(offset - 1) is not none {
-      @start_with_board_tiles(offset)
-    } else if @tile_at(offset + 1) is some(tile) {
-      @start_with_leads(offset, tile)
-    } else {
-      @place_whole_words(offset)
+const out_of_reach = max_rack_size + 1
+
+// Goes backward along every line, counting the tiles that a word needs to reach the next anchor.
+inline fn Search.add_tracks(edit self, direction: Direction) {
+  layout = @board.layout.value
+  opening = if @board.is_empty() { layout.cell_of(layout.start, direction) } else { 0 }
+  end = if direction is :across { layout.first_cell(:down) } else { layout.cell_count() }
+  var to_anchor = out_of_reach, min_drawn = out_of_reach
+  for cell in reverse layout.first_cell(direction)..end - 1 {
+    ground = @grounds[cell]
+    follows_tile = @grounds[cell - 1] == :taken
+    is_crossed = @board.has_crossing(cell)
+    is_anchor = is_crossed | follows_tile | (@grounds[cell + 1] == :taken) | (cell == opening)
+    to_anchor = if is_anchor { 1 } else { min(to_anchor + 1, out_of_reach) }
+    to_anchor = if ground == :open { to_anchor } else { out_of_reach }
+
+    // A single tile that forms a word each way counts as going across.
+    needed = to_anchor + Int(is_crossed & (direction is :down))
+    min_drawn = if ground == :taken { min_drawn } else { needed }
+    track = Track { start: u32(cell), min_drawn: u8(min_drawn) }
+    @tracks.push_if(track, (min_drawn <= @rack.size) & (not follows_tile))
+  }
+}
+
+// Shapes wait their turn until there are so many new prefixes, which gives their nodes time to come
+// from memory, and yet keeps the stack small enough for the cache.
+const max_waiting = 1500
+
+// Extends the shapes from `first` on, and all that come of them.
+simd fn Search.extend_all(edit self, first: Size) {
+  simd512.enable()
+  (end, track_count, prefix_count) = (@shapes.size, @tracks.size, @prefixes.size)
+  for index in first..end {
+    @extend(copy @shapes[index])
+    if index + 1 < end and @prefixes.size - prefix_count < max_waiting { continue }
+
+    // allow(may-not-terminate): each call's shapes are longer, and a line has at most 256 squares.
+    if @shapes.size > end { @extend_all(end) }
+    @shapes.truncate(end)
+    @tracks.truncate(track_count)
+    @prefixes.truncate(prefix_count)
+  }
+}
+
+// Lists the shape's words, and adds the shapes that are one square longer.
+inline fn Search.extend(edit self, shape: Shape) {
+  first_open = @tracks.size
+  @sort_tracks(shape)
+  end_open = @tracks.size
+  if @endings.size > 0 { @listing.add(edit @prefixes, shape, @endings.items()) }
+
+  @meet_tiles(shape)
+  @open_sheets(shape, first_open)
+  if end_open > first_open { @draw(shape, first_open) }
+  if not @meetings.is_empty() { @pass_tiles(shape) }
+}
+
+// Sorts the tracks by their next square. Those where a tile can go are added to `tracks`.
+inline fn Search.sort_tracks(edit self, shape: Shape) {
+  count = shape.end_track - shape.first_track
+  drawn = shape.prefixes.drawn
+  @endings.truncate(0)
+  @blocked.truncate(0)
+  @endings.make_room(count)
+  @blocked.make_room(count)
+  @tracks.make_room(count)
+  for index in shape.first_track..shape.end_track {
+    track = @tracks.items()[index]
+    ground = @grounds[Int(track.start) + shape.length]
+    @tracks.push_if(track, (ground == :open) & (drawn < @rack.size))
+    @blocked.push_if(track, ground == :taken)
+    @endings.push_if(track, (ground != :taken) & (drawn >= track.min_drawn) & (shape.length >= 2))
+  }
+}
+
+// Groups the tracks that have come to a tile by its letter.
+inline fn Search.meet_tiles(edit self, shape: Shape) {
+  for track in @blocked.items() {
+    tile = @board.tile_at(Int(track.start) + shape.length) else panic("the cell is taken")
+    @meetings.push(Meeting {
+      track: Track { ..track, passed_points: track.passed_points + tile.points },
+      code: tile.code,
+      earlier: @latest_by_code[tile.code],
+    })
+
+    @latest_by_code[tile.code] = u32(@meetings.size)
+    masks.add(edit @tiles_ahead, tile.code)
+  }
+}
+
+// Follows the escapes to each page that has a letter which could come next.
+inline fn Search.open_sheets(edit self, shape: Shape, first_open: Size) {
+  pages = @board.pages
+  @sheets.clear()
+  @sheets.push(Sheet { page: 0, prefixes: shape.prefixes })
+  var index = 0
+  while index < @sheets.size {
+    Sheet { page, prefixes, .. } = @sheets[index]
+    var allowed: u32 = 0
+    for track in @tracks.items()[first_open..] {
+      allowed |= @board.allowed.items[(Int(track.start) + shape.length) * pages + page]
+    }
+
+    allowed &= prefixes.digits & @rack.playable(page)
+    escapes = masks.escapes(page, pages)
+    @sheets[index].allowed = allowed & ~escapes
+    var wanted = escapes & (allowed | (prefixes.digits & @tiles_ahead[page]))
+    while masks.pop_lowest(edit wanted) is some(digit) {
+      @sheets.push(Sheet {
+        page: masks.page_after(masks.code_at(page, digit)),
+        prefixes: @prefixes.follow(prefixes, digit),
+      })
+    }
+
+    index += 1
+  }
+}
+
+// Adds the shape that has a new tile next.
+inline fn Search.draw(edit self, shape: Shape, first_open: Size) {
+  var end = @prefixes.size
+  for sheet in @sheets {
+    if sheet.allowed != 0 {
+      end = @prefixes.draw(sheet.prefixes, sheet.page, sheet.allowed, end)
     }
   }
-}
 
-fn Search.is_anchor(self, offset: Int) -> Bool {
-  @board.touches_tile(@cell_at(offset)) or Square.along(@direction, @line, offset) == @opening
-}
-
-// The squares from an anchor on, in one direction, that a word of new tiles could end on.
-data Room {
-  size: Int = 0,
-  // Has a bit for each of those squares that has a crossing word. The anchor's is the lowest.
-  crossed: u32 = 0,
-}
-
-// The sign is 1 to look ahead, and -1 to look back. A square that has a tile beyond it doesn't
-// count, since that tile would be part of the word.
-fn Search.room(self, anchor: Int, sign: Int) -> Room {
-  var room = Room {}
-  for distance in 0..@board.rules.rack_size {
-    offset = anchor + sign * distance
-    if @board.allowed_bits(@cell_at(offset)) == 0 or @tile_at(offset + sign) is not none { break }
-
-    room.size += 1
-    room.crossed |= u32(@board.has_crossing(@cell_at(offset))) << distance
+  if end == @prefixes.size { return }
+  drawn = shape.prefixes.drawn
+  var distances = shape.distances
+  distance = u8(shape.length)
+  for tile in 0..max_rack_size {
+    distances[tile] = if tile == drawn { distance } else { distances[tile] }
   }
 
-  room
+  @shapes.push(Shape {
+    prefixes: @prefixes.finish(end, drawn + 1),
+    first_track: first_open,
+    end_track: @tracks.size,
+    length: shape.length + 1,
+    distances,
+  })
 }
 
-inline fn Search.allows(self, offset: Int, letter: Letter) -> Bool {
-  @board.allows(@cell_at(offset), @board.lexicon.codes.by_letter[letter])
-}
-
-fn Search.start_with_board_tiles(edit self, anchor: Int) {
-  cell = @cell_at(anchor)
-  before = @board.run_beside(cell, -1)
-  node = @board.follow(@graph.root, cell - before.size)
-  batch = @prefixes.all.size
-  @prefixes.add(Prefix { hand: @full_hand, node })
-  @extend(batch, anchor, before.points)
-}
-
-// Tries each stem that ends on the anchor, and can go on with the tile after it.
-fn Search.start_with_leads(edit self, anchor: Int, tile: Tile) {
-  room = @room(anchor, -1)
-  batch = @prefixes.all.size
-  for lead in @stems.leads[masks.digit_of(tile.code)] {
-    if Int(lead.size) > room.size { break }
-    if lead.letter == tile.letter
-        and @suits_stem(lead.stem, anchor, room.crossed & masks.below(lead.size)) {
-      @prefixes.add(Prefix { ..@prefixes.all[lead.stem], node: lead.node })
-    }
-  }
-
-  @extend(batch, anchor + 2, tile.points)
-}
-
-// Whether the crossing words allow a stem that ends on the anchor.
-inline fn Search.suits_stem(self, stem: Size, anchor: Int, crossed: u32) -> Bool {
-  var at: Int = stem
-  for distance in 0..crossed.bit_width() {
-    if not @allows(anchor - distance, @prefixes.all[at].letter) { return false }
-    at = @prefixes.all[at].parent
-  }
-
-  true
-}
-
-// Tries each word of the rack's own that has a letter which the anchor allows.
-fn Search.place_whole_words(edit self, anchor: Int) {
-  ahead = @room(anchor, 1)
-  behind = @room(anchor, -1)
-
-  // A word that reached back to an earlier anchor has been found from there.
-  max_before = min(behind.size - 1, (behind.crossed >> 1).trailing_zeros())
-
-  var bits = @board.allowed_bits(@cell_at(anchor))
-  while masks.pop_lowest(edit bits) is some(bit) {
-    for hook in @stems.hooks[bit] {
-      if Int(hook.before) > max_before { break }
-      if Int(hook.after) < ahead.size and @suits_hook(hook, anchor, ahead.crossed) {
-        word = @stems.words[hook.word]
-        @record(word.hand, word.letters, anchor + hook.after, 0)
+// Adds a shape for each of the board's letters that some prefix can go on with.
+inline fn Search.pass_tiles(edit self, shape: Shape) {
+  @tracks.make_room(@meetings.size)
+  for sheet in @sheets {
+    var letters =
+      sheet.prefixes.digits & @tiles_ahead[sheet.page] & ~masks.escapes(sheet.page, @board.pages)
+    while masks.pop_lowest(edit letters) is some(digit) {
+      first_track = @tracks.size
+      var next = @latest_by_code[masks.code_at(sheet.page, digit)]
+      while next != 0 {
+        @tracks.push_if(@meetings[next - 1].track, true)
+        next = @meetings[next - 1].earlier
       }
+
+      @shapes.push(Shape {
+        prefixes: @prefixes.follow(sheet.prefixes, digit),
+        first_track,
+        end_track: @tracks.size,
+        length: shape.length + 1,
+        distances: shape.distances,
+      })
     }
   }
-}
 
-// Whether the crossing words allow a word, with this letter of it on the anchor.
-inline fn Search.suits_hook(self, hook: Hook, anchor: Int, crossed: u32) -> Bool {
-  var left = crossed & masks.below(hook.after + 1)
-  while masks.pop_lowest(edit left) is some(distance) {
-    if not @allows(anchor + distance, @stems.words[hook.word].letters[hook.before + distance]) {
-      return false
-    }
-  }
-
-  true
-}
-
-// Takes a batch of prefixes along the line until none is left, which is at the border at the
-// latest. `from_points` is the total of the board's tiles in them so far.
-fn Search.extend(edit self, first_batch: Size, from_offset: Int, from_points: Int) {
-  var batch = first_batch, passed_points = from_points
-  for offset in from_offset..=@board.layout.line_count(@direction.other()) {
-    if batch == @prefixes.all.size { break }
-    if @tile_at(offset) is some(tile) {
-      @prefixes.follow(batch, tile.code)
-      passed_points += tile.points
-      continue
-    }
-
-    for index in batch..@prefixes.all.size {
-      prefix = @prefixes.all[index]
-      if prefix.node.ends_word() and prefix.hand.drawn > 0 {
-        @record(prefix.hand, @prefixes.letters(index), offset - 1, passed_points)
-      }
-    }
-
-    batch = @prefixes.draw(batch, @board.masks_at(@cell_at(offset)))
-  }
-
-  @prefixes.truncate(first_batch)
-}
-
-// Adds the plays that put these letters on the last empty squares up to `word_end`.
-fn Search.record(edit self, hand: Hand, letters: Letters, word_end: Int, passed_points: Int) {
-  var play = Play {
-    direction: @direction,
-    line: @line,
-    size: hand.drawn,
-    letters,
-    blanks: hand.drawn_blanks,
-  }
-
-  var offset = word_end
-  for index in reverse 0..Int(hand.drawn) {
-    while @tile_at(offset) is not none { offset -= 1 }
-    play.offsets[index] = u8(offset)
-    offset -= 1
-  }
-
-  // The searches in both directions can find the same single tile.
-  if hand.drawn == 1 and @board.single_tile_direction(play.square(0)) != @direction { return }
-
-  play.score = @board.score(play, passed_points, edit @worths)
-  @plays.push(play)
-  if @full_hand.blanks > 0 { @add_other_blanks(@plays.size - 1, 0, hand.blanks) }
-}
-
-// Adds each other way to use blanks in a listed play, among its tiles from `first` on. The search
-// drew a blank only once a letter had run out, so in that part a letter's blanks follow its real
-// tiles.
-fn Search.add_other_blanks(edit self, listed: Size, first: Int, spare: u8) {
-  play = @plays[listed]
-  var candidates = masks.below(play.size) & ~masks.below(first) & ~u32(play.blanks)
-  while masks.pop_lowest(edit candidates) is some(index) {
-    var blanks = play.blanks | (u16(1) << index), score = play.score - @worths[index], left = spare
-
-    // A blank here frees a real tile. If the letter had run out, that takes over from a blank.
-    if play.next_blank_for_letter(index) is some(later) {
-      blanks ^= u16(1) << later
-      score += @worths[later]
-    } else if spare > 0 {
-      left -= 1
-    } else {
-      continue
-    }
-
-    @plays.push(Play { ..play, blanks, score })
-
-    // allow(may-not-terminate): each call starts at a later tile, and a play has at most 16.
-    if left > 0 or (blanks >> index) > 1 { @add_other_blanks(@plays.size - 1, index + 1, left) }
-  }
-}
-
-inline fn Play.next_blank_for_letter(self, index: Int) -> Int? {
-  var blanks = u32(@blanks) & ~masks.below(index)
-  while masks.pop_lowest(edit blanks) is some(later) {
-    if @letters[later] == @letters[index] { return later }
-  }
-
-  none
+  for meeting in @meetings { @latest_by_code[meeting.code] = 0 }
+  @tiles_ahead.fill(0)
+  @meetings.clear()
 }
