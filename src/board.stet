@@ -7,8 +7,8 @@ import ./graph { Graph, Node }
 import ./layout { Direction, Layout, Square, split_grid }
 import ./lexicon { Lexicon }
 import ./masks { Code }
-import ./prefixes { Batch, Prefixes }
-import ./rack { Drawn, Rack, RackError }
+import ./prefixes { Batch, Outlook, Prefixes }
+import ./rack { Drawn, Rack, RackError, TileCount }
 import ./rows { Row, lanes }
 import ./rules { Rules, max_rack_size }
 import ./stack { Stack }

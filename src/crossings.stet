@@ -8,6 +8,19 @@ fn Board.allows(self, cell: Int, code: Code) -> Bool {
   masks.has(@allowed.items[cell * @pages + masks.page_of(code)], masks.digit_of(code))
 }
 
+// Has a bit for each of a row of codes that the cell allows.
+inline fn Board.allows_each(self, cell: Int, codes: Row) -> u16 {
+  pages = rows.of(lane => codes[lane] / masks.page_size)
+  allowed = if @pages <= lanes {
+    rows.shuffle(rows.load(@allowed.items, cell * @pages), pages)
+  } else {
+    rows.of(lane => @masks_at(cell)[pages[lane]])
+  }
+
+  bits = rows.of(lane => u32(1) << (codes[lane] % masks.page_size))
+  rows.where_true(lane => (allowed[lane] & bits[lane]) != 0)
+}
+
 // Whether a new tile on an empty cell would form a word at right angles to its line.
 fn Board.has_crossing(self, cell: Int) -> Bool { @cells.items[cell].crossing_points is not none }
 

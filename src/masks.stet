@@ -57,16 +57,20 @@ pub fn pop_lowest(edit mask: u32) -> Digit? {
   digit
 }
 
-// Adds a code to a set, with the escapes that lead to it.
-pub inline fn add(edit set: [u32], code: Code) {
+// Visits a code, and then the escapes that lead to it, back to page 0.
+pub inline fn each_step(code: Code, visit: fn(Code)) {
   var step = code
   loop {
     decreases step
 
-    set[page_of(step)] |= only(digit_of(step))
+    visit(step)
     if page_of(step) == 0 { return }
     step = escape_to(page_of(step))
   }
+}
+
+pub inline fn add(edit set: [u32], code: Code) {
+  each_step(code, step => { set[page_of(step)] |= only(digit_of(step)) })
 }
 
 // Visits the digit of each escape that leads to a code, from page 0 on, and then the code's own.

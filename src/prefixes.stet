@@ -1,253 +1,365 @@
 // Beginnings of words, which are extended through the graph a whole batch at a time.
 //
 // A prefix is a node, a hand and a trail, which is the codes of the tiles that it has drawn. Each
-// of those is kept in its own column, so that one vector holds it for 16 prefixes. A trail takes as
-// many columns as it needs.
+// of those is kept in its own column, so that one vector holds it for 16 prefixes.
+//
+// A step has three parts. `follow` or `draw` works out where the new prefixes' nodes are, `fetch`
+// reads those from the graph, and `sift` drops the prefixes that can't go on. Other batches are
+// worked on between the last two, so a read that misses the cache holds little up.
 import hint
 import cpu/filters
 import cpu/simd512
 import ./graph { Graph, Node }
-import ./masks { Code, Digit }
-import ./rack { Drawn, Rack }
+import ./masks { Digit }
+import ./rack { Drawn, Rack, Slots, TileCount }
 import ./rows { Row, lanes }
-import ./rules
-
-const digits_column = 0
-
-// While a batch is being made, this has the index of each node, and the digits aren't filled in.
-const links_column = 1
-const hands_column = 2
-const first_trail_column = 3
+import ./rules { max_rack_size }
 
 // Prefixes that have drawn the same number of tiles. Dead ends fill up its last row.
-pub data Batch {
-  start: Size,
-  end: Size,
-  drawn: Size,
+pub data Batch { start: Size, end: Size, drawn: TileCount }
+
+// What may come next on one page: the digits that a new tile can be, and those of the board's.
+pub data Outlook { page: Size, allowed: u32, tiles: u32 }
+
+pub data Sifted {
+  batch: Batch,
   // Every digit that leads out of any of the nodes.
   digits: u32,
+  // The prefixes that are whole words are copied to the top of the stack, from its size up to here.
+  // They last until the next batch is made.
+  words_end: Size,
 }
 
-pub fn Batch.is_empty(self) -> Bool { @start == @end }
-
 // Where a drawn tile's code is in a trail.
-data Field { column: Size = 0, shift: Digit = 0 }
+data Field { column: Drawn = 0, shift: Digit = 0 }
 
 // A stack of batches.
 pub type Prefixes {
-  nodes: [Node],
+  graph: [Node],
   rack: read Rack,
   code_mask: u32,
-  fields: [Field; rules.max_rack_size],
-  // The columns, one after another. Each has room for `capacity` prefixes.
-  items: List<u32>,
-  columns: Size,
-  capacity: Size,
+  fields: [Field; max_rack_size],
+  // The columns are all as long as each other, and are in use up to `size`. A node is first an
+  // index in `links`, then an item of `nodes`, and once it's sifted, the two halves of that.
+  nodes: List<Node>,
+  digits: List<u32>,
+  links: List<u32>,
+  hands: List<u32>,
+  // A trail takes as many columns as its codes need, which for most prefixes is one.
+  trails: List<List<u32>>,
   pub readonly size: Size = 0,
 }
 
-const first_capacity = 2000
+// The columns are filled with zeros so far at a time.
+const growth = 1024
 
 pub fn Prefixes.new(graph: Graph, rack: Rack, pages: Size) -> Prefixes {
   code_size = (pages * masks.page_size - 1).bit_width()
   per_column = 32 / code_size
-  var fields = [Field {}; rules.max_rack_size]
+  var fields = [Field {}; max_rack_size]
   for drawn in 0..rack.size {
     fields[drawn] = Field { column: drawn / per_column, shift: drawn % per_column * code_size }
   }
 
-  columns = first_trail_column + rack.size.ceil_div(per_column)
+  // Each blank makes about five times as many prefixes. Room that isn't used costs next to nothing.
+  expected = min(graph.nodes.size, 10_000 * 5.pow(min(rack.blanks.count_ones(), 2)))
   Prefixes {
-    nodes: graph.nodes,
+    graph: graph.nodes,
     rack,
     code_mask: (u32(1) << code_size) - 1,
     fields,
-    items: List.filled(columns * first_capacity, u32(0)),
-    columns,
-    capacity: first_capacity,
+    nodes: new_column(Node {}, expected),
+    digits: new_column(u32(0), expected),
+    links: new_column(u32(0), expected),
+    hands: new_column(u32(0), expected),
+    trails: List.filled_by(
+      max(rack.size.ceil_div(per_column), 1),
+      _ => new_column(u32(0), expected),
+    ),
   }
+}
+
+fn new_column<T: Plain>(zero: T, expected: Size) -> List<T> {
+  var column = List<T>()
+  column.reserve_exact(expected + growth)
+  column.grow_to(growth, zero)
+  column
 }
 
 // Returns a batch with just the empty prefix.
 pub fn Prefixes.start(edit self, root: Node) -> Batch {
   require @size == 0
 
-  @items[@place(digits_column, 0)] = root.digits
-  @items[@place(links_column, 0)] = root.link
-  @items[@place(hands_column, 0)] = @rack.full_hand()
-  @size = lanes
-  Batch { start: 0, end: lanes, drawn: 0, digits: root.digits }
+  (@nodes[0], @hands[0], @size) = (root, @rack.full_hand(), lanes)
+  Batch { start: 0, end: lanes, drawn: 0 }
 }
 
 pub fn Prefixes.truncate(edit self, size: Size) { @size = size }
 
-inline fn Prefixes.place(self, column: Size, at: Int) -> Int { column * @capacity + at }
-
-inline fn Prefixes.row(self, column: Size, at: Int) -> Row { rows.load(@items, @place(column, at)) }
-
-// Writes the chosen lanes one after another, and spoils the rest of a row.
-inline fn Prefixes.put(edit self, column: Size, at: Int, row: Row, chosen: u16) {
-  _ = filters.append_selected_u32(row, chosen, edit @items, @place(column, at))
-}
-
-// How many columns are in use once so many tiles have been drawn.
-inline fn Prefixes.columns_for(self, drawn: Size) -> Size {
-  if drawn == 0 { first_trail_column } else { first_trail_column + @fields[drawn - 1].column + 1 }
-}
-
 // Makes room for prefixes up to `end`, and for one more row.
 inline fn Prefixes.make_room(edit self, end: Int) {
-  if end + lanes > @capacity { @grow(end + lanes) }
+  if end > @digits.size - lanes { @grow(end + lanes) }
 }
 
 fn Prefixes.grow(edit self, needed: Size) {
   hint.no_inline()
-  capacity = max(needed, @capacity * 2).round_up(lanes)
-  var items = List<u32>()
-  items.reserve_exact(@columns * capacity)
-  for column in @items.chunks(@capacity) {
-    items.extend(column)
-    items.grow_by(capacity - @capacity, 0)
+  capacity = needed + growth
+  @nodes.grow_to(capacity, Node {})
+  @digits.grow_to(capacity, 0)
+  @links.grow_to(capacity, 0)
+  @hands.grow_to(capacity, 0)
+  for edit column in @trails { column.grow_to(capacity, 0) }
+}
+
+// Passes the column that has the latest code, once so many tiles are drawn, and those before it.
+// The usual case has its own copy of the work, with no loop over the earlier ones.
+inline fn with_trails(
+  edit trails: [List<u32>],
+  last: Drawn,
+  size: Size,
+  work: fn(edit [u32], edit [List<u32>]),
+) {
+  if last == 0 {
+    work(edit trails[0][..size], edit trails[..0])
+  } else {
+    work(edit trails[last][..size], edit trails[..last])
   }
-
-  (@items, @capacity) = (items, capacity)
 }
 
-// The index of each node's child for a digit, in the lanes that have one.
-inline fn children(digits: Row, links: Row, digit: Digit) -> Row {
-  rows.of(lane => (links[lane] >> 1) + u32(masks.rank(digits[lane], digit)))
+// The column that has the latest code, once so many tiles have been drawn.
+inline fn Prefixes.last_trail(self, drawn: TileCount) -> Drawn { @fields[max(drawn - 1, 0)].column }
+
+// Writes the chosen lanes one after another, and spoils the rest of a row.
+inline fn put(edit column: [u32], at: Int, row: Row, chosen: u16) {
+  _ = filters.append_selected_u32(row, chosen, edit column, at)
 }
 
-// Makes a batch of the prefixes that go on with a digit, which isn't drawn from the rack.
+inline fn copy_row(edit column: [u32], from: Int, to: Int, chosen: u16) {
+  put(edit column, to, rows.load(column, from), chosen)
+}
+
+// The index of the child that comes after those with the `lower` digits.
+inline fn child_index(digits: u32, link: u32, lower: u32) -> u32 {
+  Node { link }.first_child() + u32((digits & lower).count_ones())
+}
+
+// Makes a batch of the sifted prefixes that go on with a digit, which isn't drawn from the rack.
 pub simd fn Prefixes.follow(edit self, batch: Batch, digit: Digit) -> Batch {
   simd512.enable()
   @make_room(@size + batch.end - batch.start)
-  columns = @columns_for(batch.drawn)
+  (bit, lower) = (masks.only(digit), masks.below(digit))
+  (all_digits, last) = (@digits[..], @last_trail(batch.drawn))
+  edit links = @links[..all_digits.size]
+  edit hands = @hands[..all_digits.size]
   var end: Int = @size
-  for at in batch.start..batch.end by lanes {
-    digits = @row(digits_column, at)
-    chosen = rows.where_true(lane => masks.has(digits[lane], digit))
-    @put(links_column, end, children(digits, @row(links_column, at), digit), chosen)
-    for column in hands_column..columns { @put(column, end, @row(column, at), chosen) }
-    end += chosen.count_ones()
-  }
-
-  @finish(end, batch.drawn)
-}
-
-// Adds each way to extend a batch by a tile from the rack, as one of a page's `allowed` letters.
-// The new prefixes go from `from` up to the result, and aren't a batch until they're finished.
-pub simd fn Prefixes.draw(edit self, batch: Batch, page: Size, allowed: u32, from: Size) -> Size {
-  simd512.enable()
-  field = @fields[batch.drawn]
-  last_column = first_trail_column + field.column
-  first_code = masks.code_at(page, 0)
-  letters = allowed & @rack.letters[page]
-  var end: Int = from
-  for at in batch.start..batch.end by lanes {
-    @make_room(end + lanes * (rules.max_rack_size + masks.page_size))
-    digits = @row(digits_column, at)
-    links = @row(links_column, at)
-    hands = @row(hands_column, at)
-    old_trails = @row(last_column, at)
-    trails = rows.of(lane => old_trails[lane] & masks.below(field.shift))
-
-    // A lettered tile is tried on the whole row.
-    var left = letters
-    while masks.pop_lowest(edit left) is some(digit) {
-      code = first_code | u32(digit)
-      slots = @rack.slots_with(code)
-      chosen =
-        rows.where_true(lane => masks.has(digits[lane], digit) & rack.holds(hands[lane], slots))
-      @put(links_column, end, children(digits, links, digit), chosen)
-      @put(hands_column, end, rows.of(lane => rack.draw(hands[lane], slots)), chosen)
-      for column in first_trail_column..last_column { @put(column, end, @row(column, at), chosen) }
-      shifted = code << field.shift
-      @put(last_column, end, rows.of(lane => trails[lane] | shifted), chosen)
+  with_trails(edit @trails, last, all_digits.size, (edit trails, edit earlier) => {
+    for at in batch.start..batch.end by lanes {
+      digits = rows.load(all_digits, at)
+      parents = rows.load(links, at)
+      chosen = rows.where_true(lane => (digits[lane] & bit) != 0)
+      put(edit links, end, rows.of(lane => child_index(digits[lane], parents[lane], lower)), chosen)
+      copy_row(edit hands, at, end, chosen)
+      copy_row(edit trails, at, end, chosen)
+      for edit column in earlier { copy_row(edit column, at, end, chosen) }
       end += chosen.count_ones()
     }
+  })
 
-    // A blank is tried on one prefix, as a whole row of letters.
-    var holders: u32 = rows.where_true(lane => {
-      ((digits[lane] & allowed) != 0) & rack.holds(hands[lane], @rack.blanks)
+  @fetch(end, batch.drawn)
+}
+
+const most_per_row = lanes * (max_rack_size + masks.page_size)
+
+// Adds each way to extend the sifted prefixes by a tile from the rack, as one of a page's `allowed`
+// letters. The new ones go from `from` up to the result, and aren't a batch until they're fetched.
+pub simd fn Prefixes.draw(edit self, batch: Batch, page: Size, allowed: u32, from: Size) -> Size {
+  simd512.enable()
+  drawn: Drawn = batch.drawn
+  Field { column, shift } = @fields[drawn]
+  draw = Draw {
+    allowed,
+    page_code: masks.code_at(page, 0) << shift,
+    shift,
+    drawn,
+    blanks: @rack.blanks,
+  }
+
+  tiles = @rack.page(page)
+  var end: Int = from, at: Int = batch.start
+  while at < batch.end {
+    @make_room(end + most_per_row)
+    digits = @digits[..]
+    edit links = @links[..digits.size]
+    edit hands = @hands[..digits.size]
+    with_trails(edit @trails, column, digits.size, (edit trails, edit earlier) => {
+      while at < batch.end and end <= digits.size - lanes - most_per_row {
+        end = draw.add_row(
+          tiles,
+          rows.load(digits, at),
+          at,
+          end,
+          edit links,
+          edit hands,
+          edit trails,
+          edit earlier,
+        )
+        at += lanes
+      }
     })
+  }
 
-    while masks.pop_lowest(edit holders) is some(holder) {
-      node = Node {
-        digits: @items[@place(digits_column, at + holder)],
-        link: @items[@place(links_column, at + holder)],
-      }
+  end
+}
 
-      hand = @rack.draw_blank(@items[@place(hands_column, at + holder)], batch.drawn)
-      trail = @items[@place(last_column, at + holder)] & masks.below(field.shift)
-      for half in 0..2 {
-        chosen = u16(((node.digits & allowed) >> (half * lanes)) & 0xffff)
-        @put(
-          links_column,
-          end,
-          rows.of(lane => node.first_child() + u32(masks.rank(node.digits, half * lanes + lane))),
-          chosen,
-        )
-        @put(hands_column, end, [hand; lanes], 0xffff)
-        for column in first_trail_column..last_column {
-          @put(column, end, [@items[@place(column, at + holder)]; lanes], 0xffff)
-        }
+data Draw { allowed: u32, page_code: u32, shift: Digit, drawn: Drawn, blanks: Slots }
 
-        @put(
-          last_column,
-          end,
-          rows.of(lane => trail | ((first_code | u32(half * lanes + lane)) << field.shift)),
-          chosen,
-        )
-        end += chosen.count_ones()
-      }
+inline fn Draw.add_row(
+  self,
+  tiles: rack.Page,
+  digits: Row,
+  at: Int,
+  from: Int,
+  edit all_links: [u32],
+  edit all_hands: [u32],
+  edit all_trails: [u32],
+  edit earlier: [List<u32>],
+) -> Int {
+  links = rows.load(all_links, at)
+  hands = rows.load(all_hands, at)
+  old_trails = rows.load(all_trails, at)
+  trails = rows.of(lane => (old_trails[lane] & masks.below(@shift)) | @page_code)
+  var end = from
+
+  // Each pass plays one more lettered tile on each prefix that has one left to try.
+  held = tiles.held(hands)
+  var left = rows.of(lane => digits[lane] & held[lane] & @allowed)
+  var chosen = rows.where_true(lane => left[lane] != 0)
+  loop {
+    lower = rows.of(lane => ~left[lane] & (left[lane] -% 1))
+    digit = rows.of(lane => u32(lower[lane].count_ones()))
+    slots = tiles.slots_with(digit)
+    put(
+      edit all_links,
+      end,
+      rows.of(lane => child_index(digits[lane], links[lane], lower[lane])),
+      chosen,
+    )
+    put(edit all_hands, end, rows.of(lane => rack.draw(hands[lane], slots[lane])), chosen)
+    put(edit all_trails, end, rows.of(lane => trails[lane] | (digit[lane] <<% @shift)), chosen)
+    for edit column in earlier { copy_row(edit column, at, end, chosen) }
+    end += chosen.count_ones()
+    left = rows.of(lane => left[lane] & (left[lane] -% 1))
+    chosen = rows.where_true(lane => left[lane] != 0)
+    if chosen == 0 { break }
+  }
+
+  // A blank is tried on one prefix at a time, as a whole row of letters.
+  var holders: u32 =
+    rows.where_true(lane => ((digits[lane] & @allowed) != 0) & rack.holds(hands[lane], @blanks))
+  if holders == 0 { return end }
+  blank_hands = rows.of(lane => rack.draw_blank(hands[lane], @blanks, @drawn))
+  while masks.pop_lowest(edit holders) is some(bit) {
+    holder = bit % lanes
+    letters = digits[holder] & @allowed
+    for half in 0..2 {
+      picked = u16((letters >> (half * lanes)) & 0xffff)
+      put(
+        edit all_links,
+        end,
+        rows.of(
+          lane => child_index(digits[holder], links[holder], masks.below(half * lanes + lane))
+        ),
+        picked,
+      )
+      rows.store(edit all_hands, end, [blank_hands[holder]; lanes])
+      put(
+        edit all_trails,
+        end,
+        rows.of(lane => trails[holder] | (u32(half * lanes + lane) <<% @shift)),
+        picked,
+      )
+      for edit column in earlier { rows.store(edit column, end, [column[at + holder]; lanes]) }
+      end += picked.count_ones()
     }
   }
 
   end
 }
 
-// Makes a batch of the new prefixes up to `end`, by reading their nodes from the graph. No read
-// waits for another, and nothing needs them until the batch's turn comes.
-pub simd fn Prefixes.finish(edit self, end: Size, drawn: Size) -> Batch {
-  simd512.enable()
+// Makes a batch of the new prefixes up to `end`.
+pub inline fn Prefixes.fetch(edit self, end: Size, drawn: TileCount) -> Batch {
   start = @size
-  @put(digits_column, end, [0; lanes], 0xffff)
-  @put(links_column, end, [0; lanes], 0xffff)
-  var digits: u32 = 0
-  for at in start..end {
-    node = @nodes[@items[@place(links_column, at)]]
-    @items[@place(digits_column, at)] = node.digits
-    @items[@place(links_column, at)] = node.link
-    digits |= node.digits
+  rows.store(edit @links, end, [0; lanes])
+  for at in start..end by lanes {
+    indexes = @links[at..at + lanes]
+    edit nodes = @nodes[at..at + lanes]
+    for lane in 0..lanes { nodes[lane] = @graph[indexes[lane]] }
   }
 
   @size = end.round_up(lanes)
-  Batch { start, end: @size, drawn, digits }
+  Batch { start, end: @size, drawn }
 }
 
-// Copies the hands and trails of the prefixes that are whole words to the top of the stack, where
-// they last until the next batch is made. Returns where they end.
-pub simd fn Prefixes.pick_words(edit self, batch: Batch) -> Size {
+// Keeps the prefixes that can go on, and picks out the words. About half of the prefixes have just
+// come to a dead end, and this is the cheapest place to drop them.
+pub simd fn Prefixes.sift(edit self, batch: Batch, outlook: Outlook) -> Sifted {
   simd512.enable()
   @make_room(@size + batch.end - batch.start)
-  columns = @columns_for(batch.drawn)
-  var end: Int = @size
-  for at in batch.start..batch.end by lanes {
-    links = @row(links_column, at)
-    chosen = rows.where_true(lane => Node { link: links[lane] }.ends_word())
-    for column in hands_column..columns { @put(column, end, @row(column, at), chosen) }
-    end += chosen.count_ones()
-  }
+  (tiles, blanks, last) = (@rack.page(outlook.page), @rack.blanks, @last_trail(batch.drawn))
+  size = @nodes.size
+  all_nodes = @nodes[..]
+  edit all_digits = @digits[..size]
+  edit all_links = @links[..size]
+  edit all_hands = @hands[..size]
+  var end: Int = batch.start, words_end: Int = @size, seen: Row = [0; lanes]
+  with_trails(edit @trails, last, size, (edit all_trails, edit earlier) => {
+    for at in batch.start..batch.end by lanes {
+      nodes = all_nodes[at..at + lanes]
+      digits = rows.of(lane => nodes[lane].digits)
+      links = rows.of(lane => nodes[lane].link)
+      hands = rows.load(all_hands, at)
+      trails = rows.load(all_trails, at)
 
-  end
+      words = rows.where_true(lane => Node { link: links[lane] }.ends_word())
+      put(edit all_hands, words_end, hands, words)
+      put(edit all_trails, words_end, trails, words)
+      for edit column in earlier { copy_row(edit column, at, words_end, words) }
+      words_end += words.count_ones()
+
+      held = tiles.held(hands)
+      playable =
+        rows.of(lane => if rack.holds(hands[lane], blanks) { masks.every_code } else { held[lane] })
+      next = rows.of(lane => digits[lane] & ((playable[lane] & outlook.allowed) | outlook.tiles))
+      kept = rows.where_true(lane => next[lane] != 0)
+      put(edit all_digits, end, digits, kept)
+      put(edit all_links, end, links, kept)
+      put(edit all_hands, end, hands, kept)
+      put(edit all_trails, end, trails, kept)
+      for edit column in earlier { copy_row(edit column, at, end, kept) }
+      end += kept.count_ones()
+      seen = rows.of(lane => seen[lane] | next[lane])
+    }
+  })
+
+  // The rest of the last row has to be dead ends, and the next batch may start right after it.
+  last_row = min(end.round_down(lanes), batch.end - lanes)
+  (row, used) = (rows.load(all_digits, last_row), u32(end - last_row))
+  rows.store(edit all_digits, last_row, rows.of(lane => if u32(lane) < used {
+    row[lane]
+  } else {
+    0
+  }))
+
+  var digits: u32 = 0
+  for lane in 0..lanes { digits |= seen[lane] }
+  Sifted { batch: Batch { ..batch, end: end.round_up(lanes) }, digits, words_end }
 }
 
-pub inline fn Prefixes.hands(self, at: Size) -> Row { @row(hands_column, at) }
+pub inline fn Prefixes.hands_at(self, at: Size) -> Row { rows.load(@hands, at) }
 
 // The code of one of the tiles that each of a row of prefixes drew.
-pub inline fn Prefixes.codes(self, at: Size, tile: Drawn) -> Row {
+pub inline fn Prefixes.codes_at(self, at: Size, tile: Drawn) -> Row {
   field = @fields[tile]
-  trails = @row(first_trail_column + field.column, at)
+  trails = rows.load(@trails[field.column], at)
   rows.of(lane => (trails[lane] >> field.shift) & @code_mask)
 }

@@ -2,6 +2,7 @@
 import ./alphabet { Alphabet }
 import ./codes { Codes }
 import ./masks { Code }
+import ./rows { Row, lanes }
 import ./rules { RackSize, max_rack_size }
 
 pub type RackError = too_many_tiles | unknown_tile(Text)
@@ -22,15 +23,25 @@ pub type Slots = u16
 // a blank.
 pub type Hand = u32
 
+pub type TileCount = Int where 0 <= it <= max_rack_size
+
 // The number of tiles that a hand has drawn, when it can draw another.
 pub type Drawn = Int where 0 <= it < max_rack_size
 
 pub type Rack {
-  pub readonly size: Size,
+  pub readonly size: TileCount,
   pub readonly blanks: Slots,
   // The set of the letters on the other tiles.
   pub readonly letters: List<u32>,
-  slots_by_code: List<Slots>,
+  pages: List<Page>,
+}
+
+// A rack's tiles on one page, as tables that a vector can read.
+pub type Page {
+  // For each digit, in two halves.
+  slots: [Row; 2] = [[0; lanes]; 2],
+  // For each four slots, and each choice of those, the digits of their tiles.
+  digits: [Row; max_rack_size / 4] = [[0; lanes]; max_rack_size / 4],
 }
 
 // Reads symbols with spaces between them, where ? is a blank. The spaces tell C H from CH.
@@ -43,7 +54,7 @@ pub fn Rack.parse(text: Str, alphabet: Alphabet, codes: Codes, capacity: RackSiz
     size: symbols.size,
     blanks: 0,
     letters: List.filled(codes.pages, u32(0)),
-    slots_by_code: List.filled(codes.pages * masks.page_size, u16(0)),
+    pages: List.filled(codes.pages, Page {}),
   }
 
   for index, symbol in symbols {
@@ -52,8 +63,10 @@ pub fn Rack.parse(text: Str, alphabet: Alphabet, codes: Codes, capacity: RackSiz
       rack.blanks |= slot
     } else {
       code = codes.by_letter[alphabet.letter(symbol) else fail :unknown_tile(symbol)]
-      masks.add(edit rack.letters, code)
-      rack.slots_by_code[code] |= slot
+      masks.each_step(code, step => {
+        rack.letters[masks.page_of(step)] |= masks.only(masks.digit_of(step))
+        rack.pages[masks.page_of(step)].add(masks.digit_of(step), index)
+      })
     }
   }
 
@@ -62,7 +75,34 @@ pub fn Rack.parse(text: Str, alphabet: Alphabet, codes: Codes, capacity: RackSiz
 
 pub fn Rack.full_hand(self) -> Hand { (u32(1) << @size) - 1 }
 
-pub fn Rack.slots_with(self, code: Code) -> Slots { @slots_by_code[code] }
+fn Page.add(edit self, digit: masks.Digit, slot: Drawn) {
+  @slots[digit / lanes][digit % lanes] |= u32(1) << slot
+  for choice in 0..lanes {
+    @digits[slot / 4][choice] |= if ((choice >> (slot % 4)) & 1) != 0 {
+      masks.only(digit)
+    } else {
+      0
+    }
+  }
+}
+
+pub fn Rack.page(self, page: Size) -> read Page { @pages[page] }
+
+// The digits of the lettered tiles that each hand has left.
+pub inline fn Page.held(self, hands: Row) -> Row {
+  var held: Row = [0; lanes]
+  for group in 0..max_rack_size / 4 {
+    digits = rows.shuffle(@digits[group], rows.of(lane => hands[lane] >> (4 * group)))
+    held = rows.of(lane => held[lane] | digits[lane])
+  }
+
+  held
+}
+
+pub inline fn Page.slots_with(self, digits: Row) -> Row {
+  (low, high) = (rows.shuffle(@slots[0], digits), rows.shuffle(@slots[1], digits))
+  rows.of(lane => if digits[lane] < lanes { low[lane] } else { high[lane] })
+}
 
 // The digits of a page that some tile can be played as.
 pub fn Rack.playable(self, page: Size) -> u32 {
@@ -73,13 +113,13 @@ pub fn holds(hand: Hand, slots: Slots) -> Bool { (hand & u32(slots)) != 0 }
 
 // Takes the lowest of the slots that's left. Tiles that are alike are always drawn in that order,
 // so they never give the same play twice.
-pub fn draw(hand: Hand, slots: Slots) -> Hand {
-  matching = hand & u32(slots)
+pub fn draw(hand: Hand, slots: u32) -> Hand {
+  matching = hand & slots
   hand ^ (matching & (0 -% matching))
 }
 
-pub fn Rack.draw_blank(self, hand: Hand, drawn: Drawn) -> Hand {
-  draw(hand, @blanks) | (u32(1) << (max_rack_size + drawn))
+pub fn draw_blank(hand: Hand, blanks: Slots, drawn: Drawn) -> Hand {
+  draw(hand, blanks) | (u32(1) << (max_rack_size + drawn))
 }
 
 pub fn drawn_blanks(hand: Hand) -> u16 { u16(hand >> max_rack_size) }

@@ -17,16 +17,18 @@ test "a packed rack gives the tiles that a plain list would" (tiles: Tiles, draw
   packed = Rack.parse(text, numbered(), codes, 16)
   var hand = packed.full_hand(), left = copy tiles[..]
   for wanted in draws {
-    slots = if wanted is some(sample) {
-      packed.slots_with(codes.by_letter[samples[sample]])
-    } else {
-      packed.blanks
+    var slots = packed.blanks
+    if wanted is some(sample) {
+      code = codes.by_letter[samples[sample]]
+      page = packed.page(masks.page_of(code))
+      slots = u16(page.slots_with([u32(masks.digit_of(code)); lanes])[0])
+      expect masks.has(page.held([hand; lanes])[0], masks.digit_of(code)) == left.has(wanted)
     }
 
     expect holds(hand, slots) == left.has(wanted)
     at = left.find(wanted) else continue
     drawn = tiles.size - left.size
-    hand = if wanted is none { packed.draw_blank(hand, drawn) } else { draw(hand, slots) }
+    hand = if wanted is none { draw_blank(hand, slots, drawn) } else { draw(hand, slots) }
     expect ((drawn_blanks(hand) >> drawn) == 1) == (left.remove(at) is none)
   }
 

@@ -33,11 +33,16 @@ data Track {
   passed_points: u32 = 0,
   // How many tiles a play has to put on it.
   min_drawn: u8 = 0,
+  // Has a bit for each new tile whose square has a bonus or a crossing word.
+  special: u16 = 0,
 }
 
 // Tracks whose first `length` squares have the same letters and gaps, and the prefixes that fit.
 data Shape {
   prefixes: Batch,
+  // If the last square has a tile, the prefixes don't take that step until the shape's turn is
+  // near.
+  next_digit: masks.Digit? = none,
   first_track: Size,
   end_track: Size,
   length: Size = 0,
@@ -46,13 +51,14 @@ data Shape {
 }
 
 // A shape's prefixes, turned to one page, and the letters there that its empty squares allow.
-data Sheet { page: Size, prefixes: Batch, allowed: u32 = 0 }
+data Sheet { page: Size, prefixes: Batch, allowed: u32 = 0, tiles: u32 = 0 }
 
 // A track that has come to a tile. `earlier` is the one before it that came to the same letter.
 data Meeting { track: Track, code: Code, earlier: u32 }
 
-// What a cell is to a search. A closed one is a border, or allows none of the rack's tiles.
-type Ground = closed | open | taken
+// What a cell is to a search. It's open if it's empty and allows some tile of the rack's, and
+// special if it has a bonus or a crossing word.
+data Ground { is_open: Bool, is_taken: Bool, is_crossed: Bool, is_special: Bool }
 
 type Search {
   board: read Board,
@@ -76,13 +82,22 @@ type Search {
 simd fn Search.start(edit self) {
   board = @board
   cell_count = board.layout.cell_count()
+  letters =
+    List.filled_by(board.pages, page => @rack.playable(page) & ~masks.escapes(page, board.pages))
   @grounds = List.filled_by(cell_count, cell => {
     var playable: u32 = 0
-    for page, mask in board.masks_at(cell) {
-      playable |= mask & @rack.playable(page) & ~masks.escapes(page, board.pages)
+    for page, mask in board.allowed.items.chunk(cell, letters.size) {
+      playable |= mask & letters[page]
     }
 
-    if board.tile_at(cell) is not none { :taken } else if playable != 0 { :open } else { :closed }
+    is_crossed = board.has_crossing(cell)
+    bonus = board.layout.sites[cell].bonus
+    Ground {
+      is_open: playable != 0,
+      is_taken: board.tile_at(cell) is not none,
+      is_crossed,
+      is_special: is_crossed | (bonus.letter > 1) | (bonus.word > 1),
+    }
   })
 
   @tracks.make_room(cell_count)
@@ -101,15 +116,15 @@ inline fn Search.add_tracks(edit self, direction: Direction) {
   var to_anchor = out_of_reach, min_drawn = out_of_reach
   for cell in reverse layout.first_cell(direction)..end - 1 {
     ground = @grounds[cell]
-    follows_tile = @grounds[cell - 1] == :taken
-    is_crossed = @board.has_crossing(cell)
-    is_anchor = is_crossed | follows_tile | (@grounds[cell + 1] == :taken) | (cell == opening)
+    follows_tile = @grounds[cell - 1].is_taken
+    is_crossed = ground.is_crossed
+    is_anchor = is_crossed | follows_tile | @grounds[cell + 1].is_taken | (cell == opening)
     to_anchor = if is_anchor { 1 } else { min(to_anchor + 1, out_of_reach) }
-    to_anchor = if ground == :open { to_anchor } else { out_of_reach }
+    to_anchor = if ground.is_open { to_anchor } else { out_of_reach }
 
     // A single tile that forms a word each way counts as going across.
     needed = to_anchor + Int(is_crossed & (direction is :down))
-    min_drawn = if ground == :taken { min_drawn } else { needed }
+    min_drawn = if ground.is_taken { min_drawn } else { needed }
     track = Track { start: u32(cell), min_drawn: u8(min_drawn) }
     @tracks.push_if(track, (min_drawn <= @rack.size) & (not follows_tile))
   }
@@ -123,9 +138,18 @@ const max_waiting = 1500
 simd fn Search.extend_all(edit self, first: Size) {
   simd512.enable()
   (end, track_count, prefix_count) = (@shapes.size, @tracks.size, @prefixes.size)
-  for index in first..end {
-    @extend(copy @shapes[index])
-    if index + 1 < end and @prefixes.size - prefix_count < max_waiting { continue }
+  var next = first
+  while next < end {
+    group = next
+    while next < end and @prefixes.size - prefix_count < max_waiting {
+      if @shapes[next].next_digit is some(digit) {
+        @shapes[next].prefixes = @prefixes.follow(@shapes[next].prefixes, digit)
+      }
+
+      next += 1
+    }
+
+    for index in group..next { @extend(copy @shapes[index]) }
 
     // allow(may-not-terminate): each call's shapes are longer, and a line has at most 256 squares.
     if @shapes.size > end { @extend_all(end) }
@@ -139,12 +163,9 @@ simd fn Search.extend_all(edit self, first: Size) {
 inline fn Search.extend(edit self, shape: Shape) {
   first_open = @tracks.size
   @sort_tracks(shape)
-  end_open = @tracks.size
-  if @endings.size > 0 { @listing.add(edit @prefixes, shape, @endings.items()) }
-
   @meet_tiles(shape)
   @open_sheets(shape, first_open)
-  if end_open > first_open { @draw(shape, first_open) }
+  @draw(shape, first_open)
   if not @meetings.is_empty() { @pass_tiles(shape) }
 }
 
@@ -152,6 +173,7 @@ inline fn Search.extend(edit self, shape: Shape) {
 inline fn Search.sort_tracks(edit self, shape: Shape) {
   count = shape.end_track - shape.first_track
   drawn = shape.prefixes.drawn
+  next_bit: u16 = if drawn < @rack.size { u16(1) << drawn } else { 0 }
   @endings.truncate(0)
   @blocked.truncate(0)
   @endings.make_room(count)
@@ -160,9 +182,13 @@ inline fn Search.sort_tracks(edit self, shape: Shape) {
   for index in shape.first_track..shape.end_track {
     track = @tracks.items()[index]
     ground = @grounds[Int(track.start) + shape.length]
-    @tracks.push_if(track, (ground == :open) & (drawn < @rack.size))
-    @blocked.push_if(track, ground == :taken)
-    @endings.push_if(track, (ground != :taken) & (drawn >= track.min_drawn) & (shape.length >= 2))
+    special = track.special | (next_bit * u16(ground.is_special))
+    @tracks.push_if(Track { ..track, special }, ground.is_open & (next_bit != 0))
+    @blocked.push_if(track, ground.is_taken)
+    @endings.push_if(
+      track,
+      (not ground.is_taken) & (drawn >= track.min_drawn) & (shape.length >= 2),
+    )
   }
 }
 
@@ -194,14 +220,25 @@ inline fn Search.open_sheets(edit self, shape: Shape, first_open: Size) {
       allowed |= @board.allowed.items[(Int(track.start) + shape.length) * pages + page]
     }
 
-    allowed &= prefixes.digits & @rack.playable(page)
+    sifted = @prefixes.sift(prefixes, Outlook { page, allowed, tiles: @tiles_ahead[page] })
+    if (sifted.words_end > @prefixes.size) & (@endings.size > 0) {
+      @listing.add(@prefixes, sifted.words_end, shape, @endings.items())
+    }
+
     escapes = masks.escapes(page, pages)
-    @sheets[index].allowed = allowed & ~escapes
-    var wanted = escapes & (allowed | (prefixes.digits & @tiles_ahead[page]))
+    letters = sifted.digits & ~escapes
+    @sheets[index] = Sheet {
+      page,
+      prefixes: sifted.batch,
+      allowed: allowed & letters,
+      tiles: @tiles_ahead[page] & letters,
+    }
+
+    var wanted = sifted.digits & escapes
     while masks.pop_lowest(edit wanted) is some(digit) {
       @sheets.push(Sheet {
         page: masks.page_after(masks.code_at(page, digit)),
-        prefixes: @prefixes.follow(prefixes, digit),
+        prefixes: @prefixes.follow(sifted.batch, digit),
       })
     }
 
@@ -227,7 +264,7 @@ inline fn Search.draw(edit self, shape: Shape, first_open: Size) {
   }
 
   @shapes.push(Shape {
-    prefixes: @prefixes.finish(end, drawn + 1),
+    prefixes: @prefixes.fetch(end, drawn + 1),
     first_track: first_open,
     end_track: @tracks.size,
     length: shape.length + 1,
@@ -239,8 +276,7 @@ inline fn Search.draw(edit self, shape: Shape, first_open: Size) {
 inline fn Search.pass_tiles(edit self, shape: Shape) {
   @tracks.make_room(@meetings.size)
   for sheet in @sheets {
-    var letters =
-      sheet.prefixes.digits & @tiles_ahead[sheet.page] & ~masks.escapes(sheet.page, @board.pages)
+    var letters = sheet.tiles
     while masks.pop_lowest(edit letters) is some(digit) {
       first_track = @tracks.size
       var next = @latest_by_code[masks.code_at(sheet.page, digit)]
@@ -250,7 +286,8 @@ inline fn Search.pass_tiles(edit self, shape: Shape) {
       }
 
       @shapes.push(Shape {
-        prefixes: @prefixes.follow(sheet.prefixes, digit),
+        prefixes: sheet.prefixes,
+        next_digit: digit,
         first_track,
         end_track: @tracks.size,
         length: shape.length + 1,
