@@ -4,6 +4,7 @@ part crossings, judging, listing, moves, plays, search
 import cpu/simd512
 import ./alphabet { Letter }
 import ./graph { Graph, Node }
+import ./hooks { Candidates }
 import ./layout { Direction, Layout, Square, split_grid }
 import ./lexicon { Lexicon }
 import ./masks { Code }

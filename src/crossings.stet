@@ -56,51 +56,40 @@ fn Board.refresh(edit self, cell: Int) {
   twin = @layout.twin(cell)
   @cells.set(twin, Cell { crossing_points: before.points + after.points })
 
+  if before.size + after.size == 1 and @lexicon.pairs.value is some(pairs) {
+    is_before = after.size == 1
+    tile = @tile_at(cell + after.size - before.size) else panic("the cell has one neighbor")
+    for page in 0..@pages {
+      @allowed.set(twin * @pages + page, pairs.beside(tile.code, is_before, page))
+    }
+
+    return
+  }
+
   // An escape is allowed if its page allows anything, so the last page is done first.
   node = @follow(@lexicon.graph.root, cell - before.size)
   for page in reverse 0..@pages {
-    var escapes = masks.escapes(page, @pages)
-    var mask = @completing(@lexicon.graph.turn_to(node, page), cell + 1) & ~escapes
-    while masks.pop_lowest(edit escapes) is some(digit) {
-      later_page = masks.page_after(masks.code_at(page, digit))
-      mask |= u32(@masks_at(twin)[later_page] != 0) << digit
-    }
-
-    @allowed.set(twin * @pages + page, mask)
+    @allowed.set(twin * @pages + page, @mask_after(node, page, cell))
   }
 }
 
-// The digits after a node that make a word with the tiles from `first` on. They all take each step
-// together, so that their reads of the graph don't wait for each other.
-simd fn Board.completing(self, node: Node, first: Int) -> u32 {
+// One page of the letters that could go on a cell, after the tiles that lead to a node.
+simd fn Board.mask_after(self, node: Node, page: Size, cell: Int) -> u32 {
+  simd512.enable()
   graph = @lexicon.graph.value
-  var nodes = [Node {}; masks.page_size], digits = [u32(0); masks.page_size]
-  var count = 0, left = node.digits
-  while masks.pop_lowest(edit left) is some(digit) {
-    nodes[count] = graph.nodes[Int(node.first_child()) + count]
-    digits[count] = masks.only(digit)
-    count += 1
+  var escapes = masks.escapes(page, @pages)
+  var candidates = Candidates.new(graph, graph.turn_to(node, page), ~escapes), next = cell + 1
+  while not candidates.is_empty() and @tile_at(next) is some(tile) {
+    masks.each_digit(tile.code, digit => candidates.step(graph, digit))
+    next += 1
   }
 
-  var cell = first
-  while count > 0 and @tile_at(cell) is some(tile) {
-    masks.each_digit(tile.code, digit => {
-      var kept = 0
-      for at in 0..count {
-        parent = nodes[at]
-        nodes[kept] = graph.step(parent, digit)
-        digits[kept] = digits[at]
-        kept += Int(masks.has(parent.digits, digit))
-      }
-
-      count = kept
-    })
-
-    cell += 1
+  var mask = candidates.words()
+  while masks.pop_lowest(edit escapes) is some(digit) {
+    later_page = masks.page_after(masks.code_at(page, digit))
+    mask |= u32(@masks_at(@layout.twin(cell))[later_page] != 0) << digit
   }
 
-  var mask: u32 = 0
-  for at in 0..count { mask |= digits[at] * u32(nodes[at].ends_word()) }
   mask
 }
 

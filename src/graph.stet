@@ -13,6 +13,9 @@ pub data Node { digits: u32 = 0, link: u32 = 0 }
 // The first node is a dead end, which is where a step that no word takes leads.
 pub type Graph { pub readonly nodes: List<Node>, pub readonly root: Node }
 
+// So many dead ends follow the last node, so that any node's children can be read as a whole page.
+const padding = masks.page_size
+
 const node_size = 8
 const max_nodes = 1 << 31
 
@@ -58,6 +61,7 @@ pub simd fn Graph.new(words: WordList) -> Graph fails TooManyWords {
   var builder = Builder { slots: List.filled(1 << words.count().bit_width(), u32(0)) }
   words.each_sorted((word, shared) => if not word.is_empty() { builder.add(word, shared) })
   root = builder.close()
+  builder.nodes.grow_by(padding, Node {})
   builder.nodes.shrink_to_fit()
   Graph { nodes: take builder.nodes, root }
 }

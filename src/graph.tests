@@ -45,8 +45,8 @@ test "an empty list has no words" {
 test "words share their endings" {
   words = List.filled_by(1000, n => [u8(n / 100), u8(n / 10 % 10), u8(n % 10)].list())
 
-  // That's three sets of ten children, and the dead end.
-  expect graph_of(words).size_in_bytes() == (3 * 10 + 1) * 8
+  // That's three sets of ten children, and the dead ends.
+  expect graph_of(words).size_in_bytes() == (3 * 10 + 1 + padding) * 8
 }
 
 test "a node can have every letter of a page" {

@@ -2,6 +2,7 @@
 import ./alphabet { Alphabet, Unspellable }
 import ./codes { Codes }
 import ./graph { Graph, TooManyWords }
+import ./hooks { Pairs }
 import ./speller { Speller }
 import ./word_list { WordList }
 
@@ -10,6 +11,7 @@ pub type Lexicon {
   pub readonly alphabet: Frozen<Alphabet>,
   internal codes: Frozen<Codes>,
   internal graph: Frozen<Graph>,
+  internal pairs: Frozen<Pairs?>,
 }
 
 // The words may be in any order, and may repeat. An empty one is ignored.
@@ -17,7 +19,13 @@ pub fn Lexicon.new(take alphabet: Alphabet, words: [Str]) -> Lexicon
     fails Unspellable | TooManyWords {
   codes = Codes.new(alphabet, words)
   graph = Graph.new(spell_all(alphabet, codes, words))
-  Lexicon { alphabet: Frozen.of(alphabet), codes: Frozen.of(codes), graph: Frozen.of(graph) }
+  pairs = Pairs.new(graph, codes.by_letter, codes.pages)
+  Lexicon {
+    alphabet: Frozen.of(alphabet),
+    codes: Frozen.of(codes),
+    graph: Frozen.of(graph),
+    pairs: Frozen.of(pairs),
+  }
 }
 
 fn spell_all(alphabet: Alphabet, codes: Codes, words: [Str]) -> WordList fails Unspellable {

@@ -42,3 +42,6 @@ pub inline fn of(item: fn(Lane) -> u32) -> Row {
 
 // Has a bit for each lane that passes the test.
 pub inline fn where_true(test: fn(Lane) -> Bool) -> u16 { masks.bitmask_x16(test) }
+
+// The same for two rows.
+pub inline fn where_true_in_two(test: fn(masks.Lane32) -> Bool) -> u32 { masks.bitmask_x32(test) }
