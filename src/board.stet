@@ -1,5 +1,5 @@
 // A position in a game: the tiles on the board, and what may go on each empty square.
-part crossings, judging, listing, moves, plays, search
+part anchors, crossings, judging, listing, moves, plays, search
 
 import cpu/simd512
 import ./alphabet { Letter }

@@ -1,7 +1,4 @@
-// Lists every legal play, by extending words from anchor squares.
-//
-// An anchor is an empty square that touches a tile, or the start square of an empty board. Each
-// anchor gives a track for each square where a word could start that has it as its first anchor.
+// Lists every legal play, by extending words along the tracks that anchors.stet finds.
 //
 // Many tracks begin alike, as with two empty squares and then an E. Those share a shape, and a
 // shape's prefixes are spelled only once, with the letters that any of its tracks allows. Each step
@@ -12,29 +9,22 @@ part of board
 // Lists every legal play for a rack, such as "A CH T ?", in no particular order.
 pub fn Board.plays(self, rack: Str) -> List<Play> fails RackError {
   packed = Rack.parse(rack, @lexicon.alphabet, @lexicon.codes, @rules.rack_size)
+  Survey { grounds, tracks } = @survey(packed)
   var search = Search {
     board: self,
     rack: packed,
+    grounds,
+    tracks,
     prefixes: Prefixes.new(@lexicon.graph, packed, @pages),
     listing: Listing { board: self },
     tiles_ahead: List.filled(@pages, u32(0)),
     latest_by_code: List.filled(@pages * masks.page_size, u32(0)),
   }
 
-  search.start()
+  root = search.prefixes.start(@lexicon.graph.root)
+  search.shapes.push(Shape { prefixes: root, first_track: 0, end_track: search.tracks.size })
   search.extend_all(0)
   take search.listing.plays
-}
-
-// A place where a word may start.
-data Track {
-  start: u32 = 0,
-  // The points of the board's tiles that it has passed.
-  passed_points: u32 = 0,
-  // How many tiles a play has to put on it.
-  min_drawn: u8 = 0,
-  // Has a bit for each new tile whose square has a bonus or a crossing word.
-  special: u16 = 0,
 }
 
 // Tracks whose first `length` squares have the same letters and gaps, and the prefixes that fit.
@@ -56,17 +46,13 @@ data Sheet { page: Size, prefixes: Batch, allowed: u32 = 0, tiles: u32 = 0 }
 // A track that has come to a tile. `earlier` is the one before it that came to the same letter.
 data Meeting { track: Track, code: Code, earlier: u32 }
 
-// What a cell is to a search. It's open if it's empty and allows some tile of the rack's, and
-// special if it has a bonus or a crossing word.
-data Ground { is_open: Bool, is_taken: Bool, is_crossed: Bool, is_special: Bool }
-
 type Search {
   board: read Board,
   rack: read Rack,
-  grounds: List<Ground> = [],
+  grounds: List<Ground>,
   // These three are stacks, which grow and shrink together.
   shapes: List<Shape> = [],
-  tracks: Stack<Track> = Stack.new(Track {}),
+  tracks: Stack<Track>,
   prefixes: Prefixes,
   listing: Listing,
   // The rest are about the shape that's being extended. Meetings count from 1, and 0 is none.
@@ -76,58 +62,6 @@ type Search {
   meetings: List<Meeting> = [],
   tiles_ahead: List<u32>,
   latest_by_code: List<u32>,
-}
-
-// Finds every track, and gives them all the empty shape.
-simd fn Search.start(edit self) {
-  board = @board
-  cell_count = board.layout.cell_count()
-  letters =
-    List.filled_by(board.pages, page => @rack.playable(page) & ~masks.escapes(page, board.pages))
-  @grounds = List.filled_by(cell_count, cell => {
-    var playable: u32 = 0
-    for page, mask in board.allowed.items.chunk(cell, letters.size) {
-      playable |= mask & letters[page]
-    }
-
-    is_crossed = board.has_crossing(cell)
-    bonus = board.layout.sites[cell].bonus
-    Ground {
-      is_open: playable != 0,
-      is_taken: board.tile_at(cell) is not none,
-      is_crossed,
-      is_special: is_crossed | (bonus.letter > 1) | (bonus.word > 1),
-    }
-  })
-
-  @tracks.make_room(cell_count)
-  for direction in Direction.all { @add_tracks(direction) }
-  root = @prefixes.start(board.lexicon.graph.root)
-  @shapes.push(Shape { prefixes: root, first_track: 0, end_track: @tracks.size })
-}
-
-const out_of_reach = max_rack_size + 1
-
-// Goes backward along every line, counting the tiles that a word needs to reach the next anchor.
-inline fn Search.add_tracks(edit self, direction: Direction) {
-  layout = @board.layout.value
-  opening = if @board.is_empty() { layout.cell_of(layout.start, direction) } else { 0 }
-  end = if direction is :across { layout.first_cell(:down) } else { layout.cell_count() }
-  var to_anchor = out_of_reach, min_drawn = out_of_reach
-  for cell in reverse layout.first_cell(direction)..end - 1 {
-    ground = @grounds[cell]
-    follows_tile = @grounds[cell - 1].is_taken
-    is_crossed = ground.is_crossed
-    is_anchor = is_crossed | follows_tile | @grounds[cell + 1].is_taken | (cell == opening)
-    to_anchor = if is_anchor { 1 } else { min(to_anchor + 1, out_of_reach) }
-    to_anchor = if ground.is_open { to_anchor } else { out_of_reach }
-
-    // A single tile that forms a word each way counts as going across.
-    needed = to_anchor + Int(is_crossed & (direction is :down))
-    min_drawn = if ground.is_taken { min_drawn } else { needed }
-    track = Track { start: u32(cell), min_drawn: u8(min_drawn) }
-    @tracks.push_if(track, (min_drawn <= @rack.size) & (not follows_tile))
-  }
 }
 
 // Shapes wait their turn until there are so many new prefixes, which gives their nodes time to come
