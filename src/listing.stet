@@ -53,7 +53,7 @@ inline fn Listing.read_words(edit self, prefixes: Prefixes, at: Size, drawn: Til
 // Only the new tiles' squares are looked at for bonuses, and a plain square has nothing to add.
 inline fn Listing.try_track(edit self, shape: Shape, track: Track, words: u16, new_points: Row) {
   var fitting = words, main_factor = 1, fixed_score = @board.rules.bonus_for(shape.prefixes.drawn)
-  var main_points = new_points, crossing_scores = [0; lanes]
+  var main_points = new_points, crossing_scores = [u64(0); lanes]
   var special = track.special
   while special != 0 {
     tile = special.trailing_zeros()
@@ -63,13 +63,14 @@ inline fn Listing.try_track(edit self, shape: Shape, track: Track, words: u16, n
 
     bonus = @board.layout.sites[cell].bonus
     crossing = @board.cells.items[cell].crossing_points
-    crossing_factor = bonus.word * u8(crossing is not none)
     main_factor *= bonus.word
     fixed_score += Int(crossing else 0) * bonus.word
-    points = rows.of(lane => u32(@tiles[tile].points[lane]) * u32(bonus.letter))
-    main_points = rows.of(lane => main_points[lane] + points[lane] - u32(@tiles[tile].points[lane]))
+    extra_factor = bonus.letter - 1
+    crossing_factor = u16(bonus.letter) * u16(bonus.word * u8(crossing is not none))
+    points = rows.of(lane => @tiles[tile].points[lane])
+    main_points = rows.of(lane => main_points[lane] + points[lane] * u32(extra_factor))
     for lane in 0..lanes {
-      crossing_scores[lane] += Int(points[lane]) * Int(crossing_factor)
+      crossing_scores[lane] += u64(points[lane] * u32(crossing_factor))
     }
   }
 
@@ -87,7 +88,7 @@ inline fn Listing.try_track(edit self, shape: Shape, track: Track, words: u16, n
     lane = fitting.trailing_zeros()
     fitting &= fitting - 1
     @plays.push(Play {
-      score: Int(main_points[lane]) * main_factor + crossing_scores[lane] + fixed_score,
+      score: Int(main_points[lane]) * main_factor + Int(crossing_scores[lane]) + fixed_score,
       direction,
       line: site.line,
       size,

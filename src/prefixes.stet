@@ -86,12 +86,13 @@ fn new_column<T: Plain>(zero: T, expected: Size) -> List<T> {
   column
 }
 
-// Returns a batch with just the empty prefix.
-pub fn Prefixes.start(edit self, root: Node) -> Batch {
-  require @size == 0
-
-  (@nodes[0], @hands[0], @size) = (root, @rack.full_hand(), lanes)
-  Batch { start: 0, end: lanes, drawn: 0 }
+// Returns a batch of one prefix, which has drawn nothing.
+pub inline fn Prefixes.start(edit self, node: Node) -> Batch {
+  start = @size
+  @make_room(start)
+  @nodes[start..start + lanes].fill(Node {})
+  (@nodes[start], @hands[start], @size) = (node, @rack.full_hand(), start + lanes)
+  Batch { start, end: @size, drawn: 0 }
 }
 
 pub fn Prefixes.truncate(edit self, size: Size) { @size = size }
@@ -178,6 +179,7 @@ pub simd fn Prefixes.draw(edit self, batch: Batch, page: Size, allowed: u32, fro
   Field { column, shift } = @fields[drawn]
   draw = Draw {
     allowed,
+    lettered: allowed & @rack.letters[page],
     page_code: masks.code_at(page, 0) << shift,
     shift,
     drawn,
@@ -211,7 +213,7 @@ pub simd fn Prefixes.draw(edit self, batch: Batch, page: Size, allowed: u32, fro
   end
 }
 
-data Draw { allowed: u32, page_code: u32, shift: Digit, drawn: Drawn, blanks: Slots }
+data Draw { allowed: u32, lettered: u32, page_code: u32, shift: Digit, drawn: Drawn, blanks: Slots }
 
 inline fn Draw.add_row(
   self,
@@ -230,27 +232,21 @@ inline fn Draw.add_row(
   trails = rows.of(lane => (old_trails[lane] & masks.below(@shift)) | @page_code)
   var end = from
 
-  // Each pass plays one more lettered tile on each prefix that has one left to try.
-  held = tiles.held(hands)
-  var left = rows.of(lane => digits[lane] & held[lane] & @allowed)
-  var chosen = rows.where_true(lane => left[lane] != 0)
-  loop {
-    lower = rows.of(lane => ~left[lane] & (left[lane] -% 1))
-    digit = rows.of(lane => u32(lower[lane].count_ones()))
-    slots = tiles.slots_with(digit)
+  // A lettered tile is tried on the whole row.
+  var left = @lettered
+  while masks.pop_lowest(edit left) is some(digit) {
+    (bit, slots, code) = (masks.only(digit), tiles.slots_with(digit), u32(digit) <<% @shift)
+    chosen = rows.where_true(lane => ((digits[lane] & bit) != 0) & rack.holds(hands[lane], slots))
     put(
       edit all_links,
       end,
-      rows.of(lane => child_index(digits[lane], links[lane], lower[lane])),
+      rows.of(lane => child_index(digits[lane], links[lane], bit - 1)),
       chosen,
     )
-    put(edit all_hands, end, rows.of(lane => rack.draw(hands[lane], slots[lane])), chosen)
-    put(edit all_trails, end, rows.of(lane => trails[lane] | (digit[lane] <<% @shift)), chosen)
+    put(edit all_hands, end, rows.of(lane => rack.draw(hands[lane], slots)), chosen)
+    put(edit all_trails, end, rows.of(lane => trails[lane] | code), chosen)
     for edit column in earlier { copy_row(edit column, at, end, chosen) }
     end += chosen.count_ones()
-    left = rows.of(lane => left[lane] & (left[lane] -% 1))
-    chosen = rows.where_true(lane => left[lane] != 0)
-    if chosen == 0 { break }
   }
 
   // A blank is tried on one prefix at a time, as a whole row of letters.
@@ -293,7 +289,12 @@ pub inline fn Prefixes.fetch(edit self, end: Size, drawn: TileCount) -> Batch {
   for at in start..end by lanes {
     indexes = @links[at..at + lanes]
     edit nodes = @nodes[at..at + lanes]
-    for lane in 0..lanes { nodes[lane] = @graph[indexes[lane]] }
+    for lane in 0..lanes by 4 {
+      nodes[lane] = @graph[indexes[lane]]
+      nodes[lane + 1] = @graph[indexes[lane + 1]]
+      nodes[lane + 2] = @graph[indexes[lane + 2]]
+      nodes[lane + 3] = @graph[indexes[lane + 3]]
+    }
   }
 
   @size = end.round_up(lanes)

@@ -38,8 +38,7 @@ pub type Rack {
 
 // A rack's tiles on one page, as tables that a vector can read.
 pub type Page {
-  // For each digit, in two halves.
-  slots: [Row; 2] = [[0; lanes]; 2],
+  slots: [Slots; masks.page_size] = [0; masks.page_size],
   // For each four slots, and each choice of those, the digits of their tiles.
   digits: [Row; max_rack_size / 4] = [[0; lanes]; max_rack_size / 4],
 }
@@ -76,7 +75,7 @@ pub fn Rack.parse(text: Str, alphabet: Alphabet, codes: Codes, capacity: RackSiz
 pub fn Rack.full_hand(self) -> Hand { (u32(1) << @size) - 1 }
 
 fn Page.add(edit self, digit: masks.Digit, slot: Drawn) {
-  @slots[digit / lanes][digit % lanes] |= u32(1) << slot
+  @slots[digit] |= u16(1) << slot
   for choice in 0..lanes {
     @digits[slot / 4][choice] |= if ((choice >> (slot % 4)) & 1) != 0 {
       masks.only(digit)
@@ -99,10 +98,7 @@ pub inline fn Page.held(self, hands: Row) -> Row {
   held
 }
 
-pub inline fn Page.slots_with(self, digits: Row) -> Row {
-  (low, high) = (rows.shuffle(@slots[0], digits), rows.shuffle(@slots[1], digits))
-  rows.of(lane => if digits[lane] < lanes { low[lane] } else { high[lane] })
-}
+pub fn Page.slots_with(self, digit: masks.Digit) -> Slots { @slots[digit] }
 
 // The digits of a page that some tile can be played as.
 pub fn Rack.playable(self, page: Size) -> u32 {
@@ -113,8 +109,8 @@ pub fn holds(hand: Hand, slots: Slots) -> Bool { (hand & u32(slots)) != 0 }
 
 // Takes the lowest of the slots that's left. Tiles that are alike are always drawn in that order,
 // so they never give the same play twice.
-pub fn draw(hand: Hand, slots: u32) -> Hand {
-  matching = hand & slots
+pub fn draw(hand: Hand, slots: Slots) -> Hand {
+  matching = hand & u32(slots)
   hand ^ (matching & (0 -% matching))
 }
 

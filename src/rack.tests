@@ -21,7 +21,7 @@ test "a packed rack gives the tiles that a plain list would" (tiles: Tiles, draw
     if wanted is some(sample) {
       code = codes.by_letter[samples[sample]]
       page = packed.page(masks.page_of(code))
-      slots = u16(page.slots_with([u32(masks.digit_of(code)); lanes])[0])
+      slots = page.slots_with(masks.digit_of(code))
       expect masks.has(page.held([hand; lanes])[0], masks.digit_of(code)) == left.has(wanted)
     }
 

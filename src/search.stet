@@ -14,15 +14,13 @@ pub fn Board.plays(self, rack: Str) -> List<Play> fails RackError {
     board: self,
     rack: packed,
     grounds,
-    tracks,
     prefixes: Prefixes.new(@lexicon.graph, packed, @pages),
     listing: Listing { board: self },
     tiles_ahead: List.filled(@pages, u32(0)),
     latest_by_code: List.filled(@pages * masks.page_size, u32(0)),
   }
 
-  root = search.prefixes.start(@lexicon.graph.root)
-  search.shapes.push(Shape { prefixes: root, first_track: 0, end_track: search.tracks.size })
+  search.start(tracks.items())
   search.extend_all(0)
   take search.listing.plays
 }
@@ -52,7 +50,7 @@ type Search {
   grounds: List<Ground>,
   // These three are stacks, which grow and shrink together.
   shapes: List<Shape> = [],
-  tracks: Stack<Track>,
+  tracks: Stack<Track> = Stack.new(Track {}),
   prefixes: Prefixes,
   listing: Listing,
   // The rest are about the shape that's being extended. Meetings count from 1, and 0 is none.
@@ -62,6 +60,33 @@ type Search {
   meetings: List<Meeting> = [],
   tiles_ahead: List<u32>,
   latest_by_code: List<u32>,
+}
+
+// A track that starts with several tiles seldom looks like another, so it gets its own shape, which
+// has passed them all. The rest share the empty shape.
+fn Search.start(edit self, tracks: [Track]) {
+  root = @board.lexicon.graph.root
+  @tracks.make_room(tracks.size)
+  for track in tracks { @tracks.push_if(track, not @starts_with_word(track)) }
+  @shapes.push(Shape { prefixes: @prefixes.start(root), first_track: 0, end_track: @tracks.size })
+
+  for track in tracks {
+    if not @starts_with_word(track) { continue }
+    node = @board.follow(root, track.start)
+    if node.digits == 0 { continue }
+    run = @board.run_beside(Int(track.start) - 1, 1)
+    @tracks.push_if(Track { ..track, passed_points: run.points }, true)
+    @shapes.push(Shape {
+      prefixes: @prefixes.start(node),
+      first_track: @tracks.size - 1,
+      end_track: @tracks.size,
+      length: run.size,
+    })
+  }
+}
+
+fn Search.starts_with_word(self, track: Track) -> Bool {
+  @grounds[track.start].is_taken & @grounds[track.start + 1].is_taken
 }
 
 // Shapes wait their turn until there are so many new prefixes, which gives their nodes time to come
