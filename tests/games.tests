@@ -13,8 +13,11 @@ const alphabet_size_weights = [8.0, 2.0, 6.0, 1.0, 0.5]
 
 data Game { board: Board, model: Model }
 
-fn new_game(edit rng: random.Rng) -> Game {
-  (rows, columns) = (rng.between(1, 7), rng.between(2, 7))
+// The most rows and columns. A rack or a word has at most as many tiles as there could be columns.
+data Limits { rows: Int = 7, columns: Int = 7 }
+
+fn new_game(edit rng: random.Rng, limits: Limits = Limits {}) -> Game {
+  (rows, columns) = (rng.between(1, limits.rows), rng.between(2, limits.columns))
   var model = Model {
     rows,
     columns,
@@ -22,7 +25,7 @@ fn new_game(edit rng: random.Rng) -> Game {
     bonuses: Map(),
     points: Map(),
     words: Set(),
-    rack_size: rng.between(2, 7),
+    rack_size: rng.between(2, limits.columns),
     full_rack_bonus: rng.below(100),
   }
 
@@ -31,7 +34,9 @@ fn new_game(edit rng: random.Rng) -> Game {
   rng.shuffle(edit all_symbols)
   for symbol in all_symbols { model.points[symbol] = rng.below(11) }
   for _ in 0..rng.between(5, 50) {
-    model.words.add(List.filled_by(1 + rng.below(rng.between(2, 7)), _ => symbols[rng.below(5)]))
+    model.words.add(
+      List.filled_by(1 + rng.below(rng.between(2, limits.columns)), _ => symbols[rng.below(5)])
+    )
   }
 
   var layout = ""
@@ -63,7 +68,7 @@ fn new_game(edit rng: random.Rng) -> Game {
 // A word that's too long for any of the boards. Letters get their pages by how common they are, so
 // this spreads out those that are in use.
 fn filler(all_symbols: [Text], edit rng: random.Rng) -> Text {
-  var word = "A|".repeat(8)
+  var word = "A|".repeat(17)
   for symbol in all_symbols {
     if not symbols.has(symbol) { word.add("{symbol}|".repeat(rng.below(25))) }
   }
@@ -119,6 +124,10 @@ fn Game.take_turn(edit self, edit rng: random.Rng) -> Bool {
   size = @model.rack_size - Int(rng.chance(0.2))
   rack: List<Text> =
     List.filled_by(size, _ => if rng.chance(0.2) { "?" } else { symbols[rng.below(5)] })
+  @play_from(rack, edit rng)
+}
+
+fn Game.play_from(edit self, rack: [Text], edit rng: random.Rng) -> Bool {
   plays = @board.plays(rack.join(" "))
   expected = @model.moves(rack)
   expect plays.size == expected.size
@@ -146,6 +155,19 @@ test "plays, scores and masks agree with the model, as moves are made and taken 
     }
 
     game.expect_same_masks()
+  }
+}
+
+// A search keeps the letters of a long play differently from those of a short one.
+test "plays of up to 16 tiles agree with the model" (seed: u64) {
+  set_time_limit(120s)
+  var rng = random.new(seed)
+  var game = new_game(edit rng, Limits { rows: 2, columns: 16 })
+  longest_first = game.model.words.keys().sorted_by(word => -word.size)
+  for word in longest_first.first_items(6) {
+    var rack = copy word.first_items(game.model.rack_size)
+    for _ in 0..rng.below(3) { rack[rng.below(rack.size)] = "?" }
+    if game.play_from(rack, edit rng) { game.expect_same_masks() }
   }
 }
 
