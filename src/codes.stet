@@ -9,8 +9,8 @@ const sample_size = 1000
 pub type Codes {
   pub readonly pages: Size,
   pub readonly by_letter: List<Code>,
-  // For each code of each page. What they have for an escape or an unused code means nothing.
-  pub readonly letters: List<Letter>,
+  // For each code of each page, its letter in the low half and its points in the high half. An
+  // escape or an unused code has 0.
   pub readonly faces: List<u32>,
 }
 
@@ -23,19 +23,14 @@ pub fn Codes.new(alphabet: Alphabet, words: [Str]) -> Codes {
     ranked.sort_by(letter => -counts[letter])
   }
 
-  var by_letter = List.filled(size, u32(0)), letters = List.filled(pages * masks.page_size, u16(0))
+  var by_letter = List.filled(size, u32(0)), faces = List.filled(pages * masks.page_size, u32(0))
   for rank, letter in ranked {
     code = pages - 1 + rank
     by_letter[letter] = u32(code)
-    letters[code] = letter
+    faces[code] = (u32(alphabet.points[letter]) << 16) | u32(letter)
   }
 
-  Codes {
-    pages,
-    by_letter,
-    letters,
-    faces: letters.map(letter => (u32(alphabet.points[letter]) << 16) | u32(letter)),
-  }
+  Codes { pages, by_letter, faces }
 }
 
 fn count_letters(alphabet: Alphabet, words: [Str]) -> List<Int> {

@@ -17,7 +17,7 @@ test "a letter's digits lead through escapes to its own code" {
 
     last = digits[digits.size - 1]
     expect not masks.has(masks.escapes(page, codes.pages), last)
-    expect codes.letters[masks.code_at(page, last)] == u16(letter)
+    expect codes.faces[masks.code_at(page, last)] == u32((1 << 16) + letter)
   }
 }
 

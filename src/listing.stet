@@ -36,7 +36,7 @@ inline fn Listing.read_words(edit self, prefixes: Prefixes, at: Size, drawn: Til
   for tile in 0..drawn {
     codes = prefixes.codes_at(at, tile)
     faces = rows.look_up(@board.lexicon.codes.faces, codes)
-    blank_bit = u32(1) << (max_rack_size + tile)
+    blank_bit = rack.blank_bit(tile)
     points = rows.of(lane => if (hands[lane] & blank_bit) != 0 { 0 } else { faces[lane] >> 16 })
     total = rows.of(lane => total[lane] + points[lane])
     @tiles[tile].codes = codes
@@ -55,9 +55,7 @@ inline fn Listing.try_track(edit self, shape: Shape, track: Track, words: u16, n
   var fitting = words, main_factor = 1, fixed_score = @board.rules.bonus_for(shape.prefixes.drawn)
   var main_points = new_points, crossing_scores = [u64(0); lanes]
   var special = track.special
-  while special != 0 {
-    tile = special.trailing_zeros()
-    special &= special - 1
+  while rows.pop_lowest(edit special) is some(tile) {
     cell = Int(track.start) + shape.distances[tile]
     fitting &= @board.allows_each(cell, @tiles[tile].codes)
 
@@ -84,9 +82,7 @@ inline fn Listing.try_track(edit self, shape: Shape, track: Track, words: u16, n
     offsets[tile] += if u8(tile) < size { site.offset } else { 0 }
   }
 
-  while fitting != 0 {
-    lane = fitting.trailing_zeros()
-    fitting &= fitting - 1
+  while rows.pop_lowest(edit fitting) is some(lane) {
     @plays.push(Play {
       score: Int(main_points[lane]) * main_factor + Int(crossing_scores[lane]) + fixed_score,
       direction,

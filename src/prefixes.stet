@@ -30,8 +30,11 @@ pub data Sifted {
   words_end: Size,
 }
 
+// A code has at least the five bits of a digit, and they all fit in a u32.
+type Shift = Int where 0 <= it <= 27
+
 // Where a drawn tile's code is in a trail.
-data Field { column: Drawn = 0, shift: Digit = 0 }
+data Field { column: Drawn = 0, shift: Shift = 0 }
 
 // A stack of batches.
 pub type Prefixes {
@@ -50,7 +53,7 @@ pub type Prefixes {
   pub readonly size: Size = 0,
 }
 
-// The columns are filled with zeros so far at a time.
+// The columns grow by this much more than they have to.
 const growth = 1024
 
 pub fn Prefixes.new(graph: Graph, rack: Rack, pages: Size) -> Prefixes {
@@ -112,8 +115,8 @@ fn Prefixes.grow(edit self, needed: Size) {
   for edit column in @trails { column.grow_to(capacity, 0) }
 }
 
-// Passes the column that has the latest code, once so many tiles are drawn, and those before it.
-// The usual case has its own copy of the work, with no loop over the earlier ones.
+// Passes the last column that's in use, and those before it. The usual case gets its own copy of
+// the work, with no loop over earlier columns.
 inline fn with_trails(
   edit trails: [List<u32>],
   last: Drawn,
@@ -127,7 +130,6 @@ inline fn with_trails(
   }
 }
 
-// The column that has the latest code, once so many tiles have been drawn.
 inline fn Prefixes.last_trail(self, drawn: TileCount) -> Drawn { @fields[max(drawn - 1, 0)].column }
 
 // Writes the chosen lanes one after another, and spoils the rest of a row.
@@ -169,6 +171,7 @@ pub simd fn Prefixes.follow(edit self, batch: Batch, digit: Digit) -> Batch {
   @fetch(end, batch.drawn)
 }
 
+// The most prefixes that one row can lead to.
 const most_per_row = lanes * (max_rack_size + masks.page_size)
 
 // Adds each way to extend the sifted prefixes by a tile from the rack, as one of a page's `allowed`
@@ -176,29 +179,40 @@ const most_per_row = lanes * (max_rack_size + masks.page_size)
 pub simd fn Prefixes.draw(edit self, batch: Batch, page: Size, allowed: u32, from: Size) -> Size {
   simd512.enable()
   drawn: Drawn = batch.drawn
-  Field { column, shift } = @fields[drawn]
-  draw = Draw {
-    allowed,
-    lettered: allowed & @rack.letters[page],
-    page_code: masks.code_at(page, 0) << shift,
-    shift,
-    drawn,
-    blanks: @rack.blanks,
-  }
-
-  tiles = @rack.page(page)
+  Field { column: last, shift } = @fields[drawn]
+  page_code = masks.code_at(page, 0) << shift
+  (tiles, lettered, blanks) = (@rack.page(page), allowed & @rack.letters[page], @rack.blanks)
   var end: Int = from, at: Int = batch.start
   while at < batch.end {
     @make_room(end + most_per_row)
     digits = @digits[..]
     edit links = @links[..digits.size]
     edit hands = @hands[..digits.size]
-    with_trails(edit @trails, column, digits.size, (edit trails, edit earlier) => {
+    with_trails(edit @trails, last, digits.size, (edit trails, edit earlier) => {
       while at < batch.end and end <= digits.size - lanes - most_per_row {
-        end = draw.add_row(
-          tiles,
-          rows.load(digits, at),
+        old_trails = rows.load(trails, at)
+        parents = Parents {
           at,
+          digits: rows.load(digits, at),
+          links: rows.load(links, at),
+          hands: rows.load(hands, at),
+          trails: rows.of(lane => (old_trails[lane] & masks.below(shift)) | page_code),
+          shift,
+        }
+
+        end = parents.draw_lettered(
+          tiles,
+          lettered,
+          end,
+          edit links,
+          edit hands,
+          edit trails,
+          edit earlier,
+        )
+        end = parents.draw_blanks(
+          blanks,
+          drawn,
+          allowed,
           end,
           edit links,
           edit hands,
@@ -213,69 +227,64 @@ pub simd fn Prefixes.draw(edit self, batch: Batch, page: Size, allowed: u32, fro
   end
 }
 
-data Draw { allowed: u32, lettered: u32, page_code: u32, shift: Digit, drawn: Drawn, blanks: Slots }
+// The row of prefixes from `at` on. Each trail already has the next code's page, and lacks only its
+// digit, which goes at `shift`.
+data Parents { at: Int, digits: Row, links: Row, hands: Row, trails: Row, shift: Shift }
 
-inline fn Draw.add_row(
+// Tries each letter on the whole row.
+inline fn Parents.draw_lettered(
   self,
   tiles: rack.Page,
-  digits: Row,
-  at: Int,
+  letters: u32,
   from: Int,
-  edit all_links: [u32],
-  edit all_hands: [u32],
-  edit all_trails: [u32],
+  edit links: [u32],
+  edit hands: [u32],
+  edit trails: [u32],
   edit earlier: [List<u32>],
 ) -> Int {
-  links = rows.load(all_links, at)
-  hands = rows.load(all_hands, at)
-  old_trails = rows.load(all_trails, at)
-  trails = rows.of(lane => (old_trails[lane] & masks.below(@shift)) | @page_code)
-  var end = from
-
-  // A lettered tile is tried on the whole row.
-  var left = @lettered
+  var end = from, left = letters
   while masks.pop_lowest(edit left) is some(digit) {
-    (bit, slots, code) = (masks.only(digit), tiles.slots_with(digit), u32(digit) <<% @shift)
-    chosen = rows.where_true(lane => ((digits[lane] & bit) != 0) & rack.holds(hands[lane], slots))
-    put(
-      edit all_links,
-      end,
-      rows.of(lane => child_index(digits[lane], links[lane], bit - 1)),
-      chosen,
-    )
-    put(edit all_hands, end, rows.of(lane => rack.draw(hands[lane], slots)), chosen)
-    put(edit all_trails, end, rows.of(lane => trails[lane] | code), chosen)
-    for edit column in earlier { copy_row(edit column, at, end, chosen) }
+    (bit, slots, shifted) = (masks.only(digit), tiles.slots_with(digit), u32(digit) << @shift)
+    chosen = rows.where_true(lane => ((@digits[lane] & bit) != 0) & rack.holds(@hands[lane], slots))
+    children = rows.of(lane => child_index(@digits[lane], @links[lane], bit - 1))
+    put(edit links, end, children, chosen)
+    put(edit hands, end, rows.of(lane => rack.draw(@hands[lane], slots)), chosen)
+    put(edit trails, end, rows.of(lane => @trails[lane] | shifted), chosen)
+    for edit column in earlier { copy_row(edit column, @at, end, chosen) }
     end += chosen.count_ones()
   }
 
-  // A blank is tried on one prefix at a time, as a whole row of letters.
-  var holders: u32 =
-    rows.where_true(lane => ((digits[lane] & @allowed) != 0) & rack.holds(hands[lane], @blanks))
-  if holders == 0 { return end }
-  blank_hands = rows.of(lane => rack.draw_blank(hands[lane], @blanks, @drawn))
-  while masks.pop_lowest(edit holders) is some(bit) {
-    holder = bit % lanes
-    letters = digits[holder] & @allowed
+  end
+}
+
+// Takes one prefix at a time, and tries its blank as a whole row of letters.
+inline fn Parents.draw_blanks(
+  self,
+  blanks: Slots,
+  drawn: Drawn,
+  allowed: u32,
+  from: Int,
+  edit links: [u32],
+  edit hands: [u32],
+  edit trails: [u32],
+  edit earlier: [List<u32>],
+) -> Int {
+  var holders =
+    rows.where_true(lane => ((@digits[lane] & allowed) != 0) & rack.holds(@hands[lane], blanks))
+  if holders == 0 { return from }
+  new_hands = rows.of(lane => rack.draw_blank(@hands[lane], blanks, drawn))
+  var end = from
+  while rows.pop_lowest(edit holders) is some(holder) {
+    (digits, link, trail) = (@digits[holder], @links[holder], @trails[holder])
     for half in 0..2 {
-      picked = u16((letters >> (half * lanes)) & 0xffff)
-      put(
-        edit all_links,
-        end,
-        rows.of(
-          lane => child_index(digits[holder], links[holder], masks.below(half * lanes + lane))
-        ),
-        picked,
-      )
-      rows.store(edit all_hands, end, [blank_hands[holder]; lanes])
-      put(
-        edit all_trails,
-        end,
-        rows.of(lane => trails[holder] | (u32(half * lanes + lane) <<% @shift)),
-        picked,
-      )
-      for edit column in earlier { rows.store(edit column, end, [column[at + holder]; lanes]) }
-      end += picked.count_ones()
+      first = half * lanes
+      chosen = u16(((digits & allowed) >> first) & 0xffff)
+      children = rows.of(lane => child_index(digits, link, masks.below(first + lane)))
+      put(edit links, end, children, chosen)
+      rows.store(edit hands, end, [new_hands[holder]; lanes])
+      put(edit trails, end, rows.of(lane => trail | (u32(first + lane) << @shift)), chosen)
+      for edit column in earlier { rows.store(edit column, end, [column[@at + holder]; lanes]) }
+      end += chosen.count_ones()
     }
   }
 
@@ -289,6 +298,8 @@ pub inline fn Prefixes.fetch(edit self, end: Size, drawn: TileCount) -> Batch {
   for at in start..end by lanes {
     indexes = @links[at..at + lanes]
     edit nodes = @nodes[at..at + lanes]
+
+    // The compiler doesn't unroll this by itself.
     for lane in 0..lanes by 4 {
       nodes[lane] = @graph[indexes[lane]]
       nodes[lane + 1] = @graph[indexes[lane + 1]]
@@ -304,6 +315,8 @@ pub inline fn Prefixes.fetch(edit self, end: Size, drawn: TileCount) -> Batch {
 // Keeps the prefixes that can go on, and picks out the words. About half of the prefixes have just
 // come to a dead end, and this is the cheapest place to drop them.
 pub simd fn Prefixes.sift(edit self, batch: Batch, outlook: Outlook) -> Sifted {
+  require batch.start < batch.end
+
   simd512.enable()
   @make_room(@size + batch.end - batch.start)
   (tiles, blanks, last) = (@rack.page(outlook.page), @rack.blanks, @last_trail(batch.drawn))
@@ -345,11 +358,8 @@ pub simd fn Prefixes.sift(edit self, batch: Batch, outlook: Outlook) -> Sifted {
   // The rest of the last row has to be dead ends, and the next batch may start right after it.
   last_row = min(end.round_down(lanes), batch.end - lanes)
   (row, used) = (rows.load(all_digits, last_row), u32(end - last_row))
-  rows.store(edit all_digits, last_row, rows.of(lane => if u32(lane) < used {
-    row[lane]
-  } else {
-    0
-  }))
+  padded = rows.of(lane => if u32(lane) < used { row[lane] } else { 0 })
+  rows.store(edit all_digits, last_row, padded)
 
   var digits: u32 = 0
   for lane in 0..lanes { digits |= seen[lane] }
@@ -358,7 +368,8 @@ pub simd fn Prefixes.sift(edit self, batch: Batch, outlook: Outlook) -> Sifted {
 
 pub inline fn Prefixes.hands_at(self, at: Size) -> Row { rows.load(@hands, at) }
 
-// The code of one of the tiles that each of a row of prefixes drew.
+// The code of one of the tiles that each of a row of prefixes drew. A lane that isn't in use has a
+// leftover, which is still a code of some page.
 pub inline fn Prefixes.codes_at(self, at: Size, tile: Drawn) -> Row {
   field = @fields[tile]
   trails = rows.load(@trails[field.column], at)

@@ -36,8 +36,9 @@ pub type Rack {
   pages: List<Page>,
 }
 
-// A rack's tiles on one page, as tables that a vector can read.
+// A rack's tiles on one page. An escape stands for all the tiles behind it.
 pub type Page {
+  // For each digit.
   slots: [Slots; masks.page_size] = [0; masks.page_size],
   // For each four slots, and each choice of those, the digits of their tiles.
   digits: [Row; max_rack_size / 4] = [[0; lanes]; max_rack_size / 4],
@@ -77,11 +78,8 @@ pub fn Rack.full_hand(self) -> Hand { (u32(1) << @size) - 1 }
 fn Page.add(edit self, digit: masks.Digit, slot: Drawn) {
   @slots[digit] |= u16(1) << slot
   for choice in 0..lanes {
-    @digits[slot / 4][choice] |= if ((choice >> (slot % 4)) & 1) != 0 {
-      masks.only(digit)
-    } else {
-      0
-    }
+    is_chosen = ((choice >> (slot % 4)) & 1) != 0
+    @digits[slot / 4][choice] |= if is_chosen { masks.only(digit) } else { 0 }
   }
 }
 
@@ -115,7 +113,9 @@ pub fn draw(hand: Hand, slots: Slots) -> Hand {
 }
 
 pub fn draw_blank(hand: Hand, blanks: Slots, drawn: Drawn) -> Hand {
-  draw(hand, blanks) | (u32(1) << (max_rack_size + drawn))
+  draw(hand, blanks) | blank_bit(drawn)
 }
+
+pub fn blank_bit(tile: Drawn) -> Hand { u32(1) << (max_rack_size + tile) }
 
 pub fn drawn_blanks(hand: Hand) -> u16 { u16(hand >> max_rack_size) }

@@ -1,5 +1,5 @@
 // Numbers that are worked on 16 at a time, in the lanes of a vector.
-import masks
+import masks as lane_masks
 
 pub const lanes = 16
 
@@ -41,7 +41,17 @@ pub inline fn of(item: fn(Lane) -> u32) -> Row {
 }
 
 // Has a bit for each lane that passes the test.
-pub inline fn where_true(test: fn(Lane) -> Bool) -> u16 { masks.bitmask_x16(test) }
+pub inline fn where_true(test: fn(Lane) -> Bool) -> u16 { lane_masks.bitmask_x16(test) }
 
 // The same for two rows.
-pub inline fn where_true_in_two(test: fn(masks.Lane32) -> Bool) -> u32 { masks.bitmask_x32(test) }
+pub inline fn where_true_in_two(test: fn(lane_masks.Lane32) -> Bool) -> u32 {
+  lane_masks.bitmask_x32(test)
+}
+
+// Removes the lowest lane from a set, and returns it.
+pub fn pop_lowest(edit set: u16) -> Lane? {
+  if set == 0 { return none }
+  lane = set.trailing_zeros()
+  set &= set - 1
+  lane
+}

@@ -38,7 +38,8 @@ data Shape {
   distances: [u8; max_rack_size] = [0; max_rack_size],
 }
 
-// A shape's prefixes, turned to one page, and the letters there that its empty squares allow.
+// A shape's prefixes, turned to one page. They can go on with the `allowed` letters on an empty
+// square, or with the board's `tiles`.
 data Sheet { page: Size, prefixes: Batch, allowed: u32 = 0, tiles: u32 = 0 }
 
 // A track that has come to a tile. `earlier` is the one before it that came to the same letter.
@@ -128,7 +129,8 @@ inline fn Search.extend(edit self, shape: Shape) {
   if not @meetings.is_empty() { @pass_tiles(shape) }
 }
 
-// Sorts the tracks by their next square. Those where a tile can go are added to `tracks`.
+// Sorts the tracks by their next square. Those where a tile can go are added to `tracks`, those
+// with a tile there are `blocked`, and `endings` has those where a word could end now.
 inline fn Search.sort_tracks(edit self, shape: Shape) {
   count = shape.end_track - shape.first_track
   drawn = shape.prefixes.drawn
@@ -166,7 +168,8 @@ inline fn Search.meet_tiles(edit self, shape: Shape) {
   }
 }
 
-// Follows the escapes to each page that has a letter which could come next.
+// Lists the shape's words, and follows the escapes to each page that has a letter which could come
+// next.
 inline fn Search.open_sheets(edit self, shape: Shape, first_open: Size) {
   pages = @board.pages
   @sheets.clear()
