@@ -36,6 +36,10 @@ internal fn Square.along(direction: Direction, line: Int, offset: Int) -> Square
 // What a square multiplies a new tile by, and each word that the tile is in.
 pub data Bonus { letter: u8 = 1, word: u8 = 1 }
 
+// A board is refused if its scores could overflow. So a word's factor can reach the limit only if
+// no tile has points, and then it makes no difference.
+internal fn Bonus.times_word_factor(self, factor: Int) -> Int { factor.saturating_mul(@word) }
+
 pub type LayoutError =
   | no_squares
   | too_large

@@ -61,7 +61,7 @@ inline fn Listing.try_track(edit self, shape: Shape, track: Track, words: u16, n
 
     bonus = @board.layout.sites[cell].bonus
     crossing = @board.cells.items[cell].crossing_points
-    main_factor *= bonus.word
+    main_factor = bonus.times_word_factor(main_factor)
     fixed_score += Int(crossing else 0) * bonus.word
     extra_factor = bonus.letter - 1
     crossing_factor = u16(bonus.letter) * u16(bonus.word * u8(crossing is not none))

@@ -96,7 +96,7 @@ fn Board.score(self, play: Play) -> Int {
     bonus = @layout.sites[cell].bonus
     points: Int = @tile_of(play.letter(index), play.is_blank(index)).points * bonus.letter
     main_points += points + @run_beside(cell, 1).points
-    main_factor *= bonus.word
+    main_factor = bonus.times_word_factor(main_factor)
     if @cells.items[cell].crossing_points is some(crossing) {
       crossing_scores += (points + crossing) * bonus.word
     }

@@ -1,4 +1,4 @@
-import wordtiles { Board, Rules }
+import wordtiles { Alphabet, Board, Layout, Lexicon, Rules }
 import ./helpers { board_with, plain_layout, position_with }
 
 // Each play as its first new square, its direction, its tiles and its score.
@@ -74,4 +74,12 @@ test "a full rack of the largest size can be played, at the far edge of the larg
   plays = board.plays("{"A ".repeat(15)}?")
   expect plays.size == 16 and plays.all(play => play.score == 15 + 50)
   expect plays.all(play => board.judge(board.placements(play)) == play)
+}
+
+test "word bonuses can multiply to any size if no tile has points" {
+  lexicon = Lexicon.new(Alphabet.new([("A", 0)]), ["A".repeat(9)])
+  var board = Board.new(lexicon, Layout.parse("255W ".repeat(9)), Rules { rack_size: 9 })
+  plays = board.plays("A ".repeat(9))
+  expect plays.map(play => play.score) == [50]
+  expect board.play(plays[0]) succeeds
 }
