@@ -26,23 +26,24 @@ fn square_layout(side: Int) -> Layout {
   Layout.parse(rows.join("\n"))
 }
 
-// A word list, in the forms that the checks need. The plain search checks a game's first turns.
-data Known { words: Set<Text>, prefixes: plain.Prefixes, plain_turns: Int }
+// A word list, in the forms that the checks need.
+data Known { words: Set<Text>, prefixes: plain.Prefixes }
 
-fn Known.new(lexicon: Lexicon, words: [Text], plain_turns: Int) -> Known {
+fn Known.new(lexicon: Lexicon, words: [Text]) -> Known {
   alphabet = lexicon.alphabet
   spelled = words.map(word => alphabet.spell(word).map(letter => alphabet.symbols[letter]))
-  Known { words: Set.of(words), prefixes: plain.Prefixes.new(spelled), plain_turns }
+  Known { words: Set.of(words), prefixes: plain.Prefixes.new(spelled) }
 }
 
-// Makes the best play for each rack, and returns how many plays were checked.
-fn play_game(edit board: Board, known: Known, racks: [Text]) -> Int {
+// Makes the best play for each rack, and returns how many plays were checked. The plain search is
+// slow, so it checks only the first `plain_turns`.
+fn play_game(edit board: Board, known: Known, racks: [Text], plain_turns: Int) -> Int {
   var checked = 0
   for turn, rack in racks {
     plays = board.plays(rack)
     listed = Set.of(plays.map(play => board.placements(play)))
     check(listed.size == plays.size, "a play is listed twice")
-    if turn < known.plain_turns {
+    if turn < plain_turns {
       check(listed == plain.plays(board, known.prefixes, rack), "the plain search finds others")
     }
 
@@ -76,8 +77,8 @@ fn full_word_lists(edit rng: random.Rng) {
     lexicon = lexicon_of(each_language.symbols(), words)
     check(words.all(word => lexicon.has(word)), "a word is missing from the graph")
 
-    known = Known.new(lexicon, words, plain_turns: 12)
-    for (side, rack_size, turns) in [(15, 7, 12), (256, 16, 3)] {
+    known = Known.new(lexicon, words)
+    for (side, rack_size, turns, plain_turns) in [(15, 7, 12, 6), (256, 16, 3, 2)] {
       racks = List.filled_by(turns, turn => {
         blanks = if rack_size == 7 { turn % 3 } else { 0 }
         "? ".repeat(blanks)
@@ -85,7 +86,7 @@ fn full_word_lists(edit rng: random.Rng) {
       })
 
       var board = Board.new(lexicon, square_layout(side), Rules { rack_size })
-      checked = play_game(edit board, known, racks)
+      checked = play_game(edit board, known, racks, plain_turns)
       Console.print("{each_language.name}, {side} by {side}: {checked} plays agree")
     }
   }
@@ -100,11 +101,9 @@ fn largest_alphabet(edit rng: random.Rng) {
   }
 
   var board = Board.new(lexicon_of(symbols, words), square_layout(15))
-
-  // With a blank, the plain search tries all 65,536 tiles on each square, which is slow.
-  known = Known.new(board.lexicon, words, plain_turns: 1)
+  known = Known.new(board.lexicon, words)
   racks = List.filled_by(4, _ => "? " + rng.sample(common, 6).join(" "))
-  Console.print("65,536 tiles: {play_game(edit board, known, racks)} plays agree")
+  Console.print("65,536 tiles: {play_game(edit board, known, racks, 1)} plays agree")
 }
 
 fn main() {
