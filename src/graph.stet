@@ -49,6 +49,8 @@ pub inline fn Graph.turn_to(self, node: Node, page: Size) -> Node {
 }
 
 pub fn Graph.has(self, word: [u8]) -> Bool {
+  require word.all(digit => digit < masks.page_size)
+
   var node = @root
   for digit in word { node = @step(node, digit) }
   node.ends_word()
