@@ -92,7 +92,7 @@ fn Search.starts_with_word(self, track: Track) -> Bool {
 
 // Shapes wait their turn until there are so many new prefixes, which gives their nodes time to come
 // from memory, and yet keeps the stack small enough for the cache.
-const max_waiting = 1500
+const max_waiting = 500
 
 // Extends the shapes from `first` on, and all that come of them.
 simd fn Search.extend_all(edit self, first: Size) {
