@@ -61,15 +61,19 @@ Rows and columns count from 0. The packed formats hold up to 65,536 symbols, 16 
 
 ## Speed
 
-bench/main.stet plays 40 games in each of three made-up languages, with 280,000 words, a board of 15 by 15 and racks of seven. These are the mean times to list every play, on one core of a shared Xeon server:
+bench/main.stet plays 200 games in each of three made-up languages, with 280,000 words, a board of 15 by 15 and racks of seven. These are the mean times on one core of a busy, shared AMD EPYC server with AVX-512:
 
-| Alphabet | Word graph | No blank | One blank | Two blanks |
-|-|-|-|-|-|
-| 26 letters | 3.1 MB | 0.13 ms for 540 plays | 1.0 ms for 5,500 | 4.2 ms for 24,000 |
-| 36, with digraphs | 3.7 MB | 0.08 ms for 170 | 0.7 ms for 2,000 | 3.2 ms for 10,000 |
-| 97, with tones | 5.1 MB | 0.04 ms for 19 | 0.4 ms for 370 | 2.4 ms for 2,600 |
+| Alphabet | Word graph | Loading | Listing, no blank | One blank | Two blanks |
+|-|-|-|-|-|-|
+| 26 letters | 1.9 MB | 42 ms | 0.05 ms | 0.20 ms | 0.84 ms |
+| 36, with digraphs | 2.3 MB | 39 ms | 0.04 ms | 0.14 ms | 0.55 ms |
+| 97, with tones | 3.7 MB | 65 ms | 0.02 ms | 0.09 ms | 0.47 ms |
 
-The slowest position in a hundred takes two to three times the mean. A move takes about 10 µs, and building the lexicon 0.2 to 0.4 s. The top of src/search.stet says how the search works, and src/graph.stet has the graph's format.
+A turn lists 3,200, 1,200 and 230 plays on average. Reading a play's tiles and words, making it and taking it back takes just over 1 µs. With only AVX2, listing takes 1.2 to 1.9 times as long. The package starts no threads.
+
+bench/unusual.stet times tiny lists, large racks and large alphabets. Each further blank makes several times as many plays, and each play takes 64 bytes, so 16 tiles with three blanks can need most of a gigabyte.
+
+The top of src/search.stet says how the search works, and src/graph.stet has the graph's format.
 
 ## What's proved
 
@@ -81,7 +85,7 @@ The proofs cover calls that return. Indexes and sums that aren't proved are chec
 ## What's only tested
 
 - Every word that a listed play forms is in the list, each legal play is listed exactly once, bonuses count only under new tiles, and the masks are right after each move. Random games are compared with a plain model of the rules (tests/model.tests), on small boards.
-- With 280,000 words, on the largest board and with the largest alphabet, each listed play is distinct, forms only listed words, and gets the same score from `judge` (test/full_size.stet). That doesn't look for missing plays.
-- Cutting words into tiles never splits a tile or drops a tone mark.
+- With 280,000 words, on the largest board and with the largest alphabet, each listed play is distinct, forms only listed words, and gets the same score from `judge` (test/full_size.stet). For each game's first turns, a plain search checks that no play is missing.
+- Cutting words into tiles never splits a tile or drops a tone mark. The faster way that a word list is cut is compared with the plain one.
 
 `board.play` also judges each move again as it's made.
