@@ -2,8 +2,6 @@
 // tries them all on one track at once.
 part of board
 
-import hint
-
 // One of the new tiles, in each of a row of words.
 data TileRow { codes: Row = [0; lanes], points: [u16; lanes] = [0; lanes] }
 
@@ -19,7 +17,6 @@ type Listing {
 // Adds a play for each word that was just sifted out, on each of the tracks that allows it.
 simd fn Listing.add(edit self, prefixes: Prefixes, end: Size, shape: Shape, tracks: [Track]) {
   simd512.enable()
-  hint.no_inline()
   for at in prefixes.size..end by lanes {
     words = u16((u32(1) << min(end - at, lanes)) - 1)
     points = @read_words(prefixes, at, shape.prefixes.drawn)

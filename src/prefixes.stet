@@ -6,7 +6,6 @@
 // A step has three parts. `follow` or `draw` works out where the new prefixes' nodes are, `fetch`
 // reads those from the graph, and `sift` drops the prefixes that can't go on. Other batches are
 // worked on between the last two, so a read that misses the cache holds little up.
-import hint
 import cpu/filters
 import cpu/simd512
 import ./graph { Graph, Node }
@@ -106,7 +105,6 @@ inline fn Prefixes.make_room(edit self, end: Int) {
 }
 
 fn Prefixes.grow(edit self, needed: Size) {
-  hint.no_inline()
   capacity = needed + growth
   @nodes.grow_to(capacity, Node {})
   @digits.grow_to(capacity, 0)
