@@ -5,6 +5,7 @@ import random
 import wordtiles { Alphabet, Board, Layout, Lexicon, Rules }
 import ../bench/language
 import ./plain/search as plain
+import ./plain/words { words_formed }
 
 data Mismatch { what: Text }
 
@@ -49,7 +50,9 @@ fn play_game(edit board: Board, known: Known, racks: [Text], plain_turns: Int) -
 
     for play in plays {
       check(board.judge(board.placements(play)) == play, "a play is judged differently")
-      check(board.words(play).all(word => known.words.has(word)), "a word isn't in the list")
+      formed = words_formed(board, board.placements(play), play.direction)
+      check(board.words(play) == formed, "a play's words aren't those on its squares")
+      check(formed.all(word => known.words.has(word)), "a word isn't in the list")
     }
 
     checked += plays.size

@@ -134,13 +134,19 @@ fn Game.play_from(edit self, rack: [Text], edit rng: random.Rng) -> Bool {
   expect Set.of(plays.map(play => (move_of(@board.placements(play)), play.score)))
     == Set.of(expected)
 
+  for play in plays {
+    expect @board.words(play) == @model.words_formed(move_of(@board.placements(play)))
+  }
+
   play = rng.choice(plays) else return false
+  words = @board.words(play)
   for (spot, tile) in move_of(@board.placements(play)) { @model.tiles[spot] = tile }
   @board.play(play)
+  expect @board.words(play) == words
   true
 }
 
-test "plays, scores and masks agree with the model, as moves are made and taken back" (seed: u64) {
+test "plays, words, scores and masks agree with the model, move after move" (seed: u64) {
   set_time_limit(120s)
   var rng = random.new(seed)
   var game = new_game(edit rng), earlier = List<Game>()

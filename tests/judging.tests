@@ -61,3 +61,23 @@ test "each kind of illegal play is named" {
   expect board.judge(laid(2, 0, :across, "S O")) fails :not_connected
   expect board.judge(laid(1, 1, :across, "S O")) fails :not_a_word("TS")
 }
+
+test "a play of 16 tiles forms 17 words, and each of them is checked" {
+  // Each crossing word has one more O than the one before.
+  crossing = List.filled_by(16, n => "{"O".repeat(n + 1)}T")
+  rows = List.filled_by(17, row => "{". ".repeat(if row < 16 { 15 - row } else { 16 })}")
+  position = rows.map(dots => dots + "O ".repeat(16 - dots.count("."))).join("\n")
+  words = ["T".repeat(16)] + crossing
+  (layout, rules, tiles) = (plain_layout(17, 16), Rules { rack_size: 16 }, "T ".repeat(16))
+
+  board = board_with(words.join(" "), layout, rules).with_position(position)
+  play = board.judge(laid(16, 0, :across, tiles))
+  expect board.words(play) == words and board.plays(tiles).has(play)
+
+  missing = words[each(0..17)]
+  others = words.filter(word => word != missing).join(" ")
+  var stricter = board_with(others, layout, rules).with_position(position)
+  expect stricter.judge(laid(16, 0, :across, tiles)) fails :not_a_word(_)
+  expect stricter.play(play) fails :not_a_word(_)
+  expect stricter.plays(tiles).all(other => other.tile_count() < 16)
+}

@@ -82,16 +82,8 @@ pub fn Model.score(self, move: Move) -> Int? {
   if not 1 <= move.size <= @rack_size or new.size != move.size { return none }
   if new.any(spot => not @bonuses.has(spot) or @tiles.has(spot)) { return none }
 
-  var after = copy @tiles
-  for (spot, tile) in move { after[spot] = tile }
-  var formed = List<List<Spot>>()
-  for spot in new {
-    for way in [across, down] {
-      run = run_through(after, spot, way)
-      if run.size > 1 { formed.push_unique(run) }
-    }
-  }
-
+  after = @tiles_after(move)
+  formed = runs_formed(after, move)
   is_one_word = formed.any(run => new.all(spot => run.has(spot)))
   is_joined = if @tiles.is_empty() {
     new.has(@start)
@@ -115,6 +107,32 @@ pub fn Model.score(self, move: Move) -> Int? {
   }
 
   total
+}
+
+// The words of a legal move whose tiles are in reading order. The one with all its tiles is first.
+pub fn Model.words_formed(self, move: Move) -> List<Text> {
+  after = @tiles_after(move)
+  runs_formed(after, move)
+    .sorted_by(run => not move.all(((spot, _)) => run.has(spot)))
+    .map(run => run.map(spot => after[spot].symbol).join(""))
+}
+
+fn Model.tiles_after(self, move: Move) -> Map<Spot, Tile> {
+  var after = copy @tiles
+  for (spot, tile) in move { after[spot] = tile }
+  after
+}
+
+fn runs_formed(after: Map<Spot, Tile>, move: Move) -> List<List<Spot>> {
+  var formed = List<List<Spot>>()
+  for (spot, _) in move {
+    for way in [across, down] {
+      run = run_through(after, spot, way)
+      if run.size > 1 { formed.push_unique(run) }
+    }
+  }
+
+  formed
 }
 
 // The symbols that could go on a square, as far as the word that runs the given way is concerned.

@@ -1,6 +1,7 @@
 // A plain search, for word lists that are too large for the model in tests/. It spells every prefix
 // from every square, and leaves the rest to `judge`. It has no anchors, masks, graph or batches.
 import wordtiles { Board, Direction, Placement, Play, Square }
+import ./words { moved }
 
 // The symbols that can follow each prefix, which is written with a | after each tile.
 pub type Prefixes { next: Map<Text, List<Text>>, words: Set<Text> }
@@ -45,13 +46,6 @@ type Search {
   rack: List<Text>,
   laid: List<Placement> = [],
   found: Set<List<Placement>> = Set(),
-}
-
-fn moved(square: Square, direction: Direction, steps: Int) -> Square {
-  match direction {
-    :across => Square { ..square, column: square.column + steps }
-    :down => Square { ..square, row: square.row + steps }
-  }
 }
 
 // Whether a tile or the start square is in reach. This only saves time on a large board.
