@@ -14,7 +14,16 @@ const alphabet_size_weights = [8.0, 2.0, 6.0, 1.0, 0.5]
 data Game { board: Board, model: Model }
 
 // The most rows and columns. A rack or a word has at most as many tiles as there could be columns.
-data Limits { rows: Int = 7, columns: Int = 7 }
+data Limits { rows: Int = 7, columns: Int = 7, has_large_numbers: Bool = false }
+
+// A number of up to so many bits, which is often at the edge of what fewer could hold.
+fn large_number(edit rng: random.Rng, bits: Int) -> Int {
+  match rng.below(4) {
+    0 => (1 << bits) - 1
+    1 => (1 << rng.below(bits)) + rng.below(2)
+    else => rng.between(1, (1 << bits) - 1)
+  }
+}
 
 fn new_game(edit rng: random.Rng, limits: Limits = Limits {}) -> Game {
   (rows, columns) = (rng.between(1, limits.rows), rng.between(2, limits.columns))
@@ -26,43 +35,71 @@ fn new_game(edit rng: random.Rng, limits: Limits = Limits {}) -> Game {
     points: Map(),
     words: Set(),
     rack_size: rng.between(2, limits.columns),
-    full_rack_bonus: rng.below(100),
+    full_rack_bonus: if limits.has_large_numbers {
+      large_number(edit rng, 32)
+    } else {
+      rng.below(100)
+    },
   }
 
   size = alphabet_sizes[rng.weighted(alphabet_size_weights) else panic("the weights are positive")]
   var all_symbols = symbols + List.filled_by(size - symbols.size, n => "x{n}")
   rng.shuffle(edit all_symbols)
-  for symbol in all_symbols { model.points[symbol] = rng.below(11) }
+  for symbol in all_symbols {
+    model.points[symbol] = if limits.has_large_numbers {
+      large_number(edit rng, 16)
+    } else {
+      rng.below(11)
+    }
+  }
+
   for _ in 0..rng.between(5, 50) {
     model.words.add(
       List.filled_by(1 + rng.below(rng.between(2, limits.columns)), _ => symbols[rng.below(5)])
     )
   }
 
-  var layout = ""
   for row in 0..rows {
     for column in 0..columns {
-      (name, factors) = [
-        (".", (1, 1)),
-        ("2L", (2, 1)),
-        ("5L", (5, 1)),
-        ("2W", (1, 2)),
-        ("3W", (1, 3)),
-      ][rng.below(5)]
-      model.bonuses[(row, column)] = factors
-      layout.add("{if (row, column) == model.start { "*" } else { "" }}{name} ")
+      model.bonuses[(row, column)] = [(1, 1), (2, 1), (5, 1), (1, 2), (1, 3)][rng.below(5)]
     }
-
-    layout.add("\n")
   }
 
+  if limits.has_large_numbers { enlarge_bonuses(edit model, edit rng) }
   alphabet = Alphabet.new(all_symbols.map(symbol => (symbol[..], u16(model.points[symbol]))))
   words = model.words.map(word => word.join("|")) + [filler(all_symbols, edit rng)]
   rules = Rules { rack_size: model.rack_size, full_rack_bonus: u32(model.full_rack_bonus) }
   lexicon = Lexicon.new(alphabet, words.map(word => word[..]))
-  var game = Game { board: Board.new(lexicon, Layout.parse(layout), rules), model }
+  var game = Game { board: Board.new(lexicon, layout_of(model), rules), model }
   if rng.chance(0.3) { game.scatter_tiles(edit rng) }
   game
+}
+
+// A game with more than three of the largest word bonuses could be refused for its scores.
+fn enlarge_bonuses(edit model: Model, edit rng: random.Rng) {
+  spots = model.bonuses.keys()
+  for spot in spots {
+    model.bonuses[spot] = (if rng.chance(0.6) { large_number(edit rng, 8) } else { 1 }, 1)
+  }
+
+  for _ in 0..3 {
+    model.bonuses[spots[rng.below(spots.size)]] = (1, large_number(edit rng, 8))
+  }
+}
+
+fn layout_of(model: Model) -> Layout {
+  var text = ""
+  for spot, factors in model.bonuses {
+    if spot.1 == 0 { text.add("\n") }
+    if spot == model.start { text.add("*") }
+    text.add(match factors {
+      (1, 1) => ". "
+      (letter, 1) => "{letter}L "
+      (_, word) => "{word}W "
+    })
+  }
+
+  Layout.parse(text)
 }
 
 // A word that's too long for any of the boards. Letters get their pages by how common they are, so
@@ -169,12 +206,25 @@ test "plays of up to 16 tiles agree with the model" (seed: u64) {
   set_time_limit(120s)
   var rng = random.new(seed)
   var game = new_game(edit rng, Limits { rows: 2, columns: 16 })
-  longest_first = game.model.words.keys().sorted_by(word => -word.size)
+  game.play_longest_words(edit rng)
+}
+
+fn Game.play_longest_words(edit self, edit rng: random.Rng) {
+  longest_first = @model.words.keys().sorted_by(word => -word.size)
   for word in longest_first.first_items(6) {
-    var rack = copy word.first_items(game.model.rack_size)
+    var rack = copy word.first_items(@model.rack_size)
     for _ in 0..rng.below(3) { rack[rng.below(rack.size)] = "?" }
-    if game.play_from(rack, edit rng) { game.expect_same_masks() }
+    if @play_from(rack, edit rng) { @expect_same_masks() }
   }
+}
+
+test "scores agree with the model, for points and bonuses up to their limits" (seed: u64) {
+  set_time_limit(120s)
+  var rng = random.new(seed)
+  var small = new_game(edit rng, Limits { has_large_numbers: true })
+  for _ in 0..4 { _ = small.take_turn(edit rng) }
+  var wide = new_game(edit rng, Limits { rows: 2, columns: 16, has_large_numbers: true })
+  wide.play_longest_words(edit rng)
 }
 
 test "tiles that are laid at random are judged as the model judges them" (seed: u64) {
