@@ -31,22 +31,17 @@ fn square_layout(side: Int) -> Layout {
 data Known { words: Set<Text>, prefixes: plain.Prefixes }
 
 fn Known.new(lexicon: Lexicon, words: [Text]) -> Known {
-  alphabet = lexicon.alphabet
-  spelled = words.map(word => alphabet.spell(word).map(letter => alphabet.symbols[letter]))
-  Known { words: Set.of(words), prefixes: plain.Prefixes.new(spelled) }
+  Known { words: Set.of(words), prefixes: plain.Prefixes.new(lexicon.alphabet, words) }
 }
 
-// Makes the best play for each rack, and returns how many plays were checked. The plain search is
-// slow, so it checks only the first `plain_turns`.
-fn play_game(edit board: Board, known: Known, racks: [Text], plain_turns: Int) -> Int {
+// Makes the best play for each rack, and returns how many plays were checked.
+fn play_game(edit board: Board, known: Known, racks: [Text], min_tiles: Int = 2) -> Int {
   var checked = 0
-  for turn, rack in racks {
+  for rack in racks {
     plays = board.plays(rack)
     listed = Set.of(plays.map(play => board.placements(play)))
     check(listed.size == plays.size, "a play is listed twice")
-    if turn < plain_turns {
-      check(listed == plain.plays(board, known.prefixes, rack), "the plain search finds others")
-    }
+    check(listed == plain.plays(board, known.prefixes, rack), "the plain search finds others")
 
     for play in plays {
       check(board.judge(board.placements(play)) == play, "a play is judged differently")
@@ -59,6 +54,8 @@ fn play_game(edit board: Board, known: Known, racks: [Text], plain_turns: Int) -
     if plays.max_by(play => play.score) is some(best) { board.play(best) }
   }
 
+  tile_count = board.position().words().filter(entry => entry != ".").size
+  check(tile_count >= min_tiles, "the board didn't get crowded")
   afresh = board.with_position(board.position())
   check(afresh.plays(racks[0]) == board.plays(racks[0]), "the updated masks differ from fresh ones")
   while board.take_back() is not none {}
@@ -81,7 +78,9 @@ fn full_word_lists(edit rng: random.Rng) {
     check(words.all(word => lexicon.has(word)), "a word is missing from the graph")
 
     known = Known.new(lexicon, words)
-    for (side, rack_size, turns, plain_turns) in [(15, 7, 12, 6), (256, 16, 3, 2)] {
+
+    // A usual game has 100 tiles, so the first of these gets more crowded than that.
+    for (side, rack_size, turns, min_tiles) in [(15, 7, 40, 120), (256, 16, 3, 2)] {
       racks = List.filled_by(turns, turn => {
         blanks = if rack_size == 7 { turn % 3 } else { 0 }
         "? ".repeat(blanks)
@@ -89,7 +88,7 @@ fn full_word_lists(edit rng: random.Rng) {
       })
 
       var board = Board.new(lexicon, square_layout(side), Rules { rack_size })
-      checked = play_game(edit board, known, racks, plain_turns)
+      checked = play_game(edit board, known, racks, min_tiles)
       Console.print("{each_language.name}, {side} by {side}: {checked} plays agree")
     }
   }
@@ -106,7 +105,7 @@ fn largest_alphabet(edit rng: random.Rng) {
   var board = Board.new(lexicon_of(symbols, words), square_layout(15))
   known = Known.new(board.lexicon, words)
   racks = List.filled_by(4, _ => "? " + rng.sample(common, 6).join(" "))
-  Console.print("65,536 tiles: {play_game(edit board, known, racks, 1)} plays agree")
+  Console.print("65,536 tiles: {play_game(edit board, known, racks)} plays agree")
 }
 
 fn main() {

@@ -1,38 +1,54 @@
 // A plain search, for word lists that are too large for the model in tests/. It spells every prefix
 // from every square, and leaves the rest to `judge`. It has no anchors, masks, graph or batches.
-import wordtiles { Board, Direction, Placement, Play, Square }
+import wordtiles { Alphabet, Board, Direction, Placement, Square }
 import ./words { moved }
 
-// The symbols that can follow each prefix, which is written with a | after each tile.
-pub type Prefixes { next: Map<Text, List<Text>>, words: Set<Text> }
+// A symbol's position in the alphabet.
+type Letter = u16
 
-pub fn Prefixes.new(words: [List<Text>]) -> Prefixes {
-  var prefixes = Prefixes { next: Map(), words: Set() }
+// Every prefix of every word, starting with the empty one.
+pub type Prefixes { all: List<Prefix> }
+
+// `longer` has each letter that can follow, and the index of the prefix that it makes.
+data Prefix { is_word: Bool = false, longer: Map<Letter, Size> = Map() }
+
+pub fn Prefixes.new(alphabet: Alphabet, words: [Text]) -> Prefixes {
+  var all: List<Prefix> = [Prefix {}]
   for word in words {
-    var prefix = ""
-    for symbol in word {
-      longer = "{prefix}{symbol}|"
-      if not prefixes.next.has(longer) {
-        prefixes.next[longer] = []
-        prefixes.next.get_or_insert(prefix, []).push(symbol)
-      }
-
-      prefix = longer
+    var index: Size = 0
+    for letter in alphabet.spell(word) {
+      index = all[index].longer.get_or_insert(letter, all.size)
+      if index == all.size { all.push(Prefix {}) }
     }
 
-    prefixes.words.add(prefix)
+    all[index].is_word = true
   }
 
-  prefixes
+  Prefixes { all }
 }
 
 pub fn plays(board: Board, prefixes: Prefixes, rack: Str) -> Set<List<Placement>> {
-  var search = Search { board, prefixes, rack: rack.words().map(symbol => "{symbol}") }
+  (alphabet, layout) = (board.lexicon.alphabet, board.layout)
+  var search = Search {
+    board,
+    prefixes,
+    letters: List.filled_by(layout.rows, row => List.filled_by(layout.columns, column => {
+      alphabet.letter(try board.at(Square { row, column })?.symbol)
+    })),
+    rack_size: rack.words().count(),
+    held: List.filled(alphabet.symbols.size, 0),
+    blanks: rack.count("?"),
+  }
+
+  for letter in rack.words().filter_map(symbol => alphabet.letter(symbol)) {
+    search.held[letter] += 1
+  }
+
   for direction in Direction.all {
-    for row in 0..board.layout.rows {
-      for column in 0..board.layout.columns {
+    for row in 0..layout.rows {
+      for column in 0..layout.columns {
         start = Square { row, column }
-        if search.may_connect(start, direction) { search.extend("", start, direction) }
+        if search.may_connect(start, direction) { search.extend(0, start, direction) }
       }
     }
   }
@@ -40,51 +56,76 @@ pub fn plays(board: Board, prefixes: Prefixes, rack: Str) -> Set<List<Placement>
   take search.found
 }
 
+data NewTile { square: Square, letter: Letter, is_blank: Bool }
+
 type Search {
   board: read Board,
   prefixes: read Prefixes,
-  rack: List<Text>,
-  laid: List<Placement> = [],
+  // The board's, by row and column.
+  letters: List<List<Letter?>>,
+  rack_size: Size,
+  // How many of each letter, and how many blanks, are left on the rack.
+  held: List<Int>,
+  blanks: Int,
+  laid: List<NewTile> = [],
   found: Set<List<Placement>> = Set(),
+}
+
+fn Search.letter_at(self, square: Square) -> Letter? {
+  if @board.layout.has(square) { @letters[square.row][square.column] } else { none }
 }
 
 // Whether a tile or the start square is in reach. This only saves time on a large board.
 fn Search.may_connect(self, start: Square, direction: Direction) -> Bool {
-  for steps in 0..=@rack.size {
+  for steps in 0..=@rack_size {
     for aside in -1..=1 {
       square = moved(moved(start, direction, steps), direction.other(), aside)
-      if square == @board.layout.start or @board.at(square) is not none { return true }
+      if square == @board.layout.start or @letter_at(square) is not none { return true }
     }
   }
 
   false
 }
 
-fn Search.extend(edit self, prefix: Str, square: Square, direction: Direction) {
-  next_square = moved(square, direction, 1)
-  following = @prefixes.next.get(prefix) else return
-  if @board.at(square) is some(placed) {
+fn Search.extend(edit self, index: Size, square: Square, direction: Direction) {
+  prefix = @prefixes.all[index]
+  if @letter_at(square) is some(letter) {
+    longer = prefix.longer.get(letter) else return
+
     // allow(may-not-terminate): each call has a longer prefix of some word.
-    return @extend("{prefix}{placed.symbol}|", next_square, direction)
+    return @extend(longer, moved(square, direction, 1), direction)
   }
 
-  if @prefixes.words.has(prefix) and @is_legal() { @found.add(@laid) }
+  if prefix.is_word { @keep_if_legal() }
   if not @board.layout.has(square) { return }
-  for at in 0..@rack.size {
-    if @rack.find(@rack[at]) != at { continue }
-    tile = @rack.remove(at)
-    is_blank = tile == "?"
-    for symbol in if is_blank { following } else { [tile] } {
-      @laid.push(Placement { square, symbol, is_blank })
-      @extend("{prefix}{symbol}|", next_square, direction)
-      @laid.pop()
+  for letter, longer in prefix.longer {
+    if @held[letter] > 0 {
+      @held[letter] -= 1
+      @lay(NewTile { square, letter, is_blank: false }, longer, direction)
+      @held[letter] += 1
     }
 
-    @rack.insert(at, tile)
+    if @blanks > 0 {
+      @blanks -= 1
+      @lay(NewTile { square, letter, is_blank: true }, longer, direction)
+      @blanks += 1
+    }
   }
 }
 
-fn Search.is_legal(self) -> Bool {
-  _ = @board.judge(@laid) catch _ { return false }
-  true
+fn Search.lay(edit self, tile: NewTile, longer: Size, direction: Direction) {
+  @laid.push(tile)
+  @extend(longer, moved(tile.square, direction, 1), direction)
+  @laid.pop()
+}
+
+fn Search.keep_if_legal(edit self) {
+  placements = @laid.map(tile => Placement {
+    square: tile.square,
+    symbol: @board.lexicon.alphabet.symbols[tile.letter],
+    is_blank: tile.is_blank,
+  })
+
+  _ = @board.judge(placements) catch _ { return }
+  @found.add(placements)
 }
