@@ -1,4 +1,5 @@
 // The shape of a board, and its bonus squares.
+part proofs/layout
 
 // A play keeps each row and column in a byte.
 pub const max_side = 256
@@ -68,13 +69,19 @@ pub type Layout {
   pub readonly columns: Side,
   pub readonly start: Square,
   // One for each cell.
-  internal sites: List<Site>,
+  internal readonly sites: List<Site>,
 }
+  claim @sites.size == Extent { rows: @rows, columns: @columns }.cell_count()
+  claim every cell, site in @sites {
+    Extent { rows: @rows, columns: @columns }.describes(cell, site)
+  }
 
 // Where a cell is. `twin` is the same square's cell in the other direction, or 0 on the border.
 internal data Site { twin: u32 = 0, bonus: Bonus = Bonus {}, line: u8 = 0, offset: u8 = 0 }
 
 internal fn Site.is_border(self) -> Bool { @twin == 0 }
+
+fn Site.square(self, direction: Direction) -> Square { Square.along(direction, @line, @offset) }
 
 // Reads a line for each row, with spaces between its squares. A square is a dot, or a bonus such as
 // 2L or 3W. A star marks where the first word has to go, as in * or *2W, or else that's the center.
@@ -84,40 +91,25 @@ pub fn Layout.parse(text: Str) -> Layout fails LayoutError {
   rows = Side.of(grid.size) else fail :too_large
   columns = Side.of(first_row.size) else fail :too_large
 
-  var layout = Layout {
-    rows,
-    columns,
-    start: Square { row: rows / 2, column: columns / 2 },
-    sites: [],
-  }
-
-  layout.sites.grow_to(layout.cell_count(), Site {})
-  var has_start = false
+  var bonuses = List<Bonus>(), star: Square? = none
   for row, entries in grid {
     if entries.size != columns { fail :uneven_row(row) }
     for column, entry in entries {
       square = Square { row, column }
-      bonus = parse_bonus(entry) else fail :bad_bonus(square, entry)
-      layout.add_sites(square, bonus)
+      bonuses.push(parse_bonus(entry) else fail :bad_bonus(square, entry))
       if entry.starts_with("*") {
-        if has_start { fail :second_start(square) }
-        has_start = true
-        layout.start = square
+        if star is not none { fail :second_start(square) }
+        star = square
       }
     }
   }
 
-  layout
-}
-
-fn Layout.add_sites(edit self, square: Square, bonus: Bonus) {
-  for direction in Direction.all {
-    @sites[@cell_of(square, direction)] = Site {
-      twin: u32(@cell_of(square, direction.other())),
-      bonus,
-      line: u8(square.line(direction)),
-      offset: u8(square.offset(direction)),
-    }
+  extent = Extent { rows, columns }
+  Layout {
+    rows,
+    columns,
+    start: star else Square { row: rows / 2, column: columns / 2 },
+    sites: List.filled_by(extent.cell_count(), cell => extent.site_at(cell, bonuses)),
   }
 }
 
@@ -138,9 +130,7 @@ fn parse_factor(digits: Str) -> u8? {
   if factor == 0 { none } else { factor }
 }
 
-pub fn Layout.has(self, square: Square) -> Bool {
-  0 <= square.row < @rows and 0 <= square.column < @columns
-}
+pub fn Layout.has(self, square: Square) -> Bool { @extent().has(square) }
 
 pub fn Layout.bonus(self, square: Square) -> Bonus {
   require @has(square)
@@ -149,31 +139,110 @@ pub fn Layout.bonus(self, square: Square) -> Bonus {
 }
 
 internal fn Layout.line_count(self, direction: Direction) -> Side {
-  if direction is :across { @rows } else { @columns }
+  @extent().line_count(direction)
 }
 
-// One border cell serves as both the end of a line and the start of the next.
 internal fn Layout.first_cell(self, direction: Direction) -> Size {
-  if direction is :across { 1 } else { 1 + @rows * (@columns + 1) }
+  @extent().first_cell(direction)
 }
 
-internal fn Layout.cell_count(self) -> Size { @first_cell(:down) + @columns * (@rows + 1) }
+internal fn Layout.cell_count(self) -> Size { @extent().cell_count() }
 
 internal fn Layout.cell_of(self, square: Square, direction: Direction) -> Int {
   require @has(square)
 
-  line_size = @line_count(direction.other()) + 1
-  @first_cell(direction) + square.line(direction) * line_size + square.offset(direction)
+  claim @is_square(result)
+  claim @square_of(result) == square and @direction_of(result) == direction
+  claim @extent().is_at(result, square, direction)
+  claim @extent().is_at(@twin(result), square, direction.other())
+
+  cell = @extent().cell_of(square, direction)
+  proof @read_site(cell, square, direction)
+  cell
 }
 
-internal fn Layout.direction_of(self, cell: Int) -> Direction {
-  if cell < @first_cell(:down) { :across } else { :down }
-}
+internal fn Layout.direction_of(self, cell: Int) -> Direction { @extent().direction_of(cell) }
 
 internal fn Layout.twin(self, cell: Int) -> Int { @sites[cell].twin }
 
 internal fn Layout.square_of(self, cell: Int) -> Square {
   require not @sites[cell].is_border()
 
-  Square.along(@direction_of(cell), @sites[cell].line, @sites[cell].offset)
+  @sites[cell].square(@direction_of(cell))
+}
+
+// Whether there's such a cell, and it isn't on the border.
+internal spec fn Layout.is_square(self, cell: Int) -> Bool {
+  0 <= cell < @sites.size and not @sites[cell].is_border()
+}
+
+fn Layout.extent(self) -> Extent { Extent { rows: @rows, columns: @columns } }
+
+// A board's size, which decides how its cells are numbered.
+data Extent { rows: Side, columns: Side }
+
+fn Extent.has(self, square: Square) -> Bool {
+  0 <= square.row < @rows and 0 <= square.column < @columns
+}
+
+fn Extent.line_count(self, direction: Direction) -> Side {
+  if direction is :across { @rows } else { @columns }
+}
+
+// One border cell serves as both the end of a line and the start of the next.
+fn Extent.line_size(self, direction: Direction) -> Size { @line_count(direction.other()) + 1 }
+
+fn Extent.first_cell(self, direction: Direction) -> Size {
+  if direction is :across { 1 } else { 1 + @rows * (@columns + 1) }
+}
+
+fn Extent.cell_count(self) -> Size { @first_cell(:down) + @columns * (@rows + 1) }
+
+fn Extent.direction_of(self, cell: Int) -> Direction {
+  if cell < @first_cell(:down) { :across } else { :down }
+}
+
+fn Extent.cell_of(self, square: Square, direction: Direction) -> Int {
+  require @has(square)
+
+  claim @is_at(result, square, direction)
+
+  @first_cell(direction) + square.line(direction) * @line_size(direction) + square.offset(direction)
+}
+
+// The bonuses are in reading order.
+fn Extent.site_at(self, cell: Size, bonuses: [Bonus]) -> Site {
+  claim @describes(cell, result)
+
+  direction = @direction_of(cell)
+  steps = cell - @first_cell(direction)
+  (line, offset) = (steps / @line_size(direction), steps % @line_size(direction))
+  square = Square.along(direction, line, offset)
+  if not @has(square) { return Site {} }
+  Site {
+    twin: u32(@cell_of(square, direction.other())),
+    bonus: bonuses[square.row * @columns + square.column],
+    line: u8(line),
+    offset: u8(offset),
+  }
+}
+
+// Whether this is the square's cell in that direction.
+spec fn Extent.is_at(self, cell: Int, square: Square, direction: Direction) -> Bool {
+  opaque
+  @has(square)
+    and cell == match direction {
+      :across => 1 + square.row * (@columns + 1) + square.column
+      :down => 1 + @rows * (@columns + 1) + square.column * (@rows + 1) + square.row
+    }
+}
+
+spec fn Extent.describes(self, cell: Int, site: Site) -> Bool {
+  direction = @direction_of(cell)
+  if site.is_border() {
+    return every square: Square { not @is_at(cell, square, direction) }
+  }
+
+  @is_at(cell, site.square(direction), direction)
+    and @is_at(site.twin, site.square(direction), direction.other())
 }
