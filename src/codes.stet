@@ -13,8 +13,17 @@ pub type Codes {
   // escape or an unused code has 0.
   pub readonly faces: List<u32>,
 }
+  claim 1 <= @pages <= 4096 and @faces.size == @pages * masks.page_size
+  claim every letter, code in @by_letter {
+    masks.is_letter(code, @pages) and (@faces[code] & 0xffff) == letter
+  }
 
 pub fn Codes.new(alphabet: Alphabet, words: [Str]) -> Codes {
+  claim result.by_letter.size == alphabet.symbols.size
+  claim every letter, code in result.by_letter {
+    result.faces[code] >> 16 == alphabet.points[letter]
+  }
+
   size = alphabet.symbols.size
   pages = masks.page_count(size)
   var ranked = List.filled_by(size, letter => u16(letter))
@@ -23,8 +32,16 @@ pub fn Codes.new(alphabet: Alphabet, words: [Str]) -> Codes {
     ranked.sort_by(letter => -counts[letter])
   }
 
+  prove every letter in 0..size { ranked.has(u16(letter)) }
   var by_letter = List.filled(size, u32(0)), faces = List.filled(pages * masks.page_size, u32(0))
   for rank, letter in ranked {
+    invariant every done in ranked[..rank] {
+      done < size
+        and pages - 1 <= by_letter[done] < pages - 1 + rank
+        and (faces[by_letter[done]] & 0xffff) == done
+        and faces[by_letter[done]] >> 16 == alphabet.points[done]
+    }
+
     code = pages - 1 + rank
     by_letter[letter] = u32(code)
     faces[code] = (u32(alphabet.points[letter]) << 16) | u32(letter)
@@ -46,10 +63,20 @@ fn count_letters(alphabet: Alphabet, words: [Str]) -> List<Int> {
 
 // The path through the word graph that spells these letters.
 pub fn Codes.digits(self, letters: [Letter]) -> List<u8> {
+  claim result == @path_of(letters)
+
   var digits = List<u8>()
-  for letter in letters {
+  for at, letter in letters {
+    invariant digits == @path_of(letters[..at])
+
     masks.each_digit(@by_letter[letter], digit => digits.push(u8(digit)))
   }
 
   digits
+}
+
+pub spec fn Codes.code_of(self, letter: Letter) -> Code { @by_letter.get(letter) else 0 }
+
+pub spec fn Codes.path_of(self, letters: [Letter]) -> [u8] {
+  letters.flat_map(letter => masks.path_of(@code_of(letter)))
 }

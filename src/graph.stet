@@ -12,6 +12,7 @@ pub data Node { digits: u32 = 0, link: u32 = 0 }
 
 // The first node is a dead end, which is where a step that no word takes leads.
 pub type Graph { pub readonly nodes: List<Node>, pub readonly root: Node }
+  claim @nodes.first() == Node {}
 
 // So many dead ends follow the last node, so that any node's children can be read as a whole page.
 const padding = masks.page_size
@@ -33,11 +34,15 @@ pub fn Graph.size_in_bytes(self) -> Size { @nodes.size * node_size }
 
 // Whether a word goes on is too hard to predict, so this doesn't branch on it.
 pub inline fn Graph.step(self, node: Node, digit: Digit) -> Node {
+  claim result == after_digit(@nodes, node, digit)
+
   index = Int(node.first_child()) + masks.rank(node.digits, digit)
   @nodes[index * Int(masks.has(node.digits, digit))]
 }
 
 pub inline fn Graph.child(self, parent: Node, code: Code) -> Node {
+  claim result == @after_code(parent, code)
+
   var node = parent
   masks.each_digit(code, digit => { node = @step(node, digit) })
   node
@@ -45,15 +50,49 @@ pub inline fn Graph.child(self, parent: Node, code: Code) -> Node {
 
 // Follows the escapes to the node that has a page's digits.
 pub inline fn Graph.turn_to(self, node: Node, page: Size) -> Node {
+  claim if page == 0 { result == node } else { result == @after_code(node, masks.escape_to(page)) }
+
   if page == 0 { node } else { @child(node, masks.escape_to(page)) }
 }
 
 pub fn Graph.has(self, word: [u8]) -> Bool {
   require word.all(digit => digit < masks.page_size)
 
+  claim result == after_path(@nodes, @root, word).ends_word()
+
   var node = @root
-  for digit in word { node = @step(node, digit) }
+  for at, digit in word {
+    invariant node == after_path(@nodes, @root, word[..at])
+
+    node = @step(node, digit)
+  }
+
   node.ends_word()
+}
+
+// Where a step leads, as the top of this file describes it.
+pub spec fn after_digit(nodes: [Node], node: Node, digit: Int) -> Node {
+  if not (0 <= digit < masks.page_size and masks.has(node.digits, digit)) { return Node {} }
+  nodes.get(node.first_child() + masks.rank(node.digits, digit)) else Node {}
+}
+
+pub spec fn after_path(nodes: [Node], node: Node, path: [u8]) -> Node {
+  last = path.last() else return node
+  after_digit(nodes, after_path(nodes, node, path[..path.size - 1]), last)
+}
+
+pub spec fn Graph.after_code(self, node: Node, code: Code) -> Node {
+  decreases code
+  claim result == after_path(@nodes, node, masks.path_of(code))
+
+  page = masks.page_of(code)
+  on_page = if page == 0 { node } else { @after_code(node, masks.escape_to(page)) }
+  after_digit(@nodes, on_page, masks.digit_of(code))
+}
+
+pub proof fn paths_join(nodes: [Node], node: Node, first: [u8], second: [u8]) {
+  claim after_path(nodes, node, first + second)
+    == after_path(nodes, after_path(nodes, node, first), second)
 }
 
 // Takes words in any order, with or without repeats. An empty one is ignored.

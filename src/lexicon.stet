@@ -1,18 +1,23 @@
 // A language: its alphabet and its words.
-import ./alphabet { Alphabet, Unspellable }
+import ./alphabet { Alphabet, Letter, Unspellable }
 import ./codes { Codes }
-import ./graph { Graph, TooManyWords }
+import ./graph { Graph, Node, TooManyWords }
 import ./hooks { Pairs }
+import ./masks
 import ./speller { Speller }
 import ./word_list { WordList }
 
 // Copies of a lexicon share its memory, so any number of boards can use one.
 pub type Lexicon {
   pub readonly alphabet: Frozen<Alphabet>,
-  internal codes: Frozen<Codes>,
-  internal graph: Frozen<Graph>,
-  internal pairs: Frozen<Pairs?>,
+  internal readonly codes: Frozen<Codes>,
+  internal readonly graph: Frozen<Graph>,
+  internal readonly pairs: Frozen<Pairs?>,
 }
+  claim @codes.by_letter.size == @alphabet.symbols.size
+  claim every letter, code in @codes.by_letter {
+    @codes.faces[code] >> 16 == @alphabet.points[letter]
+  }
 
 // The words may be in any order, and may repeat. An empty one is ignored.
 pub fn Lexicon.new(take alphabet: Alphabet, words: [Str]) -> Lexicon
@@ -36,8 +41,31 @@ fn spell_all(alphabet: Alphabet, codes: Codes, words: [Str]) -> WordList fails U
 }
 
 pub fn Lexicon.has(self, word: Str) -> Bool {
+  claim result == (@alphabet.spell(word) returns letters and @lists(letters))
+
   letters = @alphabet.spell(word) catch Unspellable(_) { return false }
   @graph.has(@codes.digits(letters))
+}
+
+// Whether these letters are a word. This is what the claims about a board mean by "in the list".
+internal spec fn Lexicon.lists(self, letters: [Letter]) -> Bool {
+  @after(@graph.root, letters).ends_word()
+}
+
+internal spec fn Lexicon.after(self, node: Node, letters: [Letter]) -> Node {
+  claim result == graph.after_path(@graph.nodes, node, @codes.path_of(letters)) by {
+    if letters.last() is some(last) {
+      graph.paths_join(
+        @graph.nodes,
+        node,
+        @codes.path_of(letters[..letters.size - 1]),
+        masks.path_of(@codes.code_of(last)),
+      )
+    }
+  }
+
+  last = letters.last() else return node
+  @graph.after_code(@after(node, letters[..letters.size - 1]), @codes.code_of(last))
 }
 
 // How much memory the word graph takes.

@@ -89,3 +89,14 @@ pub inline fn each_digit(code: Code, visit: fn(Digit)) {
 
   visit(digit_of(code))
 }
+
+// The digits that `each_digit` visits.
+pub spec fn path_of(code: Code) -> [u8] {
+  decreases code
+
+  digit = u8(digit_of(code))
+  if page_of(code) == 0 { [digit] } else { path_of(escape_to(page_of(code))) + [digit] }
+}
+
+// Whether the code is on one of so many pages, and isn't an escape.
+pub spec fn is_letter(code: Int, pages: Int) -> Bool { pages - 1 <= code < pages * page_size }
