@@ -80,7 +80,7 @@ simd fn Board.mask_after(self, node: Node, page: Size, cell: Int) -> u32 {
   var escapes = masks.escapes(page, @pages)
   var candidates = Candidates.new(graph, graph.turn_to(node, page), ~escapes), next = cell + 1
   while not candidates.is_empty() and @tile_at(next) is some(tile) {
-    masks.each_digit(tile.code, digit => candidates.step(graph, digit))
+    candidates.pass(graph, tile.code)
     next += 1
   }
 

@@ -14,6 +14,7 @@ pub type Lexicon {
   internal readonly graph: Frozen<Graph>,
   internal readonly pairs: Frozen<Pairs?>,
 }
+  claim if @pairs.value is some(pairs) { pairs.pages == @codes.pages and pairs.are_from(@graph) }
   claim @codes.by_letter.size == @alphabet.symbols.size
   claim every letter, code in @codes.by_letter {
     @codes.faces[code] >> 16 == @alphabet.points[letter]
@@ -24,7 +25,7 @@ pub fn Lexicon.new(take alphabet: Alphabet, words: [Str]) -> Lexicon
     fails Unspellable | TooManyWords {
   codes = Codes.new(alphabet, words)
   graph = Graph.new(spell_all(alphabet, codes, words))
-  pairs = Pairs.new(graph, codes.by_letter, codes.pages)
+  pairs = Pairs.new(graph, codes.pages)
   Lexicon {
     alphabet: Frozen.of(alphabet),
     codes: Frozen.of(codes),

@@ -50,6 +50,11 @@ pub fn rank(mask: u32, digit: Digit) -> Int { (mask & below(digit)).count_ones()
 pub fn pop_lowest(edit mask: u32) -> Digit? {
   claim (result is none) == (old mask == 0)
   claim if result is some(digit) { has(old mask, digit) and mask == (old mask ^ only(digit)) }
+  claim if result is some(digit) {
+    every other in 0..page_size {
+      has(mask, other) == (has(old mask, other) and other != digit)
+    }
+  }
 
   if mask == 0 { return none }
   digit = mask.trailing_zeros()
@@ -71,6 +76,16 @@ pub inline fn each_step(code: Code, visit: fn(Code)) {
 
 pub inline fn add(edit set: [u32], code: Code) {
   each_step(code, step => { set[page_of(step)] |= only(digit_of(step)) })
+}
+
+// The same, for a set whose escapes are all on page 0.
+pub inline fn add_to_small(edit set: [u32], code: Code) {
+  proved require set.size <= page_size and is_letter(code, set.size)
+
+  claim is_with(old set, code, set)
+
+  set[page_of(code)] |= only(digit_of(code))
+  if page_of(code) > 0 { set[0] |= only(escape_to(page_of(code))) }
 }
 
 // Visits the digit of each escape that leads to a code, from page 0 on, and then the code's own.
@@ -100,3 +115,19 @@ pub spec fn path_of(code: Code) -> [u8] {
 
 // Whether the code is on one of so many pages, and isn't an escape.
 pub spec fn is_letter(code: Int, pages: Int) -> Bool { pages - 1 <= code < pages * page_size }
+
+pub spec fn holds(set: [u32], code: Int) -> Bool {
+  0 <= code < set.size * page_size and has(set[code / page_size], code % page_size)
+}
+
+// Whether the set has each page's escape just when it has anything on that page.
+pub spec fn has_right_escapes(set: [u32]) -> Bool {
+  every page in 1..set.size { holds(set, page - 1) == (set[page] != 0) }
+}
+
+// Whether `larger` is the set with one more letter.
+pub spec fn is_with(set: [u32], code: Code, larger: [u32]) -> Bool {
+  (not has_right_escapes(set) or has_right_escapes(larger)) and every other: Code {
+    if is_letter(other, set.size) { holds(larger, other) == (holds(set, other) or other == code) }
+  }
+}
