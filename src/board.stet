@@ -1,9 +1,9 @@
 // A position in a game: the tiles on the board, and what may go on each empty square.
-part anchors, crossings, judging, listing, moves, plays, search
+part anchors, crossings, game, judging, listing, moves, plays, search, validity, proofs/board
 
 import cpu/simd512
 import ./alphabet { Letter }
-import ./graph { Graph, Node }
+import ./graph { Graph, Node, after_path, dead_ends_stay_dead }
 import ./hooks { Candidates }
 import ./layout { Direction, Layout, Square, split_grid }
 import ./lexicon { Lexicon }
@@ -39,6 +39,9 @@ pub type Board {
   has_given_tiles: Bool = false,
   moves: List<Move> = [],
 }
+  claim every pub method {
+    if (old self).is_valid() { @is_valid() }
+  }
 
 pub type BoardError = scores_too_large | wrong_shape | unknown_tile(Square, Text)
 
@@ -55,11 +58,25 @@ BoardError is Shown {
 // Makes an empty board.
 pub fn Board.new(take lexicon: Lexicon, take layout: Layout, rules: Rules = Rules {}) -> Board
     fails BoardError {
+  claim if succeeds { result.is_valid() and result.is_empty() }
+  claim if succeeds {
+    every tile in result.tiles() { tile is none }
+  }
+
+  claim if succeeds {
+    identical(result.lexicon, lexicon) and identical(result.layout.value, layout)
+  }
+
   if rules.score_ceiling(lexicon.alphabet, layout) is none { fail :scores_too_large }
 
   pages = lexicon.codes.pages
   var allowed = List<u32>()
-  for site in layout.sites {
+  for cell, site in layout.sites {
+    invariant allowed.size == cell * pages
+    invariant every done in 0..cell {
+      are_starting_masks(masks.set_in(allowed, pages, done), layout.sites[done])
+    }
+
     allowed.grow_by(pages, if site.is_border() { 0 } else { masks.every_code })
   }
 
@@ -74,6 +91,8 @@ pub fn Board.new(take lexicon: Lexicon, take layout: Layout, rules: Rules = Rule
 // row, with spaces between its squares. A square is a dot, a symbol, or ? and a symbol for a blank.
 // Its words needn't be in the list, since a game may let an unchallenged one stand.
 pub fn Board.with_position(self, position: Str) -> Board fails BoardError {
+  claim if succeeds { result.is_valid() }
+
   grid = split_grid(position)
   if grid.size != @layout.rows or grid.any(entries => entries.size != @layout.columns) {
     fail :wrong_shape
@@ -81,7 +100,17 @@ pub fn Board.with_position(self, position: Str) -> Board fails BoardError {
 
   var board = Board.new(@lexicon, @layout.value, @rules)
   for row, entries in grid {
+    invariant board.is_refreshable()
+      and board.moves.is_empty()
+      and identical(board.layout, @layout)
+      and identical(board.lexicon, @lexicon)
+
     for column, entry in entries {
+      invariant board.is_refreshable()
+        and board.moves.is_empty()
+        and identical(board.layout, @layout)
+        and identical(board.lexicon, @lexicon)
+
       if entry == "." { continue }
       square = Square { row, column }
       letter =
@@ -91,9 +120,19 @@ pub fn Board.with_position(self, position: Str) -> Board fails BoardError {
     }
   }
 
-  for cell in 0..@layout.cell_count() { board.refresh(cell) }
+  for cell in 0..@layout.cell_count() {
+    invariant board.is_refreshable() and board.moves.is_empty() and identical(board.layout, @layout)
+    invariant every done in 0..cell { board.is_fresh_beside(done) }
+
+    board.refresh(cell)
+  }
+
+  proof board.is_fresh_everywhere()
+  spec refreshed = board
   board.cells.forget()
   board.allowed.forget()
+  prove board.tiles() == refreshed.tiles()
+  prove every cell in 0..@layout.sites.size { board.is_fresh(cell) == refreshed.is_fresh(cell) }
   board
 }
 

@@ -183,3 +183,7 @@ inline fn pack(edit nodes: List<Node>, edit slots: [u32], children: [Node]) -> u
   for child in children { nodes.push(child) }
   first
 }
+
+pub proof fn dead_ends_stay_dead(nodes: [Node], path: [u8]) {
+  claim after_path(nodes, Node {}, path) == Node {}
+}

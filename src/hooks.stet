@@ -1,6 +1,6 @@
 // Finds the letters that make a word with the tiles on either side of a square.
 import ./graph { Graph, Node, after_digit, after_path }
-import ./masks { Code }
+import ./masks { Code, set_in }
 import ./rows
 
 // The words of two letters, as two sets for each letter. Most crossing words start out as one tile,
@@ -50,14 +50,6 @@ inline fn add_to_table(edit table: [u32], pages: Size, tile: Code, added: Code) 
   }
 
   masks.add_to_small(edit table.chunk(tile, pages), added)
-}
-
-spec fn set_in(table: [u32], pages: Int, tile: Int) -> [u32] {
-  opaque
-
-  claim result.size == max(pages, 0)
-
-  range_list(0, pages).map(page => table.get(tile * pages + page) else 0)
 }
 
 // Whether the tables have just the words of two letters that come before the given two.
@@ -118,6 +110,44 @@ pub spec fn are_hooks(set: [u32], graph: Graph, node: Node, rest: [u8]) -> Bool 
 
 pub spec fn is_hook(code: Code, graph: Graph, node: Node, rest: [u8]) -> Bool {
   after_path(graph.nodes, graph.after_code(node, code), rest).ends_word()
+}
+
+// Whether a mask is one page of such a set, given the set's later pages.
+pub spec fn is_page_of_hooks(
+  mask: u32,
+  page: Int,
+  set: [u32],
+  graph: Graph,
+  node: Node,
+  rest: [u8],
+) -> Bool {
+  0 <= page < set.size <= 4096 and every digit in 0..masks.page_size {
+    code = page * masks.page_size + digit
+    masks.has(mask, digit)
+      == if code < set.size - 1 {
+        set[code + 1] != 0
+      } else {
+        is_hook(u32(code), graph, node, rest)
+      }
+  }
+}
+
+pub proof fn adds_page(set: [u32], page: Int, mask: u32, graph: Graph, node: Node, rest: [u8]) {
+  require is_page_of_hooks(mask, page, set, graph, node, rest)
+  require every later in page + 1..set.size {
+    is_page_of_hooks(set[later], later, set, graph, node, rest)
+  }
+
+  spec changed = set.with_item_at(page, mask)
+  claim every done in page..set.size {
+    is_page_of_hooks(changed[done], done, changed, graph, node, rest)
+  }
+}
+
+pub proof fn pages_make_hooks(set: [u32], graph: Graph, node: Node, rest: [u8]) {
+  require every page, mask in set { is_page_of_hooks(mask, page, set, graph, node, rest) }
+
+  claim are_hooks(set, graph, node, rest)
 }
 
 // The children of one node, which all take each further step together. Each has its digit's lane.

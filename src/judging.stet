@@ -37,6 +37,8 @@ IllegalPlay is Shown {
 // Returns the scored play that these tiles make, given in any order. The board doesn't know the
 // players' racks, so it's up to the caller to see that the player has them.
 pub fn Board.judge(self, placements: [Placement]) -> Play fails IllegalPlay {
+  claim if succeeds { @has_room_for(@laid(result)) }
+
   if placements.size > @rules.rack_size { fail :too_many_tiles }
   ordered = placements.sorted_by(placed => (placed.square.row, placed.square.column))
   first = ordered.first()?.square else fail :no_tiles
@@ -59,6 +61,8 @@ pub fn Board.judge(self, placements: [Placement]) -> Play fails IllegalPlay {
 
 // Gives the same answer as `judge` would for the play's placements, without writing them out.
 fn Board.judge_again(self, play: Play) -> Play fails IllegalPlay {
+  claim if succeeds { @has_room_for(@laid(result)) }
+
   if Int(play.size) > @rules.rack_size { fail :too_many_tiles }
   for index in 0..Int(play.size) {
     if not @layout.has(play.square(index)) { fail :off_board(play.square(index)) }
@@ -73,6 +77,8 @@ fn Board.judge_again(self, play: Play) -> Play fails IllegalPlay {
 
 // Checks a play whose tiles are on the board and in line, and works out its score.
 fn Board.checked(self, play: Play) -> Play fails IllegalPlay {
+  claim if succeeds { @has_room_for(@laid(result)) }
+
   @check_squares(play)
   @check_words(play)
   Play { ..play, score: @score(play) }
@@ -96,8 +102,19 @@ fn Board.single_tile_direction(self, square: Square) -> Direction {
 }
 
 fn Board.check_squares(self, play: Play) fails IllegalPlay {
+  spec laid = @laid(play)
+  claim if succeeds { @has_room_for(laid) }
+
   var covers_start = false, touches_tile = false
   for index in 0..Int(play.size) {
+    invariant every new in laid[..index] {
+      @layout.is_square(new.cell)
+        and @tiles().get(new.cell) == some(none)
+        and @layout.direction_of(new.cell) == play.direction
+    }
+
+    invariant index > 0 or not (covers_start or touches_tile)
+
     cell = @cell_of(play, index)
     if @tile_at(cell) is not none { fail :taken(play.square(index)) }
     covers_start |= play.square(index) == @layout.start
@@ -105,6 +122,10 @@ fn Board.check_squares(self, play: Play) fails IllegalPlay {
   }
 
   for index in 1..Int(play.size) {
+    invariant every done in 1..index {
+      laid[done].cell == empty_after(@tiles(), laid[done - 1].cell)
+    }
+
     next_empty = @next_empty(@cell_of(play, index - 1), 1)
     if next_empty != @cell_of(play, index) { fail :gap(@layout.square_of(next_empty)) }
   }

@@ -153,7 +153,7 @@ internal fn Layout.cell_of(self, square: Square, direction: Direction) -> Int {
 
   claim @is_square(result)
   claim @square_of(result) == square and @direction_of(result) == direction
-  claim @extent().is_at(result, square, direction)
+  claim result == @line_start(direction, square.line(direction)) + square.offset(direction)
   claim @extent().is_at(@twin(result), square, direction.other())
 
   cell = @extent().cell_of(square, direction)
@@ -169,6 +169,12 @@ internal fn Layout.square_of(self, cell: Int) -> Square {
   require not @sites[cell].is_border()
 
   @sites[cell].square(@direction_of(cell))
+}
+
+// The first cell of a row or a column.
+internal spec fn Layout.line_start(self, direction: Direction, line: Int) -> Int {
+  opaque
+  @first_cell(direction) + line * @extent().line_size(direction)
 }
 
 // Whether there's such a cell, and it isn't on the border.

@@ -69,5 +69,15 @@ internal spec fn Lexicon.after(self, node: Node, letters: [Letter]) -> Node {
   @graph.after_code(@after(node, letters[..letters.size - 1]), @codes.code_of(last))
 }
 
+internal proof fn Lexicon.passes_first(self, first: Letter, rest: [Letter]) {
+  decreases rest.size
+
+  claim every node: Node {
+    @after(node, [first] + rest) == @after(@graph.after_code(node, @codes.code_of(first)), rest)
+  }
+
+  if rest.size > 0 { @passes_first(first, rest[..rest.size - 1]) }
+}
+
 // How much memory the word graph takes.
 pub fn Lexicon.size_in_bytes(self) -> Size { @graph.size_in_bytes() }

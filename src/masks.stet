@@ -34,6 +34,8 @@ pub fn page_after(escape: Code) -> Size { Int(escape) + 1 }
 
 // Which of a page's digits are escapes.
 pub fn escapes(page: Size, pages: Size) -> u32 {
+  claim every digit in 0..page_size { has(result, digit) == (page * page_size + digit < pages - 1) }
+
   u32((u64(1) << (pages - 1 - page * page_size).clamp(0, page_size)) - 1)
 }
 
@@ -130,4 +132,13 @@ pub spec fn is_with(set: [u32], code: Code, larger: [u32]) -> Bool {
   (not has_right_escapes(set) or has_right_escapes(larger)) and every other: Code {
     if is_letter(other, set.size) { holds(larger, other) == (holds(set, other) or other == code) }
   }
+}
+
+// One of the sets in a table, where each has so many pages.
+pub spec fn set_in(table: [u32], pages: Int, index: Int) -> [u32] {
+  opaque
+
+  claim result.size == max(pages, 0)
+
+  range_list(0, pages).map(page => table.get(index * pages + page) else 0)
 }

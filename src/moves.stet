@@ -7,6 +7,7 @@ data Move { play: Play, cells_before: Checkpoint, masks_before: Checkpoint }
 // an earlier position goes through only if it's still legal and still scores the same.
 pub fn Board.play(edit self, play: Play) fails IllegalPlay {
   claim if fails { identical(self, old self) }
+  claim if succeeds and (old self).is_valid() { @has_laid(old self, (old self).laid(play)) }
 
   for index in 0..Int(play.size) {
     if Int(play.letter(index)) >= @lexicon.alphabet.symbols.size { fail :from_another_position }
@@ -16,26 +17,68 @@ pub fn Board.play(edit self, play: Play) fails IllegalPlay {
 
   move = Move { play, cells_before: @cells.checkpoint(), masks_before: @allowed.checkpoint() }
   @lay(play)
+  spec with_tiles = self
   @moves.push(move)
+  prove identical(@before(move), old self)
+  prove every cell in 0..min(@layout.sites.size, @cells.items.size) {
+    @is_fresh(cell) == with_tiles.is_fresh(cell)
+  }
 }
 
 // The only masks that a play can change are under its tiles, and at the two ends of each word that
 // it forms.
 fn Board.lay(edit self, play: Play) {
-  claim @continues(old self)
+  spec laid = (old self).laid(play)
+  spec was_valid = (old self).is_up_to_date()
+  proved require @has_room_for(laid)
 
+  claim @continues(old self)
+  claim if was_valid { @is_up_to_date() and @has_laid(old self, laid) }
+
+  @put_all(play)
+  spec stale = self
+  @refresh_ends(@cell_of(play, 0))
   for index in 0..Int(play.size) {
-    @put(@cell_of(play, index), @tile_of(play.letter(index), play.is_blank(index)))
+    invariant @continues(old self)
+    invariant if was_valid { @is_fresher_than(stale) and @has_fresh_ends(laid[0].cell) }
+    invariant if was_valid {
+      every new in laid[..index] { @has_fresh_ends(new.crossing(@layout).cell) }
+    }
+
+    @refresh_ends(@layout.twin(@cell_of(play, index)))
   }
 
-  @refresh_ends(@cell_of(play, 0))
-  for index in 0..Int(play.size) { @refresh_ends(@layout.twin(@cell_of(play, index))) }
+  proof if was_valid {
+    prove every cell in 0..@layout.sites.size { @is_fresh_beside(cell) } by {
+      only_ends_are_stale(old self, stale, laid, cell)
+    }
+
+    @is_fresh_everywhere()
+  }
+}
+
+inline fn Board.put_all(edit self, play: Play) {
+  spec laid = (old self).laid(play)
+  proved require @has_room_for(laid)
+
+  claim @extends(old self)
+  claim if (old self).is_up_to_date() { @has_put(old self, laid) }
+
+  for index in 0..Int(play.size) {
+    invariant @extends(old self)
+    invariant if (old self).is_up_to_date() { @has_put(old self, laid[..index]) }
+
+    spec before = self
+    cell = @cell_of(play, index)
+    tile = @tile_of(play.letter(index), play.is_blank(index))
+    @put(cell, tile)
+    proof if (old self).is_up_to_date() { puts_next(old self, before, self, laid, index, tile) }
+  }
 }
 
 fn Board.refresh_ends(edit self, cell: Int) {
-  claim every earlier: Board {
-    if (old self).continues(earlier) { @continues(earlier) }
-  }
+  claim @extends(old self)
+  claim if (old self).is_refreshable() { @is_fresher_than(old self) and @has_fresh_ends(cell) }
 
   @refresh(@next_empty(cell, -1))
   @refresh(@next_empty(cell, 1))

@@ -18,6 +18,7 @@ pub type Play {
   // Has a bit for each new tile that's a blank.
   blanks: u16 = 0,
 }
+  claim @size <= max_rack_size
 
 pub Play is Equal
 
@@ -33,6 +34,9 @@ fn Play.is_blank(self, index: Int) -> Bool { ((@blanks >> index) & 1) != 0 }
 
 // The cell, in the play's own line, of one of its new tiles.
 fn Board.cell_of(self, play: Play, index: Int) -> Int {
+  claim @layout.is_square(result) and @layout.direction_of(result) == play.direction
+  claim if index < play.size { result == @laid(play)[index].cell }
+
   @layout.cell_of(play.square(index), play.direction)
 }
 

@@ -18,6 +18,8 @@ pub fn UndoList.set(edit self, index: Int, value: T) {
     if (old self).continues(earlier) { @continues(earlier) }
   }
 
+  claim identical(@items[..], (old @items).with_item_at(index, value))
+
   @log.push(Change { index, replaced: @items[index] })
   @items[index] = value
 }
@@ -30,6 +32,8 @@ pub fn UndoList.roll_back(edit self, checkpoint: Checkpoint) {
       identical(self, earlier)
     }
   }
+
+  claim identical(self, (old self).as_of(checkpoint))
 
   for at in reverse checkpoint..@log.size {
     invariant identical(
@@ -53,7 +57,14 @@ pub spec fn UndoList.continues(self, earlier: UndoList<T>) -> Bool {
     and identical(rewound(@items, @log, earlier.log.size), earlier.items[..])
 }
 
+// The list as it was at a checkpoint.
+pub spec fn UndoList.as_of(self, checkpoint: Checkpoint) -> UndoList<T> {
+  UndoList { items: rewound(@items, @log, checkpoint), log: @log[..min(checkpoint, @log.size)] }
+}
+
 spec fn rewound<T: Plain>(items: [T], log: [Change<T>], checkpoint: Int) -> [T] {
+  claim result.size == items.size
+
   if log.size <= checkpoint { return items }
   last = log.last() else return items
   if last.index >= items.size { return items }

@@ -7,6 +7,7 @@ internal proof fn Layout.twins_pair_up(self, cell: Int) {
 
   claim 0 < cell < @sites.size - 1
   claim @is_square(@twin(cell)) and @twin(@twin(cell)) == cell and @twin(cell) != cell
+  claim @direction_of(@twin(cell)) != @direction_of(cell)
 
   direction = @direction_of(cell)
   square = @sites[cell].square(direction)

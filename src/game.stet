@@ -1,0 +1,81 @@
+// The rules of the game, as the claims state them. Nothing here runs.
+part of board
+
+// The tile on each cell.
+spec fn Board.tiles(self) -> [Tile?] { @cells.items.map(cell => cell.tile) }
+
+// The tiles that stand side by side up to a cell, in reading order.
+spec fn tiles_before(tiles: [Tile?], cell: Int) -> [Tile] {
+  decreases max(cell, 0)
+
+  if not (0 < cell <= tiles.size) { return [] }
+  tile = tiles[cell - 1] else return []
+  tiles_before(tiles, cell - 1) + [tile]
+}
+
+spec fn tiles_after(tiles: [Tile?], cell: Int) -> [Tile] {
+  decreases max(tiles.size - cell, 0)
+
+  if not (0 <= cell + 1 < tiles.size) { return [] }
+  tile = tiles[cell + 1] else return []
+  [tile] + tiles_after(tiles, cell + 1)
+}
+
+spec fn empty_before(tiles: [Tile?], cell: Int) -> Int { cell - tiles_before(tiles, cell).size - 1 }
+
+spec fn empty_after(tiles: [Tile?], cell: Int) -> Int { cell + tiles_after(tiles, cell).size + 1 }
+
+spec fn letters_of(tiles: [Tile]) -> [Letter] { tiles.map(tile => tile.letter) }
+
+// A new tile, on its cell in the line of some word.
+spec data Laid { cell: Int, letter: Letter, is_blank: Bool }
+
+spec fn Board.laid(self, play: Play) -> [Laid] {
+  play.laid_from(@layout.line_start(play.direction, play.line), 0, play.size)
+}
+
+// Some of a play's tiles, in a line whose first cell is `origin`.
+spec fn Play.laid_from(self, origin: Int, first: Int, end: Int) -> [Laid] {
+  require 0 <= first <= end <= max_rack_size
+
+  range_list(first, end).map(index => Laid {
+    cell: origin + @offsets[index],
+    letter: @letter(index),
+    is_blank: @is_blank(index),
+  })
+}
+
+// The same tile, in the line that crosses this one.
+spec fn Laid.crossing(self, layout: Layout) -> Laid {
+  Laid { ..self, cell: layout.sites.get(@cell)?.twin else 0 }
+}
+
+// Whether the tiles are on empty cells, and only the board's tiles are between them.
+spec fn is_unbroken(tiles: [Tile?], laid: [Laid]) -> Bool {
+  (every new in laid { 0 <= new.cell < tiles.size and tiles[new.cell] is none })
+    and every index in 1..laid.size {
+      laid[index].cell == laid[index - 1].cell + tiles_after(tiles, laid[index - 1].cell).size + 1
+    }
+}
+
+// Whether the tiles are on the board, and make one unbroken line.
+spec fn Board.has_room_for(self, laid: [Laid]) -> Bool {
+  laid.size > 0 and is_unbroken(@tiles(), laid) and every new in laid {
+    @layout.is_square(new.cell)
+      and @layout.direction_of(new.cell) == @layout.direction_of(laid[0].cell)
+  }
+}
+
+// Whether the board has the earlier one's tiles and these, and no others.
+spec fn Board.has_laid(self, earlier: Board, laid: [Laid]) -> Bool {
+  has_added(earlier.tiles(), @tiles())
+    and (every new in laid {
+      @tiles().get(new.cell) is some(some(tile))
+        and tile.letter == new.letter
+        and tile.is_blank == new.is_blank
+    })
+    and every cell, tile in @tiles() {
+      tile == earlier.tiles()[cell]
+        or any new in laid { cell == new.cell or cell == new.crossing(@layout).cell }
+    }
+}

@@ -1,0 +1,154 @@
+// What has to be true of a board between calls. Nothing here runs.
+part of board
+
+// Every board that a caller can get is valid: see the claims of Board, `new` and `with_position`.
+internal spec fn Board.is_valid(self) -> Bool {
+  decreases @moves.size
+
+  @is_up_to_date()
+    and (@moves.last() is not some(move)
+      or (move.cells_before <= @cells.checkpoint()
+        and move.masks_before <= @allowed.checkpoint()
+        and @before(move).is_valid()))
+}
+
+// The board as it was before its latest move.
+spec fn Board.before(self, move: Move) -> Board {
+  require @moves.size > 0
+
+  Board {
+    ..self,
+    cells: @cells.as_of(move.cells_before),
+    allowed: @allowed.as_of(move.masks_before),
+    moves: @moves[..@moves.size - 1],
+  }
+}
+
+// Whether every mask, and every cell's crossing points, are what the tiles make them.
+spec fn Board.is_up_to_date(self) -> Bool {
+  @is_well_formed() and every cell in 0..@layout.sites.size { @is_fresh(cell) }
+}
+
+spec fn Board.is_well_formed(self) -> Bool {
+  @pages == @lexicon.codes.pages
+    and @cells.items.size == @layout.sites.size
+    and are_real_tiles(@tiles(), @lexicon, @layout)
+}
+
+// Whether each tile is the alphabet's, and is on both cells of a square.
+spec fn are_real_tiles(tiles: [Tile?], lexicon: Lexicon, layout: Layout) -> Bool {
+  opaque
+  tiles.size == layout.sites.size and every cell, entry in tiles {
+    if entry is some(tile) {
+      tile.is_of(lexicon) and layout.is_square(cell) and tiles.get(layout.twin(cell)) == some(entry)
+    }
+  }
+}
+
+// A blank has no points.
+spec fn Tile.is_of(self, lexicon: Lexicon) -> Bool {
+  lexicon.codes.by_letter.get(@letter) == @code
+    and @points == if @is_blank { 0 } else { lexicon.alphabet.points.get(@letter) else 0 }
+}
+
+spec fn Board.is_fresh(self, cell: Int) -> Bool {
+  require 0 <= cell < @layout.sites.size and cell < @cells.items.size
+
+  surroundings(@tiles(), @layout, cell)
+    .give(@lexicon, @cells.items[cell].crossing_points, @masks_of(cell))
+}
+
+spec fn Board.masks_of(self, cell: Int) -> [u32] { masks.set_in(@allowed.items, @pages, cell) }
+
+// All that a cell's masks depend on: whether a tile can go there, and the tiles at right angles.
+spec data Surroundings { is_free: Bool = false, before: List<Tile> = [], after: List<Tile> = [] }
+
+spec fn surroundings(tiles: [Tile?], layout: Layout, cell: Int) -> Surroundings {
+  if not layout.is_square(cell) or tiles.get(cell) is some(some(_)) { return Surroundings {} }
+  twin = layout.twin(cell)
+  Surroundings { is_free: true, before: tiles_before(tiles, twin), after: tiles_after(tiles, twin) }
+}
+
+spec fn Surroundings.give(self, lexicon: Lexicon, crossing_points: u32?, set: [u32]) -> Bool {
+  opaque
+  if @before.size + @after.size == 0 {
+    return crossing_points is none and every mask in set {
+      mask == if @is_free { masks.every_code } else { 0 }
+    }
+  }
+
+  crossing_points is some(points)
+    and points == @before.sum(tile => tile.points) + @after.sum(tile => tile.points)
+    and are_hooks_between(set, lexicon, @before, @after)
+}
+
+// Whether a set has just the letters that make a word between these tiles.
+spec fn are_hooks_between(set: [u32], lexicon: Lexicon, before: [Tile], after: [Tile]) -> Bool {
+  opaque
+  node = lexicon.after(lexicon.graph.root, letters_of(before))
+  hooks.are_hooks(set, lexicon.graph, node, lexicon.codes.path_of(letters_of(after)))
+}
+
+spec fn are_starting_masks(set: [u32], site: layout.Site) -> Bool {
+  every mask in set {
+    mask == if site.is_border() { 0 } else { masks.every_code }
+  }
+}
+
+// Partway through a change, only the cells that have a crossing word may be out of date.
+spec fn Board.is_refreshable(self) -> Bool {
+  @is_well_formed() and every cell in 0..@layout.sites.size {
+    surroundings(@tiles(), @layout, cell).has_word() or @is_fresh(cell)
+  }
+}
+
+spec fn Surroundings.has_word(self) -> Bool { @before.size + @after.size > 0 }
+
+// Whether what `refresh` works out for this cell is up to date.
+spec fn Board.is_fresh_beside(self, cell: Int) -> Bool {
+  not @layout.is_square(cell)
+    or (0 <= @layout.twin(cell) < min(@layout.sites.size, @cells.items.size)
+      and @is_fresh(@layout.twin(cell)))
+}
+
+// Whether the boards differ only in these two cells and their masks.
+spec fn Board.differs_only_at(self, earlier: Board, a: Int, b: Int) -> Bool {
+  @is_same_game(earlier)
+    and @cells.items.size == earlier.cells.items.size
+    and every cell in 0..@cells.items.size {
+      cell == a
+        or cell == b
+        or (@cells.items[cell] == earlier.cells.items[cell]
+          and @masks_of(cell) == earlier.masks_of(cell))
+    }
+}
+
+spec fn Board.has_set_masks(self, earlier: Board, cell: Int) -> Bool {
+  @extends(earlier) and @differs_only_at(earlier, cell, cell) and identical(@cells, earlier.cells)
+}
+
+spec fn Board.is_taken_by(self, cell: Int, tile: Tile) -> Bool {
+  @cells.items.get(cell) == Cell { tile } and every mask in @masks_of(cell) { mask == 0 }
+}
+
+// Whether the boards have the same tiles, and every cell that was up to date still is.
+spec fn Board.is_fresher_than(self, earlier: Board) -> Bool {
+  @is_same_game(earlier)
+    and @tiles() == earlier.tiles()
+    and @is_refreshable()
+    and every cell in 0..@layout.sites.size {
+      not earlier.is_fresh_beside(cell) or @is_fresh_beside(cell)
+    }
+}
+
+// Whether only the cells and the masks differ.
+spec fn Board.is_same_game(self, earlier: Board) -> Bool {
+  identical(self, Board { ..earlier, cells: @cells, allowed: @allowed })
+}
+
+// Whether every change since the last board was logged.
+spec fn Board.extends(self, last: Board) -> Bool {
+  @is_same_game(last) and every earlier: Board {
+    if last.continues(earlier) { @continues(earlier) }
+  }
+}
