@@ -163,15 +163,29 @@ pub fn Board.at(self, square: Square) -> Placement? {
 // Lists the square's mask: the tiles that a play in this direction could put there without spoiling
 // the word that crosses it.
 pub fn Board.allowed_at(self, square: Square, direction: Direction) -> List<Text> {
+  claim if @is_valid() and @layout.has(square) {
+    result == @symbols_that_fit(@layout.cell_of(square, direction), @lexicon.alphabet.symbols.size)
+  }
+
   if not @layout.has(square) { return [] }
+  cell = @layout.cell_of(square, direction)
   var symbols = List<Text>()
   for letter, symbol in @lexicon.alphabet.symbols {
-    if @allows(@layout.cell_of(square, direction), @lexicon.codes.by_letter[letter]) {
-      symbols.push(symbol)
-    }
+    invariant if @is_valid() { symbols == @symbols_that_fit(cell, letter) }
+
+    proof if @is_valid() { @masks_are_right(cell, u16(letter)) }
+    if @allows(cell, @lexicon.codes.by_letter[letter]) { symbols.push(symbol) }
   }
 
   symbols
+}
+
+// Those among the first so many of the alphabet.
+spec fn Board.symbols_that_fit(self, cell: Int, count: Int) -> [Text] {
+  symbols = @lexicon.alphabet.symbols
+  if not 0 < count <= symbols.size { return [] }
+  earlier = @symbols_that_fit(cell, count - 1)
+  if @fits(cell, u16(count - 1)) { earlier + [symbols[count - 1]] } else { earlier }
 }
 
 fn Board.tile_at(self, cell: Int) -> Tile? { @cells.items[cell].tile }

@@ -9,6 +9,8 @@ fn Board.masks_at(self, cell: Int) -> [u32] {
 }
 
 fn Board.allows(self, cell: Int, code: Code) -> Bool {
+  claim if masks.page_of(code) < @pages { result == masks.holds(@masks_of(cell), code) }
+
   masks.has(@allowed.items[cell * @pages + masks.page_of(code)], masks.digit_of(code))
 }
 

@@ -25,6 +25,10 @@ spec fn empty_before(tiles: [Tile?], cell: Int) -> Int { cell - tiles_before(til
 
 spec fn empty_after(tiles: [Tile?], cell: Int) -> Int { cell + tiles_after(tiles, cell).size + 1 }
 
+spec fn has_neighbor(tiles: [Tile?], cell: Int) -> Bool {
+  tiles_before(tiles, cell).size + tiles_after(tiles, cell).size > 0
+}
+
 spec fn letters_of(tiles: [Tile]) -> [Letter] { tiles.map(tile => tile.letter) }
 
 // A new tile, on its cell in the line of some word.
@@ -78,4 +82,29 @@ spec fn Board.has_laid(self, earlier: Board, laid: [Laid]) -> Bool {
       tile == earlier.tiles()[cell]
         or any new in laid { cell == new.cell or cell == new.crossing(@layout).cell }
     }
+}
+
+// The word that new tiles make along their line.
+spec fn word_of(tiles: [Tile?], laid: [Laid]) -> [Letter] {
+  first = laid.first() else return []
+  letters_of(tiles_before(tiles, first.cell)) + word_from(tiles, laid)
+}
+
+spec fn word_from(tiles: [Tile?], laid: [Laid]) -> [Letter] {
+  laid.flat_map(new => [new.letter] + letters_of(tiles_after(tiles, new.cell)))
+}
+
+spec fn Board.is_word(self, laid: [Laid]) -> Bool {
+  word_of(@tiles(), laid).size >= 2 and @lexicon.lists(word_of(@tiles(), laid))
+}
+
+// Whether the tile's crossing word is in the list, if it has one.
+spec fn Board.crosses_well(self, new: Laid) -> Bool {
+  crossing = new.crossing(@layout)
+  not has_neighbor(@tiles(), crossing.cell) or @is_word([crossing])
+}
+
+// Whether a letter can go on a cell, as far as the crossing word is concerned.
+spec fn Board.fits(self, cell: Int, letter: Letter) -> Bool {
+  @tiles().get(cell) == some(none) and @crosses_well(Laid { cell, letter, is_blank: false })
 }

@@ -79,5 +79,13 @@ internal proof fn Lexicon.passes_first(self, first: Letter, rest: [Letter]) {
   if rest.size > 0 { @passes_first(first, rest[..rest.size - 1]) }
 }
 
+internal proof fn Lexicon.passes_both(self, node: Node, first: [Letter], second: [Letter]) {
+  decreases second.size
+
+  claim @after(node, first + second) == @after(@after(node, first), second)
+
+  if second.size > 0 { @passes_both(node, first, second[..second.size - 1]) }
+}
+
 // How much memory the word graph takes.
 pub fn Lexicon.size_in_bytes(self) -> Size { @graph.size_in_bytes() }

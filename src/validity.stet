@@ -12,6 +12,46 @@ internal spec fn Board.is_valid(self) -> Bool {
         and @before(move).is_valid()))
 }
 
+// A mask has just the letters that fit.
+proof fn Board.masks_are_right(self, cell: Int, letter: Letter) {
+  require @is_up_to_date() and @layout.is_square(cell) and letter < @lexicon.alphabet.symbols.size
+
+  claim masks.holds(@masks_of(cell), @lexicon.codes.by_letter[letter]) == @fits(cell, letter)
+
+  around = surroundings(@tiles(), @layout, cell)
+  prove @is_fresh(cell)
+  unfold around.give(@lexicon, @cells.items[cell].crossing_points, @masks_of(cell))
+  if around.has_word() {
+    (before, after) = (letters_of(around.before), letters_of(around.after))
+    unfold are_hooks_between(@masks_of(cell), @lexicon, around.before, around.after)
+    prove word_of(@tiles(), [Laid { cell, letter, is_blank: false }.crossing(@layout)])
+      == before + [letter] + after
+    @lexicon.passes_both(@lexicon.graph.root, before + [letter], after)
+  }
+}
+
+// The masks depend only on the tiles, so they're the same after any moves as on a board that was
+// set up afresh.
+pub proof fn Board.has_masks_of(self, other: Board) {
+  require @is_valid() and other.is_valid()
+  require identical(@lexicon, other.lexicon) and identical(@layout, other.layout)
+  require @tiles() == other.tiles()
+
+  claim every cell in 0..@layout.sites.size {
+    @masks_of(cell) == other.masks_of(cell) and @cells.items[cell] == other.cells.items[cell]
+  } by {
+    around = surroundings(@tiles(), @layout, cell)
+    prove @is_fresh(cell) and other.is_fresh(cell)
+    around.give_one_answer(
+      @lexicon,
+      @cells.items[cell].crossing_points,
+      @masks_of(cell),
+      other.cells.items[cell].crossing_points,
+      other.masks_of(cell),
+    )
+  }
+}
+
 // The board as it was before its latest move.
 spec fn Board.before(self, move: Move) -> Board {
   require @moves.size > 0

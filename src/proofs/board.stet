@@ -320,3 +320,25 @@ proof fn puts_next(
   prove every new in laid[..index] { new.cell != cell and new.cell != twin }
   prove board.has_laid(start, laid[..index + 1])
 }
+
+proof fn Surroundings.give_one_answer(
+  self,
+  lexicon: Lexicon,
+  points: u32?,
+  set: [u32],
+  other_points: u32?,
+  other: [u32],
+) {
+  require @give(lexicon, points, set) and @give(lexicon, other_points, other)
+  require set.size == other.size == lexicon.codes.pages
+
+  claim points == other_points and set == other
+
+  unfold @give(lexicon, points, set)
+  unfold @give(lexicon, other_points, other)
+  if @has_word() {
+    unfold are_hooks_between(set, lexicon, @before, @after)
+    unfold are_hooks_between(other, lexicon, @before, @after)
+    masks.same_letters_are_same_set(set, other, 0)
+  }
+}
