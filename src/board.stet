@@ -1,5 +1,15 @@
 // A position in a game: the tiles on the board, and what may go on each empty square.
-part anchors, crossings, game, judging, listing, moves, plays, search, validity, proofs/board
+part anchors
+part crossings
+part game
+part judging
+part listing
+part moves
+part plays
+part search
+part validity
+part proofs/board
+part proofs/plays
 
 import cpu/simd512
 import ./alphabet { Letter }

@@ -32,6 +32,18 @@ fn Board.has_crossing(self, cell: Int) -> Bool { @cells.items[cell].crossing_poi
 
 // Whether a cell is an empty square beside a tile.
 fn Board.touches_tile(self, cell: Int) -> Bool {
+  spec is_free = @is_up_to_date() and @layout.is_square(cell) and @tiles()[cell] is none
+  claim if is_free {
+    result == (has_neighbor(@tiles(), cell) or has_neighbor(@tiles(), @layout.twin(cell)))
+  }
+
+  proof if is_free {
+    @mirrors(cell)
+    @layout.twins_pair_up(cell)
+    @crossing_points_are_right(cell)
+    @crossing_points_are_right(@layout.twin(cell))
+  }
+
   @has_crossing(cell) or @has_crossing(@layout.twin(cell))
 }
 

@@ -108,3 +108,21 @@ spec fn Board.crosses_well(self, new: Laid) -> Bool {
 spec fn Board.fits(self, cell: Int, letter: Letter) -> Bool {
   @tiles().get(cell) == some(none) and @crosses_well(Laid { cell, letter, is_blank: false })
 }
+
+spec fn Board.forms_only_words(self, laid: [Laid]) -> Bool {
+  @is_word(laid) and every new in laid { @crosses_well(new) }
+}
+
+spec fn Board.is_connected(self, play: Play) -> Bool {
+  if @is_empty() {
+    return any index in 0..Int(play.size) { play.square(index) == @layout.start }
+  }
+
+  any new in @laid(play) {
+    has_neighbor(@tiles(), new.cell) or has_neighbor(@tiles(), new.crossing(@layout).cell)
+  }
+}
+
+spec fn Board.is_legal(self, play: Play) -> Bool {
+  @has_room_for(@laid(play)) and @is_connected(play) and @forms_only_words(@laid(play))
+}

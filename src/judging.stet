@@ -38,6 +38,7 @@ IllegalPlay is Shown {
 // players' racks, so it's up to the caller to see that the player has them.
 pub fn Board.judge(self, placements: [Placement]) -> Play fails IllegalPlay {
   claim if succeeds { @has_room_for(@laid(result)) }
+  claim if succeeds and @is_valid() { @is_legal(result) }
 
   if placements.size > @rules.rack_size { fail :too_many_tiles }
   ordered = placements.sorted_by(placed => (placed.square.row, placed.square.column))
@@ -62,6 +63,7 @@ pub fn Board.judge(self, placements: [Placement]) -> Play fails IllegalPlay {
 // Gives the same answer as `judge` would for the play's placements, without writing them out.
 fn Board.judge_again(self, play: Play) -> Play fails IllegalPlay {
   claim if succeeds { @has_room_for(@laid(result)) }
+  claim if succeeds and @is_valid() { @is_legal(result) }
 
   if Int(play.size) > @rules.rack_size { fail :too_many_tiles }
   for index in 0..Int(play.size) {
@@ -78,6 +80,8 @@ fn Board.judge_again(self, play: Play) -> Play fails IllegalPlay {
 // Checks a play whose tiles are on the board and in line, and works out its score.
 fn Board.checked(self, play: Play) -> Play fails IllegalPlay {
   claim if succeeds { @has_room_for(@laid(result)) }
+  claim if @is_valid() { succeeds == @is_legal(play) }
+  claim if succeeds { result == Play { ..play, score: result.score } }
 
   @check_squares(play)
   @check_words(play)
@@ -104,6 +108,7 @@ fn Board.single_tile_direction(self, square: Square) -> Direction {
 fn Board.check_squares(self, play: Play) fails IllegalPlay {
   spec laid = @laid(play)
   claim if succeeds { @has_room_for(laid) }
+  claim if @is_valid() { succeeds == (@has_room_for(laid) and @is_connected(play)) }
 
   var covers_start = false, touches_tile = false
   for index in 0..Int(play.size) {
@@ -114,6 +119,12 @@ fn Board.check_squares(self, play: Play) fails IllegalPlay {
     }
 
     invariant index > 0 or not (covers_start or touches_tile)
+    invariant covers_start == any done in 0..index { play.square(done) == @layout.start }
+    invariant if @is_valid() {
+      touches_tile == any new in laid[..index] {
+        has_neighbor(@tiles(), new.cell) or has_neighbor(@tiles(), new.crossing(@layout).cell)
+      }
+    }
 
     cell = @cell_of(play, index)
     if @tile_at(cell) is not none { fail :taken(play.square(index)) }
@@ -138,14 +149,38 @@ fn Board.check_squares(self, play: Play) fails IllegalPlay {
 }
 
 fn Board.check_words(self, play: Play) fails IllegalPlay {
-  @each_word(play, word => {
-    var node = @lexicon.graph.root, size = 0
-    @each_letter(play, word, letter => {
-      node = @lexicon.graph.child(node, @lexicon.codes.by_letter[letter])
-      size += 1
-    })
+  spec laid = @laid(play)
+  proved require @has_room_for(laid)
 
-    if size < 2 { fail IllegalPlay.one_tile_word }
-    if not node.ends_word() { fail IllegalPlay.not_a_word(@text_of(play, word)) }
-  })
+  claim if @is_well_formed() { succeeds == @forms_only_words(laid) }
+
+  @check_word(play, @main_word(play))
+  for index in 0..Int(play.size) {
+    invariant if @is_well_formed() {
+      every new in laid[..index] { @crosses_well(new) }
+    }
+
+    if @crossing_word(play, index) is some(word) { @check_word(play, word) }
+  }
+}
+
+inline fn Board.check_word(self, play: Play, word: FormedWord) fails IllegalPlay {
+  claim if word.letters(@tiles(), play) is some(letters) {
+    succeeds == (letters.size >= 2 and @lexicon.lists(letters))
+  }
+
+  var node = @lexicon.graph.root, size = 0, rest = word
+  while @next_letter(play, edit rest) is some(letter) {
+    invariant if word.letters(@tiles(), play) is some(all) {
+      0 <= size <= all.size
+        and rest.letters(@tiles(), play) == some(all[size..])
+        and node == @lexicon.after(@lexicon.graph.root, all[..size])
+    }
+
+    node = @lexicon.graph.child(node, @lexicon.codes.by_letter[letter])
+    size += 1
+  }
+
+  if size < 2 { fail :one_tile_word }
+  if not node.ends_word() { fail :not_a_word(@text_of(play, word)) }
 }

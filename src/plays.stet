@@ -51,43 +51,130 @@ pub fn Board.placements(self, play: Play) -> List<Placement> {
 
 // The word along the play's line, and then each word that crosses it.
 pub fn Board.words(self, play: Play) -> List<Text> {
-  var words = List<Text>()
-  @each_word(play, word => words.push(@text_of(play, word)))
+  spec is_playable = @is_valid() and @has_room_for(@laid(play))
+  claim if is_playable { @are_words_of(@laid(play), play.size, result) }
+
+  var words: List<Text> = [@text_of(play, @main_word(play))]
+  for index in 0..Int(play.size) {
+    invariant if is_playable { @are_words_of(@laid(play), index, words) }
+
+    if @crossing_word(play, index) is some(word) { words.push(@text_of(play, word)) }
+  }
+
   words
 }
 
-// One of the words that a play forms. It has the new tiles from `first` up to `end`, and the first
-// of those is on `cell`.
-data FormedWord { cell: Int, first: Int, end: Int }
-
-inline fn Board.each_word<E>(self, play: Play, visit: fn(FormedWord) fails E) fails E {
-  visit(FormedWord { cell: @cell_of(play, 0), first: 0, end: play.size })
-  for index in 0..Int(play.size) {
-    cell = @layout.twin(@cell_of(play, index))
-    if @tile_at(cell - 1) is not none or @tile_at(cell + 1) is not none {
-      visit(FormedWord { cell, first: index, end: index + 1 })
-    }
+// Whether these are the main word, and those that cross so many of its new tiles.
+spec fn Board.are_words_of(self, laid: [Laid], count: Int, words: [Text]) -> Bool {
+  last = words.last() else return false
+  if not 0 < count <= laid.size {
+    return words.size == 1 and last == @written(word_of(@tiles(), laid))
   }
+
+  crossing = laid[count - 1].crossing(@layout)
+  if not has_neighbor(@tiles(), crossing.cell) { return @are_words_of(laid, count - 1, words) }
+  last == @written(word_of(@tiles(), [crossing]))
+    and @are_words_of(laid, count - 1, words[..words.size - 1])
+}
+
+spec fn Board.written(self, letters: [Letter]) -> [u8] {
+  symbols = @lexicon.alphabet.symbols
+  letters.flat_map(letter => if letter < symbols.size { symbols[letter].bytes } else { [] })
+}
+
+// What's left to read of one of the words that a play forms. That starts on `cell`, and has the new
+// tiles from `first` up to `end`. Their offsets count from `origin`.
+data FormedWord { origin: Int, cell: Int, first: TileCount, end: TileCount }
+
+// The letters that are left. It's none unless the new tiles are in line with `cell` and unbroken.
+spec fn FormedWord.letters(self, tiles: [Tile?], play: Play) -> [Letter]? {
+  opaque
+  laid = play.laid_from(@origin, min(@first, @end), @end)
+  if not is_unbroken(tiles, laid) { return none }
+  if laid.size > 0 and laid[0].cell != empty_after(tiles, @cell - 1) { return none }
+  letters_of(tiles_after(tiles, @cell - 1)) + word_from(tiles, laid)
+}
+
+fn Board.main_word(self, play: Play) -> FormedWord {
+  claim if @has_room_for(@laid(play)) {
+    result.letters(@tiles(), play) == some(word_of(@tiles(), @laid(play)))
+  }
+
+  @word_through(play, @cell_of(play, 0), 0, play.size)
+}
+
+inline fn Board.crossing_word(self, play: Play, index: Drawn) -> FormedWord? {
+  proved require index < play.size
+
+  spec crossing = @laid(play)[index].crossing(@layout)
+  claim (result is not none) == has_neighbor(@tiles(), crossing.cell)
+  claim if result is some(word) and @is_well_formed() and @has_room_for(@laid(play)) {
+    word.letters(@tiles(), play) == some(word_of(@tiles(), [crossing]))
+  }
+
+  cell = @layout.twin(@cell_of(play, index))
+  proof @layout.twins_pair_up(@laid(play)[index].cell)
+  proof if @is_well_formed() { @mirrors(@laid(play)[index].cell) }
+  if @tile_at(cell - 1) is none and @tile_at(cell + 1) is none { return none }
+  prove play.laid_from(cell - play.offsets[index], index, index + 1) == [crossing]
+  @word_through(play, cell, index, index + 1)
+}
+
+// The first of the new tiles is on `cell`.
+inline fn Board.word_through(
+  self,
+  play: Play,
+  cell: Int,
+  first: Drawn,
+  end: TileCount,
+) -> FormedWord {
+  spec laid = play.laid_from(cell - play.offsets[first], min(first, end), end)
+  claim if first < end and is_unbroken(@tiles(), laid) {
+    result.letters(@tiles(), play) == some(word_of(@tiles(), laid))
+  }
+
+  proof if 0 <= cell < @tiles().size { before_is_run(@tiles(), cell) }
+  word = FormedWord {
+    origin: cell - play.offsets[first],
+    cell: @next_empty(cell, -1) + 1,
+    first,
+    end,
+  }
+
+  proof unfold word.letters(@tiles(), play)
+  word
 }
 
 // Reads a word as it is once the play is made, whether or not it has been.
-inline fn Board.each_letter(self, play: Play, word: FormedWord, visit: fn(Letter)) {
-  var cell = @next_empty(word.cell, -1) + 1, index = word.first
-  loop {
-    if index < word.end and cell - word.cell == play.offsets[index] - play.offsets[word.first] {
-      visit(play.letter(index))
-      index += 1
-    } else {
-      visit(@tile_at(cell)?.letter else return)
-    }
-
-    cell += 1
+inline fn Board.next_letter(self, play: Play, edit word: FormedWord) -> Letter? {
+  claim if (old word).letters(@tiles(), play) is some(letters) {
+    result == letters.first()
+      and (result is none or word.letters(@tiles(), play) == some(letters[1..]))
   }
+
+  proof word.reads_on(@tiles(), play)
+  cell = word.cell
+  word.cell += 1
+  if word.first < word.end and cell == word.origin + play.offsets[word.first] {
+    word.first += 1
+    return play.letter(word.first - 1)
+  }
+
+  @tile_at(cell)?.letter
 }
 
 fn Board.text_of(self, play: Play, word: FormedWord) -> Text {
-  var text = ""
-  @each_letter(play, word, letter => text.add(@symbol_of(letter)))
+  claim if word.letters(@tiles(), play) is some(letters) { result == @written(letters) }
+
+  var text = "", rest = word
+  while @next_letter(play, edit rest) is some(letter) {
+    invariant if word.letters(@tiles(), play) is some(all) {
+      rest.letters(@tiles(), play) is some(left) and text.bytes + @written(left) == @written(all)
+    }
+
+    text.add(@symbol_of(letter))
+  }
+
   text
 }
 

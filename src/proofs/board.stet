@@ -342,3 +342,17 @@ proof fn Surroundings.give_one_answer(
     masks.same_letters_are_same_set(set, other, 0)
   }
 }
+
+proof fn Board.crossing_points_are_right(self, cell: Int) {
+  require @is_up_to_date() and @layout.is_square(cell) and @tiles()[cell] is none
+
+  spec twin = @layout.twin(cell)
+  claim (@cells.items[cell].crossing_points is not none) == has_neighbor(@tiles(), twin)
+  claim (@cells.items[cell].crossing_points else 0)
+    == tiles_before(@tiles(), twin).sum(tile => tile.points)
+      + tiles_after(@tiles(), twin).sum(tile => tile.points)
+
+  prove @is_fresh(cell)
+  unfold surroundings(@tiles(), @layout, cell)
+    .give(@lexicon, @cells.items[cell].crossing_points, @masks_of(cell))
+}
