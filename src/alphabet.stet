@@ -89,7 +89,7 @@ fn is_usable(symbol: Str) -> Bool {
 // Returns the letter whose whole symbol this is.
 pub fn Alphabet.letter(self, symbol: Str) -> Letter? {
   claim match result {
-    some(letter) => letter < @symbols.size and @key(letter) == decomposed(symbol)
+    some(letter) => @is_written(letter, symbol)
     none => every other in @symbols { decomposed(other) != decomposed(symbol) }
   }
 
@@ -232,6 +232,10 @@ spec fn Alphabet.key(self, letter: Int) -> [u8] {
   require 0 <= letter < @symbols.size
 
   decomposed(@symbols[letter])
+}
+
+internal spec fn Alphabet.is_written(self, letter: Letter, symbol: Str) -> Bool {
+  letter < @symbols.size and @key(letter) == decomposed(symbol)
 }
 
 spec fn decomposed(text: Str) -> Text { unicode.nfd(text) }

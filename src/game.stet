@@ -126,3 +126,45 @@ spec fn Board.is_connected(self, play: Play) -> Bool {
 spec fn Board.is_legal(self, play: Play) -> Bool {
   @has_room_for(@laid(play)) and @is_connected(play) and @forms_only_words(@laid(play))
 }
+
+// Only the new tiles' squares are looked at for bonuses.
+spec fn Board.score_of(self, laid: [Laid]) -> Int {
+  @word_score(laid)
+    + laid.sum(new => @crossing_score(new))
+    + if laid.size == @rules.rack_size { @rules.full_rack_bonus } else { 0 }
+}
+
+spec fn Board.crossing_score(self, new: Laid) -> Int {
+  crossing = new.crossing(@layout)
+  if has_neighbor(@tiles(), crossing.cell) { @word_score([crossing]) } else { 0 }
+}
+
+spec fn Board.word_score(self, laid: [Laid]) -> Int {
+  (@old_points(laid) + laid.sum(new => @new_points(new))) * @word_factor(laid)
+}
+
+// The points of the board's own tiles in the word, which no bonus multiplies by itself.
+spec fn Board.old_points(self, laid: [Laid]) -> Int {
+  first = laid.first() else return 0
+  points_of(tiles_before(@tiles(), first.cell))
+    + laid.sum(new => points_of(tiles_after(@tiles(), new.cell)))
+}
+
+spec fn points_of(tiles: [Tile]) -> Int { tiles.sum(tile => tile.points) }
+
+spec fn Board.new_points(self, new: Laid) -> Int {
+  if new.is_blank { return 0 }
+  (@lexicon.alphabet.points.get(new.letter) else 0) * @bonus_at(new.cell).letter
+}
+
+// This stops at the largest Int, which `Board.new` only allows if no tile has points.
+spec fn Board.word_factor(self, laid: [Laid]) -> Int {
+  claim 0 <= result <= Int.max_value()
+
+  last = laid.last() else return 1
+  min(@word_factor(laid[..laid.size - 1]) * @bonus_at(last.cell).word, Int.max_value())
+}
+
+spec fn Board.bonus_at(self, cell: Int) -> layout.Bonus {
+  @layout.sites.get(cell)?.bonus else layout.Bonus {}
+}

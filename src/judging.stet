@@ -38,7 +38,17 @@ IllegalPlay is Shown {
 // players' racks, so it's up to the caller to see that the player has them.
 pub fn Board.judge(self, placements: [Placement]) -> Play fails IllegalPlay {
   claim if succeeds { @has_room_for(@laid(result)) }
-  claim if succeeds and @is_valid() { @is_legal(result) }
+  claim if succeeds and @is_valid() {
+    @is_legal(result) and result.score == @score_of(@laid(result))
+  }
+
+  claim if succeeds {
+    result.size == placements.size
+      and result.size <= @rules.rack_size
+      and every placed in placements {
+        any index in 0..placements.size { @places(result, index, placed) }
+      }
+  }
 
   if placements.size > @rules.rack_size { fail :too_many_tiles }
   ordered = placements.sorted_by(placed => (placed.square.row, placed.square.column))
@@ -50,20 +60,34 @@ pub fn Board.judge(self, placements: [Placement]) -> Play fails IllegalPlay {
   direction = @direction_of(ordered.map(placed => placed.square)) else fail :not_in_line
   var play = Play { direction, line: u8(first.line(direction)), size: u8(ordered.size) }
   for index, placed in ordered {
+    invariant play.direction == direction
+      and play.line == first.line(direction)
+      and play.size == ordered.size
+    invariant every done in 0..index { @places(play, done, ordered[done]) }
+    invariant every later in index..max_rack_size {
+      play.letter(later) == 0 and not play.is_blank(later)
+    }
+
     if index > 0 and ordered[index - 1].square == placed.square { fail :taken(placed.square) }
-    play.offsets[index] = u8(placed.square.offset(direction))
     letter = @lexicon.alphabet.letter(placed.symbol) else fail :unknown_tile(placed.symbol)
-    play.letters[index / 4] |= u64(letter) << (index % 4 * 16)
-    play.blanks |= u16(placed.is_blank) << index
+    play.set_tile(index, u8(placed.square.offset(direction)), letter, placed.is_blank)
   }
 
   @checked(play)
 }
 
+spec fn Board.places(self, play: Play, index: Drawn, placed: Placement) -> Bool {
+  play.square(index) == placed.square
+    and play.is_blank(index) == placed.is_blank
+    and @lexicon.alphabet.is_written(play.letter(index), placed.symbol)
+}
+
 // Gives the same answer as `judge` would for the play's placements, without writing them out.
 fn Board.judge_again(self, play: Play) -> Play fails IllegalPlay {
   claim if succeeds { @has_room_for(@laid(result)) }
-  claim if succeeds and @is_valid() { @is_legal(result) }
+  claim if succeeds and @is_valid() {
+    @is_legal(result) and result.score == @score_of(@laid(result))
+  }
 
   if Int(play.size) > @rules.rack_size { fail :too_many_tiles }
   for index in 0..Int(play.size) {
@@ -81,6 +105,7 @@ fn Board.judge_again(self, play: Play) -> Play fails IllegalPlay {
 fn Board.checked(self, play: Play) -> Play fails IllegalPlay {
   claim if succeeds { @has_room_for(@laid(result)) }
   claim if @is_valid() { succeeds == @is_legal(play) }
+  claim if succeeds and @is_valid() { result.score == @score_of(@laid(play)) }
   claim if succeeds { result == Play { ..play, score: result.score } }
 
   @check_squares(play)
@@ -90,6 +115,10 @@ fn Board.checked(self, play: Play) -> Play fails IllegalPlay {
 
 // Returns none unless the squares are in one line.
 fn Board.direction_of(self, squares: [Square]) -> Direction? {
+  claim if result is some(direction) {
+    every square in squares { square.line(direction) == squares[0].line(direction) }
+  }
+
   if squares is [only] { return @single_tile_direction(only) }
   for direction in Direction.all {
     if squares.all(square => square.line(direction) == squares[0].line(direction)) {

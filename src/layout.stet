@@ -37,6 +37,8 @@ internal fn Square.along(direction: Direction, line: Int, offset: Int) -> Square
 // What a square multiplies a new tile by, and each word that the tile is in.
 pub data Bonus { letter: u8 = 1, word: u8 = 1 }
 
+spec fn Bonus.is_usable(self) -> Bool { @letter >= 1 and @word >= 1 }
+
 // A board is refused if its scores could overflow. So a word's factor can reach the limit only if
 // no tile has points, and then it makes no difference.
 internal fn Bonus.times_word_factor(self, factor: Int) -> Int { factor.saturating_mul(@word) }
@@ -75,6 +77,9 @@ pub type Layout {
   claim every cell, site in @sites {
     Extent { rows: @rows, columns: @columns }.describes(cell, site)
   }
+  claim every site in @sites {
+    site.bonus.is_usable() and (site.is_border() or @sites.get(site.twin)?.bonus == site.bonus)
+  }
 
 // Where a cell is. `twin` is the same square's cell in the other direction, or 0 on the border.
 internal data Site { twin: u32 = 0, bonus: Bonus = Bonus {}, line: u8 = 0, offset: u8 = 0 }
@@ -93,8 +98,12 @@ pub fn Layout.parse(text: Str) -> Layout fails LayoutError {
 
   var bonuses = List<Bonus>(), star: Square? = none
   for row, entries in grid {
+    invariant every bonus in bonuses { bonus.is_usable() }
+
     if entries.size != columns { fail :uneven_row(row) }
     for column, entry in entries {
+      invariant every bonus in bonuses { bonus.is_usable() }
+
       square = Square { row, column }
       bonuses.push(parse_bonus(entry) else fail :bad_bonus(square, entry))
       if entry.starts_with("*") {
@@ -105,12 +114,24 @@ pub fn Layout.parse(text: Str) -> Layout fails LayoutError {
   }
 
   extent = Extent { rows, columns }
-  Layout {
-    rows,
-    columns,
-    start: star else Square { row: rows / 2, column: columns / 2 },
-    sites: List.filled_by(extent.cell_count(), cell => extent.site_at(cell, bonuses)),
+  var sites = List<Site>()
+  for cell in 0..extent.cell_count() {
+    invariant sites.size == cell and every done, site in sites {
+      extent.describes(done, site)
+        and extent.has_bonus(done, site, bonuses)
+        and site.bonus.is_usable()
+    }
+
+    sites.push(extent.site_at(cell, bonuses))
   }
+
+  prove every cell, site in sites {
+    site.is_border() or sites.get(site.twin)?.bonus == site.bonus
+  } by {
+    extent.twins_share_bonus(sites, bonuses, cell)
+  }
+
+  Layout { rows, columns, start: star else Square { row: rows / 2, column: columns / 2 }, sites }
 }
 
 // Cuts text into rows of entries, leaving out blank lines.
@@ -218,7 +239,8 @@ fn Extent.cell_of(self, square: Square, direction: Direction) -> Int {
 
 // The bonuses are in reading order.
 fn Extent.site_at(self, cell: Size, bonuses: [Bonus]) -> Site {
-  claim @describes(cell, result)
+  claim @describes(cell, result) and @has_bonus(cell, result, bonuses)
+  claim if every bonus in bonuses { bonus.is_usable() } { result.bonus.is_usable() }
 
   direction = @direction_of(cell)
   steps = cell - @first_cell(direction)

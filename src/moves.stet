@@ -7,7 +7,10 @@ data Move { play: Play, cells_before: Checkpoint, masks_before: Checkpoint }
 // an earlier position goes through only if it's still legal and still scores the same.
 pub fn Board.play(edit self, play: Play) fails IllegalPlay {
   claim if fails { identical(self, old self) }
-  claim if succeeds and (old self).is_valid() { (old self).is_legal(play) }
+  claim if succeeds and (old self).is_valid() {
+    (old self).is_legal(play) and play.score == (old self).score_of((old self).laid(play))
+  }
+
   claim if succeeds and (old self).is_valid() { @has_laid(old self, (old self).laid(play)) }
 
   for index in 0..Int(play.size) {

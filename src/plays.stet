@@ -24,13 +24,30 @@ pub Play is Equal
 
 pub fn Play.tile_count(self) -> Int { @size }
 
-fn Play.square(self, index: Int) -> Square { Square.along(@direction, @line, @offsets[index]) }
+fn Play.square(self, index: Drawn) -> Square { Square.along(@direction, @line, @offsets[index]) }
 
-fn Play.letter(self, index: Int) -> Letter {
+fn Play.letter(self, index: Drawn) -> Letter {
   u16((@letters[index / 4] >> (index % 4 * 16)) & 0xffff)
 }
 
-fn Play.is_blank(self, index: Int) -> Bool { ((@blanks >> index) & 1) != 0 }
+fn Play.is_blank(self, index: Drawn) -> Bool { ((@blanks >> index) & 1) != 0 }
+
+inline fn Play.set_tile(edit self, index: Drawn, offset: u8, letter: Letter, is_blank: Bool) {
+  proved require @letter(index) == 0 and not @is_blank(index)
+
+  claim @direction == old @direction and @line == old @line and @size == old @size
+  claim @offsets[index] == offset and @letter(index) == letter and @is_blank(index) == is_blank
+  claim every other in 0..max_rack_size {
+    other == index
+      or (@offsets[other] == old @offsets[other]
+        and @letter(other) == (old self).letter(other)
+        and @is_blank(other) == (old self).is_blank(other))
+  }
+
+  @offsets[index] = offset
+  @letters[index / 4] |= u64(letter) << (index % 4 * 16)
+  @blanks |= u16(is_blank) << index
+}
 
 // The cell, in the play's own line, of one of its new tiles.
 fn Board.cell_of(self, play: Play, index: Int) -> Int {
@@ -180,9 +197,24 @@ fn Board.text_of(self, play: Play, word: FormedWord) -> Text {
 
 // Scores a play that hasn't been made yet. Only the new tiles' squares are looked at for bonuses.
 fn Board.score(self, play: Play) -> Int {
+  spec laid = @laid(play)
+  proved require @has_room_for(laid)
+
+  claim if @is_up_to_date() { result == @score_of(laid) }
+
   var main_points: Int = @run_beside(@cell_of(play, 0), -1).points
   var main_factor = 1, crossing_scores = 0
   for index in 0..Int(play.size) {
+    invariant main_factor == @word_factor(laid[..index])
+    invariant main_points
+      == points_of(tiles_before(@tiles(), laid[0].cell))
+        + laid[..index].sum(new => points_of(tiles_after(@tiles(), new.cell)))
+        + laid[..index].sum(new => @new_points(new))
+    invariant if @is_up_to_date() {
+      crossing_scores == laid[..index].sum(new => @crossing_score(new))
+    }
+
+    proof if @is_up_to_date() { @scores_crossing(laid[index]) }
     cell = @cell_of(play, index)
     bonus = @layout.sites[cell].bonus
     points: Int = @tile_of(play.letter(index), play.is_blank(index)).points * bonus.letter

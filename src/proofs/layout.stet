@@ -44,3 +44,26 @@ proof fn Extent.has_one_cell(self, a: Int, b: Int, square: Square, direction: Di
 proof fn Extent.has_one_square(self, cell: Int, a: Square, b: Square, direction: Direction) {
   claim if @is_at(cell, a, direction) and @is_at(cell, b, direction) { a == b }
 }
+
+spec fn Extent.has_bonus(self, cell: Int, site: Site, bonuses: [Bonus]) -> Bool {
+  square = site.square(@direction_of(cell))
+  site.is_border() or bonuses.get(square.row * @columns + square.column) == site.bonus
+}
+
+proof fn Extent.twins_share_bonus(self, sites: [Site], bonuses: [Bonus], cell: Int) {
+  require 0 <= cell < sites.size and sites.size == @cell_count()
+  require every other, site in sites {
+    @describes(other, site) and @has_bonus(other, site, bonuses)
+  }
+
+  claim sites[cell].is_border() or sites.get(sites[cell].twin)?.bonus == sites[cell].bonus
+
+  if sites[cell].is_border() { return }
+  (twin, direction) = (sites[cell].twin, @direction_of(cell))
+  square = sites[cell].square(direction)
+  prove @describes(cell, sites[cell])
+  @is_inside(twin, square, direction.other())
+  prove @describes(twin, sites[twin])
+  @has_one_square(twin, square, sites[twin].square(direction.other()), direction.other())
+  prove @has_bonus(cell, sites[cell], bonuses) and @has_bonus(twin, sites[twin], bonuses)
+}

@@ -28,3 +28,18 @@ proof fn FormedWord.reads_on(self, tiles: [Tile?], play: Play) {
     unfold FormedWord { ..self, cell: @cell + 1 }.letters(tiles, play)
   }
 }
+
+proof fn Board.scores_crossing(self, new: Laid) {
+  require @is_up_to_date() and @layout.is_square(new.cell) and @tiles()[new.cell] is none
+
+  claim @crossing_score(new) == match @cells.items[new.cell].crossing_points {
+    some(points) => (@new_points(new) + points) * @bonus_at(new.cell).word
+    none => 0
+  }
+
+  @crossing_points_are_right(new.cell)
+  crossing = new.crossing(@layout)
+  prove @bonus_at(crossing.cell) == @bonus_at(new.cell)
+  prove @word_factor([crossing]) == @bonus_at(new.cell).word
+  prove @old_points([crossing]) == (@cells.items[new.cell].crossing_points else 0)
+}
