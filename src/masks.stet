@@ -58,6 +58,10 @@ pub fn pop_lowest(edit mask: u32) -> Digit? {
     }
   }
 
+  claim if result is some(digit) {
+    every other in 0..digit { not has(old mask, other) }
+  }
+
   if mask == 0 { return none }
   digit = mask.trailing_zeros()
   mask &= mask - 1

@@ -108,11 +108,15 @@ pub fn holds(hand: Hand, slots: Slots) -> Bool { (hand & u32(slots)) != 0 }
 // Takes the lowest of the slots that's left. Tiles that are alike are always drawn in that order,
 // so they never give the same play twice.
 pub fn draw(hand: Hand, slots: Slots) -> Hand {
+  claim drawn_blanks(result) == drawn_blanks(hand)
+
   matching = hand & u32(slots)
   hand ^ (matching & (0 -% matching))
 }
 
 pub fn draw_blank(hand: Hand, blanks: Slots, drawn: Drawn) -> Hand {
+  claim drawn_blanks(result) == (drawn_blanks(hand) | (u16(1) << drawn))
+
   draw(hand, blanks) | blank_bit(drawn)
 }
 
