@@ -9,7 +9,7 @@ part plays
 part search
 part validity
 part proofs/board
-part proofs/plays
+part proofs/plays, proofs/tracks
 
 import cpu/simd512
 import ./alphabet { Letter }
@@ -69,9 +69,7 @@ BoardError is Shown {
 pub fn Board.new(take lexicon: Lexicon, take layout: Layout, rules: Rules = Rules {}) -> Board
     fails BoardError {
   claim if succeeds { result.is_valid() and result.is_empty() }
-  claim if succeeds {
-    every tile in result.tiles() { tile is none }
-  }
+  claim if succeeds { has_no_tile(result.tiles()) }
 
   claim if succeeds {
     identical(result.lexicon, lexicon) and identical(result.layout.value, layout)
@@ -94,7 +92,17 @@ pub fn Board.new(take lexicon: Lexicon, take layout: Layout, rules: Rules = Rule
   allowed.grow_by(lanes, 0)
 
   cells = UndoList.new(List.filled(layout.cell_count(), Cell {}))
-  Board { lexicon, layout: Frozen.of(layout), rules, cells, allowed: UndoList.new(allowed), pages }
+  board = Board {
+    lexicon,
+    layout: Frozen.of(layout),
+    rules,
+    cells,
+    allowed: UndoList.new(allowed),
+    pages,
+  }
+
+  proof board.starts_valid()
+  board
 }
 
 // Returns a board for the same game, with just the given tiles. The position has a line for each
@@ -110,12 +118,14 @@ pub fn Board.with_position(self, position: Str) -> Board fails BoardError {
 
   var board = Board.new(@lexicon, @layout.value, @rules)
   for row, entries in grid {
+    invariant board.has_given_tiles != has_no_tile(board.tiles())
     invariant board.is_refreshable()
       and board.moves.is_empty()
       and identical(board.layout, @layout)
       and identical(board.lexicon, @lexicon)
 
     for column, entry in entries {
+      invariant board.has_given_tiles != has_no_tile(board.tiles())
       invariant board.is_refreshable()
         and board.moves.is_empty()
         and identical(board.layout, @layout)
@@ -127,11 +137,13 @@ pub fn Board.with_position(self, position: Str) -> Board fails BoardError {
         @lexicon.alphabet.letter(entry.trim_prefix("?")) else fail :unknown_tile(square, entry)
       board.put(@layout.cell_of(square, :across), @tile_of(letter, entry.starts_with("?")))
       board.has_given_tiles = true
+      prove board.tiles()[@layout.cell_of(square, :across)] is not none
     }
   }
 
   for cell in 0..@layout.cell_count() {
     invariant board.is_refreshable() and board.moves.is_empty() and identical(board.layout, @layout)
+    invariant board.has_given_tiles != has_no_tile(board.tiles())
     invariant every done in 0..cell { board.is_fresh_beside(done) }
 
     board.refresh(cell)

@@ -168,3 +168,7 @@ spec fn Board.word_factor(self, laid: [Laid]) -> Int {
 spec fn Board.bonus_at(self, cell: Int) -> layout.Bonus {
   @layout.sites.get(cell)?.bonus else layout.Bonus {}
 }
+
+spec fn has_no_tile(tiles: [Tile?]) -> Bool {
+  every tile in tiles { tile is none }
+}

@@ -192,6 +192,12 @@ internal fn Layout.square_of(self, cell: Int) -> Square {
   @sites[cell].square(@direction_of(cell))
 }
 
+internal spec fn Layout.square_on(self, cell: Int) -> Square {
+  require 0 <= cell < @sites.size
+
+  @sites[cell].square(@direction_of(cell))
+}
+
 // The first cell of a row or a column.
 internal spec fn Layout.line_start(self, direction: Direction, line: Int) -> Int {
   opaque

@@ -3,9 +3,13 @@ part of board
 
 // Every board that a caller can get is valid: see the claims of Board, `new` and `with_position`.
 internal spec fn Board.is_valid(self) -> Bool {
+  opaque
+
   decreases @moves.size
+  claim if result { @is_up_to_date() and @is_empty() == has_no_tile(@tiles()) }
 
   @is_up_to_date()
+    and @is_empty() == has_no_tile(@tiles())
     and (@moves.last() is not some(move)
       or (move.cells_before <= @cells.checkpoint()
         and move.masks_before <= @allowed.checkpoint()

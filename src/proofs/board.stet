@@ -356,3 +356,20 @@ proof fn Board.crossing_points_are_right(self, cell: Int) {
   unfold surroundings(@tiles(), @layout, cell)
     .give(@lexicon, @cells.items[cell].crossing_points, @masks_of(cell))
 }
+
+proof fn Board.starts_valid(self) {
+  require @is_empty() and @pages == @lexicon.codes.pages and @cells.items.size == @layout.sites.size
+  require every cell, site in @layout.sites {
+    @cells.items[cell] == Cell {} and are_starting_masks(@masks_of(cell), site)
+  }
+
+  claim @is_valid() and has_no_tile(@tiles())
+
+  prove has_no_tile(@tiles())
+  prove @is_well_formed() by { unfold are_real_tiles(@tiles(), @lexicon, @layout) }
+  prove every cell in 0..@layout.sites.size { @is_fresh(cell) } by {
+    unfold surroundings(@tiles(), @layout, cell).give(@lexicon, none, @masks_of(cell))
+  }
+
+  unfold @is_valid()
+}

@@ -67,3 +67,80 @@ proof fn Extent.twins_share_bonus(self, sites: [Site], bonuses: [Bonus], cell: I
   @has_one_square(twin, square, sites[twin].square(direction.other()), direction.other())
   prove @has_bonus(cell, sites[cell], bonuses) and @has_bonus(twin, sites[twin], bonuses)
 }
+
+// The lines come one after another, with a border cell between each two.
+internal proof fn Layout.has_line(self, direction: Direction, line: Int) {
+  require 0 <= line < @line_count(direction)
+
+  spec first = @line_start(direction, line)
+  spec end = first + @line_count(direction.other())
+  claim 0 < first and end < @sites.size and not @is_square(first - 1) and not @is_square(end)
+  claim every cell in first..end { @is_square(cell) and @direction_of(cell) == direction }
+  claim @line_start(direction, line + 1) == end + 1
+
+  unfold @line_start(direction, line)
+  unfold @line_start(direction, line + 1)
+  prove every cell in first..end { @is_square(cell) and @direction_of(cell) == direction } by {
+    unfold @extent().is_at(cell, Square.along(direction, line, cell - first), direction)
+    @read_site(cell, Square.along(direction, line, cell - first), direction)
+  }
+
+  @ends_line(direction, line)
+  if line > 0 {
+    @ends_line(direction, line - 1)
+  } else if direction is :down {
+    @ends_line(:across, @rows - 1)
+  } else if @is_square(0) {
+    @twins_pair_up(0)
+  }
+}
+
+proof fn Layout.ends_line(self, direction: Direction, line: Int) {
+  require 0 <= line < @line_count(direction)
+
+  spec end = @first_cell(direction) + (line + 1) * @extent().line_size(direction) - 1
+  claim end < @sites.size and not @is_square(end)
+
+  prove @direction_of(end) == direction and end < @sites.size
+  if @is_square(end) {
+    prove @extent().describes(end, @sites[end])
+    unfold @extent().is_at(end, @square_on(end), direction)
+  }
+}
+
+internal proof fn Layout.lines_fill_cells(self) {
+  claim @line_start(:across, 0) == 1 and @line_start(:down, 0) == @line_start(:across, @rows)
+  claim @line_start(:down, @columns) == @sites.size and not @is_square(0)
+
+  if @is_square(0) { @twins_pair_up(0) }
+}
+
+// A cell's site says where it is.
+internal proof fn Layout.locates(self, cell: Int) {
+  require @is_square(cell)
+
+  claim @has(@square_on(cell))
+  claim cell == @line_start(@direction_of(cell), @sites[cell].line) + @sites[cell].offset
+
+  prove @extent().describes(cell, @sites[cell])
+
+  unfold @extent().is_at(cell, @square_on(cell), @direction_of(cell))
+  unfold @line_start(@direction_of(cell), @sites[cell].line)
+}
+
+// Cells with no border between them are in one line.
+internal proof fn Layout.stays_in_line(self, first: Int, last: Int) {
+  require first <= last and every cell in first..last + 1 { @is_square(cell) }
+
+  claim @direction_of(last) == @direction_of(first) and @sites[last].line == @sites[first].line
+  claim @sites[last].offset == @sites[first].offset + last - first
+
+  (direction, site) = (@direction_of(first), @sites[first])
+  @locates(first)
+  @has_line(direction, site.line)
+  square = Square.along(direction, site.line, site.offset + last - first)
+  prove site.offset + last - first < @line_count(direction.other())
+  unfold @line_start(direction, site.line)
+  unfold @extent().is_at(last, square, direction)
+  @read_site(last, square, direction)
+}
