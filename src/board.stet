@@ -9,7 +9,7 @@ part plays
 part search
 part validity
 part proofs/board
-part proofs/plays, proofs/tracks
+part proofs/listing, proofs/plays, proofs/tracks
 
 import cpu/simd512
 import ./alphabet { Letter }
@@ -18,7 +18,7 @@ import ./hooks { Candidates }
 import ./layout { Direction, Layout, Square, split_grid }
 import ./lexicon { Lexicon }
 import ./masks { Code }
-import ./prefixes { Batch, Outlook, Prefixes }
+import ./prefixes { Batch, Draw, Outlook, Prefixes }
 import ./rack { Drawn, Rack, RackError, TileCount }
 import ./rows { Row, lanes }
 import ./rules { Rules, max_rack_size }

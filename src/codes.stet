@@ -17,6 +17,10 @@ pub type Codes {
   claim every letter, code in @by_letter {
     masks.is_letter(code, @pages) and (@faces[code] & 0xffff) == letter
   }
+  claim @pages - 1 + @by_letter.size <= @faces.size
+  claim every code in @pages - 1..@pages - 1 + @by_letter.size {
+    @by_letter.get(@faces[code] & 0xffff) == u32(code)
+  }
 
 pub fn Codes.new(alphabet: Alphabet, words: [Str]) -> Codes {
   claim result.by_letter.size == alphabet.symbols.size
@@ -34,7 +38,16 @@ pub fn Codes.new(alphabet: Alphabet, words: [Str]) -> Codes {
 
   prove every letter in 0..size { ranked.has(u16(letter)) }
   var by_letter = List.filled(size, u32(0)), faces = List.filled(pages * masks.page_size, u32(0))
+  prove every later in 0..size {
+    every index in 0..later { ranked[index] != ranked[later] }
+  }
+
   for rank, letter in ranked {
+    invariant every done in 0..rank {
+      by_letter[ranked[done]] == pages - 1 + done
+        and (faces[pages - 1 + done] & 0xffff) == ranked[done]
+    }
+
     invariant every done in ranked[..rank] {
       done < size
         and pages - 1 <= by_letter[done] < pages - 1 + rank
@@ -79,4 +92,11 @@ pub spec fn Codes.code_of(self, letter: Letter) -> Code { @by_letter.get(letter)
 
 pub spec fn Codes.path_of(self, letters: [Letter]) -> [u8] {
   letters.flat_map(letter => masks.path_of(@code_of(letter)))
+}
+
+pub spec fn Codes.letter_of(self, code: Code) -> Letter { u16((@faces.get(code) else 0) & 0xffff) }
+
+// Whether some letter has this code.
+pub spec fn Codes.is_in_use(self, code: Int) -> Bool {
+  @pages - 1 <= code < @pages - 1 + @by_letter.size
 }

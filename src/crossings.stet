@@ -16,6 +16,11 @@ fn Board.allows(self, cell: Int, code: Code) -> Bool {
 
 // Has a bit for each of a row of codes that the cell allows.
 inline fn Board.allows_each(self, cell: Int, codes: Row) -> u16 {
+  claim every lane in 0..lanes {
+    masks.page_of(codes[lane]) >= @pages
+      or rows.has(result, lane) == masks.holds(@masks_of(cell), codes[lane])
+  }
+
   pages = rows.of(lane => codes[lane] / masks.page_size)
   allowed = if @pages <= lanes {
     rows.shuffle(rows.load(@allowed.items, cell * @pages), pages)

@@ -124,7 +124,21 @@ spec fn Board.is_connected(self, play: Play) -> Bool {
 }
 
 spec fn Board.is_legal(self, play: Play) -> Bool {
-  @has_room_for(@laid(play)) and @is_connected(play) and @forms_only_words(@laid(play))
+  (every index in 0..Int(play.size) { @layout.has(play.square(index)) })
+    and @has_room_for(@laid(play))
+    and @is_connected(play)
+    and @forms_only_words(@laid(play))
+}
+
+// A single tile that forms a word each way is only listed as going across.
+spec fn Board.is_listable(self, play: Play) -> Bool {
+  opaque
+  laid = @laid(play)
+  @is_legal(play)
+    and play.score == @score_of(laid)
+    and (play.size > 1
+      or play.direction is :across
+      or not has_neighbor(@tiles(), laid[0].crossing(@layout).cell))
 }
 
 // Only the new tiles' squares are looked at for bonuses.
@@ -152,9 +166,10 @@ spec fn Board.old_points(self, laid: [Laid]) -> Int {
 
 spec fn points_of(tiles: [Tile]) -> Int { tiles.sum(tile => tile.points) }
 
-spec fn Board.new_points(self, new: Laid) -> Int {
-  if new.is_blank { return 0 }
-  (@lexicon.alphabet.points.get(new.letter) else 0) * @bonus_at(new.cell).letter
+spec fn Board.new_points(self, new: Laid) -> Int { @face_value(new) * @bonus_at(new.cell).letter }
+
+spec fn Board.face_value(self, new: Laid) -> Int {
+  if new.is_blank { 0 } else { @lexicon.alphabet.points.get(new.letter) else 0 }
 }
 
 // This stops at the largest Int, which `Board.new` only allows if no tile has points.

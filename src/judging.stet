@@ -137,6 +137,10 @@ fn Board.single_tile_direction(self, square: Square) -> Direction {
 fn Board.check_squares(self, play: Play) fails IllegalPlay {
   spec laid = @laid(play)
   claim if succeeds { @has_room_for(laid) }
+  claim if succeeds {
+    every index in 0..Int(play.size) { @layout.has(play.square(index)) }
+  }
+
   claim if @is_valid() { succeeds == (@has_room_for(laid) and @is_connected(play)) }
 
   var covers_start = false, touches_tile = false
@@ -147,6 +151,7 @@ fn Board.check_squares(self, play: Play) fails IllegalPlay {
         and @layout.direction_of(new.cell) == play.direction
     }
 
+    invariant every done in 0..index { @layout.has(play.square(done)) }
     invariant index > 0 or not (covers_start or touches_tile)
     invariant covers_start == any done in 0..index { play.square(done) == @layout.start }
     invariant if @is_valid() {

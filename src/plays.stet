@@ -50,7 +50,8 @@ inline fn Play.set_tile(edit self, index: Drawn, offset: u8, letter: Letter, is_
 }
 
 // The cell, in the play's own line, of one of its new tiles.
-fn Board.cell_of(self, play: Play, index: Int) -> Int {
+fn Board.cell_of(self, play: Play, index: Drawn) -> Int {
+  claim @layout.has(play.square(index))
   claim @layout.is_square(result) and @layout.direction_of(result) == play.direction
   claim if index < play.size { result == @laid(play)[index].cell }
 

@@ -84,6 +84,10 @@ pub spec fn Prefixes.draws_at(self, at: Int, drawn: TileCount) -> [Draw] {
   })
 }
 
+pub spec fn Prefixes.word_draws(self, start: Int, end: Int, drawn: TileCount) -> [List<Draw>] {
+  range_list(start, end).map(at => @draws_at(at, drawn))
+}
+
 // Whether no two prefixes have drawn the same tiles.
 pub spec fn are_distinct(prefixes: [Prefix?]) -> Bool {
   opaque

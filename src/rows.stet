@@ -21,16 +21,31 @@ pub inline fn store(edit items: [u32], at: Int, row: Row) {
 }
 
 // Reads a table by a row of indexes, which wrap around.
-pub inline fn shuffle(table: Row, indexes: Row) -> Row { of(lane => table[indexes[lane] % lanes]) }
+pub inline fn shuffle(table: Row, indexes: Row) -> Row {
+  claim every lane in 0..lanes { result[lane] == table[indexes[lane] % lanes] }
+
+  of(lane => table[indexes[lane] % lanes])
+}
 
 // Reads a table whose size is a whole number of rows. A small one is read by shuffles.
 pub inline fn look_up(table: [u32], indexes: Row) -> Row {
+  claim every lane in 0..lanes {
+    indexes[lane] >= table.size or result[lane] == table[indexes[lane]]
+  }
+
   if table.size > lanes * lanes { return of(lane => table[indexes[lane]]) }
   var found: Row = [0; lanes]
-  for start in 0..table.size by lanes {
+  var start = 0
+  while start < table.size {
+    invariant start % lanes == 0 and 0 <= start <= table.size
+    invariant every lane in 0..lanes {
+      indexes[lane] >= start or found[lane] == table[indexes[lane]]
+    }
+
     picked = shuffle(load(table, start), indexes)
     first = u32(start)
     found = of(lane => if indexes[lane] >= first { picked[lane] } else { found[lane] })
+    start += lanes
   }
 
   found

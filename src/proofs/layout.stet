@@ -132,8 +132,7 @@ internal proof fn Layout.locates(self, cell: Int) {
 internal proof fn Layout.stays_in_line(self, first: Int, last: Int) {
   require first <= last and every cell in first..last + 1 { @is_square(cell) }
 
-  claim @direction_of(last) == @direction_of(first) and @sites[last].line == @sites[first].line
-  claim @sites[last].offset == @sites[first].offset + last - first
+  claim @is_in_line(first, last)
 
   (direction, site) = (@direction_of(first), @sites[first])
   @locates(first)
@@ -143,4 +142,12 @@ internal proof fn Layout.stays_in_line(self, first: Int, last: Int) {
   unfold @line_start(direction, site.line)
   unfold @extent().is_at(last, square, direction)
   @read_site(last, square, direction)
+}
+
+internal spec fn Layout.is_in_line(self, first: Int, last: Int) -> Bool {
+  @is_square(first)
+    and @is_square(last)
+    and @direction_of(last) == @direction_of(first)
+    and @sites[last].line == @sites[first].line
+    and @sites[last].offset == @sites[first].offset + last - first
 }
