@@ -14,7 +14,7 @@ data Track {
   // Has a bit for each new tile whose square has a bonus or a crossing word.
   special: u16 = 0,
   // How many squares it has passed.
-  length: ProofOnly<Size> = proof_only(0),
+  length: ProofOnly<Int> = proof_only(0),
 }
 
 // What a cell is to a search. It's open if it's empty and allows some tile of the rack's, and

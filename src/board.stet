@@ -9,16 +9,19 @@ part plays
 part search
 part validity
 part proofs/board
-part proofs/listing, proofs/plays, proofs/tracks
+part proofs/extending, proofs/listing, proofs/plays, proofs/search, proofs/tracks
 
 import cpu/simd512
 import ./alphabet { Letter }
-import ./graph { Graph, Node, after_path, dead_ends_stay_dead }
+import ./graph { Graph, Node, after_digit, after_path, dead_ends_stay_dead }
 import ./hooks { Candidates }
 import ./layout { Direction, Layout, Square, split_grid }
 import ./lexicon { Lexicon }
 import ./masks { Code }
-import ./prefixes { Batch, Draw, Outlook, Prefixes }
+import ./prefixes {
+  Batch, Draw, Outlook, Prefix, Prefixes, are_distinct, are_drawn, are_followed, are_kept,
+  are_words, is_padded, pads_distinct,
+}
 import ./rack { Drawn, Rack, RackError, TileCount }
 import ./rows { Row, lanes }
 import ./rules { Rules, max_rack_size }

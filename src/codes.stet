@@ -100,3 +100,12 @@ pub spec fn Codes.letter_of(self, code: Code) -> Letter { u16((@faces.get(code) 
 pub spec fn Codes.is_in_use(self, code: Int) -> Bool {
   @pages - 1 <= code < @pages - 1 + @by_letter.size
 }
+
+// Which of a page's digits are letters.
+pub fn Codes.letters_on(self, page: Size) -> u32 {
+  claim every digit in 0..masks.page_size {
+    masks.has(result, digit) == @is_in_use(page * masks.page_size + digit)
+  }
+
+  masks.codes_below(@pages - 1 + @by_letter.size, page) & ~masks.escapes(page, @pages)
+}

@@ -33,10 +33,12 @@ pub fn escape_to(page: Size) -> Code {
 pub fn page_after(escape: Code) -> Size { Int(escape) + 1 }
 
 // Which of a page's digits are escapes.
-pub fn escapes(page: Size, pages: Size) -> u32 {
-  claim every digit in 0..page_size { has(result, digit) == (page * page_size + digit < pages - 1) }
+pub fn escapes(page: Size, pages: Size) -> u32 { codes_below(pages - 1, page) }
 
-  u32((u64(1) << (pages - 1 - page * page_size).clamp(0, page_size)) - 1)
+pub fn codes_below(end: Int, page: Size) -> u32 {
+  claim every digit in 0..page_size { has(result, digit) == (page * page_size + digit < end) }
+
+  u32((u64(1) << (end - page * page_size).clamp(0, page_size)) - 1)
 }
 
 pub fn only(digit: Digit) -> u32 { u32(1) << digit }

@@ -19,6 +19,14 @@ import ./rules { max_rack_size }
 // Prefixes that have drawn the same number of tiles. Dead ends fill up its last row.
 pub data Batch { start: Size, end: Size, drawn: TileCount }
 
+pub spec fn Batch.is_apart_from(self, other: Batch) -> Bool {
+  @end <= other.start or other.end <= @start
+}
+
+pub spec fn Batch.is_in_or_above(self, other: Batch, floor: Int) -> Bool {
+  (other.start <= @start and @end <= other.end) or @start >= floor
+}
+
 // What may come next on one page: the digits that a new tile can be, and those of the board's.
 pub data Outlook { page: Size, allowed: u32, tiles: u32 }
 
@@ -100,7 +108,7 @@ pub spec fn are_distinct(prefixes: [Prefix?]) -> Bool {
   }
 }
 
-pub fn Prefixes.has(self, batch: Batch) -> Bool {
+pub spec fn Prefixes.has(self, batch: Batch) -> Bool {
   batch.start % lanes == 0
     and batch.end % lanes == 0
     and batch.start <= batch.end <= @size
@@ -114,6 +122,13 @@ pub spec fn Prefixes.is_for(self, nodes: [Node], pages: Int, tile_count: Int) ->
 }
 
 pub spec fn Prefixes.graph_nodes(self) -> [Node] { @graph }
+
+// Whether the stack has only grown, apart from changes from `start` up to `end`.
+pub spec fn Prefixes.changes_only(self, earlier: Prefixes, start: Int, end: Int) -> Bool {
+  @is_like(earlier)
+    and @size >= earlier.size
+    and every at in 0..earlier.size { start <= at < end or @is_same_at(earlier, at) }
+}
 
 // Whether the columns are as they were, from `start` up to `end`.
 pub spec fn Prefixes.keeps(self, earlier: Prefixes, start: Int, end: Int) -> Bool {
@@ -189,7 +204,7 @@ pub spec fn Prefixes.has_added(self, earlier: Prefixes, batch: Batch) -> Bool {
 }
 
 pub fn Prefixes.truncate(edit self, size: Size) {
-  require size % lanes == 0
+  proved require size % lanes == 0
 
   claim @size == size and @keeps(old self, 0, size)
 
@@ -318,7 +333,7 @@ inline fn child_index(digits: u32, link: u32, lower: u32) -> u32 {
 
 // Makes a batch of the sifted prefixes that go on with a digit, which isn't drawn from the rack.
 pub simd fn Prefixes.follow(edit self, batch: Batch, digit: Digit) -> Batch {
-  require @has(batch)
+  proved require @has(batch)
 
   spec parents = (old self).sifted(batch)
   claim @has_added(old self, result) and result.drawn == batch.drawn
@@ -425,8 +440,9 @@ const most_per_row = lanes * (max_rack_size + masks.page_size)
 // Adds each way to extend the sifted prefixes by a tile from the rack, as one of a page's `allowed`
 // letters. The new ones go from `from` up to the result, and aren't a batch until they're fetched.
 pub simd fn Prefixes.draw(edit self, batch: Batch, page: Size, allowed: u32, from: Size) -> Size {
-  require @has(batch) and batch.drawn < @rack.size and @size <= from
-  require page * masks.page_size <= @code_mask
+  require batch.drawn < @rack.size
+  proved require @has(batch) and @size <= from
+  proved require page * masks.page_size <= @code_mask
 
   claim @size == old @size and from <= result and @keeps(old self, 0, from)
   claim are_drawn(
@@ -808,7 +824,7 @@ inline fn Parents.draw_blank(
 
 // Makes a batch of the new prefixes up to `end`.
 pub inline fn Prefixes.fetch(edit self, end: Size, drawn: TileCount) -> Batch {
-  require @size <= end and drawn <= @rack.size
+  proved require @size <= end and drawn <= @rack.size
 
   claim @has_added(old self, result) and result.drawn == drawn
   claim is_padded((old self).unfetched(Batch { start: old @size, end, drawn }), @fetched(result))
@@ -848,7 +864,8 @@ pub inline fn Prefixes.fetch(edit self, end: Size, drawn: TileCount) -> Batch {
 // Keeps the prefixes that can go on, and picks out the words. About half of the prefixes have just
 // come to a dead end, and this is the cheapest place to drop them.
 pub simd fn Prefixes.sift(edit self, batch: Batch, outlook: Outlook) -> Sifted {
-  require batch.start < batch.end and @has(batch)
+  require batch.start < batch.end
+  proved require @has(batch)
 
   spec parents = (old self).fetched(batch)
   claim @size == old @size

@@ -52,6 +52,16 @@ spec fn Prefixes.is_like(self, other: Prefixes) -> Bool {
 
 spec fn Prefixes.is_same_at(self, other: Prefixes, at: Int) -> Bool {
   opaque
+
+  claim if @trails.size == other.trails.size { result == (@slot(at) == other.slot(at)) } by {
+    unfold @slot(at)
+    unfold other.slot(at)
+    prove every index in 0..@trails.size {
+      @slot(at).trail[index] == item(@trails[index], at)
+        and other.slot(at).trail[index] == item(other.trails[index], at)
+    }
+  }
+
   @node_at(at) == other.node_at(at)
     and item(@digits, at) == item(other.digits, at)
     and item(@links, at) == item(other.links, at)
@@ -59,6 +69,20 @@ spec fn Prefixes.is_same_at(self, other: Prefixes, at: Int) -> Bool {
     and every index in 0..min(@trails.size, other.trails.size) {
       item(@trails[index], at) == item(other.trails[index], at)
     }
+}
+
+// All that the columns have at one index.
+spec data Slot { node: Node, digits: u32, link: u32, hand: u32, trail: List<u32> }
+
+spec fn Prefixes.slot(self, at: Int) -> Slot {
+  opaque
+  Slot {
+    node: @node_at(at),
+    digits: item(@digits, at),
+    link: item(@links, at),
+    hand: item(@hands, at),
+    trail: @trails.map(column => item(column, at)),
+  }
 }
 
 spec fn Prefixes.node_at(self, at: Int) -> Node { @nodes.get(at) else Node {} }

@@ -84,7 +84,8 @@ spec fn Board.is_track(
   opaque
   if not @is_valid() { return true }
   (start, empty) = (Int(track.start), gaps(@tiles(), track.start, track.length))
-  @layout.is_square(start)
+  track.length >= 0
+    and @layout.is_square(start)
     and not is_taken(@tiles(), start - 1)
     and @is_enough(start, track.min_drawn)
     and (every cell in start..start + track.length { @layout.is_square(cell) })
