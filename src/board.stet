@@ -52,6 +52,7 @@ pub type Board {
   has_given_tiles: Bool = false,
   moves: List<Move> = [],
 }
+  // No call leaves a mask out of date (see validity.stet).
   claim every pub method {
     if (old self).is_valid() { @is_valid() }
   }

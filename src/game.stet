@@ -187,3 +187,8 @@ spec fn Board.bonus_at(self, cell: Int) -> layout.Bonus {
 spec fn has_no_tile(tiles: [Tile?]) -> Bool {
   every tile in tiles { tile is none }
 }
+
+// Whether some tiles were added, and none was changed.
+spec fn has_added(earlier: [Tile?], tiles: [Tile?]) -> Bool {
+  earlier.size == tiles.size and every cell, tile in earlier { tile is none or tile == tiles[cell] }
+}

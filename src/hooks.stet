@@ -1,4 +1,6 @@
 // Finds the letters that make a word with the tiles on either side of a square.
+part proofs/hooks
+
 import ./graph { Graph, Node, after_digit, after_path }
 import ./masks { Code, set_in }
 import ./rows
@@ -50,32 +52,6 @@ inline fn add_to_table(edit table: [u32], pages: Size, tile: Code, added: Code) 
   }
 
   masks.add_to_small(edit table.chunk(tile, pages), added)
-}
-
-// Whether the tables have just the words of two letters that come before the given two.
-spec fn are_pairs_below(
-  graph: Graph,
-  pages: Size,
-  before: [u32],
-  after: [u32],
-  end_first: Int,
-  end_second: Int,
-) -> Bool {
-  (every tile in 0..pages * masks.page_size {
-    masks.has_right_escapes(set_in(before, pages, tile))
-      and masks.has_right_escapes(set_in(after, pages, tile))
-  })
-    and every first: Code {
-      every second: Code {
-        if masks.is_letter(first, pages) and masks.is_letter(second, pages) {
-          is_done = first < end_first or (first == end_first and second < end_second)
-          is_in =
-            is_done and graph.after_code(graph.after_code(graph.root, first), second).ends_word()
-          masks.holds(set_in(before, pages, second), first) == is_in
-            and masks.holds(set_in(after, pages, first), second) == is_in
-        }
-      }
-    }
 }
 
 pub spec fn Pairs.are_from(self, graph: Graph) -> Bool {
@@ -130,24 +106,6 @@ pub spec fn is_page_of_hooks(
         is_hook(u32(code), graph, node, rest)
       }
   }
-}
-
-pub proof fn adds_page(set: [u32], page: Int, mask: u32, graph: Graph, node: Node, rest: [u8]) {
-  require is_page_of_hooks(mask, page, set, graph, node, rest)
-  require every later in page + 1..set.size {
-    is_page_of_hooks(set[later], later, set, graph, node, rest)
-  }
-
-  spec changed = set.with_item_at(page, mask)
-  claim every done in page..set.size {
-    is_page_of_hooks(changed[done], done, changed, graph, node, rest)
-  }
-}
-
-pub proof fn pages_make_hooks(set: [u32], graph: Graph, node: Node, rest: [u8]) {
-  require every page, mask in set { is_page_of_hooks(mask, page, set, graph, node, rest) }
-
-  claim are_hooks(set, graph, node, rest)
 }
 
 // The children of one node, which all take each further step together. Each has its digit's lane.

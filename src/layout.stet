@@ -73,6 +73,7 @@ pub type Layout {
   // One for each cell.
   internal readonly sites: List<Site>,
 }
+  // The table agrees with how the cells are numbered, and a square's two cells have one bonus.
   claim @sites.size == Extent { rows: @rows, columns: @columns }.cell_count()
   claim every cell, site in @sites {
     Extent { rows: @rows, columns: @columns }.describes(cell, site)

@@ -1,4 +1,6 @@
 // A language: its alphabet and its words.
+part proofs/lexicon
+
 import ./alphabet { Alphabet, Letter, Unspellable }
 import ./codes { Codes }
 import ./graph { Graph, Node, TooManyWords }
@@ -67,24 +69,6 @@ internal spec fn Lexicon.after(self, node: Node, letters: [Letter]) -> Node {
 
   last = letters.last() else return node
   @graph.after_code(@after(node, letters[..letters.size - 1]), @codes.code_of(last))
-}
-
-internal proof fn Lexicon.passes_first(self, first: Letter, rest: [Letter]) {
-  decreases rest.size
-
-  claim every node: Node {
-    @after(node, [first] + rest) == @after(@graph.after_code(node, @codes.code_of(first)), rest)
-  }
-
-  if rest.size > 0 { @passes_first(first, rest[..rest.size - 1]) }
-}
-
-internal proof fn Lexicon.passes_both(self, node: Node, first: [Letter], second: [Letter]) {
-  decreases second.size
-
-  claim @after(node, first + second) == @after(@after(node, first), second)
-
-  if second.size > 0 { @passes_both(node, first, second[..second.size - 1]) }
 }
 
 // How much memory the word graph takes.

@@ -4,6 +4,7 @@
 // With more pages, the lowest codes aren't letters but escapes: code 0 leads to page 1, code 1 to
 // page 2, and so on. A set has a page's escape whenever it has anything on that page, so a search
 // starts at page 0 and skips those that are empty.
+part proofs/masks
 
 pub const page_size = 32
 pub const every_code: u32 = 0xffff_ffff
@@ -147,31 +148,4 @@ pub spec fn set_in(table: [u32], pages: Int, index: Int) -> [u32] {
   claim result.size == max(pages, 0)
 
   range_list(0, pages).map(page => table.get(index * pages + page) else 0)
-}
-
-pub proof fn same_letters_are_same_set(a: [u32], b: [u32], from: Int) {
-  require 0 <= from <= a.size <= 4096
-    and a.size == b.size
-    and has_right_escapes(a)
-    and has_right_escapes(b)
-  require every code: Code {
-    if is_letter(code, a.size) { holds(a, code) == holds(b, code) }
-  }
-
-  decreases a.size - from
-
-  claim every page in from..a.size { a[page] == b[page] }
-
-  if from == a.size { return }
-  same_letters_are_same_set(a, b, from + 1)
-  prove every digit in 0..page_size { has(a[from], digit) == has(b[from], digit) } by {
-    code = u32(from * page_size + digit)
-    prove holds(a, code) == holds(b, code)
-  }
-
-  same_digits_are_same_mask(a[from], b[from])
-}
-
-proof fn same_digits_are_same_mask(a: u32, b: u32) {
-  claim if every digit in 0..32 { has(a, digit) == has(b, digit) } { a == b }
 }

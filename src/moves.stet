@@ -7,6 +7,8 @@ data Move { play: Play, cells_before: Checkpoint, masks_before: Checkpoint }
 // an earlier position goes through only if it's still legal and still scores the same.
 pub fn Board.play(edit self, play: Play) fails IllegalPlay {
   claim if fails { identical(self, old self) }
+
+  // A move that's made is legal, has the score that it says, and adds just its own tiles.
   claim if succeeds and (old self).is_valid() {
     (old self).is_legal(play) and play.score == (old self).score_of((old self).laid(play))
   }

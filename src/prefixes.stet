@@ -68,7 +68,8 @@ pub type Prefixes {
   claim are_apart(@fields, @rack.size, @code_mask.count_ones())
   claim every field in @fields { field.column < @trails.size }
 
-// The claims see a batch as a list of these, with none for each dead end.
+// The claims see a batch as a list of these, with none for each dead end. A prefix is clean if its
+// hand marks no blank that it has yet to draw.
 pub spec data Prefix { node: Node, draws: List<Draw>, is_clean: Bool }
 
 pub spec data Draw { code: Code, is_blank: Bool }

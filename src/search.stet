@@ -4,6 +4,9 @@
 // shape's prefixes are spelled only once, with the letters that any of its tracks allows. Each step
 // along the tracks sorts them into longer shapes: one for an empty square, and one for each letter
 // that's on the board. Where a prefix is a word, listing.stet tries it on each track's own masks.
+//
+// A ProofOnly parameter or field is only for the proof, which proofs/search.stet outlines. It costs
+// nothing, and `stet doc src/search.stet --code` prints this file without its proofs.
 part of board
 
 // Lists every legal play for a rack, such as "A CH T ?", in no particular order.

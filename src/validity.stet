@@ -133,66 +133,4 @@ spec fn are_hooks_between(set: [u32], lexicon: Lexicon, before: [Tile], after: [
   hooks.are_hooks(set, lexicon.graph, node, lexicon.codes.path_of(letters_of(after)))
 }
 
-spec fn are_starting_masks(set: [u32], site: layout.Site) -> Bool {
-  every mask in set {
-    mask == if site.is_border() { 0 } else { masks.every_code }
-  }
-}
-
-// Partway through a change, only the cells that have a crossing word may be out of date.
-spec fn Board.is_refreshable(self) -> Bool {
-  @is_well_formed() and every cell in 0..@layout.sites.size {
-    surroundings(@tiles(), @layout, cell).has_word() or @is_fresh(cell)
-  }
-}
-
 spec fn Surroundings.has_word(self) -> Bool { @before.size + @after.size > 0 }
-
-// Whether what `refresh` works out for this cell is up to date.
-spec fn Board.is_fresh_beside(self, cell: Int) -> Bool {
-  not @layout.is_square(cell)
-    or (0 <= @layout.twin(cell) < min(@layout.sites.size, @cells.items.size)
-      and @is_fresh(@layout.twin(cell)))
-}
-
-// Whether the boards differ only in these two cells and their masks.
-spec fn Board.differs_only_at(self, earlier: Board, a: Int, b: Int) -> Bool {
-  @is_same_game(earlier)
-    and @cells.items.size == earlier.cells.items.size
-    and every cell in 0..@cells.items.size {
-      cell == a
-        or cell == b
-        or (@cells.items[cell] == earlier.cells.items[cell]
-          and @masks_of(cell) == earlier.masks_of(cell))
-    }
-}
-
-spec fn Board.has_set_masks(self, earlier: Board, cell: Int) -> Bool {
-  @extends(earlier) and @differs_only_at(earlier, cell, cell) and identical(@cells, earlier.cells)
-}
-
-spec fn Board.is_taken_by(self, cell: Int, tile: Tile) -> Bool {
-  @cells.items.get(cell) == Cell { tile } and every mask in @masks_of(cell) { mask == 0 }
-}
-
-// Whether the boards have the same tiles, and every cell that was up to date still is.
-spec fn Board.is_fresher_than(self, earlier: Board) -> Bool {
-  @is_same_game(earlier)
-    and @tiles() == earlier.tiles()
-    and @is_refreshable()
-    and every cell in 0..@layout.sites.size {
-      not earlier.is_fresh_beside(cell) or @is_fresh_beside(cell)
-    }
-}
-
-// Whether only the cells and the masks differ.
-spec fn Board.is_same_game(self, earlier: Board) -> Bool {
-  identical(self, Board { ..earlier, cells: @cells, allowed: @allowed })
-}
-
-// Whether every change since the last board was logged.
-spec fn Board.extends(self, last: Board) -> Bool {
-  @is_same_game(last) and every earlier: Board {
-    if last.continues(earlier) { @continues(earlier) }
-  }
-}
