@@ -58,7 +58,6 @@ pub fn Alphabet.new(tiles: [(Str, u16)]) -> Alphabet fails AlphabetError {
   var letters = Map<Text, Letter>(), longest_key: Size = 0, first_chars = Set<Char>()
   symbols: List<Text> = tiles.map(((symbol, _)) => "{symbol}")
   for index, symbol in symbols {
-    invariant every key, letter in letters { letter < index and key == decomposed(symbols[letter]) }
     invariant every done in symbols[..index] { is_indexed(decomposed(done), letters, longest_key) }
     invariant every c: Char { first_chars.has(c) == starts_some_tile(c, symbols[..index]) }
 
@@ -108,13 +107,10 @@ pub fn Alphabet.spell(self, word: Str) -> List<Letter> fails Unspellable {
   var letters = List<Letter>()
   spec var done = word.split('|').list()[..0]
   for part in word.split('|') {
-    invariant done + _rest.remaining() == word.split('|').list()
     invariant @is_spelling(done, letters)
 
-    spec before = letters
     @cut(unicode.nfd(part), word, edit letters)
     spec done = done + [part]
-    prove @is_spelling(done[..done.size - 1], letters[..before.size])
   }
 
   letters
@@ -129,7 +125,6 @@ fn Alphabet.cut(self, text: Str, word: Str, edit letters: List<Letter>) fails Un
 
   var rest = text
   while not rest.is_empty() {
-    invariant letters.size >= start and letters[..start] == old letters
     invariant rest.size <= text.size and rest == text.bytes[text.size - rest.size..]
     invariant @cut_size(text, letters[start..]) == text.size - rest.size
     decreases rest.size

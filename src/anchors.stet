@@ -37,7 +37,6 @@ fn Board.survey(self, rack: Rack) -> Survey {
   letters = List.filled_by(@pages, page => rack.playable(page) & ~masks.escapes(page, @pages))
   grounds = List.filled(@layout.cell_count(), Ground {})
   var survey = Survey { grounds, tracks: Stack.new(Track {}) }
-  proof @layout.lines_fill_cells()
   proof if @is_valid() { @is_real(0) }
   @survey_lines(:across, letters, rack.size, edit survey)
   @survey_lines(:down, letters, rack.size, edit survey)
@@ -79,16 +78,8 @@ inline fn Board.survey_line(
 
   proof if @is_valid() { @is_real(line.end) }
   if not @may_have_anchor(line) { return }
-  for cell in line.first..line.end {
-    invariant every done in line.first..cell { @is_right_ground(survey.grounds[done], done) }
-    invariant every other, ground in survey.grounds {
-      line.first <= other < cell or ground == old survey.grounds[other]
-    }
+  for cell in line.first..line.end { survey.grounds[cell] = @ground_at(cell, letters) }
 
-    survey.grounds[cell] = @ground_at(cell, letters)
-  }
-
-  proof if @is_valid() { @is_real(line.first - 1) }
   @add_tracks(line, tile_count, survey.grounds, edit survey.tracks)
 }
 
@@ -152,7 +143,6 @@ inline fn Board.add_tracks(
   tracks.make_room(line.end - line.first)
   var to_anchor = out_of_reach, min_drawn = out_of_reach
   for cell in reverse line.first..line.end {
-    invariant every track in tracks.items() { @is_new_track(track) }
     invariant every start: Int {
       starting_at(tracks.items(), start)
         <= starting_at((old tracks).items(), start) + Int(cell <= start < line.end)
@@ -178,7 +168,7 @@ inline fn Board.add_tracks(
       to_anchor >= @tiles_to_anchor(cell) and @is_enough(cell, min_drawn)
     }
 
-    prove follows_tile or @is_new_track(track) by { unfold @is_track(track, 0, [0; max_rack_size]) }
+    prove follows_tile or @is_new_track(track)
     tracks.push_if(track, (min_drawn <= tile_count) & (not follows_tile))
   }
 }

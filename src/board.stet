@@ -129,36 +129,25 @@ pub fn Board.with_position(self, position: Str) -> Board fails BoardError {
       and identical(board.lexicon, @lexicon)
 
     for column, entry in entries {
-      invariant board.has_given_tiles != has_no_tile(board.tiles())
-      invariant board.is_refreshable()
-        and board.moves.is_empty()
-        and identical(board.layout, @layout)
-        and identical(board.lexicon, @lexicon)
-
       if entry == "." { continue }
       square = Square { row, column }
       letter =
         @lexicon.alphabet.letter(entry.trim_prefix("?")) else fail :unknown_tile(square, entry)
       board.put(@layout.cell_of(square, :across), @tile_of(letter, entry.starts_with("?")))
       board.has_given_tiles = true
-      prove board.tiles()[@layout.cell_of(square, :across)] is not none
     }
   }
 
   for cell in 0..@layout.cell_count() {
     invariant board.is_refreshable() and board.moves.is_empty() and identical(board.layout, @layout)
     invariant board.has_given_tiles != has_no_tile(board.tiles())
-    invariant every done in 0..cell { board.is_fresh_beside(done) }
 
     board.refresh(cell)
   }
 
   proof board.is_fresh_everywhere()
-  spec refreshed = board
   board.cells.forget()
   board.allowed.forget()
-  prove board.tiles() == refreshed.tiles()
-  prove every cell in 0..@layout.sites.size { board.is_fresh(cell) == refreshed.is_fresh(cell) }
   board
 }
 

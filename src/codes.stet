@@ -36,23 +36,12 @@ pub fn Codes.new(alphabet: Alphabet, words: [Str]) -> Codes {
     ranked.sort_by(letter => -counts[letter])
   }
 
-  prove every letter in 0..size { ranked.has(u16(letter)) }
   var by_letter = List.filled(size, u32(0)), faces = List.filled(pages * masks.page_size, u32(0))
-  prove every later in 0..size {
-    every index in 0..later { ranked[index] != ranked[later] }
-  }
 
   for rank, letter in ranked {
     invariant every done in 0..rank {
       by_letter[ranked[done]] == pages - 1 + done
         and (faces[pages - 1 + done] & 0xffff) == ranked[done]
-    }
-
-    invariant every done in ranked[..rank] {
-      done < size
-        and pages - 1 <= by_letter[done] < pages - 1 + rank
-        and (faces[by_letter[done]] & 0xffff) == done
-        and faces[by_letter[done]] >> 16 == alphabet.points[done]
     }
 
     code = pages - 1 + rank

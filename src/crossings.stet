@@ -45,8 +45,6 @@ fn Board.touches_tile(self, cell: Int) -> Bool {
   proof if is_free {
     @mirrors(cell)
     @layout.twins_pair_up(cell)
-    @crossing_points_are_right(cell)
-    @crossing_points_are_right(@layout.twin(cell))
   }
 
   @has_crossing(cell) or @has_crossing(@layout.twin(cell))
@@ -86,7 +84,6 @@ inline fn Board.take_cell(edit self, cell: Size, tile: Tile) {
 
   @cells.set(cell, Cell { tile })
   for page in 0..@pages {
-    invariant @extends(old self) and @differs_only_at(old self, cell, cell)
     invariant every done in 0..page { @masks_of(cell)[done] == 0 }
 
     @set_mask(cell, page, 0)
@@ -114,7 +111,6 @@ fn Board.refresh(edit self, cell: Int) {
   }
 
   @cells.set(twin, Cell { crossing_points: before.points + after.points })
-  prove if (old self).is_refreshable() { @tiles() == (old self).tiles() }
   proof if (old self).is_refreshable() { refresh_leaves_fresher(old self, self, cell) }
 }
 
@@ -129,7 +125,6 @@ inline fn Board.look_up_masks(edit self, cell: Size, twin: Size, is_before_tile:
   tile = @tile_at(if is_before_tile { cell + 1 } else { cell - 1 }) else panic("it's the neighbor")
   spec table = @lexicon.pairs.value?.set_beside(tile.code, is_before_tile) else []
   for page in 0..@pages {
-    invariant @has_set_masks(old self, twin)
     invariant if (old self).is_well_formed() {
       every done in 0..page { @masks_of(twin)[done] == table[done] }
     }
@@ -139,15 +134,7 @@ inline fn Board.look_up_masks(edit self, cell: Size, twin: Size, is_before_tile:
   }
 
   prove if @is_well_formed() { @masks_of(twin) == table }
-  proof if @is_well_formed() {
-    @is_real(if is_before_tile { cell + 1 } else { cell - 1 })
-    pairs_are_hooks(@lexicon, tile, is_before_tile)
-    prove if is_before_tile {
-      before == [] and after == [tile]
-    } else {
-      before == [tile] and after == []
-    }
-  }
+  proof if @is_well_formed() { pairs_are_hooks(@lexicon, tile, is_before_tile) }
 }
 
 inline fn Board.work_out_masks(edit self, cell: Size, twin: Size, size_before: Size) {
@@ -165,7 +152,6 @@ inline fn Board.work_out_masks(edit self, cell: Size, twin: Size, size_before: S
 
   // An escape is allowed if its page allows anything, so the last page is done first.
   for page in reverse 0..@pages {
-    invariant @has_set_masks(old self, twin)
     invariant if (old self).is_well_formed() {
       every done in page..@pages {
         hooks.is_page_of_hooks(
@@ -179,12 +165,8 @@ inline fn Board.work_out_masks(edit self, cell: Size, twin: Size, size_before: S
       }
     }
 
-    spec earlier = @masks_of(twin)
     mask = @mask_after(node, page, cell)
     @set_mask(twin, page, mask)
-    proof if (old self).is_well_formed() {
-      hooks.adds_page(earlier, page, mask, @lexicon.graph, node, rest)
-    }
   }
 
   proof if @is_well_formed() {

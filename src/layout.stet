@@ -103,8 +103,6 @@ pub fn Layout.parse(text: Str) -> Layout fails LayoutError {
 
     if entries.size != columns { fail :uneven_row(row) }
     for column, entry in entries {
-      invariant every bonus in bonuses { bonus.is_usable() }
-
       square = Square { row, column }
       bonuses.push(parse_bonus(entry) else fail :bad_bonus(square, entry))
       if entry.starts_with("*") {
@@ -179,7 +177,6 @@ internal fn Layout.cell_of(self, square: Square, direction: Direction) -> Int {
   claim @extent().is_at(@twin(result), square, direction.other())
 
   cell = @extent().cell_of(square, direction)
-  proof @read_site(cell, square, direction)
   cell
 }
 

@@ -31,7 +31,6 @@ simd fn Listing.add(edit self, prefixes: Prefixes, end: Size, shape: Shape, trac
   simd512.enable()
   var at = prefixes.size
   while at < end {
-    invariant prefixes.size <= at and identical(@board, board)
     invariant board.has_listed(
       old @plays,
       @plays,
@@ -46,16 +45,13 @@ simd fn Listing.add(edit self, prefixes: Prefixes, end: Size, shape: Shape, trac
     prove row == words[at - prefixes.size..at - prefixes.size + count]
     prove board.are_words_on(tracks[0], shape.prefixes.drawn, row)
     points = @read_words(prefixes, at, shape.prefixes.drawn)
-    prove @has_words(row, points)
     spec (before, loaded) = (@plays, self)
     for index, track in tracks {
       invariant @has_same_row(loaded)
         and board.has_listed(before, @plays, tracks[..index], shape.length, row)
 
-      spec middle = @plays
       proof loaded.keeps_words(self, row, points)
       @try_track(shape, track, count, points, row)
-      proof board.lists_next_track(before, middle, @plays, tracks, index, shape.length, row)
     }
 
     proof board.lists_more_words(
@@ -139,14 +135,7 @@ inline fn Listing.read_tile(edit self, tile: Drawn, codes: Row) -> Row {
   var short_points = [u16(0); lanes], letters = @letters[tile / 4]
   for lane in 0..lanes { short_points[lane] = u16(points[lane]) }
   shift = tile % 4 * 16
-  for lane in 0..lanes {
-    invariant every later in lane..lanes { letters[later] == @letters[tile / 4][later] }
-    invariant every done in 0..lane {
-      letters[done] == (@letters[tile / 4][done] | (u64(faces[done] & 0xffff) << shift))
-    }
-
-    letters[lane] |= u64(faces[lane] & 0xffff) << shift
-  }
+  for lane in 0..lanes { letters[lane] |= u64(faces[lane] & 0xffff) << shift }
 
   @tiles[tile] = TileRow { codes, points: short_points }
   @letters[tile / 4] = letters
@@ -206,17 +195,12 @@ inline fn Listing.try_track(
   size = u8(shape.prefixes.drawn)
   var offsets = shape.distances
   for tile in 0..max_rack_size {
-    invariant every other in 0..Int(size) {
-      offsets[other] == shape.distances[other] + if other < tile { site.offset } else { 0 }
-    }
-
     offsets[tile] += if u8(tile) < size { site.offset } else { 0 }
   }
 
   var fitting = tally.fitting
   spec var next = 0
   while rows.pop_lowest(edit fitting) is some(lane) {
-    invariant 0 <= next <= words.size and @has_same_row(old self)
     invariant every other in 0..lanes {
       not rows.has(fitting, other) or (other >= next and rows.has(tally.fitting, other))
     }
@@ -243,10 +227,6 @@ inline fn Listing.try_track(
     @plays.push(play)
     spec next = lane + 1
   }
-
-  prove every target: Target {
-    not words[..next].has(target.draws) or words.has(target.draws)
-  }
 }
 
 inline fn Listing.tally(
@@ -266,11 +246,11 @@ inline fn Listing.tally(
   proof @starts_tally(shape, track, words, new_points, tally)
   spec var done = 0
   while rows.pop_lowest(edit special) is some(tile) {
-    invariant 0 <= done <= max_rack_size and (not @board.is_valid() or done <= shape.prefixes.drawn)
     invariant every other in 0..max_rack_size {
       rows.has(special, other) == (other >= done and rows.has(track.special, other))
     }
 
+    // The squares of the tiles before `done` have been counted in full, whether special or plain.
     invariant @board.is_tallied(track, words, done, tally)
 
     spec earlier = tally
@@ -300,12 +280,6 @@ inline fn Listing.add_square(self, edit tally: Tally, cell: Size, tile: Drawn) {
   points = rows.of(lane => @tiles[tile].points[lane])
   tally.main_points = rows.of(lane => tally.main_points[lane] + points[lane] * u32(extra_factor))
   for lane in 0..lanes {
-    invariant every other in 0..lanes {
-      tally.crossing_scores[other]
-        == old tally.crossing_scores[other]
-          + if other < lane { points[other] * crossing_factor } else { 0 }
-    }
-
     tally.crossing_scores[lane] += u64(points[lane] * u32(crossing_factor))
   }
 }

@@ -23,12 +23,8 @@ pub fn Board.play(edit self, play: Play) fails IllegalPlay {
 
   move = Move { play, cells_before: @cells.checkpoint(), masks_before: @allowed.checkpoint() }
   @lay(play)
-  spec with_tiles = self
   @moves.push(move)
   prove identical(@before(move), old self)
-  prove every cell in 0..min(@layout.sites.size, @cells.items.size) {
-    @is_fresh(cell) == with_tiles.is_fresh(cell)
-  }
 }
 
 // The only masks that a play can change are under its tiles, and at the two ends of each word that

@@ -74,8 +74,6 @@ pub fn Board.words(self, play: Play) -> List<Text> {
 
   var words: List<Text> = [@text_of(play, @main_word(play))]
   for index in 0..Int(play.size) {
-    invariant if is_playable { @are_words_of(@laid(play), index, words) }
-
     if @crossing_word(play, index) is some(word) { words.push(@text_of(play, word)) }
   }
 
@@ -131,10 +129,8 @@ inline fn Board.crossing_word(self, play: Play, index: Drawn) -> FormedWord? {
   }
 
   cell = @layout.twin(@cell_of(play, index))
-  proof @layout.twins_pair_up(@laid(play)[index].cell)
   proof if @is_well_formed() { @mirrors(@laid(play)[index].cell) }
   if @tile_at(cell - 1) is none and @tile_at(cell + 1) is none { return none }
-  prove play.laid_from(cell - play.offsets[index], index, index + 1) == [crossing]
   @word_through(play, cell, index, index + 1)
 }
 
@@ -159,7 +155,6 @@ inline fn Board.word_through(
     end,
   }
 
-  proof unfold word.letters(@tiles(), play)
   word
 }
 

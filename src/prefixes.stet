@@ -279,7 +279,6 @@ inline fn put_records(
   put(edit hands, to, new_hands, chosen)
   put(edit trails, to, new_trails, chosen)
   for at, edit column in earlier {
-    invariant every later in at..earlier.size { earlier[later] == was.earlier[later] }
     invariant every done in 0..at {
       earlier[done].size == was.earlier[done].size
         and (every other: Int {
@@ -315,7 +314,6 @@ inline fn put_copies(
   rows.store(edit hands, to, [new_hand; lanes])
   put(edit trails, to, new_trails, chosen)
   for at, edit column in earlier {
-    invariant every later in at..earlier.size { earlier[later] == was.earlier[later] }
     invariant every done in 0..at {
       earlier[done].size == was.earlier[done].size and every other: Int {
         item(earlier[done], other)
@@ -475,7 +473,6 @@ pub simd fn Prefixes.draw(edit self, batch: Batch, page: Size, allowed: u32, fro
   var origins: ProofOnly<List<Origin>> = proof_only([])
   while at < batch.end {
     invariant batch.start <= at <= batch.end and at % lanes == 0 and @size == old @size
-    invariant @is_same_but_for(old self, last)
     invariant drawing.has_made(origins, row_order(at), end, @links, @columns(last))
 
     spec before = self
@@ -487,7 +484,6 @@ pub simd fn Prefixes.draw(edit self, batch: Batch, page: Size, allowed: u32, fro
     with_trails(edit @trails, last, digits.size, (edit trails, edit earlier) => {
       while at < batch.end and end <= digits.size - lanes - most_per_row {
         invariant batch.start <= at <= batch.end and at % lanes == 0
-        invariant every column in earlier { column.size == digits.size }
         invariant drawing.has_made(
           origins,
           row_order(at),
@@ -714,8 +710,6 @@ inline fn Parents.draw_blanks(
   var end = from
   spec var next = 0
   while rows.pop_lowest(edit holders) is some(holder) {
-    invariant columns(hands, trails, earlier)
-      .is_shaped_like(columns(old hands, old trails, old earlier))
     invariant 0 <= next <= lanes and every lane in 0..next { not rows.has(holders, lane) }
     invariant @drawing.has_made(
       origins,
@@ -726,16 +720,6 @@ inline fn Parents.draw_blanks(
     )
 
     for half in 0..2 {
-      invariant columns(hands, trails, earlier)
-        .is_shaped_like(columns(old hands, old trails, old earlier))
-      invariant @drawing.has_made(
-        origins,
-        blanks_order(@at) + masks.page_size * holder + lanes * half,
-        end,
-        links,
-        columns(hands, trails, earlier),
-      )
-
       end = @draw_blank(
         holder,
         new_hands[holder],
@@ -805,18 +789,6 @@ inline fn Parents.draw_blank(
         columns(hands, trails, earlier).record(end + index),
       )
     }
-
-    @drawing.adds(
-      origins,
-      order,
-      end,
-      old links,
-      was,
-      added,
-      order + lanes,
-      links,
-      columns(hands, trails, earlier),
-    )
   }
 
   origins = proof_only(origins + added)
@@ -853,12 +825,7 @@ pub inline fn Prefixes.fetch(edit self, end: Size, drawn: TileCount) -> Batch {
   }
 
   @size = end.round_up(lanes)
-  prove every new in start..end {
-    @draws_at(new, drawn) == (old self).draws_at(new, drawn)
-      and @node_at(new) == (old self).unfetched_node(new)
-  }
 
-  prove every new in end..@size { @node_at(new) == Node {} }
   Batch { start, end: @size, drawn }
 }
 

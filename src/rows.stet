@@ -38,9 +38,6 @@ pub inline fn look_up(table: [u32], indexes: Row) -> Row {
   var start = 0
   while start < table.size {
     invariant start % lanes == 0 and 0 <= start <= table.size
-    invariant every lane in 0..lanes {
-      indexes[lane] >= start or found[lane] == table[indexes[lane]]
-    }
 
     picked = shuffle(load(table, start), indexes)
     first = u32(start)

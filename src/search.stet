@@ -98,7 +98,6 @@ fn Search.start(edit self, tracks: [Track]) {
   root = @board.lexicon.graph.root
   @tracks.make_room(tracks.size)
   for index, track in tracks {
-    invariant every new in @tracks.items() { @board.is_new_track(new) }
     invariant every start: Int {
       starting_at(@tracks.items(), start) == starting_with(tracks[..index], start, @grounds, false)
     }
@@ -111,7 +110,6 @@ fn Search.start(edit self, tracks: [Track]) {
   @shapes.push(shape)
 
   for index, track in tracks {
-    invariant @has_started(old self)
     invariant every start: Int {
       starting_at(@tracks.items(), start)
         <= starting_with(tracks, start, @grounds, false)
@@ -146,7 +144,6 @@ inline fn Search.start_after_word(edit self, track: Track) {
   @shapes.push(shape)
   proof {
     @board.starts_after_run(track, passed, shape, @prefixes_of(shape))
-    prove identical(@tracks.items()[shape.first_track..shape.end_track], [passed])
     @adds_shape(old self, 0, Floor { track: 0, prefix: 0 }, shape)
   }
 }
@@ -231,7 +228,6 @@ inline fn Search.extend(edit self, shape: Shape) {
   floor: ProofOnly<Floor> = proof_only(Floor { track: first_open, prefix: @prefixes.size })
   first_child: ProofOnly<Size> = proof_only(@shapes.size)
   spec tracks = @tracks_between(shape.first_track, shape.end_track)
-  proof unfold @board.is_shape(shape, tracks, parents)
   @sort_tracks(shape, parents)
   spec sorted = self
   @meet_tiles(shape, parents)
@@ -242,9 +238,6 @@ inline fn Search.extend(edit self, shape: Shape) {
   proof {
     (opened, passed) = (sorted.opened(first_open), @opened(drawn.tracks.size))
     prove identical(@opened(first_open), opened + passed)
-    prove every track in opened { track.length == shape.length + 1 } by {
-      unfold @board.is_opened(track, shape, parents)
-    }
 
     prove not @board.is_valid() or every start: Int {
       starting_at(opened + passed, start) <= starting_at(tracks, start)
@@ -283,8 +276,6 @@ inline fn Search.sort_tracks(edit self, shape: Shape, parents: ProofOnly<List<Pr
   @blocked.make_room(count)
   @tracks.make_room(count)
   for index in shape.first_track..shape.end_track {
-    invariant first_open <= @tracks.size
-      and identical(@tracks.items()[..first_open], (old @tracks).items())
     invariant @has_sorted(tracks[..index - shape.first_track], first_open, shape, parents)
 
     spec before = self
@@ -301,9 +292,7 @@ inline fn Search.sort_tracks(edit self, shape: Shape, parents: ProofOnly<List<Pr
       done = index - shape.first_track
       prove identical(tracks[..done + 1], tracks[..done] + [track])
       if is_open { @board.opens(track, opened, shape, parents, @grounds) }
-      prove not @board.is_valid() or @board.is_ground(ground, track.start + shape.length) by {
-        unfold @board.are_grounds(@grounds)
-      }
+      prove not @board.is_valid() or @board.is_ground(ground, track.start + shape.length)
 
       prove identical(
         @opened(first_open),
@@ -331,7 +320,6 @@ inline fn Search.meet_tiles(edit self, shape: Shape, parents: ProofOnly<List<Pre
   }
 
   for index, track in @blocked.items() {
-    invariant @board.are_meetings(@meetings, @latest_by_code, shape, parents)
     invariant every start: Int {
       times_met(@meetings, start, 0, code_limit) == starting_at(@blocked.items()[..index], start)
     }
@@ -451,7 +439,6 @@ inline fn Search.sift_sheet(
   proof {
     @board.keeps_turned(parents, fetched, @prefixes.sifted(sifted.batch), page)
     @keeps_sheets(old self, prefixes.start, prefixes.end, index, shape, parents, floor)
-    prove @is_sheet(@sheets[index], true, shape, parents, floor)
   }
 
   sifted.digits & masks.escapes(page, pages)
@@ -489,7 +476,6 @@ inline fn Search.turn_pages(
     }
 
     spec before = self
-    prove @is_sheet(@sheets[index], true, shape, parents, floor)
     sheet = Sheet {
       page: masks.page_after(masks.code_at(page, digit)),
       prefixes: @prefixes.follow(prefixes, digit),
@@ -648,7 +634,6 @@ inline fn Search.pass_tiles(
     }
   }
 
-  proof meets_more(@meetings, limit, limit, code_limit)
   spec passed = self
   for index, meeting in @meetings {
     invariant every code, latest in @latest_by_code {
@@ -660,7 +645,6 @@ inline fn Search.pass_tiles(
 
   @tiles_ahead.fill(0)
   @meetings.clear()
-  proof @keeps_shapes(passed, first_child, 0, 0)
 }
 
 // Adds the shape for one letter, with every track that has come to it.

@@ -45,7 +45,6 @@ pub proof fn Board.has_masks_of(self, other: Board) {
     @masks_of(cell) == other.masks_of(cell) and @cells.items[cell] == other.cells.items[cell]
   } by {
     around = surroundings(@tiles(), @layout, cell)
-    prove @is_fresh(cell) and other.is_fresh(cell)
     around.give_one_answer(
       @lexicon,
       @cells.items[cell].crossing_points,

@@ -31,8 +31,6 @@ proof fn Board.is_real(self, cell: Int) {
   require @is_well_formed() and 0 <= cell < @tiles().size
 
   claim if @tiles()[cell] is some(tile) { tile.is_of(@lexicon) and @layout.is_square(cell) }
-
-  unfold are_real_tiles(@tiles(), @lexicon, @layout)
 }
 
 // A square's two cells have the same tile.
@@ -40,9 +38,6 @@ proof fn Board.mirrors(self, cell: Int) {
   require @is_well_formed() and @layout.is_square(cell)
 
   claim @layout.is_square(@layout.twin(cell)) and @tiles()[@layout.twin(cell)] == @tiles()[cell]
-
-  @layout.twins_pair_up(cell)
-  unfold are_real_tiles(@tiles(), @lexicon, @layout)
 }
 
 // A walk along the tiles from a cell on starts with that cell's.
@@ -78,12 +73,7 @@ proof fn pairs_are_hooks(lexicon: Lexicon, tile: Tile, is_before_tile: Bool) {
     }
   }
 
-  prove letters_of([tile]) == [tile.letter]
   prove lexicon.codes.path_of([tile.letter]) == masks.path_of(tile.code)
-  prove lexicon.after(lexicon.graph.root, [tile.letter])
-    == lexicon.graph.after_code(lexicon.graph.root, tile.code)
-
-  if lexicon.pairs.value is some(pairs) { unfold pairs.are_from(lexicon.graph) }
 }
 
 proof fn put_leaves_refreshable(earlier: Board, board: Board, cell: Int, tile: Tile) {
@@ -101,7 +91,6 @@ proof fn put_leaves_refreshable(earlier: Board, board: Board, cell: Int, tile: T
   earlier.layout.twins_pair_up(cell)
   prove board.tiles() == earlier.tiles().with_item_at(cell, tile).with_item_at(twin, tile)
   prove are_real_tiles(board.tiles(), board.lexicon, board.layout) by {
-    unfold are_real_tiles(board.tiles(), board.lexicon, board.layout)
     prove every other, entry in board.tiles() {
       if entry is some(there) {
         there.is_of(board.lexicon)
@@ -109,20 +98,14 @@ proof fn put_leaves_refreshable(earlier: Board, board: Board, cell: Int, tile: T
           and board.tiles().get(board.layout.twin(other)) == some(entry)
       }
     } by {
-      earlier.is_real(other)
-      if board.layout.is_square(other) {
-        earlier.mirrors(other)
-        board.layout.twins_pair_up(other)
-      }
+      if board.layout.is_square(other) { board.layout.twins_pair_up(other) }
     }
   }
 
   prove every other in 0..board.layout.sites.size {
     surroundings(board.tiles(), board.layout, other).has_word() or board.is_fresh(other)
   } by {
-    if other == cell or other == twin {
-      unfold Surroundings {}.give(board.lexicon, none, board.masks_of(other))
-    } else {
+    if other == cell or other == twin {} else {
       prove identical(
         surroundings(board.tiles(), board.layout, other),
         surroundings(earlier.tiles(), board.layout, other),
@@ -248,7 +231,6 @@ proof fn only_ends_are_stale(earlier: Board, board: Board, laid: [Laid], cell: I
   claim board.is_fresh_beside(cell)
 
   if not board.layout.is_square(cell) { return }
-  twin = board.layout.twin(cell)
   board.layout.twins_pair_up(cell)
   board.mirrors(cell)
   if tiles[cell] is not none { return }
@@ -263,11 +245,6 @@ proof fn only_ends_are_stale(earlier: Board, board: Board, laid: [Laid], cell: I
 
   same_before(earlier.tiles(), tiles, cell)
   same_after(earlier.tiles(), tiles, cell)
-  prove earlier.is_fresh(twin)
-  prove identical(
-    surroundings(tiles, board.layout, twin),
-    surroundings(earlier.tiles(), board.layout, twin),
-  )
 }
 
 spec fn is_end(tiles: [Tile?], new: Int, cell: Int) -> Bool {
@@ -312,8 +289,6 @@ proof fn puts_next(
   start.layout.twins_pair_up(cell)
   in_order(start.tiles(), laid, index)
   prove board.tiles() == earlier.tiles().with_item_at(cell, tile).with_item_at(twin, tile)
-  prove every new in laid[..index] { new.cell != cell and new.cell != twin }
-  prove board.has_laid(start, laid[..index + 1])
 }
 
 proof fn Surroundings.give_one_answer(
@@ -329,13 +304,7 @@ proof fn Surroundings.give_one_answer(
 
   claim points == other_points and set == other
 
-  unfold @give(lexicon, points, set)
-  unfold @give(lexicon, other_points, other)
-  if @has_word() {
-    unfold are_hooks_between(set, lexicon, @before, @after)
-    unfold are_hooks_between(other, lexicon, @before, @after)
-    masks.same_letters_are_same_set(set, other, 0)
-  }
+  if @has_word() { masks.same_letters_are_same_set(set, other, 0) }
 }
 
 proof fn Board.crossing_points_are_right(self, cell: Int) {
@@ -346,10 +315,6 @@ proof fn Board.crossing_points_are_right(self, cell: Int) {
   claim (@cells.items[cell].crossing_points else 0)
     == tiles_before(@tiles(), twin).sum(tile => tile.points)
       + tiles_after(@tiles(), twin).sum(tile => tile.points)
-
-  prove @is_fresh(cell)
-  unfold surroundings(@tiles(), @layout, cell)
-    .give(@lexicon, @cells.items[cell].crossing_points, @masks_of(cell))
 }
 
 proof fn Board.starts_valid(self) {
@@ -359,14 +324,6 @@ proof fn Board.starts_valid(self) {
   }
 
   claim @is_valid() and has_no_tile(@tiles())
-
-  prove has_no_tile(@tiles())
-  prove @is_well_formed() by { unfold are_real_tiles(@tiles(), @lexicon, @layout) }
-  prove every cell in 0..@layout.sites.size { @is_fresh(cell) } by {
-    unfold surroundings(@tiles(), @layout, cell).give(@lexicon, none, @masks_of(cell))
-  }
-
-  unfold @is_valid()
 }
 
 spec fn are_starting_masks(set: [u32], site: layout.Site) -> Bool {

@@ -158,17 +158,12 @@ proof fn Drawing.survives_growth(
       }
   } by {
     prove now.is_same_at(before, at)
-    unfold now.is_same_at(before, at)
-    unfold now.columns(last).record(at)
-    unfold before.columns(last).record(at)
   }
 }
 
 proof fn clears_lower(trail: u32, code: u32, shift: Shift) {
   claim (((trail & masks.below(shift)) | (code <<% shift)) & masks.below(shift))
-      == (trail & masks.below(shift)) by {
-    cases shift
-  }
+    == (trail & masks.below(shift))
 }
 
 proof fn reads_lower(a: u32, b: u32, mask: u32, shift: Shift, lower: Shift) {
@@ -178,13 +173,7 @@ proof fn reads_lower(a: u32, b: u32, mask: u32, shift: Shift, lower: Shift) {
     ((a >> lower) & mask) == ((b >> lower) & mask)
   } by {
     prove (mask & ~(masks.below(shift) >> lower)) == 0 by { cases lower }
-    prove ((a >> lower) & (masks.below(shift) >> lower)) == ((a & masks.below(shift)) >> lower) by {
-      cases lower
-    }
-
-    prove ((b >> lower) & (masks.below(shift) >> lower)) == ((b & masks.below(shift)) >> lower) by {
-      cases lower
-    }
+    prove ((a >> lower) & (masks.below(shift) >> lower)) == ((a & masks.below(shift)) >> lower)
   }
 }
 
@@ -283,8 +272,6 @@ proof fn marks_blank(hand: u32, new_hand: u32, drawn: Drawn, is_blank: Bool) {
 
   claim if is_clean(hand, drawn) {
     is_clean(new_hand, drawn + 1) and (hand & rack.blank_bit(drawn)) == 0
-  } by {
-    cases drawn
   }
 }
 
@@ -365,19 +352,4 @@ proof fn drawn_are_distinct(
   claim if are_distinct(parents) { are_distinct(children) }
 
   if not are_distinct(parents) { return }
-  unfold are_distinct(parents)
-  unfold are_distinct(children)
-  prove every later in 0..children.size {
-    every index in 0..later {
-      if children[later] is some(a) and children[index] is some(b) { a.draws != b.draws }
-    }
-  } by {
-    if parents.get(origins[later].parent - start) is some(some(x))
-        and parents.get(origins[index].parent - start) is some(some(y))
-        and children[later] is some(a)
-        and children[index] is some(b) {
-      prove x.draws == a.draws[..a.draws.size - 1] and y.draws == b.draws[..b.draws.size - 1]
-      prove origins[later].order() != origins[index].order()
-    }
-  }
 }

@@ -43,25 +43,10 @@ proof fn Board.opens(
 
   claim @is_opened(opened, shape, parents)
 
-  unfold @are_grounds(grounds)
   prove every tile in 0..max_rack_size {
     rows.has(opened.special, tile)
       == (rows.has(track.special, tile) or (tile == drawn and grounds[cell].is_special))
-  } by {
-    cases grounds[cell].is_special
   }
-
-  unfold @is_track(track, drawn, shape.distances)
-  prove not @is_valid()
-    or gaps(@tiles(), track.start, shape.length + 1)
-      == gaps(@tiles(), track.start, shape.length) + [cell]
-  prove every distances: [u8; max_rack_size] {
-    if has_distance(shape, distances) { @is_track(opened, drawn + 1, distances) }
-  } by {
-    unfold @is_track(opened, drawn + 1, distances)
-  }
-
-  unfold @is_opened(opened, shape, parents)
 }
 
 spec fn Search.opened(self, first_open: Int) -> [Track] {
@@ -107,11 +92,6 @@ proof fn Board.meets(self, track: Track, met: Track, tile: Tile, shape: Shape, p
   require met.length == shape.length + 1 and met.passed_points == track.passed_points + tile.points
 
   claim @has_met(met, tile.code, shape, parents)
-
-  if @is_valid() { @is_real(track.start + shape.length) }
-  unfold @is_track(track, shape.prefixes.drawn, shape.distances)
-  unfold @is_track(met, shape.prefixes.drawn, shape.distances)
-  unfold @has_met(met, tile.code, shape, parents)
 }
 
 // Whether a link is to none, or to one of the first `count` meetings that has this code.
@@ -228,8 +208,6 @@ proof fn Board.turns_to_first_page(self, parents: [Prefix?]) {
   require are_distinct(parents)
 
   claim @are_turned(parents, parents, 0)
-
-  unfold @are_turned(parents, parents, 0)
 }
 
 proof fn Board.keeps_turned(
@@ -242,9 +220,6 @@ proof fn Board.keeps_turned(
   require @are_turned(parents, prefixes, page) and are_kept(prefixes, kept)
 
   claim @are_turned(parents, kept, page)
-
-  unfold @are_turned(parents, prefixes, page)
-  unfold @are_turned(parents, kept, page)
 }
 
 proof fn Board.steps_on_page(self, page: Size, digit: masks.Digit) {
@@ -269,10 +244,6 @@ proof fn Board.turns_page(
     and are_followed(prefixes, digit, turned, @lexicon.graph.nodes)
 
   claim @are_turned(parents, turned, page * masks.page_size + digit + 1)
-
-  @steps_on_page(page, digit)
-  unfold @are_turned(parents, prefixes, page)
-  unfold @are_turned(parents, turned, page * masks.page_size + digit + 1)
 }
 
 // The words that were sifted from the first page are words on each of the tracks.
@@ -296,18 +267,6 @@ proof fn Board.finds_words(
 
   claim are_different(words)
     and every track in tracks { @are_words_on(track, shape.prefixes.drawn, words) }
-
-  unfold @are_turned(parents, prefixes, 0)
-  unfold are_distinct(found)
-  prove every word in words {
-    any other in parents {
-      other is some(parent) and parent.draws == word and parent.node.ends_word()
-    }
-  }
-
-  prove every track in tracks { @are_words_on(track, shape.prefixes.drawn, words) } by {
-    unfold @are_on(parents, track.start, shape.length, none)
-  }
 }
 
 // Whether each child is a parent with one more tile, whose code is below the limit.
@@ -327,12 +286,7 @@ spec fn Board.are_children(self, parents: [Prefix?], children: [Prefix?], limit:
   }
 }
 
-proof fn Board.has_no_children(self, parents: [Prefix?]) {
-  claim @are_children(parents, [], 0)
-
-  unfold @are_children(parents, [], 0)
-  unfold are_distinct([])
-}
+proof fn Board.has_no_children(self, parents: [Prefix?]) { claim @are_children(parents, [], 0) }
 
 proof fn Board.draws_from_sheet(
   self,
@@ -355,31 +309,6 @@ proof fn Board.draws_from_sheet(
 
   spec new_limit = (sheet.page + 1) * masks.page_size
   claim @are_children(parents, earlier + new, new_limit)
-
-  unfold @are_turned(parents, prefixes, sheet.page)
-  unfold @are_children(parents, earlier, limit)
-  prove every entry in new {
-    if entry is some(child) {
-      child.draws.last() is some(last)
-        and limit <= last.code < new_limit
-        and @lexicon.codes.is_in_use(last.code)
-        and any other in parents {
-          other is some(parent)
-            and child.draws == parent.draws + [last]
-            and child.node == @lexicon.graph.after_code(parent.node, last.code)
-        }
-    }
-  } by {
-    if entry?.draws.last() is some(last) { @steps_on_page(sheet.page, masks.digit_of(last.code)) }
-  }
-
-  prove are_distinct(earlier + new) by {
-    unfold are_distinct(earlier)
-    unfold are_distinct(new)
-    unfold are_distinct(earlier + new)
-  }
-
-  unfold @are_children(parents, earlier + new, new_limit)
 }
 
 proof fn Board.makes_drawn_shape(
@@ -398,25 +327,6 @@ proof fn Board.makes_drawn_shape(
   require longer.next_digit is none and has_distance(shape, longer.distances)
 
   claim @is_shape(longer, tracks, padded)
-
-  unfold @are_children(parents, children, limit)
-  pads_distinct(children, padded)
-  prove every track in tracks { @is_track_of(track, longer, padded) } by {
-    unfold @is_opened(track, shape, parents)
-    unfold @are_on(parents, track.start, shape.length, none)
-    prove every entry in padded {
-      if @is_valid() and entry is some(child) {
-        @are_letters(child.draws)
-          and child.node == @node_along(track.start, longer.length, child.draws)
-      }
-    } by {
-      if entry is some(child) { unfold @node_along(track.start, longer.length, child.draws) }
-    }
-
-    unfold @are_on(padded, track.start, longer.length, none)
-  }
-
-  unfold @is_shape(longer, tracks, padded)
 }
 
 proof fn Board.makes_passed_shape(
@@ -439,15 +349,7 @@ proof fn Board.makes_passed_shape(
 
   claim @is_shape(longer, tracks, prefixes)
 
-  unfold @are_turned(parents, prefixes, page)
   @steps_on_page(page, digit)
-  prove every track in tracks { @is_track_of(track, longer, prefixes) } by {
-    unfold @has_met(track, u32(page * masks.page_size + digit), shape, parents)
-    unfold @are_on(parents, track.start, shape.length, none)
-    unfold @are_on(prefixes, track.start, longer.length, digit)
-  }
-
-  unfold @is_shape(longer, tracks, prefixes)
 }
 
 // Whether the shapes from `first` on came of this one, and leave its sheets alone.

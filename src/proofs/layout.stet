@@ -13,8 +13,6 @@ internal proof fn Layout.twins_pair_up(self, cell: Int) {
   square = @sites[cell].square(direction)
   prove @extent().describes(cell, @sites[cell])
   @read_site(cell, square, direction)
-  @read_site(@twin(cell), square, direction.other())
-  @extent().has_one_cell(cell, @twin(@twin(cell)), square, direction)
 }
 
 proof fn Layout.read_site(self, cell: Int, square: Square, direction: Direction) {
@@ -23,26 +21,6 @@ proof fn Layout.read_site(self, cell: Int, square: Square, direction: Direction)
   claim 0 < cell < @sites.size - 1 and @is_square(cell) and @direction_of(cell) == direction
   claim @sites[cell].square(direction) == square
   claim @extent().is_at(@twin(cell), square, direction.other())
-
-  @extent().is_inside(cell, square, direction)
-  prove @extent().describes(cell, @sites[cell])
-  @extent().has_one_square(cell, square, @sites[cell].square(direction), direction)
-}
-
-proof fn Extent.is_inside(self, cell: Int, square: Square, direction: Direction) {
-  require @is_at(cell, square, direction)
-
-  claim @has(square) and 0 < cell < @cell_count() - 1 and @direction_of(cell) == direction
-
-  unfold @is_at(cell, square, direction)
-}
-
-proof fn Extent.has_one_cell(self, a: Int, b: Int, square: Square, direction: Direction) {
-  claim if @is_at(a, square, direction) and @is_at(b, square, direction) { a == b }
-}
-
-proof fn Extent.has_one_square(self, cell: Int, a: Square, b: Square, direction: Direction) {
-  claim if @is_at(cell, a, direction) and @is_at(cell, b, direction) { a == b }
 }
 
 spec fn Extent.has_bonus(self, cell: Int, site: Site, bonuses: [Bonus]) -> Bool {
@@ -59,13 +37,6 @@ proof fn Extent.twins_share_bonus(self, sites: [Site], bonuses: [Bonus], cell: I
   claim sites[cell].is_border() or sites.get(sites[cell].twin)?.bonus == sites[cell].bonus
 
   if sites[cell].is_border() { return }
-  (twin, direction) = (sites[cell].twin, @direction_of(cell))
-  square = sites[cell].square(direction)
-  prove @describes(cell, sites[cell])
-  @is_inside(twin, square, direction.other())
-  prove @describes(twin, sites[twin])
-  @has_one_square(twin, square, sites[twin].square(direction.other()), direction.other())
-  prove @has_bonus(cell, sites[cell], bonuses) and @has_bonus(twin, sites[twin], bonuses)
 }
 
 // The lines come one after another, with a border cell between each two.
@@ -102,17 +73,12 @@ proof fn Layout.ends_line(self, direction: Direction, line: Int) {
   claim end < @sites.size and not @is_square(end)
 
   prove @direction_of(end) == direction and end < @sites.size
-  if @is_square(end) {
-    prove @extent().describes(end, @sites[end])
-    unfold @extent().is_at(end, @square_on(end), direction)
-  }
+  if @is_square(end) { unfold @extent().is_at(end, @square_on(end), direction) }
 }
 
 internal proof fn Layout.lines_fill_cells(self) {
   claim @line_start(:across, 0) == 1 and @line_start(:down, 0) == @line_start(:across, @rows)
   claim @line_start(:down, @columns) == @sites.size and not @is_square(0)
-
-  if @is_square(0) { @twins_pair_up(0) }
 }
 
 // A cell's site says where it is.
@@ -121,11 +87,6 @@ internal proof fn Layout.locates(self, cell: Int) {
 
   claim @has(@square_on(cell))
   claim cell == @line_start(@direction_of(cell), @sites[cell].line) + @sites[cell].offset
-
-  prove @extent().describes(cell, @sites[cell])
-
-  unfold @extent().is_at(cell, @square_on(cell), @direction_of(cell))
-  unfold @line_start(@direction_of(cell), @sites[cell].line)
 }
 
 // Cells with no border between them are in one line.
@@ -135,12 +96,8 @@ internal proof fn Layout.stays_in_line(self, first: Int, last: Int) {
   claim @is_in_line(first, last)
 
   (direction, site) = (@direction_of(first), @sites[first])
-  @locates(first)
   @has_line(direction, site.line)
   square = Square.along(direction, site.line, site.offset + last - first)
-  prove site.offset + last - first < @line_count(direction.other())
-  unfold @line_start(direction, site.line)
-  unfold @extent().is_at(last, square, direction)
   @read_site(last, square, direction)
 }
 

@@ -68,33 +68,6 @@ proof fn Board.lists_more_words(
   require @has_listed(middle, last, tracks, length, words[split..end])
 
   claim @has_listed(first, last, tracks, length, words[..end])
-
-  prove every target: Target {
-    Int(words[..split].has(target.draws)) + Int(words[split..end].has(target.draws))
-      <= Int(words[..end].has(target.draws))
-  }
-}
-
-proof fn Board.lists_next_track(
-  self,
-  first: [Play],
-  middle: [Play],
-  last: [Play],
-  tracks: [Track],
-  index: Int,
-  length: Int,
-  words: [List<Draw>],
-) {
-  require 0 <= index < tracks.size
-  require @has_listed(first, middle, tracks[..index], length, words)
-  require @has_listed(middle, last, [tracks[index]], length, words)
-
-  claim @has_listed(first, last, tracks[..index + 1], length, words)
-
-  prove every start: Int {
-    starting_at(tracks[..index + 1], start)
-      == starting_at(tracks[..index], start) + starting_at([tracks[index]], start)
-  }
 }
 
 proof fn Board.lists_lane(
@@ -117,9 +90,6 @@ proof fn Board.lists_lane(
   claim @has_listed(first, plays + [play], [track], track.length, words[..lane + 1])
 
   prove not words[..next].has(words[lane]) and words[..lane + 1].has(words[lane])
-  prove every target: Target {
-    not words[..next].has(target.draws) or words[..lane + 1].has(target.draws)
-  }
 }
 
 // The node that a track's first squares lead to, with these draws on the empty ones.
@@ -321,11 +291,7 @@ proof fn Board.tallies_tile(
 
   claim 0 <= factor <= Int.max_value()
 
-  unfold @is_tally(laid, done, points, factor, crossing_scores, fits)
   @scores_crossing(new)
-  prove laid[..done + 1] == laid[..done] + [new] and laid[done..] == [new] + laid[done + 1..]
-  prove @new_points(new) == value * bonus.letter
-  prove @word_factor(laid[..done + 1]) == min(factor * bonus.word, Int.max_value())
 }
 
 // A plain square has nothing to add.
@@ -348,8 +314,6 @@ proof fn Board.skips_plain(
 
   if done == next { return }
   @crossing_points_are_right(laid[done].cell)
-  prove @crosses_well(laid[done]) and @bonus_at(laid[done].cell) == layout.Bonus {}
-  @tallies_tile(laid, done, points, factor, crossing_scores, fits)
   @skips_plain(laid, done + 1, next, points, factor, crossing_scores, fits)
 }
 
@@ -658,13 +622,6 @@ proof fn Listing.keeps_words(self, later: Listing, words: [List<Draw>], totals: 
   require @has_words(words, totals) and later.has_same_row(self)
 
   claim later.has_words(words, totals)
-
-  prove every lane, word in words {
-    later.has_word(lane, word, totals[lane]) == @has_word(lane, word, totals[lane])
-  } by {
-    unfold later.has_word(lane, word, totals[lane])
-    unfold @has_word(lane, word, totals[lane])
-  }
 }
 
 proof fn Listing.starts_tally(
@@ -682,12 +639,7 @@ proof fn Listing.starts_tally(
   claim not @board.is_valid()
     or every tile in shape.prefixes.drawn..max_rack_size { not rows.has(track.special, tile) }
 
-  prove every lane in 0..lanes { rows.has(tally.fitting, lane) == (lane < words.size) } by {
-    cases words.size
-  }
-
   if not @board.is_valid() { return }
-  unfold @board.is_track(track, shape.prefixes.drawn, shape.distances)
   prove every lane, word in words {
     @board.is_tally(@board.laid_along(track, word), 0, totals[lane], 1, 0, true)
   } by {

@@ -20,10 +20,4 @@ pub proof fn same_letters_are_same_set(a: [u32], b: [u32], from: Int) {
     code = u32(from * page_size + digit)
     prove holds(a, code) == holds(b, code)
   }
-
-  same_digits_are_same_mask(a[from], b[from])
-}
-
-proof fn same_digits_are_same_mask(a: u32, b: u32) {
-  claim if every digit in 0..32 { has(a, digit) == has(b, digit) } { a == b }
 }

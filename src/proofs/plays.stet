@@ -24,8 +24,6 @@ proof fn FormedWord.reads_on(self, tiles: [Tile?], play: Play) {
     laid = play.laid_from(@origin, @first, @end)
     prove laid == [laid[0]] + play.laid_from(@origin, @first + 1, @end)
     unfold FormedWord { ..self, cell: @cell + 1, first: @first + 1 }.letters(tiles, play)
-  } else {
-    unfold FormedWord { ..self, cell: @cell + 1 }.letters(tiles, play)
   }
 }
 
@@ -36,10 +34,4 @@ proof fn Board.scores_crossing(self, new: Laid) {
     some(points) => (@new_points(new) + points) * @bonus_at(new.cell).word
     none => 0
   }
-
-  @crossing_points_are_right(new.cell)
-  crossing = new.crossing(@layout)
-  prove @bonus_at(crossing.cell) == @bonus_at(new.cell)
-  prove @word_factor([crossing]) == @bonus_at(new.cell).word
-  prove @old_points([crossing]) == (@cells.items[new.cell].crossing_points else 0)
 }

@@ -132,17 +132,9 @@ proof fn Prefixes.reads_same(self, at: Int, other: Prefixes, other_at: Int, draw
   claim @draws_at(at, drawn) == other.draws_at(other_at, drawn)
     and item(@hands, at) == item(other.hands, other_at)
 
-  unfold @columns(last).record(at)
-  unfold other.columns(last).record(other_at)
-  prove every index in 0..last {
-    item(@trails[index], at) == @columns(last).record(at).earlier[index]
-  }
-
   prove every index in 0..last + 1 {
     item(@trails[index], at) == item(other.trails[index], other_at)
   }
-
-  prove every tile in 0..drawn { @code_at(at, tile) == other.code_at(other_at, tile) }
 }
 
 proof fn Prefixes.is_same_by_record(self, other: Prefixes, at: Int, last: Int) {
@@ -157,27 +149,6 @@ proof fn Prefixes.is_same_by_record(self, other: Prefixes, at: Int, last: Int) {
     and item(@links, at) == item(other.links, at)
 
   claim @is_same_at(other, at)
-
-  unfold @columns(last).record(at)
-  unfold other.columns(last).record(at)
-  prove every index in 0..last {
-    item(@trails[index], at) == @columns(last).record(at).earlier[index]
-  }
-
-  unfold @is_same_at(other, at)
-}
-
-proof fn Prefixes.same_at_reads_same(self, other: Prefixes, at: Int, drawn: TileCount) {
-  require @is_like(other) and @is_same_at(other, at) and drawn <= @rack.size
-
-  claim @draws_at(at, drawn) == other.draws_at(at, drawn)
-    and item(@hands, at) == item(other.hands, at)
-  claim @node_at(at) == other.node_at(at)
-    and @sifted_node(at) == other.sifted_node(at)
-    and @unfetched_node(at) == other.unfetched_node(at)
-
-  unfold @is_same_at(other, at)
-  prove every tile in 0..drawn { @code_at(at, tile) == other.code_at(at, tile) }
 }
 
 // A batch is the same if its part of the columns is.
@@ -193,8 +164,6 @@ pub proof fn Prefixes.keeps_batch(self, other: Prefixes, batch: Batch) {
       and @node_at(at) == other.node_at(at)
       and @sifted_node(at) == other.sifted_node(at)
       and @unfetched_node(at) == other.unfetched_node(at)
-  } by {
-    @same_at_reads_same(other, at, batch.drawn)
   }
 }
 
@@ -202,12 +171,6 @@ pub proof fn Prefixes.keeps_in_turn(self, middle: Prefixes, first: Prefixes, sta
   require @keeps(middle, start, end) and middle.keeps(first, start, end)
 
   claim @keeps(first, start, end)
-
-  prove every at in start..end { @is_same_at(first, at) } by {
-    unfold @is_same_at(middle, at)
-    unfold middle.is_same_at(first, at)
-    unfold @is_same_at(first, at)
-  }
 }
 
 // Whether each of these is a different index from `start` up to `end`.
@@ -232,9 +195,6 @@ proof fn stay_distinct(parents: [Prefix?], children: [Prefix?], sources: [Int], 
   }
 
   claim if are_distinct(parents) { are_distinct(children) }
-
-  unfold are_distinct(parents)
-  unfold are_distinct(children)
 }
 
 // A column reads as zeros past its end, so growing changes nothing that a claim can see.
@@ -308,9 +268,6 @@ pub proof fn pads_distinct(prefixes: [Prefix?], padded: [Prefix?]) {
   require is_padded(prefixes, padded)
 
   claim if are_distinct(prefixes) { are_distinct(padded) }
-
-  unfold are_distinct(prefixes)
-  unfold are_distinct(padded)
 }
 
 proof fn pads_followed(
@@ -323,8 +280,6 @@ proof fn pads_followed(
   require are_followed(parents, digit, children, nodes) and is_padded(children, padded)
 
   claim are_followed(parents, digit, padded, nodes)
-
-  pads_distinct(children, padded)
 }
 
 // Whether the new columns have this stack's own prefixes, except from `start` up to `end`.

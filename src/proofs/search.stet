@@ -156,10 +156,6 @@ proof fn Search.keeps_shape(self, earlier: Search, shape: Shape) {
   claim @has_shape(shape)
 
   @prefixes.keeps_batch(earlier.prefixes, shape.prefixes)
-  prove identical(
-    @tracks.items()[shape.first_track..shape.end_track],
-    earlier.tracks.items()[shape.first_track..shape.end_track],
-  )
 }
 
 // The shapes whose prefixes weren't touched are still ready.
@@ -358,12 +354,8 @@ proof fn Search.takes_step(
   tracks = @tracks.items()[shape.first_track..shape.end_track]
   (parents, children) = (before.prefixes_of(shape), @prefixes_of(stepped))
   unfold @board.is_shape(shape, tracks, parents)
-  prove every track in tracks { @board.are_on(children, track.start, shape.length, none) } by {
-    unfold @board.are_on(parents, track.start, shape.length, shape.next_digit)
-    unfold @board.are_on(children, track.start, shape.length, none)
-  }
+  prove every track in tracks { @board.are_on(children, track.start, shape.length, none) }
 
-  unfold @board.is_shape(stepped, tracks, children)
   prove @has_shape(stepped)
   prove @has_shapes(first, Floor { ..floor, track: used })
 }
@@ -376,8 +368,6 @@ proof fn Board.lists_once(self, plays: [Play]) {
     every index in 0..later { @laid(plays[index]) != @laid(plays[later]) }
   } by {
     target = @target_of(@laid(plays[later]))
-    prove @times_listed(plays, target)
-      == @times_listed(plays[..later], target) + @times_listed(plays[later..], target)
     prove @times_listed(plays[later..], target) >= 1
     prove @times_listed(plays[..later], target) >= Int(@target_of(@laid(plays[index])) == target)
   }
@@ -394,10 +384,7 @@ proof fn Board.passes_run(self, start: Int, length: Int) {
     and every cell in start..start + length { @layout.is_square(cell) }
 
   after_is_run(@tiles(), start - 1)
-  if length > 0 {
-    @passes_run(start, length - 1)
-    @is_real(start + length - 1)
-  }
+  if length > 0 { @passes_run(start, length - 1) }
 }
 
 proof fn Board.starts_after_run(
@@ -423,20 +410,11 @@ proof fn Board.starts_after_run(
 
   claim @is_shape(shape, [passed], prefixes)
 
-  unfold @is_shape(shape, [passed], prefixes)
-  unfold @is_track(track, 0, [0; max_rack_size])
-  unfold @is_track(passed, 0, shape.distances)
-  unfold @are_on(prefixes, track.start, shape.length, none)
   if not @is_valid() { return }
-  @layout.twins_pair_up(track.start)
-  after_is_run(@tiles(), track.start - 1)
   @passes_run(track.start, run.size)
   @walks_track(track.start, run.size, [])
-  prove tiles_after(@tiles(), track.start + run.size - 1) == []
-  prove @laid_on([], []) == []
   prove @node_along(track.start, run.size, [])
     == @lexicon.after(@lexicon.graph.root, letters_of(run))
-  prove points_passed(@tiles(), track.start, run.size) == points_of(run)
 }
 
 spec fn Search.has_started(self, earlier: Search) -> Bool {
@@ -465,10 +443,4 @@ proof fn Board.makes_empty_shape(self, shape: Shape, tracks: [Track], prefixes: 
   }
 
   claim @is_shape(shape, tracks, prefixes)
-
-  prove every track in tracks { @are_on(prefixes, track.start, 0, none) } by {
-    unfold @are_on(prefixes, track.start, 0, none)
-  }
-
-  unfold @is_shape(shape, tracks, prefixes)
 }

@@ -154,10 +154,6 @@ proof fn Board.allows_nothing(self, cell: Int) {
   require @is_up_to_date() and is_taken(@tiles(), cell)
 
   claim every mask in @masks_of(cell) { mask == 0 }
-
-  prove @is_fresh(cell)
-
-  unfold Surroundings {}.give(@lexicon, @cells.items[cell].crossing_points, @masks_of(cell))
 }
 
 proof fn Board.finds_anchor(self, cell: Int) {
@@ -170,7 +166,4 @@ proof fn Board.finds_anchor(self, cell: Int) {
   }
 
   claim if @is_empty() and @layout.square_on(cell) == @layout.start { @is_anchor(cell) }
-
-  unfold @is_anchor(cell)
-  @layout.twins_pair_up(cell)
 }
