@@ -72,7 +72,10 @@ BoardError is Shown {
 // Makes an empty board.
 pub fn Board.new(take lexicon: Lexicon, take layout: Layout, rules: Rules = Rules {}) -> Board
     fails BoardError {
-  claim if succeeds { result.is_valid() and result.is_empty() }
+  claim if succeeds {
+    result.is_valid() and result.is_empty() and result.rules == rules
+  }
+
   claim if succeeds { has_no_tile(result.tiles()) }
 
   claim if succeeds {
@@ -113,7 +116,10 @@ pub fn Board.new(take lexicon: Lexicon, take layout: Layout, rules: Rules = Rule
 // row, with spaces between its squares. A square is a dot, a symbol, or ? and a symbol for a blank.
 // Its words needn't be in the list, since a game may let an unchallenged one stand.
 pub fn Board.with_position(self, position: Str) -> Board fails BoardError {
-  claim if succeeds { result.is_valid() }
+  claim if succeeds { result.is_valid() and result.rules == @rules }
+  claim if succeeds {
+    identical(result.lexicon, @lexicon) and identical(result.layout, @layout)
+  }
 
   grid = split_grid(position)
   if grid.size != @layout.rows or grid.any(entries => entries.size != @layout.columns) {

@@ -25,6 +25,8 @@ pub type Lexicon {
 // The words may be in any order, and may repeat. An empty one is ignored.
 pub fn Lexicon.new(take alphabet: Alphabet, words: [Str]) -> Lexicon
     fails Unspellable | TooManyWords {
+  claim if succeeds { identical(result.alphabet.value, alphabet) }
+
   codes = Codes.new(alphabet, words)
   graph = Graph.new(spell_all(alphabet, codes, words))
   pairs = Pairs.new(graph, codes.pages)

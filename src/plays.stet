@@ -60,6 +60,12 @@ fn Board.cell_of(self, play: Play, index: Drawn) -> Int {
 
 // The tiles that the play takes from the rack, in reading order.
 pub fn Board.placements(self, play: Play) -> List<Placement> {
+  claim result.size == play.size and every index, placed in result {
+    placed.square == play.square(index)
+      and placed.is_blank == @laid(play)[index].is_blank
+      and placed.symbol == @symbol_of(@laid(play)[index].letter)
+  }
+
   List.filled_by(play.size, index => Placement {
     square: play.square(index),
     symbol: @symbol_of(play.letter(index)),
