@@ -1,3 +1,4 @@
+import random
 import ./alphabet { Alphabet, Letter }
 import ./codes { Codes }
 
@@ -58,4 +59,46 @@ test "a node can have every letter of a page" {
     expect graph.child(after_first, codes.by_letter[n]).ends_word()
     expect not graph.child(after_first, codes.by_letter[(n + 1) % 130]).ends_word()
   }
+}
+
+// Every path to a word's end, in order.
+fn Graph.words_after(self, node: Node, path: [u8]) -> List<List<u8>> {
+  var words = List<List<u8>>()
+  if node.ends_word() { words.push(copy path) }
+  for digit in 0..masks.page_size {
+    if not masks.has(node.digits, digit) { continue }
+
+    // allow(may-not-terminate): each call's path is longer, and no word is endless.
+    words.append(@words_after(@step(node, digit), concat([path, [u8(digit)]])))
+  }
+
+  words
+}
+
+test "a graph of long words that are nearly alike has no others" (seed: u64) {
+  var rng = random.new(seed)
+  first = List.filled_by(rng.between(1, 256), _ => u8(rng.below(masks.page_size)))
+  var words: List<List<u8>> = [first]
+  for _ in 0..40 {
+    var word = copy words[rng.below(words.size)]
+    word[rng.below(word.size)] = u8(rng.below(masks.page_size))
+    if rng.chance(0.2) { word.truncate(rng.between(1, word.size)) }
+    words.push(word)
+  }
+
+  graph = graph_of(words)
+  expect graph.words_after(graph.root, []) == Set.of(words).keys().sorted()
+}
+
+test "children are shared only if they're all alike, however crowded the table is" {
+  children = List.filled_by(masks.page_size, n => Node { digits: u32(n), link: 1 })
+  var other = copy children[..]
+  edit changed = other[each(0..masks.page_size)]
+  changed = each(Node { ..changed, link: 0 }, Node { ..changed, digits: 99 })
+
+  // With one slot, every hash leads to the first children.
+  var nodes: List<Node> = [Node {}], slots: List<u32> = [0]
+  first = pack(edit nodes, edit slots, children)
+  expect nodes[pack(edit nodes, edit slots, other)..] == other[..]
+  expect pack(edit nodes, edit slots, children) == first
 }

@@ -83,3 +83,29 @@ test "word bonuses can multiply to any size if no tile has points" {
   expect plays.map(play => play.score) == [50]
   expect board.play(plays[0]) succeeds
 }
+
+test "each letter of a full page can follow tiles on the board, from a rack or a blank" {
+  symbols = List.filled_by(32, n => "<{n}>")
+  alphabet = Alphabet.new(symbols.map(symbol => (symbol[..], u16(1))))
+  symbol = symbols[each(0..32)]
+  board = Board.new(Lexicon.new(alphabet, ["<1><2>{symbol}"]), Layout.parse(". . ."))
+    .with_position("<1> <2> .")
+
+  expect listed(board, "{symbol} ?") == ["0,2 across {symbol} = 3", "0,2 across ?{symbol} = 2"]
+}
+
+test "the last row and the last column of the largest board are searched" {
+  position = plain_layout(255, 256) + "{". ".repeat(255)}T"
+  expect listed(position_with("AT", position), "A")
+    == ["254,255 down A = 2", "255,254 across A = 2"]
+}
+
+test "no play is missed among a thousand islands" {
+  three_rows = plain_layout(2, 96) + "{". . T ".repeat(32)}\n"
+  board = position_with("AT SAT", three_rows.repeat(32))
+
+  // Each T can end AT or SAT, across or down, except that SAT can't touch the T before it.
+  plays = board.plays("A S")
+  expect plays.count(play => play.tile_count() == 1) == 2 * 32 * 32
+  expect plays.count(play => play.tile_count() == 2) == 2 * 32
+}
