@@ -77,15 +77,32 @@ The top of src/search.stet says how the search works, and src/graph.stet has the
 
 ## What's proved
 
-- Making any number of moves and then taking them back leaves the board exactly as it was, with every tile and every mask (proved.stet).
+These hold for every alphabet, layout, position and rack. src/game.stet has the rules of the game as the claims state them.
+
+- **Every listed play is legal.** Its tiles go on empty squares in one unbroken line, it touches a tile or covers the start, and each word that it forms is one that the lexicon has.
+- **No play is listed twice,** even a single tile that forms a word each way.
+- **Every listed play has the right score.** A bonus counts only under a tile that the play places, and a blank scores nothing.
+- `judge` and `play` accept only such plays, with such scores. A judged play has just the tiles that it was given, and a move adds just its own.
+- `placements` gives a play's tiles, and `words` gives every word of a play that's yet to be made.
+- **A tile is never split, and a letter never loses its mark,** when a word is looked up or a symbol is read. A word is cut into whole tiles, each the longest that fits, which together are all of its text. It's refused only where no tile fits.
+- **Every mask has just the letters that its crossing word allows,** on a new board, in a given position, and after any moves and take-backs. So two boards of one game that have the same tiles have the same masks.
+- **Taking back any number of moves** leaves the board exactly as it was, with every tile and every mask (proved.stet).
 - A move that's refused changes nothing.
 
-The proofs cover calls that return. Indexes and sums that aren't proved are checked at run time, and a game whose scores could overflow is refused when its board is made.
+### Where the proofs stop
+
+- They don't say that any play is listed, or that `judge` and `play` accept every legal one. Nor do they say that the rack holds a listed play's tiles.
+- They start from the word graph, and not from the list that you gave `Lexicon.new`. That cuts its words by a faster way than the proved one, and neither that nor building the graph is proved.
+- They start from a layout's bonuses and start square, and a position's tiles, once those have been read from text.
+- They take Unicode's decompositions and categories as the `unicode` package gives them.
+- They cover calls that return. Indexes and sums that aren't proved are checked at run time.
+- In the claims, a word's bonuses multiply up to the largest Int and no further. `Board.new` refuses a game whose scores could overflow, so that only happens if no tile has points. That refusal is only tested.
 
 ## What's only tested
 
-- Every word that a listed play forms is in the list, each legal play is listed exactly once, bonuses count only under new tiles, and the masks are right after each move. Random games are compared with a plain model of the rules (tests/model.tests), on small boards.
-- With 280,000 words, on the largest board and with the largest alphabet, each listed play is distinct, forms only listed words, and gets the same score from `judge` (test/full_size.stet). For each game's first turns, a plain search checks that no play is missing.
-- Cutting words into tiles never splits a tile or drops a tone mark. The faster way that a word list is cut is compared with the plain one.
+- **No legal play is missing, and each listed one can be made from the rack.** Random games on small boards are compared with a plain model of the rules (tests/model.tests). So are their words, masks and scores, with points and bonuses up to the limits above, and what `judge` says of tiles that are laid at random.
+- **The same at full size** (test/full_size.stet). With 280,000 words, a plain search finds the same plays on every turn, until a board of 15 by 15 has at least 120 tiles. It does the same for a few turns on the largest board, and with the largest alphabet. It leaves legality to `judge`.
+- **A lexicon has exactly the words that it was given.** The faster way to cut them is compared with the proved one, and graphs are compared with plain lists.
+- Reading racks, layouts and positions, writing a position, and the reason that's given for a refusal.
 
 `board.play` also judges each move again as it's made.
