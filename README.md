@@ -89,6 +89,8 @@ These hold for every alphabet, layout, position and rack. src/game.stet has the 
 - **Taking back any number of moves** leaves the board exactly as it was, with every tile and every mask (proved.stet).
 - A move that's refused changes nothing.
 
+The first `stet prove` of a program that imports the package proves some of this again, which takes about a minute. slow/importer.sh checks that it passes, so run that after you change a proof.
+
 ### Where the proofs stop
 
 - They don't say that any play is listed, or that `judge` and `play` accept every legal one. Nor do they say that the rack holds a listed play's tiles.

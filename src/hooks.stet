@@ -28,7 +28,11 @@ pub fn Pairs.new(graph: Graph, pages: Size) -> Pairs? {
     invariant are_pairs_below(graph, pages, before, after, first, 0)
 
     node = graph.child(graph.root, first)
-    if node.digits == 0 { continue }
+    if node.digits == 0 {
+      proof skips_first(graph, pages, before, after, first)
+      continue
+    }
+
     for second in start..end {
       invariant before.size == after.size == end * pages
       invariant are_pairs_below(graph, pages, before, after, first, second)

@@ -239,12 +239,17 @@ inline fn Search.extend(edit self, shape: Shape) {
     (opened, passed) = (sorted.opened(first_open), @opened(drawn.tracks.size))
     prove identical(@opened(first_open), opened + passed)
 
-    prove not @board.is_valid() or every start: Int {
-      starting_at(opened + passed, start) <= starting_at(tracks, start)
-    }
-
-    all_of_length(tracks, shape.length)
-    all_of_length(opened + passed, shape.length + 1)
+    @board.spends_shape(
+      shape,
+      parents,
+      tracks,
+      opened,
+      passed,
+      sorted.blocked.items(),
+      sorted.endings.items(),
+      old @listing.plays,
+      @listing.plays,
+    )
   }
 }
 

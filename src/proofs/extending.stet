@@ -410,21 +410,71 @@ spec fn Search.has_added_sheets(self, earlier: Search) -> Bool {
 }
 
 // Whether the only new plays are good ones of the shape's length, at most one for each ending.
-spec fn Search.has_listed_once(self, earlier: Search, shape: Shape) -> Bool {
-  (before, plays) = (earlier.listing.plays, @listing.plays)
-  not @board.is_valid()
-    or ((not @board.are_listable(before) or @board.are_listable(plays)) and every target: Target {
-      @board.times_listed(plays, target)
-        <= @board.times_listed(before, target)
-          + if target.length == shape.length {
-            starting_at(@endings.items(), target.start)
-          } else {
-            0
-          }
+spec fn Board.has_listed_once(
+  self,
+  earlier: [Play],
+  plays: [Play],
+  endings: [Track],
+  length: Int,
+) -> Bool {
+  not @is_valid()
+    or ((not @are_listable(earlier) or @are_listable(plays)) and every target: Target {
+      @times_listed(plays, target)
+        <= @times_listed(earlier, target)
+          + if target.length == length { starting_at(endings, target.start) } else { 0 }
     })
+}
+
+spec fn Search.has_listed_once(self, earlier: Search, shape: Shape) -> Bool {
+  @board.has_listed_once(earlier.listing.plays, @listing.plays, @endings.items(), shape.length)
 }
 
 // The new prefixes that haven't been fetched yet.
 spec fn Search.drawn_up_to(self, end: Size, drawn: TileCount) -> [Prefix?] {
   @prefixes.unfetched(Batch { start: @prefixes.size, end, drawn: min(drawn + 1, max_rack_size) })
+}
+
+// Each of a shape's tracks gives at most one play of its length, and goes on to at most one shape.
+proof fn Board.spends_shape(
+  self,
+  shape: Shape,
+  parents: [Prefix?],
+  tracks: [Track],
+  opened: [Track],
+  passed: [Track],
+  blocked: [Track],
+  endings: [Track],
+  earlier: [Play],
+  plays: [Play],
+) {
+  require every track in tracks { track.length == shape.length }
+  require every track in opened { @is_opened(track, shape, parents) }
+  require every track in passed { track.length == shape.length + 1 }
+  require every start: Int { starting_at(passed, start) <= starting_at(blocked, start) }
+  require not @is_valid() or every start: Int {
+    starting_at(opened, start) + starting_at(blocked, start) <= starting_at(tracks, start)
+      and starting_at(endings, start) <= starting_at(tracks, start)
+  }
+
+  require @has_listed_once(earlier, plays, endings, shape.length)
+
+  claim @has_spent(earlier, tracks, plays, opened + passed)
+
+  // The opened tracks have been moved on, so every track that's left is one longer.
+  prove every track in opened { track.length == shape.length + 1 } by {
+    unfold @is_opened(track, shape, parents)
+  }
+
+  prove every target: Target {
+    if @is_valid() {
+      @times_listed(plays, target) + leading_to(opened + passed, target)
+        <= @times_listed(earlier, target) + leading_to(tracks, target)
+    }
+  } by {
+    all_of_length(tracks, shape.length, target)
+    all_of_length(opened, shape.length + 1, target)
+    all_of_length(passed, shape.length + 1, target)
+    prove leading_to(opened + passed, target)
+      == leading_to(opened, target) + leading_to(passed, target)
+  }
 }

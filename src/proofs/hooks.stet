@@ -44,3 +44,29 @@ pub proof fn pages_make_hooks(set: [u32], graph: Graph, node: Node, rest: [u8]) 
 
   claim are_hooks(set, graph, node, rest)
 }
+
+// A letter that no word goes on from starts no pair.
+proof fn skips_first(graph: Graph, pages: Size, before: [u32], after: [u32], first: Code) {
+  require are_pairs_below(graph, pages, before, after, first, 0)
+  require graph.after_code(graph.root, first).digits == 0
+
+  claim are_pairs_below(graph, pages, before, after, first + 1, 0)
+
+  // This is an induction, which is slow to find along with the rest.
+  prove every second: Code {
+    graph.after_code(graph.after_code(graph.root, first), second) == Node {}
+  } by {
+    leads_nowhere(graph, graph.after_code(graph.root, first), second)
+  }
+}
+
+proof fn leads_nowhere(graph: Graph, node: Node, code: Code) {
+  require node.digits == 0
+  decreases code
+
+  claim graph.after_code(node, code) == Node {}
+
+  if masks.page_of(code) > 0 {
+    leads_nowhere(graph, node, masks.escape_to(masks.page_of(code)))
+  }
+}

@@ -128,13 +128,11 @@ spec fn Board.has_spent(
     })
 }
 
-proof fn all_of_length(tracks: [Track], length: Int) {
+proof fn all_of_length(tracks: [Track], length: Int, target: Target) {
   require every track in tracks { track.length == length }
 
-  claim every target: Target {
-    leading_to(tracks, target)
-      == if length <= target.length { starting_at(tracks, target.start) } else { 0 }
-  }
+  claim leading_to(tracks, target)
+    == if length <= target.length { starting_at(tracks, target.start) } else { 0 }
 }
 
 proof fn splits_tracks(tracks: [Track], first: Int, middle: Int, end: Int) {

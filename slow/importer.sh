@@ -1,0 +1,15 @@
+#!/bin/sh
+# A program that imports the package proves many of its claims again, and doesn't get proofs/found/.
+# This checks that README.md's example still passes `stet prove`. Run it from the package's folder.
+set -e
+package=$PWD
+scratch=$(mktemp -d)
+trap 'rm -rf "$scratch"' EXIT
+
+stet new "$scratch/game" tool empty
+cd "$scratch/game"
+rm -f src/main.tests
+stet add "$package" games/wordtiles
+sed -n '/^```stet$/,/^```$/p' "$package/README.md" | grep -v '^```' > src/main.stet
+stet run src/main.stet | grep 'LLONG scores 32'
+stet prove --fresh
