@@ -128,7 +128,6 @@ pub fn Board.with_position(self, position: Str) -> Board fails BoardError {
 
   var board = Board.new(@lexicon, @layout.value, @rules)
   for row, entries in grid {
-    invariant board.has_given_tiles != has_no_tile(board.tiles())
     invariant board.is_refreshable()
       and board.moves.is_empty()
       and identical(board.layout, @layout)

@@ -496,7 +496,6 @@ inline fn Search.turn_pages(
         @prefixes.fetched(sheet.prefixes),
       )
       @keeps_sheets(before, 0, 0, index + 1, shape, parents, floor)
-      prove @is_sheet(sheet, false, shape, parents, floor)
     }
 
     spec next = digit + 1
@@ -525,7 +524,6 @@ inline fn Search.draw(
   start = @prefixes.size
   var end = start
   spec var limit = 0
-  proof @board.has_no_children(parents)
   for index, sheet in @sheets {
     invariant @prefixes.size == start <= end and @prefixes.changes_only(old @prefixes, 0, 0)
     invariant (end == start or drawn < @rack.size)

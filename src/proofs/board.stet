@@ -72,8 +72,6 @@ proof fn pairs_are_hooks(lexicon: Lexicon, tile: Tile, is_before_tile: Bool) {
       are_hooks_between(set, lexicon, [tile], [])
     }
   }
-
-  prove lexicon.codes.path_of([tile.letter]) == masks.path_of(tile.code)
 }
 
 proof fn put_leaves_refreshable(earlier: Board, board: Board, cell: Int, tile: Tile) {
@@ -104,13 +102,6 @@ proof fn put_leaves_refreshable(earlier: Board, board: Board, cell: Int, tile: T
 
   prove every other in 0..board.layout.sites.size {
     surroundings(board.tiles(), board.layout, other).has_word() or board.is_fresh(other)
-  } by {
-    if other == cell or other == twin {} else {
-      prove identical(
-        surroundings(board.tiles(), board.layout, other),
-        surroundings(earlier.tiles(), board.layout, other),
-      )
-    }
   }
 }
 

@@ -42,11 +42,6 @@ proof fn Board.opens(
   require opened.special == (track.special | ((u16(1) << drawn) * u16(grounds[cell].is_special)))
 
   claim @is_opened(opened, shape, parents)
-
-  prove every tile in 0..max_rack_size {
-    rows.has(opened.special, tile)
-      == (rows.has(track.special, tile) or (tile == drawn and grounds[cell].is_special))
-  }
 }
 
 spec fn Search.opened(self, first_open: Int) -> [Track] {
@@ -286,8 +281,6 @@ spec fn Board.are_children(self, parents: [Prefix?], children: [Prefix?], limit:
   }
 }
 
-proof fn Board.has_no_children(self, parents: [Prefix?]) { claim @are_children(parents, [], 0) }
-
 proof fn Board.draws_from_sheet(
   self,
   parents: [Prefix?],
@@ -461,9 +454,7 @@ proof fn Board.spends_shape(
   claim @has_spent(earlier, tracks, plays, opened + passed)
 
   // The opened tracks have been moved on, so every track that's left is one longer.
-  prove every track in opened { track.length == shape.length + 1 } by {
-    unfold @is_opened(track, shape, parents)
-  }
+  prove every track in opened { track.length == shape.length + 1 }
 
   prove every target: Target {
     if @is_valid() {
@@ -474,7 +465,5 @@ proof fn Board.spends_shape(
     all_of_length(tracks, shape.length, target)
     all_of_length(opened, shape.length + 1, target)
     all_of_length(passed, shape.length + 1, target)
-    prove leading_to(opened + passed, target)
-      == leading_to(opened, target) + leading_to(passed, target)
   }
 }

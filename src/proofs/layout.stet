@@ -11,7 +11,6 @@ internal proof fn Layout.twins_pair_up(self, cell: Int) {
 
   direction = @direction_of(cell)
   square = @sites[cell].square(direction)
-  prove @extent().describes(cell, @sites[cell])
   @read_site(cell, square, direction)
 }
 
@@ -72,7 +71,6 @@ proof fn Layout.ends_line(self, direction: Direction, line: Int) {
   spec end = @first_cell(direction) + (line + 1) * @extent().line_size(direction) - 1
   claim end < @sites.size and not @is_square(end)
 
-  prove @direction_of(end) == direction and end < @sites.size
   if @is_square(end) { unfold @extent().is_at(end, @square_on(end), direction) }
 }
 
@@ -97,8 +95,6 @@ internal proof fn Layout.stays_in_line(self, first: Int, last: Int) {
 
   (direction, site) = (@direction_of(first), @sites[first])
   @has_line(direction, site.line)
-  square = Square.along(direction, site.line, site.offset + last - first)
-  @read_site(last, square, direction)
 }
 
 internal spec fn Layout.is_in_line(self, first: Int, last: Int) -> Bool {

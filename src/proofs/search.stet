@@ -366,7 +366,6 @@ proof fn Board.lists_once(self, plays: [Play]) {
     every index in 0..later { @laid(plays[index]) != @laid(plays[later]) }
   } by {
     target = @target_of(@laid(plays[later]))
-    prove @times_listed(plays[later..], target) >= 1
     prove @times_listed(plays[..later], target) >= Int(@target_of(@laid(plays[index])) == target)
   }
 }
