@@ -89,7 +89,7 @@ These hold for every alphabet, layout, position and rack. src/game.stet has the 
 - **Taking back any number of moves** leaves the board exactly as it was, with every tile and every mask (proved.stet).
 - A move that's refused changes nothing.
 
-The first `stet prove` of a program that imports the package proves some of this again, which takes about a minute. slow/importer.sh checks that it passes, so run that after you change a proof.
+The first `stet prove` of a program that imports the package proves some of this again, which takes about half a minute on four cores. slow/importer.sh checks that it passes, so run that after you change a proof.
 
 ### Where the proofs stop
 
