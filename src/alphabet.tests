@@ -40,6 +40,10 @@ test "Korean can be played in syllables" {
   expect cut("가 나", "각") fails Unspellable { .. }
 }
 
+test "a tile of two syllables doesn't take part of another syllable" {
+  expect cut("하 다 하다 달", "하달") == "하 달"
+}
+
 test "case matters" { expect cut("q Q a", "Qaq") == "Q a q" }
 
 test "an alphabet that would be ambiguous is refused" {
