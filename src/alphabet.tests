@@ -44,6 +44,18 @@ test "a tile of two syllables doesn't take part of another syllable" {
   expect cut("하 다 하다 달", "하달") == "하 달"
 }
 
+test "no character in Unicode is cut open to make a longer tile fit" {
+  set_time_limit(120s)
+  for code in 0..=0x10_ffff {
+    whole = Char.of(u32(code)) else continue
+    parts = unicode.nfd("{whole}").char_list()
+    for end in 1..parts.size {
+      start = parts[..end].map(part => "{part}").join("")
+      expect cut("# #{start} {whole}", "#{whole}") == "# {whole}"
+    }
+  }
+}
+
 test "case matters" { expect cut("q Q a", "Qaq") == "Q a q" }
 
 test "an alphabet that would be ambiguous is refused" {
