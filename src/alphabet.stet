@@ -162,10 +162,16 @@ fn Alphabet.first_tile(self, text: Str) -> (Letter, Size)? {
 // games.
 fn Alphabet.starts_with_bound_mark(self, text: Str) -> Bool {
   first = first_char(text) else return false
-  is_mark(first) and not @first_chars.has(first)
+  is_like_mark(first) and not @first_chars.has(first)
 }
 
 fn first_char(text: [u8]) -> Char? { text.decode_char(0)?.0 }
+
+// Whether it's a mark, or some other character that a decomposed one can go on with. Those are the
+// vowels and final consonants of Korean syllables, and one vowel of Kirat Rai.
+fn is_like_mark(c: Char) -> Bool {
+  is_mark(c) or c is '\u{1161}'..='\u{1175}' | '\u{11a8}'..='\u{11c2}' | '\u{16d67}'
+}
 
 internal fn is_mark(c: Char) -> Bool {
   Int(c) >= 0x300 and unicode.category(c).label.starts_with("M")
@@ -219,7 +225,7 @@ spec fn Alphabet.fits(self, letter: Int, text: [u8]) -> Bool {
   key.is_prefix_of(text)
     and is_utf8(text[key.size..])
     and not (first_char(text[key.size..]) is some(c)
-      and is_mark(c)
+      and is_like_mark(c)
       and not starts_some_tile(c, @symbols))
 }
 

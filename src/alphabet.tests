@@ -40,6 +40,11 @@ test "Korean can be played in syllables" {
   expect cut("가 나", "각") fails Unspellable { .. }
 }
 
+test "Korean can be played in the parts of its syllables" {
+  parts = "\u{1112} \u{1161} \u{11ab}"
+  expect cut(parts, "한") == parts
+}
+
 test "a tile of two syllables doesn't take part of another syllable" {
   expect cut("하 다 하다 달", "하달") == "하 달"
 }
@@ -51,7 +56,9 @@ test "no character in Unicode is cut open to make a longer tile fit" {
     parts = unicode.nfd("{whole}").char_list()
     for end in 1..parts.size {
       start = parts[..end].map(part => "{part}").join("")
-      expect cut("# #{start} {whole}", "#{whole}") == "# {whole}"
+
+      // The B keeps a tile from starting with a mark, which would let that mark stand alone.
+      expect cut("A AB{start} B{whole}", "AB{whole}") == "A B{whole}"
     }
   }
 }
