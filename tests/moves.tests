@@ -37,6 +37,15 @@ test "a play that was kept too long is refused" {
   expect board.take_back() == first and board.take_back() is none
 }
 
+test "a single tile that was kept can still be played, if its new word scores nothing" {
+  var board = position_with("AT TA", "T A\n. .")
+  kept = board.judge(laid(1, 1, :down, "?T"))
+  board.play(board.judge(laid(1, 0, :down, "?A")))
+  expect board.judge(board.placements(kept)).score == kept.score
+  expect board.play(kept) succeeds
+  expect board.words(kept) == ["AT", "AT"] and board.take_back() == kept
+}
+
 test "a play from another game is refused" {
   play = board_with("AT", plain_layout(5, 5)).judge(laid(2, 2, :across, "A T"))
   var smaller = board_with("AT", ". .")
