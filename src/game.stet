@@ -130,6 +130,12 @@ spec fn Board.is_legal(self, play: Play) -> Bool {
     and @forms_only_words(@laid(play))
 }
 
+// Whether a rack of this game could hold the play's tiles.
+spec fn Board.fits_some_rack(self, play: Play) -> Bool {
+  play.size <= @rules.rack_size
+    and every index in 0..Int(play.size) { play.letter(index) < @lexicon.alphabet.symbols.size }
+}
+
 // A single tile that forms a word each way is only listed as going across.
 spec fn Board.is_listable(self, play: Play) -> Bool {
   opaque

@@ -8,9 +8,12 @@ data Move { play: Play, cells_before: Checkpoint, masks_before: Checkpoint }
 pub fn Board.play(edit self, play: Play) fails IllegalPlay {
   claim if fails { identical(self, old self) }
 
-  // A move that's made is legal, has the score that it says, and adds just its own tiles.
-  claim if succeeds and (old self).is_valid() {
-    (old self).is_legal(play) and play.score == (old self).score_of((old self).laid(play))
+  // A move is made just when it's legal and has the score that it says. It adds only its own tiles.
+  claim if (old self).is_valid() {
+    succeeds
+      == ((old self).fits_some_rack(play)
+        and (old self).is_legal(play)
+        and play.score == (old self).score_of((old self).laid(play)))
   }
 
   claim if succeeds and (old self).is_valid() { @has_laid(old self, (old self).laid(play)) }
