@@ -82,7 +82,7 @@ These hold for every alphabet, layout, position and rack. src/game.stet has the 
 - **Every listed play is legal.** Its tiles go on empty squares in one unbroken line, it touches a tile or covers the start, and each word that it forms is one that the lexicon has.
 - **No play is listed twice,** even a single tile that forms a word each way.
 - **Every listed play has the right score.** A bonus counts only under a tile that the play places, and a blank scores nothing.
-- `judge` and `play` accept only such plays, with such scores. A judged play has just the tiles that it was given, and a move adds just its own.
+- `judge` and `play` accept only such plays, with such scores, and `play` accepts every one that a rack could hold. A judged play has just the tiles that it was given, and a move adds just its own.
 - `placements` gives a play's tiles, and `words` gives every word of a play that's yet to be made.
 - **A tile is never split, and a letter never loses its mark,** when a word is looked up or a symbol is read. A word is cut into whole tiles, each the longest that fits, which together are all of its text. It's refused only where no tile fits.
 - **Every mask has just the letters that its crossing word allows,** on a new board, in a given position, and after any moves and take-backs. So two boards of one game that have the same tiles have the same masks.
@@ -93,7 +93,7 @@ The first `stet prove` of a program that imports the package proves some of this
 
 ### Where the proofs stop
 
-- They don't say that any play is listed, or that `judge` and `play` accept every legal one. Nor do they say that the rack holds a listed play's tiles.
+- They don't say that any play is listed, or that `judge` accepts every legal one. Nor do they say that the rack holds a listed play's tiles.
 - They start from the word graph, and not from the list that you gave `Lexicon.new`. That cuts its words by a faster way than the proved one, and neither that nor building the graph is proved.
 - They start from a layout's bonuses and start square, and a position's tiles, once those have been read from text.
 - They take Unicode's decompositions and categories as the `unicode` package gives them.

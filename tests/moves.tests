@@ -46,6 +46,12 @@ test "a single tile that was kept can still be played, if its new word scores no
   expect board.words(kept) == ["AT", "AT"] and board.take_back() == kept
 }
 
+test "a single tile that was kept is refused once it forms no word in its own direction" {
+  kept = position_with("AT", ". A\n?A .").judge(laid(1, 1, :across, "?T"))
+  var board = position_with("AT", ". A\n. .")
+  expect board.play(kept) fails :from_another_position
+}
+
 test "a play from another game is refused" {
   play = board_with("AT", plain_layout(5, 5)).judge(laid(2, 2, :across, "A T"))
   var smaller = board_with("AT", ". .")
