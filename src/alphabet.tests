@@ -72,6 +72,10 @@ test "an alphabet that would be ambiguous is refused" {
   expect Alphabet.new([(symbol, 1)]) fails :bad_symbol(_)
 }
 
+test "a symbol can't start with a file's byte order mark" {
+  expect alphabet_of("\u{feff}A B") fails :bad_symbol("\u{feff}A")
+}
+
 test "an alphabet can use every letter number, and no more" {
   symbols = List.filled_by(max_letters + 1, n => "t{n}")
   expect alphabet_of(symbols[1..].join(" ")).letter("t65536") == 65535
