@@ -1,3 +1,4 @@
+import unicode
 import wordtiles { Alphabet, Board, Layout, Lexicon, Placement, Rules }
 import ./helpers { board_with, plain_layout, position_with, square }
 
@@ -8,6 +9,28 @@ test "a position reads back as it was written" {
   expect board.at(square(0, 1)) == Placement { square: square(0, 1), symbol: "Á", is_blank: true }
   expect board.at(each(square(1, 1), square(-1, 0), square(0, 3))) is none
   expect board.with_position(". . .\n. . S").position() == ". . .\n. . S\n"
+}
+
+// ASCII, and every space, control and invisible character.
+fn odd_chars() -> List<Char> {
+  var chars = List<Char>()
+  for code in 0..=0x10_ffff {
+    c = Char.of(u32(code)) else continue
+    if code < 128 or c.is_space() or unicode.category(c) is :control | :format { chars.push(c) }
+  }
+
+  chars
+}
+
+test "any symbol that's accepted can be written in a word, a rack and a position" {
+  for c in odd_chars() {
+    for symbol in ["{c}", "{c}A", "A{c}"] {
+      alphabet = Alphabet.new([(symbol, 1)]) catch :bad_symbol(_) { continue }
+      var board = Board.new(Lexicon.new(alphabet, [symbol.repeat(2)]), Layout.parse(". ."))
+      board.play(board.plays("{symbol} {symbol}")[0])
+      expect board.with_position(board.position()).position() == "{symbol} {symbol}\n"
+    }
+  }
 }
 
 test "a mask has the tiles that complete the crossing word" {
