@@ -21,7 +21,7 @@
 - A given position may have islands, and words that aren't in the list. Only the words that a new play forms are checked. Its tiles can't be taken back.
 - A play that was kept from another position is refused, unless it's still legal and scores the same. A single tile also has to still form a word in its own direction.
 - `judge` and `play` don't know the racks, so they don't check that the player holds the tiles.
-- Case matters in symbols and words. A symbol can't be a dot, or have a space, `?` or `|` in it.
+- Case matters in symbols and words. A symbol can't be a dot, start with a byte order mark, or have a space, `?` or `|` in it.
 - A combining mark stays with the character before it, unless some tile starts with that mark. So does the vowel or the final consonant of a Korean syllable.
 - Repeated and empty words in a list are ignored.
 - If a side has an even length and there's no star, the start is the later of its two middle squares.

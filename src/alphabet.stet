@@ -7,6 +7,9 @@ pub type Letter = u16
 
 pub const max_letters = 1 << 16
 
+// Reading a position drops this from its start.
+const byte_order_mark = "\u{feff}"
+
 pub type AlphabetError = no_tiles | too_many_tiles | bad_symbol(Text) | repeated_symbol(Text)
 
 AlphabetError is Shown {
@@ -14,6 +17,9 @@ AlphabetError is Shown {
     match self {
       :no_tiles => "an alphabet needs at least one tile"
       :too_many_tiles => "an alphabet can have at most {max_letters} tiles"
+      :bad_symbol(symbol) if symbol.starts_with(byte_order_mark) => {
+        "the symbol '{symbol}' starts with a byte order mark"
+      }
       :bad_symbol(symbol) => "the symbol '{symbol}' is empty or a dot, or has a space, ? or |"
       :repeated_symbol(symbol) => "the symbol '{symbol}' is in the alphabet twice"
     }
@@ -82,6 +88,7 @@ pub fn Alphabet.new(tiles: [(Str, u16)]) -> Alphabet fails AlphabetError {
 fn is_usable(symbol: Str) -> Bool {
   not symbol.is_empty()
     and symbol != "."
+    and not symbol.starts_with(byte_order_mark)
     and not symbol.char_list().any(c => c.is_space() or c is '?' | '|')
 }
 
