@@ -33,6 +33,17 @@ test "a letter keeps its mark" {
   expect cut("B Ẹ Ẹ\u{301}", "BẸ\u{301}Ẹ") == "B Ẹ\u{301} Ẹ"
 }
 
+// The claims share `is_mark` with the code, so they'd still hold if it missed some.
+test "every mark in Unicode stays with its letter" {
+  ranges = unicode.category_ranges("M") else panic("it's a category")
+  for range in ranges.chunks(2) {
+    for code in range[0]..=range[1] {
+      mark = Char.of(u32(code)) else panic("a mark is a character")
+      expect cut("A AB B{mark}", "AB{mark}") == "A B{mark}"
+    }
+  }
+}
+
 test "a mark can be a tile of its own" { expect cut("ม \u{e49} า", "ม้า") == "ม \u{e49} า" }
 
 test "Korean can be played in syllables" {

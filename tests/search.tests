@@ -68,6 +68,13 @@ test "there may be no play at all" {
   expect listed(position_with("AT", "A T"), "? ?") == []
 }
 
+test "a rack can't have more tiles than the game's own rules allow" {
+  rack_size = each(1..=16)
+  board = board_with("AA", ". .", Rules { rack_size }).with_position("A .")
+  expect board.plays("A ".repeat(rack_size)).size == 1
+  expect board.plays("A ".repeat(rack_size + 1)) fails :too_many_tiles
+}
+
 test "a full rack of the largest size can be played, at the far edge of the largest board" {
   layout = "{". ".repeat(255)}*"
   board = board_with("A".repeat(16), layout, Rules { rack_size: 16 })
