@@ -86,7 +86,7 @@ These hold for every alphabet, layout, position and rack. src/game.stet has the 
 - `placements` gives a play's tiles, and `words` gives every word of a play that's yet to be made.
 - **A tile is never split, and a letter never loses its mark,** when a word is looked up or a symbol is read. A word is cut into whole tiles, each the longest that fits, which together are all of its text. It's refused only where no tile fits.
 - **Every mask has just the letters that its crossing word allows,** on a new board, in a given position, and after any moves and take-backs. So two boards of one game that have the same tiles have the same masks.
-- **Taking back any number of moves** leaves the board exactly as it was, with every tile and every mask (proved.stet).
+- **Taking back any number of moves** leaves the board exactly as it was, with every tile and every mask. Taking back the move that was just made returns that play (proved.stet).
 - A move that's refused changes nothing.
 
 The first `stet prove` of a program that imports the package proves some of this again, which takes about half a minute on four cores. slow/importer.sh checks that it passes, so run that after you change a proof.
