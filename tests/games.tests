@@ -14,7 +14,12 @@ const alphabet_size_weights = [8.0, 2.0, 6.0, 1.0, 0.5]
 data Game { board: Board, model: Model }
 
 // The most rows and columns. A rack or a word has at most as many tiles as there could be columns.
-data Limits { rows: Int = 7, columns: Int = 7, has_large_numbers: Bool = false }
+data Limits {
+  rows: Int = 7,
+  columns: Int = 7,
+  has_large_numbers: Bool = false,
+  alphabet_size: Int? = none,
+}
 
 // A number of up to so many bits, which is often at the edge of what fewer could hold.
 fn large_number(edit rng: random.Rng, bits: Int) -> Int {
@@ -42,7 +47,8 @@ fn new_game(edit rng: random.Rng, limits: Limits = Limits {}) -> Game {
     },
   }
 
-  size = alphabet_sizes[rng.weighted(alphabet_size_weights) else panic("the weights are positive")]
+  size = limits.alphabet_size
+    else alphabet_sizes[rng.weighted(alphabet_size_weights) else panic("the weights are positive")]
   var all_symbols = symbols + List.filled_by(size - symbols.size, n => "x{n}")
   rng.shuffle(edit all_symbols)
   for symbol in all_symbols {
@@ -216,6 +222,17 @@ fn Game.play_longest_words(edit self, edit rng: random.Rng) {
     for _ in 0..rng.below(3) { rack[rng.below(rack.size)] = "?" }
     if @play_from(rack, edit rng) { @expect_same_masks() }
   }
+}
+
+// Past each of these the code takes another way: one page, the table of pairs (8 pages), a cell's
+// masks in one vector (16), and every escape on the first page (33).
+test "games agree with the model, where one more tile needs one more page" {
+  set_time_limit(120s)
+  alphabet_size = each(32, 249, 497, 1024) + each(0, 1)
+  var rng = random.new(u64(alphabet_size * 4 + each(0..4)))
+  var game = new_game(edit rng, Limits { alphabet_size })
+  for _ in 0..4 { _ = game.take_turn(edit rng) }
+  game.expect_same_masks()
 }
 
 test "scores agree with the model, for points and bonuses up to their limits" (seed: u64) {
