@@ -43,7 +43,7 @@ demo/main.stet is a longer example, in Welsh and Vietnamese. To build it, run `s
 | `Board.new(lexicon, layout, rules)` | Makes an empty board. The rules default to `Rules { rack_size: 7, full_rack_bonus: 50 }`. |
 | `board.with_position(text)`, `board.position()` | Set up a position, and write one out. |
 | `board.plays(rack)` | Lists every legal play, in no particular order. A play has a `score`, a `direction` and a `tile_count()`. |
-| `board.placements(play)`, `board.words(play)` | Give a play's new tiles, and the words that it forms. Ask the board that the play came from. |
+| `board.placements(play)`, `board.words(play)` | Give a play's new tiles, and the words that it forms. Ask the board that the play came from: one of another game may give other tiles, or panic. |
 | `board.judge(placements)` | Turns a player's own tiles into a scored play, or fails with the reason that they're illegal. |
 | `board.play(play)`, `board.take_back()` | Make a move, and undo the latest one. |
 | `board.at(square)`, `board.allowed_at(square, direction)` | Give a square's tile, and the tiles that its crossing word allows. |
@@ -52,7 +52,7 @@ The bag, the players' racks and their running scores are yours to keep.
 
 ### How things are written
 
-- **A word** is plain text, and is cut into tiles from its start, taking the longest that fits. So if there's a CH tile, C and H can't spell a word that has CH. Where two tiles only look like one, put a bar between them, as in `BAN|GOR`. Tone marks may be composed or not. A word that the tiles can't spell is refused by name.
+- **A word** is plain text, and is cut into tiles from its start, taking the longest that fits. So if there's a CH tile, C and H can't spell a word that has CH. Where two tiles only look like one, put a bar between them, as in `BAN|GOR`. Tone marks may be composed or not. If a mark below a letter is a tile of its own, and the letter has a mark above, put a bar between them too. A word that the tiles can't spell is refused by name.
 - **A rack** has spaces between its tiles, and `?` for a blank: `CH A ?`.
 - **A layout** has a line for each row. A square is `.`, or a bonus such as `2L` or `3W`. A star marks the start, as in `*` or `*2W`, or else it's the center.
 - **A position** has a line for each row. A square is `.`, a tile, or a blank that stands for one, as in `?CH`.
@@ -71,7 +71,7 @@ bench/main.stet plays 200 games in each of three made-up languages, with 280,000
 
 A turn lists 3,200, 1,200 and 230 plays on average. Reading a play's tiles and words, making it and taking it back takes just over 1 µs. With only AVX2, listing takes 1.2 to 1.9 times as long. The package starts no threads.
 
-bench/unusual.stet times tiny lists, large racks and large alphabets. Each further blank makes several times as many plays, and each play takes 64 bytes, so 16 tiles with three blanks can need most of a gigabyte.
+bench/unusual.stet times tiny lists, large racks and large alphabets. Each further blank makes several times as many plays, and each play takes 64 bytes, so 16 tiles with three blanks can need most of a gigabyte. A board takes 8 bytes a square for every 31 symbols, so the largest board with the largest alphabet takes 1.1 GB, and up to five times that while `with_position` runs.
 
 The top of src/search.stet says how the search works, and src/graph.stet has the graph's format.
 
@@ -84,7 +84,7 @@ These hold for every alphabet, layout, position and rack. src/game.stet has the 
 - **Every listed play has the right score.** A bonus counts only under a tile that the play places, and a blank scores nothing.
 - `judge` and `play` accept only such plays, with such scores, and `play` accepts every one that a rack could hold. A judged play has just the tiles that it was given, and a move adds just its own.
 - `placements` gives a play's tiles, and `words` gives every word of a play that's yet to be made.
-- **A tile is never split, and a letter never loses its mark,** when a word is looked up or a symbol is read. A word is cut into whole tiles, each the longest that fits, which together are all of its text. It's refused only where no tile fits.
+- **A tile is never split, and a letter never loses its mark,** when a word is looked up or a symbol is read. A word is cut into whole tiles, each the longest that fits, which together are all of its text. It's refused only where no tile fits. The exception is a mark that some tile starts with, which may be cut from its letter.
 - **Every mask has just the letters that its crossing word allows,** on a new board, in a given position, and after any moves and take-backs. So two boards of one game that have the same tiles have the same masks.
 - **Taking back any number of moves** leaves the board exactly as it was, with every tile and every mask. Taking back the move that was just made returns that play (proved.stet).
 - A move that's refused changes nothing.
@@ -93,12 +93,12 @@ The first `stet prove` of a program that imports the package proves some of this
 
 ### Where the proofs stop
 
-- They don't say that any play is listed, or that `judge` accepts every legal one. Nor do they say that the rack holds a listed play's tiles.
+- They don't say that any play is listed, or that `judge` accepts every legal one. Nor do they say that the rack holds a listed play's tiles, or even that some rack of the game could.
 - They start from the word graph, and not from the list that you gave `Lexicon.new`. That cuts its words by a faster way than the proved one, and neither that nor building the graph is proved.
 - They start from a layout's bonuses and start square, and a position's tiles, once those have been read from text.
-- They take Unicode's decompositions and categories as the `unicode` package gives them.
+- They take Unicode's decompositions and categories as the `unicode` package gives them. They share the code's idea of which characters stay with the one before. That's only tested, on every mark and every character that decomposes.
 - They cover calls that return. Indexes and sums that aren't proved are checked at run time.
-- In the claims, a word's bonuses multiply up to the largest Int and no further. `Board.new` refuses a game whose scores could overflow, so that only happens if no tile has points. That refusal is only tested.
+- In the claims, a word's bonuses multiply up to the largest Int and no further. `Board.new` refuses a game whose scores could overflow, so that only happens if no tile has points. That refusal, and the ceiling on scores that it goes by, are only tested.
 
 ## What's only tested
 

@@ -46,6 +46,11 @@ test "every mark in Unicode stays with its letter" {
 
 test "a mark can be a tile of its own" { expect cut("ม \u{e49} า", "ม้า") == "ม \u{e49} า" }
 
+test "a bar keeps a tone's own tile from coming between a letter and its circumflex" {
+  expect cut("V I Ê T \u{301} \u{323}", "VIẾT") == "V I Ê \u{301} T"
+  expect cut("V I Ê T \u{301} \u{323}", "VIÊ|\u{323}T") == "V I Ê \u{323} T"
+}
+
 test "Korean can be played in syllables" {
   expect cut("가 각 나", "각가나") == "각 가 나"
   expect cut("가 나", "각") fails Unspellable { .. }
