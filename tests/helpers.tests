@@ -24,6 +24,20 @@ pub fn position_with(words: Str, position: Str) -> Board {
   board_with(words, plain_layout(rows.size, rows[0].words().count())).with_position(position)
 }
 
+// One row of seven plain squares that starts at its left end. Every tile is worth 1 point.
+pub fn one_row_game(symbols: Str, words: Str, rules: Rules = Rules {}) -> Board {
+  alphabet = Alphabet.new(symbols.words().map(symbol => (symbol, u16(1))))
+  Board.new(Lexicon.new(alphabet, words.words().list()), Layout.parse("* . . . . . ."), rules)
+}
+
+// Each play's tiles, with spaces between them, and its score.
+pub fn scored_plays(board: Board, rack: Str) -> List<(Text, Int)> {
+  plays = board.plays(rack)
+  plays
+    .map(play => (board.placements(play).map(tile => tile.symbol).join(" "), play.score))
+    .sorted()
+}
+
 pub fn square(row: Int, column: Int) -> Square { Square { row, column } }
 
 // Lays tiles out from a square. A dot skips a square, and ?A is a blank that stands for A.
