@@ -4,7 +4,6 @@
 - **Can a word list spell a two-character tile's characters as two tiles?** Welsh has the tile NG, but BANGOR is spelled with N and G. For now the longest tile always wins, unless the list itself marks the break, as in `BAN|GOR`.
 - **Is a word of one tile playable?** For now a play has to form a word of two tiles or more, as in the usual game, even if that one tile has several characters and is in the list.
 - **Are plays that differ only in their blanks the same play?** For now they're different, since they score differently and leave different racks. Each is listed once.
-- **Will a game have tones as tiles of their own, beside letters that have other marks?** For now a letter's marks are read in Unicode's order, which puts a dot below before a circumflex or a breve. So the tiles Ê and ◌̣ don't spell VIỆT, and the list is refused, unless it has a bar between those two. The alternative is to let a tile take marks that aren't side by side, which needs a rule for the order of their squares.
 - **Should the words that a board reports have bars?** For now they're written as a player would read them. So `words` can give BANGOR where `lexicon.has` knows only `BAN|GOR`, and C, H, A, T is refused with "'CHAT' isn't in the word list" though CH, A, T is. The alternative is a bar wherever two tiles would be read as one.
 - **Should a play remember its alphabet?** For now it has only its tiles' positions in the alphabet. So a board with other symbols, or the same ones in another order, reads it as other tiles, and makes it if those are legal and score the same. The alternative is to tag each play, and refuse it elsewhere.
 - **Should listing have a limit?** For now `plays` returns every play at once, so a large rack with many blanks can use up the memory. The alternatives are a limit that fails, or a call that gives only the best plays.
@@ -12,7 +11,7 @@
 ## Rules that must always hold
 1. Every word that a listed play forms is in the word list.
 2. Every legal play is listed, and none is listed twice.
-3. A tile that's written with several characters is never split, and a letter never loses its tone mark.
+3. A word's tiles, put together, are the same text as the word. No tile is split, and no mark is lost or moves to another letter.
 4. A bonus counts only under a tile that the play has just placed, and a blank scores nothing.
 5. Taking back a move restores the board and every mask.
 6. After a move, every mask is what it would be on a board that was set up afresh.
@@ -26,7 +25,9 @@
 - A play that was kept from another position is refused, unless it's still legal and scores the same. A single tile also has to still form a word in its own direction.
 - `judge` and `play` don't know the racks, so they don't check that the player holds the tiles.
 - Case matters in symbols and words. A symbol can't be a dot, start with a byte order mark, or have a space, `?` or `|` in it.
-- A combining mark stays with the character before it, unless some tile starts with that mark. So does the vowel or the final consonant of a Korean syllable.
+- A tile fits if the rest of the word starts with it, in any spelling that Unicode counts as the same text. So it may take a letter's circumflex and leave its dot below, but a circumflex and an acute can't change places.
+- A tile's length is the number of its characters when it's decomposed. Of two that fit and are equally long, the winner takes the first mark of the decomposed word that only one of them takes.
+- A tile doesn't fit if what it leaves, decomposed, starts with a mark that no tile starts with. The vowel and the final consonant of a Korean syllable count as marks here.
 - Repeated and empty words in a list are ignored.
 - If a side has an even length and there's no star, the start is the later of its two middle squares.
 - A line of a layout or a position ends with LF or CR LF. A CR by itself only separates squares.

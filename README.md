@@ -52,7 +52,7 @@ The bag, the players' racks and their running scores are yours to keep.
 
 ### How things are written
 
-- **A word** is plain text, and is cut into tiles from its start, taking the longest that fits. So if there's a CH tile, C and H can't spell a word that has CH. Where two tiles only look like one, put a bar between them, as in `BAN|GOR`. Tone marks may be composed or not. If a mark below a letter is a tile of its own, and the letter has a mark above, put a bar between them too. A word that the tiles can't spell is refused by name.
+- **A word** is plain text, and is cut into tiles from its start, taking the longest that fits. So if there's a CH tile, C and H can't spell a word that has CH. Where two tiles only look like one, put a bar between them, as in `BAN|GOR`. Tone marks may be typed in any way that Unicode counts as the same text. A mark that's a tile of its own goes on a later square than its letter, so with Ê and the dot below as tiles, VIỆT is V, I, Ê, dot, T. A word that the tiles can't spell is refused by name.
 - **A rack** has spaces between its tiles, and `?` for a blank: `CH A ?`.
 - **A layout** has a line for each row. A square is `.`, or a bonus such as `2L` or `3W`. A star marks the start, as in `*` or `*2W`, or else it's the center.
 - **A position** has a line for each row. A square is `.`, a tile, or a blank that stands for one, as in `?CH`.

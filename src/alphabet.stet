@@ -1,5 +1,6 @@
 // The tiles of a language, and how its words are cut into them.
 import unicode
+import ./marks { Rest, decompose, is_mark }
 
 // A symbol's position in its alphabet. Past this module, a tile is only ever this number, so
 // nothing there can split it.
@@ -38,17 +39,27 @@ Unspellable is Shown {
 pub type Alphabet {
   pub readonly symbols: List<Text>,
   pub readonly points: List<u16>,
-  // The keys are decomposed (NFD), so that it doesn't matter how a tone mark was typed.
-  letters: Map<Text, Letter>,
+  // Each symbol is decomposed (NFD), so that it doesn't matter how a tone mark was typed.
+  keys: List<List<Char>>,
+  letters: Map<List<Char>, Letter>,
+  // The letters whose keys end in marks, by what comes before those. Only they can pass a mark.
+  by_stem: Map<List<Char>, List<Letter>>,
   longest_key: Size,
   first_chars: Set<Char>,
 }
-  claim @points.size == @symbols.size <= max_letters
-  claim every key, letter in @letters {
-    letter < @symbols.size and key == decomposed(@symbols[letter])
+  claim @points.size == @symbols.size <= max_letters and @keys.size == @symbols.size
+  claim every letter, key in @keys { key == decompose(@symbols[letter]) }
+  claim every key, letter in @letters { letter < @keys.size and key == @keys[letter] }
+  claim every letter, key in @keys {
+    0 < key.size <= @longest_key and @letters.get(key) == u16(letter)
   }
-  claim every symbol in @symbols { is_indexed(decomposed(symbol), @letters, @longest_key) }
-  claim every c: Char { @first_chars.has(c) == starts_some_tile(c, @symbols) }
+  claim every _, letters in @by_stem { letters.all(letter => letter < @keys.size) }
+  claim every letter, key in @keys { is_filed(u16(letter), key, @by_stem) }
+  claim every c: Char { @first_chars.has(c) == starts_some_key(c, @keys) }
+
+// A tile that some spelling of a text starts with. It takes `size` characters, and passes these
+// marks, which come before its last one in the decomposed text.
+internal data Start { letter: Letter, size: Size, passed: List<Char> = [] }
 
 // Takes each tile's symbol and its points. Blanks aren't listed, since every game may have them.
 pub fn Alphabet.new(tiles: [(Str, u16)]) -> Alphabet fails AlphabetError {
@@ -61,24 +72,28 @@ pub fn Alphabet.new(tiles: [(Str, u16)]) -> Alphabet fails AlphabetError {
   if tiles.is_empty() { fail :no_tiles }
   if tiles.size > max_letters { fail :too_many_tiles }
 
-  var letters = Map<Text, Letter>(), longest_key: Size = 0, first_chars = Set<Char>()
   symbols: List<Text> = tiles.map(((symbol, _)) => "{symbol}")
-  for index, symbol in symbols {
-    invariant every done in symbols[..index] { is_indexed(decomposed(done), letters, longest_key) }
-    invariant every c: Char { first_chars.has(c) == starts_some_tile(c, symbols[..index]) }
+  keys = symbols.map(symbol => decompose(symbol))
+  var letters = Map<List<Char>, Letter>(), by_stem = Map<List<Char>, List<Letter>>()
+  var longest_key: Size = 0, first_chars = Set<Char>()
+  for index, key in keys {
+    invariant every c: Char { first_chars.has(c) == starts_some_key(c, keys[..index]) }
 
-    if not is_usable(symbol) { fail :bad_symbol(symbol) }
-    key = unicode.nfd(symbol)
-    if letters.has(key) { fail :repeated_symbol(symbol) }
+    if not is_usable(symbols[index]) { fail :bad_symbol(symbols[index]) }
+    if letters.has(key) { fail :repeated_symbol(symbols[index]) }
     longest_key = max(longest_key, key.size)
-    first_chars.add(first_char(key) else panic("a usable symbol isn't empty"))
+    first_chars.add(key.first() else panic("a usable symbol isn't empty"))
     letters[key] = u16(index)
+    stem = marks.stem_of(key)
+    if stem.size < key.size { by_stem.get_or_insert(stem, []).push(u16(index)) }
   }
 
   Alphabet {
     symbols,
     points: tiles.map(((_, points)) => points),
+    keys,
     letters,
+    by_stem,
     longest_key,
     first_chars,
   }
@@ -96,19 +111,19 @@ fn is_usable(symbol: Str) -> Bool {
 pub fn Alphabet.letter(self, symbol: Str) -> Letter? {
   claim match result {
     some(letter) => @is_written(letter, symbol)
-    none => every other in @symbols { decomposed(other) != decomposed(symbol) }
+    none => every other in @symbols { decompose(other) != decompose(symbol) }
   }
 
-  @letters.get(unicode.nfd(symbol))
+  @letters.get(decompose(symbol))
 }
 
 // Cuts a word into tiles from its start, taking the longest that fits each time. No tile reaches
 // across a |.
 pub fn Alphabet.spell(self, word: Str) -> List<Letter> fails Unspellable {
-  // Each letter is a whole tile, the longest that fits, and has all of its marks.
+  // Each letter is a whole tile, the best that fits, and no mark is lost.
   claim if succeeds { @is_spelling(word.split('|').list(), result) }
   claim if fails {
-    any part in word.split('|').list() { @gets_stuck(decomposed(part)) }
+    any part in word.split('|').list() { @gets_stuck(decompose(part)) }
   }
 
   var letters = List<Letter>()
@@ -116,63 +131,91 @@ pub fn Alphabet.spell(self, word: Str) -> List<Letter> fails Unspellable {
   for part in word.split('|') {
     invariant @is_spelling(done, letters)
 
-    @cut(unicode.nfd(part), word, edit letters)
+    @cut(part, word, edit letters)
     spec done = done + [part]
   }
 
   letters
 }
 
-// Adds the letters of a text that's decomposed and has no bars. It's part of `word`.
-fn Alphabet.cut(self, text: Str, word: Str, edit letters: List<Letter>) fails Unspellable {
+// Adds the letters of a part of `word` that has no bars.
+fn Alphabet.cut(self, part: Str, word: Str, edit letters: List<Letter>) fails Unspellable {
   spec start = (old letters).size
   claim letters.size >= start and letters[..start] == old letters
-  claim if succeeds { @cut_size(text, letters[start..]) == text.size }
-  claim if fails { @gets_stuck(text) }
+  claim if succeeds { @is_cut(decompose(part), letters[start..]) }
+  claim if fails { @gets_stuck(decompose(part)) }
 
-  var rest = text
-  while not rest.is_empty() {
-    invariant rest.size <= text.size and rest == text.bytes[text.size - rest.size..]
-    invariant @cut_size(text, letters[start..]) == text.size - rest.size
-    decreases rest.size
+  var rest = Rest.new(part)
+  while not rest.chars().is_empty() {
+    invariant @left_uncut(decompose(part), letters[start..]) == some(rest.chars())
+    decreases rest.chars().size
 
-    (letter, size) = @first_tile(rest) else fail Unspellable { word, rest: unicode.nfc(rest) }
-    letters.push(letter)
-    rest = rest[size..]
+    tile = @best_fit(rest.chars())
+      else fail Unspellable { word, rest: unicode.nfc(Text.from_chars(rest.chars())) }
+    letters.push(tile.letter)
+    rest.remove(tile.size, tile.passed)
   }
 }
 
-// Returns the tile that the text starts with, and its size in bytes.
-fn Alphabet.first_tile(self, text: Str) -> (Letter, Size)? {
-  claim if result is some((_, size)) { 0 < size <= text.size }
+// Returns the longest tile that fits, and of those the one whose marks come first.
+fn Alphabet.best_fit(self, text: [Char]) -> Start? {
   claim match result {
-    some((letter, size)) => @is_longest_fit(letter, text) and size == @key(letter).size
-    none => every letter in 0..@symbols.size { not @fits(letter, text) }
+    some(tile) => @is_start(tile, text) and @is_best_fit(tile.letter, text)
+    none => every letter in 0..@keys.size { not @fits(letter, text) }
   }
 
-  for size in reverse 1..=min(@longest_key, text.size) {
-    invariant every letter in 0..@symbols.size {
-      not @fits(letter, text) or @key(letter).size <= size
-    }
+  var best = @longest_plain_fit(text)
+  for tile in @passing_starts(text, longer_than: best?.size else 0) {
+    if @starts_with_bound_mark(tile.passed) { continue }
+    if best is some(other) and @beats(other.letter, tile.letter, text) { continue }
+    best = tile
+  }
 
-    if text.is_boundary(size)
-        and @letters.get(text[..size]) is some(letter)
-        and not @starts_with_bound_mark(text[size..]) {
-      return (letter, size)
+  best
+}
+
+fn Alphabet.beats(self, letter: Letter, other: Letter, text: [Char]) -> Bool {
+  (key, other_key) = (@keys[letter][..], @keys[other][..])
+  key.size > other_key.size
+    or (key.size == other_key.size and marks.comes_first(key, other_key, text))
+}
+
+// Of the tiles that pass no mark, returns the longest that fits.
+fn Alphabet.longest_plain_fit(self, text: [Char]) -> Start? {
+  for size in reverse 1..=min(@longest_key, text.size) {
+    if @letters.get(text[..size]) is some(letter) and not @starts_with_bound_mark(text[size..]) {
+      return Start { letter, size }
     }
   }
 
   none
 }
 
-// A mark belongs to the character before it, unless a tile starts with it, as some do in Thai
-// games.
-fn Alphabet.starts_with_bound_mark(self, text: Str) -> Bool {
-  first = first_char(text) else return false
-  is_like_mark(first) and not @first_chars.has(first)
+// The tiles that the text starts with only once they pass some of its marks.
+fn Alphabet.passing_starts(self, text: [Char], longer_than: Size) -> List<Start> {
+  var starts = List<Start>()
+  if @by_stem.is_empty() { return starts }
+  for stem_size in 0..min(@longest_key, text.size - 1) {
+    // After its stem, such a tile takes a mark and passes another.
+    if not (is_mark(text[stem_size]) and is_mark(text[stem_size + 1])) { continue }
+    letters = @by_stem.get(text[..stem_size]) else continue
+    for letter in letters {
+      key = @keys[letter]
+      if key.size > longer_than and marks.passed_by(key, text) is some(passed) and passed.size > 0 {
+        starts.push(Start { letter, size: key.size, passed })
+      }
+    }
+  }
+
+  starts
 }
 
-fn first_char(text: [u8]) -> Char? { text.decode_char(0)?.0 }
+// A mark belongs to the character before it, unless a tile starts with it, as some do in Thai
+// games.
+fn Alphabet.starts_with_bound_mark(self, text: [Char]) -> Bool {
+  first = text.first() else return false
+  is_like_mark(first) and not @first_chars.has(first)
+}
 
 // Whether it's a mark, or some other character that a decomposed one can go on with. Those are the
 // vowels and final consonants of Korean syllables, and one vowel of Kirat Rai.
@@ -180,78 +223,80 @@ fn is_like_mark(c: Char) -> Bool {
   is_mark(c) or c is '\u{1161}'..='\u{1175}' | '\u{11a8}'..='\u{11c2}' | '\u{16d67}'
 }
 
-internal fn is_mark(c: Char) -> Bool {
-  Int(c) >= 0x300 and unicode.category(c).label.starts_with("M")
-}
-
 // Whether the letters are those of each part in turn.
 spec fn Alphabet.is_spelling(self, parts: [Str], letters: [Letter]) -> Bool {
   last = parts.last() else return letters.is_empty()
   any at in 0..=letters.size {
-    @is_spelling(parts[..parts.size - 1], letters[..at])
-      and @cut_size(decomposed(last), letters[at..]) == decomposed(last).size
+    @is_spelling(parts[..parts.size - 1], letters[..at]) and @is_cut(decompose(last), letters[at..])
   }
 }
 
-// How much of the text the letters cover. It's none unless each is the longest that fits there.
-spec fn Alphabet.cut_size(self, text: [u8], letters: [Letter]) -> Int? {
-  claim if result is some(size) { 0 <= size <= text.size }
+spec fn Alphabet.is_cut(self, text: [Char], letters: [Letter]) -> Bool {
+  // Put together again, the tiles are the text, so no mark is lost or moves to another letter.
+  claim if result { marks.is_same_text(@written(letters), text) }
 
-  // Put together again, the tiles are the text, so no character or mark is lost.
-  claim if result is some(size) { @written(letters) == text[..size] }
-
-  last = letters.last() else return 0
-  at = try @cut_size(text, letters[..letters.size - 1])
-  if @is_longest_fit(last, text[at..]) { at + @key(last).size } else { none }
+  @left_uncut(text, letters) is some(left) and left.is_empty()
 }
 
-spec fn Alphabet.written(self, letters: [Letter]) -> [u8] {
-  letters.flat_map(letter => if letter < @symbols.size { @key(letter) } else { [] })
+// What the letters leave of the text. It's none unless each is the best that fits there.
+spec fn Alphabet.left_uncut(self, text: [Char], letters: [Letter]) -> [Char]? {
+  last = letters.last() else return text
+  rest = try @left_uncut(text, letters[..letters.size - 1])
+  if @is_best_fit(last, rest) { marks.left_by(@key(last), rest) } else { none }
+}
+
+spec fn Alphabet.written(self, letters: [Letter]) -> [Char] {
+  letters.flat_map(letter => @key(letter))
 }
 
 // Whether cutting the text comes to a place where no tile fits.
-spec fn Alphabet.gets_stuck(self, text: [u8]) -> Bool {
+spec fn Alphabet.gets_stuck(self, text: [Char]) -> Bool {
   any letters: List<Letter> {
-    @cut_size(text, letters) is some(at)
-      and at < text.size
-      and every letter in 0..@symbols.size { not @fits(letter, text[at..]) }
+    @left_uncut(text, letters) is some(rest)
+      and not rest.is_empty()
+      and every letter in 0..@keys.size { not @fits(letter, rest) }
   }
 }
 
-spec fn Alphabet.is_longest_fit(self, letter: Int, text: [u8]) -> Bool {
-  0 <= letter < @symbols.size and @fits(letter, text) and every other in 0..@symbols.size {
-    not @fits(other, text) or @key(other).size <= @key(letter).size
-  }
+spec fn Alphabet.is_best_fit(self, letter: Int, text: [Char]) -> Bool {
+  @fits(letter, text)
+    and every other in 0..@keys.size { not @fits(other, text) or @is_as_good(letter, other, text) }
 }
 
-// Whether the text starts with the whole tile, and no mark would be left without its letter.
-spec fn Alphabet.fits(self, letter: Int, text: [u8]) -> Bool {
-  require 0 <= letter < @symbols.size
-
-  key = @key(letter)
-  key.is_prefix_of(text)
-    and is_utf8(text[key.size..])
-    and not (first_char(text[key.size..]) is some(c)
-      and is_like_mark(c)
-      and not starts_some_tile(c, @symbols))
+// Whether the tile is longer than the other, or as long and its marks come no later.
+spec fn Alphabet.is_as_good(self, letter: Int, other: Int, text: [Char]) -> Bool {
+  @key(letter).size > @key(other).size
+    or (@key(letter).size == @key(other).size
+      and marks.is_no_later(@key(letter), @key(other), text))
 }
 
-spec fn Alphabet.key(self, letter: Int) -> [u8] {
-  require 0 <= letter < @symbols.size
+// Whether some spelling of the text starts with the whole tile, and no mark would be left without
+// its letter.
+spec fn Alphabet.fits(self, letter: Int, text: [Char]) -> Bool {
+  0 <= letter < @keys.size
+    and marks.left_by(@key(letter), text) is some(left)
+    and not (left.first() is some(c) and is_like_mark(c) and not starts_some_key(c, @keys))
+}
 
-  decomposed(@symbols[letter])
+spec fn Alphabet.is_start(self, tile: Start, text: [Char]) -> Bool {
+  tile.letter < @keys.size
+    and tile.size == @key(tile.letter).size
+    and marks.leaves(@key(tile.letter), text, tile.passed)
+}
+
+spec fn Alphabet.key(self, letter: Int) -> [Char] {
+  if 0 <= letter < @keys.size { @keys[letter] } else { [] }
 }
 
 internal spec fn Alphabet.is_written(self, letter: Letter, symbol: Str) -> Bool {
-  letter < @symbols.size and @key(letter) == decomposed(symbol)
+  letter < @symbols.size and @key(letter) == decompose(symbol)
 }
 
-spec fn decomposed(text: Str) -> Text { unicode.nfd(text) }
-
-spec fn starts_some_tile(c: Char, symbols: [Text]) -> Bool {
-  any symbol in symbols { first_char(decomposed(symbol)) == c }
+spec fn starts_some_key(c: Char, keys: [List<Char>]) -> Bool {
+  any key in keys { key.first() == c }
 }
 
-spec fn is_indexed(key: [u8], letters: Map<Text, Letter>, longest_key: Size) -> Bool {
-  0 < key.size <= longest_key and is_utf8(key) and letters.has(key)
+spec fn is_filed(letter: Letter, key: [Char], by_stem: Map<List<Char>, List<Letter>>) -> Bool {
+  stem = marks.stem_of(key)
+  stem.size == key.size or (by_stem.get(stem) is some(letters) and letters.has(letter))
 }

@@ -3,9 +3,9 @@
 // A word falls into pieces that can be spelled separately, since no tile or tone mark reaches from
 // one to the next. Most pieces are one tile, and a list has few different ones. So a Speller asks
 // the alphabet about each piece once, and keeps the answers as the steps of a state machine.
-import unicode
 import ./alphabet { Alphabet, Unspellable }
 import ./codes { Codes }
+import ./marks { decompose }
 
 // This bounds the table at 4 MB. A word that would need more states is spelled the plain way.
 const max_states = 2048
@@ -36,7 +36,7 @@ pub type Speller {
 pub fn Speller.new(alphabet: Alphabet, codes: Codes) -> Speller {
   var joined = Set<(Char, Char)>()
   for symbol in alphabet.symbols {
-    chars = unicode.nfd(symbol).char_list()
+    chars = decompose(symbol)
     for at in 1..chars.size { joined.add((chars[at - 1], chars[at])) }
   }
 
@@ -108,9 +108,13 @@ fn Speller.new_step(edit self, state: u16, byte: u8) -> Step? {
 fn Speller.finished_size(self, bytes: [u8]) -> Size {
   var piece = bytes.utf8() else return 0
   latest = piece.next_back() else return 0
-  before = unicode.nfd(piece).char_list().last() else return 0
-  after = unicode.nfd("{latest}").char_list()[0]
-  if alphabet.is_mark(after) or @joined.has((before, after)) { 0 } else { piece.size }
+  chars = decompose(piece)
+  if chars.is_empty() { return 0 }
+
+  // A tile may pass any of the piece's last marks, which leaves that mark beside the new character.
+  ends = chars.last_items(max(chars.size - marks.stem_of(chars).size, 1))
+  after = decompose("{latest}")[0]
+  if marks.is_mark(after) or ends.any(end => @joined.has((end, after))) { 0 } else { piece.size }
 }
 
 fn Speller.state_for(edit self, bytes: [u8]) -> u16 {

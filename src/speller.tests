@@ -14,6 +14,7 @@ const fragments: [Str] = [
   "Ạ",
   "\u{302}",
   "\u{323}",
+  "\u{323}C",
   "\u{f73}",
   "가",
   "각",
@@ -56,6 +57,14 @@ test "a speller cuts words as its alphabet does" (seed: u64) {
 
     speller.expect_same_spelling(word)
   }
+}
+
+test "a piece goes on where a tile starts with a mark that another has passed" {
+  alphabet = Alphabet.new([("Ê", 1), ("\u{323}", 1), ("T", 1), ("\u{323}T", 1)])
+  codes = Codes.new(alphabet, [])
+  var speller = Speller.new(alphabet, codes)
+  expect alphabet.spell("ỆT") == [0, 3]
+  speller.expect_same_spelling("ỆT")
 }
 
 test "a speller doesn't need the alphabet for pieces that it has seen" {
