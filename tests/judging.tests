@@ -39,7 +39,7 @@ test "tiles can come in any order, and go around old ones" {
 
 test "C and H don't spell a word that has CH" {
   board = board_with("CHAT", plain_layout(1, 4))
-  expect board.judge(laid(0, 0, :across, "C H A T")) fails :not_a_word("CHAT")
+  expect board.judge(laid(0, 0, :across, "C H A T")) fails :not_a_word("C|H|A|T")
 }
 
 test "the first word covers the start, and has two tiles" {
