@@ -38,7 +38,7 @@ demo/main.stet is a longer example, in Welsh and Vietnamese. To build it, run `s
 |-|-|
 | `Alphabet.new(tiles)` | Takes each tile's symbol and points. |
 | `Lexicon.new(alphabet, words)` | Packs a word list. Its copies share memory, so one can serve many boards. |
-| `lexicon.has(word)` | Says whether a word is in the list. |
+| `lexicon.has(word)` | Says whether some listed word reads as this text, so it finds `BAN\|GOR` by BANGOR. A text with a bar is cut as a word of the list is, and asks about just those tiles. |
 | `Layout.parse(text)` | Reads the board's shape and bonuses. |
 | `Board.new(lexicon, layout, rules)` | Makes an empty board. The rules default to `Rules { rack_size: 7, full_rack_bonus: 50 }`. |
 | `board.with_position(text)`, `board.position()` | Set up a position, and write one out. |

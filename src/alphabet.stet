@@ -191,6 +191,21 @@ fn Alphabet.longest_plain_fit(self, text: [Char]) -> Start? {
   none
 }
 
+// Every tile that some spelling of the text starts with, whatever it leaves.
+internal fn Alphabet.starts(self, text: [Char]) -> List<Start> {
+  claim every tile in result { @is_start(tile, text) }
+  claim every letter in 0..@keys.size {
+    marks.left_by(@key(letter), text) is none or any tile in result { tile.letter == letter }
+  }
+
+  var starts = @passing_starts(text, longer_than: 0)
+  for size in 1..=min(@longest_key, text.size) {
+    if @letters.get(text[..size]) is some(letter) { starts.push(Start { letter, size }) }
+  }
+
+  starts
+}
+
 // The tiles that the text starts with only once they pass some of its marks.
 fn Alphabet.passing_starts(self, text: [Char], longer_than: Size) -> List<Start> {
   var starts = List<Start>()
@@ -243,6 +258,14 @@ spec fn Alphabet.left_uncut(self, text: [Char], letters: [Letter]) -> [Char]? {
   last = letters.last() else return text
   rest = try @left_uncut(text, letters[..letters.size - 1])
   if @is_best_fit(last, rest) { marks.left_by(@key(last), rest) } else { none }
+}
+
+// Whether the tiles, put together, are some spelling of the text.
+internal spec fn Alphabet.makes(self, letters: [Letter], text: [Char]) -> Bool {
+  first = letters.first() else return text.is_empty()
+  first < @keys.size
+    and marks.left_by(@key(first), text) is some(left)
+    and @makes(letters[1..], left)
 }
 
 spec fn Alphabet.written(self, letters: [Letter]) -> [Char] {

@@ -1,10 +1,11 @@
 // A language: its alphabet and its words.
 part proofs/lexicon
 
-import ./alphabet { Alphabet, Letter, Unspellable }
+import ./alphabet { Alphabet, Letter, Start, Unspellable }
 import ./codes { Codes }
 import ./graph { Graph, Node, TooManyWords }
 import ./hooks { Pairs }
+import ./marks { Rest, decompose }
 import ./masks
 import ./speller { Speller }
 import ./word_list { WordList }
@@ -45,11 +46,56 @@ fn spell_all(alphabet: Alphabet, codes: Codes, words: [Str]) -> WordList fails U
   })
 }
 
+// Whether some listed word reads as this text, whichever tiles it has. A text with a bar is cut as
+// a word of the list is, and asks about just those tiles.
 pub fn Lexicon.has(self, word: Str) -> Bool {
-  claim result == (@alphabet.spell(word) returns letters and @lists(letters))
+  claim result
+    == if word.has('|') {
+      @alphabet.spell(word) returns letters and @lists(letters)
+    } else {
+      @lists_text(decompose(word))
+    }
 
+  if not word.has('|') { return @has_text(word) }
   letters = @alphabet.spell(word) catch Unspellable(_) { return false }
   @graph.has(@codes.digits(letters))
+}
+
+// Where some tiles lead in the graph, and what they leave of a text.
+data Reading { node: Node, rest: Rest }
+
+// A text can have very many cuts, so this only follows those that some listed word starts with.
+fn Lexicon.has_text(self, text: Str) -> Bool {
+  claim result == @lists_text(decompose(text))
+
+  var open: List<Reading> = [Reading { node: @graph.root, rest: Rest.new(text) }]
+  while open.pop() is some(reading) {
+    if reading.rest.chars().is_empty() and reading.node.ends_word() { return true }
+    var tiles = @alphabet.starts(reading.rest.chars())
+    tiles.retain(tile => @child(reading.node, tile.letter) != Node {})
+
+    // The last tile gets the reading itself, so the text is only copied where listed words part.
+    last = tiles.pop() else continue
+    for tile in tiles { open.push(@read_on(reading, tile)) }
+    open.push(@read_on(reading, last))
+  }
+
+  false
+}
+
+fn Lexicon.read_on(self, take reading: Reading, tile: Start) -> Reading {
+  var rest = take reading.rest
+  rest.remove(tile.size, tile.passed)
+  Reading { node: @child(reading.node, tile.letter), rest }
+}
+
+fn Lexicon.child(self, node: Node, letter: Letter) -> Node {
+  @graph.child(node, @codes.by_letter[letter])
+}
+
+// Whether the tiles of some word, put together, are this text.
+spec fn Lexicon.lists_text(self, text: [Char]) -> Bool {
+  any letters: List<Letter> { @lists(letters) and @alphabet.makes(letters, text) }
 }
 
 // Whether these letters are a word. This is what the claims about a board mean by "in the list".
