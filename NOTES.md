@@ -4,7 +4,6 @@
 - **Can a word list spell a two-character tile's characters as two tiles?** Welsh has the tile NG, but BANGOR is spelled with N and G. For now the longest tile always wins, unless the list itself marks the break, as in `BAN|GOR`.
 - **Is a word of one tile playable?** For now a play has to form a word of two tiles or more, as in the usual game, even if that one tile has several characters and is in the list.
 - **Are plays that differ only in their blanks the same play?** For now they're different, since they score differently and leave different racks. Each is listed once.
-- **Should the words that a board reports have bars?** For now they're written as a player would read them. So `words` can give BANGOR where `lexicon.has` knows only `BAN|GOR`, and C, H, A, T is refused with "'CHAT' isn't in the word list" though CH, A, T is. The alternative is a bar wherever two tiles would be read as one.
 - **Should a play remember its alphabet?** For now it has only its tiles' positions in the alphabet. So a board with other symbols, or the same ones in another order, reads it as other tiles, and makes it if those are legal and score the same. The alternative is to tag each play, and refuse it elsewhere.
 - **Should listing have a limit?** For now `plays` returns every play at once, so a large rack with many blanks can use up the memory. The alternatives are a limit that fails, or a call that gives only the best plays.
 
@@ -16,6 +15,7 @@
 5. Taking back a move restores the board and every mask.
 6. After a move, every mask is what it would be on a board that was set up afresh.
 7. A move that's refused changes nothing.
+8. `has` knows every word that `board.words` gives for a listed play, and never knows a word that a refusal says isn't in the list.
 
 ## Other rules
 - On an empty board, a play across and its mirror image down are both listed. On any other board a play has to touch a tile, and the start square doesn't matter.

@@ -43,8 +43,8 @@ demo/main.stet is a longer example, in Welsh and Vietnamese. To build it, run `s
 | `Board.new(lexicon, layout, rules)` | Makes an empty board. The rules default to `Rules { rack_size: 7, full_rack_bonus: 50 }`. |
 | `board.with_position(text)`, `board.position()` | Set up a position, and write one out. |
 | `board.plays(rack)` | Lists every legal play, in no particular order. A play has a `score`, a `direction` and a `tile_count()`. |
-| `board.placements(play)`, `board.words(play)` | Give a play's new tiles, and the words that it forms. Ask the board that the play came from: one of another game may give other tiles, or panic. |
-| `board.judge(placements)` | Turns a player's own tiles into a scored play, or fails with the reason that they're illegal. |
+| `board.placements(play)`, `board.words(play)` | Give a play's new tiles, and the words that it forms, which have no bars. Ask the board that the play came from: one of another game may give other tiles, or panic. |
+| `board.judge(placements)` | Turns a player's own tiles into a scored play, or fails with the reason that they're illegal. A refused word that reads the same as a listed one has bars between its tiles, as in `L\|L\|O\|NG`. |
 | `board.play(play)`, `board.take_back()` | Make a move, and undo the latest one. |
 | `board.at(square)`, `board.allowed_at(square, direction)` | Give a square's tile, and the tiles that its crossing word allows. |
 

@@ -216,5 +216,15 @@ inline fn Board.check_word(self, play: Play, word: FormedWord) fails IllegalPlay
   }
 
   if size < 2 { fail :one_tile_word }
-  if not node.ends_word() { fail :not_a_word(@text_of(play, word)) }
+  if not node.ends_word() { fail :not_a_word(@refused_text(play, word)) }
+}
+
+// If a listed word reads the same, only the tiles are wrong, so this shows where each one ends.
+fn Board.refused_text(self, play: Play, word: FormedWord) -> Text {
+  text = @text_of(play, word)
+  if not @lexicon.has(text) { return text }
+
+  var symbols = List<Text>(), rest = word
+  while @next_letter(play, edit rest) is some(letter) { symbols.push(@symbol_of(letter)) }
+  symbols.join("|")
 }
