@@ -40,12 +40,14 @@ pub type Alphabet {
   pub readonly symbols: List<Text>,
   pub readonly points: List<u16>,
   // Each symbol is decomposed (NFD), so that it doesn't matter how a tone mark was typed.
-  keys: List<List<Char>>,
+  internal readonly keys: List<List<Char>>,
   letters: Map<List<Char>, Letter>,
   // The letters whose keys end in marks, by what comes before those. Only they can pass a mark.
   by_stem: Map<List<Char>, List<Letter>>,
   longest_key: Size,
   first_chars: Set<Char>,
+  // Whether some key ends in a character with this low byte. It saves most lookups that would fail.
+  may_end: [Bool; 256],
 }
   claim @points.size == @symbols.size <= max_letters and @keys.size == @symbols.size
   claim every letter, key in @keys { key == decompose(@symbols[letter]) }
@@ -55,6 +57,7 @@ pub type Alphabet {
   }
   claim every _, letters in @by_stem { letters.all(letter => letter < @keys.size) }
   claim every letter, key in @keys { is_filed(u16(letter), key, @by_stem) }
+  claim every key in @keys { key.last() is some(last) and @may_end[low_byte(last)] }
   claim every c: Char { @first_chars.has(c) == starts_some_key(c, @keys) }
 
 // A tile that some spelling of a text starts with. It takes `size` characters, and passes these
@@ -75,7 +78,8 @@ pub fn Alphabet.new(tiles: [(Str, u16)]) -> Alphabet fails AlphabetError {
   symbols: List<Text> = tiles.map(((symbol, _)) => "{symbol}")
   keys = symbols.map(symbol => decompose(symbol))
   var letters = Map<List<Char>, Letter>(), by_stem = Map<List<Char>, List<Letter>>()
-  var longest_key: Size = 0, first_chars = Set<Char>()
+  var longest_key: Size = 0, first_chars = Set<Char>(), may_end = [false; 256]
+  letters.reserve(keys.size)
   for index, key in keys {
     invariant every c: Char { first_chars.has(c) == starts_some_key(c, keys[..index]) }
 
@@ -83,6 +87,7 @@ pub fn Alphabet.new(tiles: [(Str, u16)]) -> Alphabet fails AlphabetError {
     if letters.has(key) { fail :repeated_symbol(symbols[index]) }
     longest_key = max(longest_key, key.size)
     first_chars.add(key.first() else panic("a usable symbol isn't empty"))
+    may_end[low_byte(key[key.size - 1])] = true
     letters[key] = u16(index)
     stem = marks.stem_of(key)
     if stem.size < key.size { by_stem.get_or_insert(stem, []).push(u16(index)) }
@@ -96,15 +101,18 @@ pub fn Alphabet.new(tiles: [(Str, u16)]) -> Alphabet fails AlphabetError {
     by_stem,
     longest_key,
     first_chars,
+    may_end,
   }
 }
+
+fn low_byte(c: Char) -> u8 { u8(Int(c) % 256) }
 
 // What this rules out already has a meaning in a rack, a position or a word.
 fn is_usable(symbol: Str) -> Bool {
   not symbol.is_empty()
     and symbol != "."
     and not symbol.starts_with(byte_order_mark)
-    and not symbol.char_list().any(c => c.is_space() or c is '?' | '|')
+    and not symbol.chars.any(c => c.is_space() or c is '?' | '|')
 }
 
 // Returns the letter whose whole symbol this is.
@@ -127,6 +135,7 @@ pub fn Alphabet.spell(self, word: Str) -> List<Letter> fails Unspellable {
   }
 
   var letters = List<Letter>()
+  letters.reserve(word.size)
   spec var done = word.split('|').list()[..0]
   for part in word.split('|') {
     invariant @is_spelling(done, letters)
@@ -165,9 +174,10 @@ fn Alphabet.best_fit(self, text: [Char]) -> Start? {
   }
 
   var best = @longest_plain_fit(text)
-  for tile in @passing_starts(text, longer_than: best?.size else 0) {
-    if @starts_with_bound_mark(tile.passed) { continue }
-    if best is some(other) and @beats(other.letter, tile.letter, text) { continue }
+  for letter in @passing_candidates(text, longer_than: best?.size else 0) {
+    tile = @start(letter, text) else continue
+    if tile.passed.is_empty() or @starts_with_bound_mark(tile.passed) { continue }
+    if best is some(other) and @beats(other.letter, letter, text) { continue }
     best = tile
   }
 
@@ -183,7 +193,9 @@ fn Alphabet.beats(self, letter: Letter, other: Letter, text: [Char]) -> Bool {
 // Of the tiles that pass no mark, returns the longest that fits.
 fn Alphabet.longest_plain_fit(self, text: [Char]) -> Start? {
   for size in reverse 1..=min(@longest_key, text.size) {
-    if @letters.get(text[..size]) is some(letter) and not @starts_with_bound_mark(text[size..]) {
+    if @may_end[low_byte(text[size - 1])]
+        and @letters.get(text[..size]) is some(letter)
+        and not @starts_with_bound_mark(text[size..]) {
       return Start { letter, size }
     }
   }
@@ -191,38 +203,49 @@ fn Alphabet.longest_plain_fit(self, text: [Char]) -> Start? {
   none
 }
 
-// Every tile that some spelling of the text starts with, whatever it leaves.
-internal fn Alphabet.starts(self, text: [Char]) -> List<Start> {
-  claim every tile in result { @is_start(tile, text) }
-  claim every letter in 0..@keys.size {
-    marks.left_by(@key(letter), text) is none or any tile in result { tile.letter == letter }
+// Returns none unless some spelling of the text starts with this tile.
+internal fn Alphabet.start(self, letter: Letter, text: [Char]) -> Start? {
+  claim match result {
+    some(tile) => tile.letter == letter and @is_start(tile, text)
+    none => marks.left_by(@key(letter), text) is none
   }
 
-  var starts = @passing_starts(text, longer_than: 0)
-  for size in 1..=min(@longest_key, text.size) {
-    if @letters.get(text[..size]) is some(letter) { starts.push(Start { letter, size }) }
-  }
-
-  starts
+  key = @keys[letter]
+  Start { letter, size: key.size, passed: try marks.passed_by(key, text) }
 }
 
-// The tiles that the text starts with only once they pass some of its marks.
-fn Alphabet.passing_starts(self, text: [Char], longer_than: Size) -> List<Start> {
-  var starts = List<Start>()
-  if @by_stem.is_empty() { return starts }
-  for stem_size in 0..min(@longest_key, text.size - 1) {
-    // After its stem, such a tile takes a mark and passes another.
-    if not (is_mark(text[stem_size]) and is_mark(text[stem_size + 1])) { continue }
-    letters = @by_stem.get(text[..stem_size]) else continue
-    for letter in letters {
-      key = @keys[letter]
-      if key.size > longer_than and marks.passed_by(key, text) is some(passed) and passed.size > 0 {
-        starts.push(Start { letter, size: key.size, passed })
+// A few letters, among which is every one that some spelling of the text starts with.
+internal fn Alphabet.candidates(self, text: [Char]) -> List<Letter> {
+  claim every letter in result { letter < @symbols.size }
+  claim every letter in 0..@symbols.size {
+    marks.left_by(@key(letter), text) is none or result.has(u16(letter))
+  }
+
+  var letters = @passing_candidates(text, longer_than: 0)
+  for size in 1..=min(@longest_key, text.size) {
+    if @letters.get(text[..size]) is some(letter) { letters.push_unique(letter) }
+  }
+
+  letters
+}
+
+// The letters that the text might start with, once they pass some of its marks.
+fn Alphabet.passing_candidates(self, text: [Char], longer_than: Size) -> List<Letter> {
+  var candidates = List<Letter>()
+  if @by_stem.is_empty() { return candidates }
+  for stem_size in 0..min(@longest_key, text.size) {
+    // Such a tile takes a mark and passes another, and has only marks from its stem to its end.
+    if text[max(stem_size, longer_than)..] is [first, second, ..]
+        and is_mark(first)
+        and is_mark(second)
+        and @by_stem.get(text[..stem_size]) is some(letters) {
+      for letter in letters {
+        if @keys[letter].size > longer_than { candidates.push(letter) }
       }
     }
   }
 
-  starts
+  candidates
 }
 
 // A mark belongs to the character before it, unless a tile starts with it, as some do in Thai
@@ -301,13 +324,13 @@ spec fn Alphabet.fits(self, letter: Int, text: [Char]) -> Bool {
     and not (left.first() is some(c) and is_like_mark(c) and not starts_some_key(c, @keys))
 }
 
-spec fn Alphabet.is_start(self, tile: Start, text: [Char]) -> Bool {
+internal spec fn Alphabet.is_start(self, tile: Start, text: [Char]) -> Bool {
   tile.letter < @keys.size
     and tile.size == @key(tile.letter).size
     and marks.leaves(@key(tile.letter), text, tile.passed)
 }
 
-spec fn Alphabet.key(self, letter: Int) -> [Char] {
+internal spec fn Alphabet.key(self, letter: Int) -> [Char] {
   if 0 <= letter < @keys.size { @keys[letter] } else { [] }
 }
 

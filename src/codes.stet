@@ -68,6 +68,7 @@ pub fn Codes.digits(self, letters: [Letter]) -> List<u8> {
   claim result == @path_of(letters)
 
   var digits = List<u8>()
+  digits.reserve(letters.size * 4)
   for at, letter in letters {
     invariant digits == @path_of(letters[..at])
 

@@ -71,8 +71,7 @@ fn Lexicon.has_text(self, text: Str) -> Bool {
   var open: List<Reading> = [Reading { node: @graph.root, rest: Rest.new(text) }]
   while open.pop() is some(reading) {
     if reading.rest.chars().is_empty() and reading.node.ends_word() { return true }
-    var tiles = @alphabet.starts(reading.rest.chars())
-    tiles.retain(tile => @child(reading.node, tile.letter) != Node {})
+    var tiles = @next_tiles(reading.node, reading.rest.chars())
 
     // The last tile gets the reading itself, so the text is only copied where listed words part.
     last = tiles.pop() else continue
@@ -81,6 +80,18 @@ fn Lexicon.has_text(self, text: Str) -> Bool {
   }
 
   false
+}
+
+// The tiles that the text starts with, and that some word goes on with from this node.
+fn Lexicon.next_tiles(self, node: Node, text: [Char]) -> List<Start> {
+  var tiles = List<Start>()
+  for letter in @alphabet.candidates(text) {
+    if @child(node, letter) != Node {} and @alphabet.start(letter, text) is some(tile) {
+      tiles.push(tile)
+    }
+  }
+
+  tiles
 }
 
 fn Lexicon.read_on(self, take reading: Reading, tile: Start) -> Reading {

@@ -4,7 +4,16 @@
 // the same text as E, circumflex, dot below. So it starts with Ê, which *passes* the dot.
 import unicode
 
-pub fn decompose(text: Str) -> List<Char> { unicode.nfd(text).char_list() }
+pub fn decompose(text: Str) -> List<Char> {
+  claim result == unicode.nfd(text).char_list()
+
+  // `char_list` grows its list as it goes, which slows the loading of a large alphabet's words.
+  decomposed = unicode.nfd(text)
+  var chars = List<Char>()
+  chars.reserve(decomposed.size)
+  for c in decomposed.chars { chars.push(c) }
+  chars
+}
 
 pub fn is_mark(c: Char) -> Bool {
   Int(c) >= 0x300 and unicode.category(c).label.starts_with("M")

@@ -35,9 +35,8 @@ pub type Speller {
 
 pub fn Speller.new(alphabet: Alphabet, codes: Codes) -> Speller {
   var joined = Set<(Char, Char)>()
-  for symbol in alphabet.symbols {
-    chars = decompose(symbol)
-    for at in 1..chars.size { joined.add((chars[at - 1], chars[at])) }
+  for key in alphabet.keys {
+    for at in 1..key.size { joined.add((key[at - 1], key[at])) }
   }
 
   Speller { alphabet, codes, joined }
@@ -53,7 +52,7 @@ pub inline fn Speller.write(edit self, word: Str, edit buffer: List<u8>, at: Siz
 
 fn Speller.write_plainly(edit self, word: Str, edit buffer: List<u8>, at: Size) -> Size
     fails Unspellable {
-  @learn(word)
+  if @pending.size < max_states { @learn(word) }
   digits = @codes.digits(@alphabet.spell(word))
   buffer.grow_to(at + digits.size, 0)
   buffer[at..at + digits.size].copy_from(digits)
