@@ -1,6 +1,8 @@
 // The tiles of a language, and how its words are cut into them.
+part proofs/alphabet
+
 import unicode
-import ./marks { Rest, decompose, is_mark }
+import ./marks { Rest, decompose, decomposed, is_mark }
 
 // A symbol's position in its alphabet. Past this module, a tile is only ever this number, so
 // nothing there can split it.
@@ -50,7 +52,7 @@ pub type Alphabet {
   may_end: [Bool; 256],
 }
   claim @points.size == @symbols.size <= max_letters and @keys.size == @symbols.size
-  claim every letter, key in @keys { key == decompose(@symbols[letter]) }
+  claim every letter, key in @keys { key == decomposed(@symbols[letter]) }
   claim every key, letter in @letters { letter < @keys.size and key == @keys[letter] }
   claim every letter, key in @keys {
     0 < key.size <= @longest_key and @letters.get(key) == u16(letter)
@@ -119,7 +121,7 @@ fn is_usable(symbol: Str) -> Bool {
 pub fn Alphabet.letter(self, symbol: Str) -> Letter? {
   claim match result {
     some(letter) => @is_written(letter, symbol)
-    none => every other in @symbols { decompose(other) != decompose(symbol) }
+    none => every other in @symbols { decomposed(other) != decomposed(symbol) }
   }
 
   @letters.get(decompose(symbol))
@@ -131,7 +133,7 @@ pub fn Alphabet.spell(self, word: Str) -> List<Letter> fails Unspellable {
   // Each letter is a whole tile, the best that fits, and no mark is lost.
   claim if succeeds { @is_spelling(word.split('|').list(), result) }
   claim if fails {
-    any part in word.split('|').list() { @gets_stuck(decompose(part)) }
+    any part in word.split('|').list() { @gets_stuck(decomposed(part)) }
   }
 
   var letters = List<Letter>()
@@ -139,7 +141,9 @@ pub fn Alphabet.spell(self, word: Str) -> List<Letter> fails Unspellable {
   spec var done = word.split('|').list()[..0]
   for part in word.split('|') {
     invariant @is_spelling(done, letters)
+    invariant done + _rest.remaining() == word.split('|').list()
 
+    prove word.split('|').list().get(done.size) == part
     @cut(part, word, edit letters)
     spec done = done + [part]
   }
@@ -151,12 +155,12 @@ pub fn Alphabet.spell(self, word: Str) -> List<Letter> fails Unspellable {
 fn Alphabet.cut(self, part: Str, word: Str, edit letters: List<Letter>) fails Unspellable {
   spec start = (old letters).size
   claim letters.size >= start and letters[..start] == old letters
-  claim if succeeds { @is_cut(decompose(part), letters[start..]) }
-  claim if fails { @gets_stuck(decompose(part)) }
+  claim if succeeds { @is_cut(decomposed(part), letters[start..]) }
+  claim if fails { @gets_stuck(decomposed(part)) }
 
   var rest = Rest.new(part)
   while not rest.chars().is_empty() {
-    invariant @left_uncut(decompose(part), letters[start..]) == some(rest.chars())
+    invariant @left_uncut(decomposed(part), letters[start..]) == some(rest.chars())
     decreases rest.chars().size
 
     tile = @best_fit(rest.chars())
@@ -174,8 +178,23 @@ fn Alphabet.best_fit(self, text: [Char]) -> Start? {
   }
 
   var best = @longest_plain_fit(text)
-  for letter in @passing_candidates(text, longer_than: best?.size else 0) {
+  plain_size = best?.size else 0
+  candidates = @passing_candidates(text, longer_than: plain_size)
+  proof if best is some(plain) { @prefix_is_as_good(plain.letter, text) }
+  for at, letter in candidates {
+    invariant if best is some(tile) { @is_start(tile, text) and @fits(tile.letter, text) }
+    invariant every other in 0..@keys.size {
+      if @fits(other, text)
+          and (@key(other).size <= plain_size or candidates[..at].has(u16(other))) {
+        best is some(tile) and @is_as_good(tile.letter, other, text)
+      }
+    }
+
+    proof @ranks_in_order(letter, best?.letter else letter, text)
     tile = @start(letter, text) else continue
+    prove @fits(letter, text)
+      == (tile.passed.size > 0
+        and not (is_like_mark(tile.passed[0]) and not starts_some_key(tile.passed[0], @keys)))
     if tile.passed.is_empty() or @starts_with_bound_mark(tile.passed) { continue }
     if best is some(other) and @beats(other.letter, letter, text) { continue }
     best = tile
@@ -185,6 +204,8 @@ fn Alphabet.best_fit(self, text: [Char]) -> Start? {
 }
 
 fn Alphabet.beats(self, letter: Letter, other: Letter, text: [Char]) -> Bool {
+  claim result == @is_as_good(letter, other, text)
+
   (key, other_key) = (@keys[letter][..], @keys[other][..])
   key.size > other_key.size
     or (key.size == other_key.size and marks.comes_first(key, other_key, text))
@@ -192,7 +213,16 @@ fn Alphabet.beats(self, letter: Letter, other: Letter, text: [Char]) -> Bool {
 
 // Of the tiles that pass no mark, returns the longest that fits.
 fn Alphabet.longest_plain_fit(self, text: [Char]) -> Start? {
+  claim if result is some(tile) {
+    @is_start(tile, text) and @key(tile.letter).is_prefix_of(text) and @fits(tile.letter, text)
+  }
+
+  claim @has_no_plain_fit(text, longer_than: result?.size else 0)
+
+  proof @prefixes_pass_nothing(text)
   for size in reverse 1..=min(@longest_key, text.size) {
+    invariant @has_no_plain_fit(text, longer_than: size)
+
     if @may_end[low_byte(text[size - 1])]
         and @letters.get(text[..size]) is some(letter)
         and not @starts_with_bound_mark(text[size..]) {
@@ -206,7 +236,9 @@ fn Alphabet.longest_plain_fit(self, text: [Char]) -> Start? {
 // Returns none unless some spelling of the text starts with this tile.
 internal fn Alphabet.start(self, letter: Letter, text: [Char]) -> Start? {
   claim match result {
-    some(tile) => tile.letter == letter and @is_start(tile, text)
+    some(tile) => tile.letter == letter
+      and @is_start(tile, text)
+      and (tile.passed.size > 0 or @key(letter).is_prefix_of(text))
     none => marks.left_by(@key(letter), text) is none
   }
 
@@ -222,7 +254,15 @@ internal fn Alphabet.candidates(self, text: [Char]) -> List<Letter> {
   }
 
   var letters = @passing_candidates(text, longer_than: 0)
-  for size in 1..=min(@longest_key, text.size) {
+  for size in 1..min(@longest_key, text.size) + 1 {
+    invariant every letter in letters { letter < @symbols.size }
+    invariant every letter in 0..@keys.size {
+      if @passes_marks(letter, text)
+          or (@key(letter).is_prefix_of(text) and @key(letter).size < size) {
+        letters.has(u16(letter))
+      }
+    }
+
     if @letters.get(text[..size]) is some(letter) { letters.push_unique(letter) }
   }
 
@@ -231,17 +271,30 @@ internal fn Alphabet.candidates(self, text: [Char]) -> List<Letter> {
 
 // The letters that the text might start with, once they pass some of its marks.
 fn Alphabet.passing_candidates(self, text: [Char], longer_than: Size) -> List<Letter> {
+  claim every letter in result { letter < @keys.size and @key(letter).size > longer_than }
+  claim every letter in 0..@keys.size {
+    if @passes_marks(letter, text) and @key(letter).size > longer_than { result.has(u16(letter)) }
+  }
+
+  proof @passing_tiles_are_filed(text)
   var candidates = List<Letter>()
   if @by_stem.is_empty() { return candidates }
   for stem_size in 0..min(@longest_key, text.size) {
+    invariant every letter in candidates { letter < @keys.size and @key(letter).size > longer_than }
+    invariant every letter in 0..@keys.size {
+      if @passes_marks(letter, text)
+          and @key(letter).size > longer_than
+          and marks.stem_size(@key(letter)) < stem_size {
+        candidates.has(u16(letter))
+      }
+    }
+
     // Such a tile takes a mark and passes another, and has only marks from its stem to its end.
     if text[max(stem_size, longer_than)..] is [first, second, ..]
         and is_mark(first)
         and is_mark(second)
         and @by_stem.get(text[..stem_size]) is some(letters) {
-      for letter in letters {
-        if @keys[letter].size > longer_than { candidates.push(letter) }
-      }
+      candidates.append(letters.filter(letter => @keys[letter].size > longer_than))
     }
   }
 
@@ -265,13 +318,16 @@ fn is_like_mark(c: Char) -> Bool {
 spec fn Alphabet.is_spelling(self, parts: [Str], letters: [Letter]) -> Bool {
   last = parts.last() else return letters.is_empty()
   any at in 0..=letters.size {
-    @is_spelling(parts[..parts.size - 1], letters[..at]) and @is_cut(decompose(last), letters[at..])
+    @is_spelling(parts[..parts.size - 1], letters[..at])
+      and @is_cut(decomposed(last), letters[at..])
   }
 }
 
 spec fn Alphabet.is_cut(self, text: [Char], letters: [Letter]) -> Bool {
   // Put together again, the tiles are the text, so no mark is lost or moves to another letter.
-  claim if result { marks.is_same_text(@written(letters), text) }
+  claim if result { marks.is_same_text(@written(letters), text) } by {
+    @cut_keeps_text(text, letters)
+  }
 
   @left_uncut(text, letters) is some(left) and left.is_empty()
 }
@@ -297,6 +353,7 @@ spec fn Alphabet.written(self, letters: [Letter]) -> [Char] {
 
 // Whether cutting the text comes to a place where no tile fits.
 spec fn Alphabet.gets_stuck(self, text: [Char]) -> Bool {
+  opaque
   any letters: List<Letter> {
     @left_uncut(text, letters) is some(rest)
       and not rest.is_empty()
@@ -335,7 +392,7 @@ internal spec fn Alphabet.key(self, letter: Int) -> [Char] {
 }
 
 internal spec fn Alphabet.is_written(self, letter: Letter, symbol: Str) -> Bool {
-  letter < @symbols.size and @key(letter) == decompose(symbol)
+  letter < @symbols.size and @key(letter) == decomposed(symbol)
 }
 
 spec fn starts_some_key(c: Char, keys: [List<Char>]) -> Bool {
@@ -343,6 +400,6 @@ spec fn starts_some_key(c: Char, keys: [List<Char>]) -> Bool {
 }
 
 spec fn is_filed(letter: Letter, key: [Char], by_stem: Map<List<Char>, List<Letter>>) -> Bool {
-  stem = marks.stem_of(key)
+  stem = key[..marks.stem_size(key)]
   stem.size == key.size or (by_stem.get(stem) is some(letters) and letters.has(letter))
 }

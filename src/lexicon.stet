@@ -5,7 +5,7 @@ import ./alphabet { Alphabet, Letter, Start, Unspellable }
 import ./codes { Codes }
 import ./graph { Graph, Node, TooManyWords }
 import ./hooks { Pairs }
-import ./marks { Rest, decompose }
+import ./marks { Rest, decomposed }
 import ./masks
 import ./speller { Speller }
 import ./word_list { WordList }
@@ -53,7 +53,7 @@ pub fn Lexicon.has(self, word: Str) -> Bool {
     == if word.has('|') {
       @alphabet.spell(word) returns letters and @lists(letters)
     } else {
-      @lists_text(decompose(word))
+      @leads_to_word(@graph.root, decomposed(word))
     }
 
   if not word.has('|') { return @has_text(word) }
@@ -66,16 +66,20 @@ data Reading { node: Node, rest: Rest }
 
 // A text can have very many cuts, so this only follows those that some listed word starts with.
 fn Lexicon.has_text(self, text: Str) -> Bool {
-  claim result == @lists_text(decompose(text))
+  claim result == @leads_to_word(@graph.root, decomposed(text))
 
   var open: List<Reading> = [Reading { node: @graph.root, rest: Rest.new(text) }]
   while open.pop() is some(reading) {
+    invariant @leads_to_word(@graph.root, decomposed(text))
+      == any other in open { @can_finish(other) }
+
+    proof @leads_by_first_tile(reading.node, reading.rest.chars())
     if reading.rest.chars().is_empty() and reading.node.ends_word() { return true }
     var tiles = @next_tiles(reading.node, reading.rest.chars())
 
     // The last tile gets the reading itself, so the text is only copied where listed words part.
     last = tiles.pop() else continue
-    for tile in tiles { open.push(@read_on(reading, tile)) }
+    open.append(tiles.map(tile => @read_on(reading, tile)))
     open.push(@read_on(reading, last))
   }
 
@@ -84,8 +88,24 @@ fn Lexicon.has_text(self, text: Str) -> Bool {
 
 // The tiles that the text starts with, and that some word goes on with from this node.
 fn Lexicon.next_tiles(self, node: Node, text: [Char]) -> List<Start> {
+  claim every tile in result { @alphabet.is_start(tile, text) }
+  claim every letter in 0..@alphabet.symbols.size {
+    if @leads_through(node, u16(letter), text) {
+      any tile in result { tile.letter == letter }
+    }
+  }
+
+  proof @dead_ends_lead_nowhere(node, text)
   var tiles = List<Start>()
-  for letter in @alphabet.candidates(text) {
+  candidates = @alphabet.candidates(text)
+  for at, letter in candidates {
+    invariant every tile in tiles { @alphabet.is_start(tile, text) }
+    invariant every done in candidates[..at] {
+      if @leads_through(node, done, text) {
+        any tile in tiles { tile.letter == done }
+      }
+    }
+
     if @child(node, letter) != Node {} and @alphabet.start(letter, text) is some(tile) {
       tiles.push(tile)
     }
@@ -95,6 +115,11 @@ fn Lexicon.next_tiles(self, node: Node, text: [Char]) -> List<Start> {
 }
 
 fn Lexicon.read_on(self, take reading: Reading, tile: Start) -> Reading {
+  claim if @alphabet.is_start(tile, (old reading).rest.chars()) {
+    @can_finish(result)
+      == @leads_through((old reading).node, tile.letter, (old reading).rest.chars())
+  }
+
   var rest = take reading.rest
   rest.remove(tile.size, tile.passed)
   Reading { node: @child(reading.node, tile.letter), rest }
@@ -104,9 +129,14 @@ fn Lexicon.child(self, node: Node, letter: Letter) -> Node {
   @graph.child(node, @codes.by_letter[letter])
 }
 
-// Whether the tiles of some word, put together, are this text.
-spec fn Lexicon.lists_text(self, text: [Char]) -> Bool {
-  any letters: List<Letter> { @lists(letters) and @alphabet.makes(letters, text) }
+spec data Tiles { letters: List<Letter> }
+
+// Whether some tiles go from the node to the end of a word, and put together are this text.
+spec fn Lexicon.leads_to_word(self, node: Node, text: [Char]) -> Bool {
+  opaque
+  any tiles: Tiles {
+    @after(node, tiles.letters).ends_word() and @alphabet.makes(tiles.letters, text)
+  }
 }
 
 // Whether these letters are a word. This is what the claims about a board mean by "in the list".

@@ -2,16 +2,18 @@
 //
 // Decomposing sorts a letter's marks by where they're drawn, so Ệ is E, dot below, circumflex. It's
 // the same text as E, circumflex, dot below. So it starts with Ê, which *passes* the dot.
+part proofs/marks
+
 import unicode
 
 pub fn decompose(text: Str) -> List<Char> {
-  claim result == unicode.nfd(text).char_list()
+  claim result == decomposed(text)
 
   // `char_list` grows its list as it goes, which slows the loading of a large alphabet's words.
-  decomposed = unicode.nfd(text)
+  normal = unicode.nfd(text)
   var chars = List<Char>()
-  chars.reserve(decomposed.size)
-  for c in decomposed.chars { chars.push(c) }
+  chars.reserve(normal.size)
+  for c in normal.chars { chars.push(c) }
   chars
 }
 
@@ -26,6 +28,8 @@ pub fn can_swap(a: Char, b: Char) -> Bool {
 
 // The text without the marks at its end.
 pub fn stem_of(text: [Char]) -> [Char] {
+  claim result == text[..stem_size(text)]
+
   var size = text.size
   while size > 0 and is_mark(text[size - 1]) { size -= 1 }
   text[..size]
@@ -34,12 +38,19 @@ pub fn stem_of(text: [Char]) -> [Char] {
 // If some spelling of the text starts with the key, returns the marks that the key passes.
 pub fn passed_by(key: [Char], text: [Char]) -> List<Char>? {
   claim match result {
-    some(passed) => leaves(key, text, passed)
+    some(passed) => leaves(key, text, passed) and (passed.size > 0 or key.is_prefix_of(text))
     none => left_by(key, text) is none
   }
 
   var passed = List<Char>(), taken = 0
   while taken < key.size {
+    invariant 0 <= taken <= key.size and taken + passed.size <= text.size
+    invariant passed.size > 0 or key[..taken] == text[..taken]
+    invariant match left_by(key[taken..], text[taken + passed.size..]) {
+      some(left) => left_by(key, text) == some(passed + left)
+      none => left_by(key, text) is none
+    }
+
     c = try text.get(taken + passed.size)
     if c == key[taken] {
       taken += 1
@@ -61,7 +72,10 @@ pub fn comes_first(key: [Char], other: [Char], text: [Char]) -> Bool {
   claim result == is_no_later(key, other, text)
 
   var taken = 0
-  for c in text {
+  for at, c in text {
+    invariant 0 <= taken <= key.size
+    invariant is_no_later(key, other, text) == is_no_later(key[taken..], other[taken..], text[at..])
+
     if taken == key.size { break }
     if (c == key[taken]) != (c == other[taken]) { return c == key[taken] }
     if c == key[taken] { taken += 1 }
@@ -87,10 +101,13 @@ pub fn Rest.remove(edit self, size: Size, passed: [Char]) {
   @buffer[@start..@start + passed.size].copy_from(passed)
 }
 
+pub spec fn decomposed(text: Str) -> [Char] { unicode.nfd(text).char_list() }
+
 // What's left of the text without the key, if some spelling of it starts with the key. Each
 // character that the key passes has to change places with all of the key that's after it.
 pub spec fn left_by(key: [Char], text: [Char]) -> [Char]? {
   decreases text.size
+  claim if result is some(left) { left.size == text.size - key.size }
 
   wanted = key.first() else return text
   c = try text.first()
@@ -120,11 +137,25 @@ pub spec fn is_no_later(key: [Char], other: [Char], text: [Char]) -> Bool {
 // Whether the texts have the same characters, and any two whose order matters are in the same
 // order.
 pub spec fn is_same_text(text: [Char], other: [Char]) -> Bool {
-  every a: Char {
-    every b: Char {
-      can_swap(a, b) or can_swap(b, a) or only(a, b, text) == only(a, b, other)
-    }
+  every a: Char, b: Char {
+    not order_matters(a, b) or only(a, b, text) == only(a, b, other)
   }
 }
 
-spec fn only(a: Char, b: Char, text: [Char]) -> [Char] { text.filter(c => c == a or c == b) }
+pub spec fn order_matters(a: Char, b: Char) -> Bool {
+  opaque
+  not can_swap(a, b) and not can_swap(b, a)
+}
+
+pub spec fn only(a: Char, b: Char, text: [Char]) -> [Char] { text.filter(c => c == a or c == b) }
+
+pub spec fn stem_size(text: [Char]) -> Int {
+  claim 0 <= result <= text.size and (result == 0 or not is_mark(text[result - 1]))
+  claim every at in result..text.size { is_mark(text[at]) }
+
+  if text.last() is some(last) and is_mark(last) {
+    stem_size(text[..text.size - 1])
+  } else {
+    text.size
+  }
+}
