@@ -83,6 +83,7 @@ pub fn Alphabet.new(tiles: [(Str, u16)]) -> Alphabet fails AlphabetError {
   var longest_key: Size = 0, first_chars = Set<Char>(), may_end = [false; 256]
   letters.reserve(keys.size)
   for index, key in keys {
+    // The index has just the keys so far.
     invariant every c: Char { first_chars.has(c) == starts_some_key(c, keys[..index]) }
 
     if not is_usable(symbols[index]) { fail :bad_symbol(symbols[index]) }
@@ -140,10 +141,10 @@ pub fn Alphabet.spell(self, word: Str) -> List<Letter> fails Unspellable {
   letters.reserve(word.size)
   spec var done = word.split('|').list()[..0]
   for part in word.split('|') {
+    // The letters so far are those of the parts that are done.
     invariant @is_spelling(done, letters)
     invariant done + _rest.remaining() == word.split('|').list()
 
-    prove word.split('|').list().get(done.size) == part
     @cut(part, word, edit letters)
     spec done = done + [part]
   }
@@ -255,7 +256,6 @@ internal fn Alphabet.candidates(self, text: [Char]) -> List<Letter> {
 
   var letters = @passing_candidates(text, longer_than: 0)
   for size in 1..min(@longest_key, text.size) + 1 {
-    invariant every letter in letters { letter < @symbols.size }
     invariant every letter in 0..@keys.size {
       if @passes_marks(letter, text)
           or (@key(letter).is_prefix_of(text) and @key(letter).size < size) {

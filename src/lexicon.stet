@@ -99,7 +99,6 @@ fn Lexicon.next_tiles(self, node: Node, text: [Char]) -> List<Start> {
   var tiles = List<Start>()
   candidates = @alphabet.candidates(text)
   for at, letter in candidates {
-    invariant every tile in tiles { @alphabet.is_start(tile, text) }
     invariant every done in candidates[..at] {
       if @leads_through(node, done, text) {
         any tile in tiles { tile.letter == done }

@@ -44,8 +44,6 @@ pub fn passed_by(key: [Char], text: [Char]) -> List<Char>? {
 
   var passed = List<Char>(), taken = 0
   while taken < key.size {
-    invariant 0 <= taken <= key.size and taken + passed.size <= text.size
-    invariant passed.size > 0 or key[..taken] == text[..taken]
     invariant match left_by(key[taken..], text[taken + passed.size..]) {
       some(left) => left_by(key, text) == some(passed + left)
       none => left_by(key, text) is none
@@ -73,7 +71,6 @@ pub fn comes_first(key: [Char], other: [Char], text: [Char]) -> Bool {
 
   var taken = 0
   for at, c in text {
-    invariant 0 <= taken <= key.size
     invariant is_no_later(key, other, text) == is_no_later(key[taken..], other[taken..], text[at..])
 
     if taken == key.size { break }

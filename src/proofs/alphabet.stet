@@ -58,7 +58,6 @@ proof fn Alphabet.ranks_in_order(self, letter: Int, best: Int, text: [Char]) {
       @is_as_good(letter, other, text)
     }
   } by {
-    marks.one_comes_first(@key(letter), @key(best), text)
     if @key(letter).size == @key(best).size and @key(best).size == @key(other).size {
       marks.order_is_transitive(@key(letter), @key(best), @key(other), text)
     }
@@ -88,7 +87,6 @@ proof fn Alphabet.cut_keeps_order(self, text: [Char], letters: [Letter], a: Char
   if marks.order_matters(a, b) and letters.last() is some(last) {
     earlier = letters[..letters.size - 1]
     @cut_keeps_order(text, earlier, a, b)
-    prove @written(letters) == @written(earlier) + @key(last)
     if @left_uncut(text, earlier) is some(rest) { marks.keeps_order(@key(last), rest, a, b) }
   }
 }

@@ -45,11 +45,7 @@ proof fn Lexicon.leads_by_first_tile(self, node: Node, text: [Char]) {
   } by {
     first = tiles.letters[0]
     rest = tiles.letters[1..]
-    prove tiles.letters == [first] + rest
     @passes_first(first, rest)
-    if marks.left_by(@alphabet.key(first), text) is some(left) {
-      @leads_by(@graph.after_code(node, @codes.code_of(first)), Tiles { letters: rest }, left)
-    }
   }
 
   prove every letter: Letter {
@@ -63,7 +59,6 @@ proof fn Lexicon.leads_by_first_tile(self, node: Node, text: [Char]) {
         }
       } by {
         @passes_first(letter, tiles.letters)
-        prove ([letter] + tiles.letters)[1..] == tiles.letters
         @leads_by(node, Tiles { letters: [letter] + tiles.letters }, text)
       }
     }

@@ -35,8 +35,6 @@ pub proof fn passes_only_marks(key: [Char], text: [Char]) {
       prove stem_size(key[1..]) == max(stem - 1, 0)
       passes_only_marks(key[1..], text[1..])
     } else {
-      prove every at in 0..key.size { can_swap(text[0], key[at]) }
-      prove stem == 0
       passes_only_marks(key, text[1..])
     }
   }
@@ -79,10 +77,7 @@ pub proof fn keeps_order(key: [Char], text: [Char], a: Char, b: Char) {
       keeps_order(key[1..], text[1..], a, b)
     } else {
       keeps_order(key, text[1..], a, b)
-      if text[0] == a or text[0] == b {
-        prove every c in key { c != a and c != b }
-        prove only(a, b, key) == []
-      }
+      if text[0] == a or text[0] == b { prove only(a, b, key) == [] }
     }
   }
 }
