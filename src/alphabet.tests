@@ -44,11 +44,31 @@ test "every mark in Unicode stays with its letter" {
   }
 }
 
+// The claims share `can_swap` with the code too. A horn is sorted before most marks, an iota below
+// after all of them, and a circumflex in between.
+test "a tile passes any mark in Unicode, just when that leaves the text the same" {
+  set_time_limit(120s)
+  taken = each("\u{31b}", "\u{302}", "\u{345}")
+  ranges = unicode.category_ranges("M") else panic("it's a category")
+  for range in ranges.chunks(2) {
+    for code in range[0]..=range[1] {
+      mark = "{Char.of(u32(code)) else panic("a mark is a character")}"
+      if mark == taken or unicode.nfd(mark) != mark { continue }
+      (symbols, word) = ("E{taken} {mark}", "E{mark}{taken}")
+      if unicode.nfd(word) == unicode.nfd("E{taken}{mark}") {
+        expect cut(symbols, word) == symbols
+      } else {
+        expect cut(symbols, word) fails Unspellable { .. }
+      }
+    }
+  }
+}
+
 test "a mark can be a tile of its own" { expect cut("ม \u{e49} า", "ม้า") == "ม \u{e49} า" }
 
-test "a bar keeps a tone's own tile from coming between a letter and its circumflex" {
+test "a tone's own tile comes after its letter's circumflex, with a bar or without" {
   expect cut("V I Ê T \u{301} \u{323}", "VIẾT") == "V I Ê \u{301} T"
-  expect cut("V I Ê T \u{301} \u{323}", "VIÊ|\u{323}T") == "V I Ê \u{323} T"
+  expect cut("V I Ê T \u{301} \u{323}", each("VIÊ|\u{323}T", "VIỆT")) == "V I Ê \u{323} T"
 }
 
 test "Korean can be played in syllables" {

@@ -2,6 +2,7 @@
 // which shares none of its anchors or masks of letters, against a plain set of the words, and
 // against a plain search.
 import random
+import unicode
 import wordtiles { Alphabet, Board, Layout, Lexicon, Rules }
 import ../bench/language
 import ./plain/search as plain
@@ -108,8 +109,44 @@ fn largest_alphabet(edit rng: random.Rng) {
   Console.print("65,536 tiles: {play_game(edit board, known, racks)} plays agree")
 }
 
+// The language that has tones, with each tone as a tile of its own.
+fn tones_as_tiles(edit rng: random.Rng) {
+  tones = language.languages()[2]
+  words = tones.words(edit rng, 280_000)
+  vowels = "E A I O U Y Â Ê Ô Ă Ơ Ư \u{301} \u{300} \u{309} \u{303} \u{323}"
+  symbols = vowels.words().map(symbol => "{symbol}") + tones.consonants
+
+  // Each word was made from these tiles, and is listed with its marks composed.
+  lexicon = lexicon_of(symbols, words.map(word => unicode.nfc(word)))
+  check(words.all(word => lexicon.has(word)), "a word with tones is missing")
+  var board = Board.new(lexicon, square_layout(15))
+  racks = List.filled_by(12, _ => "? Ê \u{323} " + rng.sample(symbols, 4).join(" "))
+  checked = play_game(edit board, Known.new(lexicon, words), racks)
+  Console.print("tones as tiles: {checked} plays agree")
+}
+
+fn check_lookup(lexicon: Lexicon, text: Str, expected: Bool) {
+  start = Clock.monotonic()
+  check(lexicon.has(text) == expected, "a long word is looked up wrongly")
+  check(Clock.monotonic() - start < 1s, "a lookup took a second")
+}
+
+fn long_words() {
+  barred = lexicon_of(["A", "AA"], [List.filled(200, "A").join("|")])
+  for size in 199..=201 { check_lookup(barred, "A".repeat(size), size == 200) }
+
+  for word in ["VIỆT".repeat(50_000), "Ê" + "\u{323}".repeat(50_000)] {
+    lexicon = lexicon_of(["V", "I", "E", "Ê", "T", "\u{323}", "\u{301}"], [word])
+    check_lookup(lexicon, word, true)
+    check_lookup(lexicon, "{word}|", true)
+    check_lookup(lexicon, "{word}T", false)
+  }
+}
+
 fn main() {
   var rng = random.new(7)
   full_word_lists(edit rng)
   largest_alphabet(edit rng)
+  tones_as_tiles(edit rng)
+  long_words()
 }
