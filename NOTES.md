@@ -1,11 +1,7 @@
 # Notes
 
 ## Open questions about the spec
-- **Can a word list spell a two-character tile's characters as two tiles?** Welsh has the tile NG, but BANGOR is spelled with N and G. For now the longest tile always wins, unless the list itself marks the break, as in `BAN|GOR`.
-- **Is a word of one tile playable?** For now a play has to form a word of two tiles or more, as in the usual game, even if that one tile has several characters and is in the list.
-- **Are plays that differ only in their blanks the same play?** For now they're different, since they score differently and leave different racks. Each is listed once.
-- **Should a play remember its alphabet?** For now it has only its tiles' positions in the alphabet. So a board with other symbols, or the same ones in another order, reads it as other tiles, and makes it if those are legal and score the same. The alternative is to tag each play, and refuse it elsewhere.
-- **Should listing have a limit?** For now `plays` returns every play at once, so a large rack with many blanks can use up the memory. The alternatives are a limit that fails, or a call that gives only the best plays.
+None.
 
 ## Rules that must always hold
 1. Every word that a listed play forms is in the word list.
@@ -18,6 +14,10 @@
 8. `has` knows every word that `board.words` gives for a listed play, and never knows a word that a refusal says isn't in the list.
 
 ## Other rules
+- A word needs two tiles, even if one tile has several characters and is in the list.
+- Plays that differ in their blanks are different plays, and each is listed once.
+- `plays` lists every play, with no limit, so a large rack with many blanks can use up the memory.
+- It's up to the caller to use a play only in its own game. A board with another alphabet reads it as other tiles, and makes it if those are legal and score the same.
 - On an empty board, a play across and its mirror image down are both listed. On any other board a play has to touch a tile, and the start square doesn't matter.
 - A single tile that forms a word each way is one play, and counts as going across.
 - The full rack bonus needs `rack_size` tiles, so emptying a shorter rack doesn't earn it.
@@ -25,6 +25,7 @@
 - A play that was kept from another position is refused, unless it's still legal and scores the same. A single tile also has to still form a word in its own direction.
 - `judge` and `play` don't know the racks, so they don't check that the player holds the tiles.
 - Case matters in symbols and words. A symbol can't be a dot, start with a byte order mark, or have a space, `?` or `|` in it.
+- The longest tile that fits wins, unless a bar marks the break. It wins even if what it leaves can't be spelled, and the word is then refused.
 - A tile fits if the rest of the word starts with it, in any spelling that Unicode counts as the same text. So it may take a letter's circumflex and leave its dot below, but a circumflex and an acute can't change places.
 - A tile's length is the number of its characters when it's decomposed. Of two that fit and are equally long, the winner takes the first mark of the decomposed word that only one of them takes.
 - A tile doesn't fit if what it leaves, decomposed, starts with a mark that no tile starts with. The vowel and the final consonant of a Korean syllable count as marks here.

@@ -69,7 +69,7 @@ bench/main.stet plays 200 games in each of three made-up languages, with 280,000
 | 36, with digraphs | 2.3 MB | 39 ms | 0.04 ms | 0.14 ms | 0.55 ms |
 | 97, with tones | 3.7 MB | 65 ms | 0.02 ms | 0.09 ms | 0.47 ms |
 
-A turn lists 3,200, 1,200 and 230 plays on average. Reading a play's tiles and words, making it and taking it back takes just over 1 µs. With only AVX2, listing takes 1.2 to 1.9 times as long. The package starts no threads.
+A turn lists 3,200, 1,200 and 230 plays on average. Reading a play's tiles and words, making it and taking it back takes just over 1 µs. Looking a word up takes 0.5 to 2 µs. With only AVX2, listing takes 1.2 to 1.9 times as long. The package starts no threads.
 
 bench/unusual.stet times tiny lists, large racks and large alphabets. Each further blank makes several times as many plays, and each play takes 64 bytes, so 16 tiles with three blanks can need most of a gigabyte. A board takes 8 bytes a square for every 31 symbols, so the largest board with the largest alphabet takes 1.1 GB, and up to five times that while `with_position` runs.
 
@@ -84,7 +84,8 @@ These hold for every alphabet, layout, position and rack. src/game.stet has the 
 - **Every listed play has the right score.** A bonus counts only under a tile that the play places, and a blank scores nothing.
 - `judge` and `play` accept only such plays, with such scores, and `play` accepts every one that a rack could hold. A judged play has just the tiles that it was given, and a move adds just its own.
 - `placements` gives a play's tiles, and `words` gives every word of a play that's yet to be made.
-- **A tile is never split, and a letter never loses its mark,** when a word is looked up or a symbol is read. A word is cut into whole tiles, each the longest that fits, which together are all of its text. It's refused only where no tile fits. The exception is a mark that some tile starts with, which may be cut from its letter.
+- **A tile is never split, and no mark is lost or moves to another letter,** when a word is cut or a symbol is read. A word is cut into whole tiles, each the longest that fits, and of those the one whose marks come first. Together they have all of its characters, and only marks whose order doesn't matter change places. It's refused only where no tile fits. A mark is only cut from its letter if what's left starts with a mark that some tile starts with.
+- **`has` is true just when the tiles of some word in the lexicon make the text.** For a text with a bar, it's true just when the tiles that it's cut into are a word.
 - **Every mask has just the letters that its crossing word allows,** on a new board, in a given position, and after any moves and take-backs. So two boards of one game that have the same tiles have the same masks.
 - **Taking back any number of moves** leaves the board exactly as it was, with every tile and every mask. Taking back the move that was just made returns that play (proved.stet).
 - A move that's refused changes nothing.
@@ -96,15 +97,17 @@ The first `stet prove` of a program that imports the package proves some of this
 - They don't say that any play is listed, or that `judge` accepts every legal one. Nor do they say that the rack holds a listed play's tiles, or even that some rack of the game could.
 - They start from the word graph, and not from the list that you gave `Lexicon.new`. That cuts its words by a faster way than the proved one, and neither that nor building the graph is proved.
 - They start from a layout's bonuses and start square, and a position's tiles, once those have been read from text.
-- They take Unicode's decompositions and categories as the `unicode` package gives them. They share the code's idea of which characters stay with the one before. That's only tested, on every mark and every character that decomposes.
+- They take Unicode's decompositions and categories as the `unicode` package gives them. They share the code's idea of which characters stay with the one before, and of which two marks can change places. Those are only tested, on every mark and every character that decomposes.
+- They say that two spellings are the same text if they differ only by such changes of place. That Unicode says the same is only tested, against a model that tries every spelling (tests/spelling_model.tests).
 - They cover calls that return. Indexes and sums that aren't proved are checked at run time.
 - In the claims, a word's bonuses multiply up to the largest Int and no further. `Board.new` refuses a game whose scores could overflow, so that only happens if no tile has points. That refusal, and the ceiling on scores that it goes by, are only tested.
 
 ## What's only tested
 
 - **No legal play is missing, and each listed one can be made from the rack.** Random games on small boards are compared with a plain model of the rules (tests/model.tests). So are their words, masks and scores, with points and bonuses up to the limits above, and what `judge` says of tiles that are laid at random.
-- **The same at full size** (test/full_size.stet). With 280,000 words, a plain search finds the same plays on every turn, until a board of 15 by 15 has at least 120 tiles. It does the same for a few turns on the largest board, and with the largest alphabet. It leaves legality to `judge`.
+- **The same at full size** (test/full_size.stet). With 280,000 words, a plain search finds the same plays on every turn, until a board of 15 by 15 has at least 120 tiles. It does the same for a few turns on the largest board, with the largest alphabet, and with tones as tiles. It leaves legality to `judge`.
 - **A lexicon has exactly the words that it was given.** The faster way to cut them is compared with the proved one, and graphs are compared with plain lists.
+- **`has` knows every word of a listed play, and none that a refusal says isn't in the list.** That's tried on random lists with bars and marks (tests/spelling.tests).
 - Reading racks, layouts and positions, writing a position, and the reason that's given for a refusal.
 
 `board.play` also judges each move again as it's made.
