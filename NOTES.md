@@ -12,6 +12,9 @@ None.
 6. After a move, every mask is what it would be on a board that was set up afresh.
 7. A move that's refused changes nothing.
 8. `has` knows every word that `board.words` gives for a listed play, and never knows a word that a refusal says isn't in the list.
+9. No tile of a game is ever made or lost. The bag, the racks and the tiles played are together just the starting bag, with a played blank counting as a blank.
+10. An undone turn, like a refused one, leaves the game exactly as it was, including what will be drawn next.
+11. A loaded game behaves exactly as the saved one would, in its later draws and undos too.
 
 ## Other rules
 - A word needs two tiles, even if one tile has several characters and is in the list.
@@ -23,7 +26,7 @@ None.
 - The full rack bonus needs `rack_size` tiles, so emptying a shorter rack doesn't earn it.
 - A given position may have islands, and words that aren't in the list. Only the words that a new play forms are checked. Its tiles can't be taken back.
 - A play that was kept from another position is refused, unless it's still legal and scores the same. A single tile also has to still form a word in its own direction.
-- `judge` and `play` don't know the racks, so they don't check that the player holds the tiles.
+- A board's `judge` and `play` don't know the racks, so only a `Game` checks that the player holds the tiles.
 - Case matters in symbols and words. A symbol can't be a dot, start with a byte order mark, or have a space, `?` or `|` in it.
 - The longest tile that fits wins, unless a bar marks the break. It wins even if what it leaves can't be spelled, and the word is then refused.
 - A tile fits if the rest of the word starts with it, in any spelling that Unicode counts as the same text. So it may take a letter's circumflex and leave its dot below, but a circumflex and an acute can't change places.
@@ -32,4 +35,11 @@ None.
 - Repeated and empty words in a list are ignored.
 - If a side has an even length and there's no star, the start is the later of its two middle squares.
 - A line of a layout or a position ends with LF or CR LF. A CR by itself only separates squares.
-- A game is refused if its scores could overflow with all of its best word bonuses in one line, even if they aren't in one.
+- A board is refused if a play's score could overflow with all of its best word bonuses in one line, even if they aren't in one.
+- Players count from 0. Nobody is on turn once a game is over, and nobody has won until then.
+- Moves that were made on a board before a game took it count as given tiles, and can't be undone.
+- If laid tiles are both illegal and not on the rack, the refusal names a tile that the player lacks. A listed play that no longer fits the board is refused for that first.
+- A turn's tiles are written as on a rack: a play's in reading order, and a swap's in the order named. A swap or a pass scores 0, and what's lost or gained at the end is in no turn's score.
+- A player's total has no limit, so it may be more than an Int holds.
+- Loading also refuses a board that isn't empty, or whose rules, layout or tiles differ from the saved game's, even if its turns would score the same. The tiles' order counts. Of the word list, it can only check the words that were played.
+- A saved game isn't secret or signed. It shows the bag and the seed, and one that was edited into another legal game loads as that game.
