@@ -77,7 +77,7 @@ The top of src/search.stet says how the search works, and src/graph.stet has the
 
 ## What's proved
 
-These hold for every alphabet, layout, position and rack. src/game.stet has the rules of the game as the claims state them.
+These hold for every alphabet, layout, position and rack. src/play_rules.stet has the rules of a play as the claims state them.
 
 - **Every listed play is legal.** Its tiles go on empty squares in one unbroken line, it touches a tile or covers the start, and each word that it forms is one that the lexicon has.
 - **No play is listed twice,** even a single tile that forms a word each way.

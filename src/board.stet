@@ -1,10 +1,10 @@
 // A position in a game: the tiles on the board, and what may go on each empty square.
 part anchors
 part crossings
-part game
 part judging
 part listing
 part moves
+part play_rules
 part plays
 part search
 part validity

@@ -1,4 +1,4 @@
-// The rules of the game, as the claims state them. Nothing here runs.
+// The rules of a play, as the claims state them. Nothing here runs.
 part of board
 
 // The tile on each cell.
