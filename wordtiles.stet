@@ -1,12 +1,14 @@
 // Lists every legal play in a crossing-word tile game, for any alphabet.
 //
 // Make an Alphabet, a Lexicon of its words and a Layout, and from those a Board. Then
-// `board.plays("CH A T ?")` lists the plays for a rack. README.md has an example.
+// `board.plays("CH A T ?")` lists the plays for a rack. A Game adds the bag, the racks and the
+// turns, from the deal to the final score. README.md has examples.
 
 pub module
 
 import ./src/alphabet
 import ./src/board
+import ./src/game
 import ./src/graph
 import ./src/layout
 import ./src/lexicon
@@ -37,3 +39,6 @@ pub type Placement = board.Placement
 pub type Play = board.Play
 pub type IllegalPlay = board.IllegalPlay
 pub type RackError = rack.RackError
+
+pub type Game = game.Game
+pub type StartError = game.StartError

@@ -98,6 +98,14 @@ pub fn Board.take_back(edit self) -> Play? {
   move.play
 }
 
+// Makes the tiles so far a given position, so that their moves can't be taken back.
+internal fn Board.keep_tiles(edit self) {
+  @has_given_tiles = not @is_empty()
+  @moves.clear()
+  @cells.forget()
+  @allowed.forget()
+}
+
 // Whether only the cells and the masks have changed since the earlier board, and each change was
 // logged.
 spec fn Board.continues(self, earlier: Board) -> Bool {

@@ -1,0 +1,77 @@
+// A whole game: the board, the bag, the players' racks and their turns.
+import ./bag { Bag }
+import ./board { Board, Play }
+import ./tiles { Tile }
+
+const max_players = 4
+
+// Players count from 0, in the order that they take their turns.
+pub type Game {
+  pub readonly board: Board,
+  bag: Bag,
+  // One for each player, and each in order.
+  racks: List<List<Tile>>,
+}
+  claim 1 <= @racks.size <= max_players
+
+pub type StartError = wrong_player_count | unknown_tile(Text) | bag_too_small
+
+StartError is Shown {
+  fn text(self) -> Text {
+    match self {
+      :wrong_player_count => "a game needs 1 to {max_players} players"
+      :unknown_tile(symbol) => "'{symbol}' in the bag isn't a tile of the alphabet, or a ?"
+      :bag_too_small => "the bag has too few tiles to fill the racks"
+    }
+  }
+}
+
+// Deals a full rack to each player. The bag is written as a rack is. With no seed, its tiles are
+// drawn in that order. Any tiles on the board stay there for good.
+pub fn Game.new(take board: Board, players: Int, bag: Str, seed: u64? = none) -> Game
+    fails StartError {
+  if not 1 <= players <= max_players { fail :wrong_player_count }
+  var all = List<Tile>()
+  for symbol in bag.words() {
+    all.push(tiles.parse(symbol, board.lexicon.alphabet) else fail :unknown_tile(symbol))
+  }
+
+  if all.size < players * board.rules.rack_size { fail :bag_too_small }
+
+  var undealt = Bag.new(all, seed), racks = List<List<Tile>>()
+  for _ in 0..players { racks.push(undealt.draw(board.rules.rack_size).sorted()) }
+  board.keep_tiles()
+  Game { board, bag: undealt, racks }
+}
+
+pub fn Game.player_count(self) -> Int { @racks.size }
+
+pub fn Game.bag_size(self) -> Int { @bag.tiles().size }
+
+// A player's tiles, in the alphabet's order. Blanks come last, as ?.
+pub fn Game.rack(self, player: Int) -> List<Text> {
+  require 0 <= player < @player_count()
+
+  @symbols_of(@racks[player])
+}
+
+// The tiles in the bag and on the other players' racks, in the same order as a rack's.
+pub fn Game.unseen(self, player: Int) -> List<Text> {
+  require 0 <= player < @player_count()
+
+  var unseen = copy @bag.tiles()
+  for other, rack in @racks {
+    if other != player { unseen.extend(rack) }
+  }
+
+  @symbols_of(unseen.sorted())
+}
+
+// Lists every play that's open to the player on turn, in no particular order.
+pub fn Game.plays(self) -> List<Play> {
+  @board.plays(@rack(0).join(" ")) catch e { panic("a game's rack is readable, but {e}") }
+}
+
+fn Game.symbols_of(self, some_tiles: [Tile]) -> List<Text> {
+  some_tiles.map(tile => tiles.symbol_of(tile, @board.lexicon.alphabet))
+}

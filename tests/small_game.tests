@@ -1,0 +1,33 @@
+// The game that the tests of dealing, turns and saving start from.
+import wordtiles { Alphabet, Board, Game, Layout, Lexicon, Rules }
+
+pub const usual_tiles: [(Str, u16)] = [("A", 1), ("C", 3), ("CH", 5), ("H", 4), ("T", 2)]
+pub const usual_words = "ACH AH AT CAT CHAT HA HAT TA TAT"
+pub const usual_bag = "T CH A H C A ? T A"
+pub const usual_rules = Rules { rack_size: 3, full_rack_bonus: 10 }
+pub const usual_layout = """
+  . . .   . .
+  . . .   . .
+  . . *2W . .
+  . . .   . .
+  . . .   . .
+  """
+
+pub fn empty_board(
+  tiles: [(Str, u16)] = usual_tiles,
+  words: Str = usual_words,
+  layout: Str = usual_layout,
+  rules: Rules = usual_rules,
+) -> Board {
+  Board.new(Lexicon.new(Alphabet.new(tiles), words.words().list()), Layout.parse(layout), rules)
+}
+
+pub const a_on_start = ". . . . .\n. . . . .\n. . A . .\n. . . . .\n. . . . .\n"
+
+pub fn deal(bag: Str = usual_bag, seed: u64? = none) -> Game {
+  Game.new(empty_board(), 2, bag, seed)
+}
+
+pub fn racks(game: Game) -> List<Text> {
+  List.filled_by(game.player_count(), player => game.rack(player).join(" "))
+}
