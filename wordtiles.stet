@@ -42,3 +42,6 @@ pub type RackError = rack.RackError
 
 pub type Game = game.Game
 pub type StartError = game.StartError
+pub type Turn = game.Turn
+pub type TurnKind = game.TurnKind
+pub type TurnError = game.TurnError

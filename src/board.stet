@@ -26,6 +26,7 @@ import ./rack { Drawn, Rack, RackError, TileCount }
 import ./rows { Row, lanes }
 import ./rules { Rules, max_rack_size }
 import ./stack { Stack }
+import ./tiles as rack_tiles
 import ./undo_list { Checkpoint, UndoList }
 
 // A tile on a square. A blank has the symbol that it stands for.

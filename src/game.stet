@@ -1,6 +1,8 @@
 // A whole game: the board, the bag, the players' racks and their turns.
+part turns
+
 import ./bag { Bag }
-import ./board { Board, Play }
+import ./board { Board, IllegalPlay, Placement, Play }
 import ./tiles { Tile }
 
 const max_players = 4
@@ -8,6 +10,7 @@ const max_players = 4
 // Players count from 0, in the order that they take their turns.
 pub type Game {
   pub readonly board: Board,
+  pub readonly turns: List<Turn> = [],
   bag: Bag,
   // One for each player, and each in order.
   racks: List<List<Tile>>,
@@ -46,6 +49,8 @@ pub fn Game.new(take board: Board, players: Int, bag: Str, seed: u64? = none) ->
 
 pub fn Game.player_count(self) -> Int { @racks.size }
 
+pub fn Game.player_on_turn(self) -> Int { @turns.size % @racks.size }
+
 pub fn Game.bag_size(self) -> Int { @bag.tiles().size }
 
 // A player's tiles, in the alphabet's order. Blanks come last, as ?.
@@ -69,7 +74,16 @@ pub fn Game.unseen(self, player: Int) -> List<Text> {
 
 // Lists every play that's open to the player on turn, in no particular order.
 pub fn Game.plays(self) -> List<Play> {
-  @board.plays(@rack(0).join(" ")) catch e { panic("a game's rack is readable, but {e}") }
+  @board.plays(@rack(@player_on_turn()).join(" ")) catch e {
+    panic("a game's rack is readable, but {e}")
+  }
+}
+
+// One for each player. Each play's score fits in an Int, but their total may not.
+pub fn Game.scores(self) -> List<i128> {
+  var scores = List.filled(@racks.size, i128(0))
+  for turn in @turns { scores[turn.player] += turn.score }
+  scores
 }
 
 fn Game.symbols_of(self, some_tiles: [Tile]) -> List<Text> {

@@ -18,16 +18,20 @@ pub fn Board.play(edit self, play: Play) fails IllegalPlay {
 
   claim if succeeds and (old self).is_valid() { @has_laid(old self, (old self).laid(play)) }
 
+  @confirm(play)
+  move = Move { play, cells_before: @cells.checkpoint(), masks_before: @allowed.checkpoint() }
+  @lay(play)
+  @moves.push(move)
+  prove identical(@before(move), old self)
+}
+
+// Fails unless the play can be made here, and scores what it says.
+internal inline fn Board.confirm(self, play: Play) fails IllegalPlay {
   for index in 0..Int(play.size) {
     if Int(play.letter(index)) >= @lexicon.alphabet.symbols.size { fail :from_another_position }
   }
 
   if @judge_again(play) != play { fail :from_another_position }
-
-  move = Move { play, cells_before: @cells.checkpoint(), masks_before: @allowed.checkpoint() }
-  @lay(play)
-  @moves.push(move)
-  prove identical(@before(move), old self)
 }
 
 // The only masks that a play can change are under its tiles, and at the two ends of each word that

@@ -1,5 +1,6 @@
 // The game that the tests of dealing, turns and saving start from.
 import wordtiles { Alphabet, Board, Game, Layout, Lexicon, Rules }
+import ./helpers { laid }
 
 pub const usual_tiles: [(Str, u16)] = [("A", 1), ("C", 3), ("CH", 5), ("H", 4), ("T", 2)]
 pub const usual_words = "ACH AH AT CAT CHAT HA HAT TA TAT"
@@ -30,4 +31,11 @@ pub fn deal(bag: Str = usual_bag, seed: u64? = none) -> Game {
 
 pub fn racks(game: Game) -> List<Text> {
   List.filled_by(game.player_count(), player => game.rack(player).join(" "))
+}
+
+pub fn after_two_plays() -> Game {
+  var game = deal()
+  game.lay(laid(2, 1, :across, "CH A T"))
+  game.lay(laid(1, 2, :across, "H"))
+  game
 }

@@ -1,0 +1,79 @@
+import wordtiles { Game, IllegalPlay, Turn, TurnError }
+import ./helpers { laid }
+import ./small_game { after_two_plays, deal, empty_board, racks }
+
+test "a play is scored, and its player refills their rack as far as the bag allows" {
+  var game = deal()
+  game.lay(laid(2, 1, :across, "CH A T"))
+  expect game.scores() == [26, 0] and racks(game) == ["A T ?", "A C H"] and game.bag_size() == 0
+
+  expect game.lay(laid(3, 2, :across, "CH")) fails :not_held("CH")
+  expect game.lay(laid(3, 2, :across, "?H")) fails :not_held("?")
+  expect game.player_on_turn() == 1
+
+  game.lay(laid(1, 2, :across, "H"))
+  expect game.turns[1].words == ["HA"]
+  expect game.scores() == [26, 5] and racks(game) == ["A T ?", "A C"]
+}
+
+test "a turn records its player, its tiles in reading order, its score and its words" {
+  var game = after_two_plays()
+  game.lay(laid(3, 2, :across, "T A ?T").reversed())
+  expect game.turns[2] == Turn {
+    player: 0,
+    kind: :play,
+    tiles: ["T", "A", "?"],
+    score: 23,
+    placements: laid(3, 2, :across, "T A ?T"),
+    words: ["TAT", "HAT", "TA"],
+  }
+}
+
+test "every listed play can be made, and does just what laying its tiles does" {
+  var listed = deal(), by_hand = deal()
+  play = listed.plays()[each(0..18)]
+  by_hand.lay(by_hand.board.placements(play))
+  listed.play(play)
+  expect listed.turns == by_hand.turns and racks(listed) == racks(by_hand)
+  expect listed.turns[0].score == play.score
+}
+
+test "a player needs those very tiles, as many times as they're laid" {
+  var game = deal("A T ? A A A")
+  expect game.lay(laid(2, 2, :across, "T A T")) fails :not_held("T")
+  expect game.lay(laid(2, 2, :across, "?T A ?T")) fails :not_held("?")
+  expect game.lay(laid(2, 2, :across, "H A")) fails :not_held("H")
+  expect game.play(game.board.plays("A H")[0]) fails :not_held("H")
+  expect deal("A C H A A A").lay(laid(2, 2, :across, "A CH")) fails :not_held("CH")
+  expect "{TurnError.not_held("?")}" == "the player is short of a blank"
+  expect "{TurnError.not_held("CH")}" == "the player is short of the tile 'CH'"
+}
+
+test "a play is judged as on a board, once its tiles are known to be held" {
+  var game = deal()
+  expect game.lay(laid(2, 2, :across, "T CH")) fails :not_a_word("TCH")
+  expect game.lay(laid(0, 0, :across, "A T")) fails :misses_start
+  expect game.lay([]) fails IllegalPlay.no_tiles
+  expect game.lay(laid(2, 2, :across, "A X")) fails IllegalPlay.unknown_tile("X")
+  expect game.lay(laid(0, 0, :across, "H T")) fails :not_held("H")
+}
+
+test "a play from another position or another alphabet is refused" {
+  var game = deal("A T T A H H")
+  kept = game.board.judge(laid(2, 2, :across, "A H"))
+  game.lay(laid(2, 2, :across, "A T"))
+  expect game.play(kept) fails :taken(_)
+
+  other = empty_board(tiles: "a b c d e f g".words().map(symbol => (symbol, u16(1))), words: "fg")
+  expect deal().play(other.plays("f g")[0]) fails :from_another_position
+}
+
+test "a total may be more than an Int holds" {
+  layout = "*128W{" 128W".repeat(255)}"
+  words = List.filled_by(51, n => "AAAAA".repeat(n + 1)).join(" ")
+  rules = wordtiles.Rules { rack_size: 5 }
+  var game = Game.new(empty_board([("A", 65_535)], words, layout, rules), 1, "A ".repeat(260))
+  for n in 0..51 { game.lay(laid(0, 5 * n, :across, "A A A A A")) }
+  expect game.scores()[0] == (i128(65_535) << 35) * (5 * 51 * 52 / 2) + 51 * 50
+  expect game.scores()[0] > Int.max_value()
+}
