@@ -34,11 +34,7 @@ StartError is Shown {
 pub fn Game.new(take board: Board, players: Int, bag: Str, seed: u64? = none) -> Game
     fails StartError {
   if not 1 <= players <= max_players { fail :wrong_player_count }
-  var all = List<Tile>()
-  for symbol in bag.words() {
-    all.push(tiles.parse(symbol, board.lexicon.alphabet) else fail :unknown_tile(symbol))
-  }
-
+  all = tiles.parse_all(bag, board.lexicon.alphabet) catch e { fail :unknown_tile(e.symbol) }
   if all.size < players * board.rules.rack_size { fail :bag_too_small }
 
   var undealt = Bag.new(all, seed), racks = List<List<Tile>>()
@@ -49,7 +45,21 @@ pub fn Game.new(take board: Board, players: Int, bag: Str, seed: u64? = none) ->
 
 pub fn Game.player_count(self) -> Int { @racks.size }
 
-pub fn Game.player_on_turn(self) -> Int { @turns.size % @racks.size }
+// Returns none once the game is over.
+pub fn Game.player_on_turn(self) -> Int? {
+  if @is_over() { none } else { @turns.size % @racks.size }
+}
+
+// Whether a player has gone out, or everyone has passed or swapped twice since the latest play.
+pub fn Game.is_over(self) -> Bool {
+  two_rounds = 2 * @racks.size
+  @player_out() is not none
+    or (@turns.size >= two_rounds
+      and @turns.last_items(two_rounds).all(turn => turn.kind is not :play))
+}
+
+// A rack is refilled as far as the bag allows, so it's only ever empty if the bag is.
+fn Game.player_out(self) -> Int? { @racks.find_where(rack => rack.is_empty()) }
 
 pub fn Game.bag_size(self) -> Int { @bag.tiles().size }
 
@@ -74,16 +84,28 @@ pub fn Game.unseen(self, player: Int) -> List<Text> {
 
 // Lists every play that's open to the player on turn, in no particular order.
 pub fn Game.plays(self) -> List<Play> {
-  @board.plays(@rack(@player_on_turn()).join(" ")) catch e {
-    panic("a game's rack is readable, but {e}")
-  }
+  player = @player_on_turn() else return []
+  @board.plays(@rack(player).join(" ")) catch e { panic("a game's rack is readable, but {e}") }
 }
 
-// One for each player. Each play's score fits in an Int, but their total may not.
+// One for each player. Once the game is over, these count the tiles that are left on the racks.
+// Each play's score fits in an Int, but their total may not.
 pub fn Game.scores(self) -> List<i128> {
   var scores = List.filled(@racks.size, i128(0))
   for turn in @turns { scores[turn.player] += turn.score }
+  if not @is_over() { return scores }
+
+  losses = @racks.map(rack => rack.sum(tile => tiles.points_of(tile, @board.lexicon.alphabet)))
+  for player, loss in losses { scores[player] -= loss }
+  if @player_out() is some(player) { scores[player] += losses.sum() }
   scores
+}
+
+// The players who have the highest score. There are none until the game is over.
+pub fn Game.winners(self) -> List<Int> {
+  if not @is_over() { return [] }
+  scores = @scores()
+  List.filled_by(scores.size, player => player).filter(player => scores[player] == scores.max())
 }
 
 fn Game.symbols_of(self, some_tiles: [Tile]) -> List<Text> {

@@ -11,11 +11,20 @@ pub fn laid_as(letter: Letter, is_blank: Bool) -> Tile {
   if is_blank { blank } else { letter }
 }
 
-// Reads a symbol, or ? for a blank.
-pub fn parse(symbol: Str, alphabet: Alphabet) -> Tile? {
-  if symbol == "?" { blank } else { try alphabet.letter(symbol) }
+pub data UnknownTile { symbol: Text }
+
+// Reads any number of symbols with spaces between them, where ? is a blank.
+pub fn parse_all(text: Str, alphabet: Alphabet) -> List<Tile> fails UnknownTile {
+  text.words().map(symbol => {
+    if symbol == "?" { return blank }
+    Tile(alphabet.letter(symbol) else fail UnknownTile { symbol })
+  })
 }
 
 pub fn symbol_of(tile: Tile, alphabet: Alphabet) -> Text {
   if tile == blank { "?" } else { alphabet.symbols[tile] }
+}
+
+pub fn points_of(tile: Tile, alphabet: Alphabet) -> Int {
+  if tile == blank { 0 } else { alphabet.points[tile] }
 }

@@ -1,7 +1,7 @@
 // What the player on turn can do. Each turn makes all of its checks before it changes anything.
 part of game
 
-pub type TurnKind = play
+pub type TurnKind = play | swap | pass
 
 pub data Turn {
   player: Int,
@@ -14,19 +14,23 @@ pub data Turn {
   words: List<Text> = [],
 }
 
-pub type TurnError = not_held(Text)
+pub type TurnError = game_over | not_held(Text) | nothing_to_swap | bag_too_low
 
 TurnError is Shown {
   fn text(self) -> Text {
     match self {
+      :game_over => "the game is over"
       :not_held("?") => "the player is short of a blank"
       :not_held(symbol) => "the player is short of the tile '{symbol}'"
+      :nothing_to_swap => "a swap needs at least one tile"
+      :bag_too_low => "a swap needs at least a full rack in the bag"
     }
   }
 }
 
 // Makes a play that `plays` listed, or that the board judged.
 pub fn Game.play(edit self, play: Play) fails TurnError | IllegalPlay {
+  if @is_over() { fail :game_over }
   @board.confirm(play)
 
   // A single tile that was kept from another position may have changed direction since. Judging it
@@ -36,14 +40,16 @@ pub fn Game.play(edit self, play: Play) fails TurnError | IllegalPlay {
 
 // Plays the tiles that the player has laid, given in any order.
 pub fn Game.lay(edit self, placements: [Placement]) fails TurnError | IllegalPlay {
+  player = @player_on_turn() else fail :game_over
+
   // A tile that the player lacks is named first, whatever else is wrong.
-  _ = @rack_without(@needed_for(placements))
+  _ = @rack_without(player, @needed_for(placements))
 
   play = @board.judge(placements)
   used = play.needs()
-  kept = @rack_without(used)
+  kept = @rack_without(player, used)
   turn = Turn {
-    player: @player_on_turn(),
+    player,
     kind: :play,
     tiles: @symbols_of(used),
     score: play.score,
@@ -52,7 +58,28 @@ pub fn Game.lay(edit self, placements: [Placement]) fails TurnError | IllegalPla
   }
 
   @board.play(play)
-  @racks[turn.player] = (kept + @bag.draw(used.size)).sorted()
+  @end_turn(turn, kept, returned: [])
+}
+
+// Swaps some tiles, which are written as a rack is.
+pub fn Game.swap(edit self, symbols: Str) fails TurnError {
+  player = @player_on_turn() else fail :game_over
+  returned = tiles.parse_all(symbols, @board.lexicon.alphabet) catch e { fail :not_held(e.symbol) }
+  if returned.is_empty() { fail :nothing_to_swap }
+  kept = @rack_without(player, returned)
+  if @bag_size() < @board.rules.rack_size { fail :bag_too_low }
+  @end_turn(Turn { player, kind: :swap, tiles: @symbols_of(returned) }, kept, returned)
+}
+
+pub fn Game.pass(edit self) fails TurnError {
+  player = @player_on_turn() else fail :game_over
+  @end_turn(Turn { player, kind: :pass }, @racks[player], returned: [])
+}
+
+// The player draws a tile for each that they gave up, before any go back in the bag.
+fn Game.end_turn(edit self, take turn: Turn, kept: [Tile], returned: [Tile]) {
+  @racks[turn.player] = (kept + @bag.draw(turn.tiles.size)).sorted()
+  @bag.add(returned)
   @turns.push(turn)
 }
 
@@ -64,9 +91,9 @@ fn Game.needed_for(self, placements: [Placement]) -> List<Tile> fails IllegalPla
   })
 }
 
-// What the player on turn would have left.
-fn Game.rack_without(self, used: [Tile]) -> List<Tile> fails TurnError {
-  var kept = copy @racks[@player_on_turn()]
+// What the player would have left.
+fn Game.rack_without(self, player: Int, used: [Tile]) -> List<Tile> fails TurnError {
+  var kept = copy @racks[player]
   for tile in used {
     at = kept.find(tile) else fail :not_held(tiles.symbol_of(tile, @board.lexicon.alphabet))
     _ = kept.remove(at)

@@ -1,6 +1,6 @@
 import wordtiles { Game, IllegalPlay, Turn, TurnError }
 import ./helpers { laid }
-import ./small_game { after_two_plays, deal, empty_board, racks }
+import ./small_game { after_two_plays, deal, empty_board, racks, usual_bag }
 
 test "a play is scored, and its player refills their rack as far as the bag allows" {
   var game = deal()
@@ -9,6 +9,7 @@ test "a play is scored, and its player refills their rack as far as the bag allo
 
   expect game.lay(laid(3, 2, :across, "CH")) fails :not_held("CH")
   expect game.lay(laid(3, 2, :across, "?H")) fails :not_held("?")
+  expect game.swap("C") fails :bag_too_low
   expect game.player_on_turn() == 1
 
   game.lay(laid(1, 2, :across, "H"))
@@ -76,4 +77,34 @@ test "a total may be more than an Int holds" {
   for n in 0..51 { game.lay(laid(0, 5 * n, :across, "A A A A A")) }
   expect game.scores()[0] == (i128(65_535) << 35) * (5 * 51 * 52 / 2) + 51 * 50
   expect game.scores()[0] > Int.max_value()
+}
+
+test "swapped tiles have to be held, and go to the end of the bag in the order named" {
+  var game = deal()
+  expect game.swap("A A") fails :not_held("A")
+  expect game.swap("A X") fails :not_held("X")
+  expect game.swap(each("", " ")) fails :nothing_to_swap
+
+  game.swap("T CH")
+  expect game.rack(0) == ["A", "T", "?"]
+  expect game.turns == [Turn { player: 0, kind: :swap, tiles: ["T", "CH"] }]
+  game.swap("H C A")
+  expect game.rack(1) == ["A", "CH", "T"]
+  game.swap("?")
+  expect game.rack(0) == ["A", "H", "T"]
+}
+
+test "a swap needs a full rack in the bag, even for one tile" {
+  expect deal("A A A A A A T T").swap("A") fails :bag_too_low
+}
+
+test "a swap draws the new tiles before the old ones go in" (seed: u64) {
+  var game = deal(usual_bag, seed)
+  var in_bag = game.unseen(0)
+  for symbol in game.rack(1) {
+    _ = in_bag.remove(in_bag.find(symbol) else panic("it's unseen"))
+  }
+
+  game.swap(game.rack(0).join(" "))
+  expect game.rack(0) == in_bag
 }
