@@ -1,7 +1,7 @@
 // A whole game: the board, the bag, the players' racks and their turns.
 part turns
 
-import ./bag { Bag }
+import ./bag { Bag, Checkpoint }
 import ./board { Board, IllegalPlay, Placement, Play }
 import ./tiles { Tile }
 
@@ -14,8 +14,10 @@ pub type Game {
   bag: Bag,
   // One for each player, and each in order.
   racks: List<List<Tile>>,
+  // One for each turn.
+  past: List<Before> = [],
 }
-  claim 1 <= @racks.size <= max_players
+  claim 1 <= @racks.size <= max_players and @past.size == @turns.size
 
 pub type StartError = wrong_player_count | unknown_tile(Text) | bag_too_small
 

@@ -14,6 +14,9 @@ pub data Turn {
   words: List<Text> = [],
 }
 
+// The player's rack and the bag, as they were before a turn.
+data Before { rack: List<Tile>, bag: Checkpoint }
+
 pub type TurnError = game_over | not_held(Text) | nothing_to_swap | bag_too_low
 
 TurnError is Shown {
@@ -78,9 +81,20 @@ pub fn Game.pass(edit self) fails TurnError {
 
 // The player draws a tile for each that they gave up, before any go back in the bag.
 fn Game.end_turn(edit self, take turn: Turn, kept: [Tile], returned: [Tile]) {
+  @past.push(Before { rack: @racks[turn.player], bag: @bag.checkpoint() })
   @racks[turn.player] = (kept + @bag.draw(turn.tiles.size)).sorted()
   @bag.add(returned)
   @turns.push(turn)
+}
+
+// Takes back the latest turn and returns it, or returns none if there's nothing to undo.
+pub fn Game.undo(edit self) -> Turn? {
+  turn = try @turns.pop()
+  before = @past.pop() else panic("there's one for each turn")
+  if turn.kind is :play { _ = @board.take_back() }
+  @racks[turn.player] = before.rack
+  @bag.roll_back(before.bag)
+  turn
 }
 
 fn Game.needed_for(self, placements: [Placement]) -> List<Tile> fails IllegalPlay {

@@ -1,5 +1,5 @@
 // The game that the tests of dealing, turns and saving start from.
-import wordtiles { Alphabet, Board, Game, Layout, Lexicon, Rules }
+import wordtiles { Alphabet, Board, Game, Layout, Lexicon, Play, Rules, Turn }
 import ./helpers { laid }
 
 pub const usual_tiles: [(Str, u16)] = [("A", 1), ("C", 3), ("CH", 5), ("H", 4), ("T", 2)]
@@ -38,4 +38,33 @@ pub fn after_two_plays() -> Game {
   game.lay(laid(2, 1, :across, "CH A T"))
   game.lay(laid(1, 2, :across, "H"))
   game
+}
+
+// All that a caller can read of a game.
+pub data View {
+  position: Text,
+  plays: List<Play>,
+  turns: List<Turn>,
+  on_turn: Int?,
+  racks: List<Text>,
+  unseen: List<List<Text>>,
+  bag_size: Int,
+  scores: List<i128>,
+  is_over: Bool,
+  winners: List<Int>,
+}
+
+pub fn view(game: Game) -> View {
+  View {
+    position: game.board.position(),
+    plays: game.plays(),
+    turns: game.turns,
+    on_turn: game.player_on_turn(),
+    racks: racks(game),
+    unseen: List.filled_by(game.player_count(), player => game.unseen(player)),
+    bag_size: game.bag_size(),
+    scores: game.scores(),
+    is_over: game.is_over(),
+    winners: game.winners(),
+  }
 }
