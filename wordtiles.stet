@@ -45,3 +45,4 @@ pub type StartError = game.StartError
 pub type Turn = game.Turn
 pub type TurnKind = game.TurnKind
 pub type TurnError = game.TurnError
+pub type LoadError = game.LoadError

@@ -1,8 +1,11 @@
 // A whole game: the board, the bag, the players' racks and their turns.
+part saving
 part turns
 
+import json { Json }
 import ./bag { Bag, Checkpoint }
 import ./board { Board, IllegalPlay, Placement, Play }
+import ./layout { Square }
 import ./tiles { Tile }
 
 const max_players = 4
@@ -16,6 +19,7 @@ pub type Game {
   racks: List<List<Tile>>,
   // One for each turn.
   past: List<Before> = [],
+  start: Start,
 }
   claim 1 <= @racks.size <= max_players and @past.size == @turns.size
 
@@ -42,7 +46,8 @@ pub fn Game.new(take board: Board, players: Int, bag: Str, seed: u64? = none) ->
   var undealt = Bag.new(all, seed), racks = List<List<Tile>>()
   for _ in 0..players { racks.push(undealt.draw(board.rules.rack_size).sorted()) }
   board.keep_tiles()
-  Game { board, bag: undealt, racks }
+  start = Start { position: board.position(), players, bag, seed }
+  Game { board, bag: undealt, racks, start }
 }
 
 pub fn Game.player_count(self) -> Int { @racks.size }

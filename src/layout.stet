@@ -150,6 +150,25 @@ fn parse_factor(digits: Str) -> u8? {
   if factor == 0 { none } else { factor }
 }
 
+// Writes the layout in a form that `parse` reads. Saved games are compared with this, so it mustn't
+// change.
+internal fn Layout.written(self) -> Text {
+  lines = List.filled_by(@rows, row => {
+    List.filled_by(@columns, column => @entry_at(Square { row, column })).join(" ")
+  })
+
+  lines.join("\n")
+}
+
+fn Layout.entry_at(self, square: Square) -> Text {
+  star = if square == @start { "*" } else { "" }
+  match @bonus(square) {
+    Bonus { letter: 1, word: 1 } => "{star}."
+    Bonus { letter, word: 1 } => "{star}{letter}L"
+    Bonus { word, .. } => "{star}{word}W"
+  }
+}
+
 pub fn Layout.has(self, square: Square) -> Bool { @extent().has(square) }
 
 pub fn Layout.bonus(self, square: Square) -> Bonus {

@@ -54,3 +54,9 @@ test "a square's two cells are each other's twins" {
     }
   }
 }
+
+test "a layout is written in one way, however it was typed" {
+  written = "3W . 2L\n. *. 255L"
+  expect Layout.parse(each(written, "3W  1L 2L\r\n1W . 255L\n")).written() == written
+  expect Layout.parse("*2W .").written() == "*2W ."
+}

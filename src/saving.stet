@@ -1,0 +1,122 @@
+// Writes a game as text, and reads it back.
+//
+// The text has how the game started, and its turns. Loading deals again and takes each turn, so a
+// loaded game has passed every check, and has the same draws and undos ahead of it.
+part of game
+
+// How a game started.
+data Start { position: Text, players: Int, bag: Text, seed: u64? }
+
+// These types are the saved format. They name no public type, so that those are free to change.
+data SavedGame { setup: Setup, start: Start, turns: List<SavedTurn> }
+SavedGame is Json { is_saved = true }
+
+// All that makes a board, but for its words.
+data Setup { tiles: List<(Text, u16)>, layout: Text, rack_size: Int, full_rack_bonus: u32 }
+
+type SavedTurn = play(SavedPlay) | swap(Text) | pass
+
+// Each tile has its row, its column, its symbol and whether it's a blank.
+data SavedPlay { tiles: List<(Int, Int, Text, Bool)>, score: Int }
+
+// A turn's number is its index in `turns`.
+pub type LoadError =
+  | not_a_saved_game(reason: Text)
+  | board_not_empty
+  | other_tiles
+  | other_layout
+  | other_rules
+  | illegal_turn(turn: Int, reason: Text)
+  | other_score(turn: Int, saved: Int, now: Int)
+
+LoadError is Shown {
+  fn text(self) -> Text {
+    match self {
+      :not_a_saved_game(reason) => "the text is cut short, or isn't a saved game: {reason}"
+      :board_not_empty => "a game has to be loaded on an empty board"
+      :other_tiles => "the game was saved with other tiles or points"
+      :other_layout => "the game was saved with another layout"
+      :other_rules => "the game was saved with other rules"
+      :illegal_turn(turn, reason) => "turn {turn} is illegal on this board: {reason}"
+      :other_score(turn, saved, now) => "turn {turn} scores {now} on this board, and not {saved}"
+    }
+  }
+}
+
+// Writes the game as text, which doesn't include the word list.
+pub fn Game.save(self) -> Text {
+  json.encode(SavedGame { setup: Setup.of(@board), start: @start, turns: @turns.map(SavedTurn.of) })
+}
+
+// Takes what `save` wrote, and an empty board with the same tiles, words, layout and rules.
+pub fn Game.load(board: Board, text: Str) -> Game fails LoadError {
+  if not board.is_empty() { fail :board_not_empty }
+  saved = json.decode_saved<SavedGame>(text) catch e { fail :not_a_saved_game("{e}") }
+  saved.setup.check(board)
+
+  var game = saved.start.deal(board) catch e { fail :not_a_saved_game("{e}") }
+  for index, turn in saved.turns {
+    game.take_saved(turn) catch e { fail :illegal_turn(index, "{e}") }
+    if turn is :play(play) and play.score != game.turns[index].score {
+      fail :other_score(index, play.score, game.turns[index].score)
+    }
+  }
+
+  game
+}
+
+fn Start.deal(self, board: Board) -> Game {
+  Game.new(board.with_position(@position), @players, @bag, @seed)
+}
+
+fn Setup.of(board: Board) -> Setup {
+  alphabet = board.lexicon.alphabet
+  Setup {
+    tiles: List.filled_by(
+      alphabet.symbols.size,
+      letter => (alphabet.symbols[letter], alphabet.points[letter]),
+    ),
+    layout: board.layout.written(),
+    rack_size: board.rules.rack_size,
+    full_rack_bonus: board.rules.full_rack_bonus,
+  }
+}
+
+// On any other board the turns so far might score the same, but the game would go on differently.
+fn Setup.check(self, board: Board) fails LoadError {
+  alphabet = board.lexicon.alphabet
+  if @tiles.size != alphabet.symbols.size { fail :other_tiles }
+  for letter, (symbol, points) in @tiles {
+    if alphabet.letter(symbol) != u16(letter) or alphabet.points[letter] != points {
+      fail :other_tiles
+    }
+  }
+
+  if @layout != board.layout.written() { fail :other_layout }
+  if @rack_size != board.rules.rack_size or @full_rack_bonus != board.rules.full_rack_bonus {
+    fail :other_rules
+  }
+}
+
+fn SavedTurn.of(turn: Turn) -> SavedTurn {
+  match turn.kind {
+    :play => :play(SavedPlay {
+      tiles: turn.placements.map(
+        placed => (placed.square.row, placed.square.column, placed.symbol, placed.is_blank)
+      ),
+      score: turn.score,
+    })
+    :swap => :swap(turn.tiles.join(" "))
+    :pass => :pass
+  }
+}
+
+fn Game.take_saved(edit self, turn: SavedTurn) fails TurnError | IllegalPlay {
+  match turn {
+    :play(play) => @lay(play.tiles.map(((row, column, symbol, is_blank)) => {
+      Placement { square: Square { row, column }, symbol, is_blank }
+    }))
+    :swap(symbols) => @swap(symbols)
+    :pass => @pass()
+  }
+}
