@@ -81,9 +81,10 @@ pub fn Game.pass(edit self) fails TurnError {
 
 // The player draws a tile for each that they gave up, before any go back in the bag.
 fn Game.end_turn(edit self, take turn: Turn, kept: [Tile], returned: [Tile]) {
-  @past.push(Before { rack: @racks[turn.player], bag: @bag.checkpoint() })
-  @racks[turn.player] = (kept + @bag.draw(turn.tiles.size)).sorted()
+  checkpoint = @bag.checkpoint()
+  refilled = (kept + @bag.draw(turn.tiles.size)).sorted()
   @bag.add(returned)
+  @past.push(Before { rack: replace(edit @racks[turn.player], refilled), bag: checkpoint })
   @turns.push(turn)
 }
 

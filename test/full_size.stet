@@ -5,18 +5,9 @@ import random
 import unicode
 import wordtiles { Alphabet, Board, Layout, Lexicon, Rules }
 import ../bench/language
+import ./plain/checks { check }
 import ./plain/search as plain
 import ./plain/words { words_formed }
-
-data Mismatch { what: Text }
-
-Mismatch is Shown {
-  fn text(self) -> Text { @what }
-}
-
-fn check(holds: Bool, what: Str) {
-  if not holds { fail Mismatch { what } }
-}
 
 fn square_layout(side: Int) -> Layout {
   rows = List.filled_by(side, row => {
