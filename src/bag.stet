@@ -18,11 +18,14 @@ pub type Bag {
   rng: random.Rng?,
 }
   claim @drawn <= @slots.size and @places.size == @slots.size
+  claim every last, place in @places { place <= last }
 
 // A bag's state at some moment. It's small, however many tiles there are.
 pub type Checkpoint { added: Size, drawn: Size, rng: random.Rng? }
 
 pub fn Bag.new(tiles: [Tile], seed: u64?) -> Bag {
+  claim every tile: Tile { result.tiles().count_of(tile) == tiles.count_of(tile) }
+
   var bag = Bag { rng: seed.map(number => random.new(number)) }
   bag.add(tiles)
   bag
@@ -33,16 +36,49 @@ pub fn Bag.tiles(self) -> [Tile] { @slots[@drawn..] }
 
 // Draws so many tiles, or all that are left.
 pub fn Bag.draw(edit self, count: Size) -> List<Tile> {
+  claim result + @tiles() == (old self).tiles()
+  claim result.size == min(count, (old self).tiles().size)
+  claim @continues(old self)
+
   drawn = copy @tiles().first_items(count)
   @drawn += drawn.size
   drawn
 }
 
 pub fn Bag.add(edit self, tiles: [Tile]) {
-  for tile in tiles { @add_one(tile) }
+  claim every tile: Tile {
+    @tiles().count_of(tile) == (old self).tiles().count_of(tile) + tiles.count_of(tile)
+  }
+
+  claim @tiles().size == (old self).tiles().size + tiles.size
+  claim every earlier: Bag {
+    if (old self).continues(earlier) { @continues(earlier) }
+  }
+
+  for at, added in tiles {
+    invariant @tiles().size == (old self).tiles().size + at
+    invariant every tile: Tile {
+      @tiles().count_of(tile) == (old self).tiles().count_of(tile) + tiles[..at].count_of(tile)
+    }
+
+    invariant every earlier: Bag {
+      if (old self).continues(earlier) { @continues(earlier) }
+    }
+
+    @add_one(added)
+  }
 }
 
 fn Bag.add_one(edit self, tile: Tile) {
+  claim @tiles().size == (old self).tiles().size + 1
+  claim every other: Tile {
+    @tiles().count_of(other) == (old self).tiles().count_of(other) + Int(other == tile)
+  }
+
+  claim every earlier: Bag {
+    if (old self).continues(earlier) { @continues(earlier) }
+  }
+
   last = @slots.size
   place = if edit @rng is some(rng) { @drawn + rng.below(last - @drawn + 1) } else { last }
   @slots.push(tile)
@@ -57,9 +93,36 @@ pub fn Bag.checkpoint(self) -> Checkpoint {
 pub fn Bag.roll_back(edit self, checkpoint: Checkpoint) {
   require checkpoint.drawn <= checkpoint.added <= @slots.size
 
-  for last in reverse checkpoint.added..@slots.size { @slots.swap(@places[last], last) }
+  claim every earlier: Bag {
+    if (old self).continues(earlier) and identical(earlier.checkpoint(), checkpoint) {
+      identical(self, earlier)
+    }
+  }
+
+  for last in reverse checkpoint.added..@slots.size {
+    invariant @slots.size == (old @slots).size
+    invariant rewound(@slots[..last], @places[..last], checkpoint.added)
+      == rewound(old @slots, @places, checkpoint.added)
+
+    @slots.swap(@places[last], last)
+  }
+
   @slots.truncate(checkpoint.added)
   @places.truncate(checkpoint.added)
   @drawn = checkpoint.drawn
   @rng = checkpoint.rng
+}
+
+// Whether this bag came from the earlier one by drawing tiles and adding them.
+pub spec fn Bag.continues(self, earlier: Bag) -> Bool {
+  earlier.places.is_prefix_of(@places)
+    and rewound(@slots, @places, earlier.slots.size) == earlier.slots
+}
+
+// The slots as they were when so many tiles had gone in.
+spec fn rewound(slots: [Tile], places: [Size], added: Int) -> [Tile] {
+  last = slots.size - 1
+  place = places.last() else return slots
+  if last < added or place > last { return slots }
+  rewound(slots.swapped(place, last)[..last], places[..places.size - 1], added)
 }
