@@ -22,6 +22,27 @@ pub type Game {
   start: Start,
 }
   claim 1 <= @racks.size <= max_players and @past.size == @turns.size
+  // No turn makes or loses a tile. An undo goes back to an earlier state (see proved.stet).
+  claim every pub method except [undo] {
+    every tile: Tile { @count_of(tile) == (old self).count_of(tile) }
+  }
+  // Nobody lays a tile that they don't hold, or touches another player's rack.
+  claim every pub method except [undo] {
+    every player, rack in old @racks {
+      if player == (old @turns).size % @racks.size {
+        every tile: Tile {
+          @board.played().count_of(tile)
+            <= (old @board).played().count_of(tile) + rack.count_of(tile)
+        }
+      } else {
+        @racks.get(player) == rack
+      }
+    }
+  }
+  // The board's own claims rest on this.
+  claim every pub method {
+    if (old self).board.is_valid() { @board.is_valid() }
+  }
 
 pub type StartError = wrong_player_count | unknown_tile(Text) | bag_too_small
 
@@ -39,12 +60,26 @@ StartError is Shown {
 // drawn in that order. Any tiles on the board stay there for good.
 pub fn Game.new(take board: Board, players: Int, bag: Str, seed: u64? = none) -> Game
     fails StartError {
+  claim if succeeds {
+    tiles.parse_all(bag, (old board).lexicon.alphabet) returns written
+      and every tile: Tile { result.count_of(tile) == written.count_of(tile) }
+  }
+
+  claim if succeeds and (old board).is_valid() { result.board.is_valid() }
+
   if not 1 <= players <= max_players { fail :wrong_player_count }
   all = tiles.parse_all(bag, board.lexicon.alphabet) catch e { fail :unknown_tile(e.symbol) }
   if all.size < players * board.rules.rack_size { fail :bag_too_small }
 
   var undealt = Bag.new(all, seed), racks = List<List<Tile>>()
-  for _ in 0..players { racks.push(undealt.draw(board.rules.rack_size).sorted()) }
+  for player in 0..players {
+    invariant racks.size == player and every tile: Tile {
+      undealt.tiles().count_of(tile) + racks.sum(rack => rack.count_of(tile)) == all.count_of(tile)
+    }
+
+    racks.push(undealt.draw(board.rules.rack_size).sorted())
+  }
+
   board.keep_tiles()
   start = Start { position: board.position(), players, bag, seed }
   Game { board, bag: undealt, racks, start }
@@ -117,4 +152,11 @@ pub fn Game.winners(self) -> List<Int> {
 
 fn Game.symbols_of(self, some_tiles: [Tile]) -> List<Text> {
   some_tiles.map(tile => tiles.symbol_of(tile, @board.lexicon.alphabet))
+}
+
+// How many of a tile are in the bag, on the racks, or were played in this game.
+spec fn Game.count_of(self, tile: Tile) -> Int {
+  @bag.tiles().count_of(tile)
+    + @racks.sum(rack => rack.count_of(tile))
+    + @board.played().count_of(tile)
 }

@@ -17,6 +17,7 @@ pub fn Board.play(edit self, play: Play) fails IllegalPlay {
   }
 
   claim if succeeds and (old self).is_valid() { @has_laid(old self, (old self).laid(play)) }
+  claim if succeeds { @played() == (old self).played() + play.needed() }
 
   @confirm(play)
   move = Move { play, cells_before: @cells.checkpoint(), masks_before: @allowed.checkpoint() }
@@ -104,10 +105,18 @@ pub fn Board.take_back(edit self) -> Play? {
 
 // Makes the tiles so far a given position, so that their moves can't be taken back.
 internal fn Board.keep_tiles(edit self) {
+  claim @played() == [] and @tiles() == (old self).tiles()
+  claim if (old self).is_valid() { @is_valid() }
+
   @has_given_tiles = not @is_empty()
   @moves.clear()
   @cells.forget()
   @allowed.forget()
+}
+
+// The tiles that the moves so far have laid, as they were on their racks.
+internal spec fn Board.played(self) -> [rack_tiles.Tile] {
+  @moves.flat_map(move => move.play.needed())
 }
 
 // Whether only the cells and the masks have changed since the earlier board, and each change was

@@ -34,7 +34,15 @@ fn Play.is_blank(self, index: Drawn) -> Bool { ((@blanks >> index) & 1) != 0 }
 
 // The tiles that a player needs for it, in reading order.
 internal fn Play.needs(self) -> List<rack_tiles.Tile> {
+  claim result == @needed()
+
   List.filled_by(@size, index => rack_tiles.laid_as(@letter(index), @is_blank(index)))
+}
+
+internal spec fn Play.needed(self) -> [rack_tiles.Tile] {
+  range_list(0, @size).map(index => {
+    if @is_blank(index) { rack_tiles.blank } else { rack_tiles.Tile(@letter(index)) }
+  })
 }
 
 inline fn Play.set_tile(edit self, index: Drawn, offset: u8, letter: Letter, is_blank: Bool) {

@@ -33,6 +33,8 @@ TurnError is Shown {
 
 // Makes a play that `plays` listed, or that the board judged.
 pub fn Game.play(edit self, play: Play) fails TurnError | IllegalPlay {
+  claim if fails { identical(self, old self) }
+
   if @is_over() { fail :game_over }
   @board.confirm(play)
 
@@ -43,6 +45,8 @@ pub fn Game.play(edit self, play: Play) fails TurnError | IllegalPlay {
 
 // Plays the tiles that the player has laid, given in any order.
 pub fn Game.lay(edit self, placements: [Placement]) fails TurnError | IllegalPlay {
+  claim if fails { identical(self, old self) }
+
   player = @player_on_turn() else fail :game_over
 
   // A tile that the player lacks is named first, whatever else is wrong.
@@ -66,6 +70,8 @@ pub fn Game.lay(edit self, placements: [Placement]) fails TurnError | IllegalPla
 
 // Swaps some tiles, which are written as a rack is.
 pub fn Game.swap(edit self, symbols: Str) fails TurnError {
+  claim if fails { identical(self, old self) }
+
   player = @player_on_turn() else fail :game_over
   returned = tiles.parse_all(symbols, @board.lexicon.alphabet) catch e { fail :not_held(e.symbol) }
   if returned.is_empty() { fail :nothing_to_swap }
@@ -75,12 +81,25 @@ pub fn Game.swap(edit self, symbols: Str) fails TurnError {
 }
 
 pub fn Game.pass(edit self) fails TurnError {
+  claim if fails { identical(self, old self) }
+
   player = @player_on_turn() else fail :game_over
   @end_turn(Turn { player, kind: :pass }, @racks[player], returned: [])
 }
 
 // The player draws a tile for each that they gave up, before any go back in the bag.
 fn Game.end_turn(edit self, take turn: Turn, kept: [Tile], returned: [Tile]) {
+  spec held = (old self).racks[(old turn).player]
+  proved require 0 <= turn.player < @racks.size
+
+  claim every tile: Tile {
+    @count_of(tile)
+      == (old self).count_of(tile)
+        - held.count_of(tile)
+        + kept.count_of(tile)
+        + returned.count_of(tile)
+  }
+
   checkpoint = @bag.checkpoint()
   refilled = (kept + @bag.draw(turn.tiles.size)).sorted()
   @bag.add(returned)
@@ -108,8 +127,20 @@ fn Game.needed_for(self, placements: [Placement]) -> List<Tile> fails IllegalPla
 
 // What the player would have left.
 fn Game.rack_without(self, player: Int, used: [Tile]) -> List<Tile> fails TurnError {
+  require 0 <= player < @racks.size
+
+  claim if succeeds {
+    every tile: Tile {
+      result.count_of(tile) + used.count_of(tile) == @racks[player].count_of(tile)
+    }
+  }
+
   var kept = copy @racks[player]
-  for tile in used {
+  for done, tile in used {
+    invariant every other: Tile {
+      kept.count_of(other) + used[..done].count_of(other) == @racks[player].count_of(other)
+    }
+
     at = kept.find(tile) else fail :not_held(tiles.symbol_of(tile, @board.lexicon.alphabet))
     _ = kept.remove(at)
   }
