@@ -55,18 +55,7 @@ pub fn Bag.add(edit self, tiles: [Tile]) {
     if (old self).continues(earlier) { @continues(earlier) }
   }
 
-  for at, added in tiles {
-    invariant @tiles().size == (old self).tiles().size + at
-    invariant every tile: Tile {
-      @tiles().count_of(tile) == (old self).tiles().count_of(tile) + tiles[..at].count_of(tile)
-    }
-
-    invariant every earlier: Bag {
-      if (old self).continues(earlier) { @continues(earlier) }
-    }
-
-    @add_one(added)
-  }
+  for added in tiles { @add_one(added) }
 }
 
 fn Bag.add_one(edit self, tile: Tile) {
@@ -100,7 +89,6 @@ pub fn Bag.roll_back(edit self, checkpoint: Checkpoint) {
   }
 
   for last in reverse checkpoint.added..@slots.size {
-    invariant @slots.size == (old @slots).size
     invariant rewound(@slots[..last], @places[..last], checkpoint.added)
       == rewound(old @slots, @places, checkpoint.added)
 

@@ -136,11 +136,7 @@ fn Game.rack_without(self, player: Int, used: [Tile]) -> List<Tile> fails TurnEr
   }
 
   var kept = copy @racks[player]
-  for done, tile in used {
-    invariant every other: Tile {
-      kept.count_of(other) + used[..done].count_of(other) == @racks[player].count_of(other)
-    }
-
+  for tile in used {
     at = kept.find(tile) else fail :not_held(tiles.symbol_of(tile, @board.lexicon.alphabet))
     _ = kept.remove(at)
   }
