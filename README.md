@@ -1,6 +1,6 @@
 # wordtiles
 
-A package that lists and scores every legal play in a crossing-word tile game, for any alphabet. A tile may be written with several characters, such as Welsh LL, or carry tone marks, such as Vietnamese Ệ. You supply the tiles, the words, a bonus layout and positions.
+A package that lists and scores every legal play in a crossing-word tile game, for any alphabet. A tile may be written with several characters, such as Welsh LL, or carry tone marks, such as Vietnamese Ệ. You supply the tiles, the words, a bonus layout and positions. It can also run a whole game, from the deal to the final score, and save it.
 
 ## Using it
 
@@ -48,7 +48,67 @@ demo/main.stet is a longer example, in Welsh and Vietnamese. To build it, run `s
 | `board.play(play)`, `board.take_back()` | Make a move, and undo the latest one. |
 | `board.at(square)`, `board.allowed_at(square, direction)` | Give a square's tile, and the tiles that its crossing word allows. |
 
-The bag, the players' racks and their running scores are yours to keep.
+### Running a game
+
+A `Game` keeps the bag, the racks, the turns and the scores, and only lets a player lay tiles that they hold.
+
+```stet
+import games/wordtiles { Alphabet, Board, Game, Layout, Lexicon, Placement, Rules, Square }
+
+const layout = """
+  . . .   . .
+  . . .   . .
+  . . *2W . .
+  . . .   . .
+  . . .   . .
+  """
+
+fn main() {
+  alphabet = Alphabet.new([("A", 1), ("C", 3), ("CH", 5), ("H", 4), ("T", 2)])
+  lexicon = Lexicon.new(alphabet, ["ACH", "AH", "AT", "CAT", "CHAT", "HA", "HAT", "TA", "TAT"])
+  board = Board.new(lexicon, Layout.parse(layout), Rules { rack_size: 3, full_rack_bonus: 10 })
+
+  // With no seed, tiles are drawn as written. For a shuffled bag, add one after it, such as
+  // `Random.bytes(8).load_le64(0)`.
+  var game = Game.new(board, 2, "T CH A H C A ? T A")
+
+  // The first player has A, CH and T, and the second has A, C and H.
+  game.lay([tile(2, 1, "CH"), tile(2, 2, "A"), tile(2, 3, "T")])
+  game.lay([tile(1, 2, "H")])
+
+  // The reader closes the book, and comes back.
+  saved = game.save()
+  game = Game.load(board, saved)
+
+  // From here on, each takes the best of the listed plays.
+  while not game.is_over() {
+    best = game.plays().max_by(play => play.score)
+    if best is some(play) { game.play(play) } else { game.pass() }
+  }
+
+  for turn in game.turns { Console.print("Player {turn.player}: {turn.words} for {turn.score}") }
+  Console.print("Final scores: {game.scores()}")  // Final scores: [53, 1]
+}
+
+fn tile(row: Int, column: Int, symbol: Str) -> Placement {
+  Placement { square: Square { row, column }, symbol }
+}
+```
+
+| Call | What it does |
+|-|-|
+| `Game.new(board, players, bag, seed)` | Deals to one to four players, who count from 0. The bag is written as a rack is. With no seed, tiles are drawn in that order, and swapped ones go to the end. Any tiles on the board stay for good. |
+| `game.plays()`, `game.play(play)` | List the plays that are open to the player on turn, and make one. |
+| `game.lay(placements)` | Plays the tiles that a player has laid. It fails with a `TurnError` that names a tile that they lack, or with the board's `IllegalPlay`. |
+| `game.swap(tiles)`, `game.pass()` | Swap tiles, which are written as a rack is, or pass. A swap needs a full rack in the bag, and draws before the old tiles go in. |
+| `game.undo()` | Takes back the latest turn and returns it, or returns none if there's nothing to undo. |
+| `game.board`, `game.player_on_turn()`, `game.player_count()`, `game.bag_size()` | Say how the game stands. Nobody is on turn once it's over. |
+| `game.rack(player)`, `game.unseen(player)` | Give a player's tiles, and those in the bag and on the other racks. Both are in the alphabet's order, with blanks last, as `?`. They panic if there's no such player. |
+| `game.turns` | Has each turn's `player`, `kind`, `tiles` and `score`, and a play's `placements` and `words`. |
+| `game.scores()`, `game.is_over()`, `game.winners()` | Give each player's total as an i128, and the result. |
+| `game.save()`, `Game.load(board, text)` | Write the game as text, without the word list, and read it on an empty board with the same tiles, words, layout and rules. A refusal is a `LoadError`. |
+
+A game ends when a player uses their last tile and the bag is empty, or when everyone has passed or swapped twice since the latest play or the deal. Each player then loses the points on their rack, and one who went out gains them all. The highest score wins, and ties share the win.
 
 ### How things are written
 
@@ -90,6 +150,13 @@ These hold for every alphabet, layout, position and rack. src/play_rules.stet ha
 - **Taking back any number of moves** leaves the board exactly as it was, with every tile and every mask. Taking back the move that was just made returns that play (proved.stet).
 - A move that's refused changes nothing.
 
+These hold for every game, with or without a seed:
+
+- **No tile is made or lost.** After the deal and after each turn, the bag, the racks and the tiles of the board's moves are together just the starting bag, with a played blank counting as a blank.
+- **A player lays only tiles that they hold,** and a turn changes no other player's rack.
+- **A refused turn changes nothing, and undoing any number of turns** leaves the game exactly as it was, down to the bag's order and its random numbers (proved.stet).
+- What's proved of a board holds for `game.board` too.
+
 The first `stet prove` of a program that imports the package proves some of this again, which takes about half a minute on four cores. slow/importer.sh checks that it passes, so run that after you change a proof.
 
 ### Where the proofs stop
@@ -99,6 +166,7 @@ The first `stet prove` of a program that imports the package proves some of this
 - They start from a layout's bonuses and start square, and a position's tiles, once those have been read from text.
 - They take Unicode's decompositions and categories as the `unicode` package gives them. They share the code's idea of which characters stay with the one before, and of which two marks can change places. Those are only tested, on every mark and every character that decomposes.
 - They say that two spellings are the same text if they differ only by such changes of place. That Unicode says the same is only tested, against a model that tries every spelling (tests/spelling_model.tests).
+- For a game, they start from the bag's tiles once those have been read from text. They don't say that any turn is accepted, or cover how tiles and turns are shown to the caller.
 - They cover calls that return. Indexes and sums that aren't proved are checked at run time.
 - In the claims, a word's bonuses multiply up to the largest Int and no further. `Board.new` refuses a game whose scores could overflow, so that only happens if no tile has points. That refusal, and the ceiling on scores that it goes by, are only tested.
 
@@ -108,6 +176,9 @@ The first `stet prove` of a program that imports the package proves some of this
 - **The same at full size** (test/full_size.stet). With 280,000 words, a plain search finds the same plays on every turn, until a board of 15 by 15 has at least 120 tiles. It does the same for a few turns on the largest board, with the largest alphabet, and with tones as tiles. It leaves legality to `judge`.
 - **A lexicon has exactly the words that it was given.** The faster way to cut them is compared with the proved one, and graphs are compared with plain lists.
 - **`has` knows every word of a listed play, and none that a refusal says isn't in the list.** That's tried on random lists with bars and marks (tests/spelling.tests).
+- **The rest of a game's rules:** which turns are allowed, what's drawn, when it ends, the scores, the winners and all that a caller reads. Random games with no seed are compared with a plain model (tests/game_model.tests).
+- **A loaded game behaves as the saved one would.** Random games, with and without a seed, are saved and loaded between turns and undos, and compared with one that never was (tests/whole_games.tests). Loading deals and takes each turn again, so every turn is checked on every load. test/long_games.stet does the same with a million tiles and a full board of 256 by 256.
+- **With a seed, every tile is equally likely.** The orders of a small bag are counted over 24,000 seeds. One seed's draws and one saved game are written out in tests, so that a later release can't change them unnoticed.
 - Reading racks, layouts and positions, writing a position, and the reason that's given for a refusal.
 
 `board.play` also judges each move again as it's made.
