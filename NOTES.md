@@ -1,7 +1,7 @@
 # Notes
 
 ## Open questions about the spec
-None.
+- **May a player trade for a blank that was on the board before the deal?** The ticket for trades says that it doesn't matter whose blank it was. But a given tile isn't from the bag and stays for good, so taking one would break rule 9: a rack would hold a blank that the starting bag never had. For now that trade is refused, as `given_blank`. To allow it, rule 9 would have to count the given tiles too.
 
 ## Rules that must always hold
 1. Every word that a listed play forms is in the word list.
@@ -12,9 +12,11 @@ None.
 6. After a move, every mask is what it would be on a board that was set up afresh.
 7. A move that's refused changes nothing.
 8. `has` knows every word that `board.words` gives for a listed play, and never knows a word that a refusal says isn't in the list.
-9. No tile of a game is ever made or lost. The bag, the racks and the tiles played are together just the starting bag, with a played blank counting as a blank.
+9. No tile of a game is ever made or lost. The bag, the racks and the tiles played are together just the starting bag, with a played blank counting as a blank. After a trade, the tile that was given counts as played in its place.
 10. An undone turn, like a refused one, leaves the game exactly as it was, including what will be drawn next.
 11. A loaded game behaves exactly as the saved one would, in its later draws and undos too.
+12. A trade changes no word on the board, and the score of no earlier turn.
+13. A player only gives a tile that they hold.
 
 ## Other rules
 - A word needs two tiles, even if one tile has several characters and is in the list.
@@ -39,7 +41,10 @@ None.
 - Players count from 0. Nobody is on turn once a game is over, and nobody has won until then.
 - Moves that were made on a board before a game took it count as given tiles, and can't be undone.
 - If laid tiles are both illegal and not on the rack, the refusal names a tile that the player lacks. A listed play that no longer fits the board is refused for that first.
-- A turn's tiles are written as on a rack: a play's in reading order, and a swap's in the order named. A swap or a pass scores 0, and what's lost or gained at the end is in no turn's score.
+- A trade for a given blank is only refused as `given_blank` if there's no other reason, so a tile that the player lacks is named first.
+- A traded tile has its own points in later words, and gets no bonus from its square.
+- On a copy of a game's board, `take_back` undoes the latest play along with any trades since.
+- A turn's tiles are written as on a rack: a play's in reading order, and a swap's in the order named. A swap, a trade or a pass scores 0, and what's lost or gained at the end is in no turn's score.
 - A player's total has no limit, so it may be more than an Int holds.
 - Loading also refuses a board that isn't empty, or whose rules, layout or tiles differ from the saved game's, even if its turns would score the same. The tiles' order counts. Of the word list, it can only check the words that were played.
 - A saved game isn't secret or signed. It shows the bag and the seed, and one that was edited into another legal game loads as that game.
