@@ -31,8 +31,7 @@ pub type Game {
     every player, rack in old @racks {
       if player == (old @turns).size % @racks.size {
         every tile: Tile {
-          @board.played().count_of(tile)
-            <= (old @board).played().count_of(tile) + rack.count_of(tile)
+          @board.played(tile) <= (old @board).played(tile) + rack.count_of(tile)
         }
       } else {
         @racks.get(player) == rack
@@ -156,7 +155,5 @@ fn Game.symbols_of(self, some_tiles: [Tile]) -> List<Text> {
 
 // How many of a tile are in the bag, on the racks, or were played in this game.
 spec fn Game.count_of(self, tile: Tile) -> Int {
-  @bag.tiles().count_of(tile)
-    + @racks.sum(rack => rack.count_of(tile))
-    + @board.played().count_of(tile)
+  @bag.tiles().count_of(tile) + @racks.sum(rack => rack.count_of(tile)) + @board.played(tile)
 }

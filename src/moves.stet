@@ -1,7 +1,10 @@
 // Makes moves, and takes them back.
 part of board
 
-data Move { play: Play, cells_before: Checkpoint, masks_before: Checkpoint }
+// A trade has the letter that took a blank's place. Only a game makes those.
+type Change = play(Play) | trade(Letter)
+
+data Move { change: Change, cells_before: Checkpoint, masks_before: Checkpoint }
 
 // Makes a play that `plays` or `judge` returned. It's judged again first, so one that was kept from
 // an earlier position goes through only if it's still legal and still scores the same.
@@ -17,13 +20,21 @@ pub fn Board.play(edit self, play: Play) fails IllegalPlay {
   }
 
   claim if succeeds and (old self).is_valid() { @has_laid(old self, (old self).laid(play)) }
-  claim if succeeds { @played() == (old self).played() + play.needed() }
+  claim if succeeds {
+    every tile: rack_tiles.Tile {
+      @played(tile) == (old self).played(tile) + play.needed().count_of(tile)
+    }
+  }
 
   @confirm(play)
-  move = Move { play, cells_before: @cells.checkpoint(), masks_before: @allowed.checkpoint() }
+  move = @start_move(:play(play))
   @lay(play)
   @moves.push(move)
   prove identical(@before(move), old self)
+}
+
+inline fn Board.start_move(self, change: Change) -> Move {
+  Move { change, cells_before: @cells.checkpoint(), masks_before: @allowed.checkpoint() }
 }
 
 // Fails unless the play can be made here, and scores what it says.
@@ -94,18 +105,48 @@ fn Board.refresh_ends(edit self, cell: Int) {
   @refresh(@next_empty(cell, 1))
 }
 
-// Undoes the latest move and returns it, or returns none if no move is left. The tiles of a given
-// position can't be taken back.
+// The letter that a square's blank stands for, if it has one.
+internal fn Board.blank_at(self, square: Square) -> Letter? {
+  require @layout.has(square)
+
+  tile = try @tile_at(@layout.cell_of(square, :across))
+  if tile.is_blank { tile.letter } else { none }
+}
+
+// Replaces a blank with the tile that it stands for. No word changes, but the tile has points, and
+// the cells at the ends of its two words keep those.
+internal fn Board.trade(edit self, square: Square) {
+  require @layout.has(square)
+
+  letter = @blank_at(square) else panic("the caller has seen the blank")
+  cell = @layout.cell_of(square, :across)
+  move = @start_move(:trade(letter))
+  @put(cell, @tile_of(letter, is_blank: false))
+  @refresh_ends(cell)
+  @refresh_ends(@layout.twin(cell))
+  @moves.push(move)
+}
+
+// Undoes the latest play and returns it, or returns none if no play is left. The tiles of a given
+// position can't be taken back. On a copy of a game's board, any trades since that play go with it.
 pub fn Board.take_back(edit self) -> Play? {
-  move = try @moves.pop()
+  while @moves.last()?.change is some(:trade(_)) { @undo_move() }
+  :play(play) = try @moves.last()?.change else return none
+  @undo_move()
+  play
+}
+
+// Undoes just the latest play or trade.
+internal fn Board.undo_move(edit self) {
+  move = @moves.pop() else panic("the caller has made one")
   @cells.roll_back(move.cells_before)
   @allowed.roll_back(move.masks_before)
-  move.play
 }
 
 // Makes the tiles so far a given position, so that their moves can't be taken back.
 internal fn Board.keep_tiles(edit self) {
-  claim @played() == [] and @tiles() == (old self).tiles()
+  claim every tile: rack_tiles.Tile { @played(tile) == 0 }
+  claim @tiles() == (old self).tiles()
   claim if (old self).is_valid() { @is_valid() }
 
   @has_given_tiles = not @is_empty()
@@ -114,9 +155,12 @@ internal fn Board.keep_tiles(edit self) {
   @allowed.forget()
 }
 
-// The tiles that the moves so far have laid, as they were on their racks.
-internal spec fn Board.played(self) -> [rack_tiles.Tile] {
-  @moves.flat_map(move => move.play.needed())
+// How many of a tile, as it was on its rack, the moves so far have left on the board.
+internal spec fn Board.played(self, tile: rack_tiles.Tile) -> Int {
+  @moves.sum(move => match move.change {
+    :play(play) => play.needed().count_of(tile)
+    :trade(letter) => Int(tile == letter) - Int(tile == rack_tiles.blank)
+  })
 }
 
 // Whether only the cells and the masks have changed since the earlier board, and each change was
