@@ -20,6 +20,8 @@ pub type Game {
   // One for each turn.
   past: List<Before> = [],
   start: Start,
+  // These were on the board before the deal. They aren't the bag's, so nobody can trade for them.
+  given_blanks: Set<Square>,
 }
   claim 1 <= @racks.size <= max_players and @past.size == @turns.size
   // No turn makes or loses a tile. An undo goes back to an earlier state (see proved.stet).
@@ -81,7 +83,8 @@ pub fn Game.new(take board: Board, players: Int, bag: Str, seed: u64? = none) ->
 
   board.keep_tiles()
   start = Start { position: board.position(), players, bag, seed }
-  Game { board, bag: undealt, racks, start }
+  given_blanks = board.blank_squares()
+  Game { board, bag: undealt, racks, start, given_blanks }
 }
 
 pub fn Game.player_count(self) -> Int { @racks.size }
@@ -91,7 +94,7 @@ pub fn Game.player_on_turn(self) -> Int? {
   if @is_over() { none } else { @turns.size % @racks.size }
 }
 
-// Whether a player has gone out, or everyone has passed or swapped twice since the latest play.
+// Whether a player has gone out, or everyone has had two turns since the latest play.
 pub fn Game.is_over(self) -> Bool {
   two_rounds = 2 * @racks.size
   @player_out() is not none

@@ -113,6 +113,18 @@ internal fn Board.blank_at(self, square: Square) -> Letter? {
   if tile.is_blank { tile.letter } else { none }
 }
 
+internal fn Board.blank_squares(self) -> Set<Square> {
+  var squares = Set<Square>()
+  for row in 0..@layout.rows {
+    for column in 0..@layout.columns {
+      square = Square { row, column }
+      if @blank_at(square) is not none { squares.add(square) }
+    }
+  }
+
+  squares
+}
+
 // Replaces a blank with the tile that it stands for. No word changes, but the tile has points, and
 // the cells at the ends of its two words keep those.
 internal fn Board.trade(edit self, square: Square) {

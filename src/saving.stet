@@ -14,10 +14,12 @@ SavedGame is Json { is_saved = true }
 // All that makes a board, but for its words.
 data Setup { tiles: List<(Text, u16)>, layout: Text, rack_size: Int, full_rack_bonus: u32 }
 
-type SavedTurn = play(SavedPlay) | swap(Text) | pass
+type SavedTurn = play(SavedPlay) | swap(Text) | pass | trade(SavedSquare)
 
 // Each tile has its row, its column, its symbol and whether it's a blank.
 data SavedPlay { tiles: List<(Int, Int, Text, Bool)>, score: Int }
+
+data SavedSquare { row: Int, column: Int }
 
 // A turn's number is its index in `turns`.
 pub type LoadError =
@@ -108,6 +110,10 @@ fn SavedTurn.of(turn: Turn) -> SavedTurn {
     })
     :swap => :swap(turn.tiles.join(" "))
     :pass => :pass
+    :trade => {
+      square = turn.placements[0].square
+      :trade(SavedSquare { row: square.row, column: square.column })
+    }
   }
 }
 
@@ -118,5 +124,6 @@ fn Game.take_saved(edit self, turn: SavedTurn) fails TurnError | IllegalPlay {
     }))
     :swap(symbols) => @swap(symbols)
     :pass => @pass()
+    :trade(square) => @trade(Square { row: square.row, column: square.column })
   }
 }

@@ -1,7 +1,7 @@
 // What the player on turn can do. Each turn makes all of its checks before it changes anything.
 part of game
 
-pub type TurnKind = play | swap | pass
+pub type TurnKind = play | swap | pass | trade
 
 pub data Turn {
   player: Int,
@@ -9,15 +9,23 @@ pub data Turn {
   // The tiles that left the rack, with ? for a blank.
   tiles: List<Text> = [],
   score: Int = 0,
-  // These two are only for a play, and are as the board gave them.
+  // A play's tiles as the board gave them, or the one that a trade put on its square.
   placements: List<Placement> = [],
+  // Only a play has these.
   words: List<Text> = [],
 }
 
 // The player's rack and the bag, as they were before a turn.
 data Before { rack: List<Tile>, bag: Checkpoint }
 
-pub type TurnError = game_over | not_held(Text) | nothing_to_swap | bag_too_low
+pub type TurnError =
+  | game_over
+  | not_held(Text)
+  | nothing_to_swap
+  | bag_too_low
+  | no_such_square(Square)
+  | no_blank(Square)
+  | given_blank(Square)
 
 TurnError is Shown {
   fn text(self) -> Text {
@@ -27,6 +35,9 @@ TurnError is Shown {
       :not_held(symbol) => "the player is short of the tile '{symbol}'"
       :nothing_to_swap => "a swap needs at least one tile"
       :bag_too_low => "a swap needs at least a full rack in the bag"
+      :no_such_square(square) => "{square} is off the board"
+      :no_blank(square) => "there's no blank at {square}"
+      :given_blank(square) => "the blank at {square} was there before the deal, and stays for good"
     }
   }
 }
@@ -87,7 +98,23 @@ pub fn Game.pass(edit self) fails TurnError {
   @end_turn(Turn { player, kind: :pass }, @racks[player], returned: [])
 }
 
-// The player draws a tile for each that they gave up, before any go back in the bag.
+// Gives the tile that a square's blank stands for, and takes the blank.
+pub fn Game.trade(edit self, square: Square) fails TurnError {
+  claim if fails { identical(self, old self) }
+
+  player = @player_on_turn() else fail :game_over
+  if not @board.layout.has(square) { fail :no_such_square(square) }
+  letter = @board.blank_at(square) else fail :no_blank(square)
+  kept = @rack_without(player, [letter])
+  if @given_blanks.has(square) { fail :given_blank(square) }
+
+  symbol = tiles.symbol_of(letter, @board.lexicon.alphabet)
+  turn = Turn { player, kind: :trade, tiles: [symbol], placements: [Placement { square, symbol }] }
+  @board.trade(square)
+  @end_turn(turn, kept + [tiles.blank], returned: [])
+}
+
+// The player draws as many tiles as their rack has lost, before any go back in the bag.
 fn Game.end_turn(edit self, take turn: Turn, kept: [Tile], returned: [Tile]) {
   spec held = (old self).racks[(old turn).player]
   proved require 0 <= turn.player < @racks.size
@@ -101,7 +128,7 @@ fn Game.end_turn(edit self, take turn: Turn, kept: [Tile], returned: [Tile]) {
   }
 
   checkpoint = @bag.checkpoint()
-  refilled = (kept + @bag.draw(turn.tiles.size)).sorted()
+  refilled = (kept + @bag.draw(@racks[turn.player].size - kept.size)).sorted()
   @bag.add(returned)
   @past.push(Before { rack: replace(edit @racks[turn.player], refilled), bag: checkpoint })
   @turns.push(turn)
@@ -111,7 +138,7 @@ fn Game.end_turn(edit self, take turn: Turn, kept: [Tile], returned: [Tile]) {
 pub fn Game.undo(edit self) -> Turn? {
   turn = try @turns.pop()
   before = @past.pop() else panic("there's one for each turn")
-  if turn.kind is :play { _ = @board.take_back() }
+  if turn.kind is :play | :trade { @board.undo_move() }
   @racks[turn.player] = before.rack
   @bag.roll_back(before.bag)
   turn
