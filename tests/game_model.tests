@@ -1,15 +1,17 @@
 // The rules of a whole game, written slowly and plainly. It calls none of the package's code.
-import ./model { Model, Move }
+import ./model { Model, Move, Spot, Tile }
 
 pub data GameModel {
   board: Model,
   // The symbols in order, and then ?.
   order: List<Text>,
   bag: List<Text>,
+  // Where the board had tiles before the deal.
+  given: List<Spot>,
   racks: List<List<Text>> = [],
   scores: List<Int> = [],
   on_turn: Int = 0,
-  // How often each player has passed or swapped since the latest play.
+  // How often each player has passed, swapped or traded since the latest play.
   idle_turns: List<Int> = [],
   is_over: Bool = false,
 }
@@ -50,7 +52,7 @@ fn GameModel.give_up(edit self, used: [Text]) {
   @refill(@on_turn)
 }
 
-// Each of these three returns the turn's score, or none if it's refused.
+// Each of these four returns the turn's score, or none if it's refused.
 pub fn GameModel.play(edit self, move: Move) -> Int? {
   used = tiles_of(move)
   if @is_over or used.any(tile => @lacks(tile, used)) { return none }
@@ -69,6 +71,15 @@ pub fn GameModel.swap(edit self, used: [Text]) -> Int? {
   if @bag.size < @board.rack_size { return none }
   @give_up(used)
   @bag.extend(used)
+  @pass()
+}
+
+pub fn GameModel.trade(edit self, spot: Spot) -> Int? {
+  Tile { symbol, is_blank } = try @board.tiles.get(spot)
+  if @is_over or not is_blank or @given.has(spot) { return none }
+  held = try @racks[@on_turn].find(symbol)
+  @racks[@on_turn][held] = "?"
+  @board.tiles[spot] = Tile { symbol, is_blank: false }
   @pass()
 }
 

@@ -1,6 +1,6 @@
 // Plays random games from the deal to the end, with refusals, undos and saves along the way.
 import random
-import wordtiles { Game, Placement, Rules, TurnError }
+import wordtiles { Game, Placement, Rules, Square, TurnError }
 import ./game_model { GameModel, tiles_of }
 import ./helpers { laid, square }
 import ./model { Model, Move, Tile }
@@ -9,7 +9,14 @@ import ./small_game { a_on_start, empty_board, usual_tiles, usual_words, view }
 const order: List<Text> = ["A", "C", "CH", "H", "T", "?"]
 
 // What a game starts from.
-data Table { rules: Rules, is_given_a: Bool, players: Int, bag: List<Text>, seed: u64? }
+data Table {
+  rules: Rules,
+  is_given_a: Bool,
+  is_a_blank: Bool,
+  players: Int,
+  bag: List<Text>,
+  seed: u64?,
+}
 
 fn random_tiles(edit rng: random.Rng, count: Int) -> List<Text> {
   List.filled_by(count, _ => order[[0, 0, 0, 1, 2, 3, 4, 4, 5][rng.below(9)]])
@@ -17,18 +24,29 @@ fn random_tiles(edit rng: random.Rng, count: Int) -> List<Text> {
 
 fn random_table(edit rng: random.Rng, seed: u64?) -> Table {
   (players, rack_size) = (rng.between(1, 4), rng.between(1, 4))
+  var bag = random_tiles(edit rng, players * rack_size + rng.below(9))
+
+  // Trades are rare unless there are many blanks.
+  if rng.chance(0.5) {
+    for _ in 0..4 { bag.insert(rng.below(bag.size), "?") }
+  }
+
   Table {
     rules: Rules { rack_size, full_rack_bonus: 10 },
     is_given_a: rng.chance(0.4),
+    is_a_blank: rng.chance(0.4),
     players,
-    bag: random_tiles(edit rng, players * rack_size + rng.below(9)),
+    bag,
     seed,
   }
 }
 
 fn Table.game(self) -> Game {
   var board = empty_board(rules: @rules)
-  if @is_given_a { board = board.with_position(a_on_start) }
+  if @is_given_a {
+    board = board.with_position(a_on_start.replace("A", if @is_a_blank { "?A" } else { "A" }))
+  }
+
   Game.new(board, @players, @bag.join(" "), @seed)
 }
 
@@ -49,19 +67,25 @@ fn Table.model(self) -> GameModel {
     full_rack_bonus: @rules.full_rack_bonus,
   }
 
-  if @is_given_a { board.tiles[(2, 2)] = Tile { symbol: "A", is_blank: false } }
-  var game = GameModel { board, order, bag: @bag }
+  if @is_given_a {
+    board.tiles[(2, 2)] = Tile { symbol: "A", is_blank: @is_a_blank }
+  }
+
+  var game = GameModel { board, order, bag: @bag, given: board.tiles.keys() }
   game.deal(@players)
   game
 }
 
-type Action = play(wordtiles.Play) | lay(List<Placement>) | swap(List<Text>) | pass
+type Action = play(wordtiles.Play) | lay(List<Placement>) | swap(List<Text>) | pass | trade(Square)
 
 // Many of these are illegal, or need tiles that the player lacks.
 fn random_action(edit rng: random.Rng, game: Game) -> Action {
   rack = game.rack(game.player_on_turn() else 0)
   other_plays = game.board.plays(random_tiles(edit rng, game.board.rules.rack_size).join(" "))
-  match rng.below(10) {
+  blanks =
+    List.filled_by(25, n => square(n / 5, n % 5)).filter(at => game.board.at(at)?.is_blank == true)
+  if rng.chance(0.3) and rng.choice(blanks) is some(at) { return :trade(at) }
+  match rng.below(11) {
     0..=3 if rng.choice(game.plays()) is some(play) => :play(play)
     4 if rng.choice(other_plays) is some(play) => :play(play)
     5 if rng.choice(other_plays) is some(play) => :lay(game.board.placements(play))
@@ -71,6 +95,7 @@ fn random_action(edit rng: random.Rng, game: Game) -> Action {
     }
     7 => :swap(rng.sample(rack, rng.below(5)))
     8 => :swap(random_tiles(edit rng, rng.below(3)))
+    9 => :trade(square(rng.between(-1, 5), rng.between(-1, 5)))
     else => :pass
   }
 }
@@ -81,6 +106,7 @@ fn act(edit game: Game, action: Action) {
     :lay(placements) => game.lay(placements)
     :swap(tiles) => game.swap(tiles.join(" "))
     :pass => game.pass()
+    :trade(at) => game.trade(at)
   }
 }
 
@@ -105,6 +131,11 @@ fn expect_same(game: Game, plain: GameModel) {
     expect game.winners().has(player) == (plain.is_over and is_best)
   }
 
+  for spot, _ in plain.board.bonuses {
+    placed = game.board.at(square(spot.0, spot.1))
+    expect placed.map(tile => move_of([tile])[0].1) == plain.board.tiles.get(spot)
+  }
+
   listed = game.plays().map(play => (move_of(game.board.placements(play)), play.score))
   open = if plain.is_over { [] } else { plain.board.moves(plain.racks[plain.on_turn]) }
   expect listed.size == open.size and Set.of(listed) == Set.of(open)
@@ -116,6 +147,9 @@ fn take_on_both(edit game: Game, edit plain: GameModel, action: Action) -> Bool 
   move = match action {
     :play(play) => move_of(game.board.placements(play))
     :lay(placements) => move_of(placements)
+    :trade(at) if plain.board.tiles.get((at.row, at.column)) is some(tile) => {
+      move_of([Placement { square: at, symbol: tile.symbol }])
+    }
     else => Move()
   }
 
@@ -124,6 +158,7 @@ fn take_on_both(edit game: Game, edit plain: GameModel, action: Action) -> Bool 
     :play(_) | :lay(_) => (wordtiles.TurnKind.play, tiles_of(move), plain.play(move))
     :swap(tiles) => (wordtiles.TurnKind.swap, tiles, plain.swap(tiles))
     :pass => (wordtiles.TurnKind.pass, List<Text>(), plain.pass())
+    :trade(at) => (wordtiles.TurnKind.trade, tiles_of(move), plain.trade((at.row, at.column)))
   }
 
   act(edit game, action) catch e {
