@@ -80,6 +80,35 @@ fn longest_game() {
   })
 }
 
+// Fills the largest board two squares at a time, with blanks where it can, and trades for each.
+fn most_trades() {
+  board = board_of(["A"], List.filled_by(256, n => "A".repeat(n + 1)), 256, 16)
+  bag: List<Text> = List.filled_by(1_000_000, n => if n % 8 == 0 { "?" } else { "A" })
+  run("trades on the largest board", board, bag, (edit game) => {
+    for n in 0..256 * 128 {
+      (row, block) = (outward(n / 128, 256), outward(n % 128, 128))
+      held = rack_on_turn(game).last_items(2)
+      placements = List.filled_by(2, at => Placement {
+        square: Square { row, column: block * 2 + at },
+        symbol: "A",
+        is_blank: held[at] == "?",
+      })
+
+      game.lay(placements)
+      for placed in placements {
+        if placed.is_blank and rack_on_turn(game).has("A") { game.trade(placed.square) }
+      }
+    }
+
+    check(game.turns.count(turn => turn.kind is :trade) > 50_000, "there were few trades")
+    check(not game.board.position().contains("."), "the board isn't full")
+  })
+}
+
+fn rack_on_turn(game: Game) -> List<Text> {
+  game.rack(game.player_on_turn() else panic("the game is over too soon"))
+}
+
 fn outward(step: Int, size: Int) -> Int {
   if step < size / 2 { size / 2 + step } else { size - 1 - step }
 }
@@ -97,11 +126,25 @@ fn largest_alphabet() {
       "the last letter and a blank are mixed up",
     )
   })
+
+  small_bag = List.filled_by(40, n => [last, "?"][n % 2])
+  run("a trade of the last tile", board, small_bag, (edit game) => {
+    start = board.layout.start
+    game.lay(List.filled_by(2, at => Placement {
+      square: Square { ..start, column: start.column + at },
+      symbol: last,
+      is_blank: at == 0,
+    }))
+
+    game.trade(start)
+    check(game.board.at(start) == Placement { square: start, symbol: last }, "it's another tile")
+  })
 }
 
 fn main() {
   var rng = random.new(7)
   usual_games(edit rng)
   longest_game()
+  most_trades()
   largest_alphabet()
 }
