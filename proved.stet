@@ -1,6 +1,7 @@
 // This file is only here for its proofs. The package's users can't import it.
 import ./src/board { Board, Placement, Play }
 import ./src/game { Game }
+import ./src/layout { Square }
 
 // Makes any number of moves, up to the first that's refused, and takes them all back. The board is
 // then just as it was, with every tile and every mask.
@@ -23,7 +24,7 @@ pub fn take_back_at_once(edit board: Board, play: Play) -> Play? {
   board.take_back()
 }
 
-pub type Action = play(Play) | lay(List<Placement>) | swap(Text) | pass
+pub type Action = play(Play) | lay(List<Placement>) | swap(Text) | pass | trade(Square)
 
 // Tries any number of turns, and undoes each one that wasn't refused. The game is then just as it
 // was, down to the order of the bag and the state of its random numbers.
@@ -45,6 +46,7 @@ inline fn try_turn(edit played: Game, action: Action) -> Bool {
       :lay(placements) => played.lay(placements)
       :swap(symbols) => played.swap(symbols)
       :pass => played.pass()
+      :trade(square) => played.trade(square)
     }
   } catch _ {
     return false

@@ -28,7 +28,7 @@ pub type Game {
   claim every pub method except [undo] {
     every tile: Tile { @count_of(tile) == (old self).count_of(tile) }
   }
-  // Nobody lays a tile that they don't hold, or touches another player's rack.
+  // Nobody lays or gives a tile that they don't hold, or touches another player's rack.
   claim every pub method except [undo] {
     every player, rack in old @racks {
       if player == (old @turns).size % @racks.size {
@@ -39,6 +39,17 @@ pub type Game {
         @racks.get(player) == rack
       }
     }
+  }
+  // The only tile that ever leaves its square is a blank that was played in this game.
+  claim every pub method except [undo] {
+    @given_blanks == old @given_blanks
+      and if (old self).board.is_valid() {
+        every square: Square {
+          (old @board).at(square) is none
+            or @board.at(square) == (old @board).at(square)
+            or ((old @board).has_blank(square) and not @given_blanks.has(square))
+        }
+      }
   }
   // The board's own claims rest on this.
   claim every pub method {
@@ -67,6 +78,11 @@ pub fn Game.new(take board: Board, players: Int, bag: Str, seed: u64? = none) ->
   }
 
   claim if succeeds and (old board).is_valid() { result.board.is_valid() }
+  claim if succeeds {
+    every square: Square {
+      result.given_blanks.has(square) == result.board.has_blank(square)
+    }
+  }
 
   if not 1 <= players <= max_players { fail :wrong_player_count }
   all = tiles.parse_all(bag, board.lexicon.alphabet) catch e { fail :unknown_tile(e.symbol) }

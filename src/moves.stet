@@ -114,9 +114,17 @@ internal fn Board.blank_at(self, square: Square) -> Letter? {
 }
 
 internal fn Board.blank_squares(self) -> Set<Square> {
+  claim every square: Square { result.has(square) == @has_blank(square) }
+
   var squares = Set<Square>()
   for row in 0..@layout.rows {
+    invariant every done: Square { squares.has(done) == (done.row < row and @has_blank(done)) }
+
     for column in 0..@layout.columns {
+      invariant every done: Square {
+        squares.has(done) == ((done.row, done.column) < (row, column) and @has_blank(done))
+      }
+
       square = Square { row, column }
       if @blank_at(square) is not none { squares.add(square) }
     }
@@ -125,24 +133,73 @@ internal fn Board.blank_squares(self) -> Set<Square> {
   squares
 }
 
+internal spec fn Board.has_blank(self, square: Square) -> Bool {
+  @layout.has(square)
+    and @tiles().get(@layout.cell_of(square, :across)) is some(some(tile))
+    and tile.is_blank
+}
+
 // Replaces a blank with the tile that it stands for. No word changes, but the tile has points, and
 // the cells at the ends of its two words keep those.
 internal fn Board.trade(edit self, square: Square) {
   require @layout.has(square)
 
+  claim if (old self).is_valid() { @is_valid() and @has_traded(old self, square) }
+  claim (old self).blank_at(square) is some(given) and every tile: rack_tiles.Tile {
+    @played(tile) == (old self).played(tile) + Int(tile == given) - Int(tile == rack_tiles.blank)
+  }
+
   letter = @blank_at(square) else panic("the caller has seen the blank")
-  cell = @layout.cell_of(square, :across)
   move = @start_move(:trade(letter))
-  @put(cell, @tile_of(letter, is_blank: false))
+  @replace_tile(@layout.cell_of(square, :across), @tile_of(letter, is_blank: false))
+  @moves.push(move)
+  prove identical(@before(move), old self)
+}
+
+// Whether the square's blank has become an ordinary tile with the same symbol, and every other
+// square is as it was.
+internal spec fn Board.has_traded(self, earlier: Board, square: Square) -> Bool {
+  earlier.at(square) is some(blank)
+    and blank.is_blank
+    and @at(square) == Placement { ..blank, is_blank: false }
+    and every other: Square { other == square or @at(other) == earlier.at(other) }
+}
+
+fn Board.replace_tile(edit self, cell: Int, tile: Tile) {
+  proved require @layout.is_square(cell)
+
+  spec was_valid = (old self).is_up_to_date() and tile.is_of(old @lexicon)
+  claim @continues(old self)
+  claim if was_valid {
+    @is_up_to_date()
+      and @tiles()
+        == (old self).tiles().with_item_at(cell, tile).with_item_at(@layout.twin(cell), tile)
+  }
+
+  @put(cell, tile)
+  spec stale = self
   @refresh_ends(cell)
   @refresh_ends(@layout.twin(cell))
-  @moves.push(move)
+  proof if was_valid {
+    prove every other in 0..@layout.sites.size { @is_fresh_beside(other) } by {
+      only_ends_of_tile_are_stale(old self, stale, cell, tile, other)
+    }
+
+    @is_fresh_everywhere()
+  }
 }
 
 // Undoes the latest play and returns it, or returns none if no play is left. The tiles of a given
 // position can't be taken back. On a copy of a game's board, any trades since that play go with it.
 pub fn Board.take_back(edit self) -> Play? {
-  while @moves.last()?.change is some(:trade(_)) { @undo_move() }
+  while @moves.last()?.change is some(:trade(_)) {
+    invariant if (old self).is_valid() { @is_valid() }
+    invariant (old @moves).last()?.change is some(:trade(_)) or identical(self, old self)
+    decreases @moves.size
+
+    @undo_move()
+  }
+
   :play(play) = try @moves.last()?.change else return none
   @undo_move()
   play

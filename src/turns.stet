@@ -102,6 +102,12 @@ pub fn Game.pass(edit self) fails TurnError {
 pub fn Game.trade(edit self, square: Square) fails TurnError {
   claim if fails { identical(self, old self) }
 
+  // No word changes, and nor does any earlier turn.
+  claim if succeeds and (old self).board.is_valid() { @board.has_traded(old @board, square) }
+  claim if succeeds {
+    @turns.last() is some(turn) and turn.score == 0 and @turns == old @turns + [turn]
+  }
+
   player = @player_on_turn() else fail :game_over
   if not @board.layout.has(square) { fail :no_such_square(square) }
   letter = @board.blank_at(square) else fail :no_blank(square)

@@ -145,8 +145,13 @@ proof fn Board.is_fresh_everywhere(self) {
   }
 }
 
+spec fn has_emptied_none(earlier: [Tile?], tiles: [Tile?]) -> Bool {
+  earlier.size == tiles.size
+    and every cell, tile in earlier { tile is none or tiles[cell] is not none }
+}
+
 proof fn same_before(earlier: [Tile?], tiles: [Tile?], cell: Int) {
-  require has_added(earlier, tiles) and 0 <= cell <= tiles.size
+  require has_emptied_none(earlier, tiles) and 0 <= cell <= tiles.size
   require every new in 0..tiles.size {
     earlier[new] == tiles[new] or empty_after(tiles, new) != empty_after(tiles, cell - 1)
   }
@@ -159,7 +164,7 @@ proof fn same_before(earlier: [Tile?], tiles: [Tile?], cell: Int) {
 }
 
 proof fn same_after(earlier: [Tile?], tiles: [Tile?], cell: Int) {
-  require has_added(earlier, tiles) and -1 <= cell < tiles.size
+  require has_emptied_none(earlier, tiles) and -1 <= cell < tiles.size
   require every new in 0..tiles.size {
     earlier[new] == tiles[new] or empty_before(tiles, new) != empty_before(tiles, cell + 1)
   }
@@ -234,6 +239,29 @@ proof fn only_ends_are_stale(earlier: Board, board: Board, laid: [Laid], cell: I
     earlier.tiles()[new] == tiles[new] or not is_end(tiles, new, cell)
   }
 
+  same_before(earlier.tiles(), tiles, cell)
+  same_after(earlier.tiles(), tiles, cell)
+}
+
+// The same, once a single square has been given another tile.
+proof fn only_ends_of_tile_are_stale(earlier: Board, board: Board, at: Int, tile: Tile, cell: Int) {
+  require earlier.is_up_to_date() and earlier.layout.is_square(at) and board.is_refreshable()
+
+  spec twin = earlier.layout.twin(at)
+  spec tiles = board.tiles()
+
+  require board.differs_only_at(earlier, at, twin)
+  require board.is_taken_by(at, tile) and board.is_taken_by(twin, tile)
+
+  claim is_end(tiles, at, cell) or is_end(tiles, twin, cell) or board.is_fresh_beside(cell)
+
+  if is_end(tiles, at, cell) or is_end(tiles, twin, cell) { return }
+  if not board.layout.is_square(cell) { return }
+  board.layout.twins_pair_up(at)
+  board.layout.twins_pair_up(cell)
+  board.mirrors(cell)
+  if tiles[cell] is not none { return }
+  prove tiles == earlier.tiles().with_item_at(at, tile).with_item_at(twin, tile)
   same_before(earlier.tiles(), tiles, cell)
   same_after(earlier.tiles(), tiles, cell)
 }
