@@ -118,8 +118,6 @@ internal fn Board.blank_squares(self) -> Set<Square> {
 
   var squares = Set<Square>()
   for row in 0..@layout.rows {
-    invariant every done: Square { squares.has(done) == (done.row < row and @has_blank(done)) }
-
     for column in 0..@layout.columns {
       invariant every done: Square {
         squares.has(done) == ((done.row, done.column) < (row, column) and @has_blank(done))
@@ -193,7 +191,6 @@ fn Board.replace_tile(edit self, cell: Int, tile: Tile) {
 // position can't be taken back. On a copy of a game's board, any trades since that play go with it.
 pub fn Board.take_back(edit self) -> Play? {
   while @moves.last()?.change is some(:trade(_)) {
-    invariant if (old self).is_valid() { @is_valid() }
     invariant (old @moves).last()?.change is some(:trade(_)) or identical(self, old self)
     decreases @moves.size
 

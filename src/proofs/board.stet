@@ -257,7 +257,6 @@ proof fn only_ends_of_tile_are_stale(earlier: Board, board: Board, at: Int, tile
 
   if is_end(tiles, at, cell) or is_end(tiles, twin, cell) { return }
   if not board.layout.is_square(cell) { return }
-  board.layout.twins_pair_up(at)
   board.layout.twins_pair_up(cell)
   board.mirrors(cell)
   if tiles[cell] is not none { return }
