@@ -97,18 +97,21 @@ fn tile(row: Int, column: Int, symbol: Str) -> Placement {
 
 | Call | What it does |
 |-|-|
-| `Game.new(board, players, bag, seed)` | Deals to one to four players, who count from 0. The bag is written as a rack is. With no seed, tiles are drawn in that order, and swapped ones go to the end. Any tiles on the board stay for good. |
+| `Game.new(board, players, bag, seed)` | Deals to one to four players, who count from 0. The bag is written as a rack is. With no seed, tiles are drawn in that order, and swapped ones go to the end. Any tiles on the board stay for good, even blanks. |
 | `game.plays()`, `game.play(play)` | List the plays that are open to the player on turn, and make one. |
 | `game.lay(placements)` | Plays the tiles that a player has laid. It fails with a `TurnError` that names a tile that they lack, or with the board's `IllegalPlay`. |
 | `game.swap(tiles)`, `game.pass()` | Swap tiles, which are written as a rack is, or pass. A swap needs a full rack in the bag, and draws before the old tiles go in. |
+| `game.trade(square)` | Gives the tile that a square's blank stands for, and takes the blank. It's a house rule: see below. |
 | `game.undo()` | Takes back the latest turn and returns it, or returns none if there's nothing to undo. |
 | `game.board`, `game.player_on_turn()`, `game.player_count()`, `game.bag_size()` | Say how the game stands. Nobody is on turn once it's over. |
 | `game.rack(player)`, `game.unseen(player)` | Give a player's tiles, and those in the bag and on the other racks. Both are in the alphabet's order, with blanks last, as `?`. They panic if there's no such player. |
-| `game.turns` | Has each turn's `player`, `kind`, `tiles` and `score`, and a play's `placements` and `words`. |
+| `game.turns` | Has each turn's `player`, `kind`, `tiles` and `score`, and a play's `placements` and `words`. A trade has one placement, with the tile that was given and its square. |
 | `game.scores()`, `game.is_over()`, `game.winners()` | Give each player's total as an i128, and the result. |
 | `game.save()`, `Game.load(board, text)` | Write the game as text, without the word list, and read it on an empty board with the same tiles, words, layout and rules. A refusal is a `LoadError`. |
 
-A game ends when a player uses their last tile and the bag is empty, or when everyone has passed or swapped twice since the latest play or the deal. Each player then loses the points on their rack, and one who went out gains them all. The highest score wins, and ties share the win.
+A **trade** is a house rule. To play without it, just don't offer the turn: `game.plays()` never lists one. If a blank at row 2, column 1 stands for CH, then `game.trade(Square { row: 2, column: 1 })` moves a CH from the rack of the player on turn to that square, and the blank to their rack, whoever played it. Both are ordinary tiles from then on. A trade uses up the turn and scores 0, and since nothing is drawn, the bag may be empty. It fails with the first `TurnError` that applies: `game_over`, `no_such_square`, `no_blank`, `not_held` with the tile, or `given_blank` for one that was on the board before the deal.
+
+A game ends when a player uses their last tile and the bag is empty, or when everyone has passed, swapped or traded twice since the latest play or the deal. Each player then loses the points on their rack, and one who went out gains them all. The highest score wins, and ties share the win.
 
 ### How things are written
 
@@ -152,8 +155,9 @@ These hold for every alphabet, layout, position and rack. src/play_rules.stet ha
 
 These hold for every game, with or without a seed:
 
-- **No tile is made or lost.** After the deal and after each turn, the bag, the racks and the tiles of the board's moves are together just the starting bag, with a played blank counting as a blank.
-- **A player lays only tiles that they hold,** and a turn changes no other player's rack.
+- **No tile is made or lost.** After the deal and after each turn, the bag, the racks and the tiles that the turns have left on the board are together just the starting bag, with a played blank counting as a blank. No turn takes a tile off its square, except a blank that was played in this game.
+- **A player lays or gives only tiles that they hold,** and a turn changes no other player's rack.
+- **A trade changes no word on the board, and no earlier turn or its score.** The blank becomes an ordinary tile with the same symbol, every other square stays as it was, and the turn scores 0.
 - **A refused turn changes nothing, and undoing any number of turns** leaves the game exactly as it was, down to the bag's order and its random numbers (proved.stet).
 - What's proved of a board holds for `game.board` too.
 
@@ -166,7 +170,7 @@ The first `stet prove` of a program that imports the package proves some of this
 - They start from a layout's bonuses and start square, and a position's tiles, once those have been read from text.
 - They take Unicode's decompositions and categories as the `unicode` package gives them. They share the code's idea of which characters stay with the one before, and of which two marks can change places. Those are only tested, on every mark and every character that decomposes.
 - They say that two spellings are the same text if they differ only by such changes of place. That Unicode says the same is only tested, against a model that tries every spelling (tests/spelling_model.tests).
-- For a game, they start from the bag's tiles once those have been read from text. They don't say that any turn is accepted, or cover how tiles and turns are shown to the caller.
+- For a game, they start from the bag's tiles once those have been read from text. They don't say that any turn is accepted, or cover how tiles and turns are shown to the caller, beyond what's said of a trade above.
 - They cover calls that return. Indexes and sums that aren't proved are checked at run time.
 - In the claims, a word's bonuses multiply up to the largest Int and no further. `Board.new` refuses a game whose scores could overflow, so that only happens if no tile has points. That refusal, and the ceiling on scores that it goes by, are only tested.
 
@@ -177,7 +181,7 @@ The first `stet prove` of a program that imports the package proves some of this
 - **A lexicon has exactly the words that it was given.** The faster way to cut them is compared with the proved one, and graphs are compared with plain lists.
 - **`has` knows every word of a listed play, and none that a refusal says isn't in the list.** That's tried on random lists with bars and marks (tests/spelling.tests).
 - **The rest of a game's rules:** which turns are allowed, what's drawn, when it ends, the scores, the winners and all that a caller reads. Random games with no seed are compared with a plain model (tests/game_model.tests).
-- **A loaded game behaves as the saved one would.** Random games, with and without a seed, are saved and loaded between turns and undos, and compared with one that never was (tests/whole_games.tests). Loading deals and takes each turn again, so every turn is checked on every load. test/long_games.stet does the same with a million tiles and a full board of 256 by 256.
+- **A loaded game behaves as the saved one would.** Random games, with and without a seed, are saved and loaded between turns and undos, and compared with one that never was (tests/whole_games.tests). Loading deals and takes each turn again, so every turn is checked on every load. test/long_games.stet does the same with a million tiles and a full board of 256 by 256, and with over 50,000 trades on it.
 - **With a seed, every tile is equally likely.** The orders of a small bag are counted over 24,000 seeds. One seed's draws and one saved game are written out in tests, so that a later release can't change them unnoticed.
 - Reading racks, layouts and positions, writing a position, and the reason that's given for a refusal.
 
