@@ -43,7 +43,7 @@ demo/main.stet is a longer example, in Welsh and Vietnamese. To build it, run `s
 | `Board.new(lexicon, layout, rules)` | Makes an empty board. The rules default to `Rules { rack_size: 7, full_rack_bonus: 50 }`. |
 | `board.with_position(text)`, `board.position()` | Set up a position, and write one out. |
 | `board.plays(rack)` | Lists every legal play, in no particular order. A play has a `score`, a `direction` and a `tile_count()`. |
-| `board.placements(play)`, `board.words(play)` | Give a play's new tiles, and the words that it forms, which have no bars. Ask the board that the play came from: one of another game may give other tiles, or panic. |
+| `board.placements(play)`, `board.words(play)` | Give a play's new tiles, and the words that it forms, which have no bars. Ask the board that the play came from, before it changes. In another position the words may be wrong, and a board of another game may give other tiles, or panic. |
 | `board.judge(placements)` | Turns a player's own tiles into a scored play, or fails with the reason that they're illegal. A refused word that reads the same as a listed one has bars between its tiles, as in `L\|L\|O\|NG`. |
 | `board.play(play)`, `board.take_back()` | Make a move, and undo the latest one. |
 | `board.at(square)`, `board.allowed_at(square, direction)` | Give a square's tile, and the tiles that its crossing word allows. |
@@ -142,37 +142,40 @@ The top of src/search.stet says how the search works, and src/graph.stet has the
 
 These hold for every alphabet, layout, position and rack. src/play_rules.stet has the rules of a play as the claims state them.
 
-- **Every listed play is legal.** Its tiles go on empty squares in one unbroken line, it touches a tile or covers the start, and each word that it forms is one that the lexicon has.
+- **Every listed play is legal.** Its tiles go on empty squares in one unbroken line, it touches a tile or covers an empty board's start, and the lexicon has each word that it forms. That no play is missing, and that the rack holds each one's tiles, is only tested.
 - **No play is listed twice,** even a single tile that forms a word each way.
 - **Every listed play has the right score.** A bonus counts only under a tile that the play places, and a blank scores nothing.
-- `judge` and `play` accept only such plays, with such scores, and `play` accepts every one that a rack could hold. A judged play has just the tiles that it was given, and a move adds just its own.
-- `placements` gives a play's tiles, and `words` gives every word of a play that's yet to be made.
-- **A tile is never split, and no mark is lost or moves to another letter,** when a word is cut or a symbol is read. A word is cut into whole tiles, each the longest that fits, and of those the one whose marks come first. Together they have all of its characters, and only marks whose order doesn't matter change places. It's refused only where no tile fits. A mark is only cut from its letter if what's left starts with a mark that some tile starts with.
-- **`has` is true just when the tiles of some word in the lexicon make the text.** For a text with a bar, it's true just when the tiles that it's cut into are a word.
-- **Every mask has just the letters that its crossing word allows,** on a new board, in a given position, and after any moves and take-backs. So two boards of one game that have the same tiles have the same masks.
+- **`board.judge` and `board.play` accept only legal plays, with the right scores.** A judged play has just the tiles that it was given, and making a play adds just its tiles. `board.play` accepts every such play that a rack could hold. That `judge` does too is only tested.
+- **`placements` gives a play's tiles, and `words` gives every word that it would form.** Ask for the words before the board changes: after a take-back, a kept play's words may be cut short.
+- **Every mask has just the letters that its crossing word allows,** on a new board, in a given position, and after any moves and take-backs. So the masks are always those of a board that was set up afresh with the same tiles.
 - **Taking back any number of moves** leaves the board exactly as it was, with every tile and every mask. Taking back the move that was just made returns that play (proved.stet).
-- A move that's refused changes nothing.
+- **A refused move changes nothing.**
+
+These hold for every alphabet and text:
+
+- **`alphabet.spell(word)` cuts a word into whole tiles, and no mark is lost or moves to another letter.** It takes the longest tile that fits each time, and refuses the word only if it comes to a place where none does. A mark is only parted from its letter if what's left starts with a mark that begins some tile. `Lexicon.new` cuts your list by a faster way, which is only tested against this one.
+- **A symbol is read as one whole tile,** or refused.
+- **`has` is true just when the tiles of some word in the lexicon make the text.** For a text with a bar, it's true just when the tiles that it's cut into are a word.
 
 These hold for every game, with or without a seed:
 
 - **No tile is made or lost.** After the deal and after each turn, the bag, the racks and the tiles that the turns have left on the board are together just the starting bag, with a played blank counting as a blank. No turn takes a tile off its square, except a blank that was played in this game.
-- **A player lays or gives only tiles that they hold,** and a turn changes no other player's rack.
-- **A trade changes no word on the board, and no earlier turn or its score.** The blank becomes an ordinary tile with the same symbol, every other square stays as it was, and the turn scores 0.
-- **A refused turn changes nothing, and undoing any number of turns** leaves the game exactly as it was, down to the bag's order and its random numbers (proved.stet).
+- **A player puts only tiles that they hold on the board,** in a play or a trade. No turn changes another player's rack.
+- **A trade changes no word on the board, and no earlier turn or its score.** The square gets an ordinary tile with the blank's symbol, every other square stays as it was, and the turn scores 0. That the blank goes to the player's rack is only tested.
+- **A refused turn changes nothing.**
+- **Undoing any number of turns** leaves the game exactly as it was, down to what will be drawn next (proved.stet).
 - What's proved of a board holds for `game.board` too.
 
 The first `stet prove` of a program that imports the package proves some of this again, which takes about half a minute on four cores. slow/importer.sh checks that it passes, so run that after you change a proof.
 
 ### Where the proofs stop
 
-- They don't say that any play is listed, or that `judge` accepts every legal one. Nor do they say that the rack holds a listed play's tiles, or even that some rack of the game could.
-- They start from the word graph, and not from the list that you gave `Lexicon.new`. That cuts its words by a faster way than the proved one, and neither that nor building the graph is proved.
-- They start from a layout's bonuses and start square, and a position's tiles, once those have been read from text.
-- They take Unicode's decompositions and categories as the `unicode` package gives them. They share the code's idea of which characters stay with the one before, and of which two marks can change places. Those are only tested, on every mark and every character that decomposes.
-- They say that two spellings are the same text if they differ only by such changes of place. That Unicode says the same is only tested, against a model that tries every spelling (tests/spelling_model.tests).
-- For a game, they start from the bag's tiles once those have been read from text. They don't say that any turn is accepted, or cover how tiles and turns are shown to the caller, beyond what's said of a trade above.
-- They cover calls that return. Indexes and sums that aren't proved are checked at run time.
-- In the claims, a word's bonuses multiply up to the largest Int and no further. `Board.new` refuses a game whose scores could overflow, so that only happens if no tile has points. That refusal, and the ceiling on scores that it goes by, are only tested.
+- **Your word list.** Above, a word is in the lexicon if it's in the packed word graph. That the graph has exactly the words that you gave `Lexicon.new` is only tested.
+- **Your text.** The proofs start once a layout, a position, a rack or a bag has been read. They don't cover saving or loading a game.
+- **The rest of a game.** They don't say which turns are allowed, which tiles are drawn, when the game ends or who wins. Nor do they cover the racks, turns and scores that a `Game` shows you, but for a trade's 0.
+- **Unicode.** The claims use the `unicode` package, and the code's own idea of what a mark is and of when two marks can change places. That this agrees with Unicode is only tested: on every mark, on every character that decomposes, and against a model that tries every spelling (tests/spelling_model.tests).
+- **Huge scores.** `Board.new` refuses points and bonuses whose scores might not fit in 64 bits. The proof of the scores counts on that refusal, which is only tested.
+- **Panics.** The proofs cover calls that return. An index or a sum that isn't proved is checked at run time, and panics if it's out of range.
 
 ## What's only tested
 
