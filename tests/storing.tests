@@ -1,0 +1,54 @@
+// Saves that an app has parsed as JSON, and stored again.
+import wordtiles { Game }
+import ./json_store { through_floats, with_one_value_lost }
+import ./small_game { deal, empty_board, racks, view }
+
+// Each seed, and the racks that it deals.
+const deals: List<(u64?, List<Text>)> = [
+  (12345678901234567891, ["A CH T", "A A T"]),
+  (9007199254740993, ["A C H", "A A T"]),
+  (18446744073709551615, ["A T ?", "A A CH"]),
+  (0, ["A H ?", "A C T"]),
+  (none, ["A CH T", "A C H"]),
+]
+
+fn after_a_pass(seed: u64?) -> Game {
+  var game = deal(seed: seed)
+  game.pass()
+  game
+}
+
+// What `after_a_pass` was saved as in the first format. Readers have texts like these.
+fn first_format(seed: u64?) -> Text {
+  [
+    `{"setup":{"tiles":[["A",1],["C",3],["CH",5],["H",4],["T",2]],`,
+    `"layout":". . . . .\n. . . . .\n. . *2W . .\n. . . . .\n. . . . .",`,
+    `"rack_size":3,"full_rack_bonus":10},`,
+    `"start":{"position":". . . . .\n. . . . .\n. . . . .\n. . . . .\n. . . . .\n","players":2,`,
+    `"bag":"T CH A H C A ? T A"`,
+    if seed is some(number) { `,"seed":` + "{number}" } else { "" },
+    `},"turns":["pass"]}`,
+  ].join("")
+}
+
+test "a save keeps its seed when its numbers are read as floats" {
+  (seed, dealt) = each(deals)
+  loaded = Game.load(empty_board(), through_floats(after_a_pass(seed).save()))
+  expect racks(loaded) == dealt and loaded.player_on_turn() == 1
+}
+
+test "a save that has lost a field is refused, or is the same game" {
+  game = after_a_pass(5)
+  expect racks(game) == ["A C T", "A A CH"]
+  for text in with_one_value_lost(game.save()) {
+    loaded = Game.load(empty_board(), text) catch _ { continue }
+    expect view(loaded) == view(game)
+  }
+}
+
+test "an older save loads, and keeps its seed once it's saved again" {
+  (seed, dealt) = each(deals)
+  loaded = Game.load(empty_board(), first_format(seed))
+  expect racks(loaded) == dealt and loaded.player_on_turn() == 1
+  expect view(Game.load(empty_board(), through_floats(loaded.save()))) == view(loaded)
+}
