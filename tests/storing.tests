@@ -1,5 +1,6 @@
 // Saves that an app has parsed as JSON, and stored again.
-import wordtiles { Game }
+import wordtiles { Game, Rules }
+import ./helpers { laid }
 import ./json_store { through_floats, with_one_value_lost }
 import ./small_game { deal, empty_board, racks, view }
 
@@ -51,4 +52,22 @@ test "an older save loads, and keeps its seed once it's saved again" {
   loaded = Game.load(empty_board(), first_format(seed))
   expect racks(loaded) == dealt and loaded.player_on_turn() == 1
   expect view(Game.load(empty_board(), through_floats(loaded.save()))) == view(loaded)
+}
+
+test "points, bonuses and scores of any size come through floats" (points: u16, bonus: u32) {
+  rules = Rules { rack_size: 6, full_rack_bonus: bonus }
+  board = empty_board([("A", points)], "AAAAAA", "255W 255W 255W 255W 255W 3W", rules)
+  var game = Game.new(board, 1, "A ".repeat(6))
+  game.lay(laid(0, 0, :across, "A ".repeat(6)))
+  expect view(Game.load(board, through_floats(game.save()))) == view(game)
+}
+
+// Without its blank, the play is still legal and scores the same.
+test "a save that has lost a turn, or a tile of a play, is refused" {
+  board = empty_board(rules: Rules { rack_size: 4 })
+  var game = Game.new(board, 1, "? A T H H H H")
+  game.lay(laid(2, 1, :across, "?C A T"))
+  game.pass()
+  lost = each(`,"pass"`, `[2,1,"C",true],`)
+  expect Game.load(board, game.save().replace(lost, "")) fails :not_a_saved_game(_)
 }

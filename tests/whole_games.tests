@@ -3,6 +3,7 @@ import random
 import wordtiles { Game, Placement, Rules, Square, TurnError }
 import ./game_model { GameModel, tiles_of }
 import ./helpers { laid, square }
+import ./json_store { through_floats, with_one_value_lost }
 import ./model { Model, Move, Tile }
 import ./small_game { a_on_start, empty_board, usual_tiles, usual_words, view }
 
@@ -230,15 +231,42 @@ test "refusals, undos and saves leave no trace, and no tile is made or lost" (
   }
 }
 
-test "a damaged save is refused, or is some legal game" (number: u64) {
-  var rng = random.new(number)
-  start = random_table(edit rng, number)
-  var game = start.game()
+fn Table.game_under_way(self, edit rng: random.Rng) -> Game {
+  var game = @game()
   for _ in 0..12 {
     act(edit game, random_action(edit rng, game)) catch _ {}
   }
 
-  text = game.save()
+  game
+}
+
+test "a save whose numbers were read as floats is the same game" (number: u64, seed: u64?) {
+  var rng = random.new(number)
+  start = random_table(edit rng, seed)
+  game = start.game_under_way(edit rng)
+  loaded = Game.load(empty_board(rules: start.rules), through_floats(game.save()))
+  expect view(loaded) == view(game) and loaded.save() == game.save()
+}
+
+test "a save that has lost any one value is refused, or is the same game" (
+  number: u64,
+  seed: u64?,
+) {
+  set_time_limit(120s)
+  var rng = random.new(number)
+  start = random_table(edit rng, seed)
+  game = start.game_under_way(edit rng)
+  board = empty_board(rules: start.rules)
+  for text in with_one_value_lost(game.save()) {
+    loaded = Game.load(board, text) catch _ { continue }
+    expect view(loaded) == view(game) and loaded.save() == game.save()
+  }
+}
+
+test "a damaged save is refused, or is some legal game" (number: u64) {
+  var rng = random.new(number)
+  start = random_table(edit rng, number)
+  text = start.game_under_way(edit rng).save()
   for _ in 0..30 {
     at = rng.below(text.size)
     patch = ["", "0", "9", "-1", "99999999999999999", "?", " ", "A", "\""][rng.below(9)]
