@@ -17,6 +17,8 @@
 11. A loaded game behaves exactly as the saved one would, in its later draws and undos too.
 12. A trade changes no word on the board, and the score of no earlier turn.
 13. A player only gives a tile that they hold.
+14. A new save never loads as another game because a number was rounded or a field was lost.
+15. Every save that an earlier release loaded still loads as the same game.
 
 ## Other rules
 - A word needs two tiles, even if one tile has several characters and is in the list.
@@ -47,4 +49,5 @@
 - A turn's tiles are written as on a rack: a play's in reading order, and a swap's in the order named. A swap, a trade or a pass scores 0, and what's lost or gained at the end is in no turn's score.
 - A player's total has no limit, so it may be more than an Int holds.
 - Loading also refuses a board that isn't empty, or whose rules, layout or tiles differ from the saved game's, even if its turns would score the same. The tiles' order counts. Of the word list, it can only check the words that were played.
+- A turn or a tile that's lost from a list in a save counts as a lost field.
 - A saved game isn't secret or signed. It shows the bag and the seed, and one that was edited into another legal game loads as that game.

@@ -109,6 +109,8 @@ fn tile(row: Int, column: Int, symbol: Str) -> Placement {
 | `game.scores()`, `game.is_over()`, `game.winners()` | Give each player's total as an i128, and the result. |
 | `game.save()`, `Game.load(board, text)` | Write the game as text, without the word list, and read it on an empty board with the same tiles, words, layout and rules. A refusal is a `LoadError`. |
 
+A **save** is JSON, which your app may parse and store again, even with its numbers as 64-bit floats. If a field is left out or null, the save is refused. **Older saves,** which have no `stet_version` field, still load, but nothing can tell whether one had its seed rounded or lost, and it may then load as another game. So keep such a text just as it is, or load it and save it again. Earlier releases refuse today's saves.
+
 A **trade** is a house rule. To play without it, just don't offer the turn: `game.plays()` never lists one. If a blank at row 2, column 1 stands for CH, then `game.trade(Square { row: 2, column: 1 })` moves a CH from the rack of the player on turn to that square, and the blank to their rack, whoever played it. Both are ordinary tiles from then on. A trade uses up the turn and scores 0, and since nothing is drawn, the bag may be empty. It fails with the first `TurnError` that applies: `game_over`, `no_such_square`, `no_blank`, `not_held` with the tile, or `given_blank` for one that was on the board before the deal.
 
 A game ends when a player uses their last tile and the bag is empty, or when everyone has passed, swapped or traded twice since the latest play or the deal. Each player then loses the points on their rack, and one who went out gains them all. The highest score wins, and ties share the win.
@@ -185,7 +187,8 @@ The first `stet prove` of a program that imports the package proves some of this
 - **`has` knows every word of a listed play, and none that a refusal says isn't in the list.** That's tried on random lists with bars and marks (tests/spelling.tests).
 - **The rest of a game's rules:** which turns are allowed, what's drawn, when it ends, the scores, the winners and all that a caller reads. Random games with no seed are compared with a plain model (tests/game_model.tests).
 - **A loaded game behaves as the saved one would.** Random games, with and without a seed, are saved and loaded between turns and undos, and compared with one that never was (tests/whole_games.tests). Loading deals and takes each turn again, so every turn is checked on every load. test/long_games.stet does the same with a million tiles and a full board of 256 by 256, and with over 50,000 trades on it.
-- **With a seed, every tile is equally likely.** The orders of a small bag are counted over 24,000 seeds. One seed's draws and one saved game are written out in tests, so that a later release can't change them unnoticed.
+- **A save that's stored again doesn't become another game.** Random games are loaded after every number has been read as a float, and with each field or item of a list left out or null (tests/whole_games.tests). tests/storing.tests has the largest scores, and older saves.
+- **With a seed, every tile is equally likely.** The orders of a small bag are counted over 24,000 seeds. One seed's draws and a saved game in each format are written out in tests, so that a later release can't change them unnoticed.
 - Reading racks, layouts and positions, writing a position, and the reason that's given for a refusal.
 
 `board.play` also judges each move again as it's made.

@@ -1,8 +1,9 @@
 // A whole game: the board, the bag, the players' racks and their turns.
+part older_saves
 part saving
 part turns
 
-import json { Json }
+import json { Json, QuotedInt }
 import ./bag { Bag, Checkpoint }
 import ./board { Board, IllegalPlay, Placement, Play }
 import ./layout { Square }
@@ -98,7 +99,7 @@ pub fn Game.new(take board: Board, players: Int, bag: Str, seed: u64? = none) ->
   }
 
   board.keep_tiles()
-  start = Start { position: board.position(), players, bag, seed }
+  start = Start { position: board.position(), players, bag, seed: Seed { number: seed } }
   given_blanks = board.blank_squares()
   Game { board, bag: undealt, racks, start, given_blanks }
 }

@@ -2,14 +2,43 @@
 //
 // The text has how the game started, and its turns. Loading deals again and takes each turn, so a
 // loaded game has passed every check, and has the same draws and undos ahead of it.
+//
+// An app may parse the text and store it again. So no field is optional, and a number that a 64-bit
+// float can't hold is in quotes.
 part of game
 
 // How a game started.
-data Start { position: Text, players: Int, bag: Text, seed: u64? }
+data Start { position: Text, players: Int, bag: Text, seed: Seed }
+
+// It's written as "none" or in digits, so a game with no seed differs from one that has lost it.
+data Seed { number: u64? }
+
+Seed is Shown {
+  fn text(self) -> Text {
+    if @number is some(number) { "{number}" } else { "none" }
+  }
+}
+
+Seed is FromText {
+  fn read(text: Str) -> Seed? {
+    if text == "none" { Seed { number: none } } else { Seed { number: try text.to_u64() } }
+  }
+}
 
 // These types are the saved format. They name no public type, so that those are free to change.
-data SavedGame { setup: Setup, start: Start, turns: List<SavedTurn> }
-SavedGame is Json { is_saved = true }
+data SavedGame {
+  setup: Setup,
+  start: Start,
+  // How many tiles each turn laid. A game that had lost a turn or a tile might still be legal.
+  tile_counts: List<Int>,
+  turns: List<SavedTurn>,
+}
+
+SavedGame is Json {
+  is_saved = true
+  version = 2
+  fn upgrade(take old: SavedGameV1) -> SavedGame { old.upgraded() }
+}
 
 // All that makes a board, but for its words.
 data Setup { tiles: List<(Text, u16)>, layout: Text, rack_size: Int, full_rack_bonus: u32 }
@@ -17,7 +46,7 @@ data Setup { tiles: List<(Text, u16)>, layout: Text, rack_size: Int, full_rack_b
 type SavedTurn = play(SavedPlay) | swap(Text) | pass | trade(SavedSquare)
 
 // Each tile has its row, its column, its symbol and whether it's a blank.
-data SavedPlay { tiles: List<(Int, Int, Text, Bool)>, score: Int }
+data SavedPlay { tiles: List<(Int, Int, Text, Bool)>, score: QuotedInt }
 
 data SavedSquare { row: Int, column: Int }
 
@@ -47,7 +76,7 @@ LoadError is Shown {
 
 // Writes the game as text, which doesn't include the word list.
 pub fn Game.save(self) -> Text {
-  json.encode(SavedGame { setup: Setup.of(@board), start: @start, turns: @turns.map(SavedTurn.of) })
+  json.encode(SavedGame.new(Setup.of(@board), @start, @turns.map(SavedTurn.of)))
 }
 
 // Takes what `save` wrote, and an empty board with the same tiles, words, layout and rules.
@@ -59,16 +88,24 @@ pub fn Game.load(board: Board, text: Str) -> Game fails LoadError {
   var game = saved.start.deal(board) catch e { fail :not_a_saved_game("{e}") }
   for index, turn in saved.turns {
     game.take_saved(turn) catch e { fail :illegal_turn(index, "{e}") }
-    if turn is :play(play) and play.score != game.turns[index].score {
-      fail :other_score(index, play.score, game.turns[index].score)
+    if turn is :play(play) and Int(play.score) != game.turns[index].score {
+      fail :other_score(index, Int(play.score), game.turns[index].score)
     }
+  }
+
+  if saved.turns.map(SavedTurn.tile_count) != saved.tile_counts {
+    fail :not_a_saved_game("it doesn't have as many turns and tiles as it was saved with")
   }
 
   game
 }
 
+fn SavedGame.new(take setup: Setup, take start: Start, take turns: List<SavedTurn>) -> SavedGame {
+  SavedGame { setup, start, tile_counts: turns.map(SavedTurn.tile_count), turns }
+}
+
 fn Start.deal(self, board: Board) -> Game {
-  Game.new(board.with_position(@position), @players, @bag, @seed)
+  Game.new(board.with_position(@position), @players, @bag, @seed.number)
 }
 
 fn Setup.of(board: Board) -> Setup {
@@ -106,7 +143,7 @@ fn SavedTurn.of(turn: Turn) -> SavedTurn {
       tiles: turn.placements.map(
         placed => (placed.square.row, placed.square.column, placed.symbol, placed.is_blank)
       ),
-      score: turn.score,
+      score: QuotedInt(turn.score),
     })
     :swap => :swap(turn.tiles.join(" "))
     :pass => :pass
@@ -115,6 +152,10 @@ fn SavedTurn.of(turn: Turn) -> SavedTurn {
       :trade(SavedSquare { row: square.row, column: square.column })
     }
   }
+}
+
+fn SavedTurn.tile_count(self) -> Int {
+  if self is :play(play) { play.tiles.size } else { 0 }
 }
 
 fn Game.take_saved(edit self, turn: SavedTurn) fails TurnError | IllegalPlay {

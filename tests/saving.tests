@@ -62,6 +62,24 @@ test "a game that the first release saved still loads" {
   expect racks(game) == ["A T ?", "A A H"]
 }
 
+// The same game, as it's saved today.
+const second_format = [
+  `{"stet_version":2,"setup":{"tiles":[["A",1],["C",3],["CH",5],["H",4],["T",2]],`,
+  `"layout":". . . . .\n. . . . .\n. . *2W . .\n. . . . .\n. . . . .",`,
+  `"rack_size":3,"full_rack_bonus":10},`,
+  `"start":{"position":". . . . .\n. . . . .\n. . A . .\n. . . . .\n. . . . .\n","players":2,`,
+  `"bag":"T CH A H C A ? T A T CH A H C A ? T A","seed":"18446744073709551614"},`,
+  `"tile_counts":[3,0,0],`,
+  `"turns":[{"play":{"tiles":[[1,2,"T",false],[1,3,"A",false],[1,4,"T",true]],"score":"16"}},`,
+  `{"swap":"A A"},"pass"]}`,
+]
+
+test "a game in the first format is saved in the second" {
+  game = Game.load(empty_board(), first_format.join(""))
+  expect game.save() == second_format.join("")
+  expect view(reloaded(game)) == view(game)
+}
+
 test "text that's cut short anywhere is refused" {
   text = after_two_plays().save()
   for size in 0..text.size {
@@ -81,6 +99,8 @@ test "text that isn't a saved game is refused" {
     text.replace(`"position":".`, `"position":"X`),
     text.replace(`"position":".`, `"position":"`),
     text.replace(`"turns"`, `"turn"`),
+    text.replace(`"none"`, `""`),
+    text.replace(`"none"`, `"18446744073709551616"`),
   )
 
   expect Game.load(empty_board(), damaged) fails :not_a_saved_game(_)
@@ -96,7 +116,7 @@ test "a turn that's illegal or scores differently is refused" {
     1,
     "the player is short of the tile 'T'",
   )
-  expect Game.load(empty_board(), text.replace(`"score":5`, `"score":6`)) fails :other_score(
+  expect Game.load(empty_board(), text.replace(`"score":"5"`, `"score":"6"`)) fails :other_score(
     1,
     6,
     5,

@@ -38,13 +38,10 @@ test "a save keeps its seed when its numbers are read as floats" {
   expect racks(loaded) == dealt and loaded.player_on_turn() == 1
 }
 
-test "a save that has lost a field is refused, or is the same game" {
+test "a save that has lost a field is refused" {
   game = after_a_pass(5)
   expect racks(game) == ["A C T", "A A CH"]
-  for text in with_one_value_lost(game.save()) {
-    loaded = Game.load(empty_board(), text) catch _ { continue }
-    expect view(loaded) == view(game)
-  }
+  for text in with_one_value_lost(game.save()) { expect Game.load(empty_board(), text) fails _ }
 }
 
 test "an older save loads, and keeps its seed once it's saved again" {

@@ -248,19 +248,13 @@ test "a save whose numbers were read as floats is the same game" (number: u64, s
   expect view(loaded) == view(game) and loaded.save() == game.save()
 }
 
-test "a save that has lost any one value is refused, or is the same game" (
-  number: u64,
-  seed: u64?,
-) {
+test "a save that has lost any one value is refused" (number: u64, seed: u64?) {
   set_time_limit(120s)
   var rng = random.new(number)
   start = random_table(edit rng, seed)
   game = start.game_under_way(edit rng)
   board = empty_board(rules: start.rules)
-  for text in with_one_value_lost(game.save()) {
-    loaded = Game.load(board, text) catch _ { continue }
-    expect view(loaded) == view(game) and loaded.save() == game.save()
-  }
+  for text in with_one_value_lost(game.save()) { expect Game.load(board, text) fails _ }
 }
 
 test "a damaged save is refused, or is some legal game" (number: u64) {
