@@ -109,7 +109,7 @@ fn tile(row: Int, column: Int, symbol: Str) -> Placement {
 | `game.scores()`, `game.is_over()`, `game.winners()` | Give each player's total as an i128, and the result. |
 | `game.save()`, `Game.load(board, text)` | Write the game as text, without the word list, and read it on an empty board with the same tiles, words, layout and rules. A refusal is a `LoadError`. |
 
-A **save** is JSON, which your app may parse and store again, even with its numbers as 64-bit floats. If a field is left out or null, the save is refused. **Older saves,** which have no `stet_version` field, still load, but nothing can tell whether one had its seed rounded or lost, and it may then load as another game. So keep such a text just as it is, or load it and save it again. Earlier releases refuse today's saves.
+A **save** is JSON, which your app may parse and store again, even with its numbers as 64-bit floats, and with 2 written as 2.0. If a field is left out or null, the save is refused. **Older saves,** which have no `stet_version` field, still load, but nothing can tell whether one had its seed rounded or lost, and it may then load as another game. So keep such a text just as it is, or load it and save it again. Earlier releases refuse today's saves.
 
 A **trade** is a house rule. To play without it, just don't offer the turn: `game.plays()` never lists one. If a blank at row 2, column 1 stands for CH, then `game.trade(Square { row: 2, column: 1 })` moves a CH from the rack of the player on turn to that square, and the blank to their rack, whoever played it. Both are ordinary tiles from then on. A trade uses up the turn and scores 0, and since nothing is drawn, the bag may be empty. It fails with the first `TurnError` that applies: `game_over`, `no_such_square`, `no_blank`, `not_held` with the tile, or `given_blank` for one that was on the board before the deal.
 

@@ -82,7 +82,7 @@ pub fn Game.save(self) -> Text {
 // Takes what `save` wrote, and an empty board with the same tiles, words, layout and rules.
 pub fn Game.load(board: Board, text: Str) -> Game fails LoadError {
   if not board.is_empty() { fail :board_not_empty }
-  saved = json.decode_saved<SavedGame>(text) catch e { fail :not_a_saved_game("{e}") }
+  saved = SavedGame.parse(text) catch e { fail :not_a_saved_game("{e}") }
   saved.setup.check(board)
 
   var game = saved.start.deal(board) catch e { fail :not_a_saved_game("{e}") }
@@ -102,6 +102,15 @@ pub fn Game.load(board: Board, text: Str) -> Game fails LoadError {
 
 fn SavedGame.new(take setup: Setup, take start: Start, take turns: List<SavedTurn>) -> SavedGame {
   SavedGame { setup, start, tile_counts: turns.map(SavedTurn.tile_count), turns }
+}
+
+// An app that reads numbers as floats may write 2 as 2.0. An older save is refused for that, since
+// its seed may have been rounded on the way.
+fn SavedGame.parse(text: Str) -> SavedGame {
+  json.decode_saved<SavedGame>(text) catch e {
+    if not json.parse(text).at("stet_version").has_value() { fail e }
+    json.decode_saved<SavedGame>(json.normalize(text))
+  }
 }
 
 fn Start.deal(self, board: Board) -> Game {

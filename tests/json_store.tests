@@ -1,12 +1,17 @@
 // What can happen to a save in an app that parses it as JSON, and stores it again.
 import json { Tree }
 
-// Reads every number as a 64-bit float, and writes it as JavaScript would.
-pub fn through_floats(text: Str) -> Text {
+// Reads every number as a 64-bit float. JavaScript writes a whole one as 2, and Python as 2.0.
+pub fn through_floats(text: Str, has_points: Bool = false) -> Text {
   var tree = json.parse(text).tree()
   for path in paths_in(tree) {
     _ = tree.edit_at(path.map(step => step[..]), (edit value) => {
-      if value.as_float() is some(number) { value = json.from_float(number) }
+      number = value.as_float() else return
+      value = if has_points {
+        json.parse(number.to_fixed(1)).tree()
+      } else {
+        json.from_float(number)
+      }
     })
   }
 
@@ -44,4 +49,5 @@ fn paths_in(tree: Tree) -> List<List<Text>> {
 }
 
 expect through_floats(`{"a":[12345678901234567891,2]}`) == `{"a":[12345678901234567000,2]}`
+expect through_floats(`{"a":[2]}`, has_points: true) == `{"a":[2.0]}`
 expect with_one_value_lost(`{"a":[1]}`) == [`{}`, `{"a":null}`, `{"a":[]}`, `{"a":[null]}`]

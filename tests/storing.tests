@@ -34,7 +34,8 @@ fn first_format(seed: u64?) -> Text {
 
 test "a save keeps its seed when its numbers are read as floats" {
   (seed, dealt) = each(deals)
-  loaded = Game.load(empty_board(), through_floats(after_a_pass(seed).save()))
+  text = through_floats(after_a_pass(seed).save(), has_points: each(false, true))
+  loaded = Game.load(empty_board(), text)
   expect racks(loaded) == dealt and loaded.player_on_turn() == 1
 }
 
@@ -49,6 +50,20 @@ test "an older save loads, and keeps its seed once it's saved again" {
   loaded = Game.load(empty_board(), first_format(seed))
   expect racks(loaded) == dealt and loaded.player_on_turn() == 1
   expect view(Game.load(empty_board(), through_floats(loaded.save()))) == view(loaded)
+}
+
+test "a save's numbers may be written in any way, but have to be whole" {
+  game = after_a_pass(5)
+  players = `"players":2`
+  same = game.save().replace(players, players + each(".0", "E0", "0e-1"))
+  expect view(Game.load(empty_board(), same)) == view(game)
+  other = game.save().replace(players, players + each(".5", `.0,"players":1`))
+  expect Game.load(empty_board(), other) fails :not_a_saved_game(_)
+}
+
+test "an older save is still refused if its seed was written as a float" {
+  text = first_format(5).replace(`"seed":5`, `"seed":1.2345678901234567e+19`)
+  expect Game.load(empty_board(), text) fails :not_a_saved_game(_)
 }
 
 test "points, bonuses and scores of any size come through floats" (points: u16, bonus: u32) {

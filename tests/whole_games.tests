@@ -244,7 +244,8 @@ test "a save whose numbers were read as floats is the same game" (number: u64, s
   var rng = random.new(number)
   start = random_table(edit rng, seed)
   game = start.game_under_way(edit rng)
-  loaded = Game.load(empty_board(rules: start.rules), through_floats(game.save()))
+  text = through_floats(game.save(), has_points: rng.chance(0.5))
+  loaded = Game.load(empty_board(rules: start.rules), text)
   expect view(loaded) == view(game) and loaded.save() == game.save()
 }
 
