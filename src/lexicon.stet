@@ -128,7 +128,7 @@ fn Lexicon.child(self, node: Node, letter: Letter) -> Node {
   @graph.child(node, @codes.by_letter[letter])
 }
 
-spec data Tiles { letters: List<Letter> }
+internal spec data Tiles { letters: List<Letter> }
 
 // Whether some tiles go from the node to the end of a word, and put together are this text.
 spec fn Lexicon.leads_to_word(self, node: Node, text: [Char]) -> Bool {

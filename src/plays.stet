@@ -91,6 +91,9 @@ pub fn Board.words(self, play: Play) -> List<Text> {
   spec is_playable = @is_valid() and @has_room_for(@laid(play))
   claim if is_playable { @are_words_of(@laid(play), play.size, result) }
 
+  // Wherever the play came from, each word is in the list.
+  claim every word in result { @is_listed(word) }
+
   var words: List<Text> = [@text_of(play, @main_word(play))]
   for index in 0..Int(play.size) {
     if @crossing_word(play, index) is some(word) { words.push(@text_of(play, word)) }
@@ -110,6 +113,10 @@ spec fn Board.are_words_of(self, laid: [Laid], count: Int, words: [Text]) -> Boo
   if not has_neighbor(@tiles(), crossing.cell) { return @are_words_of(laid, count - 1, words) }
   last == @written(word_of(@tiles(), [crossing]))
     and @are_words_of(laid, count - 1, words[..words.size - 1])
+}
+
+spec fn Board.is_listed(self, word: [u8]) -> Bool {
+  any tiles: lexicon.Tiles { @lexicon.lists(tiles.letters) and word == @written(tiles.letters) }
 }
 
 spec fn Board.written(self, letters: [Letter]) -> [u8] {

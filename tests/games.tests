@@ -1,7 +1,7 @@
 // Plays random games on both the package and the model.
 import random
-import wordtiles { Alphabet, Board, Layout, Lexicon, Placement, Rules }
-import ./helpers { square }
+import wordtiles { Alphabet, Board, Layout, Lexicon, Placement, Play, Rules }
+import ./helpers { square, words_of }
 import ./model { Model, Move, Tile }
 
 // Few symbols are in use, so that words often cross and tiles often repeat.
@@ -204,6 +204,57 @@ test "plays, words, scores and masks agree with the model, move after move" (see
     }
 
     game.expect_same_masks()
+  }
+}
+
+// Makes the play on a copy, and returns none if the board refuses it.
+fn Game.position_after(self, play: Play) -> Text? {
+  var board = copy @board
+  board.play(play) catch _ { return none }
+  board.position()
+}
+
+// The words that a play should have, if it can be made now, or led here from the game before.
+fn Game.words_due(self, before: Game?, play: Play) -> List<Text>? {
+  from = if @position_after(play) is not none {
+    self
+  } else if before?.position_after(play) == @board.position() {
+    try before
+  } else {
+    return none
+  }
+
+  from.model.words_formed(move_of(from.board.placements(play)))
+}
+
+test "a play from any position or game has its listed words, or is refused" (seed: u64) {
+  set_time_limit(120s)
+  var rng = random.new(seed)
+  var game = new_game(edit rng, Limits { alphabet_size: 5 }), earlier = List<Game>()
+  var kept = rng.sample(new_game(edit rng).board.plays("A ?"), 10)
+  listed = game.model.words.map(word => word.join(""))
+  for _ in 0..8 {
+    kept.extend(rng.sample(game.board.plays("A ?"), 10))
+    before = copy game
+    if rng.chance(0.3) and earlier.pop() is some(undone) {
+      kept.push(game.board.take_back() else panic("a play was made"))
+      game.model = undone.model
+    } else if rng.choice(kept.filter(play => game.position_after(play) is not none)) is some(play) {
+      for (spot, tile) in move_of(game.board.placements(play)) { game.model.tiles[spot] = tile }
+      game.board.play(play)
+      earlier.push(before)
+    }
+
+    for play in kept {
+      due = game.words_due(earlier.last(), play)
+      words = words_of(game.board, play) catch _ {
+        expect due is none
+        continue
+      }
+
+      expect words.all(word => listed.has(word))
+      expect due?.sorted() == words.sorted()
+    }
   }
 }
 
