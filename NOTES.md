@@ -19,6 +19,7 @@
 13. A player only gives a tile that they hold.
 14. A new save never loads as another game because a number was rounded or a field was lost.
 15. Every save that an earlier release loaded still loads as the same game.
+16. Every word that a board gives for a play is in its word list.
 
 ## Other rules
 - A word needs two tiles, even if one tile has several characters and is in the list.
@@ -30,6 +31,7 @@
 - The full rack bonus needs `rack_size` tiles, so emptying a shorter rack doesn't earn it.
 - A given position may have islands, and words that aren't in the list. Only the words that a new play forms are checked. Its tiles can't be taken back.
 - A play that was kept from another position is refused, unless it's still legal and scores the same. A single tile also has to still form a word in its own direction.
+- `words` refuses a play for the same reason that the board's `play` would. A single tile that forms a word each way is the latest play in either direction.
 - A board's `judge` and `play` don't know the racks, so only a `Game` checks that the player holds the tiles.
 - Case matters in symbols and words. A symbol can't be a dot, start with a byte order mark, or have a space, `?` or `|` in it.
 - The longest tile that fits wins, unless a bar marks the break. It wins even if what it leaves can't be spelled, and the word is then refused.

@@ -43,7 +43,8 @@ demo/main.stet is a longer example, in Welsh and Vietnamese. To build it, run `s
 | `Board.new(lexicon, layout, rules)` | Makes an empty board. The rules default to `Rules { rack_size: 7, full_rack_bonus: 50 }`. |
 | `board.with_position(text)`, `board.position()` | Set up a position, and write one out. |
 | `board.plays(rack)` | Lists every legal play, in no particular order. A play has a `score`, a `direction` and a `tile_count()`. |
-| `board.placements(play)`, `board.words(play)` | Give a play's new tiles, and the words that it forms, which have no bars. Ask the board that the play came from, before it changes. In another position the words may be wrong, and a board of another game may give other tiles, or panic. |
+| `board.placements(play)` | Gives a play's new tiles. Only ask a board of the play's own game: another may give other tiles, or panic. |
+| `board.words(play)` | Gives the words that a play forms, which have no bars. It fails with an `IllegalPlay` unless the board would accept the play now, or it's the one that `take_back` would undo. A game's turns keep their own words. |
 | `board.judge(placements)` | Turns a player's own tiles into a scored play, or fails with the reason that they're illegal. A refused word that reads the same as a listed one has bars between its tiles, as in `L\|L\|O\|NG`. |
 | `board.play(play)`, `board.take_back()` | Make a move, and undo the latest one. |
 | `board.at(square)`, `board.allowed_at(square, direction)` | Give a square's tile, and the tiles that its crossing word allows. |
@@ -148,7 +149,8 @@ These hold for every alphabet, layout, position and rack. src/play_rules.stet ha
 - **No play is listed twice,** even a single tile that forms a word each way.
 - **Every listed play has the right score.** A bonus counts only under a tile that the play places, and a blank scores nothing.
 - **`board.judge` and `board.play` accept only legal plays, with the right scores.** A judged play has just the tiles that it was given, and making a play adds just its tiles. `board.play` accepts every such play that a rack could hold. That `judge` does too is only tested.
-- **`placements` gives a play's tiles, and `words` gives every word that it would form.** Ask for the words before the board changes: after a take-back, a kept play's words may be cut short.
+- **`placements` gives a play's tiles, and `words` gives every word of a play that the board would accept.**
+- **Every word that `words` gives is in the lexicon,** wherever the play came from. Each one is looked up on every call, and the proof rests on that check. It refuses any play that the board wouldn't accept, except the latest one. That it finds the latest play, gives all of its words and never panics is only tested.
 - **Every mask has just the letters that its crossing word allows,** on a new board, in a given position, and after any moves and take-backs. So the masks are always those of a board that was set up afresh with the same tiles.
 - **Taking back any number of moves** leaves the board exactly as it was, with every tile and every mask. Taking back the move that was just made returns that play (proved.stet).
 - **A refused move changes nothing.**
@@ -182,7 +184,8 @@ The first `stet prove` of a program that imports the package proves some of this
 ## What's only tested
 
 - **No legal play is missing, and each listed one can be made from the rack.** Random games on small boards are compared with a plain model of the rules (tests/model.tests). So are their words, masks and scores, with points and bonuses up to the limits above, and what `judge` says of tiles that are laid at random.
-- **The same at full size** (test/full_size.stet). With 280,000 words, a plain search finds the same plays on every turn, until a board of 15 by 15 has at least 120 tiles. It does the same for a few turns on the largest board, with the largest alphabet, and with tones as tiles. It leaves legality to `judge`.
+- **A kept play has the right words, or is refused.** Plays from earlier positions and other games are asked about after random moves and take-backs (tests/games.tests).
+- **The search at full size** (test/full_size.stet). With 280,000 words, a plain search finds the same plays on every turn, until a board of 15 by 15 has at least 120 tiles. It does the same for a few turns on the largest board, with the largest alphabet, and with tones as tiles. It leaves legality to `judge`.
 - **A lexicon has exactly the words that it was given.** The faster way to cut them is compared with the proved one, and graphs are compared with plain lists.
 - **`has` knows every word of a listed play, and none that a refusal says isn't in the list.** That's tried on random lists with bars and marks (tests/spelling.tests).
 - **The rest of a game's rules:** which turns are allowed, what's drawn, when it ends, the scores, the winners and all that a caller reads. Random games with no seed are compared with a plain model (tests/game_model.tests).

@@ -203,8 +203,14 @@ inline fn Board.check_word(self, play: Play, word: FormedWord) fails IllegalPlay
     succeeds == (letters.size >= 2 and @lexicon.lists(letters))
   }
 
+  spec whole = word.reading(@tiles(), play)
+  claim if succeeds { @lexicon.lists(whole) }
+
   var node = @lexicon.graph.root, size = 0, rest = word
   while @next_letter(play, edit rest) is some(letter) {
+    invariant 0 <= size <= whole.size
+      and rest.reading(@tiles(), play) == whole[size..]
+      and node == @lexicon.after(@lexicon.graph.root, whole[..size])
     invariant if word.letters(@tiles(), play) is some(all) {
       0 <= size <= all.size
         and rest.letters(@tiles(), play) == some(all[size..])

@@ -12,13 +12,7 @@ pub fn Board.play(edit self, play: Play) fails IllegalPlay {
   claim if fails { identical(self, old self) }
 
   // A move is made just when it's legal and has the score that it says. It adds only its own tiles.
-  claim if (old self).is_valid() {
-    succeeds
-      == ((old self).fits_some_rack(play)
-        and (old self).is_legal(play)
-        and play.score == (old self).score_of((old self).laid(play)))
-  }
-
+  claim if (old self).is_valid() { succeeds == (old self).accepts(play) }
   claim if succeeds and (old self).is_valid() { @has_laid(old self, (old self).laid(play)) }
   claim if succeeds {
     every tile: rack_tiles.Tile {
@@ -200,6 +194,12 @@ pub fn Board.take_back(edit self) -> Play? {
   :play(play) = try @moves.last()?.change else return none
   @undo_move()
   play
+}
+
+// Whether `take_back` would undo this play.
+fn Board.is_latest(self, play: Play) -> Bool {
+  @moves.last_where(move => move.change is :play(_))?.change is some(:play(latest))
+    and play.is_same_as(latest)
 }
 
 // Undoes just the latest play or trade.

@@ -136,6 +136,11 @@ spec fn Board.fits_some_rack(self, play: Play) -> Bool {
     and every index in 0..Int(play.size) { play.letter(index) < @lexicon.alphabet.symbols.size }
 }
 
+// Whether the play can be made now.
+spec fn Board.accepts(self, play: Play) -> Bool {
+  @fits_some_rack(play) and @is_legal(play) and play.score == @score_of(@laid(play))
+}
+
 // A single tile that forms a word each way is only listed as going across.
 spec fn Board.is_listable(self, play: Play) -> Bool {
   opaque

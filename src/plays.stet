@@ -24,6 +24,14 @@ pub Play is Equal
 
 pub fn Play.tile_count(self) -> Int { @size }
 
+// A single tile that forms a word each way is one play, whichever way it was listed.
+fn Play.is_same_as(self, other: Play) -> Bool {
+  if @size != 1 { return self == other }
+  @square(0) == other.square(0)
+    and Play { ..self, direction: other.direction, line: other.line, offsets: other.offsets }
+      == other
+}
+
 fn Play.square(self, index: Drawn) -> Square { Square.along(@direction, @line, @offsets[index]) }
 
 fn Play.letter(self, index: Drawn) -> Letter {
@@ -86,17 +94,39 @@ pub fn Board.placements(self, play: Play) -> List<Placement> {
   })
 }
 
-// The word along the play's line, and then each word that crosses it.
-pub fn Board.words(self, play: Play) -> List<Text> {
-  spec is_playable = @is_valid() and @has_room_for(@laid(play))
-  claim if is_playable { @are_words_of(@laid(play), play.size, result) }
+// The word along the play's line, and then each word that crosses it. It's refused unless the play
+// can be made now, or is the one that a take-back would undo.
+pub fn Board.words(self, play: Play) -> List<Text> fails IllegalPlay {
+  claim if @is_valid() and @accepts(play) {
+    succeeds and @are_words_of(@laid(play), play.size, result)
+  }
+
+  claim if @is_valid() and succeeds { @accepts(play) or @is_latest(play) }
 
   // Wherever the play came from, each word is in the list.
-  claim every word in result { @is_listed(word) }
+  claim if succeeds {
+    every word in result { @is_listed(word) }
+  }
 
-  var words: List<Text> = [@text_of(play, @main_word(play))]
+  if not @is_latest(play) { @confirm(play) }
+
+  // A single tile's word may have had more tiles where it came from.
+  @words_formed(play) catch :one_tile_word { fail :from_another_position }
+}
+
+// The same, for a play that has been judged or made here. It looks each word up.
+internal fn Board.words_formed(self, play: Play) -> List<Text> fails IllegalPlay {
+  spec laid = @laid(play)
+  spec is_playable = @is_valid() and @has_room_for(laid)
+  claim if is_playable { succeeds == @forms_only_words(laid) }
+  claim if is_playable and succeeds { @are_words_of(laid, play.size, result) }
+  claim if succeeds {
+    every word in result { @is_listed(word) }
+  }
+
+  var words: List<Text> = [@listed_text(play, @main_word(play))]
   for index in 0..Int(play.size) {
-    if @crossing_word(play, index) is some(word) { words.push(@text_of(play, word)) }
+    if @crossing_word(play, index) is some(word) { words.push(@listed_text(play, word)) }
   }
 
   words
@@ -116,7 +146,9 @@ spec fn Board.are_words_of(self, laid: [Laid], count: Int, words: [Text]) -> Boo
 }
 
 spec fn Board.is_listed(self, word: [u8]) -> Bool {
-  any tiles: lexicon.Tiles { @lexicon.lists(tiles.letters) and word == @written(tiles.letters) }
+  any tiles: lexicon.Tiles {
+    @lexicon.lists(tiles.letters) and word == @written(tiles.letters)
+  }
 }
 
 spec fn Board.written(self, letters: [Letter]) -> [u8] {
@@ -135,6 +167,20 @@ spec fn FormedWord.letters(self, tiles: [Tile?], play: Play) -> [Letter]? {
   if not is_unbroken(tiles, laid) { return none }
   if laid.size > 0 and laid[0].cell != empty_after(tiles, @cell - 1) { return none }
   letters_of(tiles_after(tiles, @cell - 1)) + word_from(tiles, laid)
+}
+
+// The letters that `next_letter` gives, on any board and whether or not the play has been made.
+spec fn FormedWord.reading(self, tiles: [Tile?], play: Play) -> [Letter] {
+  decreases max(@end - @first, 0) + max(tiles.size - @cell, 0)
+
+  if @cell == Int.max_value() { return [] }
+  next = FormedWord { ..self, cell: @cell + 1 }
+  if @first < @end and @cell == @origin + play.offsets[@first] {
+    return [play.letter(@first)] + FormedWord { ..next, first: @first + 1 }.reading(tiles, play)
+  }
+
+  some(some(tile)) = tiles.get(@cell) else return []
+  [tile.letter] + next.reading(tiles, play)
 }
 
 fn Board.main_word(self, play: Play) -> FormedWord {
@@ -191,6 +237,9 @@ inline fn Board.next_letter(self, play: Play, edit word: FormedWord) -> Letter? 
       and (result is none or word.letters(@tiles(), play) == some(letters[1..]))
   }
 
+  spec left = (old word).reading(@tiles(), play)
+  claim result == left.first() and (result is none or word.reading(@tiles(), play) == left[1..])
+
   proof word.reads_on(@tiles(), play)
   cell = word.cell
   word.cell += 1
@@ -202,11 +251,27 @@ inline fn Board.next_letter(self, play: Play, edit word: FormedWord) -> Letter? 
   @tile_at(cell)?.letter
 }
 
+fn Board.listed_text(self, play: Play, word: FormedWord) -> Text fails IllegalPlay {
+  claim if succeeds { @is_listed(result) }
+  claim if word.letters(@tiles(), play) is some(letters) {
+    succeeds == (letters.size >= 2 and @lexicon.lists(letters))
+      and if succeeds { result == @written(letters) }
+  }
+
+  @check_word(play, word)
+  spec tiles = lexicon.Tiles { letters: word.reading(@tiles(), play) }
+  prove @lexicon.lists(tiles.letters)
+  @text_of(play, word)
+}
+
 fn Board.text_of(self, play: Play, word: FormedWord) -> Text {
   claim if word.letters(@tiles(), play) is some(letters) { result == @written(letters) }
+  claim result == @written(word.reading(@tiles(), play))
 
   var text = "", rest = word
   while @next_letter(play, edit rest) is some(letter) {
+    invariant text.bytes + @written(rest.reading(@tiles(), play))
+      == @written(word.reading(@tiles(), play))
     invariant if word.letters(@tiles(), play) is some(all) {
       rest.letters(@tiles(), play) is some(left) and text.bytes + @written(left) == @written(all)
     }

@@ -72,7 +72,7 @@ pub fn Game.lay(edit self, placements: [Placement]) fails TurnError | IllegalPla
     tiles: @symbols_of(used),
     score: play.score,
     placements: @board.placements(play),
-    words: @board.words(play),
+    words: @board.words_formed(play),
   }
 
   @board.play(play)

@@ -1,7 +1,7 @@
 // Plays random games on both the package and the model.
 import random
 import wordtiles { Alphabet, Board, Layout, Lexicon, Placement, Play, Rules }
-import ./helpers { square, words_of }
+import ./helpers { square }
 import ./model { Model, Move, Tile }
 
 // Few symbols are in use, so that words often cross and tiles often repeat.
@@ -247,7 +247,7 @@ test "a play from any position or game has its listed words, or is refused" (see
 
     for play in kept {
       due = game.words_due(earlier.last(), play)
-      words = words_of(game.board, play) catch _ {
+      words = game.board.words(play) catch _ {
         expect due is none
         continue
       }

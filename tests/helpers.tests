@@ -1,4 +1,4 @@
-import wordtiles { Alphabet, Board, Direction, IllegalPlay, Layout, Lexicon, Placement, Play, Rules, Square }
+import wordtiles { Alphabet, Board, Direction, Layout, Lexicon, Placement, Rules, Square }
 
 const tiles: [(Str, u16)] = [
   ("A", 1),
@@ -37,9 +37,6 @@ pub fn scored_plays(board: Board, rack: Str) -> List<(Text, Int)> {
     .map(play => (board.placements(play).map(tile => tile.symbol).join(" "), play.score))
     .sorted()
 }
-
-// `words` can't fail yet, and a test may only expect a failure of a call that can.
-pub fn words_of(board: Board, play: Play) -> List<Text> fails IllegalPlay { board.words(play) }
 
 pub fn square(row: Int, column: Int) -> Square { Square { row, column } }
 
