@@ -40,7 +40,7 @@
 - A tile doesn't fit if what it leaves, decomposed, starts with a mark that no tile starts with. The vowel and the final consonant of a Korean syllable count as marks here.
 - Repeated and empty words in a list are ignored.
 - If a side has an even length and there's no star, the start is the later of its two middle squares.
-- A line of a layout or a position ends with LF or CR LF. A CR by itself only separates squares.
+- An earlier release read a layout with only CR endings as one row. A game that was saved on it loads on a board of that one row, and the board that the text now makes refuses it as `other_layout`.
 - A board is refused if a play's score could overflow with all of its best word bonuses in one line, even if they aren't in one.
 - Players count from 0. Nobody is on turn once a game is over, and nobody has won until then.
 - Moves that were made on a board before a game took it count as given tiles, and can't be undone.

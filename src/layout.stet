@@ -133,9 +133,10 @@ pub fn Layout.parse(text: Str) -> Layout fails LayoutError {
   Layout { rows, columns, start: star else Square { row: rows / 2, column: columns / 2 }, sites }
 }
 
-// Cuts text into rows of entries, leaving out blank lines.
+// Cuts text into rows of entries, leaving out blank lines. A line ends with LF, CR LF or CR.
 internal fn split_grid(text: Str) -> List<List<Str>> {
-  text.lines().map(line => line.words().list()).filter(entries => not entries.is_empty())
+  lines = text.lines().flat_map(line => line.split('\r').list())
+  lines.map(line => line.words().list()).filter(entries => not entries.is_empty())
 }
 
 fn parse_bonus(entry: Str) -> Bonus? {

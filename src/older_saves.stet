@@ -12,7 +12,9 @@ data SavedPlayV1 { tiles: List<(Int, Int, Text, Bool)>, score: Int }
 
 fn SavedGameV1.upgraded(self) -> SavedGame {
   StartV1 { position, players, bag, seed } = @start
-  start = Start { position, players, bag, seed: Seed { number: seed } }
+
+  // In this format, a CR by itself only separates squares.
+  start = Start { position: position.replace("\r", " "), players, bag, seed: Seed { number: seed } }
   SavedGame.new(@setup, start, @turns.map(SavedTurnV1.upgraded))
 }
 

@@ -62,6 +62,13 @@ test "a game that the first release saved still loads" {
   expect racks(game) == ["A T ?", "A A H"]
 }
 
+test "an older save with a CR between two squares is still the same game" {
+  text = first_format.join("")
+  edited = text.replace(`. . A . .`, `. .\rA . .`)
+  expect edited != text
+  expect view(Game.load(empty_board(), edited)) == view(Game.load(empty_board(), text))
+}
+
 // The same game, as it's saved today.
 const second_format = [
   `{"stet_version":2,"setup":{"tiles":[["A",1],["C",3],["CH",5],["H",4],["T",2]],`,
