@@ -141,6 +141,17 @@ bench/unusual.stet times tiny lists, large racks and large alphabets. Each furth
 
 The top of src/search.stet says how the search works, and src/graph.stet has the graph's format.
 
+### Stack
+
+Listing needs about 90 KiB of stack, and just over 2 KiB more for each tile of the longest word that it tries. With too little, it stops with an error. The alphabet and the rack make no difference.
+
+| Board | The most that was needed | Give its thread |
+|-|-|-|
+| 15 by 15 | 124 KiB | 256 KiB |
+| 256 by 256 | 636 KiB | 1,024 KiB |
+
+Those are whole threads' sizes, measured from Python on x86-64 Linux with a release build and a word as long as the board. AVX-512 needs the most, and ARM wasn't measured. If your own code is already deep in its stack when it calls, add that. test/small_stacks.py checks the last column.
+
 ## What's proved
 
 These hold for every alphabet, layout, position and rack. src/play_rules.stet has the rules of a play as the claims state them.
