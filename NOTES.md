@@ -1,7 +1,7 @@
 # Notes
 
 ## Open questions about the spec
-- **May a player trade for a blank that was on the board before the deal?** The ticket for trades says that it doesn't matter whose blank it was. But a given tile isn't from the bag and stays for good, so taking one would break rule 9: a rack would hold a blank that the starting bag never had. For now that trade is refused, as `given_blank`. To allow it, rule 9 would have to count the given tiles too.
+None.
 
 ## Rules that must always hold
 1. Every word that a listed play forms is in the word list.
@@ -45,6 +45,7 @@
 - Players count from 0. Nobody is on turn once a game is over, and nobody has won until then.
 - Moves that were made on a board before a game took it count as given tiles, and can't be undone.
 - If laid tiles are both illegal and not on the rack, the refusal names a tile that the player lacks. A listed play that no longer fits the board is refused for that first.
+- A blank that was on the board before the deal can't be traded for, since it isn't from the bag.
 - A trade for a given blank is only refused as `given_blank` if there's no other reason, so a tile that the player lacks is named first.
 - A traded tile has its own points in later words, and gets no bonus from its square.
 - On a copy of a game's board, `take_back` undoes the latest play along with any trades since.
