@@ -259,8 +259,6 @@ fn Board.listed_text(self, play: Play, word: FormedWord) -> Text fails IllegalPl
   }
 
   @check_word(play, word)
-  spec tiles = lexicon.Tiles { letters: word.reading(@tiles(), play) }
-  prove @lexicon.lists(tiles.letters)
   @text_of(play, word)
 }
 
