@@ -123,7 +123,9 @@ A game ends when a player uses their last tile and the bag is empty, or when eve
 - **A layout** has a line for each row. A square is `.`, or a bonus such as `2L` or `3W`. A star marks the start, as in `*` or `*2W`, or else it's the center.
 - **A position** has a line for each row. A square is `.`, a tile, or a blank that stands for one, as in `?CH`.
 
-A line of either may end with LF, CR LF or CR, in any mix, and is written out with LF. Rows and columns count from 0. The packed formats hold up to 65,536 symbols, 16 tiles on a rack, and 256 rows and columns. Points go from 0 to 65,535, and a bonus from 1 to 255.
+A line of a layout or a position may end with LF, CR LF or CR, in any mix, and is written out with LF.
+
+Rows and columns count from 0. The packed formats hold up to 65,536 symbols, 16 tiles on a rack, and 256 rows and columns. Points go from 0 to 65,535, and a bonus from 1 to 255.
 
 ## Speed
 
