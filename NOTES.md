@@ -4,22 +4,17 @@
 None.
 
 ## Rules that must always hold
-1. Every word that a listed play forms is in the word list.
+1. Every word that a listed play forms, or that a board gives for any play, is in the word list. `has` knows each of them, and never knows a word that a refusal says isn't in the list.
 2. Every legal play is listed, and none is listed twice.
 3. A word's tiles, put together, are the same text as the word. No tile is split, and no mark is lost or moves to another letter.
 4. A bonus counts only under a tile that the play has just placed, and a blank scores nothing.
-5. Taking back a move restores the board and every mask.
-6. After a move, every mask is what it would be on a board that was set up afresh.
-7. A move that's refused changes nothing.
-8. `has` knows every word that `board.words` gives for a listed play, and never knows a word that a refusal says isn't in the list.
-9. No tile of a game is ever made or lost. The bag, the racks and the tiles played are together just the starting bag, with a played blank counting as a blank. After a trade, the tile that was given counts as played in its place.
-10. An undone turn, like a refused one, leaves the game exactly as it was, including what will be drawn next.
-11. A loaded game behaves exactly as the saved one would, in its later draws and undos too.
-12. A trade changes no word on the board, and the score of no earlier turn.
-13. A player only gives a tile that they hold.
-14. A new save never loads as another game because a number was rounded or a field was lost.
-15. Every save that an earlier release loaded still loads as the same game.
-16. Every word that a board gives for a play is in its word list.
+5. After a move, every mask is what it would be on a board that was set up afresh.
+6. A move or a turn that's refused, taken back or undone leaves the board and the game exactly as they were, including every mask and what will be drawn next.
+7. No tile of a game is ever made or lost. The bag, the racks and the tiles played are together just the starting bag, with a played blank counting as a blank. After a trade, the tile that was given counts as played in its place.
+8. A player only lays or gives tiles that they hold.
+9. A trade changes no word on the board, and the score of no earlier turn.
+10. A loaded game behaves exactly as the saved one would, in its later draws and undos too. Every save that an earlier release loaded still loads as the same game.
+11. A save in today's format never loads as another game because a number was rounded, or because a field, a turn or a tile was lost.
 
 ## Other rules
 - A word needs two tiles, even if one tile has several characters and is in the list.
@@ -52,5 +47,4 @@ None.
 - A turn's tiles are written as on a rack: a play's in reading order, and a swap's in the order named. A swap, a trade or a pass scores 0, and what's lost or gained at the end is in no turn's score.
 - A player's total has no limit, so it may be more than an Int holds.
 - Loading also refuses a board that isn't empty, or whose rules, layout or tiles differ from the saved game's, even if its turns would score the same. The tiles' order counts. Of the word list, it can only check the words that were played.
-- A turn or a tile that's lost from a list in a save counts as a lost field.
 - A saved game isn't secret or signed. It shows the bag and the seed, and one that was edited into another legal game loads as that game.
