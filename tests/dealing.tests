@@ -18,6 +18,14 @@ test "a game needs one to four players, known tiles, and enough of them" {
   expect deal(each("A A A A A", "")) fails :bag_too_small
 }
 
+test "a game is refused for its players first, then for an unknown tile, then for a small bag" {
+  expect Game.new(empty_board(), 5, "X") fails :wrong_player_count
+  expect deal("A X") fails StartError.unknown_tile("X")
+  expect "{StartError.unknown_tile("X")}" == "'X' in the bag isn't a tile of the alphabet, or a ?"
+  expect deal("A A") fails :bag_too_small
+  expect "{StartError.bag_too_small}" == "the bag has too few tiles to fill the racks"
+}
+
 test "the deal may empty the bag" {
   players = each(1..=4)
   game = Game.new(empty_board(), players, "? T\nA ".repeat(players))

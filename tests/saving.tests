@@ -1,4 +1,4 @@
-import wordtiles { Game, Rules }
+import wordtiles { Board, Game, Rules }
 import ./helpers { laid }
 import ./small_game {
   a_on_start, after_two_plays, deal, empty_board, racks, usual_bag, usual_layout, usual_tiles,
@@ -67,6 +67,22 @@ test "an older save with a CR between two squares is still the same game" {
   edited = text.replace(`. . A . .`, `. .\rA . .`)
   expect edited != text
   expect view(Game.load(empty_board(), edited)) == view(Game.load(empty_board(), text))
+}
+
+test "a game whose layout was read as one row, for its CR endings, loads on just that row" {
+  text = [
+    `{"setup":{"tiles":[["A",1],["C",3],["CH",5],["H",4],["T",2]],`,
+    `"layout":". . . . . . . . . . . . *2W . . . . . . . . . . . .",`,
+    `"rack_size":3,"full_rack_bonus":10},`,
+    `"start":{"position":". . . . . . . . . . . . . . . . . . . . . . . . .\n","players":2,`,
+    `"bag":"T CH A H C A ? T A"},`,
+    `"turns":[{"play":{"tiles":[[0,11,"CH",false],[0,12,"A",false],[0,13,"T",false]],"score":26}}]}`,
+  ].join("")
+
+  expect Game.load(empty_board(layout: usual_layout.replace("\n", "\r")), text) fails :other_layout
+  game = Game.load(empty_board(layout: "{". ".repeat(12)}*2W{" .".repeat(12)}"), text)
+  expect game.scores() == [26, 0] and racks(game) == ["A T ?", "A C H"]
+  expect game.player_on_turn() == 1
 }
 
 // The same game, as it's saved today.
@@ -153,6 +169,29 @@ test "another board is refused, whether or not the turns so far would show it" {
   }
 
   expect Game.load(empty_board().with_position(a_on_start), text) fails :board_not_empty
+}
+
+fn refusal(board: Board, text: Str) -> Text {
+  _ = Game.load(board, text) catch reason { return "{reason}" }
+  "it loads"
+}
+
+test "a board is refused for its tiles first, then its layout, its rules and its words" {
+  var game = deal()
+  game.lay(laid(2, 1, :across, "CH A T"))
+  text = game.save()
+  tiles: [(Str, u16)] = [("A", 2), ("C", 3), ("CH", 5), ("H", 4), ("T", 2)]
+  (layout, rules) = (usual_layout.replace("2W", "3W"), Rules { rack_size: 4, full_rack_bonus: 10 })
+
+  expect refusal(empty_board(tiles, "AT", layout, rules), text)
+    == "the game was saved with other tiles or points"
+  expect refusal(empty_board(usual_tiles, "AT", layout, rules), text)
+    == "the game was saved with another layout"
+  expect refusal(empty_board(words: "AT", rules: rules), text)
+    == "the game was saved with other rules"
+  expect refusal(empty_board(words: "AT"), text)
+    == "turn 0 is illegal on this board: 'CHAT' isn't in the word list"
+  expect Game.load(empty_board().with_position(a_on_start), "hello") fails :board_not_empty
 }
 
 test "the word list isn't saved, and may have grown" {

@@ -1,5 +1,6 @@
-import wordtiles { Alphabet, Board, Layout, Lexicon, Rules }
+import wordtiles { Alphabet, Board, Layout, Lexicon, RackError, Rules }
 import ./helpers { board_with, plain_layout, position_with }
+import ./small_game { empty_board }
 
 // Each play as its first new square, its direction, its tiles and its score.
 fn listed(board: Board, rack: Str) -> List<Text> {
@@ -115,4 +116,12 @@ test "no play is missed among a thousand islands" {
   plays = board.plays("A S")
   expect plays.count(play => play.tile_count() == 1) == 2 * 32 * 32
   expect plays.count(play => play.tile_count() == 2) == 2 * 32
+}
+
+test "a rack's tiles are counted before they're read, and the first unknown one is named" {
+  board = empty_board()
+  expect board.plays("X A A A") fails :too_many_tiles
+  expect board.plays("A X Y") fails :unknown_tile("X")
+  expect "{RackError.unknown_tile("X")}" == "'X' on the rack isn't a tile of the alphabet, or a ?"
+  expect board.plays("A ?A") fails :unknown_tile("?A")
 }

@@ -123,6 +123,27 @@ test "undo takes back just the trade, even in a loaded game" {
   expect view(game) == view(opened())
 }
 
+test "on a copy of a game's board, a play is taken back with the trades since it" {
+  var game = deal("? ? A CH T H A T A C H T A C")
+  opening = game.board.judge(laid(2, 1, :across, "?CH A ?T"))
+  game.play(opening)
+  game.trade(square(2, 1))
+  game.trade(square(2, 3))
+  hook = game.board.judge(laid(1, 2, :across, "H"))
+  game.play(hook)
+  before = view(game)
+
+  var board = copy game.board
+  expect board.words(opening) fails :taken(square(2, 1))
+  expect board.take_back() == hook
+  expect board.position() == ". . . . .\n. . . . .\n. CH A T .\n. . . . .\n. . . . .\n"
+  expect board.words(opening) == ["CHAT"]
+  expect board.take_back() == opening
+  expect board.is_empty() and board.position() == empty_board().position()
+  expect board.take_back() is none
+  expect view(game) == before and game.scores() == [12, 5]
+}
+
 test "a trade that was saved in the first format still loads" {
   text = [
     `{"setup":{"tiles":[["A",1],["C",3],["CH",5],["H",4],["T",2]],`,

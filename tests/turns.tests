@@ -1,5 +1,5 @@
 import wordtiles { Game, IllegalPlay, Turn, TurnError }
-import ./helpers { laid }
+import ./helpers { laid, square }
 import ./small_game { after_two_plays, deal, empty_board, racks, usual_bag }
 
 test "a play is scored, and its player refills their rack as far as the bag allows" {
@@ -57,6 +57,34 @@ test "a play is judged as on a board, once its tiles are known to be held" {
   expect game.lay([]) fails IllegalPlay.no_tiles
   expect game.lay(laid(2, 2, :across, "A X")) fails IllegalPlay.unknown_tile("X")
   expect game.lay(laid(0, 0, :across, "H T")) fails :not_held("H")
+}
+
+test "a refusal names an unknown tile first, then one that isn't held, then the play's fault" {
+  var game = deal()
+  expect game.swap("H X") fails :not_held("X")
+  expect game.swap("A CH T A") fails :not_held("A")
+  expect game.lay(laid(2, 2, :across, "H X")) fails IllegalPlay.unknown_tile("X")
+
+  far_t = laid(4, 4, :across, "T")
+  expect game.lay(laid(2, 2, :across, "H") + far_t) fails :not_held("H")
+  expect game.lay(laid(2, 2, :across, "A") + far_t) fails :not_in_line
+}
+
+test "of several tiles that aren't held, the refusal names the first that was given" {
+  expect deal().lay(laid(2, 2, :across, "C A H").reversed()) fails :not_held("H")
+}
+
+test "a listed play is checked against the board first, but laid or swapped tiles against the rack" {
+  var game = deal()
+  tiles = laid(2, 1, :across, "CH A T")
+  play = try game.plays().first_where(open => game.board.placements(open) == tiles)
+  game.play(play)
+  expect game.bag_size() == 0
+
+  expect game.play(play) fails :taken(square(2, 1))
+  expect game.lay(tiles) fails :not_held("CH")
+  expect game.swap("CH") fails :not_held("CH")
+  expect game.swap("C") fails :bag_too_low
 }
 
 test "a play from another position or another alphabet is refused" {
