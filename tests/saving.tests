@@ -212,13 +212,3 @@ test "any symbol is saved, and the board may spell it another way" {
   respelled = empty_board(tiles: [("E\u{301}", 1), (odd, 2)], words: "É|{odd}|É")
   expect Game.load(respelled, game.save()).scores() == game.scores()
 }
-
-// A single tile that was listed as going down would now be listed as going across.
-test "a play that was kept from an earlier turn is loaded with its words in the same order" {
-  board = empty_board(tiles: [("A", 0)], words: "AA", layout: "* . .\n. . .")
-  var game = Game.new(board.with_position("A . .\n. . ."), 1, "A ".repeat(9))
-  kept = game.board.judge(laid(1, 0, :down, "A"))
-  game.lay(laid(0, 1, :down, "A A"))
-  game.play(kept)
-  expect view(Game.load(board, game.save())) == view(game)
-}

@@ -1,6 +1,6 @@
 // The game that the tests of dealing, turns and saving start from.
 import wordtiles { Alphabet, Board, Game, Layout, Lexicon, Play, Rules, Turn }
-import ./helpers { laid }
+import ./helpers { laid, square }
 
 pub const usual_tiles: [(Str, u16)] = [("A", 1), ("C", 3), ("CH", 5), ("H", 4), ("T", 2)]
 pub const usual_words = "ACH AH AT CAT CHAT HA HAT TA TAT"
@@ -37,6 +37,19 @@ pub fn after_two_plays() -> Game {
   var game = deal()
   game.lay(laid(2, 1, :across, "CH A T"))
   game.lay(laid(1, 2, :across, "H"))
+  game
+}
+
+// The first player has opened with a blank as CH, and then A and T.
+pub fn opened_with_blank(bag: Str = "? A T CH H A T A C H T A C") -> Game {
+  var game = deal(bag)
+  game.lay(laid(2, 1, :across, "?CH A T"))
+  game
+}
+
+pub fn after_a_trade() -> Game {
+  var game = opened_with_blank()
+  game.trade(square(2, 1))
   game
 }
 

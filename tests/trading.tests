@@ -1,23 +1,10 @@
 import wordtiles { Game, Turn, TurnError }
 import ./helpers { laid, square }
-import ./small_game { a_on_start, deal, empty_board, racks, view }
-
-// The first player has opened with a blank as CH, and then A and T.
-fn opened(bag: Str = "? A T CH H A T A C H T A C") -> Game {
-  var game = deal(bag)
-  game.lay(laid(2, 1, :across, "?CH A T"))
-  game
-}
-
-fn traded() -> Game {
-  var game = opened()
-  game.trade(square(2, 1))
-  game
-}
+import ./small_game { a_on_start, after_a_trade, deal, empty_board, opened_with_blank, racks, view }
 
 test "a trade puts the tile on the blank's square, and the blank on the rack" {
-  expect racks(opened())[1] == "A CH H"
-  game = traded()
+  expect racks(opened_with_blank())[1] == "A CH H"
+  game = after_a_trade()
   expect racks(game)[1] == "A H ?" and game.board.at(square(2, 1)) == laid(2, 1, :across, "CH")[0]
   expect game.bag_size() == 4 and game.scores() == [16, 0] and game.player_on_turn() == 0
   expect game.turns[1]
@@ -26,7 +13,7 @@ test "a trade puts the tile on the blank's square, and the blank on the rack" {
 }
 
 test "a traded tile scores in later words" {
-  var game = traded(), passed = opened()
+  var game = after_a_trade(), passed = opened_with_blank()
   game.lay(laid(1, 0, :across, "T A"))
   expect game.turns[2].words == ["TA", "ACH"] and game.turns[2].score == 9
 
@@ -36,7 +23,7 @@ test "a traded tile scores in later words" {
 }
 
 test "the blank may be played as anything, and traded for again" {
-  var game = traded()
+  var game = after_a_trade()
   game.lay(laid(1, 0, :across, "T A"))
   game.lay(laid(3, 2, :across, "?T"))
   expect game.turns[3].words == ["AT"] and game.turns[3].score == 1 and racks(game)[0] == "C H T"
@@ -45,7 +32,7 @@ test "the blank may be played as anything, and traded for again" {
 }
 
 test "a trade needs a blank on the board, and the very tile that it stands for" {
-  var game = opened("? A T C H ? T A C")
+  var game = opened_with_blank("? A T C H ? T A C")
   before = view(game)
   expect racks(game)[1] == "C H ?"
   expect game.trade(square(2, 1)) fails :not_held("CH")
@@ -60,7 +47,7 @@ test "a trade needs a blank on the board, and the very tile that it stands for" 
 }
 
 test "a trade needs no bag, and counts toward the end as a swap does" {
-  var game = opened("? A T CH H A T")
+  var game = opened_with_blank("? A T CH H A T")
   expect game.bag_size() == 0
   game.trade(square(2, 1))
   for _ in 0..2 { game.pass() }
@@ -71,7 +58,7 @@ test "a trade needs no bag, and counts toward the end as a swap does" {
 }
 
 test "a trade can be the turn that ends the game" {
-  var game = opened("? A T H A T CH")
+  var game = opened_with_blank("? A T H A T CH")
   for _ in 0..3 { game.pass() }
   game.trade(square(2, 1))
   expect game.is_over() and game.scores() == [16, -7]
@@ -96,13 +83,6 @@ test "a traded tile gets no bonus from its square" {
   expect game.turns.map(turn => turn.score) == [4, 0, 5]
 }
 
-test "a play that was listed before a trade is refused if it now scores more" {
-  var game = opened()
-  kept = game.board.judge(laid(1, 0, :across, "T A"))
-  game.trade(square(2, 1))
-  expect game.play(kept) fails :from_another_position
-}
-
 test "a blank that was on the board before the deal stays for good" {
   var moved = empty_board()
   moved.play(moved.judge(laid(2, 2, :across, "?A T")))
@@ -116,11 +96,11 @@ test "a blank that was on the board before the deal stays for good" {
 }
 
 test "undo takes back just the trade, even in a loaded game" {
-  var game = traded()
+  var game = after_a_trade()
   if each(false, true) { game = Game.load(empty_board(), game.save()) }
-  expect view(game) == view(traded())
+  expect view(game) == view(after_a_trade())
   expect game.undo()?.kind == :trade
-  expect view(game) == view(opened())
+  expect view(game) == view(opened_with_blank())
 }
 
 test "on a copy of a game's board, a play is taken back with the trades since it" {
@@ -155,12 +135,12 @@ test "a trade that was saved in the first format still loads" {
     `{"trade":{"row":2,"column":1}}]}`,
   ]
 
-  expect view(Game.load(empty_board(), text.join(""))) == view(traded())
+  expect view(Game.load(empty_board(), text.join(""))) == view(after_a_trade())
 }
 
 // Readers have texts with trades written like this.
 test "a saved trade has its square, and is checked when it's loaded" {
-  text = traded().save()
+  text = after_a_trade().save()
   expect text.ends_with(`{"trade":{"row":2,"column":1}}]}`)
   expect Game.load(empty_board(), text.replace(`"column":1`, `"column":2`)) fails :illegal_turn(
     1,

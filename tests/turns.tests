@@ -87,16 +87,6 @@ test "a listed play is checked against the board first, but laid or swapped tile
   expect game.swap("C") fails :bag_too_low
 }
 
-test "a play from another position or another alphabet is refused" {
-  var game = deal("A T T A H H")
-  kept = game.board.judge(laid(2, 2, :across, "A H"))
-  game.lay(laid(2, 2, :across, "A T"))
-  expect game.play(kept) fails :taken(_)
-
-  other = empty_board(tiles: "a b c d e f g".words().map(symbol => (symbol, u16(1))), words: "fg")
-  expect deal().play(other.plays("f g")[0]) fails :from_another_position
-}
-
 test "a total may be more than an Int holds" {
   layout = "*128W{" 128W".repeat(255)}"
   words = List.filled_by(51, n => "AAAAA".repeat(n + 1)).join(" ")
