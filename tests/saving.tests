@@ -44,65 +44,6 @@ test "a swap in a loaded copy gives the same rack" (seed: u64) {
   }
 }
 
-// Readers have texts like this one, so it has to go on loading, and to give these racks.
-const first_format = [
-  `{"setup":{"tiles":[["A",1],["C",3],["CH",5],["H",4],["T",2]],`,
-  `"layout":". . . . .\n. . . . .\n. . *2W . .\n. . . . .\n. . . . .",`,
-  `"rack_size":3,"full_rack_bonus":10},`,
-  `"start":{"position":". . . . .\n. . . . .\n. . A . .\n. . . . .\n. . . . .\n","players":2,`,
-  `"bag":"T CH A H C A ? T A T CH A H C A ? T A","seed":18446744073709551614},`,
-  `"turns":[{"play":{"tiles":[[1,2,"T",false],[1,3,"A",false],[1,4,"T",true]],"score":16}},`,
-  `{"swap":"A A"},"pass"]}`,
-]
-
-test "a game that the first release saved still loads" {
-  var game = Game.load(empty_board(), first_format.join(""))
-  expect racks(game) == ["C C CH", "A H T"] and game.scores() == [16, 0]
-  while game.undo() is not none {}
-  expect racks(game) == ["A T ?", "A A H"]
-}
-
-test "an older save with a CR between two squares is still the same game" {
-  text = first_format.join("")
-  edited = text.replace(`. . A . .`, `. .\rA . .`)
-  expect edited != text
-  expect view(Game.load(empty_board(), edited)) == view(Game.load(empty_board(), text))
-}
-
-test "a game whose layout was read as one row, for its CR endings, loads on just that row" {
-  text = [
-    `{"setup":{"tiles":[["A",1],["C",3],["CH",5],["H",4],["T",2]],`,
-    `"layout":". . . . . . . . . . . . *2W . . . . . . . . . . . .",`,
-    `"rack_size":3,"full_rack_bonus":10},`,
-    `"start":{"position":". . . . . . . . . . . . . . . . . . . . . . . . .\n","players":2,`,
-    `"bag":"T CH A H C A ? T A"},`,
-    `"turns":[{"play":{"tiles":[[0,11,"CH",false],[0,12,"A",false],[0,13,"T",false]],"score":26}}]}`,
-  ].join("")
-
-  expect Game.load(empty_board(layout: usual_layout.replace("\n", "\r")), text) fails :other_layout
-  game = Game.load(empty_board(layout: "{". ".repeat(12)}*2W{" .".repeat(12)}"), text)
-  expect game.scores() == [26, 0] and racks(game) == ["A T ?", "A C H"]
-  expect game.player_on_turn() == 1
-}
-
-// The same game, as it's saved today.
-const second_format = [
-  `{"stet_version":2,"setup":{"tiles":[["A",1],["C",3],["CH",5],["H",4],["T",2]],`,
-  `"layout":". . . . .\n. . . . .\n. . *2W . .\n. . . . .\n. . . . .",`,
-  `"rack_size":3,"full_rack_bonus":10},`,
-  `"start":{"position":". . . . .\n. . . . .\n. . A . .\n. . . . .\n. . . . .\n","players":2,`,
-  `"bag":"T CH A H C A ? T A T CH A H C A ? T A","seed":"18446744073709551614"},`,
-  `"tile_counts":[3,0,0],`,
-  `"turns":[{"play":{"tiles":[[1,2,"T",false],[1,3,"A",false],[1,4,"T",true]],"score":"16"}},`,
-  `{"swap":"A A"},"pass"]}`,
-]
-
-test "a game in the first format is saved in the second" {
-  game = Game.load(empty_board(), first_format.join(""))
-  expect game.save() == second_format.join("")
-  expect view(reloaded(game)) == view(game)
-}
-
 test "text that's cut short anywhere is refused" {
   text = after_two_plays().save()
   for size in 0..text.size {

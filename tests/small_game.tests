@@ -40,6 +40,21 @@ pub fn after_two_plays() -> Game {
   game
 }
 
+// Each seed, and the racks that it deals.
+pub const deals: List<(u64?, List<Text>)> = [
+  (12345678901234567891, ["A CH T", "A A T"]),
+  (9007199254740993, ["A C H", "A A T"]),
+  (18446744073709551615, ["A T ?", "A A CH"]),
+  (0, ["A H ?", "A C T"]),
+  (none, ["A CH T", "A C H"]),
+]
+
+pub fn after_a_pass(seed: u64?) -> Game {
+  var game = deal(seed: seed)
+  game.pass()
+  game
+}
+
 // The first player has opened with a blank as CH, and then A and T.
 pub fn opened_with_blank(bag: Str = "? A T CH H A T A C H T A C") -> Game {
   var game = deal(bag)

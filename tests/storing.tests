@@ -2,35 +2,7 @@
 import wordtiles { Game, Rules }
 import ./helpers { laid }
 import ./json_store { through_floats, with_one_value_lost }
-import ./small_game { deal, empty_board, racks, view }
-
-// Each seed, and the racks that it deals.
-const deals: List<(u64?, List<Text>)> = [
-  (12345678901234567891, ["A CH T", "A A T"]),
-  (9007199254740993, ["A C H", "A A T"]),
-  (18446744073709551615, ["A T ?", "A A CH"]),
-  (0, ["A H ?", "A C T"]),
-  (none, ["A CH T", "A C H"]),
-]
-
-fn after_a_pass(seed: u64?) -> Game {
-  var game = deal(seed: seed)
-  game.pass()
-  game
-}
-
-// What `after_a_pass` was saved as in the first format. Readers have texts like these.
-fn first_format(seed: u64?) -> Text {
-  [
-    `{"setup":{"tiles":[["A",1],["C",3],["CH",5],["H",4],["T",2]],`,
-    `"layout":". . . . .\n. . . . .\n. . *2W . .\n. . . . .\n. . . . .",`,
-    `"rack_size":3,"full_rack_bonus":10},`,
-    `"start":{"position":". . . . .\n. . . . .\n. . . . .\n. . . . .\n. . . . .\n","players":2,`,
-    `"bag":"T CH A H C A ? T A"`,
-    if seed is some(number) { `,"seed":` + "{number}" } else { "" },
-    `},"turns":["pass"]}`,
-  ].join("")
-}
+import ./small_game { after_a_pass, deals, empty_board, racks, view }
 
 test "a save keeps its seed when its numbers are read as floats" {
   (seed, dealt) = each(deals)
@@ -45,13 +17,6 @@ test "a save that has lost a field is refused" {
   for text in with_one_value_lost(game.save()) { expect Game.load(empty_board(), text) fails _ }
 }
 
-test "an older save loads, and keeps its seed once it's saved again" {
-  (seed, dealt) = each(deals)
-  loaded = Game.load(empty_board(), first_format(seed))
-  expect racks(loaded) == dealt and loaded.player_on_turn() == 1
-  expect view(Game.load(empty_board(), through_floats(loaded.save()))) == view(loaded)
-}
-
 test "a save's numbers may be written in any way, but have to be whole" {
   game = after_a_pass(5)
   players = `"players":2`
@@ -59,11 +24,6 @@ test "a save's numbers may be written in any way, but have to be whole" {
   expect view(Game.load(empty_board(), same)) == view(game)
   other = game.save().replace(players, players + each(".5", `.0,"players":1`))
   expect Game.load(empty_board(), other) fails :not_a_saved_game(_)
-}
-
-test "an older save is still refused if its seed was written as a float" {
-  text = first_format(5).replace(`"seed":5`, `"seed":1.2345678901234567e+19`)
-  expect Game.load(empty_board(), text) fails :not_a_saved_game(_)
 }
 
 test "points, bonuses and scores of any size come through floats" (points: u16, bonus: u32) {

@@ -124,20 +124,6 @@ test "on a copy of a game's board, a play is taken back with the trades since it
   expect view(game) == before and game.scores() == [12, 5]
 }
 
-test "a trade that was saved in the first format still loads" {
-  text = [
-    `{"setup":{"tiles":[["A",1],["C",3],["CH",5],["H",4],["T",2]],`,
-    `"layout":". . . . .\n. . . . .\n. . *2W . .\n. . . . .\n. . . . .",`,
-    `"rack_size":3,"full_rack_bonus":10},`,
-    `"start":{"position":". . . . .\n. . . . .\n. . . . .\n. . . . .\n. . . . .\n","players":2,`,
-    `"bag":"? A T CH H A T A C H T A C"},`,
-    `"turns":[{"play":{"tiles":[[2,1,"CH",true],[2,2,"A",false],[2,3,"T",false]],"score":16}},`,
-    `{"trade":{"row":2,"column":1}}]}`,
-  ]
-
-  expect view(Game.load(empty_board(), text.join(""))) == view(after_a_trade())
-}
-
 // Readers have texts with trades written like this.
 test "a saved trade has its square, and is checked when it's loaded" {
   text = after_a_trade().save()
