@@ -197,7 +197,7 @@ The first `stet prove` of a program that imports the package proves some of this
 ## What's only tested
 
 - **No legal play is missing, and each listed one can be made from the rack.** Random games on small boards are compared with a plain model of the rules (tests/model.tests). So are their words, masks and scores, with points and bonuses up to the limits above, and what `judge` says of tiles that are laid at random.
-- **A kept play has the right words, or is refused.** Plays from earlier positions and other games are asked about after random moves and take-backs (tests/games.tests).
+- **A kept play has the right words, or is refused.** Plays from earlier positions and other games are asked about after random moves and take-backs (tests/random_boards.tests).
 - **The search at full size** (test/full_size.stet). With 280,000 words, a plain search finds the same plays on every turn, until a board of 15 by 15 has at least 120 tiles. It does the same for a few turns on the largest board, with the largest alphabet, and with tones as tiles. It leaves legality to `judge`.
 - **A lexicon has exactly the words that it was given.** The faster way to cut them is compared with the proved one, and graphs are compared with plain lists.
 - **`has` knows every word of a listed play, and none that a refusal says isn't in the list.** That's tried on random lists with bars and marks (tests/spelling.tests).

@@ -9,8 +9,8 @@ test "a move writes only the masks that it affects, however large the board is" 
   })))
 
   // Each of the 3 tiles clears its two masks. Each of the 8 squares around them has one mask
-  // cleared and then filled in.
-  expect board.allowed.checkpoint() <= 3 * 2 + 8 * 2
+  // written, once.
+  expect board.allowed.checkpoint() == 3 * 2 + 8
 }
 
 const with_blank = ". . . .\n. ?A T .\n. T . .\n. . . .\n"

@@ -1,4 +1,5 @@
 import wordtiles { Alphabet, Board, Direction, Layout, Lexicon, Placement, Rules, Square }
+import ./model { Move, Tile }
 
 const tiles: [(Str, u16)] = [
   ("A", 1),
@@ -25,7 +26,7 @@ pub fn position_with(words: Str, position: Str) -> Board {
 }
 
 // One row of seven plain squares that starts at its left end. Every tile is worth 1 point.
-pub fn one_row_game(symbols: Str, words: Str, rules: Rules = Rules {}) -> Board {
+pub fn one_row_board(symbols: Str, words: Str, rules: Rules = Rules {}) -> Board {
   alphabet = Alphabet.new(symbols.words().map(symbol => (symbol, u16(1))))
   Board.new(Lexicon.new(alphabet, words.words().list()), Layout.parse("* . . . . . ."), rules)
 }
@@ -53,4 +54,14 @@ pub fn laid(row: Int, column: Int, direction: Direction, entries: Str) -> List<P
   }
 
   placements
+}
+
+// The same tiles, as the model writes them.
+pub fn move_of(placements: [Placement]) -> Move {
+  placements.map(placed => {
+    (
+      (placed.square.row, placed.square.column),
+      Tile { symbol: placed.symbol, is_blank: placed.is_blank },
+    )
+  })
 }

@@ -1,5 +1,5 @@
 import wordtiles { Alphabet, Board, Lexicon, Unspellable }
-import ./helpers { laid, one_row_game, scored_plays }
+import ./helpers { laid, one_row_board, scored_plays }
 
 fn welsh() -> Alphabet {
   Alphabet.new("A B C CH E G H N NG O R W".words().map(symbol => (symbol, u16(1))))
@@ -15,23 +15,23 @@ test "a word that the alphabet can't spell is named, and not dropped" {
   expect Lexicon.new(welsh(), ["CHWECH", "BOX"]) fails Unspellable { word: "BOX", rest: "X" }
 }
 
-fn barred_game() -> Board { one_row_game("A B G L LL N NG O R", "BAN|GOR LLONG") }
+fn barred_board() -> Board { one_row_board("A B G L LL N NG O R", "BAN|GOR LLONG") }
 
 test "a word is looked up as it reads, or with a bar as the tiles that it's cut into" {
-  lexicon = barred_game().lexicon
+  lexicon = barred_board().lexicon
   expect lexicon.has(each("BANGOR", "BAN|GOR", "B|A|N|G|O|R", "LLONG", "LL|ONG"))
   expect not lexicon.has(each("B|ANGOR", "LLON|G", "BANGO", ""))
 }
 
 test "a word that's listed with a bar is played only with its own tiles, and read with no bar" {
-  board = barred_game()
+  board = barred_board()
   rack = "B A N G NG O R"
   expect scored_plays(board, rack) == [("B A N G O R", 6)]
   expect board.words(board.plays(rack)[0]) == ["BANGOR"]
 }
 
 fn refusal(tiles: Str) -> Text {
-  _ = barred_game().judge(laid(0, 0, :across, tiles)) catch reason { return "{reason}" }
+  _ = barred_board().judge(laid(0, 0, :across, tiles)) catch reason { return "{reason}" }
   "it's accepted"
 }
 
@@ -42,7 +42,7 @@ test "a refusal shows the tiles of a word that reads the same as a listed one" {
 }
 
 test "a lookup doesn't try every way to cut its text" {
-  lexicon = one_row_game("A AA", List.filled(200, "A").join("|")).lexicon
+  lexicon = one_row_board("A AA", List.filled(200, "A").join("|")).lexicon
   expect lexicon.has("A".repeat(200))
   expect not lexicon.has("A".repeat(199)) and not lexicon.has("A".repeat(201))
 }

@@ -1,8 +1,8 @@
-// Plays random games on both the package and the model.
+// Makes random moves on both a board and the model. whole_games.tests does the same with a Game.
 import random
 import wordtiles { Alphabet, Board, Layout, Lexicon, Placement, Play, Rules }
-import ./helpers { square }
-import ./model { Model, Move, Tile }
+import ./helpers { move_of, square }
+import ./model { Model, Tile }
 
 // Few symbols are in use, so that words often cross and tiles often repeat.
 const symbols: List<Text> = ["C", "H", "CH", "A", "Á"]
@@ -11,7 +11,8 @@ const symbols: List<Text> = ["C", "H", "CH", "A", "Á"]
 const alphabet_sizes = [5, 40, 130, 300, 1100]
 const alphabet_size_weights = [8.0, 2.0, 6.0, 1.0, 0.5]
 
-data Game { board: Board, model: Model }
+// The package's board and the model's, which are kept in the same position.
+data Pair { board: Board, model: Model }
 
 // The most rows and columns. A rack or a word has at most as many tiles as there could be columns.
 data Limits {
@@ -30,7 +31,7 @@ fn large_number(edit rng: random.Rng, bits: Int) -> Int {
   }
 }
 
-fn new_game(edit rng: random.Rng, limits: Limits = Limits {}) -> Game {
+fn new_pair(edit rng: random.Rng, limits: Limits = Limits {}) -> Pair {
   (rows, columns) = (rng.between(1, limits.rows), rng.between(2, limits.columns))
   var model = Model {
     rows,
@@ -76,12 +77,12 @@ fn new_game(edit rng: random.Rng, limits: Limits = Limits {}) -> Game {
   words = model.words.map(word => word.join("|")) + [filler(all_symbols, edit rng)]
   rules = Rules { rack_size: model.rack_size, full_rack_bonus: u32(model.full_rack_bonus) }
   lexicon = Lexicon.new(alphabet, words.map(word => word[..]))
-  var game = Game { board: Board.new(lexicon, layout_of(model), rules), model }
-  if rng.chance(0.3) { game.scatter_tiles(edit rng) }
-  game
+  var pair = Pair { board: Board.new(lexicon, layout_of(model), rules), model }
+  if rng.chance(0.3) { pair.scatter_tiles(edit rng) }
+  pair
 }
 
-// A game with more than three of the largest word bonuses could be refused for its scores.
+// A board with more than three of the largest word bonuses could be refused for its scores.
 fn enlarge_bonuses(edit model: Model, edit rng: random.Rng) {
   spots = model.bonuses.keys()
   for spot in spots {
@@ -120,7 +121,7 @@ fn filler(all_symbols: [Text], edit rng: random.Rng) -> Text {
 }
 
 // A given position may have islands, and words that aren't in the list.
-fn Game.scatter_tiles(edit self, edit rng: random.Rng) {
+fn Pair.scatter_tiles(edit self, edit rng: random.Rng) {
   var position = ""
   for row in 0..@model.rows {
     for column in 0..@model.columns {
@@ -144,16 +145,7 @@ fn random_tile(edit rng: random.Rng) -> Tile {
   Tile { symbol: symbols[rng.below(5)], is_blank: rng.chance(0.2) }
 }
 
-fn move_of(placements: [Placement]) -> Move {
-  placements.map(placed => {
-    (
-      (placed.square.row, placed.square.column),
-      Tile { symbol: placed.symbol, is_blank: placed.is_blank },
-    )
-  })
-}
-
-fn Game.expect_same_masks(self) {
+fn Pair.expect_same_masks(self) {
   for (row, column), _ in @model.bonuses {
     expect @board.allowed_at(square(row, column), :across)
       == @model.allowed((row, column), model.down)
@@ -163,14 +155,14 @@ fn Game.expect_same_masks(self) {
 }
 
 // Lists the plays for a random rack on both sides, and makes one of them.
-fn Game.take_turn(edit self, edit rng: random.Rng) -> Bool {
+fn Pair.take_turn(edit self, edit rng: random.Rng) -> Bool {
   size = @model.rack_size - Int(rng.chance(0.2))
   rack: List<Text> =
     List.filled_by(size, _ => if rng.chance(0.2) { "?" } else { symbols[rng.below(5)] })
   @play_from(rack, edit rng)
 }
 
-fn Game.play_from(edit self, rack: [Text], edit rng: random.Rng) -> Bool {
+fn Pair.play_from(edit self, rack: [Text], edit rng: random.Rng) -> Bool {
   plays = @board.plays(rack.join(" "))
   expected = @model.moves(rack)
   expect plays.size == expected.size
@@ -192,30 +184,30 @@ fn Game.play_from(edit self, rack: [Text], edit rng: random.Rng) -> Bool {
 test "plays, words, scores and masks agree with the model, move after move" (seed: u64) {
   set_time_limit(120s)
   var rng = random.new(seed)
-  var game = new_game(edit rng), earlier = List<Game>()
+  var pair = new_pair(edit rng), earlier = List<Pair>()
   for _ in 0..8 {
     if rng.chance(0.25) and earlier.pop() is some(before) {
-      expect game.board.take_back() is not none
-      expect game.board.position() == before.board.position()
-      game.model = before.model
+      expect pair.board.take_back() is not none
+      expect pair.board.position() == before.board.position()
+      pair.model = before.model
     } else {
-      before = copy game
-      if game.take_turn(edit rng) { earlier.push(before) }
+      before = copy pair
+      if pair.take_turn(edit rng) { earlier.push(before) }
     }
 
-    game.expect_same_masks()
+    pair.expect_same_masks()
   }
 }
 
 // Makes the play on a copy, and returns none if the board refuses it.
-fn Game.position_after(self, play: Play) -> Text? {
+fn Pair.position_after(self, play: Play) -> Text? {
   var board = copy @board
   board.play(play) catch _ { return none }
   board.position()
 }
 
-// The words that a play should have, if it can be made now, or led here from the game before.
-fn Game.words_due(self, before: Game?, play: Play) -> List<Text>? {
+// The words that a play should have, if it can be made now, or led here from the position before.
+fn Pair.words_due(self, before: Pair?, play: Play) -> List<Text>? {
   from = if @position_after(play) is not none {
     self
   } else if before?.position_after(play) == @board.position() {
@@ -230,29 +222,29 @@ fn Game.words_due(self, before: Game?, play: Play) -> List<Text>? {
 test "a play from any position or game has its listed words, or is refused" (seed: u64) {
   set_time_limit(120s)
   var rng = random.new(seed)
-  var game = new_game(edit rng, Limits { alphabet_size: 5 }), earlier = List<Game>()
-  var kept = rng.sample(new_game(edit rng).board.plays("A ?"), 10)
-  listed = game.model.words.map(word => word.join(""))
+  var pair = new_pair(edit rng, Limits { alphabet_size: 5 }), earlier = List<Pair>()
+  var kept = rng.sample(new_pair(edit rng).board.plays("A ?"), 10)
+  word_list = pair.model.words.map(word => word.join(""))
   for _ in 0..8 {
-    kept.extend(rng.sample(game.board.plays("A ?"), 10))
-    before = copy game
+    kept.extend(rng.sample(pair.board.plays("A ?"), 10))
+    before = copy pair
     if rng.chance(0.3) and earlier.pop() is some(undone) {
-      kept.push(game.board.take_back() else panic("a play was made"))
-      game.model = undone.model
-    } else if rng.choice(kept.filter(play => game.position_after(play) is not none)) is some(play) {
-      for (spot, tile) in move_of(game.board.placements(play)) { game.model.tiles[spot] = tile }
-      game.board.play(play)
+      kept.push(pair.board.take_back() else panic("a play was made"))
+      pair.model = undone.model
+    } else if rng.choice(kept.filter(play => pair.position_after(play) is not none)) is some(play) {
+      for (spot, tile) in move_of(pair.board.placements(play)) { pair.model.tiles[spot] = tile }
+      pair.board.play(play)
       earlier.push(before)
     }
 
     for play in kept {
-      due = game.words_due(earlier.last(), play)
-      words = game.board.words(play) catch _ {
+      due = pair.words_due(earlier.last(), play)
+      words = pair.board.words(play) catch _ {
         expect due is none
         continue
       }
 
-      expect words.all(word => listed.has(word))
+      expect words.all(word => word_list.has(word))
       expect due?.sorted() == words.sorted()
     }
   }
@@ -262,11 +254,11 @@ test "a play from any position or game has its listed words, or is refused" (see
 test "plays of up to 16 tiles agree with the model" (seed: u64) {
   set_time_limit(120s)
   var rng = random.new(seed)
-  var game = new_game(edit rng, Limits { rows: 2, columns: 16 })
-  game.play_longest_words(edit rng)
+  var pair = new_pair(edit rng, Limits { rows: 2, columns: 16 })
+  pair.play_longest_words(edit rng)
 }
 
-fn Game.play_longest_words(edit self, edit rng: random.Rng) {
+fn Pair.play_longest_words(edit self, edit rng: random.Rng) {
   longest_first = @model.words.keys().sorted_by(word => -word.size)
   for word in longest_first.first_items(6) {
     var rack = copy word.first_items(@model.rack_size)
@@ -277,31 +269,31 @@ fn Game.play_longest_words(edit self, edit rng: random.Rng) {
 
 // Past each of these the code takes another way: one page, the table of pairs (8 pages), a cell's
 // masks in one vector (16), and every escape on the first page (33).
-test "games agree with the model, where one more tile needs one more page" {
+test "boards agree with the model, where one more tile needs one more page" {
   set_time_limit(120s)
   alphabet_size = each(32, 249, 497, 1024) + each(0, 1)
   var rng = random.new(u64(alphabet_size * 4 + each(0..4)))
-  var game = new_game(edit rng, Limits { alphabet_size })
-  for _ in 0..4 { _ = game.take_turn(edit rng) }
-  game.expect_same_masks()
+  var pair = new_pair(edit rng, Limits { alphabet_size })
+  for _ in 0..4 { _ = pair.take_turn(edit rng) }
+  pair.expect_same_masks()
 }
 
 test "scores agree with the model, for points and bonuses up to their limits" (seed: u64) {
   set_time_limit(120s)
   var rng = random.new(seed)
-  var small = new_game(edit rng, Limits { has_large_numbers: true })
+  var small = new_pair(edit rng, Limits { has_large_numbers: true })
   for _ in 0..4 { _ = small.take_turn(edit rng) }
-  var wide = new_game(edit rng, Limits { rows: 2, columns: 16, has_large_numbers: true })
+  var wide = new_pair(edit rng, Limits { rows: 2, columns: 16, has_large_numbers: true })
   wide.play_longest_words(edit rng)
 }
 
 test "tiles that are laid at random are judged as the model judges them" (seed: u64) {
   set_time_limit(120s)
   var rng = random.new(seed)
-  var game = new_game(edit rng)
+  var pair = new_pair(edit rng)
   for _ in 0..200 {
     var placements = List<Placement>()
-    var spot = (rng.below(game.model.rows), rng.below(game.model.columns))
+    var spot = (rng.below(pair.model.rows), rng.below(pair.model.columns))
     way = if rng.chance(0.5) { model.across } else { model.down }
     for _ in 0..rng.between(1, 3) {
       tile = random_tile(edit rng)
@@ -318,14 +310,14 @@ test "tiles that are laid at random are judged as the model judges them" (seed: 
       )
     }
 
-    expected = game.model.score(move_of(placements))
-    play = game.board.judge(placements) catch _ {
+    expected = pair.model.score(move_of(placements))
+    play = pair.board.judge(placements) catch _ {
       expect expected is none
       continue
     }
 
     expect expected == play.score
-    game.board.play(play)
-    for (at, tile) in move_of(placements) { game.model.tiles[at] = tile }
+    pair.board.play(play)
+    for (at, tile) in move_of(placements) { pair.model.tiles[at] = tile }
   }
 }

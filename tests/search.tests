@@ -3,7 +3,7 @@ import ./helpers { board_with, plain_layout, position_with }
 import ./small_game { empty_board }
 
 // Each play as its first new square, its direction, its tiles and its score.
-fn listed(board: Board, rack: Str) -> List<Text> {
+fn described_plays(board: Board, rack: Str) -> List<Text> {
   board.plays(rack)
     .map(play => {
       placed = board.placements(play)
@@ -14,7 +14,7 @@ fn listed(board: Board, rack: Str) -> List<Text> {
 }
 
 test "an opening play covers the start, in either direction" {
-  expect listed(board_with("AT A", ". . .\n. 2W .\n. . ."), "T A") == [
+  expect described_plays(board_with("AT A", ". . .\n. 2W .\n. . ."), "T A") == [
     "0,1 down A T = 4",
     "1,0 across A T = 4",
     "1,1 across A T = 4",
@@ -23,7 +23,7 @@ test "an opening play covers the start, in either direction" {
 }
 
 test "a word is extended at either end, or at both" {
-  expect listed(position_with("CAT ATS CATS", ". A T ."), "S C") == [
+  expect described_plays(position_with("CAT ATS CATS", ". A T ."), "S C") == [
     "0,0 across C = 5",
     "0,0 across C S = 6",
     "0,3 across S = 3",
@@ -32,41 +32,41 @@ test "a word is extended at either end, or at both" {
 
 test "a crossing word counts however far it is from the tile that a play runs into" {
   board = position_with("COAT SOAT AS", "A . . .\n. . . T")
-  expect listed(board, "C O A") == []
-  expect listed(board, "S O A").has("1,0 across S O A = 7")
+  expect described_plays(board, "C O A") == []
+  expect described_plays(board, "S O A").has("1,0 across S O A = 7")
 }
 
 test "a single tile that forms two words is listed once" {
-  expect listed(position_with("AT SO TO AS", "S A\nA ."), "T") == ["1,1 across T = 4"]
+  expect described_plays(position_with("AT SO TO AS", "S A\nA ."), "T") == ["1,1 across T = 4"]
 }
 
 test "a single tile that's also a word by itself is listed once" {
-  expect listed(position_with("AT T", "A\n."), "T") == ["1,0 down T = 2"]
+  expect described_plays(position_with("AT T", "A\n."), "T") == ["1,0 down T = 2"]
 }
 
 test "repeated tiles don't repeat a play" {
-  expect listed(position_with("TOO", "T . ."), "O O O") == ["0,1 across O O = 5"]
+  expect described_plays(position_with("TOO", "T . ."), "O O O") == ["0,1 across O O = 5"]
 }
 
 test "a blank can stand for any of the tiles, even one that's on the rack" {
   board = position_with("TOO", "T . .")
-  expect listed(board, "O ?") == ["0,1 across ?O O = 3", "0,1 across O ?O = 3"]
-  expect listed(board, "? ?") == ["0,1 across ?O ?O = 1"]
-  expect listed(board, "O O ? ?").size == 4
+  expect described_plays(board, "O ?") == ["0,1 across ?O O = 3", "0,1 across O ?O = 3"]
+  expect described_plays(board, "? ?") == ["0,1 across ?O ?O = 1"]
+  expect described_plays(board, "O O ? ?").size == 4
 }
 
 test "a digraph is one tile, for a rack and for a blank" {
   board = position_with("CHAT", ". . A T")
-  expect listed(board, "C H") == []
-  expect listed(board, "CH") == ["0,1 across CH = 7"]
-  expect listed(board, "C ?") == ["0,1 across ?CH = 2"]
+  expect described_plays(board, "C H") == []
+  expect described_plays(board, "CH") == ["0,1 across CH = 7"]
+  expect described_plays(board, "C ?") == ["0,1 across ?CH = 2"]
 }
 
 test "there may be no play at all" {
-  expect listed(board_with("AT", plain_layout(3, 3)), "") == []
-  expect listed(board_with("", plain_layout(3, 3)), "? ?") == []
-  expect listed(board_with("A AA", "."), "A A") == []
-  expect listed(position_with("AT", "A T"), "? ?") == []
+  expect described_plays(board_with("AT", plain_layout(3, 3)), "") == []
+  expect described_plays(board_with("", plain_layout(3, 3)), "? ?") == []
+  expect described_plays(board_with("A AA", "."), "A A") == []
+  expect described_plays(position_with("AT", "A T"), "? ?") == []
 }
 
 test "a rack can't have more tiles than the game's own rules allow" {
@@ -99,12 +99,13 @@ test "each letter of a full page can follow tiles on the board, from a rack or a
   board = Board.new(Lexicon.new(alphabet, ["<1><2>{symbol}"]), Layout.parse(". . ."))
     .with_position("<1> <2> .")
 
-  expect listed(board, "{symbol} ?") == ["0,2 across {symbol} = 3", "0,2 across ?{symbol} = 2"]
+  expect described_plays(board, "{symbol} ?")
+    == ["0,2 across {symbol} = 3", "0,2 across ?{symbol} = 2"]
 }
 
 test "the last row and the last column of the largest board are searched" {
   position = plain_layout(255, 256) + "{". ".repeat(255)}T"
-  expect listed(position_with("AT", position), "A")
+  expect described_plays(position_with("AT", position), "A")
     == ["254,255 down A = 2", "255,254 across A = 2"]
 }
 

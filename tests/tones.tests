@@ -1,6 +1,6 @@
 // Games whose tone marks are tiles of their own.
 import wordtiles { Rules, Unspellable }
-import ./helpers { laid, one_row_game, scored_plays }
+import ./helpers { laid, one_row_board, scored_plays }
 
 const dot = "\u{323}"
 const circumflex = "\u{302}"
@@ -9,12 +9,12 @@ const vietnamese = "V I E Ê T M A Ă O Ô {dot} {acute}"
 
 // The tiles of each play, in a game whose list has just this word and whose rack has every tile.
 fn cuts(symbols: Str, word: Str) -> List<Text> {
-  board = one_row_game(symbols, word, Rules { rack_size: 16 })
+  board = one_row_board(symbols, word, Rules { rack_size: 16 })
   scored_plays(board, symbols).map(((tiles, _)) => tiles)
 }
 
 test "a dot below is played after its letter, even one that has a mark above" {
-  board = one_row_game(vietnamese, "VIỆT VIẾT MẶT MỘT")
+  board = one_row_board(vietnamese, "VIỆT VIẾT MẶT MỘT")
   expect scored_plays(board, "V I Ê {dot} T") == [("V I Ê {dot} T", 5)]
   expect scored_plays(board, "M Ă Ô {dot} T") == [("M Ô {dot} T", 4), ("M Ă {dot} T", 4)]
   expect board.judge(laid(0, 0, :across, "V I {dot} Ê T")) fails :not_a_word("VI{dot}ÊT")
@@ -32,7 +32,7 @@ test "a word is cut the same, and found, however its marks are typed" {
 
   word = "VI{vowels[each(0..6)]}T"
   expect cuts(vietnamese, word) == ["V I Ê {dot} T"]
-  lexicon = one_row_game(vietnamese, word).lexicon
+  lexicon = one_row_board(vietnamese, word).lexicon
   expect vowels.all(vowel => lexicon.has("VI{vowel}T"))
 }
 

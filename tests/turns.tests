@@ -31,12 +31,12 @@ test "a turn records its player, its tiles in reading order, its score and its w
 }
 
 test "every listed play can be made, and does just what laying its tiles does" {
-  var listed = deal(), by_hand = deal()
-  play = listed.plays()[each(0..18)]
+  var from_list = deal(), by_hand = deal()
+  play = from_list.plays()[each(0..18)]
   by_hand.lay(by_hand.board.placements(play))
-  listed.play(play)
-  expect listed.turns == by_hand.turns and racks(listed) == racks(by_hand)
-  expect listed.turns[0].score == play.score
+  from_list.play(play)
+  expect from_list.turns == by_hand.turns and racks(from_list) == racks(by_hand)
+  expect from_list.turns[0].score == play.score
 }
 
 test "a player needs those very tiles, as many times as they're laid" {

@@ -2,7 +2,7 @@
 import random
 import wordtiles { Game, Placement, Rules, Square, TurnError }
 import ./game_model { GameModel, tiles_of }
-import ./helpers { laid, square }
+import ./helpers { laid, move_of, square }
 import ./json_store { through_floats, with_one_value_lost }
 import ./model { Model, Move, Tile }
 import ./small_game { a_on_start, empty_board, usual_tiles, usual_words, view }
@@ -111,15 +111,6 @@ fn act(edit game: Game, action: Action) {
   }
 }
 
-fn move_of(placements: [Placement]) -> Move {
-  placements.map(placed => {
-    (
-      (placed.square.row, placed.square.column),
-      Tile { symbol: placed.symbol, is_blank: placed.is_blank },
-    )
-  })
-}
-
 fn expect_same(game: Game, plain: GameModel) {
   expect game.is_over() == plain.is_over and game.bag_size() == plain.bag.size
   expect game.scores() == plain.scores.map(score => i128(score))
@@ -137,9 +128,9 @@ fn expect_same(game: Game, plain: GameModel) {
     expect placed.map(tile => move_of([tile])[0].1) == plain.board.tiles.get(spot)
   }
 
-  listed = game.plays().map(play => (move_of(game.board.placements(play)), play.score))
+  offered = game.plays().map(play => (move_of(game.board.placements(play)), play.score))
   open = if plain.is_over { [] } else { plain.board.moves(plain.racks[plain.on_turn]) }
-  expect listed.size == open.size and Set.of(listed) == Set.of(open)
+  expect offered.size == open.size and Set.of(offered) == Set.of(open)
 }
 
 // Takes a turn on both sides, and returns whether it was allowed.
