@@ -64,7 +64,7 @@ pub type Alphabet {
 
 // A tile that some spelling of a text starts with. It takes `size` characters, and passes these
 // marks, which come before its last one in the decomposed text.
-internal data Start { letter: Letter, size: Size, passed: List<Char> = [] }
+internal data LeadingTile { letter: Letter, size: Size, passed: List<Char> = [] }
 
 // Takes each tile's symbol and its points. Blanks aren't listed, since every game may have them.
 pub fn Alphabet.new(tiles: [(Str, u16)]) -> Alphabet fails AlphabetError {
@@ -172,7 +172,7 @@ fn Alphabet.cut(self, part: Str, word: Str, edit letters: List<Letter>) fails Un
 }
 
 // Returns the longest tile that fits, and of those the one whose marks come first.
-fn Alphabet.best_fit(self, text: [Char]) -> Start? {
+fn Alphabet.best_fit(self, text: [Char]) -> LeadingTile? {
   claim match result {
     some(tile) => @is_start(tile, text) and @is_best_fit(tile.letter, text)
     none => every letter in 0..@keys.size { not @fits(letter, text) }
@@ -213,7 +213,7 @@ fn Alphabet.beats(self, letter: Letter, other: Letter, text: [Char]) -> Bool {
 }
 
 // Of the tiles that pass no mark, returns the longest that fits.
-fn Alphabet.longest_plain_fit(self, text: [Char]) -> Start? {
+fn Alphabet.longest_plain_fit(self, text: [Char]) -> LeadingTile? {
   claim if result is some(tile) {
     @is_start(tile, text) and @key(tile.letter).is_prefix_of(text) and @fits(tile.letter, text)
   }
@@ -227,7 +227,7 @@ fn Alphabet.longest_plain_fit(self, text: [Char]) -> Start? {
     if @may_end[low_byte(text[size - 1])]
         and @letters.get(text[..size]) is some(letter)
         and not @starts_with_bound_mark(text[size..]) {
-      return Start { letter, size }
+      return LeadingTile { letter, size }
     }
   }
 
@@ -235,7 +235,7 @@ fn Alphabet.longest_plain_fit(self, text: [Char]) -> Start? {
 }
 
 // Returns none unless some spelling of the text starts with this tile.
-internal fn Alphabet.start(self, letter: Letter, text: [Char]) -> Start? {
+internal fn Alphabet.start(self, letter: Letter, text: [Char]) -> LeadingTile? {
   claim match result {
     some(tile) => tile.letter == letter
       and @is_start(tile, text)
@@ -244,7 +244,7 @@ internal fn Alphabet.start(self, letter: Letter, text: [Char]) -> Start? {
   }
 
   key = @keys[letter]
-  Start { letter, size: key.size, passed: try marks.passed_by(key, text) }
+  LeadingTile { letter, size: key.size, passed: try marks.passed_by(key, text) }
 }
 
 // A few letters, among which is every one that some spelling of the text starts with.
@@ -381,7 +381,7 @@ spec fn Alphabet.fits(self, letter: Int, text: [Char]) -> Bool {
     and not (left.first() is some(c) and is_like_mark(c) and not starts_some_key(c, @keys))
 }
 
-internal spec fn Alphabet.is_start(self, tile: Start, text: [Char]) -> Bool {
+internal spec fn Alphabet.is_start(self, tile: LeadingTile, text: [Char]) -> Bool {
   tile.letter < @keys.size
     and tile.size == @key(tile.letter).size
     and marks.leaves(@key(tile.letter), text, tile.passed)

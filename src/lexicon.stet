@@ -1,7 +1,7 @@
 // A language: its alphabet and its words.
 part proofs/lexicon
 
-import ./alphabet { Alphabet, Letter, Start, Unspellable }
+import ./alphabet { Alphabet, Letter, LeadingTile, Unspellable }
 import ./codes { Codes }
 import ./graph { Graph, Node, TooManyWords }
 import ./hooks { Pairs }
@@ -87,7 +87,7 @@ fn Lexicon.has_text(self, text: Str) -> Bool {
 }
 
 // The tiles that the text starts with, and that some word goes on with from this node.
-fn Lexicon.next_tiles(self, node: Node, text: [Char]) -> List<Start> {
+fn Lexicon.next_tiles(self, node: Node, text: [Char]) -> List<LeadingTile> {
   claim every tile in result { @alphabet.is_start(tile, text) }
   claim every letter in 0..@alphabet.symbols.size {
     if @leads_through(node, u16(letter), text) {
@@ -96,7 +96,7 @@ fn Lexicon.next_tiles(self, node: Node, text: [Char]) -> List<Start> {
   }
 
   proof @dead_ends_lead_nowhere(node, text)
-  var tiles = List<Start>()
+  var tiles = List<LeadingTile>()
   candidates = @alphabet.candidates(text)
   for at, letter in candidates {
     invariant every done in candidates[..at] {
@@ -113,7 +113,7 @@ fn Lexicon.next_tiles(self, node: Node, text: [Char]) -> List<Start> {
   tiles
 }
 
-fn Lexicon.read_on(self, take reading: Reading, tile: Start) -> Reading {
+fn Lexicon.read_on(self, take reading: Reading, tile: LeadingTile) -> Reading {
   claim if @alphabet.is_start(tile, (old reading).rest.chars()) {
     @can_finish(result)
       == @leads_through((old reading).node, tile.letter, (old reading).rest.chars())
