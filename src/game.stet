@@ -1,5 +1,6 @@
 // A whole game: the board, the bag, the players' racks and their turns.
 part older_saves
+part saved_format
 part saving
 part turns
 
@@ -11,6 +12,9 @@ import ./tiles { Tile }
 
 const max_players = 4
 
+// What a game was started with, which `save` needs.
+data Deal { position: Text, players: Int, bag: Text, seed: u64? }
+
 // Players count from 0, in the order that they take their turns.
 pub type Game {
   pub readonly board: Board,
@@ -20,7 +24,7 @@ pub type Game {
   racks: List<List<Tile>>,
   // One for each turn.
   past: List<Before> = [],
-  start: Start,
+  deal: Deal,
   // These were on the board before the deal. They aren't the bag's, so nobody can trade for them.
   given_blanks: Set<Square>,
 }
@@ -99,9 +103,9 @@ pub fn Game.new(take board: Board, players: Int, bag: Str, seed: u64? = none) ->
   }
 
   board.keep_tiles()
-  start = Start { position: board.position(), players, bag, seed: Seed { number: seed } }
+  deal = Deal { position: board.position(), players, bag, seed }
   given_blanks = board.blank_squares()
-  Game { board, bag: undealt, racks, start, given_blanks }
+  Game { board, bag: undealt, racks, deal, given_blanks }
 }
 
 pub fn Game.player_count(self) -> Int { @racks.size }

@@ -1,20 +1,29 @@
 // The first saved format, which is only read. Nothing shows whether its seed was rounded or lost.
+//
+// Readers still have saves like these, so these types must not change. Nor must `SavedSetup` and
+// `SavedSquare`, which this format shares with today's.
 part of game
 
-data SavedGameV1 { setup: Setup, start: StartV1, turns: List<SavedTurnV1> }
+data SavedGameV1 { setup: SavedSetup, start: SavedDealV1, turns: List<SavedTurnV1> }
 SavedGameV1 is Json
 
-data StartV1 { position: Text, players: Int, bag: Text, seed: u64? }
+data SavedDealV1 { position: Text, players: Int, bag: Text, seed: u64? }
 
 type SavedTurnV1 = play(SavedPlayV1) | swap(Text) | pass | trade(SavedSquare)
 
 data SavedPlayV1 { tiles: List<(Int, Int, Text, Bool)>, score: Int }
 
 fn SavedGameV1.upgraded(self) -> SavedGame {
-  StartV1 { position, players, bag, seed } = @start
+  SavedDealV1 { position, players, bag, seed } = @start
 
   // In this format, a CR by itself only separates squares.
-  start = Start { position: position.replace("\r", " "), players, bag, seed: Seed { number: seed } }
+  start = SavedDeal {
+    position: position.replace("\r", " "),
+    players,
+    bag,
+    seed: SavedSeed { number: seed },
+  }
+
   SavedGame.new(@setup, start, @turns.map(SavedTurnV1.upgraded))
 }
 

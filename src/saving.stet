@@ -1,54 +1,8 @@
-// Writes a game as text, and reads it back.
+// Writes a game as text, and reads it back. saved_format.stet has the types that are written.
 //
 // The text has how the game started, and its turns. Loading deals again and takes each turn, so a
 // loaded game has passed every check, and has the same draws and undos ahead of it.
-//
-// An app may parse the text and store it again. So no field is optional, and a number that a 64-bit
-// float can't hold is in quotes.
 part of game
-
-// How a game started.
-data Start { position: Text, players: Int, bag: Text, seed: Seed }
-
-// It's written as "none" or in digits, so a game with no seed differs from one that has lost it.
-data Seed { number: u64? }
-
-Seed is Shown {
-  fn text(self) -> Text {
-    if @number is some(number) { "{number}" } else { "none" }
-  }
-}
-
-Seed is FromText {
-  fn read(text: Str) -> Seed? {
-    if text == "none" { Seed { number: none } } else { Seed { number: try text.to_u64() } }
-  }
-}
-
-// These types are the saved format. They name no public type, so that those are free to change.
-data SavedGame {
-  setup: Setup,
-  start: Start,
-  // How many tiles each turn laid. A game that had lost a turn or a tile might still be legal.
-  tile_counts: List<Int>,
-  turns: List<SavedTurn>,
-}
-
-SavedGame is Json {
-  is_saved = true
-  version = 2
-  fn upgrade(take old: SavedGameV1) -> SavedGame { old.upgraded() }
-}
-
-// All that makes a board, but for its words.
-data Setup { tiles: List<(Text, u16)>, layout: Text, rack_size: Int, full_rack_bonus: u32 }
-
-type SavedTurn = play(SavedPlay) | swap(Text) | pass | trade(SavedSquare)
-
-// Each tile has its row, its column, its symbol and whether it's a blank.
-data SavedPlay { tiles: List<(Int, Int, Text, Bool)>, score: QuotedInt }
-
-data SavedSquare { row: Int, column: Int }
 
 // A turn's number is its index in `turns`.
 pub type LoadError =
@@ -76,7 +30,7 @@ LoadError is Shown {
 
 // Writes the game as text, which doesn't include the word list.
 pub fn Game.save(self) -> Text {
-  json.encode(SavedGame.new(Setup.of(@board), @start, @turns.map(SavedTurn.of)))
+  json.encode(SavedGame.new(SavedSetup.of(@board), SavedDeal.of(@deal), @turns.map(SavedTurn.of)))
 }
 
 // Takes what `save` wrote, and an empty board with the same tiles, words, layout and rules.
@@ -85,7 +39,7 @@ pub fn Game.load(board: Board, text: Str) -> Game fails LoadError {
   saved = SavedGame.parse(text) catch e { fail :not_a_saved_game("{e}") }
   saved.setup.check(board)
 
-  var game = saved.start.deal(board) catch e { fail :not_a_saved_game("{e}") }
+  var game = saved.start.game_on(board) catch e { fail :not_a_saved_game("{e}") }
   for index, turn in saved.turns {
     game.take_saved(turn) catch e { fail :illegal_turn(index, "{e}") }
     if turn is :play(play) and Int(play.score) != game.turns[index].score {
@@ -100,10 +54,6 @@ pub fn Game.load(board: Board, text: Str) -> Game fails LoadError {
   game
 }
 
-fn SavedGame.new(take setup: Setup, take start: Start, take turns: List<SavedTurn>) -> SavedGame {
-  SavedGame { setup, start, tile_counts: turns.map(SavedTurn.tile_count), turns }
-}
-
 // An app that reads numbers as floats may write 2 as 2.0. An older save is refused for that, since
 // its seed may have been rounded on the way.
 fn SavedGame.parse(text: Str) -> SavedGame {
@@ -113,13 +63,18 @@ fn SavedGame.parse(text: Str) -> SavedGame {
   }
 }
 
-fn Start.deal(self, board: Board) -> Game {
+fn SavedDeal.of(deal: Deal) -> SavedDeal {
+  Deal { position, players, bag, seed } = deal
+  SavedDeal { position, players, bag, seed: SavedSeed { number: seed } }
+}
+
+fn SavedDeal.game_on(self, board: Board) -> Game {
   Game.new(board.with_position(@position), @players, @bag, @seed.number)
 }
 
-fn Setup.of(board: Board) -> Setup {
+fn SavedSetup.of(board: Board) -> SavedSetup {
   alphabet = board.lexicon.alphabet
-  Setup {
+  SavedSetup {
     tiles: List.filled_by(
       alphabet.symbols.size,
       letter => (alphabet.symbols[letter], alphabet.points[letter]),
@@ -131,7 +86,7 @@ fn Setup.of(board: Board) -> Setup {
 }
 
 // On any other board the turns so far might score the same, but the game would go on differently.
-fn Setup.check(self, board: Board) fails LoadError {
+fn SavedSetup.check(self, board: Board) fails LoadError {
   alphabet = board.lexicon.alphabet
   if @tiles.size != alphabet.symbols.size { fail :other_tiles }
   for letter, (symbol, points) in @tiles {
@@ -161,10 +116,6 @@ fn SavedTurn.of(turn: Turn) -> SavedTurn {
       :trade(SavedSquare { row: square.row, column: square.column })
     }
   }
-}
-
-fn SavedTurn.tile_count(self) -> Int {
-  if self is :play(play) { play.tiles.size } else { 0 }
 }
 
 fn Game.take_saved(edit self, turn: SavedTurn) fails TurnError | IllegalPlay {
