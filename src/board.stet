@@ -1,5 +1,6 @@
 // A position in a game: the tiles on the board, and what may go on each empty square.
 part anchors
+part bookkeeping
 part crossings
 part judging
 part listing
@@ -7,6 +8,7 @@ part moves
 part play_rules
 part plays
 part search
+part trading
 part validity
 part proofs/board
 part proofs/extending, proofs/listing, proofs/plays, proofs/search, proofs/tracks

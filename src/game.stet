@@ -102,7 +102,7 @@ pub fn Game.new(take board: Board, players: Int, bag: Str, seed: u64? = none) ->
     racks.push(undealt.draw(board.rules.rack_size).sorted())
   }
 
-  board.keep_tiles()
+  board.forget_moves()
   deal = Deal { position: board.position(), players, bag, seed }
   given_blanks = board.blank_squares()
   Game { board, bag: undealt, racks, deal, given_blanks }

@@ -1,7 +1,7 @@
 // Makes moves, and takes them back.
 part of board
 
-// A trade has the letter that took a blank's place. Only a game makes those.
+// A trade has the letter that took a blank's place (see trading.stet).
 type Change = play(Play) | trade(Letter)
 
 data Move { change: Change, cells_before: Checkpoint, masks_before: Checkpoint }
@@ -22,7 +22,7 @@ pub fn Board.play(edit self, play: Play) fails IllegalPlay {
 
   @confirm(play)
   move = @start_move(:play(play))
-  @lay(play)
+  @apply_play(play)
   @moves.push(move)
   prove identical(@before(move), old self)
 }
@@ -40,9 +40,9 @@ internal inline fn Board.confirm(self, play: Play) fails IllegalPlay {
   if @judge_again(play) != play { fail :from_another_position }
 }
 
-// The only masks that a play can change are under its tiles, and at the two ends of each word that
-// it forms.
-fn Board.lay(edit self, play: Play) {
+// Puts down the tiles of a play that has been checked, and updates the masks. The only ones that it
+// can change are under its tiles, and at the two ends of each word that it forms.
+fn Board.apply_play(edit self, play: Play) {
   spec laid = (old self).laid(play)
   spec was_valid = (old self).is_up_to_date()
   proved require @has_room_for(laid)
@@ -99,88 +99,6 @@ fn Board.refresh_ends(edit self, cell: Int) {
   @refresh(@next_empty(cell, 1))
 }
 
-// The letter that a square's blank stands for, if it has one.
-internal fn Board.blank_at(self, square: Square) -> Letter? {
-  require @layout.has(square)
-
-  tile = try @tile_at(@layout.cell_of(square, :across))
-  if tile.is_blank { tile.letter } else { none }
-}
-
-internal fn Board.blank_squares(self) -> Set<Square> {
-  claim every square: Square { result.has(square) == @has_blank(square) }
-
-  var squares = Set<Square>()
-  for row in 0..@layout.rows {
-    for column in 0..@layout.columns {
-      invariant every done: Square {
-        squares.has(done) == ((done.row, done.column) < (row, column) and @has_blank(done))
-      }
-
-      square = Square { row, column }
-      if @blank_at(square) is not none { squares.add(square) }
-    }
-  }
-
-  squares
-}
-
-internal spec fn Board.has_blank(self, square: Square) -> Bool {
-  @layout.has(square)
-    and @tiles().get(@layout.cell_of(square, :across)) is some(some(tile))
-    and tile.is_blank
-}
-
-// Replaces a blank with the tile that it stands for. No word changes, but the tile has points, and
-// the cells at the ends of its two words keep those.
-internal fn Board.trade(edit self, square: Square) {
-  require @layout.has(square)
-
-  claim if (old self).is_valid() { @is_valid() and @has_traded(old self, square) }
-  claim (old self).blank_at(square) is some(given) and every tile: rack_tiles.Tile {
-    @played(tile) == (old self).played(tile) + Int(tile == given) - Int(tile == rack_tiles.blank)
-  }
-
-  letter = @blank_at(square) else panic("the caller has seen the blank")
-  move = @start_move(:trade(letter))
-  @replace_tile(@layout.cell_of(square, :across), @tile_of(letter, is_blank: false))
-  @moves.push(move)
-  prove identical(@before(move), old self)
-}
-
-// Whether the square's blank has become an ordinary tile with the same symbol, and every other
-// square is as it was.
-internal spec fn Board.has_traded(self, earlier: Board, square: Square) -> Bool {
-  earlier.at(square) is some(blank)
-    and blank.is_blank
-    and @at(square) == Placement { ..blank, is_blank: false }
-    and every other: Square { other == square or @at(other) == earlier.at(other) }
-}
-
-fn Board.replace_tile(edit self, cell: Int, tile: Tile) {
-  proved require @layout.is_square(cell)
-
-  spec was_valid = (old self).is_up_to_date() and tile.is_of(old @lexicon)
-  claim @continues(old self)
-  claim if was_valid {
-    @is_up_to_date()
-      and @tiles()
-        == (old self).tiles().with_item_at(cell, tile).with_item_at(@layout.twin(cell), tile)
-  }
-
-  @put(cell, tile)
-  spec stale = self
-  @refresh_ends(cell)
-  @refresh_ends(@layout.twin(cell))
-  proof if was_valid {
-    prove every other in 0..@layout.sites.size { @is_fresh_beside(other) } by {
-      only_ends_of_tile_are_stale(old self, stale, cell, tile, other)
-    }
-
-    @is_fresh_everywhere()
-  }
-}
-
 // Undoes the latest play and returns it, or returns none if no play is left. The tiles of a given
 // position can't be taken back. On a copy of a game's board, any trades since that play go with it.
 pub fn Board.take_back(edit self) -> Play? {
@@ -207,26 +125,6 @@ internal fn Board.undo_move(edit self) {
   move = @moves.pop() else panic("the caller has made one")
   @cells.roll_back(move.cells_before)
   @allowed.roll_back(move.masks_before)
-}
-
-// Makes the tiles so far a given position, so that their moves can't be taken back.
-internal fn Board.keep_tiles(edit self) {
-  claim every tile: rack_tiles.Tile { @played(tile) == 0 }
-  claim @tiles() == (old self).tiles()
-  claim if (old self).is_valid() { @is_valid() }
-
-  @has_given_tiles = not @is_empty()
-  @moves.clear()
-  @cells.forget()
-  @allowed.forget()
-}
-
-// How many of a tile, as it was on its rack, the moves so far have left on the board.
-internal spec fn Board.played(self, tile: rack_tiles.Tile) -> Int {
-  @moves.sum(move => match move.change {
-    :play(play) => play.needed().count_of(tile)
-    :trade(letter) => Int(tile == letter) - Int(tile == rack_tiles.blank)
-  })
 }
 
 // Whether only the cells and the masks have changed since the earlier board, and each change was
