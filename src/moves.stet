@@ -102,22 +102,31 @@ fn Board.refresh_ends(edit self, cell: Int) {
 // Undoes the latest play and returns it, or returns none if no play is left. The tiles of a given
 // position can't be taken back. On a copy of a game's board, any trades since that play go with it.
 pub fn Board.take_back(edit self) -> Play? {
-  while @moves.last()?.change is some(:trade(_)) {
-    invariant (old @moves).last()?.change is some(:trade(_)) or identical(self, old self)
+  (index, play) = try @latest_play()
+  while @moves.size > index + 1 {
+    invariant (old @moves).size > index + 1 or identical(self, old self)
     decreases @moves.size
 
-    @undo_move()
+    @undo_move()  // This is a trade.
   }
 
-  :play(play) = try @moves.last()?.change else return none
   @undo_move()
   play
 }
 
-// Whether `take_back` would undo this play.
+// The play that `take_back` would undo, and its index in `moves`. Only trades come after it.
+fn Board.latest_play(self) -> (Size, Play)? {
+  claim if @moves.last()?.change is some(:play(last)) { result == (@moves.size - 1, last) }
+
+  for index, move in reverse @moves {
+    if move.change is :play(play) { return (index, play) }
+  }
+
+  none
+}
+
 fn Board.is_latest(self, play: Play) -> Bool {
-  @moves.last_where(move => move.change is :play(_))?.change is some(:play(latest))
-    and play.is_same_as(latest)
+  @latest_play() is some((_, latest)) and play.is_same_as(latest)
 }
 
 // Undoes just the latest play or trade.
