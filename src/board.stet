@@ -3,13 +3,16 @@ part anchors
 part bookkeeping
 part crossings
 part judging
+part kept_plays
 part listing
 part moves
 part play_rules
 part plays
+part scoring
 part search
 part trading
 part validity
+part words
 part proofs/board
 part proofs/extending, proofs/listing, proofs/plays, proofs/search, proofs/tracks
 

@@ -82,25 +82,6 @@ spec fn Board.places(self, play: Play, index: Drawn, placed: Placement) -> Bool 
     and @lexicon.alphabet.is_written(play.letter(index), placed.symbol)
 }
 
-// Checks a play that may have come from another position, and works out its score in this one.
-fn Board.judge_again(self, play: Play) -> Play fails IllegalPlay {
-  claim if succeeds { @has_room_for(@laid(result)) }
-  claim if @is_valid() {
-    succeeds == (play.size <= @rules.rack_size and @is_legal(play))
-  }
-
-  claim if succeeds and @is_valid() { result.score == @score_of(@laid(play)) }
-  claim if succeeds { result == Play { ..play, score: result.score } }
-
-  if Int(play.size) > @rules.rack_size { fail :too_many_tiles }
-  for index in 0..Int(play.size) {
-    if not @layout.has(play.square(index)) { fail :off_board(play.square(index)) }
-  }
-
-  // Its word had more tiles where it came from.
-  @checked(play) catch :one_tile_word { fail :from_another_position }
-}
-
 // Checks a play whose tiles are on the board and in line, and works out its score.
 fn Board.checked(self, play: Play) -> Play fails IllegalPlay {
   claim if succeeds { @has_room_for(@laid(result)) }

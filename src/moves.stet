@@ -31,15 +31,6 @@ inline fn Board.start_move(self, change: Change) -> Move {
   Move { change, cells_before: @cells.checkpoint(), masks_before: @allowed.checkpoint() }
 }
 
-// Fails unless the play can be made here, and scores what it says.
-internal inline fn Board.confirm(self, play: Play) fails IllegalPlay {
-  for index in 0..Int(play.size) {
-    if Int(play.letter(index)) >= @lexicon.alphabet.symbols.size { fail :from_another_position }
-  }
-
-  if @judge_again(play) != play { fail :from_another_position }
-}
-
 // Puts down the tiles of a play that has been checked, and updates the masks. The only ones that it
 // can change are under its tiles, and at the two ends of each word that it forms.
 fn Board.apply_play(edit self, play: Play) {
@@ -123,10 +114,6 @@ fn Board.latest_play(self) -> (Size, Play)? {
   }
 
   none
-}
-
-fn Board.is_latest(self, play: Play) -> Bool {
-  @latest_play() is some((_, latest)) and play.is_same_as(latest)
 }
 
 // Undoes just the latest play or trade.
