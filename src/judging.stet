@@ -37,7 +37,7 @@ IllegalPlay is Shown {
 // Returns the scored play that these tiles make, given in any order. The board doesn't know the
 // players' racks, so it's up to the caller to see that the player has them.
 pub fn Board.judge(self, placements: [Placement]) -> Play fails IllegalPlay {
-  claim if succeeds { @has_room_for(@laid(result)) }
+  claim if succeeds { @has_room_for(@laid(result)) and @reads_as_listed(result) }
   claim if succeeds and @is_valid() {
     @is_legal(result) and result.score == @score_of(@laid(result))
   }
@@ -73,25 +73,15 @@ pub fn Board.judge(self, placements: [Placement]) -> Play fails IllegalPlay {
     play.set_tile(index, u8(placed.square.offset(direction)), letter, placed.is_blank)
   }
 
-  @checked(play)
+  @check_squares(play)
+  @check_words(play)
+  Play { ..play, score: @score(play) }
 }
 
 spec fn Board.places(self, play: Play, index: Drawn, placed: Placement) -> Bool {
   play.square(index) == placed.square
     and play.is_blank(index) == placed.is_blank
     and @lexicon.alphabet.is_written(play.letter(index), placed.symbol)
-}
-
-// Checks a play whose tiles are on the board and in line, and works out its score.
-fn Board.checked(self, play: Play) -> Play fails IllegalPlay {
-  claim if succeeds { @has_room_for(@laid(result)) }
-  claim if @is_valid() { succeeds == @is_legal(play) }
-  claim if succeeds and @is_valid() { result.score == @score_of(@laid(play)) }
-  claim if succeeds { result == Play { ..play, score: result.score } }
-
-  @check_squares(play)
-  @check_words(play)
-  Play { ..play, score: @score(play) }
 }
 
 // Returns none unless the squares are in one line.
@@ -165,18 +155,10 @@ fn Board.check_squares(self, play: Play) fails IllegalPlay {
 
 fn Board.check_words(self, play: Play) fails IllegalPlay {
   spec laid = @laid(play)
-  proved require @has_room_for(laid)
+  claim if @is_well_formed() and @has_room_for(laid) { succeeds == @forms_only_words(laid) }
+  claim if succeeds { @reads_as_listed(play) }
 
-  claim if @is_well_formed() { succeeds == @forms_only_words(laid) }
-
-  @check_word(play, @main_word(play))
-  for index in 0..Int(play.size) {
-    invariant if @is_well_formed() {
-      every new in laid[..index] { @crosses_well(new) }
-    }
-
-    if @crossing_word(play, index) is some(word) { @check_word(play, word) }
-  }
+  @each_word(play, word => @check_word(play, word))
 }
 
 inline fn Board.check_word(self, play: Play, word: FormedWord) fails IllegalPlay {

@@ -16,10 +16,32 @@ pub fn Board.words(self, play: Play) -> List<Text> fails IllegalPlay {
     every word in result { @is_listed(word) }
   }
 
-  if not @is_latest(play) { @confirm(play) }
+  if @is_latest(play) { @check_kept_words(play) } else { @check_kept_play(play) }
+  @read_words(play)
+}
 
-  // A single tile's word may have had more tiles where it came from.
-  @words_formed(play) catch :one_tile_word { fail :from_another_position }
+// Fails unless the play can be made here, and scores what it says.
+internal fn Board.check_kept_play(self, play: Play) fails IllegalPlay {
+  claim if @is_valid() { succeeds == @accepts(play) }
+  claim if succeeds { @has_room_for(@laid(play)) and @reads_as_listed(play) }
+
+  for index in 0..Int(play.size) {
+    if Int(play.letter(index)) >= @lexicon.alphabet.symbols.size { fail :from_another_position }
+  }
+
+  if Int(play.size) > @rules.rack_size { fail :too_many_tiles }
+  for index in 0..Int(play.size) {
+    if not @layout.has(play.square(index)) { fail :off_board(play.square(index)) }
+  }
+
+  @check_squares(play)
+  @check_kept_words(play)
+  if @score(play) != play.score { fail :from_another_position }
+}
+
+// Every play was legal where it came from, so a word of one tile has lost the others since.
+inline fn Board.check_kept_words(self, play: Play) fails IllegalPlay {
+  @check_words(play) catch :one_tile_word { fail :from_another_position }
 }
 
 fn Board.is_latest(self, play: Play) -> Bool {
@@ -32,32 +54,4 @@ fn Play.is_same_as(self, other: Play) -> Bool {
   @square(0) == other.square(0)
     and Play { ..self, direction: other.direction, line: other.line, offsets: other.offsets }
       == other
-}
-
-// Fails unless the play can be made here, and scores what it says.
-internal inline fn Board.confirm(self, play: Play) fails IllegalPlay {
-  for index in 0..Int(play.size) {
-    if Int(play.letter(index)) >= @lexicon.alphabet.symbols.size { fail :from_another_position }
-  }
-
-  if @judge_again(play) != play { fail :from_another_position }
-}
-
-// Checks a play that may have come from another position, and works out its score in this one.
-fn Board.judge_again(self, play: Play) -> Play fails IllegalPlay {
-  claim if succeeds { @has_room_for(@laid(result)) }
-  claim if @is_valid() {
-    succeeds == (play.size <= @rules.rack_size and @is_legal(play))
-  }
-
-  claim if succeeds and @is_valid() { result.score == @score_of(@laid(play)) }
-  claim if succeeds { result == Play { ..play, score: result.score } }
-
-  if Int(play.size) > @rules.rack_size { fail :too_many_tiles }
-  for index in 0..Int(play.size) {
-    if not @layout.has(play.square(index)) { fail :off_board(play.square(index)) }
-  }
-
-  // Its word had more tiles where it came from.
-  @checked(play) catch :one_tile_word { fail :from_another_position }
 }

@@ -20,7 +20,7 @@ pub fn Board.play(edit self, play: Play) fails IllegalPlay {
     }
   }
 
-  @confirm(play)
+  @check_kept_play(play)
   move = @start_move(:play(play))
   @apply_play(play)
   @moves.push(move)

@@ -47,7 +47,7 @@ pub fn Game.play(edit self, play: Play) fails TurnError | IllegalPlay {
   claim if fails { identical(self, old self) }
 
   if @is_over() { fail :game_over }
-  @board.confirm(play)
+  @board.check_kept_play(play)
 
   // A single tile that was kept from another position may have changed direction since. Judging it
   // afresh gives its words in the order that a loaded game would.
@@ -72,7 +72,7 @@ pub fn Game.lay(edit self, placements: [Placement]) fails TurnError | IllegalPla
     tiles: @symbols_of(used),
     score: play.score,
     placements: @board.placements(play),
-    words: @board.words_formed(play),
+    words: @board.read_words(play),
   }
 
   @board.play(play)

@@ -1,25 +1,28 @@
-// Reads the words that a play forms.
+// Reads the words that a play forms, whether or not they're in the list. judging.stet looks them
+// up, and the `words` that callers use is in kept_plays.stet.
 part of board
 
 // What's left to read of one of the words that a play forms. That starts on `cell`, and has the new
 // tiles from `first` up to `end`. Their offsets count from `origin`.
 data FormedWord { origin: Int, cell: Int, first: TileCount, end: TileCount }
 
-// The same, for a play that has been judged or made here. It looks each word up.
-internal fn Board.words_formed(self, play: Play) -> List<Text> fails IllegalPlay {
-  spec laid = @laid(play)
-  spec is_playable = @is_valid() and @has_room_for(laid)
-  claim if is_playable { succeeds == @forms_only_words(laid) }
-  claim if is_playable and succeeds { @are_words_of(laid, play.size, result) }
-  claim if succeeds {
-    every word in result { @is_listed(word) }
-  }
-
-  var words: List<Text> = [@listed_text(play, @main_word(play))]
+// Visits the word along the play's line, and then each word that crosses it.
+inline fn Board.each_word<E>(self, play: Play, visit: fn(FormedWord) fails E) fails E {
+  visit(@main_word(play))
   for index in 0..Int(play.size) {
-    if @crossing_word(play, index) is some(word) { words.push(@listed_text(play, word)) }
+    if @crossing_word(play, index) is some(word) { visit(word) }
   }
+}
 
+internal fn Board.read_words(self, play: Play) -> List<Text> {
+  proved require @reads_as_listed(play)
+
+  spec laid = @laid(play)
+  claim if @is_valid() and @has_room_for(laid) { @are_words_of(laid, play.size, result) }
+  claim every word in result { @is_listed(word) }
+
+  var words = List<Text>()
+  @each_word(play, word => words.push(@text_of(play, word)))
   words
 }
 
@@ -91,17 +94,6 @@ inline fn Board.next_letter(self, play: Play, edit word: FormedWord) -> Letter? 
   @tile_at(cell)?.letter
 }
 
-fn Board.listed_text(self, play: Play, word: FormedWord) -> Text fails IllegalPlay {
-  claim if succeeds { @is_listed(result) }
-  claim if word.letters(@tiles(), play) is some(letters) {
-    succeeds == (letters.size >= 2 and @lexicon.lists(letters))
-      and if succeeds { result == @written(letters) }
-  }
-
-  @check_word(play, word)
-  @text_of(play, word)
-}
-
 fn Board.text_of(self, play: Play, word: FormedWord) -> Text {
   claim if word.letters(@tiles(), play) is some(letters) { result == @written(letters) }
   claim result == @written(word.reading(@tiles(), play))
@@ -136,6 +128,14 @@ spec fn Board.are_words_of(self, laid: [Laid], count: Int, words: [Text]) -> Boo
 spec fn Board.is_listed(self, word: [u8]) -> Bool {
   any tiles: lexicon.Tiles {
     @lexicon.lists(tiles.letters) and word == @written(tiles.letters)
+  }
+}
+
+// Whether the lexicon has each word as it reads here. Unlike `forms_only_words`, this means
+// something on any board, and after the play has been made.
+internal spec fn Board.reads_as_listed(self, play: Play) -> Bool {
+  @lexicon.lists(@main_word(play).reading(@tiles(), play)) and every index in 0..Int(play.size) {
+    @crossing_word(play, index) is not some(word) or @lexicon.lists(word.reading(@tiles(), play))
   }
 }
 
