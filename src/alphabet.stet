@@ -4,8 +4,8 @@ part proofs/alphabet
 import unicode
 import ./marks { Rest, decompose, decomposed, is_mark }
 
-// A symbol's position in its alphabet. Past this module, a tile is only ever this number, so
-// nothing there can split it.
+// A symbol's position in its alphabet. Once a caller's text has been read, the package works with
+// these numbers, so nothing can split a symbol.
 pub type Letter = u16
 
 pub const max_letters = 1 << 16

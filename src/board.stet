@@ -31,16 +31,17 @@ import ./rack { Drawn, Rack, RackError, TileCount }
 import ./rows { Row, lanes }
 import ./rules { Rules, max_rack_size }
 import ./stack { Stack }
-import ./tiles as rack_tiles
+import ./tiles { Tile }
 import ./undo_list { Checkpoint, UndoList }
 
 // A tile on a square. A blank has the symbol that it stands for.
 pub data Placement { square: Square, symbol: Text, is_blank: Bool = false }
 
-internal data Tile { code: Code, letter: Letter, points: u16, is_blank: Bool }
+// A tile as a cell keeps it, with all that a search needs to know of it.
+internal data BoardTile { code: Code, letter: Letter, points: u16, is_blank: Bool }
 
 internal data Cell {
-  tile: Tile? = none,
+  tile: BoardTile? = none,
   // The points of the tiles that a new one here would join at right angles. It's none if there
   // aren't any, or if the cell is taken.
   crossing_points: u32? = none,
@@ -214,12 +215,12 @@ spec fn Board.symbols_that_fit(self, cell: Int, count: Int) -> [Text] {
   if @fits(cell, u16(count - 1)) { earlier + [symbols[count - 1]] } else { earlier }
 }
 
-fn Board.tile_at(self, cell: Int) -> Tile? { @cells.items[cell].tile }
+fn Board.tile_at(self, cell: Int) -> BoardTile? { @cells.items[cell].tile }
 
 fn Board.symbol_of(self, letter: Letter) -> Str { @lexicon.alphabet.symbols[letter] }
 
-fn Board.tile_of(self, letter: Letter, is_blank: Bool) -> Tile {
-  Tile {
+fn Board.tile_of(self, letter: Letter, is_blank: Bool) -> BoardTile {
+  BoardTile {
     code: @lexicon.codes.by_letter[letter],
     letter,
     points: if is_blank { 0 } else { @lexicon.alphabet.points[letter] },

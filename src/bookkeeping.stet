@@ -4,7 +4,7 @@ part of board
 
 // Makes the tiles so far a given position, so that their moves can't be taken back.
 internal fn Board.forget_moves(edit self) {
-  claim every tile: rack_tiles.Tile { @played(tile) == 0 }
+  claim every tile: Tile { @played(tile) == 0 }
   claim @tiles() == (old self).tiles()
   claim if (old self).is_valid() { @is_valid() }
 
@@ -39,9 +39,9 @@ internal spec fn Board.has_blank(self, square: Square) -> Bool {
 }
 
 // How many of a tile, as it was on its rack, the moves so far have left on the board.
-internal spec fn Board.played(self, tile: rack_tiles.Tile) -> Int {
+internal spec fn Board.played(self, tile: Tile) -> Int {
   @moves.sum(move => match move.change {
     :play(play) => play.needed().count_of(tile)
-    :trade(letter) => Int(tile == letter) - Int(tile == rack_tiles.blank)
+    :trade(letter) => Int(tile == letter) - Int(tile == tiles.blank)
   })
 }

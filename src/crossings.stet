@@ -62,7 +62,7 @@ inline fn Board.set_mask(edit self, cell: Size, page: Size, mask: u32) {
 }
 
 // The caller has to refresh the cells at the ends of this tile's words.
-fn Board.put(edit self, cell: Int, tile: Tile) {
+fn Board.put(edit self, cell: Int, tile: BoardTile) {
   spec other = (old self).layout.sites.get(cell)?.twin else 0
   claim @extends(old self) and @differs_only_at(old self, cell, other)
   claim @is_taken_by(cell, tile) and @is_taken_by(other, tile)
@@ -78,7 +78,7 @@ fn Board.put(edit self, cell: Int, tile: Tile) {
   }
 }
 
-inline fn Board.take_cell(edit self, cell: Size, tile: Tile) {
+inline fn Board.take_cell(edit self, cell: Size, tile: BoardTile) {
   claim @extends(old self) and @differs_only_at(old self, cell, cell)
   claim @is_taken_by(cell, tile)
 
@@ -291,7 +291,7 @@ fn Board.run_beside(self, cell: Int, step: Int) -> Run {
   run
 }
 
-spec fn tiles_beside(tiles: [Tile?], cell: Int, step: Int) -> [Tile] {
+spec fn tiles_beside(tiles: [BoardTile?], cell: Int, step: Int) -> [BoardTile] {
   if step < 0 { tiles_before(tiles, cell) } else { tiles_after(tiles, cell) }
 }
 

@@ -15,7 +15,7 @@ pub fn Board.play(edit self, play: Play) fails IllegalPlay {
   claim if (old self).is_valid() { succeeds == (old self).accepts(play) }
   claim if succeeds and (old self).is_valid() { @has_laid(old self, (old self).laid(play)) }
   claim if succeeds {
-    every tile: rack_tiles.Tile {
+    every tile: Tile {
       @played(tile) == (old self).played(tile) + play.needed().count_of(tile)
     }
   }

@@ -2,10 +2,10 @@
 part of board
 
 // The tile on each cell.
-spec fn Board.tiles(self) -> [Tile?] { @cells.items.map(cell => cell.tile) }
+spec fn Board.tiles(self) -> [BoardTile?] { @cells.items.map(cell => cell.tile) }
 
 // The tiles that stand side by side up to a cell, in reading order.
-spec fn tiles_before(tiles: [Tile?], cell: Int) -> [Tile] {
+spec fn tiles_before(tiles: [BoardTile?], cell: Int) -> [BoardTile] {
   decreases max(cell, 0)
 
   if not (0 < cell <= tiles.size) { return [] }
@@ -13,7 +13,7 @@ spec fn tiles_before(tiles: [Tile?], cell: Int) -> [Tile] {
   tiles_before(tiles, cell - 1) + [tile]
 }
 
-spec fn tiles_after(tiles: [Tile?], cell: Int) -> [Tile] {
+spec fn tiles_after(tiles: [BoardTile?], cell: Int) -> [BoardTile] {
   decreases max(tiles.size - cell, 0)
 
   if not (0 <= cell + 1 < tiles.size) { return [] }
@@ -21,15 +21,19 @@ spec fn tiles_after(tiles: [Tile?], cell: Int) -> [Tile] {
   [tile] + tiles_after(tiles, cell + 1)
 }
 
-spec fn empty_before(tiles: [Tile?], cell: Int) -> Int { cell - tiles_before(tiles, cell).size - 1 }
+spec fn empty_before(tiles: [BoardTile?], cell: Int) -> Int {
+  cell - tiles_before(tiles, cell).size - 1
+}
 
-spec fn empty_after(tiles: [Tile?], cell: Int) -> Int { cell + tiles_after(tiles, cell).size + 1 }
+spec fn empty_after(tiles: [BoardTile?], cell: Int) -> Int {
+  cell + tiles_after(tiles, cell).size + 1
+}
 
-spec fn has_neighbor(tiles: [Tile?], cell: Int) -> Bool {
+spec fn has_neighbor(tiles: [BoardTile?], cell: Int) -> Bool {
   tiles_before(tiles, cell).size + tiles_after(tiles, cell).size > 0
 }
 
-spec fn letters_of(tiles: [Tile]) -> [Letter] { tiles.map(tile => tile.letter) }
+spec fn letters_of(tiles: [BoardTile]) -> [Letter] { tiles.map(tile => tile.letter) }
 
 // A new tile, on its cell in the line of some word.
 spec data Laid { cell: Int, letter: Letter, is_blank: Bool }
@@ -55,7 +59,7 @@ spec fn Laid.crossing(self, layout: Layout) -> Laid {
 }
 
 // Whether the tiles are on empty cells, and only the board's tiles are between them.
-spec fn is_unbroken(tiles: [Tile?], laid: [Laid]) -> Bool {
+spec fn is_unbroken(tiles: [BoardTile?], laid: [Laid]) -> Bool {
   (every new in laid { 0 <= new.cell < tiles.size and tiles[new.cell] is none })
     and every index in 1..laid.size {
       laid[index].cell == laid[index - 1].cell + tiles_after(tiles, laid[index - 1].cell).size + 1
@@ -85,12 +89,12 @@ spec fn Board.has_laid(self, earlier: Board, laid: [Laid]) -> Bool {
 }
 
 // The word that new tiles make along their line.
-spec fn word_of(tiles: [Tile?], laid: [Laid]) -> [Letter] {
+spec fn word_of(tiles: [BoardTile?], laid: [Laid]) -> [Letter] {
   first = laid.first() else return []
   letters_of(tiles_before(tiles, first.cell)) + word_from(tiles, laid)
 }
 
-spec fn word_from(tiles: [Tile?], laid: [Laid]) -> [Letter] {
+spec fn word_from(tiles: [BoardTile?], laid: [Laid]) -> [Letter] {
   laid.flat_map(new => [new.letter] + letters_of(tiles_after(tiles, new.cell)))
 }
 
@@ -175,7 +179,7 @@ spec fn Board.old_points(self, laid: [Laid]) -> Int {
     + laid.sum(new => points_of(tiles_after(@tiles(), new.cell)))
 }
 
-spec fn points_of(tiles: [Tile]) -> Int { tiles.sum(tile => tile.points) }
+spec fn points_of(tiles: [BoardTile]) -> Int { tiles.sum(tile => tile.points) }
 
 spec fn Board.new_points(self, new: Laid) -> Int { @face_value(new) * @bonus_at(new.cell).letter }
 
@@ -195,11 +199,11 @@ spec fn Board.bonus_at(self, cell: Int) -> layout.Bonus {
   @layout.sites.get(cell)?.bonus else layout.Bonus {}
 }
 
-spec fn has_no_tile(tiles: [Tile?]) -> Bool {
+spec fn has_no_tile(tiles: [BoardTile?]) -> Bool {
   every tile in tiles { tile is none }
 }
 
 // Whether some tiles were added, and none was changed.
-spec fn has_added(earlier: [Tile?], tiles: [Tile?]) -> Bool {
+spec fn has_added(earlier: [BoardTile?], tiles: [BoardTile?]) -> Bool {
   earlier.size == tiles.size and every cell, tile in earlier { tile is none or tile == tiles[cell] }
 }

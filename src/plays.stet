@@ -33,15 +33,15 @@ fn Play.letter(self, index: Drawn) -> Letter {
 fn Play.is_blank(self, index: Drawn) -> Bool { ((@blanks >> index) & 1) != 0 }
 
 // The tiles that a player needs for it, in reading order.
-internal fn Play.needs(self) -> List<rack_tiles.Tile> {
+internal fn Play.needs(self) -> List<Tile> {
   claim result == @needed()
 
-  List.filled_by(@size, index => rack_tiles.laid_as(@letter(index), @is_blank(index)))
+  List.filled_by(@size, index => tiles.laid_as(@letter(index), @is_blank(index)))
 }
 
-internal spec fn Play.needed(self) -> [rack_tiles.Tile] {
+internal spec fn Play.needed(self) -> [Tile] {
   range_list(0, @size).map(index => {
-    if @is_blank(index) { rack_tiles.blank } else { rack_tiles.Tile(@letter(index)) }
+    if @is_blank(index) { tiles.blank } else { Tile(@letter(index)) }
   })
 }
 

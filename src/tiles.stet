@@ -1,4 +1,7 @@
 // Tiles that aren't on the board, as in a bag or on a player's rack.
+//
+// A blank stands for a letter only once it's on a square. There, a caller sees a tile as a
+// `Placement`, and the board keeps it as a `BoardTile`.
 import ./alphabet { Alphabet, Letter, max_letters }
 
 // A letter of the alphabet, or a blank. Tiles sort into the alphabet's order, with blanks last.

@@ -16,8 +16,8 @@ internal fn Board.trade(edit self, square: Square) {
   require @layout.has(square)
 
   claim if (old self).is_valid() { @is_valid() and @has_traded(old self, square) }
-  claim (old self).blank_at(square) is some(given) and every tile: rack_tiles.Tile {
-    @played(tile) == (old self).played(tile) + Int(tile == given) - Int(tile == rack_tiles.blank)
+  claim (old self).blank_at(square) is some(given) and every tile: Tile {
+    @played(tile) == (old self).played(tile) + Int(tile == given) - Int(tile == tiles.blank)
   }
 
   letter = @blank_at(square) else panic("the caller has seen the blank")
@@ -36,7 +36,7 @@ internal spec fn Board.has_traded(self, earlier: Board, square: Square) -> Bool 
     and every other: Square { other == square or @at(other) == earlier.at(other) }
 }
 
-fn Board.replace_tile(edit self, cell: Int, tile: Tile) {
+fn Board.replace_tile(edit self, cell: Int, tile: BoardTile) {
   proved require @layout.is_square(cell)
 
   spec was_valid = (old self).is_up_to_date() and tile.is_of(old @lexicon)

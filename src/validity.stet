@@ -79,7 +79,7 @@ spec fn Board.is_well_formed(self) -> Bool {
 }
 
 // Whether each tile is the alphabet's, and is on both cells of a square.
-spec fn are_real_tiles(tiles: [Tile?], lexicon: Lexicon, layout: Layout) -> Bool {
+spec fn are_real_tiles(tiles: [BoardTile?], lexicon: Lexicon, layout: Layout) -> Bool {
   opaque
   tiles.size == layout.sites.size and every cell, entry in tiles {
     if entry is some(tile) {
@@ -89,7 +89,7 @@ spec fn are_real_tiles(tiles: [Tile?], lexicon: Lexicon, layout: Layout) -> Bool
 }
 
 // A blank has no points.
-spec fn Tile.is_of(self, lexicon: Lexicon) -> Bool {
+spec fn BoardTile.is_of(self, lexicon: Lexicon) -> Bool {
   lexicon.codes.by_letter.get(@letter) == @code
     and @points == if @is_blank { 0 } else { lexicon.alphabet.points.get(@letter) else 0 }
 }
@@ -104,9 +104,13 @@ spec fn Board.is_fresh(self, cell: Int) -> Bool {
 spec fn Board.masks_of(self, cell: Int) -> [u32] { masks.set_in(@allowed.items, @pages, cell) }
 
 // All that a cell's masks depend on: whether a tile can go there, and the tiles at right angles.
-spec data Surroundings { is_free: Bool = false, before: List<Tile> = [], after: List<Tile> = [] }
+spec data Surroundings {
+  is_free: Bool = false,
+  before: List<BoardTile> = [],
+  after: List<BoardTile> = [],
+}
 
-spec fn surroundings(tiles: [Tile?], layout: Layout, cell: Int) -> Surroundings {
+spec fn surroundings(tiles: [BoardTile?], layout: Layout, cell: Int) -> Surroundings {
   if not layout.is_square(cell) or tiles.get(cell) is some(some(_)) { return Surroundings {} }
   twin = layout.twin(cell)
   Surroundings { is_free: true, before: tiles_before(tiles, twin), after: tiles_after(tiles, twin) }
@@ -126,7 +130,12 @@ spec fn Surroundings.give(self, lexicon: Lexicon, crossing_points: u32?, set: [u
 }
 
 // Whether a set has just the letters that make a word between these tiles.
-spec fn are_hooks_between(set: [u32], lexicon: Lexicon, before: [Tile], after: [Tile]) -> Bool {
+spec fn are_hooks_between(
+  set: [u32],
+  lexicon: Lexicon,
+  before: [BoardTile],
+  after: [BoardTile],
+) -> Bool {
   opaque
   node = lexicon.after(lexicon.graph.root, letters_of(before))
   hooks.are_hooks(set, lexicon.graph, node, lexicon.codes.path_of(letters_of(after)))

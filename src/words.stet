@@ -145,7 +145,7 @@ spec fn Board.written(self, letters: [Letter]) -> [u8] {
 }
 
 // The letters that are left. It's none unless the new tiles are in line with `cell` and unbroken.
-spec fn FormedWord.letters(self, tiles: [Tile?], play: Play) -> [Letter]? {
+spec fn FormedWord.letters(self, tiles: [BoardTile?], play: Play) -> [Letter]? {
   opaque
   laid = play.laid_from(@origin, min(@first, @end), @end)
   if not is_unbroken(tiles, laid) { return none }
@@ -154,7 +154,7 @@ spec fn FormedWord.letters(self, tiles: [Tile?], play: Play) -> [Letter]? {
 }
 
 // The letters that `next_letter` gives, on any board and whether or not the play has been made.
-spec fn FormedWord.reading(self, tiles: [Tile?], play: Play) -> [Letter] {
+spec fn FormedWord.reading(self, tiles: [BoardTile?], play: Play) -> [Letter] {
   decreases max(@end - @first, 0) + max(tiles.size - @cell, 0)
 
   if @cell == Int.max_value() { return [] }

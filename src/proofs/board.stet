@@ -2,7 +2,7 @@
 part of board
 
 // The tiles before a cell are those on the cells back to the first that's empty.
-proof fn before_is_run(tiles: [Tile?], cell: Int) {
+proof fn before_is_run(tiles: [BoardTile?], cell: Int) {
   require 0 <= cell <= tiles.size
   decreases cell
 
@@ -15,7 +15,7 @@ proof fn before_is_run(tiles: [Tile?], cell: Int) {
   if cell > 0 { before_is_run(tiles, cell - 1) }
 }
 
-proof fn after_is_run(tiles: [Tile?], cell: Int) {
+proof fn after_is_run(tiles: [BoardTile?], cell: Int) {
   require -1 <= cell < tiles.size
   decreases tiles.size - cell
 
@@ -61,7 +61,7 @@ proof fn Board.passes_tile(self, cell: Int) {
   }
 }
 
-proof fn pairs_are_hooks(lexicon: Lexicon, tile: Tile, is_before_tile: Bool) {
+proof fn pairs_are_hooks(lexicon: Lexicon, tile: BoardTile, is_before_tile: Bool) {
   require tile.is_of(lexicon)
 
   claim if lexicon.pairs.value is some(pairs) {
@@ -74,7 +74,7 @@ proof fn pairs_are_hooks(lexicon: Lexicon, tile: Tile, is_before_tile: Bool) {
   }
 }
 
-proof fn put_leaves_refreshable(earlier: Board, board: Board, cell: Int, tile: Tile) {
+proof fn put_leaves_refreshable(earlier: Board, board: Board, cell: Int, tile: BoardTile) {
   require earlier.is_refreshable()
     and earlier.layout.is_square(cell)
     and tile.is_of(earlier.lexicon)
@@ -145,12 +145,12 @@ proof fn Board.is_fresh_everywhere(self) {
   }
 }
 
-spec fn has_emptied_none(earlier: [Tile?], tiles: [Tile?]) -> Bool {
+spec fn has_emptied_none(earlier: [BoardTile?], tiles: [BoardTile?]) -> Bool {
   earlier.size == tiles.size
     and every cell, tile in earlier { tile is none or tiles[cell] is not none }
 }
 
-proof fn same_before(earlier: [Tile?], tiles: [Tile?], cell: Int) {
+proof fn same_before(earlier: [BoardTile?], tiles: [BoardTile?], cell: Int) {
   require has_emptied_none(earlier, tiles) and 0 <= cell <= tiles.size
   require every new in 0..tiles.size {
     earlier[new] == tiles[new] or empty_after(tiles, new) != empty_after(tiles, cell - 1)
@@ -163,7 +163,7 @@ proof fn same_before(earlier: [Tile?], tiles: [Tile?], cell: Int) {
   if cell > 0 and tiles[cell - 1] is not none { same_before(earlier, tiles, cell - 1) }
 }
 
-proof fn same_after(earlier: [Tile?], tiles: [Tile?], cell: Int) {
+proof fn same_after(earlier: [BoardTile?], tiles: [BoardTile?], cell: Int) {
   require has_emptied_none(earlier, tiles) and -1 <= cell < tiles.size
   require every new in 0..tiles.size {
     earlier[new] == tiles[new] or empty_before(tiles, new) != empty_before(tiles, cell + 1)
@@ -176,7 +176,7 @@ proof fn same_after(earlier: [Tile?], tiles: [Tile?], cell: Int) {
   if cell + 1 < tiles.size and tiles[cell + 1] is not none { same_after(earlier, tiles, cell + 1) }
 }
 
-proof fn same_ends(tiles: [Tile?], first: Int, last: Int) {
+proof fn same_ends(tiles: [BoardTile?], first: Int, last: Int) {
   require 0 <= first <= last < tiles.size
     and every cell in first..last + 1 { tiles[cell] is not none }
   decreases last - first
@@ -188,7 +188,7 @@ proof fn same_ends(tiles: [Tile?], first: Int, last: Int) {
 }
 
 // Once a line of new tiles is down, no cell is empty from the first up to any other.
-proof fn fills_line(earlier: [Tile?], tiles: [Tile?], laid: [Laid], index: Int) {
+proof fn fills_line(earlier: [BoardTile?], tiles: [BoardTile?], laid: [Laid], index: Int) {
   require has_added(earlier, tiles) and is_unbroken(earlier, laid) and 0 <= index < laid.size
   require every new in laid { tiles[new.cell] is not none }
   decreases index
@@ -244,7 +244,13 @@ proof fn only_ends_are_stale(earlier: Board, board: Board, laid: [Laid], cell: I
 }
 
 // The same, once a single square has been given another tile.
-proof fn only_ends_of_tile_are_stale(earlier: Board, board: Board, at: Int, tile: Tile, cell: Int) {
+proof fn only_ends_of_tile_are_stale(
+  earlier: Board,
+  board: Board,
+  at: Int,
+  tile: BoardTile,
+  cell: Int,
+) {
   require earlier.is_up_to_date() and earlier.layout.is_square(at) and board.is_refreshable()
 
   spec twin = earlier.layout.twin(at)
@@ -265,7 +271,7 @@ proof fn only_ends_of_tile_are_stale(earlier: Board, board: Board, at: Int, tile
   same_after(earlier.tiles(), tiles, cell)
 }
 
-spec fn is_end(tiles: [Tile?], new: Int, cell: Int) -> Bool {
+spec fn is_end(tiles: [BoardTile?], new: Int, cell: Int) -> Bool {
   cell == empty_before(tiles, new) or cell == empty_after(tiles, new)
 }
 
@@ -273,7 +279,7 @@ spec fn Board.has_fresh_ends(self, cell: Int) -> Bool {
   @is_fresh_beside(empty_before(@tiles(), cell)) and @is_fresh_beside(empty_after(@tiles(), cell))
 }
 
-proof fn in_order(tiles: [Tile?], laid: [Laid], index: Int) {
+proof fn in_order(tiles: [BoardTile?], laid: [Laid], index: Int) {
   require is_unbroken(tiles, laid) and 0 <= index < laid.size
   decreases index
 
@@ -288,7 +294,7 @@ proof fn puts_next(
   board: Board,
   laid: [Laid],
   index: Int,
-  tile: Tile,
+  tile: BoardTile,
 ) {
   require start.is_up_to_date() and start.has_room_for(laid) and 0 <= index < laid.size
 
@@ -380,7 +386,7 @@ spec fn Board.has_set_masks(self, earlier: Board, cell: Int) -> Bool {
   @extends(earlier) and @differs_only_at(earlier, cell, cell) and identical(@cells, earlier.cells)
 }
 
-spec fn Board.is_taken_by(self, cell: Int, tile: Tile) -> Bool {
+spec fn Board.is_taken_by(self, cell: Int, tile: BoardTile) -> Bool {
   @cells.items.get(cell) == Cell { tile } and every mask in @masks_of(cell) { mask == 0 }
 }
 

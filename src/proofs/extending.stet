@@ -78,7 +78,14 @@ spec fn Board.has_met(self, track: Track, code: Code, shape: Shape, parents: [Pr
     and tile.code == code
 }
 
-proof fn Board.meets(self, track: Track, met: Track, tile: Tile, shape: Shape, parents: [Prefix?]) {
+proof fn Board.meets(
+  self,
+  track: Track,
+  met: Track,
+  tile: BoardTile,
+  shape: Shape,
+  parents: [Prefix?],
+) {
   require @is_track_of(track, shape, parents) and shape.next_digit is none
   require @tiles().get(track.start + shape.length) == some(some(tile))
   require met.start == track.start

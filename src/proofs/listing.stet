@@ -181,7 +181,7 @@ proof fn Board.walks_track(self, start: Int, length: Int, draws: [Draw]) {
   @lexicon.passes_both(@lexicon.graph.root, so_far + [new.letter], letters_of(rest))
 }
 
-proof fn after_is_before(tiles: [Tile?], start: Int, cell: Int) {
+proof fn after_is_before(tiles: [BoardTile?], start: Int, cell: Int) {
   require 1 <= start <= cell <= empty_after(tiles, start - 1)
     and cell <= tiles.size
     and tiles[start - 1] is none

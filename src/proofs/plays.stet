@@ -1,7 +1,7 @@
 // Lemmas about the words that a play forms, and its score.
 part of board
 
-proof fn FormedWord.reads_on(self, tiles: [Tile?], play: Play) {
+proof fn FormedWord.reads_on(self, tiles: [BoardTile?], play: Play) {
   require tiles.size <= 1 << 48
 
   spec is_new = @first < @end and @cell == @origin + play.offsets[@first]

@@ -6,7 +6,7 @@ spec fn Board.is_special(self, cell: Int) -> Bool {
   @bonus_at(cell) != layout.Bonus {} or @cells.items.get(cell)?.crossing_points is not none
 }
 
-spec fn is_taken(tiles: [Tile?], cell: Int) -> Bool { tiles.get(cell) is some(some(_)) }
+spec fn is_taken(tiles: [BoardTile?], cell: Int) -> Bool { tiles.get(cell) is some(some(_)) }
 
 spec fn Board.is_ground(self, ground: Ground, cell: Int) -> Bool {
   ground.is_taken == is_taken(@tiles(), cell)
@@ -54,7 +54,7 @@ spec fn Board.counts_as_across(self, cell: Int) -> Bool {
 }
 
 // The empty cells among so many from `start` on.
-spec fn gaps(tiles: [Tile?], start: Int, length: Int) -> [Int] {
+spec fn gaps(tiles: [BoardTile?], start: Int, length: Int) -> [Int] {
   decreases max(length, 0)
 
   if length <= 0 { return [] }
@@ -66,7 +66,7 @@ spec fn gaps(tiles: [Tile?], start: Int, length: Int) -> [Int] {
   }
 }
 
-spec fn points_passed(tiles: [Tile?], start: Int, length: Int) -> Int {
+spec fn points_passed(tiles: [BoardTile?], start: Int, length: Int) -> Int {
   decreases max(length, 0)
 
   if length <= 0 { return 0 }
