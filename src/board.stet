@@ -27,7 +27,7 @@ import ./prefixes {
   Batch, Draw, Outlook, Prefix, Prefixes, are_distinct, are_drawn, are_followed, are_kept,
   are_words, is_padded, pads_distinct,
 }
-import ./rack { Drawn, Rack, RackError, TileCount }
+import ./rack { Drawn, Rack, RackError, TileCount, parse_rack }
 import ./rows { Row, lanes }
 import ./rules { Rules, max_rack_size }
 import ./stack { Stack }

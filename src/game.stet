@@ -150,7 +150,7 @@ pub fn Game.unseen(self, player: Int) -> List<Text> {
 // Lists every play that's open to the player on turn, in no particular order.
 pub fn Game.plays(self) -> List<Play> {
   player = @player_on_turn() else return []
-  @board.plays(@rack(player).join(" ")) catch e { panic("a game's rack is readable, but {e}") }
+  @board.plays_for(@racks[player])
 }
 
 // One for each player. Once the game is over, these count the tiles that are left on the racks.

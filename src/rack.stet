@@ -4,6 +4,7 @@ import ./codes { Codes }
 import ./masks { Code }
 import ./rows { Row, lanes }
 import ./rules { RackSize, max_rack_size }
+import ./tiles { Tile }
 
 pub type RackError = too_many_tiles | unknown_tile(Text)
 
@@ -44,26 +45,27 @@ pub type Page {
   digits: [Row; max_rack_size / 4] = [[0; lanes]; max_rack_size / 4],
 }
 
-// Reads symbols with spaces between them, where ? is a blank. The spaces tell C H from CH.
-pub fn Rack.parse(text: Str, alphabet: Alphabet, codes: Codes, capacity: RackSize) -> Rack
-    fails RackError {
-  symbols = text.words().list()
-  if symbols.size > capacity { fail :too_many_tiles }
+// Reads a caller's rack. One that's too large is refused for that, whatever its symbols are.
+pub fn parse_rack(text: Str, alphabet: Alphabet, capacity: RackSize) -> List<Tile> fails RackError {
+  if text.words().count() > capacity { fail :too_many_tiles }
+  tiles.parse_all(text, alphabet) catch e { fail :unknown_tile(e.symbol) }
+}
+
+pub fn Rack.new(held: [Tile], codes: Codes) -> Rack {
+  require held.size <= max_rack_size
 
   var rack = Rack {
-    size: symbols.size,
+    size: held.size,
     blanks: 0,
     letters: List.filled(codes.pages, u32(0)),
     pages: List.filled(codes.pages, Page {}),
   }
 
-  for index, symbol in symbols {
-    slot = u16(1) << index
-    if symbol == "?" {
-      rack.blanks |= slot
+  for index, tile in held {
+    if tile == tiles.blank {
+      rack.blanks |= u16(1) << index
     } else {
-      code = codes.by_letter[alphabet.letter(symbol) else fail :unknown_tile(symbol)]
-      masks.each_step(code, step => {
+      masks.each_step(codes.by_letter[tile], step => {
         rack.letters[masks.page_of(step)] |= masks.only(masks.digit_of(step))
         rack.pages[masks.page_of(step)].add(masks.digit_of(step), index)
       })

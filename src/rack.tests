@@ -14,7 +14,7 @@ fn numbered() -> Alphabet {
 test "a packed rack gives the tiles that a plain list would" (tiles: Tiles, draws: List<Sample?>) {
   text = tiles.map(tile => if tile is some(sample) { "{samples[sample]}" } else { "?" }).join(" ")
   codes = Codes.new(numbered(), [])
-  packed = Rack.parse(text, numbered(), codes, 16)
+  packed = Rack.new(parse_rack(text, numbered(), 16), codes)
   var hand = packed.full_hand(), left = copy tiles[..]
   for wanted in draws {
     var slots = packed.blanks
@@ -41,6 +41,6 @@ test "a packed rack gives the tiles that a plain list would" (tiles: Tiles, draw
 }
 
 test "a faulty rack is refused" {
-  expect Rack.parse("1 2 ?", numbered(), Codes.new(numbered(), []), 2) fails :too_many_tiles
-  expect Rack.parse("1 ??", numbered(), Codes.new(numbered(), []), 7) fails :unknown_tile("??")
+  expect parse_rack("1 2 ?", numbered(), 2) fails :too_many_tiles
+  expect parse_rack("1 ??", numbered(), 7) fails :unknown_tile("??")
 }

@@ -23,7 +23,22 @@ pub fn Board.plays(self, rack: Str) -> List<Play> fails RackError {
     }
   }
 
-  packed = Rack.parse(rack, @lexicon.alphabet, @lexicon.codes, @rules.rack_size)
+  @plays_for(parse_rack(rack, @lexicon.alphabet, @rules.rack_size))
+}
+
+// The same, for a rack that has been read.
+internal fn Board.plays_for(self, held: [Tile]) -> List<Play> {
+  claim if @is_valid() {
+    every play in result { @is_listable(play) }
+  }
+
+  claim if @is_valid() {
+    every later in 0..result.size {
+      every index in 0..later { @laid(result[index]) != @laid(result[later]) }
+    }
+  }
+
+  packed = Rack.new(held, @lexicon.codes)
   Survey { grounds, tracks } = @survey(packed)
   var search = Search {
     board: self,

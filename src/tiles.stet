@@ -16,7 +16,8 @@ pub fn laid_as(letter: Letter, is_blank: Bool) -> Tile {
 
 pub data UnknownTile { symbol: Text }
 
-// Reads any number of symbols with spaces between them, where ? is a blank.
+// Reads any number of symbols with spaces between them, where ? is a blank. The spaces tell C H
+// from CH.
 pub fn parse_all(text: Str, alphabet: Alphabet) -> List<Tile> fails UnknownTile {
   text.words().map(symbol => {
     if symbol == "?" { return blank }
