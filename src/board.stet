@@ -17,7 +17,7 @@ part proofs/board
 part proofs/extending, proofs/listing, proofs/plays, proofs/search, proofs/tracks
 
 import cpu/simd512
-import ./alphabet { Letter }
+import ./alphabet { Alphabet, Letter }
 import ./graph { Graph, Node, after_digit, after_path, dead_ends_stay_dead }
 import ./hooks { Candidates }
 import ./layout { Direction, Layout, Square, split_grid }

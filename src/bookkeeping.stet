@@ -41,7 +41,18 @@ internal spec fn Board.has_blank(self, square: Square) -> Bool {
 // How many of a tile, as it was on its rack, the moves so far have left on the board.
 internal spec fn Board.played(self, tile: Tile) -> Int {
   @moves.sum(move => match move.change {
-    :play(play) => play.needed().count_of(tile)
+    :play(play) => play.rack_tiles().count_of(tile)
     :trade(letter) => Int(tile == letter) - Int(tile == tiles.blank)
   })
+}
+
+// The tiles that the play takes from a rack, in reading order.
+internal spec fn Play.rack_tiles(self) -> [Tile] {
+  range_list(0, @size)
+    .map(index => if @is_blank(index) { tiles.blank } else { Tile(@letter(index)) })
+}
+
+// The tile that this takes from a rack. That means nothing if the alphabet has no such symbol.
+internal spec fn Placement.rack_tile(self, alphabet: Alphabet) -> Tile {
+  if @is_blank { tiles.blank } else { Tile(alphabet.letter(@symbol) else 0) }
 }

@@ -50,6 +50,13 @@ pub fn Board.judge(self, placements: [Placement]) -> Play fails IllegalPlay {
       }
   }
 
+  claim if succeeds {
+    is_permutation(
+      result.rack_tiles(),
+      placements.map(placed => placed.rack_tile(@lexicon.alphabet)),
+    )
+  }
+
   if placements.size > @rules.rack_size { fail :too_many_tiles }
   ordered = placements.sorted_by(placed => (placed.square.row, placed.square.column))
   first = ordered.first()?.square else fail :no_tiles
@@ -64,6 +71,10 @@ pub fn Board.judge(self, placements: [Placement]) -> Play fails IllegalPlay {
       and play.line == first.line(direction)
       and play.size == ordered.size
     invariant every done in 0..index { @places(play, done, ordered[done]) }
+    invariant every done in 0..index {
+      ordered[done].rack_tile(@lexicon.alphabet) == play.rack_tiles()[done]
+    }
+
     invariant every later in index..max_rack_size {
       play.letter(later) == 0 and not play.is_blank(later)
     }
@@ -73,6 +84,8 @@ pub fn Board.judge(self, placements: [Placement]) -> Play fails IllegalPlay {
     play.set_tile(index, u8(placed.square.offset(direction)), letter, placed.is_blank)
   }
 
+  prove play.rack_tiles() == ordered.map(placed => placed.rack_tile(@lexicon.alphabet))
+  proof permutation_map(ordered, placements, placed => placed.rack_tile(@lexicon.alphabet))
   @check_squares(play)
   @check_words(play)
   Play { ..play, score: @score(play) }

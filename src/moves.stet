@@ -16,7 +16,7 @@ pub fn Board.play(edit self, play: Play) fails IllegalPlay {
   claim if succeeds and (old self).is_valid() { @has_laid(old self, (old self).laid(play)) }
   claim if succeeds {
     every tile: Tile {
-      @played(tile) == (old self).played(tile) + play.needed().count_of(tile)
+      @played(tile) == (old self).played(tile) + play.rack_tiles().count_of(tile)
     }
   }
 

@@ -32,19 +32,6 @@ fn Play.letter(self, index: Drawn) -> Letter {
 
 fn Play.is_blank(self, index: Drawn) -> Bool { ((@blanks >> index) & 1) != 0 }
 
-// The tiles that a player needs for it, in reading order.
-internal fn Play.needs(self) -> List<Tile> {
-  claim result == @needed()
-
-  List.filled_by(@size, index => tiles.laid_as(@letter(index), @is_blank(index)))
-}
-
-internal spec fn Play.needed(self) -> [Tile] {
-  range_list(0, @size).map(index => {
-    if @is_blank(index) { tiles.blank } else { Tile(@letter(index)) }
-  })
-}
-
 inline fn Play.set_tile(edit self, index: Drawn, offset: u8, letter: Letter, is_blank: Bool) {
   proved require @letter(index) == 0 and not @is_blank(index)
 

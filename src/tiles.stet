@@ -2,17 +2,12 @@
 //
 // A blank stands for a letter only once it's on a square. There, a caller sees a tile as a
 // `Placement`, and the board keeps it as a `BoardTile`.
-import ./alphabet { Alphabet, Letter, max_letters }
+import ./alphabet { Alphabet, max_letters }
 
 // A letter of the alphabet, or a blank. Tiles sort into the alphabet's order, with blanks last.
 pub type Tile = u32 where it <= max_letters
 
 pub const blank: Tile = max_letters
-
-// The tile that a player needs in order to lay a letter.
-pub fn laid_as(letter: Letter, is_blank: Bool) -> Tile {
-  if is_blank { blank } else { letter }
-}
 
 pub data UnknownTile { symbol: Text }
 

@@ -61,17 +61,16 @@ pub fn Game.lay(edit self, placements: [Placement]) fails TurnError | IllegalPla
   player = @player_on_turn() else fail :game_over
 
   // A tile that the player lacks is named first, whatever else is wrong.
-  _ = @rack_without(player, @needed_for(placements))
+  kept = @rack_without(player, @tiles_to_lay(placements))
 
   play = @board.judge(placements)
-  used = play.needs()
-  kept = @rack_without(player, used)
+  in_order = @board.placements(play)
   turn = Turn {
     player,
     kind: :play,
-    tiles: @symbols_of(used),
+    tiles: in_order.map(placed => if placed.is_blank { "?" } else { placed.symbol }),
     score: play.score,
-    placements: @board.placements(play),
+    placements: in_order,
     words: @board.read_words(play),
   }
 
@@ -150,11 +149,16 @@ pub fn Game.undo(edit self) -> Turn? {
   turn
 }
 
-fn Game.needed_for(self, placements: [Placement]) -> List<Tile> fails IllegalPlay {
+// The tiles that these would take from a rack, in the same order.
+fn Game.tiles_to_lay(self, placements: [Placement]) -> List<Tile> fails IllegalPlay {
+  claim if succeeds {
+    result == placements.map(placed => placed.rack_tile(@board.lexicon.alphabet))
+  }
+
   placements.map(placed => {
     letter = @board.lexicon.alphabet.letter(placed.symbol)
       else fail IllegalPlay.unknown_tile(placed.symbol)
-    tiles.laid_as(letter, placed.is_blank)
+    if placed.is_blank { tiles.blank } else { Tile(letter) }
   })
 }
 
