@@ -87,11 +87,6 @@ spec fn Prefixes.slot(self, at: Int) -> Slot {
 
 spec fn Prefixes.node_at(self, at: Int) -> Node { @nodes.get(at) else Node {} }
 
-pub spec fn Prefixes.code_at(self, at: Int, tile: Drawn) -> Code {
-  field = @fields[tile]
-  (item(@trails.get(field.column) else [], at) >> field.shift) & @code_mask
-}
-
 spec fn Prefixes.prefix_at(self, at: Int, drawn: TileCount, node: Node) -> Prefix? {
   if node == Node {} { return none }
   Prefix { node, draws: @draws_at(at, drawn), is_clean: is_clean(item(@hands, at), drawn) }
