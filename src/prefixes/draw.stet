@@ -1,4 +1,9 @@
 // The step that puts a tile from the rack on an empty square.
+//
+// The helpers here take the columns that they write one by one, as `links`, `hands`, `trails` and
+// `earlier`, for the reasons at the top of columns.stet. Each writes its new prefixes from a given
+// index on, and returns where they end. `origins` is only for the proof, and says where each new
+// prefix came from.
 part of prefixes
 
 // The most prefixes that one row can lead to.
@@ -39,6 +44,9 @@ pub simd fn Prefixes.draw(edit self, batch: Batch, page: Size, allowed: u32, fro
     }
   )
   var origins: ProofOnly<List<Origin>> = proof_only([])
+
+  // The columns can't grow while they're held as slices. So the inner loop stops when the next row
+  // might not fit, and the outer one makes more room.
   while at < batch.end {
     invariant batch.start <= at <= batch.end and at % lanes == 0 and @size == old @size
     invariant drawing.has_made(origins, row_order(at), end, @links, @columns(last))
@@ -121,7 +129,7 @@ data Parents {
   drawing: ProofOnly<Drawing>,
 }
 
-// Tries each letter on the whole row.
+// A rack has few letters, so this tries each one on the whole row.
 inline fn Parents.draw_lettered(
   self,
   tiles: rack.Page,
@@ -133,16 +141,11 @@ inline fn Parents.draw_lettered(
   edit earlier: [List<u32>],
   edit origins: ProofOnly<List<Origin>>,
 ) -> Int {
+  spec at_first = columns(old hands, old trails, old earlier)
   proved require @are_loaded() and (letters & ~@drawing.allowed) == 0
-  proved require @drawing.has_made(
-    origins,
-    row_order(@at),
-    from,
-    links,
-    columns(hands, trails, earlier),
-  )
+  proved require @drawing.has_made(origins, row_order(@at), from, links, at_first)
 
-  claim columns(hands, trails, earlier).is_shaped_like(columns(old hands, old trails, old earlier))
+  claim columns(hands, trails, earlier).is_shaped_like(at_first)
   claim @drawing.has_made(
     origins,
     blanks_order(@at),
@@ -154,22 +157,15 @@ inline fn Parents.draw_lettered(
   var end = from, left = letters
   spec var next = 0
   while masks.pop_lowest(edit left) is some(digit) {
-    invariant columns(hands, trails, earlier)
-      .is_shaped_like(columns(old hands, old trails, old earlier))
+    spec so_far = columns(hands, trails, earlier)
+
+    invariant so_far.is_shaped_like(at_first)
+    invariant @drawing.has_made(origins, row_order(@at) + lanes * next, end, links, so_far)
     invariant 0 <= next <= masks.page_size and every other in 0..masks.page_size {
       not masks.has(left, other) or (other >= next and masks.has(@drawing.allowed, other))
     }
 
-    invariant @drawing.has_made(
-      origins,
-      row_order(@at) + lanes * next,
-      end,
-      links,
-      columns(hands, trails, earlier),
-    )
-
-    spec old_links = links
-    spec was = columns(hands, trails, earlier)
+    spec (old_links, was) = (links, columns(hands, trails, earlier))
     (bit, slots, shifted) = (masks.only(digit), tiles.slots_with(digit), u32(digit) << @shift)
     chosen = rows.where_true(lane => ((@digits[lane] & bit) != 0) & rack.holds(@hands[lane], slots))
     children = rows.of(lane => child_index(@digits[lane], @links[lane], bit - 1))
@@ -178,39 +174,9 @@ inline fn Parents.draw_lettered(
     put(edit links, end, children, chosen)
     put_records(edit hands, edit trails, edit earlier, @at, end, new_hands, new_trails, chosen)
 
-    spec added =
-      rows.lanes_in(chosen).map(lane => Origin { parent: @at + lane, digit, is_blank: false })
-    proof {
-      prove every index, origin in added {
-        @drawing.is_child(
-          origin,
-          item(links, end + index),
-          columns(hands, trails, earlier).record(end + index),
-        )
-      } by {
-        lane = rows.lanes_in(chosen)[index]
-        prove was.record(@at + lane) == @drawing.columns.record(@at + lane)
-        unfold @drawing.is_child(
-          origin,
-          item(links, end + index),
-          columns(hands, trails, earlier).record(end + index),
-        )
-      }
-
-      @drawing.adds(
-        origins,
-        row_order(@at) + lanes * next,
-        end,
-        old_links,
-        was,
-        added,
-        row_order(@at) + lanes * (digit + 1),
-        links,
-        columns(hands, trails, earlier),
-      )
-    }
-
-    origins = proof_only(origins + added)
+    spec now = columns(hands, trails, earlier)
+    proof @adds_letter(origins, next, end, old_links, was, digit, chosen, links, now)
+    origins = proof_only(origins + @letter_origins(digit, chosen))
     spec next = digit + 1
     end += chosen.count_ones()
   }
@@ -218,7 +184,8 @@ inline fn Parents.draw_lettered(
   end
 }
 
-// Takes one prefix at a time, and tries its blank as a whole row of letters.
+// Few prefixes hold a blank, but it can be any letter. So this takes one prefix at a time, and
+// tries a whole row of letters on it.
 inline fn Parents.draw_blanks(
   self,
   blanks: Slots,
@@ -231,16 +198,11 @@ inline fn Parents.draw_blanks(
   edit earlier: [List<u32>],
   edit origins: ProofOnly<List<Origin>>,
 ) -> Int {
+  spec at_first = columns(old hands, old trails, old earlier)
   proved require @are_loaded() and allowed == @drawing.allowed and drawn == @drawing.batch.drawn
-  proved require @drawing.has_made(
-    origins,
-    blanks_order(@at),
-    from,
-    links,
-    columns(hands, trails, earlier),
-  )
+  proved require @drawing.has_made(origins, blanks_order(@at), from, links, at_first)
 
-  claim columns(hands, trails, earlier).is_shaped_like(columns(old hands, old trails, old earlier))
+  claim columns(hands, trails, earlier).is_shaped_like(at_first)
   claim @drawing.has_made(
     origins,
     row_order(@at + lanes),
@@ -256,15 +218,12 @@ inline fn Parents.draw_blanks(
   var end = from
   spec var next = 0
   while rows.pop_lowest(edit holders) is some(holder) {
-    invariant 0 <= next <= lanes and every lane in 0..next { not rows.has(holders, lane) }
-    invariant @drawing.has_made(
-      origins,
-      blanks_order(@at) + masks.page_size * next,
-      end,
-      links,
-      columns(hands, trails, earlier),
-    )
+    spec so_far = columns(hands, trails, earlier)
 
+    invariant 0 <= next <= lanes and every lane in 0..next { not rows.has(holders, lane) }
+    invariant @drawing.has_made(origins, @blank_order(next, 0), end, links, so_far)
+
+    // A page's digits take two rows.
     for half in 0..2 {
       end = @draw_blank(
         holder,
@@ -300,7 +259,7 @@ inline fn Parents.draw_blank(
   edit earlier: [List<u32>],
   edit origins: ProofOnly<List<Origin>>,
 ) -> Int {
-  spec order = blanks_order(@at) + masks.page_size * holder + first
+  spec order = @blank_order(holder, first)
   spec was = columns(old hands, old trails, old earlier)
   proved require @are_loaded() and allowed == @drawing.allowed and (first == 0 or first == lanes)
   proved require has_drawn(@hands[holder], new_hand, @drawing.batch.drawn, true)
@@ -316,27 +275,8 @@ inline fn Parents.draw_blank(
   put(edit links, end, children, chosen)
   put_copies(edit hands, edit trails, edit earlier, @at + holder, end, new_hand, new_trails, chosen)
 
-  spec added = rows.lanes_in(chosen)
-    .map(lane => Origin { parent: @at + holder, digit: first + lane, is_blank: true })
-  proof {
-    prove was.record(@at + holder) == @drawing.columns.record(@at + holder)
-    prove every index, origin in added {
-      @drawing.is_child(
-        origin,
-        item(links, end + index),
-        columns(hands, trails, earlier).record(end + index),
-      )
-    } by {
-      lane = rows.lanes_in(chosen)[index]
-      prove masks.has(digits, first + lane) and masks.has(allowed, first + lane)
-      unfold @drawing.is_child(
-        origin,
-        item(links, end + index),
-        columns(hands, trails, earlier).record(end + index),
-      )
-    }
-  }
-
-  origins = proof_only(origins + added)
+  spec now = columns(hands, trails, earlier)
+  proof @makes_blanks(holder, first, chosen, end, links, now)
+  origins = proof_only(origins + @blank_origins(holder, first, chosen))
   end + chosen.count_ones()
 }

@@ -88,6 +88,100 @@ spec fn Parents.are_loaded(self) -> Bool {
     }
 }
 
+spec fn Parents.blank_order(self, holder: Int, digit: Int) -> Int {
+  blanks_order(@at) + masks.page_size * holder + digit
+}
+
+spec fn Parents.letter_origins(self, digit: Digit, chosen: u16) -> [Origin] {
+  rows.lanes_in(chosen).map(lane => Origin { parent: @at + lane, digit, is_blank: false })
+}
+
+spec fn Parents.blank_origins(self, holder: rows.Lane, first: Digit, chosen: u16) -> [Origin] {
+  rows.lanes_in(chosen)
+    .map(lane => Origin { parent: @at + holder, digit: first + lane, is_blank: true })
+}
+
+// Whether a link and a record are those of a lane's prefix, once it has drawn this digit.
+spec fn Parents.leads_to(
+  self,
+  lane: rows.Lane,
+  digit: Digit,
+  is_blank: Bool,
+  link: u32,
+  record: Record,
+) -> Bool {
+  masks.has(@digits[lane], digit)
+    and masks.has(@drawing.allowed, digit)
+    and link == Node { link: @links[lane] }.first_child() + masks.rank(@digits[lane], digit)
+    and has_drawn(@hands[lane], record.hand, @drawing.batch.drawn, is_blank)
+    and record.last == (@trails[lane] | (u32(digit) <<% @shift))
+    and record.earlier == @drawing.columns.record(@at + lane).earlier
+}
+
+// One pass of `draw_lettered`'s loop.
+proof fn Parents.adds_letter(
+  self,
+  origins: [Origin],
+  next: Int,
+  end: Int,
+  old_links: [u32],
+  was: Columns,
+  digit: Digit,
+  chosen: u16,
+  links: [u32],
+  now: Columns,
+) {
+  spec bound = row_order(@at) + lanes * next
+
+  require @are_loaded() and 0 <= next <= digit
+  require @drawing.has_made(origins, bound, end, old_links, was)
+  require every at in 0..end {
+    item(links, at) == item(old_links, at) and now.record(at) == was.record(at)
+  }
+
+  require every index, lane in rows.lanes_in(chosen) {
+    @leads_to(lane, digit, false, item(links, end + index), now.record(end + index))
+  }
+
+  spec added = @letter_origins(digit, chosen)
+  spec new_bound = row_order(@at) + lanes * (digit + 1)
+  claim @drawing.has_made(origins + added, new_bound, end + added.size, links, now)
+
+  prove every index, origin in added {
+    @drawing.is_child(origin, item(links, end + index), now.record(end + index))
+  } by {
+    lane = rows.lanes_in(chosen)[index]
+    prove @leads_to(lane, digit, false, item(links, end + index), now.record(end + index))
+    unfold @drawing.is_child(origin, item(links, end + index), now.record(end + index))
+  }
+
+  @drawing.adds(origins, bound, end, old_links, was, added, new_bound, links, now)
+}
+
+// What `draw_blank` writes are children of its prefix.
+proof fn Parents.makes_blanks(
+  self,
+  holder: rows.Lane,
+  first: Digit,
+  chosen: u16,
+  end: Int,
+  links: [u32],
+  now: Columns,
+) {
+  require @are_loaded() and first <= lanes
+  require every index, lane in rows.lanes_in(chosen) {
+    @leads_to(holder, first + lane, true, item(links, end + index), now.record(end + index))
+  }
+
+  claim every index, origin in @blank_origins(holder, first, chosen) {
+    @drawing.is_child(origin, item(links, end + index), now.record(end + index))
+  } by {
+    lane = rows.lanes_in(chosen)[index]
+    prove @leads_to(holder, first + lane, true, item(links, end + index), now.record(end + index))
+    unfold @drawing.is_child(origin, item(links, end + index), now.record(end + index))
+  }
+}
+
 proof fn Drawing.adds(
   self,
   origins: [Origin],
