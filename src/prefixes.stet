@@ -6,6 +6,10 @@
 // A step has three parts. `follow` or `draw` works out where the new prefixes' nodes are, `fetch`
 // reads those from the graph, and `sift` drops the prefixes that can't go on. Other batches are
 // worked on between the last two, so a read that misses the cache holds little up.
+//
+// This file has the stack and `fetch`. In prefixes/, the other three have a file each, columns.stet
+// has the helpers that they write with, and terms.stet has the words that their claims use. To read
+// a file without its proofs, run `stet doc FILE --code`.
 part prefixes/columns, prefixes/draw, prefixes/follow, prefixes/sift, prefixes/terms
 part proofs/drawing, proofs/prefixes
 
@@ -120,7 +124,8 @@ pub fn Prefixes.truncate(edit self, size: Size) {
   @size = size
 }
 
-// Makes room for prefixes up to `end`, and for one more row.
+// Makes room for prefixes up to `end`, and for one more row, since a step always writes a whole
+// one.
 inline fn Prefixes.make_room(edit self, end: Int) {
   claim @has_grown(old self)
 
@@ -143,13 +148,14 @@ inline fn child_index(digits: u32, link: u32, lower: u32) -> u32 {
   Node { link }.first_child() + u32((digits & lower).count_ones())
 }
 
-// Makes a batch of the new prefixes up to `end`.
+// Reads the nodes of the new prefixes up to `end`, and makes a batch of them.
 pub inline fn Prefixes.fetch(edit self, end: Size, drawn: TileCount) -> Batch {
   proved require @size <= end and drawn <= @rack.size
 
   claim @has_added(old self, result) and result.drawn == drawn
   claim is_padded((old self).unfetched(Batch { start: old @size, end, drawn }), @fetched(result))
 
+  // The graph's first node is a dead end, so links of 0 fill up the last row.
   start = @size
   rows.store(edit @links, end, [0; lanes])
   var at: Int = start

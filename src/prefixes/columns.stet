@@ -1,4 +1,12 @@
 // How the steps write to the columns.
+//
+// A step takes a slice of each column before its loop, and cuts them all to one size, so that the
+// loop needn't look up each list's place and size again after every write. A record can't hold an
+// `edit` slice, so they're passed one by one. Passing the whole `Prefixes` instead made
+// bench/main.stet 1 to 2% slower.
+//
+// A prefix's record is its hand and its trail. `trails` is the last column of the trail that's in
+// use, which is the only one that a step adds to, and `earlier` has those before it.
 part of prefixes
 
 // Passes the last column that's in use, and those before it. The usual case gets its own copy of
@@ -18,7 +26,8 @@ inline fn with_trails(
 
 inline fn Prefixes.last_trail(self, drawn: TileCount) -> Drawn { @fields[max(drawn - 1, 0)].column }
 
-// Writes the chosen lanes one after another, and spoils the rest of a row.
+// Writes the chosen lanes one after another, and spoils the rest of a row. That takes no branch,
+// and the next write starts on what was spoiled.
 inline fn put(edit column: [u32], at: Int, row: Row, chosen: u16) {
   claim every index, lane in rows.lanes_in(chosen) { item(column, at + index) == row[lane] }
   claim every other: Int {

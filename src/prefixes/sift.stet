@@ -70,6 +70,7 @@ pub simd fn Prefixes.sift(edit self, batch: Batch, outlook: Outlook) -> Sifted {
         unfold was.record(at + lane)
       }
 
+      // Copy the whole words to the top of the stack.
       words = rows.where_true(lane => Node { link: links[lane] }.ends_word())
       put_records(
         edit all_hands,
@@ -85,6 +86,8 @@ pub simd fn Prefixes.sift(edit self, batch: Batch, outlook: Outlook) -> Sifted {
       spec word_sources = word_sources + chosen_from(at, words)
       prove grown.has_words(last, word_sources, columns(all_hands, all_trails, earlier))
 
+      // Keep each prefix whose node goes on with a tile that's on the board, or with an allowed one
+      // that its hand can play. They're packed in place, which never passes the row that was read.
       held = tiles.held(hands)
       playable =
         rows.of(lane => if rack.holds(hands[lane], blanks) { masks.every_code } else { held[lane] })

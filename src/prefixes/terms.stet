@@ -8,6 +8,7 @@ pub spec data Prefix { node: Node, draws: List<Draw>, is_clean: Bool }
 
 pub spec data Draw { code: Code, is_blank: Bool }
 
+// A batch after each part of a step, which each keep its nodes in other columns.
 pub spec fn Prefixes.fetched(self, batch: Batch) -> [Prefix?] {
   range_list(batch.start, batch.end).map(at => @prefix_at(at, batch.drawn, @node_at(at)))
 }
@@ -102,11 +103,13 @@ pub spec fn is_padded(prefixes: [Prefix?], padded: [Prefix?]) -> Bool {
   }
 }
 
+// Whether the kept prefixes are some of the parents.
 pub spec fn are_kept(parents: [Prefix?], kept: [Prefix?]) -> Bool {
   (not are_distinct(parents) or are_distinct(kept))
     and every entry in kept { entry is none or parents.has(entry) }
 }
 
+// Whether the words are some of the parents that end one.
 pub spec fn are_words(parents: [Prefix?], words: [Prefix?]) -> Bool {
   (not are_distinct(parents) or are_distinct(words)) and every entry in words {
     entry is some(word) and any other in parents {
