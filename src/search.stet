@@ -569,15 +569,7 @@ inline fn Search.draw(
   proof @keeps_sheets(old self, 0, 0, @sheets.size, shape, parents, floor.prefix)
   if end == start { return }
   var distances = shape.distances
-  distance = u8(shape.length)
-  for tile in 0..max_rack_size {
-    invariant every other in 0..max_rack_size {
-      distances[other]
-        == if other == drawn and other < tile { distance } else { shape.distances[other] }
-    }
-
-    distances[tile] = if tile == drawn { distance } else { distances[tile] }
-  }
+  distances[drawn] = u8(shape.length)
 
   spec children = @drawn_up_to(end, drawn)
   longer = Shape {
