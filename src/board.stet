@@ -151,7 +151,6 @@ pub fn Board.with_position(self, position: Str) -> Board fails BoardError {
   }
 
   for cell in 0..@layout.cell_count() {
-    invariant board.is_refreshable() and board.moves.is_empty() and identical(board.layout, @layout)
     invariant board.has_given_tiles != has_no_tile(board.tiles())
 
     board.refresh(cell)

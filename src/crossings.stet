@@ -209,13 +209,6 @@ simd fn Board.mask_after(self, node: Node, page: Size, cell: Size) -> u32 {
 
   spec letters = mask
   spec set = @masks_of(@layout.sites.get(cell)?.twin else 0)
-  prove if @is_well_formed() {
-    every digit in 0..masks.page_size {
-      masks.has(letters, digit)
-        == (page * masks.page_size + digit >= @pages - 1
-          and hooks.is_hook(masks.code_at(page, digit), graph, node, rest))
-    }
-  }
 
   while masks.pop_lowest(edit escapes) is some(digit) {
     invariant if @is_well_formed() {

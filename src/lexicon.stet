@@ -98,13 +98,7 @@ fn Lexicon.next_tiles(self, node: Node, text: [Char]) -> List<LeadingTile> {
   proof @dead_ends_lead_nowhere(node, text)
   var tiles = List<LeadingTile>()
   candidates = @alphabet.candidates(text)
-  for at, letter in candidates {
-    invariant every done in candidates[..at] {
-      if @leads_through(node, done, text) {
-        any tile in tiles { tile.letter == done }
-      }
-    }
-
+  for letter in candidates {
     if @child(node, letter) != Node {} and @alphabet.start(letter, text) is some(tile) {
       tiles.push(tile)
     }

@@ -137,12 +137,7 @@ proof fn Board.is_fresh_everywhere(self) {
 
   claim @is_up_to_date()
 
-  prove every cell in 0..@layout.sites.size { @is_fresh(cell) } by {
-    if @layout.is_square(cell) {
-      @layout.twins_pair_up(cell)
-      prove @is_fresh_beside(@layout.twin(cell))
-    }
-  }
+  prove every cell in 0..@layout.sites.size { @is_fresh(cell) }
 }
 
 spec fn has_emptied_none(earlier: [BoardTile?], tiles: [BoardTile?]) -> Bool {

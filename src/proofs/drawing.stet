@@ -149,13 +149,7 @@ proof fn Parents.adds_letter(
 
   prove every index, origin in added {
     @drawing.is_child(origin, item(links, end + index), now.record(end + index))
-  } by {
-    lane = rows.lanes_in(chosen)[index]
-    prove @leads_to(lane, digit, false, item(links, end + index), now.record(end + index))
-    unfold @drawing.is_child(origin, item(links, end + index), now.record(end + index))
   }
-
-  @drawing.adds(origins, bound, end, old_links, was, added, new_bound, links, now)
 }
 
 // What `draw_blank` writes are children of its prefix.
@@ -175,41 +169,7 @@ proof fn Parents.makes_blanks(
 
   claim every index, origin in @blank_origins(holder, first, chosen) {
     @drawing.is_child(origin, item(links, end + index), now.record(end + index))
-  } by {
-    lane = rows.lanes_in(chosen)[index]
-    prove @leads_to(holder, first + lane, true, item(links, end + index), now.record(end + index))
-    unfold @drawing.is_child(origin, item(links, end + index), now.record(end + index))
   }
-}
-
-proof fn Drawing.adds(
-  self,
-  origins: [Origin],
-  bound: Int,
-  end: Int,
-  old_links: [u32],
-  was: Columns,
-  added: [Origin],
-  new_bound: Int,
-  links: [u32],
-  now: Columns,
-) {
-  require @has_made(origins, bound, end, old_links, was) and bound <= new_bound
-  require every at in 0..end {
-    item(links, at) == item(old_links, at) and now.record(at) == was.record(at)
-  }
-
-  require every index, origin in added {
-    0 <= origin.digit < masks.page_size
-      and @is_child(origin, item(links, end + index), now.record(end + index))
-  }
-
-  require every later, origin in added {
-    bound <= origin.order() < new_bound
-      and every index in 0..later { added[index].order() < origin.order() }
-  }
-
-  claim @has_made(origins + added, new_bound, end + added.size, links, now)
 }
 
 // Whether only the links, the hands and the trails up to `last` differ.

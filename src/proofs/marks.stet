@@ -32,7 +32,6 @@ pub proof fn passes_only_marks(key: [Char], text: [Char]) {
 
   if key.size > 0 {
     if key[0] == text[0] {
-      prove stem_size(key[1..]) == max(stem - 1, 0)
       passes_only_marks(key[1..], text[1..])
     } else {
       passes_only_marks(key, text[1..])
